@@ -12,6 +12,23 @@ h1 { font-size: 2rem; line-height: 1.2 }
 h2 { font-size: 1.3rem }
 .brand { font-family: var(--font-heading); font-size: 1.2rem }
 .short-form { max-width: 40rem }
+.form-dialog { width: 36rem }
+.note { max-width: 44rem; white-space: pre-line; overflow-wrap: anywhere }
+
+.kicker {
+  color: var(--muted-foreground);
+  font-size: 0.72rem;
+  font-weight: 600;
+  letter-spacing: 0.07em;
+  text-transform: uppercase;
+}
+
+.picker { display: grid; gap: 0.375rem }
+.picker > span:first-child { font-weight: 500 }
+
+.links { display: grid; gap: 0.6rem; padding: 0; list-style: none }
+.links li { display: flex; align-items: center; gap: 0.5rem }
+.links svg { flex: none; color: var(--muted-foreground) }
 
 .sign-in { width: 100%; max-width: 24rem; margin-inline: auto }
 .signed-out { visibility: hidden }

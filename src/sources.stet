@@ -1,14 +1,121 @@
 // The studies and organizations that experts rely on.
+import calls { Edit, Seen }
 import fields
-import server/backend { User }
-import ./records { SourceKind }
+import unicode
+import extra/text_order
+import server/backend { Staff, Tx, User }
+import ./records { Name, Note, Source, SourceKind }
 import ./state { State }
 
-pub data SourceRow { key id: Text, name: Text, kind: SourceKind }
+// Enough to name a source and link to it.
+pub data SourceLabel { key id: Text, name: Text, kind: SourceKind }
+
+// The counts are of direct links.
+pub data SourceRow { key id: Text, name: Text, kind: SourceKind, relies_on: Int, relied_on_by: Int }
 pub SourceRow is fields.Fields
 
+// What an editor enters.
+pub data SourceDetails { name: Name, kind: SourceKind, note: Note, relies_on: List<Text> }
+
+pub data SavedSource { id: Text, source: SourceDetails }
+
+pub data SourceProfile {
+  saved: SavedSource,
+  relies_on: List<SourceLabel>,
+  relying_sources: List<SourceLabel>,
+}
+
 export query list(_user: User, db: State) -> List<SourceRow> {
-  db.sources.all()
-    .to_list()
-    .map(((id, source)) => SourceRow { id, name: source.name, kind: source.kind })
+  var rows = List<SourceRow>()
+  for id, source in db.sources.all().to_map() {
+    rows.push(SourceRow {
+      id,
+      name: source.name,
+      kind: source.kind,
+      relies_on: source.relies_on.size,
+      relied_on_by: db.count_relying_on(id),
+    })
+  }
+
+  text_order.sort_by(edit rows, row => row.name)
+  rows
+}
+
+export query profile(_user: User, db: State, id: Text) -> SourceProfile {
+  source = find(db, id)
+  SourceProfile {
+    saved: SavedSource { id, source },
+    relies_on: labels(db, source.relies_on),
+    relying_sources: labels(db, db.sources.all_with_key(it => it.relies_on, id).keys()),
+  }
+}
+
+export mutation add(_editor: Staff, edit db: State, edit tx: Tx, source: SourceDetails) -> Text {
+  id = tx.new_id()
+  db.sources.insert(id, checked(db, id, source))
+  id
+}
+
+export mutation update(
+  _editor: Staff,
+  edit db: State,
+  id: Text,
+  change: Edit<SourceDetails>,
+) -> SourceDetails {
+  source = checked(db, id, change.over(find(db, id)))
+  db.sources.put(id, source)
+  find(db, id)
+}
+
+export mutation delete(_editor: Staff, edit db: State, seen: Seen<SavedSource>) {
+  id = seen.value.id
+  seen.check_unchanged(SavedSource { id, source: find(db, id) })
+  if db.count_relying_on(id) > 0 {
+    fail calls.invalid("This source is still relied on. Deleting it could hide a connection.")
+  }
+
+  db.sources.remove(id)
+}
+
+pub fn label(db: State, id: Str) -> SourceLabel {
+  source = db.sources.get(id) else panic("a source that's relied on isn't removed")
+  SourceLabel { id, name: source.name, kind: source.kind }
+}
+
+pub fn labels(db: State, ids: [Text]) -> List<SourceLabel> { ids.map(id => label(db, id)) }
+
+// Drops any repeats, and refuses a source that was deleted while the form was open.
+pub fn checked_links(db: State, ids: [Text]) -> List<Text> {
+  var links = List<Text>()
+  for id in Set.of(ids) {
+    if not db.sources.has(id) {
+      fail calls.invalid("One of those sources has been deleted. Remove it, and save again.")
+    }
+
+    links.push(id)
+  }
+
+  links
+}
+
+fn find(db: State, id: Str) -> SourceDetails {
+  Source { name, kind, note, relies_on } =
+    db.sources.get(id) else fail calls.not_found("That source isn't on the list.")
+  SourceDetails { name, kind, note, relies_on }
+}
+
+// Returns the source as it should be saved.
+fn checked(db: State, id: Str, source: SourceDetails) -> Source {
+  namesake = db.sources.find(it => it.name, unicode.name_key(source.name))
+  if namesake is some((other_id, _)) and other_id != id {
+    fail calls.invalid("A source with that name is already on the list.", field: "name")
+  }
+
+  if source.relies_on.has(id) { fail calls.invalid("A source can't rely on itself.") }
+  Source {
+    name: source.name,
+    kind: source.kind,
+    note: source.note,
+    relies_on: checked_links(db, source.relies_on),
+  }
 }

@@ -1,13 +1,114 @@
-import test_tabs
-import server/scenarios { anonymous }
-import ./account { joined }
+import test_tabs { BrowserTab, css }
+import server/scenarios { TestClient, anonymous }
+import ./account { joined, signed_in }
 import ./main { play }
 
 with scenarios
+
+pub fn add_study(editor: TestClient, name: Str, relies_on: List<Text> = []) -> Text {
+  editor.send(Server.sources.add(SourceDetails { name, kind: :study, note: "", relies_on }))
+}
+
+pub fn set_links(editor: TestClient, id: Str, relies_on: List<Text>) {
+  source = editor.send(Server.sources.profile(id)).saved.source
+  _ = editor.send(Server.sources.update(id, Edit.of(source, SourceDetails { ..source, relies_on })))
+}
+
+// Chooses an option of a combobox.
+pub fn pick(tab: BrowserTab, field: Str, option: Str) {
+  tab.type(field, option)
+  tab.click(css("[role=option]", text: option))
+}
 
 test "the list of sources starts empty, and a visitor can't read it" with test_tabs {
   play(() => {
     expect joined("ann").open_tab("/sources").is_visible("No sources have been recorded yet.")
     expect anonymous().send(Server.sources.list()) fails e and e.kind is :signed_out
+  })
+}
+
+test "an editor adds sources that rely on others" with test_tabs {
+  play(() => {
+    editor = signed_in("admin")
+    census = add_study(editor, "Census")
+    _ = add_study(editor, "Poll", [census, census])
+    tab = editor.open_tab("/sources")
+    tab.click("Add a source")
+    tab.type("Title or name", "Atlas Trust")
+    tab.type("Kind", "Organization")
+    for name in ["Census", "Poll"] { pick(tab, "Relies on", name) }
+    tab.click("Add source")
+    expect tab.texts(css("[aria-label='What it relies on'] li")) == ["Census", "Poll"]
+
+    tab.visit("/sources/{census}")
+    expect tab.texts(css("[aria-label='What relies on it'] li")) == ["Poll", "Atlas Trust"]
+    tab.visit("/sources")
+    expect tab.texts(css("td")).join("|")
+      == "Atlas Trust|Organization|2|0|Census|Study|0|2|Poll|Study|1|1"
+  })
+}
+
+test "a source can't be entered twice, however it's capitalized" with test_tabs {
+  play(() => {
+    editor = signed_in("admin")
+    _ = add_study(editor, "Étude One")
+    tab = editor.open_tab("/sources")
+    tab.click("Add a source")
+    tab.type("Title or name", " étude ONE")
+    tab.click("Add source")
+    expect tab.is_visible("A source with that name is already on the list.")
+  })
+}
+
+test "sources may form a loop, but can't rely on themselves or on one that's gone" {
+  play(() => {
+    editor = signed_in("admin")
+    census = add_study(editor, "Census")
+    set_links(editor, census, [add_study(editor, "Poll", [census])])
+    expect set_links(editor, census, [census]) fails e and e.message.contains("rely on itself")
+    expect set_links(editor, census, ["gone"]) fails e and e.message.contains("has been deleted")
+  })
+}
+
+test "a source can only be deleted once nothing relies on it" with test_tabs {
+  play(() => {
+    editor = signed_in("admin")
+    census = add_study(editor, "Census")
+    seen = Seen.of(editor.send(Server.sources.profile(census)).saved)
+    poll = add_study(editor, "Poll", [census])
+    expect editor.send(Server.sources.delete(seen)) fails e
+      and e.message.contains("still relied on")
+    expect not editor.open_tab("/sources/{census}").is_visible("Delete")
+
+    tab = editor.open_tab("/sources/{poll}")
+    tab.click("Delete")
+    tab.click("Delete source")
+    expect tab.texts(css("td a")) == ["Census"]
+  })
+}
+
+test "an editor's open form doesn't undo a link that another has just added" with test_tabs {
+  play(() => {
+    editor = signed_in("admin")
+    (census, poll) = (add_study(editor, "Census"), add_study(editor, "Poll"))
+    tab = editor.open_tab("/sources/{poll}")
+    tab.click("Edit")
+    tab.type("Title or name", "Exit poll")
+    set_links(editor, poll, [census])
+    tab.click("Save")
+    expect editor.send(Server.sources.profile(poll)).saved.source.name == "Poll"
+    tab.click("Save")
+    saved = editor.send(Server.sources.profile(poll)).saved.source
+    expect saved.name == "Exit poll" and saved.relies_on == [census]
+  })
+}
+
+test "a checker can read a source, but can't change it" with test_tabs {
+  play(() => {
+    (ann, census) = (joined("ann"), add_study(signed_in("admin"), "Census"))
+    tab = ann.open_tab("/sources/{census}")
+    expect tab.texts(css("h1")) == ["Census"] and not tab.is_visible("Edit")
+    expect set_links(ann, census, []) fails e and e.kind is :forbidden
+    expect add_study(ann, "Poll") fails e and e.kind is :forbidden
   })
 }

@@ -1,18 +1,35 @@
 // What the server saves, and the rules that it follows. Rows are held in memory, and each change is
 // synced to a log on disk before the reply is sent.
+import unicode
 import server/members
 import server/saved_state
 import server/store
 import ./records { Source, UserName }
 import ./roles { Role }
 
+pub data SourceIndexes { name: store.Index<Text>, relies_on: store.Index<Text> }
+
+pub SourceIndexes is store.Indexes<Text, Source> {
+  fn add_keys(edit self, _id: Text, source: Source) {
+    // A source that was entered twice would hide the connections that pass through it.
+    @name.add_unique(unicode.name_key(source.name))
+    for id in source.relies_on { @relies_on.add(id) }
+  }
+}
+
 pub type State {
   // By user id. Show these to others, and not email addresses.
   pub names: store.Table<Text, UserName> = store.Table(),
-  pub sources: store.Table<Text, Source> = store.Table(),
+  pub sources: store.Table<Text, Source, store.InMemory, SourceIndexes> = store.Table(),
 }
 
 pub State is store.Tables
+
+pub fn State.count_relying_on(self, source_id: Str) -> Int {
+  @sources.count_by(it => it.relies_on, source_id)
+}
+
+fn State.has_sources(self, ids: [Text]) -> Bool { ids.all(id => @sources.has(id)) }
 
 pub const database = saved_state.Database<State>.new()
 
@@ -46,5 +63,20 @@ pub State is saved_state.Stored {
     is_list_unchanged = sources.all_changes(before.sources, (_, _, _) => false)
     kept_list = tx.keeps_rule("only an editor changes the list", is_editor or is_list_unchanged)
     proved require kept_list
+  }
+
+  // These are also tested on the rows that a new release starts with.
+  fn invariants(before: State, after: State, edit checks: saved_state.Checks) {
+    State { sources, .. } = after
+
+    links_exist =
+      sources.all_new_values(before.sources, it => it.relies_on, ids => after.has_sources(ids))
+    checks.guard_rule("nothing relies on a source that isn't listed", links_exist)
+
+    only_unused_go = sources.all_changes(before.sources, (id, _, _) => {
+      sources.has(id) or after.count_relying_on(id) == 0
+    })
+
+    checks.guard_rule("a source that's relied on isn't removed", only_unused_go)
   }
 }

@@ -8,6 +8,7 @@ fn study(name: Str, relies_on: List<Text> = []) -> Source {
 fn starting_state() -> State {
   var db = State {}
   db.sources.insert("census", study("Census"))
+  db.sources.insert("atlas", study("Atlas", ["census"]))
   db
 }
 
@@ -30,4 +31,10 @@ test "only an editor changes the sources" {
   id = each("census", "new")
   expect is_allowed("eve", db => db.sources.put(id, study("Poll")))
   expect not is_allowed("ann", db => db.sources.put(id, study("Poll")))
+}
+
+test "nothing relies on a source that isn't listed" {
+  expect not is_allowed("eve", db => db.sources.put("poll", study("Poll", ["census", "gone"])))
+  expect not is_allowed("eve", db => db.sources.remove("census"))
+  expect is_allowed("eve", db => db.sources.remove("atlas"))
 }

@@ -1,0 +1,51 @@
+// How sources are shown and picked, on any screen.
+import editing { Draft }
+import icons { Icon }
+import text_search
+import widgets/combobox { MultiSelect, Option }
+import ../../src/records { SourceKind }
+import ../../src/sources { SourceLabel }
+
+const max_options = 50
+
+pub table kind_name(kind: SourceKind) -> Str {
+  :study        => "Study"
+  :organization => "Organization"
+}
+
+pub view KindIcon(kind: SourceKind) {
+  match kind {
+    :study => <Icon name={icons.file_text}/>
+    :organization => <Icon name={icons.landmark}/>
+  }
+}
+
+pub view SourceItem(source: SourceLabel) {
+  <li><KindIcon kind={source.kind}/><a href="/sources/{source.id}">{source.name}</a></li>
+}
+
+// A field for the ids of the sources that something relies on.
+pub view SourcePicker(edit ids: Draft<List<Text>>, own_id: Str = "") {
+  live all = Server.sources.list()
+  live options = (@all else []).map(row => Option { value: row.id, label: row.name })
+  var search = ""
+  live matches =
+    @options.filter(it => it.value != own_id and text_search.contains(it.label, @search))
+  live chosen = (@ids.value() else []).map(id => Option {
+    value: id,
+    label: @options.first_where(it => it.value == id)?.label
+      else if @all is none { "…" } else { "(deleted)" },
+  })
+
+  <div class="picker">
+    <span aria-hidden="true">"Relies on"</span>
+    <MultiSelect
+      aria-label="Relies on"
+      placeholder="Search the sources"
+      chosen={@chosen}
+      options={@matches[..min(@matches.size, max_options)]}
+      on.search={@search = value}
+      on.change={@ids.set(value.map(option => option.value))}
+    />
+  </div>
+}

@@ -1,0 +1,70 @@
+// One source, with what it relies on and what relies on it.
+import calls
+import router
+import widgets/dialog
+import ../../src/account
+import ../../src/sources { SavedSource }
+import ./layout { Shell }
+import ./source_dialogs { EditSourceDialog }
+import ./source_parts { kind_name, SourceItem }
+
+view SourceScreen(id: Text) at "/sources/{id}" in Shell {
+  live me = await Server.account.me()
+  live profile = await Server.sources.profile(id)
+  live source = @profile.saved.source
+  live is_unused = @profile.relying_sources.is_empty()
+
+  <title>{@source.name}</title>
+  <header>
+    <hgroup><p class="kicker">{kind_name(@source.kind)}</p><h1>{@source.name}</h1></hgroup>
+    if @me.is_editor {
+      <SourceActions saved={@profile.saved} may_delete={@is_unused}/>
+    }
+  </header>
+  if not @source.note.is_blank() { <p class="note">{@source.note}</p> }
+  <div class="columns">
+    <section aria-label="What it relies on">
+      <h2>"What it relies on"</h2>
+      if @profile.relies_on.is_empty() { <p class="muted">"Nothing. The trail ends here."</p> }
+      <ul class="links">
+        for label in @profile.relies_on { <SourceItem source={label}/> }
+      </ul>
+    </section>
+    <section aria-label="What relies on it">
+      <h2>"What relies on it"</h2>
+      if @is_unused { <p class="muted">"Nothing yet."</p> }
+      <ul class="links">
+        for label in @profile.relying_sources { <SourceItem source={label}/> }
+      </ul>
+    </section>
+  </div>
+}
+
+view SourceActions(saved: SavedSource, may_delete: Bool) {
+  live decision = calls.deciding_on(saved)
+  var is_editing = false
+
+  <div class="row">
+    if may_delete {
+      <button
+        class="ghost"
+        on.click={
+          if await dialog.confirm(
+            "Delete {saved.source.name}?",
+            accept: "Delete source",
+            is_destructive: true,
+          ) {
+            await Server.sources.delete(@decision.seen)
+            router.replace("/sources")
+          }
+        }
+      >
+        "Delete"
+      </button>
+    }
+    <button on.click={@is_editing = true}>"Edit"</button>
+    if @is_editing {
+      <EditSourceDialog saved={saved} on.close={@is_editing = false}/>
+    }
+  </div>
+}
