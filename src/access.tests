@@ -12,7 +12,7 @@ test "each route keeps users apart" with scenarios {
   access_test.run(play, set_up_users, [
     :shared("/_calls/account/join"),
     :shared("/_calls/reset/*"),
-    :shared("/_calls/sources/list /_calls/sources/profile"),
+    :shared(reading_the_list),
   ])
 }
 
@@ -30,6 +30,11 @@ test "only editors can tell what a checker's email address is" with scenarios {
     )
   })
 }
+
+const reading_the_list = """
+  /_calls/sources/list /_calls/sources/profile
+  /_calls/experts/list /_calls/experts/profile /_calls/experts/subjects
+  """
 
 // List what a lower role may use after `except`, so that a route that's added later is refused too.
 const only_for_admins = """
@@ -49,7 +54,7 @@ fn set_up_users(name: Str) -> Customer {
     staff: [copy admin, copy clerk],  // They may see every user's data.
     staff_only: [
       "/_calls/people/*",
-      "/_calls/sources/* except /_calls/sources/list /_calls/sources/profile",
+      "/_calls/sources/* /_calls/experts/* except {reading_the_list}",
     ],
     refused: [(signed_out, "/_calls/account/me"), (clerk, only_for_admins)],
     leavers: [(leaver, admin.new_call(Server.people.set_disabled(leaver_id, true)))],

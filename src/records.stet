@@ -1,4 +1,5 @@
 // The rows that the server saves. A form shows the message that follows each `where`.
+import email { Email }
 
 pub type UserName = Text
   where not it.is_blank() and it.char_count() <= 100, "Enter a name of up to 100 characters."
@@ -12,3 +13,26 @@ pub type SourceKind = study | organization
 
 // `relies_on` has the ids of other sources. Following those may lead back to this one.
 pub data Source { name: Name, kind: SourceKind, note: Note, relies_on: List<Text> }
+
+pub type Position = Text where it.char_count() <= 160, "Keep this to 160 characters."
+
+pub type Subject = Text
+  where not it.is_blank() and it.char_count() <= 60, "Enter a subject of up to 60 characters."
+
+// `relies_on` has the ids of sources. An expert who isn't willing is never introduced, but can
+// still be the one whom a checker has already consulted.
+pub data Expert {
+  name: Name,
+  position: Position,
+  subjects: List<Subject>,
+  relies_on: List<Text>,
+  is_willing: Bool,
+}
+
+pub type EmailAddress = Text
+  where it.is_empty() or Email.read(it) is not none, "Enter an address such as name@example.org."
+
+pub type Phone = Text where it.char_count() <= 40, "Keep the number to 40 characters."
+
+// `advice` says how the expert likes to be approached.
+pub data Contact { email: EmailAddress, phone: Phone, advice: Note }

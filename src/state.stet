@@ -2,9 +2,10 @@
 // synced to a log on disk before the reply is sent.
 import unicode
 import server/members
+import server/private_rows { Private }
 import server/saved_state
 import server/store
-import ./records { Source, UserName }
+import ./records { Contact, Expert, Source, UserName }
 import ./roles { Role }
 
 pub data SourceIndexes { name: store.Index<Text>, relies_on: store.Index<Text> }
@@ -17,16 +18,29 @@ pub SourceIndexes is store.Indexes<Text, Source> {
   }
 }
 
+pub data ExpertIndexes { relies_on: store.Index<Text> }
+
+pub ExpertIndexes is store.Indexes<Text, Expert> {
+  fn add_keys(edit self, _id: Text, expert: Expert) {
+    for id in expert.relies_on { @relies_on.add(id) }
+  }
+}
+
 pub type State {
   // By user id. Show these to others, and not email addresses.
   pub names: store.Table<Text, UserName> = store.Table(),
   pub sources: store.Table<Text, Source, store.InMemory, SourceIndexes> = store.Table(),
+  pub experts: store.Table<Text, Expert, store.InMemory, ExpertIndexes> = store.Table(),
+
+  // Each row's key and its owner are both the expert's id.
+  pub contacts: store.Table<Text, Private<Contact>> = store.Table(),
 }
 
 pub State is store.Tables
 
 pub fn State.count_relying_on(self, source_id: Str) -> Int {
   @sources.count_by(it => it.relies_on, source_id)
+    + @experts.count_by(it => it.relies_on, source_id)
 }
 
 fn State.has_sources(self, ids: [Text]) -> Bool { ids.all(id => @sources.has(id)) }
@@ -53,7 +67,7 @@ pub State is saved_state.Stored {
   // nothing is saved.
   fn rules(before: State, after: State, edit tx: saved_state.Tx) {
     // A new table won't compile until it's listed here. Give it a rule, or write `name: _`.
-    State { names, sources } = after
+    State { names, sources, experts, contacts } = after
 
     is_editor = tx.role >= Role.editor.rank()
 
@@ -61,16 +75,21 @@ pub State is saved_state.Stored {
     tx.guard_rule("only an editor can set someone else's name", only_own_name or is_editor)
 
     is_list_unchanged = sources.all_changes(before.sources, (_, _, _) => false)
+      and experts.all_changes(before.experts, (_, _, _) => false)
+      and contacts.all_changes(before.contacts, (_, _, _) => false)
     kept_list = tx.keeps_rule("only an editor changes the list", is_editor or is_list_unchanged)
     proved require kept_list
   }
 
   // These are also tested on the rows that a new release starts with.
   fn invariants(before: State, after: State, edit checks: saved_state.Checks) {
-    State { sources, .. } = after
+    State { sources, experts, .. } = after
 
-    links_exist =
-      sources.all_new_values(before.sources, it => it.relies_on, ids => after.has_sources(ids))
+    links_exist = sources.all_new_values(
+      before.sources,
+      it => it.relies_on,
+      ids => after.has_sources(ids),
+    ) and experts.all_new_values(before.experts, it => it.relies_on, ids => after.has_sources(ids))
     checks.guard_rule("nothing relies on a source that isn't listed", links_exist)
 
     only_unused_go = sources.all_changes(before.sources, (id, _, _) => {

@@ -5,10 +5,17 @@ fn study(name: Str, relies_on: List<Text> = []) -> Source {
   Source { name, kind: :study, note: "", relies_on }
 }
 
+fn expert(relies_on: List<Text>, is_willing: Bool = true) -> Expert {
+  Expert { name: "Someone", position: "", subjects: ["Bees"], relies_on, is_willing }
+}
+
 fn starting_state() -> State {
   var db = State {}
   db.sources.insert("census", study("Census"))
   db.sources.insert("atlas", study("Atlas", ["census"]))
+  db.sources.insert("trial", study("Trial"))
+  db.experts.insert("first", expert(["census"]))
+  db.experts.insert("apart", expert(["trial"]))
   db
 }
 
@@ -35,6 +42,14 @@ test "only an editor changes the sources" {
 
 test "nothing relies on a source that isn't listed" {
   expect not is_allowed("eve", db => db.sources.put("poll", study("Poll", ["census", "gone"])))
-  expect not is_allowed("eve", db => db.sources.remove("census"))
+  expect not is_allowed("eve", db => db.experts.put("first", expert(["gone"])))
+  expect not is_allowed("eve", db => db.sources.remove(each("census", "trial")))
   expect is_allowed("eve", db => db.sources.remove("atlas"))
+}
+
+test "only an editor changes the experts or their contact details" {
+  user = each("ann", "eve")
+  contact = Private("first", Contact { email: "", phone: "555", advice: "" })
+  expect is_allowed(user, db => db.experts.put("first", expert([]))) == (user == "eve")
+  expect is_allowed(user, db => db.contacts.put("first", contact)) == (user == "eve")
 }

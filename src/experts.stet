@@ -1,0 +1,149 @@
+// The list of experts, with their subjects and the sources that they rely on.
+import calls { Edit, Seen }
+import unicode
+import extra/text_order
+import server/backend { Staff, Tx, User }
+import server/private_rows { Private }
+import ./access
+import ./records { Contact, EmailAddress, Expert, Name, Note, Phone, Position, Subject }
+import ./sources { SourceLabel }
+import ./state { State }
+
+// What anyone who is signed in may know about an expert.
+pub data ExpertCard {
+  key id: Text,
+  name: Text,
+  position: Text,
+  subjects: List<Text>,
+  relies_on: List<SourceLabel>,
+  is_willing: Bool,
+}
+
+pub data ContactDetails { email: EmailAddress, phone: Phone, advice: Note }
+
+// What an editor enters.
+pub data ExpertDetails {
+  name: Name,
+  position: Position,
+  subjects: List<Text>,
+  relies_on: List<Text>,
+  is_willing: Bool,
+  contact: ContactDetails,
+}
+
+// `contact` is none for someone who may not see it.
+pub data ExpertProfile { card: ExpertCard, contact: ContactDetails? }
+
+export query list(_user: User, db: State) -> List<ExpertCard> { all_cards(db) }
+
+export query profile(user: User, db: State, id: Text) -> ExpertProfile {
+  ExpertProfile { card: card(db, id), contact: contact_for(db, user, id) }
+}
+
+// Every subject that an expert has, in the first spelling that it was given.
+export query subjects(_user: User, db: State) -> List<Text> {
+  var all = distinct_subjects(db.experts.all().values().flat_map(expert => expert.subjects))
+  text_order.sort_by(edit all, subject => subject)
+  all.map(subject => Text(subject))
+}
+
+export query details(user: User, db: State, id: Text) -> ExpertDetails {
+  saved_details(db, user, id)
+}
+
+export mutation add(_editor: Staff, edit db: State, edit tx: Tx, expert: ExpertDetails) -> Text {
+  id = tx.new_id()
+  save(edit db, id, expert)
+  id
+}
+
+export mutation update(
+  user: User,
+  edit db: State,
+  id: Text,
+  change: Edit<ExpertDetails>,
+) -> ExpertDetails {
+  expert = change.over(saved_details(db, user, id))
+  save(edit db, id, expert)
+  saved_details(db, user, id)
+}
+
+export mutation delete(_editor: Staff, edit db: State, seen: Seen<ExpertCard>) {
+  id = seen.value.id
+  seen.check_unchanged(card(db, id))
+  db.experts.remove(id)
+  db.contacts.remove(id)
+}
+
+pub fn find(db: State, id: Str) -> Expert {
+  db.experts.get(id) else fail calls.not_found("That expert isn't on the list.")
+}
+
+pub fn card(db: State, id: Str) -> ExpertCard {
+  expert = find(db, id)
+  ExpertCard {
+    id,
+    name: expert.name,
+    position: expert.position,
+    subjects: expert.subjects.map(subject => Text(subject)),
+    relies_on: sources.labels(db, expert.relies_on),
+    is_willing: expert.is_willing,
+  }
+}
+
+// These are in order of name.
+pub fn all_cards(db: State) -> List<ExpertCard> {
+  var cards = db.experts.all().keys().map(id => card(db, id))
+  text_order.sort_by(edit cards, expert => expert.name)
+  cards
+}
+
+pub fn contact_for(db: State, user: User, id: Str) -> ContactDetails? {
+  Contact { email, phone, advice } = try access.contact(db, user, id)
+  ContactDetails { email, phone, advice }
+}
+
+fn saved_details(db: State, user: User, id: Str) -> ExpertDetails {
+  access.check_is_editor(user)
+  expert = find(db, id)
+  ExpertDetails {
+    name: expert.name,
+    position: expert.position,
+    subjects: expert.subjects.map(subject => Text(subject)),
+    relies_on: expert.relies_on,
+    is_willing: expert.is_willing,
+    contact: contact_for(db, user, id) else panic("every expert is saved with contact details"),
+  }
+}
+
+pub fn save(edit db: State, id: Str, expert: ExpertDetails) {
+  ContactDetails { email, phone, advice } = expert.contact
+  if expert.is_willing and email.is_blank() and phone.is_blank() {
+    fail calls.invalid("A willing expert needs an email address or a phone number.")
+  }
+
+  row = Expert {
+    name: expert.name,
+    position: expert.position,
+    subjects: checked_subjects(expert.subjects),
+    relies_on: sources.checked_links(db, expert.relies_on),
+    is_willing: expert.is_willing,
+  }
+
+  db.experts.put(id, row)
+  db.contacts.put(id, Private(id, Contact { email, phone, advice }))
+}
+
+fn checked_subjects(typed: [Text]) -> List<Subject> {
+  if typed.is_empty() { fail calls.invalid("Give the expert at least one subject.") }
+  distinct_subjects(typed.map(text => {
+    Subject.of(Text(unicode.trim(text)))
+      else fail calls.invalid("A subject needs 1 to 60 characters.")
+  }))
+}
+
+fn distinct_subjects(all: [Subject]) -> List<Subject> {
+  var by_key = Map<Text, Subject>()
+  for subject in all { _ = by_key.get_or_insert(unicode.name_key(subject), subject) }
+  by_key.values()
+}

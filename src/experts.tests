@@ -1,0 +1,82 @@
+import server/scenarios { TestClient, stored_rows }
+import ./account { joined, signed_in }
+import ./main { play }
+import ./sources { add_study }
+
+with scenarios
+
+// A willing expert on bees, whose address is NAME@experts.example.
+pub fn bee_expert(name: Str, relies_on: List<Text>) -> ExpertDetails {
+  contact = ContactDetails { email: "{name.lower_ascii()}@experts.example", phone: "", advice: "" }
+  ExpertDetails { name, position: "", subjects: ["Bees"], relies_on, is_willing: true, contact }
+}
+
+pub fn add_expert(editor: TestClient, name: Str, relies_on: List<Text>) -> Text {
+  editor.send(Server.experts.add(bee_expert(name, relies_on)))
+}
+
+pub fn change_expert(editor: TestClient, id: Str, change: fn(edit ExpertDetails)) {
+  saved = editor.send(Server.experts.details(id))
+  var changed = copy saved
+  change(edit changed)
+  _ = editor.send(Server.experts.update(id, Edit.of(saved, changed)))
+}
+
+test "a checker sees an expert's profile, and only an editor sees how to reach them" {
+  play(() => {
+    (editor, ann) = (signed_in("admin"), joined("ann"))
+    ada = add_expert(editor, "Ada", [add_study(editor, "Census")])
+    expect editor.send(Server.experts.profile(ada)).contact?.email == "ada@experts.example"
+    seen = ann.send(Server.experts.profile(ada))
+    expect seen.card.relies_on[0].name == "Census" and seen.contact is none
+    expect ann.send(Server.experts.details(ada)) fails e and e.kind is :forbidden
+
+    right_guess = editor.send(Server.experts.details(ada))
+    expect ann.send(Server.experts.update(ada, Edit.of(right_guess, right_guess))) fails e
+      and e.kind is :forbidden
+  })
+}
+
+test "subjects that differ only in case or spacing are one subject" {
+  play(() => {
+    editor = signed_in("admin")
+    (_, ben) = (add_expert(editor, "Ada", []), add_expert(editor, "Ben", []))
+    change_expert(editor, ben, it => { it.subjects = ["bees", " Ants ", "ANTS"] })
+    expect editor.send(Server.experts.details(ben)).subjects == ["bees", "Ants"]
+    expect editor.send(Server.experts.subjects()) == ["Ants", "Bees"]
+  })
+}
+
+test "an expert needs a subject, sources that exist, and if willing a way to be reached" {
+  play(() => {
+    editor = signed_in("admin")
+    ada = add_expert(editor, "Ada", [])
+    expect change_expert(editor, ada, it => { it.subjects = [] }) fails e
+      and e.message.contains("at least one subject")
+    expect change_expert(editor, ada, it => { it.subjects = [" "] }) fails e
+      and e.message.contains("1 to 60 characters")
+    expect change_expert(editor, ada, it => { it.relies_on = ["gone"] }) fails e
+      and e.message.contains("has been deleted")
+    expect change_expert(editor, ada, it => { it.contact.email = "" }) fails e
+      and e.message.contains("needs an email address or a phone number")
+    change_expert(editor, ada, it => {
+      it.is_willing = false
+      it.contact.email = ""
+    })
+  })
+}
+
+test "an expert keeps their source from being deleted, and takes their contact details with them" {
+  play(() => {
+    editor = signed_in("admin")
+    census = add_study(editor, "Census")
+    ada = add_expert(editor, "Ada", [census])
+    deleting = Server.sources.delete(Seen.of(editor.send(Server.sources.profile(census)).saved))
+    expect editor.send(deleting) fails e and e.message.contains("still relied on")
+
+    expect stored_rows("contacts").size == 1
+    editor.send(Server.experts.delete(Seen.of(editor.send(Server.experts.profile(ada)).card)))
+    expect stored_rows("contacts").is_empty()
+    editor.send(deleting)
+  })
+}
