@@ -18,6 +18,8 @@ pub SourceIndexes is store.Indexes<Text, Source> {
   }
 }
 
+pub type Sources = store.Table<Text, Source, store.InMemory, SourceIndexes>
+
 pub data ExpertIndexes { relies_on: store.Index<Text> }
 
 pub ExpertIndexes is store.Indexes<Text, Expert> {
@@ -29,7 +31,7 @@ pub ExpertIndexes is store.Indexes<Text, Expert> {
 pub type State {
   // By user id. Show these to others, and not email addresses.
   pub names: store.Table<Text, UserName> = store.Table(),
-  pub sources: store.Table<Text, Source, store.InMemory, SourceIndexes> = store.Table(),
+  pub sources: Sources = store.Table(),
   pub experts: store.Table<Text, Expert, store.InMemory, ExpertIndexes> = store.Table(),
 
   // Each row's key and its owner are both the expert's id.

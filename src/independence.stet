@@ -1,0 +1,58 @@
+// Decides whether two experts are independent. No other code does.
+import ./state { Sources }
+import ./tracing { chain_to, is_chain, trace }
+
+// `untraced` means that one of the two has no recorded sources, so there's no telling. If they're
+// connected, each chain leads from one expert's own sources to the nearest one that they share.
+pub type Verdict = independent | untraced | connected(first: List<Text>, second: List<Text>)
+
+// Whether two chains, one from each expert's own sources, end at the same source.
+spec fn meet(sources: Sources, first: [Text], second: [Text], one: [Text], other: [Text]) -> Bool {
+  is_chain(sources, first, one) and is_chain(sources, second, other) and one.last() == other.last()
+}
+
+// `first` and `second` are the sources that each expert relies on directly.
+pub fn judge(sources: Sources, first: [Text], second: [Text]) -> Verdict {
+  claim terminates
+  claim (result is :untraced) == (first.is_empty() or second.is_empty())
+  claim if result is :connected(one, other) { meet(sources, first, second, one, other) }
+
+  if first.is_empty() or second.is_empty() { return :untraced }
+  (first_trail, second_trail) = (trace(sources, first), trace(sources, second))
+  shared = nearest_shared(first_trail, second_trail) else return :independent
+  :connected(
+    chain_to(sources, first, first_trail, shared),
+    chain_to(sources, second, second_trail, shared),
+  )
+}
+
+fn nearest_shared(first: tracing.Trail, second: tracing.Trail) -> Text? {
+  claim if result is some(id) {
+    first.has(id) and second.has(id)
+  } else {
+    every id, _ in first { not second.has(id) }
+  }
+
+  var nearest: Text? = none, least_depth = 0
+  for id, step in first {
+    depth = step.depth + (second.get(id) else continue).depth
+    if nearest is none or depth < least_depth { (nearest, least_depth) = (id, depth) }
+  }
+
+  nearest
+}
+
+// Two experts are never called independent if their sources meet, at any depth, by any chains.
+pub proof fn sources_that_meet_are_found(
+  sources: Sources,
+  first: [Text],
+  second: [Text],
+  one: [Text],
+  other: [Text],
+) {
+  require meet(sources, first, second, one, other)
+  claim if judge(sources, first, second) returns verdict { verdict is :connected(..) }
+
+  tracing.chain_stays_in_trail(sources, first, trace(sources, first), one)
+  tracing.chain_stays_in_trail(sources, second, trace(sources, second), other)
+}

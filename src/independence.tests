@@ -1,0 +1,68 @@
+import ./records { Source }
+import ./state { State }
+
+// Each link is a source's id, and the id of one that it relies on.
+fn linked(links: [(Text, Text)]) -> State {
+  var db = State {}
+  for (id, other_id) in links {
+    var source = db.sources.get(id) else Source { name: id, kind: :study, note: "", relies_on: [] }
+    source.relies_on.push(other_id)
+    db.sources.put(id, source)
+  }
+
+  db
+}
+
+test "experts who rely on the same source are connected by it" {
+  expect judge(linked([]).sources, ["a", "b"], ["c", "b"]) == :connected(["b"], ["b"])
+}
+
+test "the connection that's shown is the one with the fewest links" {
+  db = linked([("a", "far"), ("a", "b"), ("b", "near"), ("near", "x"), ("x", "y"), ("y", "far")])
+  expect judge(db.sources, ["a"], ["near"]) == :connected(["a", "b", "near"], ["near"])
+}
+
+test "a loop neither hides a connection nor makes one" {
+  db = linked([("a", "b"), ("b", "a"), ("b", "c"), ("x", "y"), ("y", "x"), ("z", "c")])
+  expect judge(db.sources, ["a"], ["z"]) == :connected(["a", "b", "c"], ["z", "c"])
+  expect judge(db.sources, ["a"], ["x"]) is :independent
+}
+
+test "two sources aren't connected just because a third relies on both" {
+  db = linked([("review", "a"), ("review", "b")])
+  expect judge(db.sources, ["a"], ["b"]) is :independent
+}
+
+test "an expert with no recorded sources isn't called independent" {
+  expect judge(linked([]).sources, [], ["a"]) is :untraced
+  expect judge(linked([]).sources, ["a"], []) is :untraced
+}
+
+test "a connection is found at the far side of a loop of 2,000 sources" {
+  db = linked(List.filled_by(2_000, i => (Text("{i}"), Text("{(i + 1) % 2_000}"))))
+  expect judge(db.sources, ["0"], ["1999"]) == :connected(["0"], ["1999", "0"])
+  expect judge(db.sources, ["0"], ["1000"]) is :connected(one, other)
+    and one.size + other.size == 1_002
+}
+
+type Node = Int where 0 <= it < 8
+
+test "the verdict agrees with Warshall's algorithm" (
+  links: List<(Node, Node)>,
+  first: Node,
+  second: Node,
+) {
+  var reaches = List.filled_by(8, from => List.filled_by(8, to => from == to))
+  for (from, to) in links { reaches[from][to] = true }
+  for via in 0..8 {
+    for from in 0..8 {
+      for to in 0..8 {
+        if reaches[from][via] and reaches[via][to] { reaches[from][to] = true }
+      }
+    }
+  }
+
+  is_shared = List.filled_by(8, node => reaches[first][node] and reaches[second][node])
+  db = linked(links.map(((from, to)) => (Text("{from}"), Text("{to}"))))
+  expect (judge(db.sources, ["{first}"], ["{second}"]) is :independent) != is_shared.has(true)
+}
