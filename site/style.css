@@ -25,6 +25,16 @@ h2 { font-size: 1.3rem }
 
 .picker { display: grid; gap: 0.375rem }
 .picker > span:first-child { font-weight: 500 }
+.picker > .link { justify-self: start }
+
+.badges { display: inline-flex; flex-wrap: wrap; gap: 0.35rem }
+.locked { display: flex; align-items: center; gap: 0.5rem; color: var(--muted-foreground) }
+.locked svg { flex: none }
+
+.byline { display: flex; align-items: center; gap: 0.75rem; min-width: 0 }
+.byline a { color: inherit; font-weight: 600; text-decoration: none }
+.byline a:hover { text-decoration: underline }
+.byline small { display: block; color: var(--muted-foreground); font-weight: 400 }
 
 .links { display: grid; gap: 0.6rem; padding: 0; list-style: none }
 .links li { display: flex; align-items: center; gap: 0.5rem }

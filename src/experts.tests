@@ -1,7 +1,8 @@
+import test_tabs { css }
 import server/scenarios { TestClient, stored_rows }
 import ./account { joined, signed_in }
 import ./main { play }
-import ./sources { add_study }
+import ./sources { add_study, pick }
 
 with scenarios
 
@@ -78,5 +79,62 @@ test "an expert keeps their source from being deleted, and takes their contact d
     editor.send(Server.experts.delete(Seen.of(editor.send(Server.experts.profile(ada)).card)))
     expect stored_rows("contacts").is_empty()
     editor.send(deleting)
+  })
+}
+
+// ## Through the page
+
+test "an editor adds an expert, and records a missing source on the way" with test_tabs {
+  play(() => {
+    editor = signed_in("admin")
+    _ = add_study(editor, "Census")
+    tab = editor.open_tab("/experts")
+    tab.click("Add an expert")
+    tab.type("Name", "Ada Okafor")
+    tab.type("Subjects", "Bees, Ants,")
+    pick(tab, "Relies on", "Census")
+    tab.click("Record a source that isn't listed")
+    tab.type("Title or name", "Hive trial")
+    tab.click("Add source")
+    tab.click("Add expert")
+    expect tab.is_visible("A willing expert needs an email address or a phone number.")
+
+    tab.type("Phone", "555 0100")
+    tab.click("Add expert")
+    expect tab.texts(css("h1")) == ["Ada Okafor"]
+    expect tab.texts(css(".badges .badge")) == ["Bees", "Ants"]
+    expect tab.texts(css("[aria-label='What they rely on'] li")) == ["Census", "Hive trial"]
+    expect tab.texts(css(".contact li")) == ["555 0100"]
+  })
+}
+
+test "an editor marks an expert as unwilling, and then deletes them" with test_tabs {
+  play(() => {
+    editor = signed_in("admin")
+    tab = editor.open_tab("/experts/{add_expert(editor, "Ada", [])}")
+    tab.click("Edit")
+    tab.click("Willing to be introduced")
+    tab.click("Save")
+    expect tab.is_visible("Not taking requests") and tab.is_visible("ada@experts.example")
+    tab.click("Delete")
+    tab.click("Delete expert")
+    expect tab.is_visible("Nobody is on the list yet.")
+  })
+}
+
+test "a checker searches the list by subject, and is offered no way to change it" with test_tabs {
+  play(() => {
+    editor = signed_in("admin")
+    ben = add_expert(editor, "Ben", [add_study(editor, "Census"), add_study(editor, "Poll")])
+    change_expert(editor, ben, it => { it.subjects = ["Ants"] })
+    _ = add_expert(editor, "Ada", [])
+    tab = joined("ann").open_tab("/experts")
+    expect tab.texts(css("td a")) == ["Ada", "Ben"] and not tab.is_visible("Add an expert")
+    expect tab.texts(css("td:last-child")) == ["None yet", "2"]
+
+    tab.type("Search", "ants")
+    expect tab.texts(css("td a")) == ["Ben"]
+    tab.click("Ben")
+    expect not tab.screen().contains("@experts.example") and not tab.is_visible("Edit")
   })
 }

@@ -3,6 +3,9 @@
 import calls { CallError }
 import site
 import ./account_screen
+import ./expert_forms
+import ./expert_screen
+import ./experts_screen
 import ./home_screen
 import ./layout { Layout }
 import ./people_screen

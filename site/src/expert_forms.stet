@@ -1,0 +1,135 @@
+// The screens on which an editor adds an expert or changes one.
+import editing { Draft }
+import router
+import text_search
+import widgets/combobox { MultiSelect, Option }
+import ../../src/account
+import ../../src/experts { ContactDetails, ExpertDetails }
+import ./layout { Field, Shell }
+import ./source_dialogs { NewSourceDialog }
+import ./source_parts { SourcePicker }
+
+view NewExpertScreen() at "/experts/new" in Shell {
+  live me = await Server.account.me()
+  var draft = Draft<ExpertDetails>.blank().preset((edit new) => new.is_willing.set(true))
+  var is_adding_source = false
+
+  <title>"Add an expert"</title>
+  <h1>"Add an expert"</h1>
+  if not @me.is_editor {
+    <p>"Only an editor can do that."</p>
+    return
+  }
+  <form
+    class="short-form"
+    data-never-store=""
+    edits={edit @draft}
+    key={1}
+    on.submit={
+      id = await Server.experts.add(form)
+      router.replace("/experts/{id}")
+    }
+  >
+    <ExpertFields expert={edit @draft} on.new_source={@is_adding_source = true}/>
+    <footer>
+      <button type="button" on.click={router.push("/experts")}>"Cancel"</button>
+      <button class="primary">"Add expert"</button>
+    </footer>
+  </form>
+  if @is_adding_source {
+    <SourceAdder ids={edit @draft.relies_on} on.close={@is_adding_source = false}/>
+  }
+}
+
+view EditExpertScreen(id: Text) at "/experts/{id}/edit" in Shell {
+  live saved = await Server.experts.details(id)
+  var draft = Draft.of(@saved)
+  var is_adding_source = false
+
+  <title>"Edit {@saved.name}"</title>
+  <h1>"Edit {@saved.name}"</h1>
+  <form
+    class="short-form"
+    data-never-store=""
+    edits={edit @draft}
+    key={id}
+    on.submit={
+      await Server.experts.update(id, form)
+      router.push("/experts/{id}")
+    }
+  >
+    <ExpertFields expert={edit @draft} on.new_source={@is_adding_source = true}/>
+    <footer>
+      <button type="button" on.click={router.push("/experts/{id}")}>"Cancel"</button>
+      <button class="primary">"Save"</button>
+    </footer>
+  </form>
+  if @is_adding_source {
+    <SourceAdder ids={edit @draft.relies_on} on.close={@is_adding_source = false}/>
+  }
+}
+
+view ExpertFields(edit expert: Draft<ExpertDetails>, on.new_source) {
+  <Field label="Name" value={edit @expert.name} required autocomplete="off"/>
+  <Field label="Position (optional)" value={edit @expert.position} autocomplete="off"/>
+  <SubjectPicker subjects={edit @expert.subjects}/>
+  <div class="picker">
+    <SourcePicker ids={edit @expert.relies_on}/>
+    <button type="button" class="link" on.click={on.new_source()}>
+      "Record a source that isn't listed"
+    </button>
+  </div>
+  <label>
+    <input type="checkbox" role="switch" checked={edit @expert.is_willing}/>
+    "Willing to be introduced"
+  </label>
+  <ContactFields contact={edit @expert.contact}/>
+}
+
+view ContactFields(edit contact: Draft<ContactDetails>) {
+  <div class="card stack">
+    <hgroup>
+      <h2>"How to reach them"</h2>
+      <p>"A checker sees this only after an editor grants their request."</p>
+    </hgroup>
+    <Field label="Email" type="email" value={edit @contact.email} autocomplete="off"/>
+    <Field label="Phone" type="tel" value={edit @contact.phone} autocomplete="off"/>
+    <label>
+      "How to approach them (optional)" <textarea value={edit @contact.advice}></textarea>
+    </label>
+  </div>
+}
+
+view SubjectPicker(edit subjects: Draft<List<Text>>) {
+  live known = Server.experts.subjects()
+  var search = ""
+  live matches = (@known else []).filter(subject => text_search.contains(subject, @search))
+
+  <div class="picker">
+    <span aria-hidden="true">"Subjects"</span>
+    <MultiSelect
+      aria-label="Subjects"
+      placeholder="Pick one, or type a new one"
+      allows_custom={true}
+      chosen={as_options(@subjects.value() else [])}
+      options={as_options(@matches)}
+      on.search={@search = value}
+      on.change={@subjects.set(value.map(option => option.value))}
+    />
+  </div>
+}
+
+fn as_options(texts: [Text]) -> List<Option> {
+  texts.map(text => Option { value: text, label: text })
+}
+
+// Records a new source and adds it to `ids`, so that the editor needn't leave the expert's form.
+view SourceAdder(edit ids: Draft<List<Text>>, on.close) {
+  <NewSourceDialog
+    on.add={
+      @ids.push(Draft.of(value))
+      on.close()
+    }
+    on.close={on.close()}
+  />
+}
