@@ -53,7 +53,7 @@ fn set_up_users(name: Str) -> Customer {
     people: [user],
     staff: [copy admin, copy clerk],  // They may see every user's data.
     staff_only: [
-      "/_calls/people/*",
+      "/_calls/people/* /_calls/sample/*",
       "/_calls/sources/* /_calls/experts/* except {reading_the_list}",
     ],
     refused: [(signed_out, "/_calls/account/me"), (clerk, only_for_admins)],

@@ -3,6 +3,7 @@ import fields
 import extra/data_table { DataTable }
 import ../../src/account
 import ../../src/experts { ExpertCard }
+import ../../src/sample
 import ./expert_parts { Availability, Byline, SubjectBadges }
 import ./layout { Shell }
 
@@ -42,7 +43,16 @@ view ExpertsScreen() at "/experts" in Shell {
       <a class="button primary" href="/experts/new">"Add an expert"</a>
     }
   </header>
-  <ExpertTable cards={@cards}/>
+  if @cards.is_empty() {
+    <div class="empty">
+      <p>"Nobody is on the list yet."</p>
+      if @me.is_editor {
+        <button on.click={await Server.sample.load()}>"Load sample data"</button>
+      }
+    </div>
+  } else {
+    <ExpertTable cards={@cards}/>
+  }
 }
 
 view ExpertTable(cards: List<ExpertCard>) {
@@ -56,7 +66,7 @@ view ExpertTable(cards: List<ExpertCard>) {
   live table =
     data_table.table(cards.map(card => Row(card)), row => row.id, @columns, default_sort: "name")
 
-  <DataTable table={@table} label="Experts" empty="Nobody is on the list yet.">
+  <DataTable table={@table} label="Experts">
     view cell(row, field) {
       expert = @by_id.get(row.id) else return
       match field {

@@ -1,0 +1,101 @@
+// A made-up list of experts and sources, for trying the app.
+import calls
+import server/backend { Staff, Tx }
+import ./experts { ContactDetails, ExpertDetails }
+import ./records { Source, SourceKind }
+import ./state { State }
+
+table SampleSource | title: Str                       | kind: SourceKind {
+  bells            | "Later Bells study (2019)"       | :study
+  cohort           | "Northfield Teen Sleep Cohort"   | :study
+  academy          | "Academy of Youth Medicine"      | :organization
+  council          | "Council for School Hours"       | :organization
+  review           | "School Start Times: A Review"   | :study
+  wristbands       | "Arctic Wristband Trial"         | :study
+  polar_lab        | "Polar Chronobiology Lab"        | :organization
+  diaries          | "National Time Diary Survey"     | :study
+  statistics       | "Office of Household Statistics" | :organization
+  hive_losses      | "Winter Hive Loss Report"        | :study
+  beekeepers       | "Union of Valley Beekeepers"     | :organization
+  growers          | "Orchard Growers' Alliance"      | :organization
+  meadows          | "Forty Meadows field count"      | :study
+}
+
+// The council and the review cite each other, as do the trial and its lab.
+table links_of(source: SampleSource) -> List<SampleSource> {
+  :bells       => [:cohort]
+  :academy     => [:council]
+  :council     => [:review]
+  :review      => [:council, :cohort]
+  :wristbands  => [:polar_lab]
+  :polar_lab   => [:wristbands]
+  :diaries     => [:statistics]
+  :hive_losses => [:beekeepers]
+  :growers     => [:hive_losses, :statistics]
+  else         => []
+}
+
+table SampleExpert | full_name: Str   | position: Str {
+  adler            | "Miriam Adler"   | "Professor of psychology, Ashgrove University"
+  reyes            | "Tomás Reyes"    | "Pediatrician, St. Brendan's Hospital"
+  nair             | "Priya Nair"     | "Policy director, Classrooms First"
+  solheim          | "Ingrid Solheim" | "Chronobiologist, North Cape Institute"
+  boateng          | "Kwame Boateng"  | "Economist, Harbor College"
+  lowe             | "Hannah Lowe"    | "Author of The Tired Generation"
+  shaw             | "Victor Shaw"    | "Neurologist, on sabbatical"
+  tanaka           | "Emi Tanaka"     | "Entomologist, Lakeside Museum"
+  dubois           | "Luc Dubois"     | "Agronomist, Valley Extension Service"
+  haddad           | "Salma Haddad"   | "Field ecologist, Wild Margins Trust"
+}
+
+table knowledge_of(expert: SampleExpert) -> (List<Text>, List<SampleSource>) {
+  :adler   => (["Sleep", "Education"], [:bells])
+  :reyes   => (["Sleep"], [:academy])
+  :nair    => (["Education", "Sleep"], [:bells, :council, :diaries])
+  :solheim => (["Sleep"], [:wristbands])
+  :boateng => (["Sleep", "Farming"], [:diaries])
+  :lowe    => (["Sleep"], [])
+  :shaw    => (["Sleep"], [:polar_lab])
+  :tanaka  => (["Pollinators"], [:hive_losses])
+  :dubois  => (["Pollinators", "Farming"], [:growers])
+  :haddad  => (["Pollinators"], [:meadows])
+}
+
+export mutation load(_editor: Staff, edit db: State, edit tx: Tx) {
+  if db.experts.size() > 0 or db.sources.size() > 0 {
+    fail calls.invalid("The sample can only be loaded while there are no experts and no sources.")
+  }
+
+  source_ids = SampleSource.all.map(_ => tx.new_id())
+  for source in SampleSource.all {
+    relies_on = links_of(source).map(other => source_ids[Int(other)])
+    row = Source {
+      name: source.title,
+      kind: source.kind,
+      note: "This source is made up.",
+      relies_on,
+    }
+
+    db.sources.insert(source_ids[Int(source)], row)
+  }
+
+  for expert in SampleExpert.all {
+    experts.save(edit db, tx.new_id(), details_of(expert, source_ids))
+  }
+}
+
+fn details_of(expert: SampleExpert, source_ids: [Text]) -> ExpertDetails {
+  (subjects, sources) = knowledge_of(expert)
+  ExpertDetails {
+    name: expert.full_name,
+    position: expert.position,
+    subjects,
+    relies_on: sources.map(source => source_ids[Int(source)]),
+    is_willing: expert is not :shaw,
+    contact: ContactDetails {
+      email: "{expert.name}@experts.example",
+      phone: "+1 202 555 01{Int(expert).zero_pad(2)}",
+      advice: "Email first, and mention the research desk.",
+    },
+  }
+}
