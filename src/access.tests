@@ -32,7 +32,7 @@ test "only editors can tell what a checker's email address is" with scenarios {
 }
 
 const reading_the_list = """
-  /_calls/sources/list /_calls/sources/profile
+  /_calls/sources/list /_calls/sources/profile /_calls/comparing/compare
   /_calls/experts/list /_calls/experts/profile /_calls/experts/subjects
   """
 

@@ -3,6 +3,7 @@
 import calls { CallError }
 import site
 import ./account_screen
+import ./compare_screen
 import ./expert_forms
 import ./expert_screen
 import ./experts_screen

@@ -22,6 +22,7 @@ view ExpertScreen(id: Text) at "/experts/{id}" in Shell {
         <DeleteButton expert={@expert}/>
         <a class="button" href="/experts/{id}/edit">"Edit"</a>
       }
+      <a class="button" href="/compare?first={id}">"Compare with…"</a>
     </div>
   </header>
   <div class="row">

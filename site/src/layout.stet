@@ -36,6 +36,9 @@ pub view Shell(children: view()) in Layout {
       <nav>
         <NavLink href="/experts" section="experts"><Icon name={icons.users}/>"Experts"</NavLink>
         <NavLink href="/sources" section="sources"><Icon name={icons.library}/>"Sources"</NavLink>
+        <NavLink href="/compare" section="compare">
+          <Icon name={icons.git_compare}/>"Compare"
+        </NavLink>
       </nav>
       <AccountMenu me={@me}/>
     </header>

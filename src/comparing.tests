@@ -1,0 +1,50 @@
+import test_tabs { BrowserTab, css }
+import server/scenarios { TestClient, becomes_true }
+import ./account { joined }
+import ./main { play }
+import ./sample { editor_with_sample, source_id }
+import ./sources { set_links }
+
+with scenarios
+
+pub fn open_comparison(client: TestClient, first: Str, second: Str) -> BrowserTab {
+  tab = client.open_tab("/compare")
+  tab.type("First expert", first)
+  tab.type("Second expert", second)
+  tab
+}
+
+test "a connection that passes through a loop is drawn link by link" with test_tabs {
+  play(() => {
+    tab = open_comparison(editor_with_sample(), "Miriam Adler", "Tomás Reyes")
+    expect tab.is_visible("Not independent. Both trace back to Northfield Teen Sleep Cohort.")
+    expect tab.texts(css(".connection ol:first-child li"))
+      == ["Miriam Adler", "Later Bells study (2019)"]
+    expect tab.texts(css(".connection ol:nth-child(2) li")) == [
+      "Tomás Reyes",
+      "Academy of Youth Medicine",
+      "Council for School Hours",
+      "School Start Times: A Review",
+    ]
+    expect tab.texts(css(".meeting a")) == ["Northfield Teen Sleep Cohort"]
+  })
+}
+
+test "an open screen stops calling two experts independent once a link joins them" with test_tabs {
+  play(() => {
+    editor = editor_with_sample()
+    tab = open_comparison(joined("ann"), "Miriam Adler", "Ingrid Solheim")
+    expect tab.is_visible("Independent. Their recorded sources never meet.")
+    set_links(editor, source_id(editor, "Northfield"), [source_id(editor, "Arctic")])
+    expect becomes_true(15s, () => tab.texts(css(".meeting a")) == ["Arctic Wristband Trial"])
+  })
+}
+
+test "there's no verdict on an expert with no sources, or on one expert alone" with test_tabs {
+  play(() => {
+    tab = open_comparison(editor_with_sample(), "Miriam Adler", "Hannah Lowe")
+    expect tab.is_visible("There's no telling. Hannah Lowe has no recorded sources.")
+    tab.type("Second expert", "Miriam Adler")
+    expect tab.is_visible("Choose two different experts.") and tab.count(css(".alert")) == 0
+  })
+}
