@@ -9,7 +9,8 @@
 }
 
 h1 { font-size: 2rem; line-height: 1.2 }
-h2 { font-size: 1.3rem }
+h2 { font-family: var(--font-heading); font-size: 1.35rem }
+.alert { max-width: none }
 .brand { font-family: var(--font-heading); font-size: 1.2rem }
 .short-form { max-width: 40rem }
 .form-dialog { width: 36rem }

@@ -3,6 +3,7 @@ import calls
 import server/backend { User }
 import ./experts { ExpertCard }
 import ./independence
+import ./source_map { SourceMap }
 import ./sources { SourceLabel }
 import ./state { State }
 
@@ -11,7 +12,7 @@ pub data Connection { first: List<SourceLabel>, second: List<SourceLabel>, share
 
 pub type Standing = independent | untraced | connected(Connection)
 
-pub data Comparison { first: ExpertCard, second: ExpertCard, standing: Standing }
+pub data Comparison { first: ExpertCard, second: ExpertCard, standing: Standing, map: SourceMap }
 
 export query compare(_user: User, db: State, first_id: Text, second_id: Text) -> Comparison {
   if first_id == second_id { fail calls.invalid("Choose two different experts.") }
@@ -19,6 +20,7 @@ export query compare(_user: User, db: State, first_id: Text, second_id: Text) ->
     first: experts.card(db, first_id),
     second: experts.card(db, second_id),
     standing: standing(db, first_id, second_id),
+    map: source_map.of_experts(db, [first_id, second_id]),
   }
 }
 

@@ -6,6 +6,7 @@ import server/backend { Staff, Tx, User }
 import server/private_rows { Private }
 import ./access
 import ./records { Contact, EmailAddress, Expert, Name, Note, Phone, Position, Subject }
+import ./source_map { SourceMap }
 import ./sources { SourceLabel }
 import ./state { State }
 
@@ -32,12 +33,16 @@ pub data ExpertDetails {
 }
 
 // `contact` is none for someone who may not see it.
-pub data ExpertProfile { card: ExpertCard, contact: ContactDetails? }
+pub data ExpertProfile { card: ExpertCard, map: SourceMap, contact: ContactDetails? }
 
 export query list(_user: User, db: State) -> List<ExpertCard> { all_cards(db) }
 
 export query profile(user: User, db: State, id: Text) -> ExpertProfile {
-  ExpertProfile { card: card(db, id), contact: contact_for(db, user, id) }
+  ExpertProfile {
+    card: card(db, id),
+    map: source_map.of_experts(db, [id]),
+    contact: contact_for(db, user, id),
+  }
 }
 
 // Every subject that an expert has, in the first spelling that it was given.

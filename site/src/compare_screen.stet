@@ -3,6 +3,7 @@ import ../../src/comparing { Comparison }
 import ../../src/experts { ExpertCard }
 import ./connection { ConnectionDrawing }
 import ./layout { Shell }
+import ./map_drawing { MapDrawing }
 
 view CompareScreen(edit first: Text = "", edit second: Text = "") at "/compare" in Shell {
   live everyone = await Server.experts.list()
@@ -39,6 +40,7 @@ view Findings(first_id: Text, second_id: Text) {
   comparison = @loaded else return
 
   <Verdict comparison={comparison}/>
+  <section><h2>"Everything they rely on"</h2><MapDrawing map={comparison.map}/></section>
 }
 
 view Verdict(comparison: Comparison) {

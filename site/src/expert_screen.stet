@@ -7,6 +7,7 @@ import ../../src/account
 import ../../src/experts { ExpertCard }
 import ./expert_parts { Availability, ContactLines, SubjectBadges }
 import ./layout { Shell }
+import ./map_drawing { MapDrawing }
 import ./source_parts { SourceItem }
 
 view ExpertScreen(id: Text) at "/experts/{id}" in Shell {
@@ -53,6 +54,9 @@ view ExpertScreen(id: Text) at "/experts/{id}" in Shell {
       }
     </section>
   </div>
+  if not @expert.relies_on.is_empty() {
+    <section><h2>"Where their knowledge comes from"</h2><MapDrawing map={@profile.map}/></section>
+  }
 }
 
 view DeleteButton(expert: ExpertCard) {

@@ -1,0 +1,80 @@
+// Draws experts on the left, and all that they rely on to the right of them.
+import extra/zoomable { Zoomable }
+import ../../src/source_map { Node, SourceMap }
+import ./source_parts { KindIcon }
+
+const box_width = 168
+const box_height = 56
+const column_width = 216
+const row_height = 92
+const margin = 4
+const zoom_buttons_height = 16
+
+pub view MapDrawing(map: SourceMap) {
+  live width = (map.nodes.map(node => left(node)).max() else 0) + column_width
+  live height = (map.nodes.map(node => top(node)).max() else 0) + row_height + zoom_buttons_height
+
+  <figure class="source-map">
+    <Zoomable label="Map of sources" style.max-width="{@width}px">
+      <svg viewBox="0 0 {@width} {@height}" class="sheet">
+        for i, link in map.links key i {
+          <Arrow from={map.nodes[link.from]} to={map.nodes[link.to]}/>
+        }
+        for node in map.nodes { <NodeBox node={node}/> }
+      </svg>
+    </Zoomable>
+    <figcaption>
+      "Each arrow means “relies on”. A dashed one leads back to an earlier column, as in a loop."
+      if map.nodes.any(node => node.is_shared) {
+        " Both experts reach the sources that are outlined in red."
+      }
+    </figcaption>
+  </figure>
+}
+
+view NodeBox(node: Node) {
+  <foreignObject x={left(node)} y={top(node)} width={box_width} height={box_height}>
+    if node.kind is some(kind) {
+      <a class="node" class.shared={node.is_shared} href="/sources/{node.id}" title={node.name}>
+        <KindIcon kind={kind}/><span>{node.name}</span>
+      </a>
+    } else {
+      <a class="node person" href="/experts/{node.id}"><span>{node.name}</span></a>
+    }
+  </foreignObject>
+}
+
+view Arrow(from: Node, to: Node) {
+  (start_x, start_y, end_y) = (left(from) + box_width, middle(from), middle(to))
+
+  <g
+    class="arrow"
+    class.shared={to.is_shared}
+    role="img"
+    aria-label="{from.name} relies on {to.name}"
+  >
+    if to.column > from.column {
+      end_x = left(to) - 8
+      <path d="M {start_x} {start_y} C {end_x} {start_y} {start_x} {end_y} {end_x} {end_y}"/>
+      <path class="head" d="M {end_x} {end_y - 4} l 8 4 l -8 4 z"/>
+    } else {
+      <Detour from={from} to={to}/>
+    }
+  </g>
+}
+
+// An arrow that doesn't lead to the next column keeps to the gaps, so that it crosses no box.
+view Detour(from: Node, to: Node) {
+  (start_x, start_y) = (left(from) + box_width / 2, top(from) + box_height)
+  (end_x, end_y) = (left(to) + box_width + 8, middle(to) + 16)
+
+  <path
+    class.back={to.column < from.column}
+    d="M {start_x} {start_y} v 16 H {end_x + 10} V {end_y} H {end_x}"
+  />
+  <path class="head" d="M {end_x} {end_y - 4} l -8 4 l 8 4 z"/>
+}
+
+fn left(node: Node) -> Int { margin + node.column * column_width }
+fn top(node: Node) -> Int { margin + node.row * row_height }
+fn middle(node: Node) -> Int { top(node) + box_height / 2 }
