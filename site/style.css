@@ -24,6 +24,16 @@ h2 { font-family: var(--font-heading); font-size: 1.35rem }
   text-transform: uppercase;
 }
 
+.statement { font-family: var(--font-heading); font-weight: 400; overflow-wrap: anywhere }
+h1.statement { max-width: 48rem }
+a.statement { display: block; color: inherit; font-size: 1.3rem; line-height: 1.3; text-decoration: none }
+a.statement:hover { text-decoration: underline }
+.claims > li { flex-wrap: wrap; padding-block: 1rem }
+.claims > li > div { flex: 1 1 20rem }
+.first-source { --gap: 1rem }
+.steps h2 { display: flex; align-items: center; gap: 0.5rem }
+.steps svg { color: var(--primary-text) }
+
 .picker { display: grid; gap: 0.375rem }
 .picker > span:first-child { font-weight: 500 }
 .picker > .link { justify-self: start }

@@ -3,7 +3,7 @@
 import calls
 import server/backend { User }
 import server/private_rows
-import ./records { Contact }
+import ./records { Claim, Contact }
 import ./roles { Role }
 import ./state { State }
 
@@ -20,4 +20,33 @@ pub fn contact(db: State, user: User, expert_id: Str) -> Contact? {
   if not is_editor(user) { return none }
   stored = try db.contacts.get(expert_id)
   copy try stored.read(private_rows.read_as(expert_id))
+}
+
+// ## Claims
+
+pub fn own_claim_ids(db: State, user: User) -> List<Text> {
+  db.claims.all_with_key(it => it.checker, user.id).keys()
+}
+
+// Returns a claim after its checker's id. To any other checker, it seems not to exist.
+pub fn visible_claim(db: State, user: User, id: Str) -> (Text, Claim) {
+  claim succeeds
+    == (db.claims.row(id) is some(row)
+      and (row.owner == user.id or user.role >= Role.editor.rank()))
+
+  if db.claims.get(id) is some(stored) {
+    reader = private_rows.read_as(if is_editor(user) { stored.owner } else { user.id })
+    if stored.read(reader) is some(saved) { return (stored.owner, saved) }
+  }
+
+  fail calls.not_found("There's no such claim.")
+}
+
+pub fn own_claim(db: State, user: User, id: Str) -> Claim {
+  (checker_id, saved) = visible_claim(db, user, id)
+  if checker_id != user.id {
+    fail calls.forbidden("Only the claim's own checker can do that.")
+  }
+
+  saved
 }

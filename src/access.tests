@@ -2,8 +2,11 @@ import server/access_test { Customer }
 import server/scenarios { anonymous }
 import server/two_worlds
 import ./account { joined, signed_in }
+import ./claims { ClaimDetails }
+import ./experts { add_expert }
 import ./main { play }
 import ./people { invited }
+import ./sources { add_study }
 
 // This fails if a checker can see or change what's another's, or use what's only for editors. It
 // finds each export by itself. What all checkers are meant to share is listed here.
@@ -13,6 +16,7 @@ test "each route keeps users apart" with scenarios {
     :shared("/_calls/account/join"),
     :shared("/_calls/reset/*"),
     :shared(reading_the_list),
+    :shared_input("/_calls/claims/add", "consulted_id"),  // Any checker may name any expert.
   ])
 }
 
@@ -49,6 +53,17 @@ fn set_up_users(name: Str) -> Customer {
   expect signed_out.post("/_calls/sign_out", "").status() == 204
   ((clerk, _), (leaver, leaver_id)) =
     (invited("clerk-{name}", :editor), invited("left-{name}", :editor))
+  consulted_id = add_expert(admin, "First", [add_study(admin, "Study {name.size}")])
+  details = ClaimDetails {
+    statement: "{name} says so.",
+    consulted_id,
+    subject: "Bees",
+    story: name,
+    due: none,
+  }
+
+  _ = user.send(Server.claims.add(details))
+
   Customer {
     people: [user],
     staff: [copy admin, copy clerk],  // They may see every user's data.

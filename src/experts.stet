@@ -76,6 +76,12 @@ export mutation update(
 export mutation delete(_editor: Staff, edit db: State, seen: Seen<ExpertCard>) {
   id = seen.value.id
   seen.check_unchanged(card(db, id))
+  if db.count_mentions_of(id) > 0 {
+    fail calls.invalid(
+      "They're part of a fact-check, so they can't be deleted. Mark them as not willing instead."
+    )
+  }
+
   db.experts.remove(id)
   db.contacts.remove(id)
 }

@@ -1,5 +1,6 @@
 // The rows that the server saves. A form shows the message that follows each `where`.
 import email { Email }
+import time
 
 pub type UserName = Text
   where not it.is_blank() and it.char_count() <= 100, "Enter a name of up to 100 characters."
@@ -36,3 +37,17 @@ pub type Phone = Text where it.char_count() <= 40, "Keep the number to 40 charac
 
 // `advice` says how the expert likes to be approached.
 pub data Contact { email: EmailAddress, phone: Phone, advice: Note }
+
+pub type Statement = Text
+  where not it.is_blank() and it.char_count() <= 500, "Enter a claim of up to 500 characters."
+
+pub type Story = Text where it.char_count() <= 100, "Keep this to 100 characters."
+
+// `consulted_id` is the expert whom the checker has already asked.
+pub data Claim {
+  statement: Statement,
+  consulted_id: Text,
+  subject: Subject,
+  story: Story,
+  due: time.Date?,
+}

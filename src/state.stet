@@ -5,7 +5,7 @@ import server/members
 import server/private_rows { Private }
 import server/saved_state
 import server/store
-import ./records { Contact, Expert, Source, UserName }
+import ./records { Claim, Contact, Expert, Source, UserName }
 import ./roles { Role }
 
 pub data SourceIndexes { name: store.Index<Text>, relies_on: store.Index<Text> }
@@ -28,6 +28,15 @@ pub ExpertIndexes is store.Indexes<Text, Expert> {
   }
 }
 
+pub data ClaimIndexes { checker: store.Index<Text>, consulted: store.Index<Text> }
+
+pub ClaimIndexes is store.Indexes<Text, Private<Claim>> {
+  fn add_keys(edit self, _id: Text, stored: Private<Claim>) {
+    @checker.add(stored.owner)
+    @consulted.add(stored.read_for_index(@consulted).consulted_id)
+  }
+}
+
 pub type State {
   // By user id. Show these to others, and not email addresses.
   pub names: store.Table<Text, UserName> = store.Table(),
@@ -36,6 +45,9 @@ pub type State {
 
   // Each row's key and its owner are both the expert's id.
   pub contacts: store.Table<Text, Private<Contact>> = store.Table(),
+
+  // A claim gives away an unpublished story. Its owner is the checker who entered it.
+  pub claims: store.Table<Text, Private<Claim>, store.InMemory, ClaimIndexes> = store.Table(),
 }
 
 pub State is store.Tables
@@ -43,6 +55,10 @@ pub State is store.Tables
 pub fn State.count_relying_on(self, source_id: Str) -> Int {
   @sources.count_by(it => it.relies_on, source_id)
     + @experts.count_by(it => it.relies_on, source_id)
+}
+
+pub fn State.count_mentions_of(self, expert_id: Str) -> Int {
+  @claims.count_by(it => it.consulted, expert_id)
 }
 
 fn State.has_sources(self, ids: [Text]) -> Bool { ids.all(id => @sources.has(id)) }
@@ -69,7 +85,7 @@ pub State is saved_state.Stored {
   // nothing is saved.
   fn rules(before: State, after: State, edit tx: saved_state.Tx) {
     // A new table won't compile until it's listed here. Give it a rule, or write `name: _`.
-    State { names, sources, experts, contacts } = after
+    State { names, sources, experts, contacts, claims } = after
 
     is_editor = tx.role >= Role.editor.rank()
 
@@ -81,6 +97,11 @@ pub State is saved_state.Stored {
       and contacts.all_changes(before.contacts, (_, _, _) => false)
     kept_list = tx.keeps_rule("only an editor changes the list", is_editor or is_list_unchanged)
     proved require kept_list
+
+    only_own_claims = claims.all_old_rows(before.claims, stored => stored.owner == tx.user_id)
+      and claims.all_new_values(before.claims, stored => stored.owner, id => id == tx.user_id)
+    kept_claims = tx.keeps_rule("only its checker changes a claim", only_own_claims)
+    proved require kept_claims
   }
 
   // These are also tested on the rows that a new release starts with.
@@ -99,5 +120,11 @@ pub State is saved_state.Stored {
     })
 
     checks.guard_rule("a source that's relied on isn't removed", only_unused_go)
+
+    mentioned_stay = experts.all_changes(before.experts, (id, _, _) => {
+      experts.has(id) or after.count_mentions_of(id) == 0
+    })
+
+    checks.guard_rule("an expert who is part of a fact-check isn't removed", mentioned_stay)
   }
 }

@@ -9,6 +9,14 @@ fn expert(relies_on: List<Text>, is_willing: Bool = true) -> Expert {
   Expert { name: "Someone", position: "", subjects: ["Bees"], relies_on, is_willing }
 }
 
+fn claim_of(
+  checker_id: Str,
+  statement: Str = "Bees dance.",
+  consulted_id: Str = "first",
+) -> Private<Claim> {
+  Private(checker_id, Claim { statement, consulted_id, subject: "Bees", story: "", due: none })
+}
+
 fn starting_state() -> State {
   var db = State {}
   db.sources.insert("census", study("Census"))
@@ -16,6 +24,7 @@ fn starting_state() -> State {
   db.sources.insert("trial", study("Trial"))
   db.experts.insert("first", expert(["census"]))
   db.experts.insert("apart", expert(["trial"]))
+  db.claims.insert("anns", claim_of("ann"))
   db
 }
 
@@ -52,4 +61,16 @@ test "only an editor changes the experts or their contact details" {
   contact = Private("first", Contact { email: "", phone: "555", advice: "" })
   expect is_allowed(user, db => db.experts.put("first", expert([]))) == (user == "eve")
   expect is_allowed(user, db => db.contacts.put("first", contact)) == (user == "eve")
+}
+
+test "only its checker changes a claim" {
+  user = each("ann", "bo", "eve")
+  expect is_allowed(user, db => db.claims.put("new", claim_of("ann"))) == (user == "ann")
+  expect is_allowed(user, db => db.claims.put("anns", claim_of(user, "Bees hum.")))
+    == (user == "ann")
+  expect is_allowed(user, db => db.claims.remove("anns")) == (user == "ann")
+}
+
+test "an expert who is part of a fact-check isn't removed" {
+  expect not is_allowed("eve", db => db.experts.remove("first"))
 }

@@ -3,11 +3,13 @@
 import calls { CallError }
 import site
 import ./account_screen
+import ./claim_forms
+import ./claim_screen
+import ./claims_screen
 import ./compare_screen
 import ./expert_forms
 import ./expert_screen
 import ./experts_screen
-import ./home_screen
 import ./layout { Layout }
 import ./people_screen
 import ./reset_screens

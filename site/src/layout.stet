@@ -34,6 +34,7 @@ pub view Shell(children: view()) in Layout {
     <header>
       <a class="brand" href="/"><Icon name={icons.split}/>"Second Source"</a>
       <nav>
+        <NavLink href="/" section="claims"><Icon name={icons.quote}/>"Claims"</NavLink>
         <NavLink href="/experts" section="experts"><Icon name={icons.users}/>"Experts"</NavLink>
         <NavLink href="/sources" section="sources"><Icon name={icons.library}/>"Sources"</NavLink>
         <NavLink href="/compare" section="compare">

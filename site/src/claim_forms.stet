@@ -1,0 +1,121 @@
+// The screens on which a checker enters a claim or corrects one.
+import editing { Draft }
+import router
+import text_search
+import widgets/combobox { Option, SelectField }
+import ../../src/claims { ClaimDetails }
+import ../../src/experts { ExpertCard }
+import ./layout { Field, Shell }
+
+const max_options = 50
+
+view NewClaimScreen() at "/claims/new" in Shell {
+  live everyone = await Server.experts.list()
+  live subjects = await Server.experts.subjects()
+  var draft = Draft<ClaimDetails>.blank()
+
+  <title>"Check a claim"</title>
+  <h1>"Check a claim"</h1>
+  if @everyone.is_empty() {
+    <p>"First an editor has to put someone on " <a href="/experts">"the list of experts"</a> "."</p>
+    return
+  }
+  <form
+    class="short-form"
+    edits={edit @draft}
+    key={1}
+    on.submit={
+      id = await Server.claims.add(form)
+      router.replace("/claims/{id}")
+    }
+  >
+    <QuestionFields draft={edit @draft} everyone={@everyone} subjects={@subjects}/>
+    <StoryFields draft={edit @draft}/>
+    <footer>
+      <button type="button" on.click={router.push("/")}>"Cancel"</button>
+      <button class="primary">"Find a second source"</button>
+    </footer>
+  </form>
+}
+
+view EditClaimScreen(id: Text) at "/claims/{id}/edit" in Shell {
+  live everyone = await Server.experts.list()
+  live subjects = await Server.experts.subjects()
+  live card = await Server.claims.one(id)
+  var draft = Draft.of(@card.saved.details)
+
+  <title>"Edit a claim"</title>
+  <h1>"Edit a claim"</h1>
+  <form
+    class="short-form"
+    edits={edit @draft}
+    key={id}
+    on.submit={
+      await Server.claims.update(id, form)
+      router.push("/claims/{id}")
+    }
+  >
+    <QuestionFields
+      draft={edit @draft}
+      everyone={@everyone}
+      subjects={@subjects}
+      saved={as_option(@card.consulted)}
+    />
+    <StoryFields draft={edit @draft}/>
+    <footer>
+      <button type="button" on.click={router.push("/claims/{id}")}>"Cancel"</button>
+      <button class="primary">"Save"</button>
+    </footer>
+  </form>
+}
+
+view QuestionFields(
+  edit draft: Draft<ClaimDetails>,
+  everyone: [ExpertCard],
+  subjects: [Text],
+  saved: Option? = none,
+) {
+  var search = ""
+  live matches =
+    everyone.map(expert => as_option(expert)).filter(it => text_search.contains(it.label, @search))
+
+  <label>"The claim" <textarea value={edit @draft.statement} required autofocus></textarea></label>
+  <label>
+    "Expert already consulted"
+    <SelectField
+      aria-label="Expert already consulted"
+      placeholder="Search by name or position"
+      value={edit @draft.consulted_id}
+      options={@matches[..min(@matches.size, max_options)]}
+      saved={saved}
+      on.search={@search = value}
+      required
+    />
+    <small>"If they aren't listed, ask an editor to record them and their sources."</small>
+  </label>
+  <label>
+    "Subject"
+    <select value={edit @draft.subject} required>
+      <option value="">"Choose…"</option>
+      for subject in subjects { <option value={subject}>{subject}</option> }
+
+      // A claim keeps its subject even if no expert has that any more.
+      if @draft.subject.value() is some(own) and not subjects.has(own) {
+        <option value={own}>{own}</option>
+      }
+    </select>
+  </label>
+}
+
+view StoryFields(edit draft: Draft<ClaimDetails>) {
+  <div class="columns">
+    <Field label="Story (optional)" value={edit @draft.story}/>
+    <Field label="Due (optional)" type="date" value={edit @draft.due}/>
+  </div>
+}
+
+// The position tells namesakes apart.
+fn as_option(expert: ExpertCard) -> Option {
+  if expert.position.is_blank() { return Option { value: expert.id, label: expert.name } }
+  Option { value: expert.id, label: "{expert.name} ({expert.position})" }
+}

@@ -1,0 +1,95 @@
+// The claims that a checker is looking for a second source on.
+import calls { Edit, Seen }
+import time
+import server/backend { Now, Tx, User }
+import server/private_rows { Private }
+import ./access
+import ./account
+import ./experts { ExpertCard }
+import ./records { Claim, Statement, Story, Subject }
+import ./state { State }
+
+// What a checker enters. `consulted_id` is none until they've picked someone.
+pub data ClaimDetails {
+  statement: Statement,
+  consulted_id: Text?,
+  subject: Subject,
+  story: Story,
+  due: time.Date?,
+}
+
+pub data SavedClaim { id: Text, details: ClaimDetails }
+
+pub data ClaimCard { saved: SavedClaim, consulted: ExpertCard, checker: Text, is_mine: Bool }
+
+// The user's own claims, newest first.
+export query mine(user: User, db: State) -> List<ClaimCard> {
+  access.own_claim_ids(db, user).reversed().map(id => card(db, user, id))
+}
+
+export query one(user: User, db: State, id: Text) -> ClaimCard { card(db, user, id) }
+
+export mutation add(
+  user: User,
+  now: Now,
+  edit db: State,
+  edit tx: Tx,
+  details: ClaimDetails,
+) -> Text {
+  check_not_past(details.due, now)
+  id = tx.new_id()
+  db.claims.insert(id, Private(user.id, checked(db, details)))
+  id
+}
+
+export mutation update(
+  user: User,
+  now: Now,
+  edit db: State,
+  id: Text,
+  change: Edit<ClaimDetails>,
+) -> ClaimDetails {
+  saved = access.own_claim(db, user, id)
+  edited = checked(db, change.over(ClaimDetails(saved)))
+  if edited.due != saved.due { check_not_past(edited.due, now) }
+  db.claims.put(id, Private(user.id, edited))
+  ClaimDetails(edited)
+}
+
+export mutation delete(user: User, edit db: State, seen: Seen<SavedClaim>) {
+  id = seen.value.id
+  seen.check_unchanged(SavedClaim { id, details: ClaimDetails(access.own_claim(db, user, id)) })
+  db.claims.remove(id)
+}
+
+pub fn card(db: State, user: User, id: Str) -> ClaimCard {
+  (checker_id, saved) = access.visible_claim(db, user, id)
+  ClaimCard {
+    saved: SavedClaim { id, details: ClaimDetails(saved) },
+    consulted: experts.card(db, saved.consulted_id),
+    checker: account.name_of(db, checker_id),
+    is_mine: checker_id == user.id,
+  }
+}
+
+fn ClaimDetails.new(saved: Claim) -> ClaimDetails {
+  Claim { statement, consulted_id, subject, story, due } = saved
+  ClaimDetails { statement, consulted_id, subject, story, due }
+}
+
+// Returns the claim as it should be saved.
+fn checked(db: State, details: ClaimDetails) -> Claim {
+  ClaimDetails { statement, subject, story, due, .. } = details
+  if details.consulted_id is some(consulted_id) and db.experts.has(consulted_id) {
+    return Claim { statement, consulted_id, subject, story, due }
+  }
+
+  fail calls.invalid("Choose an expert who is on the list.", field: "consulted_id")
+}
+
+// A day has only passed once it's over in every time zone, since the checker's isn't known.
+fn check_not_past(due: time.Date?, now: Moment) {
+  if due is some(day) and day < time.date(now - 12h) {
+    fail calls.invalid("That date has already passed.", field: "due")
+  }
+}

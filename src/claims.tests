@@ -1,0 +1,97 @@
+import test_tabs { css }
+import server/scenarios { TestClient, wait }
+import ./account { joined }
+import ./main { play }
+import ./sample { editor_with_sample, expert_id }
+
+with scenarios
+
+// A claim about sleep, on which the sample's Miriam Adler has been consulted.
+pub fn sleep_claim(client: TestClient, statement: Str = "Teens need sleep.") -> ClaimDetails {
+  consulted_id = expert_id(client, "Adler")
+  ClaimDetails { statement, consulted_id, subject: "Sleep", story: "", due: none }
+}
+
+pub fn add_claim(checker: TestClient, statement: Str = "Teens need sleep.") -> Text {
+  checker.send(Server.claims.add(sleep_claim(checker, statement)))
+}
+
+pub fn change_claim(checker: TestClient, id: Str, change: fn(edit ClaimDetails)) {
+  saved = checker.send(Server.claims.one(id)).saved.details
+  var changed = copy saved
+  change(edit changed)
+  _ = checker.send(Server.claims.update(id, Edit.of(saved, changed)))
+}
+
+test "a checker enters a claim, corrects it and deletes it" with test_tabs {
+  play(() => {
+    (_, tab) = (editor_with_sample(), joined("ann").open_tab("/"))
+    tab.click("Check a claim")
+    tab.type("The claim", "Teens need slep.")
+    tab.type("Expert already consulted", "adler")
+    tab.click(css("[role=option]"))
+    tab.type("Subject", "Sleep")
+    tab.type("Story (optional)", "Early Risers")
+    tab.type("Due (optional)", "2027-02-20")
+    tab.click("Find a second source")
+    expect tab.is_visible("That date has already passed.")
+    tab.type("Due (optional)", "2027-03-05")
+    tab.click("Find a second source")
+
+    tab.click("Edit")
+    tab.type("The claim", "Teens need sleep.")
+    tab.click("Save")
+    tab.click("Claims")
+    for text in ["Sleep · Early Risers", "First source: Miriam Adler", "Due Mar 5, 2027"] {
+      expect tab.is_visible(text)
+    }
+
+    tab.click("Teens need sleep.")
+    tab.click("Delete")
+    tab.click("Delete claim")
+    expect tab.is_visible("Enter a claim") and tab.count(css(".claims li")) == 0
+  })
+}
+
+test "a claim whose date passes is marked, and can still be edited" with test_tabs {
+  play(() => {
+    (_, ann) = (editor_with_sample(), joined("ann"))
+    id = add_claim(ann)
+    change_claim(ann, id, it => { it.due = time.Date.parse("2027-03-01") })
+    today = ann.open_tab("/")
+    expect today.is_visible("Due Mar 1, 2027")
+    today.close()
+    wait(24h)
+    expect ann.open_tab("/").is_visible("Was due Mar 1, 2027")
+    change_claim(ann, id, it => { it.story = "Early Risers" })
+  })
+}
+
+test "another checker can't open a claim, and an editor can read it but not change it"
+    with test_tabs {
+  play(() => {
+    (editor, ann, bo) = (editor_with_sample(), joined("ann"), joined("bo"))
+    id = add_claim(ann)
+    deleting = Server.claims.delete(Seen.of(ann.send(Server.claims.one(id)).saved))
+    expect bo.send(Server.claims.mine()).is_empty()
+    expect bo.send(Server.claims.one(id)) fails e and e.kind is :not_found
+    expect bo.send(deleting) fails e and e.kind is :not_found
+
+    tab = editor.open_tab("/claims/{id}")
+    expect tab.is_visible("Checker: ann") and not tab.is_visible("Edit")
+    expect editor.send(deleting) fails e and e.kind is :forbidden
+    expect change_claim(editor, id, it => { it.story = "Mine" }) fails e and e.kind is :forbidden
+  })
+}
+
+test "the expert whom a claim names has to be on the list, and to stay there" {
+  play(() => {
+    (editor, ann) = (editor_with_sample(), joined("ann"))
+    id = add_claim(ann)
+    expect change_claim(ann, id, it => { it.consulted_id = "gone" }) fails e
+      and e.message == "Choose an expert who is on the list."
+    adler = ann.send(Server.claims.one(id)).consulted
+    expect editor.send(Server.experts.delete(Seen.of(adler))) fails e
+      and e.message.contains("can't be deleted")
+  })
+}
