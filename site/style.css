@@ -34,6 +34,12 @@ a.statement:hover { text-decoration: underline }
 .steps h2 { display: flex; align-items: center; gap: 0.5rem }
 .steps svg { color: var(--primary-text) }
 
+.tiles { display: grid; grid-template-columns: repeat(auto-fill, minmax(min(26rem, 100%), 1fr)); gap: 1rem }
+.tile { display: flex; flex-direction: column; gap: 1rem }
+.tile > * { margin-block: 0 }
+.tile > .actions { margin-top: auto }
+.set-aside { background: var(--muted) }
+
 .picker { display: grid; gap: 0.375rem }
 .picker > span:first-child { font-weight: 500 }
 .picker > .link { justify-self: start }

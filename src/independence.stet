@@ -1,5 +1,5 @@
 // Decides whether two experts are independent. No other code does.
-import ./state { Sources }
+import ./state { Sources, State }
 import ./tracing { chain_to, is_chain, trace }
 
 // `untraced` means that one of the two has no recorded sources, so there's no telling. If they're
@@ -24,6 +24,12 @@ pub fn judge(sources: Sources, first: [Text], second: [Text]) -> Verdict {
     chain_to(sources, first, first_trail, shared),
     chain_to(sources, second, second_trail, shared),
   )
+}
+
+pub fn are_independent(db: State, first_id: Str, second_id: Str) -> Bool {
+  first = db.experts.get(first_id) else return false
+  second = db.experts.get(second_id) else return false
+  judge(db.sources, first.relies_on, second.relies_on) is :independent
 }
 
 fn nearest_shared(first: tracing.Trail, second: tracing.Trail) -> Text? {

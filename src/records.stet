@@ -1,6 +1,7 @@
 // The rows that the server saves. A form shows the message that follows each `where`.
 import email { Email }
 import time
+import unicode
 
 pub type UserName = Text
   where not it.is_blank() and it.char_count() <= 100, "Enter a name of up to 100 characters."
@@ -28,6 +29,10 @@ pub data Expert {
   subjects: List<Subject>,
   relies_on: List<Text>,
   is_willing: Bool,
+}
+
+pub fn Expert.covers(self, subject: Str) -> Bool {
+  @subjects.any(own => unicode.name_key(own) == unicode.name_key(subject))
 }
 
 pub type EmailAddress = Text

@@ -3,12 +3,15 @@ import calls
 import router
 import widgets/dialog
 import ../../src/claims { ClaimCard }
+import ../../src/suggestions
 import ./claim_parts { ClaimKicker, DueBadge }
 import ./expert_parts { Byline }
 import ./layout { Shell }
+import ./suggestion_lists { SuggestionLists }
 
 view ClaimScreen(id: Text) at "/claims/{id}" in Shell {
   live card = await Server.claims.one(id)
+  live found = await Server.suggestions.for_claim(id)
 
   <title>{@card.saved.details.statement}</title>
   <header>
@@ -26,6 +29,7 @@ view ClaimScreen(id: Text) at "/claims/{id}" in Shell {
       <DueBadge card={@card}/>
     </span>
   </div>
+  <SuggestionLists card={@card} found={@found}/>
 }
 
 view ClaimActions(card: ClaimCard) {

@@ -1,0 +1,77 @@
+// The experts on a claim's subject: those who are independent, and those who aren't.
+import ../../src/claims { ClaimCard }
+import ../../src/experts { ExpertCard }
+import ../../src/suggestions { SetAside, Suggestions }
+import ./connection { ConnectionDrawing }
+import ./expert_parts { Byline }
+import ./source_parts { SourceItem }
+
+pub view SuggestionLists(card: ClaimCard, found: Suggestions) {
+  <section aria-label="Independent">
+    <Heading title="Independent" count={found.independent.size}>
+      if card.consulted.relies_on.is_empty() {
+        "Nobody can be called independent until an editor records what {card.consulted.name} relies on."
+      } else if found.independent.is_empty() {
+        "No willing expert on this subject is known to be independent of {card.consulted.name}."
+      } else {
+        "Their recorded sources never meet those of {card.consulted.name}, at any depth."
+      }
+    </Heading>
+    <div class="tiles">
+      for expert in found.independent { <IndependentTile card={card} expert={expert}/> }
+    </div>
+  </section>
+  if not found.set_aside.is_empty() {
+    <SetAsideList first={card.consulted} entries={found.set_aside}/>
+  }
+  if not found.untraced.is_empty() { <UntracedList untraced={found.untraced}/> }
+}
+
+view Heading(title: Str, count: Int, children: view()) {
+  <hgroup><h2>"{title} " <span class="muted">"({count})"</span></h2><p>children()</p></hgroup>
+}
+
+view IndependentTile(card: ClaimCard, expert: ExpertCard) {
+  <article class="card tile">
+    <Byline expert={expert}/>
+    <ul class="links" aria-label="What {expert.name} relies on">
+      for source in expert.relies_on { <SourceItem source={source}/> }
+    </ul>
+    <div class="row actions">
+      <a class="button ghost" href="/compare?first={card.consulted.id}&second={expert.id}">
+        "Compare sources"
+      </a>
+    </div>
+  </article>
+}
+
+view SetAsideList(first: ExpertCard, entries: [SetAside]) {
+  <section aria-label="Set aside">
+    <Heading title="Set aside" count={entries.size}>
+      "They share an underlying source with {first.name}. Each arrow means “relies on”."
+    </Heading>
+    <div class="tiles">
+      for entry in entries key entry.expert.id {
+        <article class="card tile set-aside">
+          <Byline expert={entry.expert}/>
+          <ConnectionDrawing
+            first_name={first.name}
+            second_name={entry.expert.name}
+            connection={entry.connection}
+          />
+        </article>
+      }
+    </div>
+  </section>
+}
+
+view UntracedList(untraced: [ExpertCard]) {
+  <section aria-label="No telling">
+    <Heading title="No telling" count={untraced.size}>
+      "Two experts can only be compared once an editor has recorded sources for both."
+    </Heading>
+    <div class="tiles">
+      for expert in untraced { <Byline expert={expert}/> }
+    </div>
+  </section>
+}

@@ -1,0 +1,58 @@
+import test_tabs { BrowserTab, css }
+import server/scenarios { becomes_true }
+import ./account { joined }
+import ./claims { add_claim, change_claim }
+import ./experts { change_expert }
+import ./main { play }
+import ./sample { editor_with_sample, expert_id, source_id }
+import ./sources { set_links }
+
+with scenarios, test_tabs
+
+fn names_under(tab: BrowserTab, heading: Str) -> List<Text> {
+  tab.texts(css("[aria-label='{heading}'] .byline a"))
+}
+
+test "the willing experts on the subject are sorted by how they stand to the first" {
+  play(() => {
+    (_, ann) = (editor_with_sample(), joined("ann"))
+    tab = ann.open_tab("/claims/{add_claim(ann)}")
+
+    // Victor Shaw is independent too but isn't willing, and Emi Tanaka has another subject.
+    expect tab.texts(css("h2")) == ["Independent (2)", "Set aside (2)", "No telling (1)"]
+    expect names_under(tab, "Independent") == ["Ingrid Solheim", "Kwame Boateng"]
+    expect names_under(tab, "Set aside") == ["Priya Nair", "Tomás Reyes"]
+    expect names_under(tab, "No telling") == ["Hannah Lowe"]
+    expect tab.texts(css(".meeting a"))
+      == ["Later Bells study (2019)", "Northfield Teen Sleep Cohort"]
+    expect tab.texts(css(".connection ol:first-child li"))
+      == ["Miriam Adler", "Miriam Adler", "Later Bells study (2019)"]
+  })
+}
+
+test "the suggestions follow the links that an editor adds and removes" {
+  play(() => {
+    (editor, ann) = (editor_with_sample(), joined("ann"))
+    tab = ann.open_tab("/claims/{add_claim(ann)}")
+    set_links(editor, source_id(editor, "Statistics"), [source_id(editor, "Northfield")])
+    set_links(editor, source_id(editor, "Review"), [source_id(editor, "Council")])
+    expect becomes_true(
+      15s,
+      () => names_under(tab, "Independent") == ["Ingrid Solheim", "Tomás Reyes"],
+    )
+    expect names_under(tab, "Set aside") == ["Kwame Boateng", "Priya Nair"]
+  })
+}
+
+test "nobody is independent of a first source whose own sources aren't recorded" {
+  play(() => {
+    (editor, ann) = (editor_with_sample(), joined("ann"))
+    id = add_claim(ann)
+    change_claim(ann, id, it => { it.subject = "FARMING" })
+    change_expert(editor, expert_id(editor, "Adler"), it => { it.relies_on = [] })
+    tab = ann.open_tab("/claims/{id}")
+    expect tab.texts(css("h2")) == ["Independent (0)", "No telling (2)"]
+    expect names_under(tab, "No telling") == ["Kwame Boateng", "Luc Dubois"]
+    expect tab.has_text(css("main"), "until an editor records what Miriam Adler relies on")
+  })
+}
