@@ -3,7 +3,7 @@
 import calls
 import server/backend { User }
 import server/private_rows
-import ./records { Claim, Contact }
+import ./records { Claim, Contact, Request }
 import ./roles { Role }
 import ./state { State }
 
@@ -49,4 +49,21 @@ pub fn own_claim(db: State, user: User, id: Str) -> Claim {
   }
 
   saved
+}
+
+// ## Requests
+
+// To any other checker, a request seems not to exist.
+pub fn visible_request(db: State, user: User, id: Str) -> Request {
+  if db.requests.get(id) is some(request) and (request.checker_id == user.id or is_editor(user)) {
+    return request
+  }
+
+  fail calls.not_found("That request has been withdrawn.")
+}
+
+pub fn own_request(db: State, user: User, id: Str) -> Request {
+  request = visible_request(db, user, id)
+  if request.checker_id != user.id { fail calls.forbidden("That isn't your request.") }
+  request
 }

@@ -1,23 +1,26 @@
+import time
 import server/access_test { Customer }
 import server/scenarios { anonymous }
 import server/two_worlds
 import ./account { joined, signed_in }
-import ./claims { ClaimDetails }
-import ./experts { add_expert }
+import ./claims { ClaimDetails, sleep_claim }
 import ./main { play }
 import ./people { invited }
-import ./sources { add_study }
+import ./requests
+import ./sample { editor_with_sample, expert_id }
 
 // This fails if a checker can see or change what's another's, or use what's only for editors. It
 // finds each export by itself. What all checkers are meant to share is listed here.
 test "each route keeps users apart" with scenarios {
   set_time_limit(5m)
-  access_test.run(play, set_up_users, [
-    :shared("/_calls/account/join"),
-    :shared("/_calls/reset/*"),
-    :shared(reading_the_list),
-    :shared_input("/_calls/claims/add", "consulted_id"),  // Any checker may name any expert.
-  ])
+  access_test.run(play_with_sample, set_up_users, [:shared("/_calls/account/join /_calls/reset/*")])
+}
+
+fn play_with_sample(scene: fn()) {
+  play(() => {
+    _ = editor_with_sample()
+    scene()
+  })
 }
 
 // The test above lets a `:shared` route send anything. This one plays a scene twice, changing only
@@ -53,16 +56,15 @@ fn set_up_users(name: Str) -> Customer {
   expect signed_out.post("/_calls/sign_out", "").status() == 204
   ((clerk, _), (leaver, leaver_id)) =
     (invited("clerk-{name}", :editor), invited("left-{name}", :editor))
-  consulted_id = add_expert(admin, "First", [add_study(admin, "Study {name.size}")])
   details = ClaimDetails {
-    statement: "{name} says so.",
-    consulted_id,
-    subject: "Bees",
+    ..sleep_claim(user, "{name} says so."),
     story: name,
-    due: none,
+    due: time.Date.parse("2030-01-01"),
   }
 
-  _ = user.send(Server.claims.add(details))
+  claim_id = user.send(Server.claims.add(details))
+  _ = user.send(Server.requests.ask(claim_id, expert_id(user, "Solheim"), name))
+  _ = user.send(Server.claims.add(details))  // This one has no requests, so it can be deleted.
 
   Customer {
     people: [user],

@@ -20,7 +20,13 @@ pub data ClaimDetails {
 
 pub data SavedClaim { id: Text, details: ClaimDetails }
 
-pub data ClaimCard { saved: SavedClaim, consulted: ExpertCard, checker: Text, is_mine: Bool }
+pub data ClaimCard {
+  saved: SavedClaim,
+  consulted: ExpertCard,
+  checker: Text,
+  is_mine: Bool,
+  has_requests: Bool,
+}
 
 // The user's own claims, newest first.
 export query mine(user: User, db: State) -> List<ClaimCard> {
@@ -51,6 +57,12 @@ export mutation update(
 ) -> ClaimDetails {
   saved = access.own_claim(db, user, id)
   edited = checked(db, change.over(ClaimDetails(saved)))
+  if db.has_requests(id) and not edited.asks_the_same_as(saved) {
+    fail calls.invalid(
+      "An editor has been asked about this claim, so only its story and date can change."
+    )
+  }
+
   if edited.due != saved.due { check_not_past(edited.due, now) }
   db.claims.put(id, Private(user.id, edited))
   ClaimDetails(edited)
@@ -59,6 +71,10 @@ export mutation update(
 export mutation delete(user: User, edit db: State, seen: Seen<SavedClaim>) {
   id = seen.value.id
   seen.check_unchanged(SavedClaim { id, details: ClaimDetails(access.own_claim(db, user, id)) })
+  if db.has_requests(id) {
+    fail calls.invalid("An editor has been asked about this claim, so it can't be deleted.")
+  }
+
   db.claims.remove(id)
 }
 
@@ -69,6 +85,7 @@ pub fn card(db: State, user: User, id: Str) -> ClaimCard {
     consulted: experts.card(db, saved.consulted_id),
     checker: account.name_of(db, checker_id),
     is_mine: checker_id == user.id,
+    has_requests: db.has_requests(id),
   }
 }
 

@@ -18,7 +18,11 @@ import ./routes
 import ./state { database }
 
 // No other code can look inside a private row, so no query can get round these functions.
-claim never uses private_rows.read_as except [access.contact, access.visible_claim]
+claim never uses private_rows.read_as except [
+  access.contact,
+  access.visible_claim,
+  state.State.rules,
+]
 
 fn main() {
   system.private_file_modes()  // so that this machine's other users can't read what it saves

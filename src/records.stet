@@ -56,3 +56,24 @@ pub data Claim {
   story: Story,
   due: time.Date?,
 }
+
+// The story and the date don't bear on who would make a second source.
+pub fn Claim.asks_the_same_as(self, other: Claim) -> Bool {
+  @statement == other.statement
+    and @consulted_id == other.consulted_id
+    and @subject == other.subject
+}
+
+pub type Answer = granted | refused
+
+pub data Decision { answer: Answer, editor_id: Text, note: Note, decided_at: Moment }
+
+// A checker's request to be introduced to an expert. It's waiting while it has no decision.
+pub data Request {
+  claim_id: Text,
+  checker_id: Text,
+  expert_id: Text,
+  note: Note,
+  asked_at: Moment,
+  decision: Decision? = none,
+}

@@ -7,6 +7,7 @@ import ./claims
 import ./comparing
 import ./experts
 import ./people
+import ./requests
 import ./reset
 import ./sample
 import ./sources
@@ -27,6 +28,7 @@ pub fn add(edit router: backend.Router) {
   comparing.add_routes(edit router)
   experts.add_routes(edit router)
   people.add_routes(edit router)
+  requests.add_routes(edit router)
   reset.add_routes(edit router)
   sample.add_routes(edit router)
   sources.add_routes(edit router)

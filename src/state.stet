@@ -5,7 +5,8 @@ import server/members
 import server/private_rows { Private }
 import server/saved_state
 import server/store
-import ./records { Claim, Contact, Expert, Source, UserName }
+import ./records { Claim, Contact, Expert, Request, Source, UserName }
+import ./request_rules
 import ./roles { Role }
 
 pub data SourceIndexes { name: store.Index<Text>, relies_on: store.Index<Text> }
@@ -37,6 +38,26 @@ pub ClaimIndexes is store.Indexes<Text, Private<Claim>> {
   }
 }
 
+pub data RequestIndexes {
+  claim_id: store.Index<Text>,
+  checker: store.Index<Text>,
+  expert: store.Index<Text>,
+  unrefused: store.Index<(Text, Text)>,
+}
+
+pub RequestIndexes is store.Indexes<Text, Request> {
+  fn add_keys(edit self, _id: Text, request: Request) {
+    @claim_id.add(request.claim_id)
+    @checker.add(request.checker_id)
+    @expert.add(request.expert_id)
+
+    // A checker can only ask for the same introduction again after a refusal.
+    if request.decision?.answer != :refused {
+      @unrefused.add_unique((request.claim_id, request.expert_id))
+    }
+  }
+}
+
 pub type State {
   // By user id. Show these to others, and not email addresses.
   pub names: store.Table<Text, UserName> = store.Table(),
@@ -48,6 +69,7 @@ pub type State {
 
   // A claim gives away an unpublished story. Its owner is the checker who entered it.
   pub claims: store.Table<Text, Private<Claim>, store.InMemory, ClaimIndexes> = store.Table(),
+  pub requests: store.Table<Text, Request, store.InMemory, RequestIndexes> = store.Table(),
 }
 
 pub State is store.Tables
@@ -58,7 +80,11 @@ pub fn State.count_relying_on(self, source_id: Str) -> Int {
 }
 
 pub fn State.count_mentions_of(self, expert_id: Str) -> Int {
-  @claims.count_by(it => it.consulted, expert_id)
+  @claims.count_by(it => it.consulted, expert_id) + @requests.count_by(it => it.expert, expert_id)
+}
+
+pub fn State.has_requests(self, claim_id: Str) -> Bool {
+  @requests.count_by(it => it.claim_id, claim_id) > 0
 }
 
 fn State.has_sources(self, ids: [Text]) -> Bool { ids.all(id => @sources.has(id)) }
@@ -85,7 +111,7 @@ pub State is saved_state.Stored {
   // nothing is saved.
   fn rules(before: State, after: State, edit tx: saved_state.Tx) {
     // A new table won't compile until it's listed here. Give it a rule, or write `name: _`.
-    State { names, sources, experts, contacts, claims } = after
+    State { names, sources, experts, contacts, claims, requests: _ } = after
 
     is_editor = tx.role >= Role.editor.rank()
 
@@ -102,6 +128,36 @@ pub State is saved_state.Stored {
       and claims.all_new_values(before.claims, stored => stored.owner, id => id == tx.user_id)
     kept_claims = tx.keeps_rule("only its checker changes a claim", only_own_claims)
     proved require kept_claims
+
+    kept_requests = tx.keeps_rule(
+      "only a claim's checker makes or withdraws a request for it",
+      request_rules.only_checker_asks(before, after, tx.user_id),
+    )
+    proved require kept_requests
+
+    kept_deciders = tx.keeps_rule(
+      "only an editor decides a request, in their own name",
+      request_rules.only_editor_decides(before, after, tx.user_id, is_editor),
+    )
+    proved require kept_deciders
+
+    kept_decisions = tx.keeps_rule(
+      "a decision is never changed or erased",
+      request_rules.decisions_are_final(before, after),
+    )
+    proved require kept_decisions
+
+    kept_independence = tx.keeps_rule(
+      "only a willing, independent expert is asked for or introduced",
+      request_rules.only_second_sources(before, after),
+    )
+    proved require kept_independence
+
+    kept_questions = tx.keeps_rule(
+      "a claim's question doesn't change while it has requests",
+      request_rules.questions_are_fixed(before, after),
+    )
+    proved require kept_questions
   }
 
   // These are also tested on the rows that a new release starts with.

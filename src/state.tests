@@ -1,5 +1,6 @@
 // These tests break each rule on purpose. The mutations never do, so nothing else would notice if
 // a rule were weakened or removed.
+import ./records { Answer, Decision }
 
 fn study(name: Str, relies_on: List<Text> = []) -> Source {
   Source { name, kind: :study, note: "", relies_on }
@@ -17,14 +18,32 @@ fn claim_of(
   Private(checker_id, Claim { statement, consulted_id, subject: "Bees", story: "", due: none })
 }
 
+// Ann's request for an introduction.
+fn request_for(expert_id: Str) -> Request {
+  Request { claim_id: "asked", checker_id: "ann", expert_id, note: "", asked_at: Moment.epoch() }
+}
+
+fn decided(expert_id: Str, answer: Answer, editor_id: Str = "eve") -> Request {
+  decision = Decision { answer, editor_id, note: "", decided_at: Moment.epoch() }
+  Request { ..request_for(expert_id), decision }
+}
+
 fn starting_state() -> State {
   var db = State {}
   db.sources.insert("census", study("Census"))
   db.sources.insert("atlas", study("Atlas", ["census"]))
   db.sources.insert("trial", study("Trial"))
+  db.sources.insert("unused", study("Unused"))
   db.experts.insert("first", expert(["census"]))
   db.experts.insert("apart", expert(["trial"]))
+  db.experts.insert("spare", expert(["trial"]))
+  db.experts.insert("linked", expert(["atlas"]))
+  db.experts.insert("untraced", expert([]))
+  db.experts.insert("unwilling", expert(["trial"], is_willing: false))
   db.claims.insert("anns", claim_of("ann"))
+  db.claims.insert("asked", claim_of("ann"))
+  db.requests.insert("waiting", request_for("apart"))
+  db.requests.insert("refused", decided("spare", :refused))
   db
 }
 
@@ -53,7 +72,7 @@ test "nothing relies on a source that isn't listed" {
   expect not is_allowed("eve", db => db.sources.put("poll", study("Poll", ["census", "gone"])))
   expect not is_allowed("eve", db => db.experts.put("first", expert(["gone"])))
   expect not is_allowed("eve", db => db.sources.remove(each("census", "trial")))
-  expect is_allowed("eve", db => db.sources.remove("atlas"))
+  expect is_allowed("eve", db => db.sources.remove("unused"))
 }
 
 test "only an editor changes the experts or their contact details" {
@@ -72,5 +91,47 @@ test "only its checker changes a claim" {
 }
 
 test "an expert who is part of a fact-check isn't removed" {
-  expect not is_allowed("eve", db => db.experts.remove("first"))
+  expect not is_allowed("eve", db => db.experts.remove(each("first", "apart")))
+}
+
+test "only a claim's checker makes or withdraws a request for it" {
+  user = each("ann", "bo", "eve")
+  expect is_allowed(user, db => db.requests.put("new", request_for("spare"))) == (user == "ann")
+  expect is_allowed(user, db => db.requests.remove("waiting")) == (user == "ann")
+
+  bos = Request { ..request_for("spare"), checker_id: "bo" }
+  expect not is_allowed(user, db => db.requests.put(each("new", "waiting"), bos))
+}
+
+test "only an editor decides a request, in their own name" {
+  (user, signer) = (each("ann", "eve"), each("ann", "eve"))
+  request = decided("apart", each(Answer.granted, Answer.refused), signer)
+  expect is_allowed(user, db => db.requests.put("waiting", request))
+    == (user == "eve" and signer == "eve")
+  expect not is_allowed("ann", db => db.requests.put("new", decided("spare", :granted, signer)))
+}
+
+test "a decision is never changed or erased" {
+  expect not is_allowed("eve", db => db.requests.put("refused", decided("spare", :granted)))
+  expect not is_allowed("ann", db => db.requests.put("refused", request_for("spare")))
+  expect not is_allowed("ann", db => db.requests.remove("refused"))
+}
+
+test "only a willing, independent expert is asked for or introduced" {
+  unfit = each("first", "linked", "untraced", "unwilling", "gone")
+  expect not is_allowed("ann", db => db.requests.put("new", request_for(unfit)))
+
+  answer = each(Answer.granted, Answer.refused)
+  may_decide = is_allowed("eve", db => {
+    db.sources.put("trial", study("Trial", ["atlas"]))
+    db.requests.put("waiting", decided("apart", answer))
+  })
+
+  expect may_decide == (answer is :refused)
+}
+
+test "a claim's question doesn't change while it has requests" {
+  expect not is_allowed("ann", db => db.claims.put("asked", claim_of("ann", "Bees hum.")))
+  expect not is_allowed("ann", db => db.claims.put("asked", claim_of("ann", consulted_id: "spare")))
+  expect not is_allowed("ann", db => db.claims.remove("asked"))
 }

@@ -55,12 +55,18 @@ view EditClaimScreen(id: Text) at "/claims/{id}/edit" in Shell {
       router.push("/claims/{id}")
     }
   >
-    <QuestionFields
-      draft={edit @draft}
-      everyone={@everyone}
-      subjects={@subjects}
-      saved={as_option(@card.consulted)}
-    />
+    if @card.has_requests {
+      <p class="alert">
+        "An editor has been asked about this claim, so only its story and date can change."
+      </p>
+    } else {
+      <QuestionFields
+        draft={edit @draft}
+        everyone={@everyone}
+        subjects={@subjects}
+        saved={as_option(@card.consulted)}
+      />
+    }
     <StoryFields draft={edit @draft}/>
     <footer>
       <button type="button" on.click={router.push("/claims/{id}")}>"Cancel"</button>

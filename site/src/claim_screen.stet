@@ -36,21 +36,23 @@ view ClaimActions(card: ClaimCard) {
   live decision = calls.deciding_on(card.saved)
 
   <div class="row">
-    <button
-      class="ghost"
-      on.click={
-        if await dialog.confirm(
-          "Delete this claim?",
-          accept: "Delete claim",
-          is_destructive: true,
-        ) {
-          await Server.claims.delete(@decision.seen)
-          router.replace("/")
+    if not card.has_requests {
+      <button
+        class="ghost"
+        on.click={
+          if await dialog.confirm(
+            "Delete this claim?",
+            accept: "Delete claim",
+            is_destructive: true,
+          ) {
+            await Server.claims.delete(@decision.seen)
+            router.replace("/")
+          }
         }
-      }
-    >
-      "Delete"
-    </button>
+      >
+        "Delete"
+      </button>
+    }
     <a class="button" href="/claims/{card.saved.id}/edit">"Edit"</a>
   </div>
 }

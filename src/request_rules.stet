@@ -1,0 +1,53 @@
+// The rules about requests for an introduction. `State.rules` applies each one to every change.
+import server/private_rows { Private }
+import ./independence { are_independent }
+import ./records { Claim, Request }
+import ./state { State }
+
+// All that anyone else may change in a request is its decision.
+pub fn only_checker_asks(before: State, after: State, user_id: Str) -> Bool {
+  after.requests.all_changes(before.requests, (_, was, now) => match (was, now) {
+    (none, some(added)) =>
+      added.checker_id == user_id and after.claims.get(added.claim_id)?.owner == user_id
+    (some(removed), none) => removed.checker_id == user_id
+    (some(earlier), some(later)) => later == Request { ..earlier, decision: later.decision }
+    (none, none) => true
+  })
+}
+
+pub fn only_editor_decides(before: State, after: State, user_id: Str, is_editor: Bool) -> Bool {
+  after.requests.all_new_values(
+    before.requests,
+    request => request.decision,
+    decision => decision is none or (is_editor and decision?.editor_id == user_id),
+  )
+}
+
+pub fn decisions_are_final(before: State, after: State) -> Bool {
+  after.requests.all_old_rows(before.requests, request => request.decision is none)
+}
+
+// This is about the moments of asking and granting. An editor can still record a link afterward.
+pub fn only_second_sources(before: State, after: State) -> Bool {
+  after.requests.all_changes(before.requests, (_, _, now) => {
+    request = now else return true
+    if request.decision?.answer == :refused { return true }
+    asked_about = opened(after.claims.get(request.claim_id)) else return false
+    after.experts.get(request.expert_id)?.is_willing == true
+      and are_independent(after, asked_about.consulted_id, request.expert_id)
+  })
+}
+
+pub fn questions_are_fixed(before: State, after: State) -> Bool {
+  after.claims.all_changes(before.claims, (id, was, now) => {
+    not after.has_requests(id)
+      or (opened(was) is some(earlier)
+        and opened(now) is some(later)
+        and later.asks_the_same_as(earlier))
+  })
+}
+
+fn opened(stored: Private<Claim>?) -> Claim? {
+  row = try stored
+  copy try row.read(private_rows.read_as(row.owner))
+}

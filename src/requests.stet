@@ -1,0 +1,63 @@
+// Asking for an introduction to an expert, and what can then be done with the request.
+import calls
+import server/backend { Tx, User }
+import ./access
+import ./account
+import ./experts
+import ./independence
+import ./records { Note, Request }
+import ./state { State }
+
+export mutation ask(
+  user: User,
+  edit db: State,
+  edit tx: Tx,
+  claim_id: Text,
+  expert_id: Text,
+  note: Note,
+) -> Text {
+  saved = access.own_claim(db, user, claim_id)
+  if db.requests.find(it => it.unrefused, (claim_id, expert_id)) is not none {
+    fail calls.invalid("You've already asked for that introduction.")
+  }
+
+  expert = experts.find(db, expert_id)
+  if not expert.covers(saved.subject) {
+    fail calls.invalid("{expert.name} isn't listed under {saved.subject}.")
+  }
+
+  if obstacle(db, saved.consulted_id, expert_id) is some(reason) { fail calls.invalid(reason) }
+
+  id = tx.new_id()
+  db.requests.insert(id, Request {
+    claim_id,
+    checker_id: user.id,
+    expert_id,
+    note,
+    asked_at: tx.now,
+  })
+
+  id
+}
+
+export mutation withdraw(user: User, edit db: State, id: Text) {
+  check_is_waiting(db, access.own_request(db, user, id))
+  db.requests.remove(id)
+}
+
+// Returns why this expert can't be introduced as a second source, or none if they can.
+pub fn obstacle(db: State, consulted_id: Str, expert_id: Str) -> Text? {
+  (first, second) = (experts.find(db, consulted_id), experts.find(db, expert_id))
+  if not second.is_willing { return "{second.name} isn't taking requests now." }
+  match independence.judge(db.sources, first.relies_on, second.relies_on) {
+    :independent => none
+    :connected(..) => "{second.name} shares a source with {first.name}, so isn't independent."
+    :untraced => "There's no telling whether {second.name} is independent of {first.name} until both have recorded sources."
+  }
+}
+
+fn check_is_waiting(db: State, request: Request) {
+  decision = request.decision else return
+  editor = account.name_of(db, decision.editor_id)
+  fail calls.invalid("{editor} has already {decision.answer.name} that request.")
+}
