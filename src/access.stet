@@ -14,12 +14,28 @@ pub fn check_is_editor(user: User) {
   if not is_editor(user) { fail calls.forbidden("Only an editor can do that.") }
 }
 
-pub fn contact(db: State, user: User, expert_id: Str) -> Contact? {
-  claim if result is not none { user.role >= Role.editor.rank() }
+// ## Contact details
 
-  if not is_editor(user) { return none }
+// A checker sees these only after their own request is granted, and while the expert stays willing.
+pub fn contact(db: State, user: User, expert_id: Str) -> Contact? {
+  claim if result is not none and user.role < Role.editor.rank() {
+    any id: Text {
+      db.requests.row(id) is some(request)
+        and request.checker_id == user.id
+        and request.expert_id == expert_id
+        and request.decision?.answer == :granted
+    }
+  }
+
+  if not is_editor(user) and not is_introduced(db, user, expert_id) { return none }
   stored = try db.contacts.get(expert_id)
   copy try stored.read(private_rows.read_as(expert_id))
+}
+
+fn is_introduced(db: State, user: User, expert_id: Str) -> Bool {
+  asked = db.requests.all_with_key(it => it.expert, expert_id).values()
+  db.experts.get(expert_id)?.is_willing == true
+    and asked.any(request => request.checker_id == user.id and request.is_granted())
 }
 
 // ## Claims
@@ -52,6 +68,17 @@ pub fn own_claim(db: State, user: User, id: Str) -> Claim {
 }
 
 // ## Requests
+
+// An editor gets everyone's, and a checker their own. They're oldest first, each after its id.
+pub fn visible_requests(db: State, user: User) -> List<(Text, Request)> {
+  if is_editor(user) { return db.requests.all().to_list() }
+  db.requests.all_with_key(it => it.checker, user.id).to_list()
+}
+
+pub fn requests_for_claim(db: State, user: User, claim_id: Str) -> List<(Text, Request)> {
+  _ = visible_claim(db, user, claim_id)
+  db.requests.all_with_key(it => it.claim_id, claim_id).to_list()
+}
 
 // To any other checker, a request seems not to exist.
 pub fn visible_request(db: State, user: User, id: Str) -> Request {

@@ -8,12 +8,16 @@ import ./main { play }
 import ./people { invited }
 import ./requests
 import ./sample { editor_with_sample, expert_id }
+import ./comparing
 
 // This fails if a checker can see or change what's another's, or use what's only for editors. It
 // finds each export by itself. What all checkers are meant to share is listed here.
 test "each route keeps users apart" with scenarios {
   set_time_limit(5m)
-  access_test.run(play_with_sample, set_up_users, [:shared("/_calls/account/join /_calls/reset/*")])
+  access_test.run(play_with_sample, set_up_users, [
+    :shared("/_calls/account/join /_calls/reset/*"),
+    :shared(reading_the_list),
+  ])
 }
 
 fn play_with_sample(scene: fn()) {
@@ -65,12 +69,13 @@ fn set_up_users(name: Str) -> Customer {
   claim_id = user.send(Server.claims.add(details))
   _ = user.send(Server.requests.ask(claim_id, expert_id(user, "Solheim"), name))
   _ = user.send(Server.claims.add(details))  // This one has no requests, so it can be deleted.
+  _ = user.send(Server.comparing.compare(expert_id(user, "Adler"), expert_id(user, "Reyes")))
 
   Customer {
     people: [user],
     staff: [copy admin, copy clerk],  // They may see every user's data.
     staff_only: [
-      "/_calls/people/* /_calls/sample/*",
+      "/_calls/people/* /_calls/sample/* /_calls/requests/decide",
       "/_calls/sources/* /_calls/experts/* except {reading_the_list}",
     ],
     refused: [(signed_out, "/_calls/account/me"), (clerk, only_for_admins)],

@@ -77,3 +77,5 @@ pub data Request {
   asked_at: Moment,
   decision: Decision? = none,
 }
+
+pub fn Request.is_granted(self) -> Bool { @decision?.answer == :granted }

@@ -5,7 +5,7 @@ import ./access
 import ./account
 import ./experts
 import ./independence
-import ./records { Note, Request }
+import ./records { Answer, Decision, Note, Request }
 import ./state { State }
 
 export mutation ask(
@@ -43,6 +43,33 @@ export mutation ask(
 export mutation withdraw(user: User, edit db: State, id: Text) {
   check_is_waiting(db, access.own_request(db, user, id))
   db.requests.remove(id)
+}
+
+// An id is enough to say what the editor saw, since a request and its claim's question can't
+// change.
+export mutation decide(
+  user: User,
+  edit db: State,
+  edit tx: Tx,
+  id: Text,
+  answer: Answer,
+  note: Note,
+) {
+  access.check_is_editor(user)
+  request = access.visible_request(db, user, id)
+  check_is_waiting(db, request)
+  match answer {
+    :granted => {
+      (_, saved) = access.visible_claim(db, user, request.claim_id)
+      if obstacle(db, saved.consulted_id, request.expert_id) is some(reason) {
+        fail calls.invalid(reason)
+      }
+    }
+    :refused => if note.is_blank() { fail calls.invalid("Tell the checker why.", field: "note") }
+  }
+
+  decision = Decision { answer, editor_id: user.id, note, decided_at: tx.now }
+  db.requests.put(id, Request { ..request, decision })
 }
 
 // Returns why this expert can't be introduced as a second source, or none if they can.

@@ -1,15 +1,31 @@
 import calls { Seen }
-import server/scenarios { TestClient, stored_rows }
+import tasks
+import server/scenarios { TestClient, kill, start, stored_rows }
 import ./account { joined }
 import ./claims { add_claim, change_claim }
+import ./experts { change_expert }
 import ./main { play }
-import ./sample { editor_with_sample, expert_id }
+import ./people { invited }
+import ./sample { editor_with_sample, expert_id, source_id }
+import ./sources { set_links }
+import ./introductions
 
 with scenarios
 
 // Asks for an introduction to one of the sample's experts.
 pub fn ask_for(checker: TestClient, claim_id: Str, surname: Str) -> Text {
   checker.send(Server.requests.ask(claim_id, expert_id(checker, surname), ""))
+}
+
+pub fn grant(editor: TestClient, id: Str) { editor.send(Server.requests.decide(id, :granted, "")) }
+
+pub fn refuse(editor: TestClient, id: Str) {
+  editor.send(Server.requests.decide(id, :refused, "Too busy."))
+}
+
+fn email_of(client: TestClient, surname: Str) -> Text? {
+  contact = try client.send(Server.experts.profile(expert_id(client, surname))).contact
+  contact.email
 }
 
 test "only a willing, independent expert on the subject can be asked for" {
@@ -65,5 +81,88 @@ test "a request fixes its claim's question, and keeps the claim and the expert f
     card = editor.send(Server.experts.profile(solheim)).card
     expect editor.send(Server.experts.delete(Seen.of(card))) fails e
       and e.message.contains("can't be deleted")
+  })
+}
+
+// ## Decisions
+
+test "a grant shows one expert's details to one checker, even after a restart" {
+  play(() => {
+    (editor, ann, bo) = (editor_with_sample(), joined("ann"), joined("bo"))
+    (anns, bos) = (ask_for(ann, add_claim(ann), "Solheim"), ask_for(bo, add_claim(bo), "Solheim"))
+    expect grant(ann, anns) fails e and e.kind is :forbidden
+    expect email_of(ann, "Solheim") is none
+
+    grant(editor, anns)
+    kill()
+    start([])
+    expect email_of(ann, "Solheim") == "solheim@experts.example"
+    expect email_of(ann, "Boateng") is none and email_of(ann, "Adler") is none
+    expect email_of(bo, "Solheim") is none
+    refuse(editor, bos)
+    expect email_of(bo, "Solheim") is none
+  })
+}
+
+test "a decision is final, but a checker who was refused can ask again" {
+  play(() => {
+    (editor, ann) = (editor_with_sample(), joined("ann"))
+    claim_id = add_claim(ann)
+    id = ask_for(ann, claim_id, "Solheim")
+    refuse(editor, id)
+    expect grant(editor, id) fails e and e.message == "Admin has already refused that request."
+    expect ann.send(Server.requests.withdraw(id)) fails e and e.message.contains("already refused")
+    grant(editor, ask_for(ann, claim_id, "Solheim"))
+    expect ask_for(ann, claim_id, "Solheim") fails e and e.message.contains("already asked")
+  })
+}
+
+test "a request can't be granted once the two experts' sources have come to meet" {
+  play(() => {
+    (editor, ann) = (editor_with_sample(), joined("ann"))
+    id = ask_for(ann, add_claim(ann), "Solheim")
+    set_links(editor, source_id(editor, "Polar"), [source_id(editor, "Council")])
+    expect grant(editor, id) fails e and e.message.contains("shares a source with Miriam Adler")
+    refuse(editor, id)
+  })
+}
+
+test "an expert who stops being willing is no longer introduced, and their details are hidden" {
+  play(() => {
+    (editor, ann) = (editor_with_sample(), joined("ann"))
+    grant(editor, ask_for(ann, add_claim(ann), "Solheim"))
+    later = ask_for(ann, add_claim(ann), "Solheim")
+    change_expert(editor, expert_id(editor, "Solheim"), it => { it.is_willing = false })
+    expect email_of(ann, "Solheim") is none
+    expect grant(editor, later) fails e and e.message == "Ingrid Solheim isn't taking requests now."
+  })
+}
+
+test "of a grant, a refusal and a withdrawal at once, exactly one takes effect" {
+  play(() => {
+    (editor, ann, (eve, _)) = (editor_with_sample(), joined("ann"), invited("eve", :editor))
+    id = ask_for(ann, add_claim(ann), "Solheim")
+    racing = [
+      editor.new_call(Server.requests.decide(id, :granted, "")),
+      eve.new_call(Server.requests.decide(id, :refused, "No.")),
+      ann.new_call(Server.requests.withdraw(id)),
+    ]
+
+    simulate(only: [], () => {
+      statuses = tasks.map_index(racing.size, i => racing[i].send().status())
+      expect statuses.count(status => status == 200) == 1 and statuses.all(status => status < 500)
+      expect (email_of(ann, "Solheim") is not none) == (statuses[0] == 200)
+    })
+  })
+}
+
+test "a request is saved once, even if the server crashes or its disk fails" {
+  play(() => {
+    (editor, ann) = (editor_with_sample(), joined("ann"))
+    asking = Server.requests.ask(add_claim(ann), expert_id(ann, "Solheim"), "")
+    same_call = ann.with_header("idempotency-key", "first-request")
+    _ = simulate(() => same_call.post_call(asking))
+    id = same_call.send(asking)
+    expect editor.send(Server.introductions.waiting()).map(card => card.id) == [id]
   })
 }

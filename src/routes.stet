@@ -6,6 +6,7 @@ import ./account_mail
 import ./claims
 import ./comparing
 import ./experts
+import ./introductions
 import ./people
 import ./requests
 import ./reset
@@ -27,6 +28,7 @@ pub fn add(edit router: backend.Router) {
   claims.add_routes(edit router)
   comparing.add_routes(edit router)
   experts.add_routes(edit router)
+  introductions.add_routes(edit router)
   people.add_routes(edit router)
   requests.add_routes(edit router)
   reset.add_routes(edit router)
