@@ -40,7 +40,8 @@ pub fn only_second_sources(before: State, after: State) -> Bool {
 
 pub fn questions_are_fixed(before: State, after: State) -> Bool {
   after.claims.all_changes(before.claims, (id, was, now) => {
-    not after.has_requests(id)
+    was is none
+      or not after.has_requests(id)
       or (opened(was) is some(earlier)
         and opened(now) is some(later)
         and later.asks_the_same_as(earlier))
