@@ -40,6 +40,16 @@ a.statement:hover { text-decoration: underline }
 .tile > .actions { margin-top: auto }
 .set-aside { background: var(--muted) }
 
+.count { margin-inline-start: 0.35rem }
+.about { display: grid; gap: 0.25rem; padding-bottom: 1rem; border-bottom: 1px solid var(--border) }
+.request .byline { flex: 1 }
+.request .contact { padding: 0.9rem; border-radius: var(--radius); background: var(--success-soft) }
+.contact li { white-space: pre-line; overflow-wrap: anywhere }
+.remark { padding-inline-start: 0.75rem; border-inline-start: 2px solid var(--border) }
+.standing { display: flex; align-items: center; gap: 0.5rem; color: var(--success); font-weight: 500 }
+.standing svg { flex: none }
+.standing.broken { color: var(--destructive) }
+
 .picker { display: grid; gap: 0.375rem }
 .picker > span:first-child { font-weight: 500 }
 .picker > .link { justify-self: start }

@@ -12,6 +12,7 @@ import ./expert_screen
 import ./experts_screen
 import ./layout { Layout }
 import ./people_screen
+import ./requests_screen
 import ./reset_screens
 import ./sign_in { SignInForm }
 import ./source_screen

@@ -2,16 +2,22 @@
 import calls
 import router
 import widgets/dialog
+import ../../src/account
 import ../../src/claims { ClaimCard }
+import ../../src/introductions
 import ../../src/suggestions
 import ./claim_parts { ClaimKicker, DueBadge }
 import ./expert_parts { Byline }
 import ./layout { Shell }
+import ./request_tile { RequestTile }
 import ./suggestion_lists { SuggestionLists }
 
 view ClaimScreen(id: Text) at "/claims/{id}" in Shell {
+  live me = await Server.account.me()
   live card = await Server.claims.one(id)
   live found = await Server.suggestions.for_claim(id)
+  live requests = await Server.introductions.for_claim(id)
+  live asked_ids = @requests.filter(it => it.decision?.answer != :refused).map(it => it.expert.id)
 
   <title>{@card.saved.details.statement}</title>
   <header>
@@ -29,7 +35,17 @@ view ClaimScreen(id: Text) at "/claims/{id}" in Shell {
       <DueBadge card={@card}/>
     </span>
   </div>
-  <SuggestionLists card={@card} found={@found}/>
+  if not @requests.is_empty() {
+    <section>
+      <h2>"Introductions"</h2>
+      <div class="tiles">
+        for request in @requests {
+          <RequestTile request={request} is_editor={@me.is_editor}/>
+        }
+      </div>
+    </section>
+  }
+  <SuggestionLists card={@card} found={@found} asked_ids={@asked_ids}/>
 }
 
 view ClaimActions(card: ClaimCard) {

@@ -6,6 +6,7 @@ import widgets/dialog
 import widgets/menus
 import widgets/toasts
 import ../../src/account
+import ../../src/introductions
 import ./sign_in { SignInAgain }
 
 // Goes around every screen, including those that a visitor sees.
@@ -27,6 +28,7 @@ pub view Layout(children: view()) {
 // Goes around the screens that need an account.
 pub view Shell(children: view()) in Layout {
   live me = await Server.account.me()
+  live waiting = await Server.introductions.waiting_count()
 
   task live { await Server.follow_changes() }
 
@@ -35,6 +37,15 @@ pub view Shell(children: view()) in Layout {
       <a class="brand" href="/"><Icon name={icons.split}/>"Second Source"</a>
       <nav>
         <NavLink href="/" section="claims"><Icon name={icons.quote}/>"Claims"</NavLink>
+        <NavLink href="/requests" section="requests">
+          <Icon name={icons.handshake}/>
+          <span>
+            "Requests"
+            if @waiting > 0 {
+              <span class="badge primary count" title="Waiting">"{@waiting}"</span>
+            }
+          </span>
+        </NavLink>
         <NavLink href="/experts" section="experts"><Icon name={icons.users}/>"Experts"</NavLink>
         <NavLink href="/sources" section="sources"><Icon name={icons.library}/>"Sources"</NavLink>
         <NavLink href="/compare" section="compare">

@@ -2,11 +2,13 @@
 import ../../src/claims { ClaimCard }
 import ../../src/experts { ExpertCard }
 import ../../src/suggestions { SetAside, Suggestions }
+import ./ask_button { AskButton }
 import ./connection { ConnectionDrawing }
 import ./expert_parts { Byline }
 import ./source_parts { SourceItem }
 
-pub view SuggestionLists(card: ClaimCard, found: Suggestions) {
+// `asked_ids` are the experts for whom a request is waiting or has been granted.
+pub view SuggestionLists(card: ClaimCard, found: Suggestions, asked_ids: [Text]) {
   <section aria-label="Independent">
     <Heading title="Independent" count={found.independent.size}>
       if card.consulted.relies_on.is_empty() {
@@ -18,7 +20,9 @@ pub view SuggestionLists(card: ClaimCard, found: Suggestions) {
       }
     </Heading>
     <div class="tiles">
-      for expert in found.independent { <IndependentTile card={card} expert={expert}/> }
+      for expert in found.independent {
+        <IndependentTile card={card} expert={expert} is_asked={asked_ids.has(expert.id)}/>
+      }
     </div>
   </section>
   if not found.set_aside.is_empty() {
@@ -31,7 +35,7 @@ view Heading(title: Str, count: Int, children: view()) {
   <hgroup><h2>"{title} " <span class="muted">"({count})"</span></h2><p>children()</p></hgroup>
 }
 
-view IndependentTile(card: ClaimCard, expert: ExpertCard) {
+view IndependentTile(card: ClaimCard, expert: ExpertCard, is_asked: Bool) {
   <article class="card tile">
     <Byline expert={expert}/>
     <ul class="links" aria-label="What {expert.name} relies on">
@@ -41,6 +45,11 @@ view IndependentTile(card: ClaimCard, expert: ExpertCard) {
       <a class="button ghost" href="/compare?first={card.consulted.id}&second={expert.id}">
         "Compare sources"
       </a>
+      if is_asked {
+        <span class="muted end">"Already requested"</span>
+      } else if card.is_mine {
+        <AskButton claim_id={card.saved.id} expert={expert}/>
+      }
     </div>
   </article>
 }

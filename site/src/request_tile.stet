@@ -1,0 +1,113 @@
+// One request for an introduction, with its answer or the buttons that give one.
+import icons { Icon }
+import widgets/relative_time { RelativeTime }
+import widgets/toasts
+import ../../src/introductions { RequestCard }
+import ../../src/records { Answer }
+import ../../src/requests
+import ./expert_parts { Byline, ContactLines }
+
+// `children` go at the top, to say which claim it's for.
+pub view RequestTile(request: RequestCard, is_editor: Bool, children: view()) {
+  <article class="card tile request">
+    children()
+    <div class="row">
+      <Byline expert={request.expert}/><AnswerBadge answer={request.decision?.answer}/>
+    </div>
+    <StandingLine request={request}/>
+    <Remark who={request.about.checker} did="asked" at={request.asked_at} note={request.note}/>
+    if request.decision is some(decision) {
+      <Remark
+        who={decision.editor}
+        did="{decision.answer.name} it"
+        at={decision.decided_at}
+        note={decision.note}
+      />
+    }
+    if request.contact is some(contact) { <ContactLines contact={contact}/> }
+    if not request.expert.is_willing {
+      <p class="alert warning">"{request.expert.name} is no longer willing to be contacted."</p>
+    }
+    if request.decision is none {
+      if is_editor { <DecisionForm request={request}/> }
+      if request.about.is_mine { <WithdrawButton request={request}/> }
+    }
+  </article>
+}
+
+view AnswerBadge(answer: Answer?) {
+  match answer {
+    none => <span class="badge warning end">"Waiting"</span>
+    some(:granted) => <span class="badge success end">"Granted"</span>
+    some(:refused) => <span class="badge end">"Refused"</span>
+  }
+}
+
+view StandingLine(request: RequestCard) {
+  first = request.about.consulted
+
+  <a
+    class="standing"
+    class.broken={request.standing is not :independent}
+    href="/compare?first={first.id}&second={request.expert.id}"
+  >
+    <Icon name={if request.standing is :independent { icons.split } else { icons.triangle_alert }}/>
+    match request.standing {
+      :independent => "Independent of {first.name}"
+      :untraced => "No longer known to be independent of {first.name}"
+      :connected(
+        connection
+      ) => "No longer independent of {first.name}. Both trace back to {connection.shared.name}."
+    }
+  </a>
+}
+
+view Remark(who: Str, did: Str, at: Moment, note: Str) {
+  <div class="remark">
+    <small class="muted">"{who} {did} · " <RelativeTime at={at} is_past={true}/></small>
+    if not note.is_blank() { <p class="note">{note}</p> }
+  </div>
+}
+
+view DecisionForm(request: RequestCard) {
+  live whose = "{request.about.checker}'s request for {request.expert.name}"
+
+  <form
+    class="actions"
+    on.submit={
+      await Server.requests.decide(request.id, form)
+      toasts.show("Your decision is saved.", kind: :success)
+    }
+  >
+    <div>
+      <textarea
+        name="note"
+        rows="1"
+        aria-label="Note on {@whose}"
+        placeholder="A note for {request.about.checker}. A refusal needs one."
+      ></textarea>
+    </div>
+    <div class="row">
+      <button class="end" name="answer" value="refused" aria-label="Refuse {@whose}">
+        "Refuse"
+      </button>
+      if request.can_be_granted {
+        <button class="primary" name="answer" value="granted" aria-label="Grant {@whose}">
+          "Grant"
+        </button>
+      }
+    </div>
+  </form>
+}
+
+view WithdrawButton(request: RequestCard) {
+  <div class="row actions">
+    <button
+      class="end"
+      aria-label="Withdraw the request for {request.expert.name}"
+      on.click={await Server.requests.withdraw(request.id)}
+    >
+      "Withdraw"
+    </button>
+  </div>
+}

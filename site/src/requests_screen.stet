@@ -1,0 +1,77 @@
+// The editors' queue of requests. A checker sees just their own.
+import widgets/tabs { Panel, Tabs }
+import ../../src/account
+import ../../src/introductions { RequestCard }
+import ./claim_parts { ClaimKicker, DueBadge }
+import ./layout { Shell }
+import ./request_tile { RequestTile }
+
+type Pile = waiting | decided
+
+view RequestsScreen(edit pile: Pile = :waiting, page: u16 = 0) at "/requests" in Shell {
+  live me = await Server.account.me()
+  live waiting = await Server.introductions.waiting()
+  live decided = await Server.introductions.decided(page)
+
+  <title>"Requests"</title>
+  <header>
+    <hgroup>
+      <h1>"Requests"</h1>
+      <p>
+        if @me.is_editor {
+          "Granting one shows the expert's contact details to that checker alone."
+        } else {
+          "The introductions that you've asked for."
+        }
+      </p>
+    </hgroup>
+  </header>
+  <Tabs
+    id="piles"
+    aria-label="Which requests"
+    items={Pile.all}
+    selected={@pile}
+    on.select={@pile = value}
+  >
+    view label(choice) {
+      if choice is :waiting { "Waiting ({@waiting.size})" } else { "Decided" }
+    }
+  </Tabs>
+  <Panel id="piles" class="stack">
+    if @pile is :waiting {
+      <RequestTiles cards={@waiting} is_editor={@me.is_editor} empty="No requests are waiting."/>
+    } else {
+      <RequestTiles
+        cards={@decided.cards}
+        is_editor={@me.is_editor}
+        empty="No requests have been decided."
+      />
+      <nav class="row" aria-label="Pages">
+        if page > 0 { <a href="/requests?pile=decided&page={page - 1}">"Newer"</a> }
+        if @decided.has_more {
+          <a class="end" href="/requests?pile=decided&page={Int(page) + 1}">"Older"</a>
+        }
+      </nav>
+    }
+  </Panel>
+}
+
+view RequestTiles(cards: [RequestCard], is_editor: Bool, empty: Str) {
+  if cards.is_empty() { <p class="empty">{empty}</p> }
+  <div class="tiles">
+    for request in cards {
+      saved = request.about.saved
+      <RequestTile request={request} is_editor={is_editor}>
+        <div class="about">
+          <div class="row">
+            <ClaimKicker details={saved.details}/>
+            if request.decision is none {
+              <span class="end"><DueBadge card={request.about}/></span>
+            }
+          </div>
+          <a class="statement" href="/claims/{saved.id}">{saved.details.statement}</a>
+        </div>
+      </RequestTile>
+    }
+  </div>
+}

@@ -1,0 +1,131 @@
+import test_tabs { css }
+import server/scenarios { becomes_true, wait }
+import ./account { joined }
+import ./claims { add_claim, change_claim }
+import ./main { play }
+import ./requests { ask_for, grant, refuse }
+import ./sample { editor_with_sample, source_id }
+import ./sources { set_links }
+
+with scenarios, test_tabs
+
+test "a checker asks, the editor grants, and only then do the contact details appear" {
+  play(() => {
+    (editor, ann) = (editor_with_sample(), joined("ann"))
+    tab = ann.open_tab("/claims/{add_claim(ann)}")
+    tab.click("Request an introduction to Ingrid Solheim")
+    tab.type("Note for the editor (optional)", "Ten minutes would do.")
+    tab.click("Send request")
+    expect tab.texts(css(".request .badge")) == ["Waiting"] and tab.count(css(".contact")) == 0
+    expect not tab.is_visible("Request an introduction to Ingrid Solheim")
+    expect not tab.is_visible("Grant ann's request for Ingrid Solheim")
+
+    desk = editor.open_tab("/requests")
+    expect desk.is_visible("Ten minutes would do.")
+      and desk.is_visible("Independent of Miriam Adler")
+    desk.click("Grant ann's request for Ingrid Solheim")
+    expect desk.is_visible("No requests are waiting.") and desk.count(css("nav .badge")) == 0
+
+    expect becomes_true(15s, () => tab.texts(css(".request .badge")) == ["Granted"])
+    expect tab.texts(css(".contact li")) == [
+      "solheim@experts.example",
+      "+1 202 555 0103",
+      "Email first, and mention the research desk.",
+    ]
+  })
+}
+
+test "a refusal needs a reason, which the checker reads" {
+  play(() => {
+    (editor, ann) = (editor_with_sample(), joined("ann"))
+    claim_id = add_claim(ann)
+    _ = ask_for(ann, claim_id, "Boateng")
+    desk = editor.open_tab("/requests")
+    desk.click("Refuse ann's request for Kwame Boateng")
+    expect desk.is_visible("Tell the checker why.")
+    desk.type("Note on ann's request for Kwame Boateng", "He's quoted in this issue.")
+    desk.click("Refuse ann's request for Kwame Boateng")
+
+    tab = ann.open_tab("/claims/{claim_id}")
+    expect tab.is_visible("Refused") and tab.is_visible("He's quoted in this issue.")
+    expect tab.count(css(".contact")) == 0
+    expect tab.is_visible("Request an introduction to Kwame Boateng")
+  })
+}
+
+test "the queue has the soonest due first, and a checker sees only their own part of it" {
+  play(() => {
+    (editor, ann, bo) = (editor_with_sample(), joined("ann"), joined("bo"))
+    _ = ask_for(bo, add_claim(bo, "Undated"), "Solheim")
+    for (statement, due) in [("Later", "2027-04-01"), ("Sooner", "2027-03-09")] {
+      id = add_claim(ann, statement)
+      change_claim(ann, id, it => { it.due = time.Date.parse(due) })
+      _ = ask_for(ann, id, "Solheim")
+    }
+
+    (desk, tab) = (editor.open_tab("/requests"), bo.open_tab("/requests"))
+    expect desk.texts(css(".statement")) == ["Sooner", "Later", "Undated"]
+    expect tab.texts(css(".statement")) == ["Undated"]
+    expect desk.texts(css("nav .badge")) == ["3"] and tab.texts(css("nav .badge")) == ["1"]
+  })
+}
+
+test "a link that's recorded later is flagged on requests, whether granted or waiting" {
+  play(() => {
+    (editor, ann) = (editor_with_sample(), joined("ann"))
+    claim_id = add_claim(ann)
+    grant(editor, ask_for(ann, claim_id, "Solheim"))
+    _ = ask_for(ann, add_claim(ann), "Solheim")
+    set_links(editor, source_id(editor, "Polar"), [source_id(editor, "Later Bells")])
+
+    warning = "No longer independent of Miriam Adler. Both trace back to Later Bells study (2019)."
+    expect ann.open_tab("/claims/{claim_id}").texts(css(".standing")) == [warning]
+    desk = editor.open_tab("/requests")
+    expect desk.texts(css(".standing")) == [warning]
+    expect desk.texts(css(".request button")) == ["Refuse"]
+  })
+}
+
+test "an editor whose grant is overtaken by a withdrawal is told so" {
+  play(() => {
+    (editor, ann) = (editor_with_sample(), joined("ann"))
+    _ = ask_for(ann, add_claim(ann), "Solheim")
+    (desk, tab) = (editor.open_tab("/requests"), ann.open_tab("/requests"))
+    desk.set_network(:late_request(2s))
+    desk.click("Grant ann's request for Ingrid Solheim")
+    tab.click("Withdraw the request for Ingrid Solheim")
+    expect becomes_true(10s, () => desk.has_text(css("body"), "That request has been withdrawn."))
+  })
+}
+
+test "a request is made once, with no error, whatever the network does" {
+  play(() => {
+    (_, ann) = (editor_with_sample(), joined("ann"))
+    tab = ann.open_tab("/claims/{add_claim(ann)}")
+    tab.click("Request an introduction to Ingrid Solheim")
+    tab.set_network(each(:lost_request(1), :lost_reply(1), :repeat(5s)))
+    tab.click("Send request")
+    wait(45s)
+    expect tab.count(css(".request")) == 1 and not tab.screen().contains("already asked")
+  })
+}
+
+test "decisions are listed with the latest first, twenty to a page" {
+  play(() => {
+    (editor, ann) = (editor_with_sample(), joined("ann"))
+    oldest = ask_for(ann, add_claim(ann, "Asked first"), "Solheim")
+    for number in 1..=21 {
+      refuse(editor, ask_for(ann, add_claim(ann, "{number}"), "Solheim"))
+    }
+
+    grant(editor, oldest)
+
+    tab = ann.open_tab("/requests")
+    tab.click("Decided")
+    shown = tab.texts(css(".statement"))
+    expect shown.size == 20 and shown[0] == "Asked first" and shown[19] == "3"
+    expect tab.count(css(".contact")) == 1
+    tab.click("Older")
+    expect tab.texts(css(".statement")) == ["2", "1"] and not tab.is_visible("Older")
+  })
+}
