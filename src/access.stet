@@ -67,6 +67,12 @@ pub fn own_claim(db: State, user: User, id: Str) -> Claim {
   saved
 }
 
+pub fn own_open_claim(db: State, user: User, id: Str) -> Claim {
+  saved = own_claim(db, user, id)
+  if saved.finding is not none { fail calls.invalid("This claim is closed. Reopen it first.") }
+  saved
+}
+
 // ## Requests
 
 // An editor gets everyone's, and a checker their own. They're oldest first, each after its id.

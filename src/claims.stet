@@ -6,7 +6,7 @@ import server/private_rows { Private }
 import ./access
 import ./account
 import ./experts { ExpertCard }
-import ./records { Claim, Statement, Story, Subject }
+import ./records { Claim, Finding, Note, Outcome, Statement, Story, Subject }
 import ./state { State }
 
 // What a checker enters. `consulted_id` is none until they've picked someone.
@@ -18,7 +18,9 @@ pub data ClaimDetails {
   due: time.Date?,
 }
 
-pub data SavedClaim { id: Text, details: ClaimDetails }
+pub data FindingDetails { outcome: Outcome, note: Note }
+
+pub data SavedClaim { id: Text, details: ClaimDetails, finding: FindingDetails? }
 
 pub data ClaimCard {
   saved: SavedClaim,
@@ -26,11 +28,6 @@ pub data ClaimCard {
   checker: Text,
   is_mine: Bool,
   has_requests: Bool,
-}
-
-// The user's own claims, newest first.
-export query mine(user: User, db: State) -> List<ClaimCard> {
-  access.own_claim_ids(db, user).reversed().map(id => card(db, user, id))
 }
 
 export query one(user: User, db: State, id: Text) -> ClaimCard { card(db, user, id) }
@@ -55,7 +52,7 @@ export mutation update(
   id: Text,
   change: Edit<ClaimDetails>,
 ) -> ClaimDetails {
-  saved = access.own_claim(db, user, id)
+  saved = access.own_open_claim(db, user, id)
   edited = checked(db, change.over(ClaimDetails(saved)))
   if db.has_requests(id) and not edited.asks_the_same_as(saved) {
     fail calls.invalid(
@@ -70,7 +67,7 @@ export mutation update(
 
 export mutation delete(user: User, edit db: State, seen: Seen<SavedClaim>) {
   id = seen.value.id
-  seen.check_unchanged(SavedClaim { id, details: ClaimDetails(access.own_claim(db, user, id)) })
+  seen.check_unchanged(SavedClaim(id, access.own_open_claim(db, user, id)))
   if db.has_requests(id) {
     fail calls.invalid("An editor has been asked about this claim, so it can't be deleted.")
   }
@@ -78,10 +75,35 @@ export mutation delete(user: User, edit db: State, seen: Seen<SavedClaim>) {
   db.claims.remove(id)
 }
 
+// This also withdraws the claim's waiting requests, since nobody needs an answer to them now.
+export mutation close(
+  user: User,
+  edit db: State,
+  seen: Seen<SavedClaim>,
+  outcome: Outcome,
+  note: Note,
+) {
+  id = seen.value.id
+  saved = access.own_open_claim(db, user, id)
+  seen.check_unchanged(SavedClaim(id, saved))
+  for request_id in db.requests.all_with_key(it => it.claim_id, id).keys() {
+    if access.own_request(db, user, request_id).decision is none { db.requests.remove(request_id) }
+  }
+
+  db.claims.put(id, Private(user.id, Claim { ..saved, finding: Finding { outcome, note } }))
+}
+
+export mutation reopen(user: User, edit db: State, seen: Seen<SavedClaim>) {
+  id = seen.value.id
+  saved = access.own_claim(db, user, id)
+  seen.check_unchanged(SavedClaim(id, saved))
+  db.claims.put(id, Private(user.id, Claim { ..saved, finding: none }))
+}
+
 pub fn card(db: State, user: User, id: Str) -> ClaimCard {
   (checker_id, saved) = access.visible_claim(db, user, id)
   ClaimCard {
-    saved: SavedClaim { id, details: ClaimDetails(saved) },
+    saved: SavedClaim(id, saved),
     consulted: experts.card(db, saved.consulted_id),
     checker: account.name_of(db, checker_id),
     is_mine: checker_id == user.id,
@@ -89,8 +111,13 @@ pub fn card(db: State, user: User, id: Str) -> ClaimCard {
   }
 }
 
+fn SavedClaim.new(id: Str, saved: Claim) -> SavedClaim {
+  finding = saved.finding.map(it => FindingDetails { outcome: it.outcome, note: it.note })
+  SavedClaim { id, details: ClaimDetails(saved), finding }
+}
+
 fn ClaimDetails.new(saved: Claim) -> ClaimDetails {
-  Claim { statement, consulted_id, subject, story, due } = saved
+  Claim { statement, consulted_id, subject, story, due, .. } = saved
   ClaimDetails { statement, consulted_id, subject, story, due }
 }
 

@@ -2,6 +2,8 @@ import test_tabs { css }
 import server/scenarios { TestClient, wait }
 import ./account { joined }
 import ./main { play }
+import ./progress
+import ./requests { ask_for, grant }
 import ./sample { editor_with_sample, expert_id }
 
 with scenarios
@@ -73,7 +75,7 @@ test "another checker can't open a claim, and an editor can read it but not chan
     (editor, ann, bo) = (editor_with_sample(), joined("ann"), joined("bo"))
     id = add_claim(ann)
     deleting = Server.claims.delete(Seen.of(ann.send(Server.claims.one(id)).saved))
-    expect bo.send(Server.claims.mine()).is_empty()
+    expect bo.send(Server.progress.mine()).is_empty()
     expect bo.send(Server.claims.one(id)) fails e and e.kind is :not_found
     expect bo.send(deleting) fails e and e.kind is :not_found
 
@@ -93,5 +95,33 @@ test "the expert whom a claim names has to be on the list, and to stay there" {
     adler = ann.send(Server.claims.one(id)).consulted
     expect editor.send(Server.experts.delete(Seen.of(adler))) fails e
       and e.message.contains("can't be deleted")
+  })
+}
+
+test "a finding closes a claim and withdraws only its waiting requests" with test_tabs {
+  play(() => {
+    (editor, ann) = (editor_with_sample(), joined("ann"))
+    id = add_claim(ann, "Naps help.")
+    grant(editor, ask_for(ann, id, "Solheim"))
+    _ = ask_for(ann, id, "Boateng")
+    _ = ask_for(ann, add_claim(ann), "Boateng")
+
+    tab = ann.open_tab("/claims/{id}")
+    tab.click("Record a finding")
+    tab.click("Needs correcting")
+    tab.type("Note (optional)", "Only short ones.")
+    tab.click("Close the claim")
+    expect tab.is_visible("Only short ones.") and tab.texts(css(".request .badge")) == ["Granted"]
+    expect not tab.is_visible("Request an introduction to Kwame Boateng")
+    expect ask_for(ann, id, "Boateng") fails e and e.message.contains("This claim is closed")
+    expect change_claim(ann, id, it => { it.story = "Naps" }) fails e
+      and e.message.contains("closed")
+
+    tab.click("Claims")
+    expect tab.texts(css(".claims .badge")) == ["Waiting for an editor", "Needs correcting"]
+    tab.click("Naps help.")
+    tab.click("Reopen")
+    tab.click("Reopen claim")
+    expect tab.is_visible("Request an introduction to Kwame Boateng")
   })
 }

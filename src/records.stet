@@ -48,13 +48,18 @@ pub type Statement = Text
 
 pub type Story = Text where it.char_count() <= 100, "Keep this to 100 characters."
 
-// `consulted_id` is the expert whom the checker has already asked.
+pub type Outcome = confirmed | corrected | unsettled
+
+pub data Finding { outcome: Outcome, note: Note }
+
+// `consulted_id` is the expert whom the checker has already asked. A finding closes the claim.
 pub data Claim {
   statement: Statement,
   consulted_id: Text,
   subject: Subject,
   story: Story,
   due: time.Date?,
+  finding: Finding? = none,
 }
 
 // The story and the date don't bear on who would make a second source.

@@ -16,7 +16,7 @@ export mutation ask(
   expert_id: Text,
   note: Note,
 ) -> Text {
-  saved = access.own_claim(db, user, claim_id)
+  saved = access.own_open_claim(db, user, claim_id)
   if db.requests.find(it => it.unrefused, (claim_id, expert_id)) is not none {
     fail calls.invalid("You've already asked for that introduction.")
   }

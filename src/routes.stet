@@ -8,6 +8,7 @@ import ./comparing
 import ./experts
 import ./introductions
 import ./people
+import ./progress
 import ./requests
 import ./reset
 import ./sample
@@ -30,6 +31,7 @@ pub fn add(edit router: backend.Router) {
   experts.add_routes(edit router)
   introductions.add_routes(edit router)
   people.add_routes(edit router)
+  progress.add_routes(edit router)
   requests.add_routes(edit router)
   reset.add_routes(edit router)
   sample.add_routes(edit router)

@@ -8,6 +8,7 @@ import ../../src/introductions
 import ../../src/suggestions
 import ./claim_parts { ClaimKicker, DueBadge }
 import ./expert_parts { Byline }
+import ./finding_parts { CloseButton, FindingBanner, ReopenButton }
 import ./layout { Shell }
 import ./request_tile { RequestTile }
 import ./suggestion_lists { SuggestionLists }
@@ -17,6 +18,7 @@ view ClaimScreen(id: Text) at "/claims/{id}" in Shell {
   live card = await Server.claims.one(id)
   live found = await Server.suggestions.for_claim(id)
   live requests = await Server.introductions.for_claim(id)
+  live is_open = @card.saved.finding is none
   live asked_ids = @requests.filter(it => it.decision?.answer != :refused).map(it => it.expert.id)
 
   <title>{@card.saved.details.statement}</title>
@@ -25,16 +27,19 @@ view ClaimScreen(id: Text) at "/claims/{id}" in Shell {
       <ClaimKicker details={@card.saved.details}/>
       <h1 class="statement">"“{@card.saved.details.statement}”"</h1>
     </hgroup>
-    if @card.is_mine { <ClaimActions card={@card}/> }
+    if @card.is_mine {
+      if @is_open { <ClaimActions card={@card}/> } else { <ReopenButton saved={@card.saved}/> }
+    }
   </header>
   <div class="row first-source">
     <span class="kicker">"First source"</span>
     <Byline expert={@card.consulted}/>
     <span class="badges end">
       if not @card.is_mine { <span class="badge">"Checker: {@card.checker}"</span> }
-      <DueBadge card={@card}/>
+      if @is_open { <DueBadge card={@card}/> }
     </span>
   </div>
+  if @card.saved.finding is some(finding) { <FindingBanner finding={finding}/> }
   if not @requests.is_empty() {
     <section>
       <h2>"Introductions"</h2>
@@ -70,5 +75,6 @@ view ClaimActions(card: ClaimCard) {
       </button>
     }
     <a class="button" href="/claims/{card.saved.id}/edit">"Edit"</a>
+    <CloseButton saved={card.saved}/>
   </div>
 }

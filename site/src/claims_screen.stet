@@ -1,11 +1,15 @@
 // The first screen, which has the user's own claims.
 import icons { Icon }
-import ../../src/claims { ClaimCard }
+import ../../src/progress { Progress, Stage }
 import ./claim_parts { ClaimKicker, DueBadge }
+import ./finding_parts { OutcomeBadge }
 import ./layout { Shell }
+import ../../src/claims
 
 view ClaimsScreen() at "/" in Shell {
-  live cards = await Server.claims.mine()
+  live all = await Server.progress.mine()
+  live open = @all.filter(it => it.card.saved.finding is none)
+  live closed = @all.filter(it => it.card.saved.finding is not none)
 
   <title>"Your claims"</title>
   <header>
@@ -15,21 +19,47 @@ view ClaimsScreen() at "/" in Shell {
     </hgroup>
     <a class="button primary" href="/claims/new">"Check a claim"</a>
   </header>
-  if @cards.is_empty() { <HowItWorks/> }
-  <ul class="list claims">
-    for card in @cards key card.saved.id { <ClaimRow card={card}/> }
-  </ul>
+  if @all.is_empty() { <HowItWorks/> }
+  <ClaimList title="Open" rows={@open}/>
+  <ClaimList title="Closed" rows={@closed}/>
 }
 
-view ClaimRow(card: ClaimCard) {
+view ClaimList(title: Str, rows: [Progress]) {
+  if rows.is_empty() { return }
+  <section>
+    <h2>{title}</h2>
+    <ul class="list claims">
+      for row in rows key row.card.saved.id { <ClaimRow card={row.card} stage={row.stage}/> }
+    </ul>
+  </section>
+}
+
+view ClaimRow(card: claims.ClaimCard, stage: Stage) {
   <li>
     <div>
       <ClaimKicker details={card.saved.details}/>
       <a class="statement" href="/claims/{card.saved.id}">{card.saved.details.statement}</a>
       <small>"First source: {card.consulted.name}"</small>
     </div>
-    <span class="badges"><DueBadge card={card}/></span>
+    <span class="badges">
+      if card.saved.finding is some(finding) {
+        <OutcomeBadge outcome={finding.outcome}/>
+      } else {
+        <DueBadge card={card}/>
+        <StageBadge stage={stage}/>
+      }
+    </span>
   </li>
+}
+
+view StageBadge(stage: Stage) {
+  match stage {
+    :searching => <span class="badge primary">"Needs a second source"</span>
+    :waiting => <span class="badge warning">"Waiting for an editor"</span>
+    :introduced => <span class="badge success">"Introduced"</span>
+    :undermined => <span class="badge danger">"No longer independent"</span>
+    :refused => <span class="badge danger">"Request refused"</span>
+  }
 }
 
 view HowItWorks() {

@@ -47,7 +47,7 @@ view IndependentTile(card: ClaimCard, expert: ExpertCard, is_asked: Bool) {
       </a>
       if is_asked {
         <span class="muted end">"Already requested"</span>
-      } else if card.is_mine {
+      } else if card.is_mine and card.saved.finding is none {
         <AskButton claim_id={card.saved.id} expert={expert}/>
       }
     </div>
