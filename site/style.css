@@ -25,7 +25,7 @@ h2 { font-family: var(--font-heading); font-size: 1.35rem }
 }
 
 .statement { font-family: var(--font-heading); font-weight: 400; overflow-wrap: anywhere }
-h1.statement { max-width: 48rem }
+h1.statement { max-width: 48rem; font-size: clamp(1.5rem, 4vw, 2rem); letter-spacing: -0.01em }
 a.statement { display: block; color: inherit; font-size: 1.3rem; line-height: 1.3; text-decoration: none }
 a.statement:hover { text-decoration: underline }
 .claims > li { flex-wrap: wrap; padding-block: 1rem }
@@ -37,10 +37,11 @@ a.statement:hover { text-decoration: underline }
 .tiles { display: grid; grid-template-columns: repeat(auto-fill, minmax(min(26rem, 100%), 1fr)); gap: 1rem }
 .tile { display: flex; flex-direction: column; gap: 1rem }
 .tile > * { margin-block: 0 }
-.tile > .actions { margin-top: auto }
+.tile > .actions { max-width: none; margin-top: auto }
+.tile > figure { margin-block: auto }
+.labeled { display: grid; gap: 0.4rem }
 .set-aside { background: var(--muted) }
 
-.count { margin-inline-start: 0.35rem }
 .about { display: grid; gap: 0.25rem; padding-bottom: 1rem; border-bottom: 1px solid var(--border) }
 .request .byline { flex: 1 }
 .request .contact { padding: 0.9rem; border-radius: var(--radius); background: var(--success-soft) }

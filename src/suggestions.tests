@@ -19,10 +19,10 @@ test "the willing experts on the subject are sorted by how they stand to the fir
     tab = ann.open_tab("/claims/{add_claim(ann)}")
 
     // Victor Shaw is independent too but isn't willing, and Emi Tanaka has another subject.
-    expect tab.texts(css("h2")) == ["Independent (2)", "Set aside (2)", "No telling (1)"]
+    expect tab.texts(css("h2")) == ["Independent (2)", "Set aside (2)", "Not yet traced (1)"]
     expect names_under(tab, "Independent") == ["Ingrid Solheim", "Kwame Boateng"]
     expect names_under(tab, "Set aside") == ["Priya Nair", "Tomás Reyes"]
-    expect names_under(tab, "No telling") == ["Hannah Lowe"]
+    expect names_under(tab, "Not yet traced") == ["Hannah Lowe"]
     expect tab.texts(css(".meeting a"))
       == ["Later Bells study (2019)", "Northfield Teen Sleep Cohort"]
     expect tab.texts(css(".connection ol:first-child li"))
@@ -51,8 +51,8 @@ test "nobody is independent of a first source whose own sources aren't recorded"
     change_claim(ann, id, it => { it.subject = "FARMING" })
     change_expert(editor, expert_id(editor, "Adler"), it => { it.relies_on = [] })
     tab = ann.open_tab("/claims/{id}")
-    expect tab.texts(css("h2")) == ["Independent (0)", "No telling (2)"]
-    expect names_under(tab, "No telling") == ["Kwame Boateng", "Luc Dubois"]
+    expect tab.texts(css("h2")) == ["Independent (0)", "Not yet traced (2)"]
+    expect names_under(tab, "Not yet traced") == ["Kwame Boateng", "Luc Dubois"]
     expect tab.has_text(css("main"), "until an editor records what Miriam Adler relies on")
   })
 }

@@ -1,10 +1,10 @@
 // The first screen, which has the user's own claims.
 import icons { Icon }
+import ../../src/claims { ClaimCard }
 import ../../src/progress { Progress, Stage }
 import ./claim_parts { ClaimKicker, DueBadge }
 import ./finding_parts { OutcomeBadge }
 import ./layout { Shell }
-import ../../src/claims
 
 view ClaimsScreen() at "/" in Shell {
   live all = await Server.progress.mine()
@@ -34,7 +34,7 @@ view ClaimList(title: Str, rows: [Progress]) {
   </section>
 }
 
-view ClaimRow(card: claims.ClaimCard, stage: Stage) {
+view ClaimRow(card: ClaimCard, stage: Stage) {
   <li>
     <div>
       <ClaimKicker details={card.saved.details}/>

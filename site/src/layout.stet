@@ -39,12 +39,8 @@ pub view Shell(children: view()) in Layout {
         <NavLink href="/" section="claims"><Icon name={icons.quote}/>"Claims"</NavLink>
         <NavLink href="/requests" section="requests">
           <Icon name={icons.handshake}/>
-          <span>
-            "Requests"
-            if @waiting > 0 {
-              <span class="badge primary count" title="Waiting">"{@waiting}"</span>
-            }
-          </span>
+          "Requests"
+          if @waiting > 0 { <span class="badge" title="Waiting">"{@waiting}"</span> }
         </NavLink>
         <NavLink href="/experts" section="experts"><Icon name={icons.users}/>"Experts"</NavLink>
         <NavLink href="/sources" section="sources"><Icon name={icons.library}/>"Sources"</NavLink>

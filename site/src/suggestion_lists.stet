@@ -38,11 +38,14 @@ view Heading(title: Str, count: Int, children: view()) {
 view IndependentTile(card: ClaimCard, expert: ExpertCard, is_asked: Bool) {
   <article class="card tile">
     <Byline expert={expert}/>
-    <ul class="links" aria-label="What {expert.name} relies on">
-      for source in expert.relies_on { <SourceItem source={source}/> }
-    </ul>
+    <div class="labeled">
+      <p class="kicker">"Relies on"</p>
+      <ul class="links">
+        for source in expert.relies_on { <SourceItem source={source}/> }
+      </ul>
+    </div>
     <div class="row actions">
-      <a class="button ghost" href="/compare?first={card.consulted.id}&second={expert.id}">
+      <a class="button" href="/compare?first={card.consulted.id}&second={expert.id}">
         "Compare sources"
       </a>
       if is_asked {
@@ -75,8 +78,8 @@ view SetAsideList(first: ExpertCard, entries: [SetAside]) {
 }
 
 view UntracedList(untraced: [ExpertCard]) {
-  <section aria-label="No telling">
-    <Heading title="No telling" count={untraced.size}>
+  <section aria-label="Not yet traced">
+    <Heading title="Not yet traced" count={untraced.size}>
       "Two experts can only be compared once an editor has recorded sources for both."
     </Heading>
     <div class="tiles">
