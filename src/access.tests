@@ -4,11 +4,11 @@ import server/scenarios { anonymous }
 import server/two_worlds
 import ./account { joined, signed_in }
 import ./claims { ClaimDetails, sleep_claim }
+import ./comparing
 import ./main { play }
 import ./people { invited }
 import ./requests
 import ./sample { editor_with_sample, expert_id }
-import ./comparing
 
 // This fails if a checker can see or change what's another's, or use what's only for editors. It
 // finds each export by itself. What all checkers are meant to share is listed here.
@@ -58,8 +58,10 @@ const only_for_admins = """
 fn set_up_users(name: Str) -> Customer {
   (user, signed_out, admin) = (joined(name), joined("old-{name}"), signed_in("admin"))
   expect signed_out.post("/_calls/sign_out", "").status() == 204
-  ((clerk, _), (leaver, leaver_id)) =
-    (invited("clerk-{name}", :editor), invited("left-{name}", :editor))
+
+  // Editors serve every checker, so their addresses mustn't have this one's name in them.
+  (clerk, _) = invited("clerk-{name.first_bytes(1)}", :editor)
+  (leaver, leaver_id) = invited("left-{name.first_bytes(1)}", :editor)
   details = ClaimDetails {
     ..sleep_claim(user, "{name} says so."),
     story: name,

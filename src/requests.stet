@@ -6,6 +6,7 @@ import ./account
 import ./experts
 import ./independence
 import ./records { Answer, Decision, Note, Request }
+import ./request_mail
 import ./state { State }
 
 export mutation ask(
@@ -37,6 +38,7 @@ export mutation ask(
     asked_at: tx.now,
   })
 
+  request_mail.tell_editors(edit tx, id)
   id
 }
 
@@ -70,6 +72,7 @@ export mutation decide(
 
   decision = Decision { answer, editor_id: user.id, note, decided_at: tx.now }
   db.requests.put(id, Request { ..request, decision })
+  request_mail.tell_checker(edit tx, id, request.checker_id)
 }
 
 // Returns why this expert can't be introduced as a second source, or none if they can.

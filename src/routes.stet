@@ -9,6 +9,7 @@ import ./experts
 import ./introductions
 import ./people
 import ./progress
+import ./request_mail
 import ./requests
 import ./reset
 import ./sample
@@ -40,6 +41,7 @@ pub fn add(edit router: backend.Router) {
   backend.add_sign_out(edit router, database)
   router.background(() => account_mail.send_codes(database))
   router.background(() => account_mail.send_links(database))
+  router.background(() => request_mail.send_notices())
 }
 
 // Says who sent each request.

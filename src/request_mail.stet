@@ -1,0 +1,88 @@
+// Tells the editors of each request, and its checker of the answer. Mail gets forwarded, so it has
+// only names and a link, and never a claim, a note or contact details.
+import error
+import json { Json }
+import smtp
+import server/backend { Tx }
+import server/jobs
+import server/mail
+import ./account
+import ./account_mail
+import ./mail_settings { Mailer }
+import ./roles { Role }
+import ./state { database, State }
+
+type Occasion = asked | decided
+Occasion is Json { is_saved = true }
+
+data Notice { occasion: Occasion, request_id: Text, recipient_id: Text }
+Notice is Json { is_saved = true }
+
+data Notices {}
+
+Notices is jobs.Queue {
+  name = "request_notices"
+  Value = Notice
+}
+
+data Letter { subject: Text, news: Text, link: Href }
+
+pub fn tell_editors(edit tx: Tx, request_id: Str) {
+  for member in tx.members.list().items {
+    is_active_editor =
+      member.role >= Role.editor.rank() and not member.disabled and not member.invited
+    if is_active_editor {
+      add(edit tx, Notice { occasion: :asked, request_id, recipient_id: member.id })
+    }
+  }
+}
+
+pub fn tell_checker(edit tx: Tx, request_id: Str, checker_id: Str) {
+  add(edit tx, Notice { occasion: :decided, request_id, recipient_id: checker_id })
+}
+
+// Nobody needs to be told what they've done themselves.
+fn add(edit tx: Tx, notice: Notice) {
+  if notice.recipient_id != tx.user_id { Notices {}.add(edit tx, notice.recipient_id, notice) }
+}
+
+// Sends notices until the server stops. account_mail.stet logs what's wrong with the settings.
+pub fn send_notices() {
+  (mailer, site_url) = account_mail.read_settings() catch _ { return }
+  Notices {}.run_calls(database, :one_peer, job => send(mailer, site_url, job.value))
+}
+
+fn send(mailer: Mailer, site_url: Href, notice: Notice) {
+  recipient = database.members().get(notice.recipient_id) else return
+  if recipient.disabled { return }
+  letter = compose(database.state(), site_url, notice) else return
+  address = smtp.Address.parse_international(recipient.name)
+    else fail jobs.give_up(error.other("bad address"))
+  message = smtp.Mail {
+    sender: smtp.Mailbox { name: "Second Source", address: mailer.sender },
+    to: [smtp.Mailbox { name: "", address }],
+    subject: letter.subject,
+    text: "{letter.news}\n\n{letter.link}\n",
+  }
+
+  with mail.Transport = mailer.relay { jobs.require_sent(mail.try_send("", message)) }
+}
+
+// Returns none if there's no longer anything to say, as when the request has been withdrawn.
+fn compose(db: State, site_url: Href, notice: Notice) -> Letter? {
+  request = try db.requests.get(notice.request_id)
+  expert = (try db.experts.get(request.expert_id)).name
+  match (notice.occasion, request.decision) {
+    (:asked, none) => Letter {
+      subject: "A request for an introduction is waiting",
+      news: "{account.name_of(db, request.checker_id)} would like to be introduced to {expert}.",
+      link: "{site_url}/requests",
+    }
+    (:decided, some(decision)) => Letter {
+      subject: "Your request was {decision.answer.name}",
+      news: "Your request for an introduction to {expert} was {decision.answer.name}.",
+      link: "{site_url}/claims/{request.claim_id}",
+    }
+    else => none
+  }
+}
