@@ -1,14 +1,17 @@
+import calls { Edit, Seen }
 import time
 import server/access_test { Customer }
-import server/scenarios { anonymous }
+import server/scenarios { TestClient, anonymous }
 import server/two_worlds
 import ./account { joined, signed_in }
-import ./claims { ClaimDetails, sleep_claim }
+import ./claims { ClaimDetails, add_claim, sleep_claim }
 import ./comparing
+import ./experts { ContactDetails, ExpertDetails, bee_expert }
 import ./main { play }
 import ./people { invited }
-import ./requests
-import ./sample { editor_with_sample, expert_id }
+import ./requests { ask_for, grant, refuse }
+import ./sample { editor_with_sample, expert_id, source_id }
+import ./sources { SourceDetails }
 
 // This fails if a checker can see or change what's another's, or use what's only for editors. It
 // finds each export by itself. What all checkers are meant to share is listed here.
@@ -32,14 +35,72 @@ fn play_with_sample(scene: fn()) {
 test "only editors can tell what a checker's email address is" with scenarios {
   set_time_limit(5m)
   two_worlds.run(play, worlds => {
-    (admin, (bo, _)) = (signed_in("admin"), invited("bo"))
+    (admin, bo) = (editor_with_sample(), joined("bo"))
     _ = worlds.secretly_either(
       owner: admin,
       outsiders: [bo, anonymous()],
       () => admin.post_call(Server.people.invite("Ann", "ann@example.com", :checker)),
       () => admin.post_call(Server.people.invite("Ann", "amy@example.com", :checker)),
     )
+    try_adding(bo)
   })
+}
+
+test "no call gives a checker contact details that they weren't granted" with scenarios {
+  set_time_limit(5m)
+  two_worlds.run(play, worlds => {
+    (editor, ann, bo) = (editor_with_sample(), joined("ann"), joined("bo"))
+    grant(editor, ask_for(ann, add_claim(ann), "Solheim"))
+
+    // Bo has been refused this expert, is waiting on a second try, and was granted another.
+    bos_claim = add_claim(bo)
+    refuse(editor, ask_for(bo, bos_claim, "Solheim"))
+    _ = ask_for(bo, bos_claim, "Solheim")
+    grant(editor, ask_for(bo, bos_claim, "Boateng"))
+
+    id = expert_id(editor, "Solheim")
+    saved = editor.send(Server.experts.details(id))
+    _ = worlds.secretly_either(
+      owner: ann,
+      outsiders: [bo, anonymous()],
+      () => editor.post_call(Server.experts.update(id, new_contact(saved, "one"))),
+      () => editor.post_call(Server.experts.update(id, new_contact(saved, "two"))),
+    )
+    try_adding(bo)
+  })
+}
+
+fn new_contact(saved: ExpertDetails, secret: Str) -> Edit<ExpertDetails> {
+  contact = ContactDetails { email: "{secret}@experts.example", phone: secret, advice: secret }
+  Edit.of(saved, ExpertDetails { ..saved, contact })
+}
+
+test "no call tells a checker what another is working on, or whom they asked for" with scenarios {
+  set_time_limit(5m)
+  two_worlds.run(play, worlds => {
+    (_, ann, bo) = (editor_with_sample(), joined("ann"), joined("bo"))
+    _ = worlds.secretly_either(
+      owner: ann,
+      outsiders: [bo, anonymous()],
+      () => ann.post_call(
+        Server.requests.ask(add_claim(ann, "One"), expert_id(ann, "Solheim"), "one")
+      ),
+      () => ann.post_call(
+        Server.requests.ask(add_claim(ann, "Two"), expert_id(ann, "Boateng"), "two")
+      ),
+    )
+    try_adding(bo)
+  })
+}
+
+// Sends the calls for which `two_worlds` can't make up arguments, as a checker and as a visitor.
+fn try_adding(checker: TestClient) {
+  source = SourceDetails { name: "Poll", kind: :study, note: "", relies_on: [] }
+  for outsider in [copy checker, anonymous()] {
+    _ = outsider.post_call(Server.claims.add(sleep_claim(checker, "One")))
+    _ = outsider.post_call(Server.experts.add(bee_expert("One", [])))
+    _ = outsider.post_call(Server.sources.add(source))
+  }
 }
 
 const reading_the_list = """
@@ -62,17 +123,7 @@ fn set_up_users(name: Str) -> Customer {
   // Editors serve every checker, so their addresses mustn't have this one's name in them.
   (clerk, _) = invited("clerk-{name.first_bytes(1)}", :editor)
   (leaver, leaver_id) = invited("left-{name.first_bytes(1)}", :editor)
-  details = ClaimDetails {
-    ..sleep_claim(user, "{name} says so."),
-    story: name,
-    due: time.Date.parse("2030-01-01"),
-  }
-
-  claim_id = user.send(Server.claims.add(details))
-  _ = user.send(Server.requests.ask(claim_id, expert_id(user, "Solheim"), name))
-  _ = user.send(Server.claims.add(details))  // This one has no requests, so it can be deleted.
-  _ = user.send(Server.comparing.compare(expert_id(user, "Adler"), expert_id(user, "Reyes")))
-
+  add_work(user, admin, name)
   Customer {
     people: [user],
     staff: [copy admin, copy clerk],  // They may see every user's data.
@@ -83,4 +134,23 @@ fn set_up_users(name: Str) -> Customer {
     refused: [(signed_out, "/_calls/account/me"), (clerk, only_for_admins)],
     leavers: [(leaver, admin.new_call(Server.people.set_disabled(leaver_id, true)))],
   }
+}
+
+// Gives a checker a claim with requests, and one without. The test learns from these calls how to
+// make the same ones for someone else.
+fn add_work(checker: TestClient, editor: TestClient, name: Str) {
+  due = time.Date.parse("2030-01-01")
+  details = ClaimDetails { ..sleep_claim(checker, "{name} says so."), story: name, due }
+  claim_id = checker.send(Server.claims.add(details))
+  (adler, solheim) = (expert_id(checker, "Adler"), expert_id(checker, "Solheim"))
+  _ = checker.send(Server.comparing.compare(adler, solheim))
+  _ = checker.send(Server.requests.ask(claim_id, solheim, name))
+  grant(editor, ask_for(checker, claim_id, "Boateng"))
+
+  spare = checker.send(Server.claims.one(checker.send(Server.claims.add(details))))
+  checker.send(Server.claims.delete(Seen.of(spare.saved)))
+  _ = checker.send(Server.claims.add(details))
+
+  relies_on = [source_id(editor, "Hive"), source_id(editor, "Meadows")]
+  _ = editor.send(Server.experts.add(bee_expert("Ada", relies_on)))
 }

@@ -1,6 +1,7 @@
 // Decides whether two experts are independent. No other code does.
+import ./records { Expert }
 import ./state { Sources, State }
-import ./tracing { chain_to, is_chain, trace }
+import ./tracing { Trail, chain_stays_in_trail, chain_to, is_chain, trace }
 
 // `untraced` means that one of the two has no recorded sources, so there's no telling. If they're
 // connected, each chain leads from one expert's own sources to the nearest one that they share.
@@ -32,7 +33,7 @@ pub fn are_independent(db: State, first_id: Str, second_id: Str) -> Bool {
   judge(db.sources, first.relies_on, second.relies_on) is :independent
 }
 
-fn nearest_shared(first: tracing.Trail, second: tracing.Trail) -> Text? {
+fn nearest_shared(first: Trail, second: Trail) -> Text? {
   claim if result is some(id) {
     first.has(id) and second.has(id)
   } else {
@@ -48,17 +49,24 @@ fn nearest_shared(first: tracing.Trail, second: tracing.Trail) -> Text? {
   nearest
 }
 
-// Two experts are never called independent if their sources meet, at any depth, by any chains.
+// Two experts are never called independent if their sources meet, by any chains at all.
 pub proof fn sources_that_meet_are_found(
-  sources: Sources,
-  first: [Text],
-  second: [Text],
+  db: State,
+  first_id: Text,
+  second_id: Text,
+  first: Expert,
+  second: Expert,
   one: [Text],
   other: [Text],
 ) {
-  require meet(sources, first, second, one, other)
-  claim if judge(sources, first, second) returns verdict { verdict is :connected(..) }
+  require db.experts.row(first_id) == first and db.experts.row(second_id) == second
+  require meet(db.sources, first.relies_on, second.relies_on, one, other)
+  claim if judge(db.sources, first.relies_on, second.relies_on) returns verdict {
+    verdict is :connected(..)
+  }
 
-  tracing.chain_stays_in_trail(sources, first, trace(sources, first), one)
-  tracing.chain_stays_in_trail(sources, second, trace(sources, second), other)
+  claim if are_independent(db, first_id, second_id) returns answer { not answer }
+
+  chain_stays_in_trail(db.sources, first.relies_on, trace(db.sources, first.relies_on), one)
+  chain_stays_in_trail(db.sources, second.relies_on, trace(db.sources, second.relies_on), other)
 }
