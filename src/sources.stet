@@ -4,8 +4,10 @@ import fields
 import unicode
 import extra/text_order
 import server/backend { Staff, Tx, User }
+import ./experts { ExpertCard }
 import ./records { Name, Note, Source, SourceKind }
 import ./state { State }
+import ./tracing { trace }
 
 // Enough to name a source and link to it.
 pub data SourceLabel { key id: Text, name: Text, kind: SourceKind }
@@ -23,6 +25,7 @@ pub data SourceProfile {
   saved: SavedSource,
   relies_on: List<SourceLabel>,
   relying_sources: List<SourceLabel>,
+  reached_by: List<ExpertCard>,  // at any depth
 }
 
 export query list(_user: User, db: State) -> List<SourceRow> {
@@ -47,6 +50,8 @@ export query profile(_user: User, db: State, id: Text) -> SourceProfile {
     saved: SavedSource { id, source },
     relies_on: labels(db, source.relies_on),
     relying_sources: labels(db, db.sources.all_with_key(it => it.relies_on, id).keys()),
+    reached_by: experts.all_cards(db)
+      .filter(expert => { trace(db.sources, expert.relies_on.map(it => it.id)).has(id) }),
   }
 }
 

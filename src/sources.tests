@@ -2,6 +2,7 @@ import test_tabs { BrowserTab, css }
 import server/scenarios { TestClient, anonymous }
 import ./account { joined, signed_in }
 import ./main { play }
+import ./sample { editor_with_sample, source_id }
 
 with scenarios
 
@@ -110,5 +111,15 @@ test "a checker can read a source, but can't change it" with test_tabs {
     expect tab.texts(css("h1")) == ["Census"] and not tab.is_visible("Edit")
     expect set_links(ann, census, []) fails e and e.kind is :forbidden
     expect add_study(ann, "Poll") fails e and e.kind is :forbidden
+  })
+}
+
+test "a source lists the experts who reach it at any depth" with test_tabs {
+  play(() => {
+    editor = editor_with_sample()
+    tab = editor.open_tab("/sources/{source_id(editor, "Northfield")}")
+    expect tab.texts(css(".byline a")) == ["Miriam Adler", "Priya Nair", "Tomás Reyes"]
+    tab.visit("/sources/{source_id(editor, "Meadows")}")
+    expect tab.texts(css(".byline a")) == ["Salma Haddad"] and not tab.is_visible("Delete")
   })
 }

@@ -4,6 +4,7 @@ import router
 import widgets/dialog
 import ../../src/account
 import ../../src/sources { SavedSource }
+import ./expert_parts { Byline }
 import ./layout { Shell }
 import ./source_dialogs { EditSourceDialog }
 import ./source_parts { kind_name, SourceItem }
@@ -12,7 +13,7 @@ view SourceScreen(id: Text) at "/sources/{id}" in Shell {
   live me = await Server.account.me()
   live profile = await Server.sources.profile(id)
   live source = @profile.saved.source
-  live is_unused = @profile.relying_sources.is_empty()
+  live is_unused = @profile.relying_sources.is_empty() and @profile.reached_by.is_empty()
 
   <title>{@source.name}</title>
   <header>
@@ -32,12 +33,27 @@ view SourceScreen(id: Text) at "/sources/{id}" in Shell {
     </section>
     <section aria-label="What relies on it">
       <h2>"What relies on it"</h2>
-      if @is_unused { <p class="muted">"Nothing yet."</p> }
+      if @profile.relying_sources.is_empty() { <p class="muted">"No other source does."</p> }
       <ul class="links">
         for label in @profile.relying_sources { <SourceItem source={label}/> }
       </ul>
     </section>
   </div>
+  <section>
+    <hgroup>
+      <h2>"Experts who trace back to it"</h2>
+      <p>
+        if @profile.reached_by.is_empty() {
+          "Nobody does."
+        } else {
+          "No two of them count as independent."
+        }
+      </p>
+    </hgroup>
+    <div class="tiles">
+      for expert in @profile.reached_by { <Byline expert={expert}/> }
+    </div>
+  </section>
 }
 
 view SourceActions(saved: SavedSource, may_delete: Bool) {
