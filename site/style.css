@@ -40,6 +40,7 @@ a.statement:hover { text-decoration: underline }
 .tile > .actions { max-width: none; margin-top: auto }
 .tile > figure { margin-block: auto }
 .labeled { display: grid; gap: 0.4rem }
+main > .connection { margin-block: 2rem }
 .set-aside { background: var(--muted) }
 
 .about { display: grid; gap: 0.25rem; padding-bottom: 1rem; border-bottom: 1px solid var(--border) }
@@ -67,6 +68,22 @@ a.statement:hover { text-decoration: underline }
 .links { display: grid; gap: 0.6rem; padding: 0; list-style: none }
 .links li { display: flex; align-items: center; gap: 0.5rem }
 .links svg { flex: none; color: var(--muted-foreground) }
+
+.welcome {
+  display: grid;
+  grid-template-columns: repeat(auto-fit, minmax(min(20rem, 100%), 1fr));
+  place-content: center;
+  align-items: center;
+  gap: 2.5rem;
+  max-width: 60rem;
+  min-height: 90dvh;
+  margin-inline: auto;
+  padding: 1.5rem;
+}
+
+.welcome h1 { font-size: clamp(2rem, 5vw, 3.1rem); font-weight: 400; line-height: 1.1 }
+.welcome .kicker { display: flex; align-items: center; gap: 0.5rem; color: var(--primary-text); font-size: 0.9rem }
+.welcome .muted { font-size: 1.05rem }
 
 .sign-in { width: 100%; max-width: 24rem; margin-inline: auto }
 .signed-out { visibility: hidden }
