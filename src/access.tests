@@ -100,6 +100,9 @@ fn try_adding(checker: TestClient) {
     _ = outsider.post_call(Server.claims.add(sleep_claim(checker, "One")))
     _ = outsider.post_call(Server.experts.add(bee_expert("One", [])))
     _ = outsider.post_call(Server.sources.add(source))
+    _ = outsider.post_call(
+      Server.requests.ask(add_claim(checker), expert_id(checker, "Solheim"), "")
+    )
   }
 }
 
@@ -128,7 +131,7 @@ fn set_up_users(name: Str) -> Customer {
     people: [user],
     staff: [copy admin, copy clerk],  // They may see every user's data.
     staff_only: [
-      "/_calls/people/* /_calls/sample/* /_calls/requests/decide",
+      "/_calls/people/* /_calls/sample/* /_calls/requests/decide /_calls/account/rename",
       "/_calls/sources/* /_calls/experts/* except {reading_the_list}",
     ],
     refused: [(signed_out, "/_calls/account/me"), (clerk, only_for_admins)],
@@ -145,6 +148,7 @@ fn add_work(checker: TestClient, editor: TestClient, name: Str) {
   (adler, solheim) = (expert_id(checker, "Adler"), expert_id(checker, "Solheim"))
   _ = checker.send(Server.comparing.compare(adler, solheim))
   _ = checker.send(Server.requests.ask(claim_id, solheim, name))
+  refuse(editor, ask_for(checker, claim_id, "Boateng"))
   grant(editor, ask_for(checker, claim_id, "Boateng"))
 
   spare = checker.send(Server.claims.one(checker.send(Server.claims.add(details))))

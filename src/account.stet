@@ -21,7 +21,9 @@ export query me(user: User, db: State) -> Me {
   }
 }
 
+// An editor goes by the name on a request, so a checker mustn't be able to take a colleague's.
 export mutation rename(user: User, edit db: State, change: Edit<Text>) -> Text {
+  access.check_is_editor(user)
   name = UserName.of(change.over(name_of(db, user.id)))
     else fail calls.invalid("Enter a name of up to 100 characters.")
   db.names.put(user.id, name)

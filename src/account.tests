@@ -81,12 +81,14 @@ test "nobody joins without the code that was mailed to their address" with scena
   })
 }
 
-test "the first admin replaces the name that they were given" with scenarios, test_tabs {
+test "an editor can change their own name, but a checker can't" with scenarios, test_tabs {
   play(() => {
     admin = signed_in("admin")
     tab = admin.open_tab("/account")
     tab.type("Your name", "Edith Marsh")
     tab.click("Change name")
     expect admin.send(Server.account.me()).name == "Edith Marsh"
+    expect joined("ann").send(Server.account.rename(Edit.of(Text("ann"), Text("bo")))) fails e
+      and e.kind is :forbidden
   })
 }

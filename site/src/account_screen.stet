@@ -10,7 +10,9 @@ view AccountScreen() at "/account" in Shell {
   <title>"Your account"</title>
   <h1>"Your account"</h1>
   <div class="columns">
-    <section><h2>"Name"</h2><NameForm name={@me.name}/></section>
+    if @me.is_editor {
+      <section><h2>"Name"</h2><NameForm name={@me.name}/></section>
+    }
     <section><h2>"Password"</h2><PasswordForm/></section>
   </div>
 }
