@@ -16,6 +16,11 @@ pub type SourceKind = study | organization
 // `relies_on` has the ids of other sources. Following those may lead back to this one.
 pub data Source { name: Name, kind: SourceKind, note: Note, relies_on: List<Text> }
 
+// Names that differ only in case or spacing have the same key.
+pub fn source_key(name: Str) -> Text {
+  unicode.name_key(name).split(' ').list().filter(word => not word.is_empty()).join(" ")
+}
+
 pub type Position = Text where it.char_count() <= 160, "Keep this to 160 characters."
 
 pub type Subject = Text

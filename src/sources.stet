@@ -1,7 +1,6 @@
 // The studies and organizations that experts rely on.
 import calls { Edit, Seen }
 import fields
-import unicode
 import extra/text_order
 import server/backend { Staff, Tx, User }
 import ./experts { ExpertCard }
@@ -111,7 +110,7 @@ fn find(db: State, id: Str) -> SourceDetails {
 
 // Returns the source as it should be saved.
 fn checked(db: State, id: Str, source: SourceDetails) -> Source {
-  namesake = db.sources.find(it => it.name, unicode.name_key(source.name))
+  namesake = db.sources.find(it => it.name, records.source_key(source.name))
   if namesake is some((other_id, _)) and other_id != id {
     fail calls.invalid("A source with that name is already on the list.", field: "name")
   }

@@ -49,13 +49,13 @@ test "an editor adds sources that rely on others" with test_tabs {
   })
 }
 
-test "a source can't be entered twice, however it's capitalized" with test_tabs {
+test "a source can't be entered twice, however it's capitalized or spaced" with test_tabs {
   play(() => {
     editor = signed_in("admin")
     _ = add_study(editor, "Étude One")
     tab = editor.open_tab("/sources")
     tab.click("Add a source")
-    tab.type("Title or name", " étude ONE")
+    tab.type("Title or name", " étude  ONE")
     tab.click("Add source")
     expect tab.is_visible("A source with that name is already on the list.")
   })

@@ -1,6 +1,5 @@
 // What the server saves, and the rules that it follows. Rows are held in memory, and each change is
 // synced to a log on disk before the reply is sent.
-import unicode
 import server/members
 import server/private_rows { Private }
 import server/saved_state
@@ -14,7 +13,7 @@ pub data SourceIndexes { name: store.Index<Text>, relies_on: store.Index<Text> }
 pub SourceIndexes is store.Indexes<Text, Source> {
   fn add_keys(edit self, _id: Text, source: Source) {
     // A source that was entered twice would hide the connections that pass through it.
-    @name.add_unique(unicode.name_key(source.name))
+    @name.add_unique(records.source_key(source.name))
     for id in source.relies_on { @relies_on.add(id) }
   }
 }
