@@ -13,6 +13,7 @@ h2 { font-family: var(--font-heading); font-size: 1.35rem }
 .alert { max-width: none }
 .brand { font-family: var(--font-heading); font-size: 1.2rem }
 .short-form { max-width: 40rem }
+.short-form label > div, .short-form label [role="combobox"] { width: 100% }
 .form-dialog { width: 36rem }
 .note { max-width: 44rem; white-space: pre-line; overflow-wrap: anywhere }
 

@@ -49,7 +49,11 @@ view ExpertScreen(id: Text) at "/experts/{id}" in Shell {
       } else {
         <p class="locked">
           <Icon name={icons.lock}/>
-          "You'll see this once an editor grants your request for an introduction."
+          if @expert.is_willing {
+            "You'll see this once an editor grants your request for an introduction."
+          } else {
+            "They don't want to be contacted at present."
+          }
         </p>
       }
     </section>

@@ -1,5 +1,7 @@
 .source-map { display: grid; gap: 0.5rem; margin-inline: 0 }
-.sheet { display: block; width: 100%; height: auto }
+
+/* The padding leaves room for the zoom buttons. */
+.sheet { display: block; width: 100%; height: auto; padding-bottom: 2rem }
 figcaption { color: var(--muted-foreground); font-size: 0.85rem }
 
 .arrow { color: var(--input) }

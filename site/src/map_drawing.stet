@@ -8,11 +8,10 @@ const box_height = 56
 const column_width = 216
 const row_height = 92
 const margin = 4
-const zoom_buttons_height = 16
 
 pub view MapDrawing(map: SourceMap) {
   live width = (map.nodes.map(node => left(node)).max() else 0) + column_width
-  live height = (map.nodes.map(node => top(node)).max() else 0) + row_height + zoom_buttons_height
+  live height = (map.nodes.map(node => top(node)).max() else 0) + row_height
 
   <figure class="source-map">
     <Zoomable label="Map of sources" style.max-width="{@width}px">
