@@ -1,0 +1,98 @@
+// Records 2,000 sources in 50 separate loops, and 500 experts who each rely on one of them. Two
+// experts are then connected just if their sources are in the same loop.
+import assert from "node:assert/strict";
+import { spawn } from "node:child_process";
+import { once } from "node:events";
+import { mkdtempSync, rmSync } from "node:fs";
+import { createServer } from "node:net";
+import { tmpdir } from "node:os";
+import { join } from "node:path";
+import { setTimeout as sleep } from "node:timers/promises";
+
+const loopCount = 50, loopSize = 40, expertCount = 500;
+const admin = { email: "admin@example.com", password: "a-long-test-password" };
+const port = await freePort();
+const origin = `http://127.0.0.1:${port}`;
+let cookie = "";
+
+async function freePort() {
+  const listener = createServer().listen(0, "127.0.0.1");
+  await once(listener, "listening");
+  const { port } = listener.address();
+  await once(listener.close(), "close");
+  return port;
+}
+
+async function waitForServer() {
+  for (let tries = 0; tries < 300; tries++) {
+    if (await fetch(`${origin}/healthz`).then(reply => reply.ok, () => false)) return;
+    await sleep(100);
+  }
+  assert.fail("the server didn't start");
+}
+
+async function call(name, args) {
+  const reply = await fetch(`${origin}/_calls/${name}`, {
+    method: "POST",
+    headers: { "content-type": "application/json", origin, cookie },
+    body: JSON.stringify(args),
+  });
+  const body = await reply.text();
+  assert.ok(reply.ok, `${name}: ${reply.status} ${body}`);
+  cookie ||= reply.headers.getSetCookie().map(line => line.split(";")[0]).join("; ");
+  return body && JSON.parse(body);
+}
+
+async function addLoop(number) {
+  const source = (i, relies_on) => ({ name: `${number}.${i}`, kind: "study", note: "", relies_on });
+  const ids = [];
+  for (let i = 0; i < loopSize; i++) {
+    ids.push(await call("sources/add", { source: source(i, ids.slice(-1)) }));
+  }
+  const change = { was: source(0, []), now: source(0, ids.slice(-1)) };
+  await call("sources/update", { id: ids[0], change });
+  return ids;
+}
+
+function addExpert(name, sourceId) {
+  const contact = { email: "", phone: "555 0100", advice: "" };
+  return call("experts/add", {
+    expert: { name, position: "", subjects: ["Bees"], relies_on: [sourceId], is_willing: true, contact },
+  });
+}
+
+async function checkSuggestions() {
+  const loops = [], experts = [];
+  for (let i = 0; i < loopCount; i++) loops.push(await addLoop(i));
+  for (let i = 0; i < expertCount; i++) {
+    experts.push(await addExpert(`Expert ${i}`, loops[i % loopCount][i % loopSize]));
+  }
+
+  const details = { statement: "Bees dance.", consulted_id: experts[0], subject: "Bees", story: "" };
+  const id = await call("claims/add", { details });
+  console.time("suggestions");
+  const found = await call("suggestions/for_claim", { id });
+  console.timeEnd("suggestions");
+
+  const inFirstLoop = experts.filter((_, i) => i > 0 && i % loopCount === 0);
+  const inOtherLoops = experts.filter((_, i) => i % loopCount !== 0);
+  assert.deepEqual(found.set_aside.map(entry => entry.expert.id), inFirstLoop);
+  assert.deepEqual(found.independent.map(expert => expert.id), inOtherLoops);
+}
+
+const folder = mkdtempSync(join(tmpdir(), "second-source-"));
+const server = spawn(process.argv[2], {
+  env: { PORT: port, DATA: folder, ADMIN_EMAIL: admin.email, ADMIN_PASSWORD: admin.password },
+  stdio: "ignore",
+  timeout: 300_000,
+});
+const exited = once(server, "exit");
+try {
+  await waitForServer();
+  await call("account/sign_in", admin);
+  await checkSuggestions();
+} finally {
+  server.kill();
+  await exited;
+  rmSync(folder, { recursive: true });
+}
