@@ -2,11 +2,13 @@
 
 ## Open questions for the owner
 - **Is an expert with no recorded sources independent?** The brief would allow it, since nothing
-  meets. We say "can't tell" instead, and introduce nobody on that basis.
+  meets. We say "not yet traced" instead, and introduce nobody on that basis.
 - **What if the expert already consulted isn't on the list?** An editor has to add them first, since
   their sources have to be on record. They can be listed as not taking requests.
 - **May an editor decide their own request?** We allow it. They can read the contact details anyway,
   and a magazine may have only one editor. The decision shows who made it.
+- **Should a grant expire?** It doesn't. The checker keeps seeing the details, even once the claim
+  is closed, for as long as the expert stays willing.
 
 ## Rules that must always hold
 Who may see and do what:
@@ -29,9 +31,33 @@ Contact details and requests:
 - Only an editor grants or refuses a request, in their own name. A decision is never changed or
   erased.
 - Only its checker changes a claim, or makes or withdraws a request for it.
-- A claim's wording can't change once an editor has been asked about it.
+- A claim's wording, subject and first source can't change while it has requests.
 
 The list:
 - Only an editor changes the experts, their contact details or the sources.
 - Nothing relies on a source that isn't on the list, so deleting one can't hide a connection.
 - No two sources have the same name.
+
+## Other rules
+- Links are followed one way, from what relies to what's relied on. Two studies aren't connected
+  just because one review cites both.
+- Verdicts follow the list as it is now. If a later link joins two experts, their request is flagged.
+  A waiting one can then only be refused or withdrawn, and a granted one stays granted.
+- If two experts meet in several places, the connection with the fewest links is drawn. Compare
+  marks them all.
+- Sources may form a loop, but a source can't rely directly on itself.
+- Source names count as the same if they differ only in case or spacing. Subjects do if they differ
+  only in case, or in spaces at their ends.
+- An expert needs a subject, and a willing one needs an email address or a phone number.
+- An expert who isn't willing is never suggested, and no checker sees their contact details.
+- An expert whom a claim or a request names can't be deleted.
+- A checker can only ask for an expert who has the claim's subject.
+- A refusal needs a reason. The checker may then ask again, but not while waiting or after a grant.
+- A request that's withdrawn is erased. A claim that has requests can't be deleted.
+- A claim's due date can't be set in the past. Waiting requests are listed soonest due first.
+- Recording a finding closes a claim and withdraws its waiting requests. A closed claim takes no
+  edits or requests, and reopening it erases the finding.
+- Editors are mailed about each request, and its checker about the answer. Mail never has a claim,
+  a note or contact details in it.
+- A checker keeps the name that they were invited under. An editor can change their own.
+- The sample can only be loaded while there are no experts and no sources.

@@ -61,6 +61,8 @@ pub fn trace(sources: Sources, starts: [Text]) -> Trail {
 
     spec before = trail
     found = follow_links(sources, edit trail, queue[done])
+
+    // These steps show that the search ends. Each new source leaves fewer to be reached.
     prove every id in found { relied_on(sources).has(id) } by {
       is_relied_on(sources, queue[done], id)
     }
