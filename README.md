@@ -15,7 +15,7 @@ Sign in at http://127.0.0.1:8081 with those. To try it, choose **Load sample dat
     stet accept                                                # after a saved type changes
 
 ## What's proved
-- **Two experts are never judged independent if their recorded sources meet,** at any depth and through any loop. That carries through to the server's suggestions, and to its verdict on a pair. The search always ends.
+- **Two experts are never judged independent if their recorded sources meet,** at any depth and through any loop. That carries through to the functions that make the suggestions and compare a pair. That each query hands them the right experts is only tested. The search always ends.
 - **A connection that's found is real.** Its two chains follow recorded links to the same source. So two experts who both have sources, which don't meet, are judged independent. Naming and drawing the chains is only tested.
 - **A checker gets an expert's contact details only if their own request for that expert was granted.** This is proved of the one function that hands them out. The compiler checks that only it, the function that reads a claim and the rules can open a private row. That a grant does show the details is only tested.
 - **The function that reads a claim gives it only to its checker or an editor.**

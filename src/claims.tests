@@ -125,3 +125,9 @@ test "a finding closes a claim and withdraws only its waiting requests" with tes
     expect tab.is_visible("Request an introduction to Kwame Boateng")
   })
 }
+
+test "a day can still be chosen until it's over in every time zone" {
+  (day, noon) = (time.Date.parse("2027-03-01"), time.parse("2027-03-02T12:00:00Z") else never)
+  check_not_past(day, noon - 1s)
+  expect check_not_past(day, noon) fails _
+}

@@ -2,9 +2,10 @@ import test_tabs { css }
 import server/scenarios { becomes_true, wait }
 import ./account { joined }
 import ./claims { add_claim, change_claim }
+import ./experts { change_expert }
 import ./main { play }
 import ./requests { ask_for, grant, refuse }
-import ./sample { editor_with_sample, source_id }
+import ./sample { editor_with_sample, expert_id, source_id }
 import ./sources { set_links }
 
 with scenarios, test_tabs
@@ -127,5 +128,32 @@ test "decisions are listed with the latest first, twenty to a page" {
     expect tab.count(css(".contact")) == 1
     tab.click("Older")
     expect tab.texts(css(".statement")) == ["2", "1"] and not tab.is_visible("Older")
+  })
+}
+
+test "a decided request says who asked and who answered, and no other checker sees it" {
+  play(() => {
+    (editor, ann, bo) = (editor_with_sample(), joined("ann"), joined("bo"))
+    claim_id = add_claim(ann)
+    id = ask_for(ann, claim_id, "Solheim")
+    wait(2h)
+    grant(editor, id)
+    wait(1h)
+    tab = ann.open_tab("/claims/{claim_id}")
+    expect tab.texts(css(".remark")) == ["ann asked · 3 hours ago", "Admin granted it · 1 hour ago"]
+
+    expect bo.send(Server.introductions.decided(0)).cards.is_empty()
+    expect bo.send(Server.introductions.for_claim(claim_id)) fails e and e.kind is :not_found
+  })
+}
+
+test "a granted request says why its contact details have gone" {
+  play(() => {
+    (editor, ann) = (editor_with_sample(), joined("ann"))
+    grant(editor, ask_for(ann, add_claim(ann), "Solheim"))
+    change_expert(editor, expert_id(editor, "Solheim"), it => { it.is_willing = false })
+    tab = ann.open_tab("/requests?pile=decided")
+    expect tab.is_visible("Ingrid Solheim is no longer willing to be contacted.")
+    expect tab.count(css(".contact")) == 0
   })
 }

@@ -31,3 +31,12 @@ test "the editors hear of a request, and only its checker of the answer" with sc
     }
   })
 }
+
+test "an editor isn't mailed about what they did themselves" with scenarios {
+  play(() => {
+    (admin, since) = (editor_with_sample(), checkpoint())
+    grant(admin, ask_for(admin, add_claim(admin), "Solheim"))
+    wait(20s)
+    expect mail_to("admin", since).is_empty()
+  })
+}

@@ -56,3 +56,14 @@ test "nobody is independent of a first source whose own sources aren't recorded"
     expect tab.has_text(css("main"), "until an editor records what Miriam Adler relies on")
   })
 }
+
+test "a suggestion leads to its comparison, and no other checker can ask for it" {
+  play(() => {
+    (_, ann) = (editor_with_sample(), joined("ann"))
+    id = add_claim(ann)
+    tab = ann.open_tab("/claims/{id}")
+    tab.click(css(".tile:first-child a", text: "Compare sources"))
+    expect tab.texts(css(".node.person")) == ["Miriam Adler", "Ingrid Solheim"]
+    expect joined("bo").send(Server.suggestions.for_claim(id)) fails e and e.kind is :not_found
+  })
+}
