@@ -16,9 +16,11 @@ pub type SourceKind = study | organization
 // `relies_on` has the ids of other sources. Following those may lead back to this one.
 pub data Source { name: Name, kind: SourceKind, note: Note, relies_on: List<Text> }
 
-// Names that differ only in case or spacing have the same key.
+// Names that differ only in case or spacing have the same key. A title that's pasted may also bring
+// characters that can't be seen, such as soft hyphens, so those don't count either.
 pub fn source_key(name: Str) -> Text {
-  unicode.name_key(name).split(' ').list().filter(word => not word.is_empty()).join(" ")
+  visible = unicode.split_where(name, unicode.is_default_ignorable).join("")
+  unicode.name_key(unicode.words(visible).join(" "))
 }
 
 pub type Position = Text where it.char_count() <= 160, "Keep this to 160 characters."

@@ -10,9 +10,15 @@ pub fn add_study(editor: TestClient, name: Str, relies_on: List<Text> = []) -> T
   editor.send(Server.sources.add(SourceDetails { name, kind: :study, note: "", relies_on }))
 }
 
+fn change_source(editor: TestClient, id: Str, change: fn(edit SourceDetails)) {
+  saved = editor.send(Server.sources.profile(id)).saved.source
+  var changed = copy saved
+  change(edit changed)
+  _ = editor.send(Server.sources.update(id, Edit.of(saved, changed)))
+}
+
 pub fn set_links(editor: TestClient, id: Str, relies_on: List<Text>) {
-  source = editor.send(Server.sources.profile(id)).saved.source
-  _ = editor.send(Server.sources.update(id, Edit.of(source, SourceDetails { ..source, relies_on })))
+  change_source(editor, id, it => { it.relies_on = relies_on })
 }
 
 // Chooses an option of a combobox.
@@ -58,6 +64,19 @@ test "a source can't be entered twice, however it's capitalized or spaced" with 
     tab.type("Title or name", " étude  ONE")
     tab.click("Add source")
     expect tab.is_visible("A source with that name is already on the list.")
+  })
+}
+
+test "a no-break space, a tab or a line break doesn't make a new name" {
+  play(() => {
+    editor = signed_in("admin")
+    (cafe, poll) = (add_study(editor, "Café Study"), add_study(editor, "Poll"))
+    for name in ["Café\u{a0}Study", "Café\tStudy", "Café\nStudy"] {
+      expect add_study(editor, name) fails e and e.message.contains("already on the list")
+      expect change_source(editor, poll, it => { it.name = name }) fails e
+        and e.message.contains("already on the list")
+      change_source(editor, cafe, it => { it.name = name })
+    }
   })
 }
 
