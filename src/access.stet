@@ -17,14 +17,28 @@ pub fn check_is_editor(user: User) {
 // ## Contact details
 
 // A checker sees these only after their own request is granted, and while the expert stays willing.
+pub spec fn may_contact(db: State, user: User, expert_id: Str) -> Bool {
+  was_granted = any id: Text {
+    db.requests.row(id) is some(request)
+      and request.checker_id == user.id
+      and request.expert_id == expert_id
+      and request.decision?.answer == :granted
+  }
+
+  user.role >= Role.editor.rank() or (was_granted and db.experts.row(expert_id)?.is_willing == true)
+}
+
+// The details that are saved under this expert's id, and as this expert's own.
+pub spec fn saved_contact(db: State, expert_id: Str) -> Contact? {
+  stored = try db.contacts.row(expert_id)
+  stored.read(private_rows.read_as(expert_id))
+}
+
 pub fn contact(db: State, user: User, expert_id: Str) -> Contact? {
-  claim if result is not none and user.role < Role.editor.rank() {
-    any id: Text {
-      db.requests.row(id) is some(request)
-        and request.checker_id == user.id
-        and request.expert_id == expert_id
-        and request.decision?.answer == :granted
-    }
+  claim if may_contact(db, user, expert_id) {
+    result == saved_contact(db, expert_id)
+  } else {
+    result is none
   }
 
   if not is_editor(user) and not is_introduced(db, user, expert_id) { return none }

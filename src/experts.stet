@@ -38,6 +38,11 @@ pub data ExpertProfile { card: ExpertCard, map: SourceMap, contact: ContactDetai
 export query list(_user: User, db: State) -> List<ExpertCard> { all_cards(db) }
 
 export query profile(user: User, db: State, id: Text) -> ExpertProfile {
+  claim succeeds == (db.experts.row(id) is not none)
+  claim if succeeds {
+    result.card.id == id and is_contact_for(db, user, id, result.contact)
+  }
+
   ExpertProfile {
     card: card(db, id),
     map: source_map.of_experts(db, [id]),
@@ -53,6 +58,8 @@ export query subjects(_user: User, db: State) -> List<Text> {
 }
 
 export query details(user: User, db: State, id: Text) -> ExpertDetails {
+  claim if succeeds { is_contact_for(db, user, id, result.contact) }
+
   saved_details(db, user, id)
 }
 
@@ -68,6 +75,8 @@ export mutation update(
   id: Text,
   change: Edit<ExpertDetails>,
 ) -> ExpertDetails {
+  claim if succeeds { is_contact_for(db, user, id, result.contact) }
+
   expert = change.over(saved_details(db, user, id))
   save(edit db, id, expert)
   saved_details(db, user, id)
@@ -109,7 +118,18 @@ pub fn all_cards(db: State) -> List<ExpertCard> {
   cards
 }
 
+// Whether `shown` is this expert's own details if the user may see them, and otherwise nothing.
+pub spec fn is_contact_for(db: State, user: User, id: Str, shown: ContactDetails?) -> Bool {
+  if access.may_contact(db, user, id) and access.saved_contact(db, id) is some(saved) {
+    shown == ContactDetails { email: saved.email, phone: saved.phone, advice: saved.advice }
+  } else {
+    shown is none
+  }
+}
+
 pub fn contact_for(db: State, user: User, id: Str) -> ContactDetails? {
+  claim is_contact_for(db, user, id, result)
+
   Contact { email, phone, advice } = try access.contact(db, user, id)
   ContactDetails { email, phone, advice }
 }

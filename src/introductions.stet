@@ -27,15 +27,34 @@ pub data RequestCard {
 
 pub data RequestPage { cards: List<RequestCard>, has_more: Bool }
 
+// Only a granted request's card has contact details, and they're those of the expert that it names.
+spec fn has_right_contact(db: State, user: User, shown: RequestCard) -> Bool {
+  request = db.requests.row(shown.id) else return false
+  shown.expert.id == request.expert_id
+    and if request.decision?.answer == :granted {
+      experts.is_contact_for(db, user, request.expert_id, shown.contact)
+    } else {
+      shown.contact is none
+    }
+}
+
 const page_size = 20
 
 // These are newest first.
 export query for_claim(user: User, db: State, id: Text) -> List<RequestCard> {
+  claim if succeeds {
+    every shown in result { has_right_contact(db, user, shown) }
+  }
+
   cards(db, user, access.requests_for_claim(db, user, id).reversed())
 }
 
 // The soonest due come first, and then those that have waited longest.
 export query waiting(user: User, db: State) -> List<RequestCard> {
+  claim if succeeds {
+    every shown in result { has_right_contact(db, user, shown) }
+  }
+
   undecided = access.visible_requests(db, user).filter(((_, request)) => request.decision is none)
   cards(db, user, undecided).sorted_by(card => {
     due = card.about.saved.details.due
@@ -49,6 +68,10 @@ export query waiting_count(user: User, db: State) -> Int {
 
 // The latest decisions come first, on page 0.
 export query decided(user: User, db: State, page: u16) -> RequestPage {
+  claim if succeeds {
+    every shown in result.cards { has_right_contact(db, user, shown) }
+  }
+
   var all = access.visible_requests(db, user).filter(((_, request)) => request.decision is not none)
   all.sort_by(((_, request)) => request.decision?.decided_at else request.asked_at)
   all.reverse()

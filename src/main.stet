@@ -13,6 +13,8 @@ import server/http
 import server/private_rows
 import server/saved_state
 import ./access
+import ./experts
+import ./introductions
 import ./people
 import ./routes
 import ./state { database }
@@ -22,6 +24,16 @@ claim never uses private_rows.read_as except [
   access.contact,
   access.visible_claim,
   state.State.rules,
+]
+
+// Contact details leave only by these exports, and each has a claim about whose it sends, and when.
+claim never uses access.contact except [
+  experts.profile,
+  experts.details,
+  experts.update,
+  introductions.for_claim,
+  introductions.waiting,
+  introductions.decided,
 ]
 
 fn main() {

@@ -22,6 +22,8 @@ pub data Link { from: Int, to: Int }
 pub data SourceMap { nodes: List<Node>, links: List<Link> }
 
 pub fn of_experts(db: State, expert_ids: [Text]) -> SourceMap {
+  claim succeeds == every id in expert_ids { db.experts.row(id) is not none }
+
   var nodes = nodes_of(db, expert_ids)
   links = links_among(db, nodes)
   assign_rows(edit nodes, links)
