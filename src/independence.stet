@@ -1,11 +1,27 @@
 // Decides whether two experts are independent. No other code does.
 import ./records { Expert }
 import ./state { Sources, State }
-import ./tracing { Trail, chain_stays_in_trail, chain_to, is_chain, trace }
+import ./tracing { Trail, chain_stays_in_trail, chain_to, is_chain, reaches, trace }
 
 // `untraced` means that one of the two has no recorded sources, so there's no telling. If they're
 // connected, each chain leads from one expert's own sources to the nearest one that they share.
 pub type Verdict = independent | untraced | connected(first: List<Text>, second: List<Text>)
+
+// Whether an expert relies on a source, at any depth.
+pub spec fn traces_to(db: State, expert_id: Str, source_id: Text) -> Bool {
+  db.experts.row(expert_id) is some(expert) and reaches(db.sources, expert.relies_on, source_id)
+}
+
+pub spec fn is_traced(db: State, expert_id: Str) -> Bool {
+  db.experts.row(expert_id) is some(expert) and expert.relies_on.size > 0
+}
+
+// What "independent" has to mean. It's defined by the records alone, and calls none of the code.
+pub spec fn are_apart(db: State, first_id: Str, second_id: Str) -> Bool {
+  is_traced(db, first_id)
+    and is_traced(db, second_id)
+    and not any id: Text { traces_to(db, first_id, id) and traces_to(db, second_id, id) }
+}
 
 // Whether two chains, one from each expert's own sources, end at the same source.
 spec fn meet(sources: Sources, first: [Text], second: [Text], one: [Text], other: [Text]) -> Bool {
@@ -16,6 +32,8 @@ spec fn meet(sources: Sources, first: [Text], second: [Text], one: [Text], other
 pub fn judge(sources: Sources, first: [Text], second: [Text]) -> Verdict {
   claim terminates
   claim (result is :untraced) == (first.is_empty() or second.is_empty())
+  claim (result is :connected(..))
+    == any id: Text { reaches(sources, first, id) and reaches(sources, second, id) }
   claim if result is :connected(one, other) { meet(sources, first, second, one, other) }
 
   if first.is_empty() or second.is_empty() { return :untraced }
@@ -28,6 +46,8 @@ pub fn judge(sources: Sources, first: [Text], second: [Text]) -> Verdict {
 }
 
 pub fn are_independent(db: State, first_id: Str, second_id: Str) -> Bool {
+  claim result == are_apart(db, first_id, second_id)
+
   first = db.experts.get(first_id) else return false
   second = db.experts.get(second_id) else return false
   judge(db.sources, first.relies_on, second.relies_on) is :independent

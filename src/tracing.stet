@@ -8,7 +8,7 @@ pub data Step { via: Text?, depth: Size }
 pub type Trail = Map<Text, Step>
 
 spec fn relies_on(sources: Sources, id: Text, other_id: Text) -> Bool {
-  sources.row(id) is some(source) and source.relies_on.has(other_id)
+  sources.contents().get(id) is some(source) and source.relies_on.has(other_id)
 }
 
 // A chain begins at one of `starts`, and each source in it relies on the next. It may be of any
@@ -17,6 +17,15 @@ pub spec fn is_chain(sources: Sources, starts: [Text], chain: [Text]) -> Bool {
   chain.size > 0
     and starts.has(chain[0])
     and every i in 1..chain.size { relies_on(sources, chain[i - 1], chain[i]) }
+}
+
+// Unlike a List, this has no limit on its length.
+spec data Chain { ids: [Text] }
+
+pub spec fn reaches(sources: Sources, starts: [Text], id: Text) -> Bool {
+  any chain: Chain {
+    is_chain(sources, starts, chain.ids) and chain.ids.last() == id
+  }
 }
 
 spec fn has_links_of(sources: Sources, trail: Trail, id: Text) -> Bool {
@@ -47,6 +56,9 @@ pub spec fn is_sound(sources: Sources, starts: [Text], trail: Trail) -> Bool {
 pub fn trace(sources: Sources, starts: [Text]) -> Trail {
   claim is_complete(sources, starts, result)
   claim is_sound(sources, starts, result)
+  claim every id: Text { result.has(id) == reaches(sources, starts, id) } by {
+    trail_has_what_is_reached(sources, starts, result, id)
+  }
 
   var trail = Map<Text, Step>()
   for id in starts { trail[id] = Step { via: none, depth: 0 } }
@@ -120,6 +132,44 @@ pub fn chain_to(sources: Sources, starts: [Text], trail: Trail, id: Str) -> List
   }
 
   chain
+}
+
+// ## Why a search finds all that's reached, and nothing else
+
+proof fn trail_has_what_is_reached(sources: Sources, starts: [Text], trail: Trail, id: Text) {
+  require is_complete(sources, starts, trail) and is_sound(sources, starts, trail)
+  claim trail.has(id) == reaches(sources, starts, id)
+
+  if trail.has(id) { step_is_reached(sources, starts, trail, id) }
+  prove every chain: Chain {
+    if is_chain(sources, starts, chain.ids) and chain.ids.last() == id { trail.has(id) }
+  } by {
+    chain_stays_in_trail(sources, starts, trail, chain.ids)
+  }
+}
+
+proof fn step_is_reached(sources: Sources, starts: [Text], trail: Trail, id: Text) {
+  require is_sound(sources, starts, trail) and trail.has(id)
+  claim reaches(sources, starts, id)
+  decreases trail[id].depth
+
+  if trail[id].via is some(via) {
+    step_is_reached(sources, starts, trail, via)
+    prove every chain: Chain {
+      if is_chain(sources, starts, chain.ids) and chain.ids.last() == via {
+        reaches(sources, starts, id)
+      }
+    } by {
+      end_is_reached(sources, starts, Chain { ids: chain.ids + [id] }, id)
+    }
+  } else {
+    end_is_reached(sources, starts, Chain { ids: [id] }, id)
+  }
+}
+
+proof fn end_is_reached(sources: Sources, starts: [Text], chain: Chain, id: Text) {
+  require is_chain(sources, starts, chain.ids) and chain.ids.last() == id
+  claim reaches(sources, starts, id)
 }
 
 pub proof fn chain_stays_in_trail(sources: Sources, starts: [Text], trail: Trail, chain: [Text]) {
