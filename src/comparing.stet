@@ -2,10 +2,11 @@
 import calls
 import server/backend { User }
 import ./experts { ExpertCard }
-import ./independence
+import ./independence { are_apart, is_traced }
 import ./source_map { SourceMap }
 import ./sources { SourceLabel }
 import ./state { State }
+import ./tracing { is_chain }
 
 // `first` and `second` are the sources that lie between each expert and the one that they share.
 pub data Connection { first: List<SourceLabel>, second: List<SourceLabel>, shared: SourceLabel }
@@ -14,7 +15,36 @@ pub type Standing = independent | untraced | connected(Connection)
 
 pub data Comparison { first: ExpertCard, second: ExpertCard, standing: Standing, map: SourceMap }
 
+// Whether the records bear out what's said of two experts.
+pub spec fn Standing.is_true_of(self, db: State, first_id: Str, second_id: Str) -> Bool {
+  if are_apart(db, first_id, second_id) { return self is :independent }
+  match self {
+    :independent => false
+    :untraced => not is_traced(db, first_id) or not is_traced(db, second_id)
+    :connected(drawn) => leads_to(db, first_id, drawn.first, drawn.shared)
+      and leads_to(db, second_id, drawn.second, drawn.shared)
+  }
+}
+
+// One side of a drawing. Each box has its source's own name, and the one above it relies on it.
+spec fn leads_to(db: State, expert_id: Str, between: [SourceLabel], shared: SourceLabel) -> Bool {
+  expert = db.experts.row(expert_id) else return false
+  is_chain(db.sources, expert.relies_on, between.map(source => source.id) + [shared.id])
+    and shared.is_on_record(db)
+    and every source in between { source.is_on_record(db) }
+}
+
 export query compare(_user: User, db: State, first_id: Text, second_id: Text) -> Comparison {
+  claim succeeds
+    == (first_id != second_id
+      and db.experts.row(first_id) is not none
+      and db.experts.row(second_id) is not none)
+  claim if succeeds {
+    result.first.shows(db, first_id) and result.second.shows(db, second_id)
+  }
+
+  claim if succeeds { result.standing.is_true_of(db, first_id, second_id) }
+
   if first_id == second_id { fail calls.invalid("Choose two different experts.") }
   Comparison {
     first: experts.card(db, first_id),
@@ -26,11 +56,8 @@ export query compare(_user: User, db: State, first_id: Text, second_id: Text) ->
 
 // This is worked out afresh each time, so it follows every change to the list.
 pub fn standing(db: State, first_id: Str, second_id: Str) -> Standing {
-  claim if succeeds and result is :independent {
-    db.experts.row(first_id) is some(one)
-      and db.experts.row(second_id) is some(other)
-      and independence.judge(db.sources, one.relies_on, other.relies_on) is :independent
-  }
+  claim succeeds == (db.experts.row(first_id) is not none and db.experts.row(second_id) is not none)
+  claim if succeeds { result.is_true_of(db, first_id, second_id) }
 
   (first, second) = (experts.find(db, first_id), experts.find(db, second_id))
   match independence.judge(db.sources, first.relies_on, second.relies_on) {

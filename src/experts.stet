@@ -40,7 +40,7 @@ export query list(_user: User, db: State) -> List<ExpertCard> { all_cards(db) }
 export query profile(user: User, db: State, id: Text) -> ExpertProfile {
   claim succeeds == (db.experts.row(id) is not none)
   claim if succeeds {
-    result.card.id == id and is_contact_for(db, user, id, result.contact)
+    result.card.shows(db, id) and is_contact_for(db, user, id, result.contact)
   }
 
   ExpertProfile {
@@ -99,7 +99,16 @@ pub fn find(db: State, id: Str) -> Expert {
   db.experts.get(id) else fail calls.not_found("That expert isn't on the list.")
 }
 
+// Whether the card names this expert, and is right about their being willing.
+pub spec fn ExpertCard.shows(self, db: State, id: Str) -> Bool {
+  expert = db.experts.row(id) else return false
+  @id == id and @name == expert.name and @is_willing == expert.is_willing
+}
+
 pub fn card(db: State, id: Str) -> ExpertCard {
+  claim succeeds == (db.experts.row(id) is not none)
+  claim if succeeds { result.shows(db, id) }
+
   expert = find(db, id)
   ExpertCard {
     id,

@@ -81,12 +81,21 @@ export mutation delete(_editor: Staff, edit db: State, seen: Seen<SavedSource>) 
   db.sources.remove(id)
 }
 
+pub spec fn SourceLabel.is_on_record(self, db: State) -> Bool {
+  db.sources.row(@id) is some(source) and @name == source.name and @kind == source.kind
+}
+
 pub fn label(db: State, id: Str) -> SourceLabel {
   source = db.sources.get(id) else panic("a source that's relied on isn't removed")
   SourceLabel { id, name: source.name, kind: source.kind }
 }
 
-pub fn labels(db: State, ids: [Text]) -> List<SourceLabel> { ids.map(id => label(db, id)) }
+pub fn labels(db: State, ids: [Text]) -> List<SourceLabel> {
+  claim result.map(source => source.id) == ids
+  claim every source in result { source.is_on_record(db) }
+
+  ids.map(id => label(db, id))
+}
 
 // Drops any repeats, and refuses a source that was deleted while the form was open.
 pub fn checked_links(db: State, ids: [Text]) -> List<Text> {
