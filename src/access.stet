@@ -58,11 +58,21 @@ pub fn own_claim_ids(db: State, user: User) -> List<Text> {
   db.claims.all_with_key(it => it.checker, user.id).keys()
 }
 
+pub spec fn may_read_claim(db: State, user: User, id: Str) -> Bool {
+  db.claims.row(id) is some(row) and (row.owner == user.id or user.role >= Role.editor.rank())
+}
+
+pub spec fn saved_claim(db: State, id: Str) -> Claim? {
+  stored = try db.claims.row(id)
+  stored.read(private_rows.read_as(stored.owner))
+}
+
 // Returns a claim after its checker's id. To any other checker, it seems not to exist.
 pub fn visible_claim(db: State, user: User, id: Str) -> (Text, Claim) {
-  claim succeeds
-    == (db.claims.row(id) is some(row)
-      and (row.owner == user.id or user.role >= Role.editor.rank()))
+  claim succeeds == may_read_claim(db, user, id)
+  claim if succeeds {
+    db.claims.row(id)?.owner == result.0 and saved_claim(db, id) == result.1
+  }
 
   if db.claims.get(id) is some(stored) {
     reader = private_rows.read_as(if is_editor(user) { stored.owner } else { user.id })

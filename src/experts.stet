@@ -122,6 +122,11 @@ pub fn card(db: State, id: Str) -> ExpertCard {
 
 // These are in order of name.
 pub fn all_cards(db: State) -> List<ExpertCard> {
+  claim succeeds and every shown in result { shown.shows(db, shown.id) }
+  claim succeeds and every id: Text {
+    if db.experts.row(id) is not none { result.any(shown => shown.id == id) }
+  }
+
   var cards = db.experts.all().keys().map(id => card(db, id))
   text_order.sort_by(edit cards, expert => expert.name)
   cards

@@ -19,3 +19,11 @@ test "names with different words stay different" {
   name = each("Cafe Study", "CaféStudy", "Ca féStudy", "Study Café", "Café Study 2")
   expect source_key(name) != source_key("Café Study")
 }
+
+// The claims on the suggestions call `covers` too, so they wouldn't notice a mistake in it.
+test "an expert covers each of their subjects, in any case, and no other" {
+  subjects: List<Subject> = ["Sleep", "École reform"]
+  expert = Expert { name: "Ada", position: "", subjects, relies_on: [], is_willing: true }
+  for subject in ["Sleep", " SLEEP\u{a0}", "école reform"] { expect expert.covers(subject) }
+  for subject in ["", "Slee", "Sleep apnea", "reform"] { expect not expert.covers(subject) }
+}

@@ -1,9 +1,8 @@
 // Sorts the experts on a claim's subject by whether they could be its second source.
 import server/backend { User }
 import ./access
-import ./comparing { Connection }
+import ./comparing { Connection, Standing }
 import ./experts { ExpertCard }
-import ./independence { are_independent }
 import ./state { State }
 
 pub data SetAside { expert: ExpertCard, connection: Connection }
@@ -15,15 +14,60 @@ pub data Suggestions {
   untraced: List<ExpertCard> = [],
 }
 
+spec fn is_candidate(db: State, consulted_id: Str, subject: Str, id: Text) -> Bool {
+  expert = db.experts.row(id) else return false
+  id != consulted_id and expert.is_willing and expert.covers(subject)
+}
+
+spec fn Suggestions.has(self, id: Text) -> Bool {
+  @independent.any(expert => expert.id == id)
+    or @set_aside.any(entry => entry.expert.id == id)
+    or @untraced.any(expert => expert.id == id)
+}
+
+spec fn Suggestions.has_just_the_candidates(
+  self,
+  db: State,
+  consulted_id: Str,
+  subject: Str,
+) -> Bool {
+  every id: Text { @has(id) == is_candidate(db, consulted_id, subject, id) }
+}
+
+spec fn stands(db: State, consulted_id: Str, expert: ExpertCard, standing: Standing) -> Bool {
+  expert.shows(db, expert.id) and standing.is_true_of(db, consulted_id, expert.id)
+}
+
+spec fn Suggestions.has_true_standings(self, db: State, consulted_id: Str) -> Bool {
+  (every expert in @independent { stands(db, consulted_id, expert, :independent) })
+    and (every it in @set_aside {
+      stands(db, consulted_id, it.expert, :connected(it.connection))
+    })
+    and (every expert in @untraced { stands(db, consulted_id, expert, :untraced) })
+}
+
 export query for_claim(user: User, db: State, id: Text) -> Suggestions {
+  claim if succeeds {
+    access.may_read_claim(db, user, id)
+      and access.saved_claim(db, id) is some(asked)
+      and result.has_just_the_candidates(db, asked.consulted_id, asked.subject)
+      and result.has_true_standings(db, asked.consulted_id)
+  }
+
+  claim if access.may_read_claim(db, user, id)
+      and access.saved_claim(db, id) is some(asked)
+      and db.experts.row(asked.consulted_id) is not none {
+    succeeds
+  }
+
   (_, saved) = access.visible_claim(db, user, id)
   suggest(db, saved.consulted_id, saved.subject)
 }
 
 fn suggest(db: State, consulted_id: Str, subject: Str) -> Suggestions {
-  claim if succeeds {
-    every expert in result.independent { are_independent(db, consulted_id, expert.id) }
-  }
+  claim succeeds or db.experts.row(consulted_id) is none
+  claim if succeeds { result.has_just_the_candidates(db, consulted_id, subject) }
+  claim if succeeds { result.has_true_standings(db, consulted_id) }
 
   var found = Suggestions {}
   for expert in experts.all_cards(db) {
