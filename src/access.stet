@@ -99,13 +99,42 @@ pub fn own_open_claim(db: State, user: User, id: Str) -> Claim {
 
 // ## Requests
 
+pub spec fn may_read_request(user: User, request: Request) -> Bool {
+  request.checker_id == user.id or user.role >= Role.editor.rank()
+}
+
 // An editor gets everyone's, and a checker their own. They're oldest first, each after its id.
 pub fn visible_requests(db: State, user: User) -> List<(Text, Request)> {
+  claim every row in result {
+    db.requests.row(row.0) == row.1 and may_read_request(user, row.1)
+  }
+
+  claim every id: Text {
+    if db.requests.row(id) is some(request) and may_read_request(user, request) {
+      result.has((id, request))
+    }
+  }
+
   if is_editor(user) { return db.requests.all().to_list() }
   db.requests.all_with_key(it => it.checker, user.id).to_list()
 }
 
 pub fn requests_for_claim(db: State, user: User, claim_id: Str) -> List<(Text, Request)> {
+  claim succeeds == may_read_claim(db, user, claim_id)
+  claim if succeeds {
+    every row in result {
+      db.requests.row(row.0) == row.1 and row.1.claim_id == claim_id
+    }
+  }
+
+  claim if succeeds {
+    every id: Text {
+      if db.requests.row(id) is some(request) and request.claim_id == claim_id {
+        result.has((id, request))
+      }
+    }
+  }
+
   _ = visible_claim(db, user, claim_id)
   db.requests.all_with_key(it => it.claim_id, claim_id).to_list()
 }

@@ -30,7 +30,20 @@ pub data ClaimCard {
   has_requests: Bool,
 }
 
-export query one(user: User, db: State, id: Text) -> ClaimCard { card(db, user, id) }
+// Whether the user may read this claim, and the card has its question and its first source.
+pub spec fn ClaimCard.shows(self, db: State, user: User, id: Str) -> Bool {
+  asked = access.saved_claim(db, id) else return false
+  access.may_read_claim(db, user, id)
+    and @saved.id == id
+    and @saved.details.statement == asked.statement
+    and @consulted.shows(db, asked.consulted_id)
+}
+
+export query one(user: User, db: State, id: Text) -> ClaimCard {
+  claim if succeeds { result.shows(db, user, id) }
+
+  card(db, user, id)
+}
 
 export mutation add(
   user: User,
@@ -101,6 +114,8 @@ export mutation reopen(user: User, edit db: State, seen: Seen<SavedClaim>) {
 }
 
 pub fn card(db: State, user: User, id: Str) -> ClaimCard {
+  claim if succeeds { result.shows(db, user, id) }
+
   (checker_id, saved) = access.visible_claim(db, user, id)
   ClaimCard {
     saved: SavedClaim(id, saved),

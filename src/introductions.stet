@@ -27,15 +27,21 @@ pub data RequestCard {
 
 pub data RequestPage { cards: List<RequestCard>, has_more: Bool }
 
-// Only a granted request's card has contact details, and they're those of the expert that it names.
-spec fn has_right_contact(db: State, user: User, shown: RequestCard) -> Bool {
-  request = db.requests.row(shown.id) else return false
-  shown.expert.id == request.expert_id
-    and if request.decision?.answer == :granted {
-      experts.is_contact_for(db, user, request.expert_id, shown.contact)
-    } else {
-      shown.contact is none
-    }
+// Whether the user may see this card, and the records bear out what it says of the two experts.
+spec fn RequestCard.is_right_for(self, db: State, user: User) -> Bool {
+  request = db.requests.row(@id) else return false
+  has_right_contact = if request.decision?.answer == :granted {
+    experts.is_contact_for(db, user, request.expert_id, @contact)
+  } else {
+    @contact is none
+  }
+
+  has_right_contact
+    and @about.shows(db, user, request.claim_id)
+    and @expert.shows(db, request.expert_id)
+    and @standing.is_true_of(db, @about.consulted.id, @expert.id)
+    and @can_be_granted == requests.is_second_source(db, @about.consulted.id, @expert.id)
+    and @decision?.answer == request.decision?.answer
 }
 
 const page_size = 20
@@ -43,7 +49,13 @@ const page_size = 20
 // These are newest first.
 export query for_claim(user: User, db: State, id: Text) -> List<RequestCard> {
   claim if succeeds {
-    every shown in result { has_right_contact(db, user, shown) }
+    every shown in result { shown.is_right_for(db, user) }
+  }
+
+  claim if succeeds {
+    every request_id: Text {
+      result.any(shown => shown.id == request_id) == (db.requests.row(request_id)?.claim_id == id)
+    }
   }
 
   cards(db, user, access.requests_for_claim(db, user, id).reversed())
@@ -52,7 +64,16 @@ export query for_claim(user: User, db: State, id: Text) -> List<RequestCard> {
 // The soonest due come first, and then those that have waited longest.
 export query waiting(user: User, db: State) -> List<RequestCard> {
   claim if succeeds {
-    every shown in result { has_right_contact(db, user, shown) }
+    every shown in result { shown.is_right_for(db, user) }
+  }
+
+  claim if succeeds {
+    every id: Text {
+      result.any(shown => shown.id == id)
+        == (db.requests.row(id) is some(request)
+          and request.decision is none
+          and access.may_read_request(user, request))
+    }
   }
 
   undecided = access.visible_requests(db, user).filter(((_, request)) => request.decision is none)
@@ -69,7 +90,7 @@ export query waiting_count(user: User, db: State) -> Int {
 // The latest decisions come first, on page 0.
 export query decided(user: User, db: State, page: u16) -> RequestPage {
   claim if succeeds {
-    every shown in result.cards { has_right_contact(db, user, shown) }
+    every shown in result.cards { shown.is_right_for(db, user) }
   }
 
   var all = access.visible_requests(db, user).filter(((_, request)) => request.decision is not none)
@@ -81,10 +102,19 @@ export query decided(user: User, db: State, page: u16) -> RequestPage {
 }
 
 fn cards(db: State, user: User, rows: [(Text, Request)]) -> List<RequestCard> {
+  proved require every row in rows { db.requests.row(row.0) == row.1 }
+  claim if succeeds {
+    result.size == rows.size
+      and every i, shown in result { shown.id == rows[i].0 and shown.is_right_for(db, user) }
+  }
+
   rows.map(((id, request)) => card(db, user, id, request))
 }
 
 fn card(db: State, user: User, id: Str, request: Request) -> RequestCard {
+  proved require db.requests.row(id) == request
+  claim if succeeds { result.id == id and result.is_right_for(db, user) }
+
   about = claims.card(db, user, request.claim_id)
   RequestCard {
     id,

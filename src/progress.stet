@@ -2,7 +2,7 @@
 import server/backend { User }
 import ./access
 import ./claims { ClaimCard }
-import ./independence { are_independent }
+import ./independence { are_apart, are_independent }
 import ./state { State }
 
 // `undermined` means that introductions were granted, but none of those experts is independent now.
@@ -10,8 +10,25 @@ pub type Stage = searching | waiting | introduced | undermined | refused
 
 pub data Progress { card: ClaimCard, stage: Stage }
 
+// Whether one of the claim's granted requests is for an expert who is still independent.
+spec fn has_second_source(db: State, card: ClaimCard) -> Bool {
+  any id: Text {
+    db.requests.row(id) is some(request)
+      and request.claim_id == card.saved.id
+      and request.decision?.answer == :granted
+      and are_apart(db, card.consulted.id, request.expert_id)
+  }
+}
+
 // The user's own claims, newest first.
 export query mine(user: User, db: State) -> List<Progress> {
+  claim if succeeds {
+    every row in result {
+      row.card.shows(db, user, row.card.saved.id)
+        and (row.stage is :introduced) == has_second_source(db, row.card)
+    }
+  }
+
   access.own_claim_ids(db, user).reversed().map(id => {
     card = claims.card(db, user, id)
     Progress { card, stage: stage_of(db, user, card) }
@@ -19,6 +36,8 @@ export query mine(user: User, db: State) -> List<Progress> {
 }
 
 fn stage_of(db: State, user: User, card: ClaimCard) -> Stage {
+  claim if succeeds { (result is :introduced) == has_second_source(db, card) }
+
   requests = access.requests_for_claim(db, user, card.saved.id).map(((_, request)) => request)
   granted = requests.filter(request => request.is_granted())
   if granted.any(it => are_independent(db, card.consulted.id, it.expert_id)) { return :introduced }

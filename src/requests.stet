@@ -4,7 +4,7 @@ import server/backend { Tx, User }
 import ./access
 import ./account
 import ./experts
-import ./independence
+import ./independence { are_apart }
 import ./records { Answer, Decision, Note, Request }
 import ./request_mail
 import ./state { State }
@@ -75,8 +75,14 @@ export mutation decide(
   request_mail.tell_checker(edit tx, id, request.checker_id)
 }
 
+pub spec fn is_second_source(db: State, consulted_id: Str, expert_id: Str) -> Bool {
+  db.experts.row(expert_id)?.is_willing == true and are_apart(db, consulted_id, expert_id)
+}
+
 // Returns why this expert can't be introduced as a second source, or none if they can.
 pub fn obstacle(db: State, consulted_id: Str, expert_id: Str) -> Text? {
+  claim (succeeds and result is none) == is_second_source(db, consulted_id, expert_id)
+
   (first, second) = (experts.find(db, consulted_id), experts.find(db, expert_id))
   if not second.is_willing { return "{second.name} isn't taking requests now." }
   match independence.judge(db.sources, first.relies_on, second.relies_on) {
