@@ -44,6 +44,7 @@ export query compare(_user: User, db: State, first_id: Text, second_id: Text) ->
   }
 
   claim if succeeds { result.standing.is_true_of(db, first_id, second_id) }
+  claim if succeeds { result.map.shows(db, [first_id, second_id]) }
 
   if first_id == second_id { fail calls.invalid("Choose two different experts.") }
   Comparison {
