@@ -7,7 +7,25 @@ import ./experts
 import ./independence { are_apart }
 import ./records { Answer, Decision, Note, Request }
 import ./request_mail
+import ./roles { Role }
 import ./state { State }
+
+spec fn may_ask(db: State, user: User, claim_id: Str, expert_id: Str) -> Bool {
+  asked = access.saved_claim(db, claim_id) else return false
+  is_repeat = any id: Text {
+    db.requests.row(id) is some(earlier)
+      and earlier.claim_id == claim_id
+      and earlier.expert_id == expert_id
+      and earlier.decision?.answer != :refused
+  }
+
+  db.claims.row(claim_id)?.owner == user.id
+    and asked.finding is none
+    and not is_repeat
+    and is_second_source(db, asked.consulted_id, expert_id)
+    and db.experts.row(expert_id) is some(expert)
+    and expert.covers(asked.subject)
+}
 
 export mutation ask(
   user: User,
@@ -17,6 +35,13 @@ export mutation ask(
   expert_id: Text,
   note: Note,
 ) -> Text {
+  claim succeeds == may_ask(old db, user, claim_id, expert_id)
+  claim if succeeds {
+    db.requests.differs_only_at(old db.requests, result)
+      and db.requests.row(result)
+        == Request { claim_id, checker_id: user.id, expert_id, note, asked_at: tx.now }
+  }
+
   saved = access.own_open_claim(db, user, claim_id)
   if db.requests.find(it => it.unrefused, (claim_id, expert_id)) is not none {
     fail calls.invalid("You've already asked for that introduction.")
@@ -47,6 +72,15 @@ export mutation withdraw(user: User, edit db: State, id: Text) {
   db.requests.remove(id)
 }
 
+spec fn may_decide(db: State, user: User, id: Str, answer: Answer, note: Str) -> Bool {
+  request = db.requests.row(id) else return false
+  user.role >= Role.editor.rank() and request.decision is none and match answer {
+    :granted => access.saved_claim(db, request.claim_id) is some(asked)
+      and is_second_source(db, asked.consulted_id, request.expert_id)
+    :refused => not note.is_blank()
+  }
+}
+
 // An id is enough to say what the editor saw, since a request and its claim's question can't
 // change.
 export mutation decide(
@@ -57,6 +91,12 @@ export mutation decide(
   answer: Answer,
   note: Note,
 ) {
+  claim succeeds == may_decide(old db, user, id, answer, note)
+  claim if succeeds {
+    db.requests.differs_only_at(old db.requests, id)
+      and db.requests.row(id)?.decision?.answer == answer
+  }
+
   access.check_is_editor(user)
   request = access.visible_request(db, user, id)
   check_is_waiting(db, request)
