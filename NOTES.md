@@ -35,6 +35,7 @@ Contact details and requests:
 
 The list:
 - Only an editor changes the experts, their contact details or the sources.
+- Each expert has contact details of their own, even if blank, and they're deleted with the expert.
 - Nothing relies on a source that isn't on the list, so deleting one can't hide a connection.
 - No two sources have the same name.
 

@@ -161,6 +161,14 @@ fn saved_details(db: State, user: User, id: Str) -> ExpertDetails {
 }
 
 pub fn save(edit db: State, id: Str, expert: ExpertDetails) {
+  claim if succeeds {
+    db.experts.row(id) is some(saved)
+      and saved.is_willing == expert.is_willing
+      and every source_id: Text {
+        saved.relies_on.has(source_id) == expert.relies_on.has(source_id)
+      }
+  }
+
   ContactDetails { email, phone, advice } = expert.contact
   if expert.is_willing and email.is_blank() and phone.is_blank() {
     fail calls.invalid("A willing expert needs an email address or a phone number.")

@@ -3,7 +3,7 @@ import calls
 import server/backend { Staff, Tx }
 import ./experts { ContactDetails, ExpertDetails }
 import ./records { Source, SourceKind }
-import ./state { State }
+import ./state { Sources, State }
 
 table SampleSource | title: Str                       | kind: SourceKind {
   bells            | "Later Bells study (2019)"       | :study
@@ -67,20 +67,31 @@ export mutation load(_editor: Staff, edit db: State, edit tx: Tx) {
   }
 
   source_ids = SampleSource.all.map(_ => tx.new_id())
-  for source in SampleSource.all {
-    relies_on = links_of(source).map(other => source_ids[Int(other)])
-    row = Source {
+  add_sources(edit db.sources, source_ids)
+  for expert in SampleExpert.all {
+    experts.save(edit db, tx.new_id(), details_of(expert, source_ids))
+  }
+}
+
+fn add_sources(edit sources: Sources, ids: [Text]) {
+  require ids.size == SampleSource.all.size
+  claim every id in ids {
+    sources.row(id) is some(row) and row.relies_on.all(it => ids.has(it))
+  }
+
+  claim every id: Text { ids.has(id) or sources.row(id) == (old sources).row(id) }
+
+  for i, source in SampleSource.all {
+    invariant every id in ids[..i] {
+      sources.row(id) is some(row) and row.relies_on.all(it => ids.has(it))
+    }
+
+    sources.insert(ids[i], Source {
       name: source.title,
       kind: source.kind,
       note: "This source is made up.",
-      relies_on,
-    }
-
-    db.sources.insert(source_ids[Int(source)], row)
-  }
-
-  for expert in SampleExpert.all {
-    experts.save(edit db, tx.new_id(), details_of(expert, source_ids))
+      relies_on: links_of(source).map(other => ids[Int(other)]),
+    })
   }
 }
 

@@ -99,6 +99,11 @@ pub fn labels(db: State, ids: [Text]) -> List<SourceLabel> {
 
 // Drops any repeats, and refuses a source that was deleted while the form was open.
 pub fn checked_links(db: State, ids: [Text]) -> List<Text> {
+  claim succeeds == every id in ids { db.sources.row(id) is not none }
+  claim if succeeds {
+    every id: Text { result.has(id) == ids.has(id) }
+  }
+
   var links = List<Text>()
   for id in Set.of(ids) {
     if not db.sources.has(id) {

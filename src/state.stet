@@ -88,6 +88,10 @@ pub fn State.has_requests(self, claim_id: Str) -> Bool {
 
 fn State.has_sources(self, ids: [Text]) -> Bool { ids.all(id => @sources.has(id)) }
 
+fn State.has_matching_contact(self, id: Str) -> Bool {
+  if @experts.has(id) { @contacts.get(id)?.owner == id } else { not @contacts.has(id) }
+}
+
 pub const database = saved_state.Database<State>.new()
 
 // Users sign in with an email address that they've shown is theirs. Their session is in a cookie.
@@ -115,7 +119,9 @@ pub State is saved_state.Stored {
     is_editor = tx.role >= Role.editor.rank()
 
     only_own_name = names.all_changes(before.names, (member_id, _, _) => member_id == tx.user_id)
-    tx.guard_rule("only an editor can set someone else's name", only_own_name or is_editor)
+    kept_names =
+      tx.keeps_rule("only an editor can set someone else's name", only_own_name or is_editor)
+    proved require kept_names
 
     is_list_unchanged = sources.all_changes(before.sources, (_, _, _) => false)
       and experts.all_changes(before.experts, (_, _, _) => false)
@@ -161,25 +167,37 @@ pub State is saved_state.Stored {
 
   // These are also tested on the rows that a new release starts with.
   fn invariants(before: State, after: State, edit checks: saved_state.Checks) {
-    State { sources, experts, .. } = after
+    State { sources, experts, contacts, .. } = after
 
     links_exist = sources.all_new_values(
       before.sources,
       it => it.relies_on,
       ids => after.has_sources(ids),
     ) and experts.all_new_values(before.experts, it => it.relies_on, ids => after.has_sources(ids))
-    checks.guard_rule("nothing relies on a source that isn't listed", links_exist)
+    kept_links = checks.keeps_rule("nothing relies on a source that isn't listed", links_exist)
+    proved require kept_links
 
     only_unused_go = sources.all_changes(before.sources, (id, _, _) => {
       sources.has(id) or after.count_relying_on(id) == 0
     })
 
-    checks.guard_rule("a source that's relied on isn't removed", only_unused_go)
+    kept_sources = checks.keeps_rule("a source that's relied on isn't removed", only_unused_go)
+    proved require kept_sources
 
     mentioned_stay = experts.all_changes(before.experts, (id, _, _) => {
       experts.has(id) or after.count_mentions_of(id) == 0
     })
 
-    checks.guard_rule("an expert who is part of a fact-check isn't removed", mentioned_stay)
+    kept_experts =
+      checks.keeps_rule("an expert who is part of a fact-check isn't removed", mentioned_stay)
+    proved require kept_experts
+
+    // Otherwise a grant might show nothing, or details might outlive their expert.
+    contacts_match = experts.all_changes(
+      before.experts,
+      (id, _, _) => after.has_matching_contact(id),
+    ) and contacts.all_changes(before.contacts, (id, _, _) => after.has_matching_contact(id))
+    kept_contacts = checks.keeps_rule("just the experts have contact details", contacts_match)
+    proved require kept_contacts
   }
 }

@@ -10,6 +10,10 @@ fn expert(relies_on: List<Text>, is_willing: Bool = true) -> Expert {
   Expert { name: "Someone", position: "", subjects: ["Bees"], relies_on, is_willing }
 }
 
+fn contact_of(expert_id: Str, phone: Str = "555 0100") -> Private<Contact> {
+  Private(expert_id, Contact { email: "", phone, advice: "" })
+}
+
 fn claim_of(
   checker_id: Str,
   statement: Str = "Bees dance.",
@@ -40,6 +44,7 @@ fn starting_state() -> State {
   db.experts.insert("linked", expert(["atlas"]))
   db.experts.insert("untraced", expert([]))
   db.experts.insert("unwilling", expert(["trial"], is_willing: false))
+  for id in db.experts.all().keys() { db.contacts.insert(id, contact_of(id)) }
   db.claims.insert("anns", claim_of("ann"))
   db.claims.insert("asked", claim_of("ann"))
   db.requests.insert("waiting", request_for("apart"))
@@ -77,9 +82,17 @@ test "nothing relies on a source that isn't listed" {
 
 test "only an editor changes the experts or their contact details" {
   user = each("ann", "eve")
-  contact = Private("first", Contact { email: "", phone: "555", advice: "" })
+  contact = contact_of("first", "555")
   expect is_allowed(user, db => db.experts.put("first", expert([]))) == (user == "eve")
   expect is_allowed(user, db => db.contacts.put("first", contact)) == (user == "eve")
+}
+
+test "each expert has contact details of their own, and nobody else has any" {
+  expect not is_allowed("eve", db => db.experts.put("new", expert([])))
+  expect not is_allowed("eve", db => db.contacts.put("new", contact_of("new")))
+  expect not is_allowed("eve", db => db.contacts.put("first", contact_of("apart")))
+  expect not is_allowed("eve", db => db.contacts.remove("linked"))
+  expect not is_allowed("eve", db => db.experts.remove("linked"))
 }
 
 test "only its checker changes a claim" {
@@ -91,7 +104,13 @@ test "only its checker changes a claim" {
 }
 
 test "an expert who is part of a fact-check isn't removed" {
-  expect not is_allowed("eve", db => db.experts.remove(each("first", "apart")))
+  id = each("first", "apart", "spare", "linked")
+  may_remove = is_allowed("eve", db => {
+    db.experts.remove(id)
+    db.contacts.remove(id)
+  })
+
+  expect may_remove == (id == "linked")
 }
 
 test "only a claim's checker makes or withdraws a request for it" {
