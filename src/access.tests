@@ -11,7 +11,9 @@ import ./main { play }
 import ./people { invited }
 import ./requests { ask_for, grant, refuse }
 import ./sample { editor_with_sample, expert_id, source_id }
-import ./sources { SourceDetails }
+import ./sources { SourceDetails, add_study }
+import ./introductions
+import ./suggestions
 
 // This fails if a checker can see or change what's another's, or use what's only for editors. It
 // finds each export by itself. What all checkers are meant to share is listed here.
@@ -126,6 +128,7 @@ fn set_up_users(name: Str) -> Customer {
   // Editors serve every checker, so their addresses mustn't have this one's name in them.
   (clerk, _) = invited("clerk-{name.first_bytes(1)}", :editor)
   (leaver, leaver_id) = invited("left-{name.first_bytes(1)}", :editor)
+  ask_for_specialist(user, admin, name)
   add_work(user, admin, name)
   Customer {
     people: [user],
@@ -150,6 +153,7 @@ fn add_work(checker: TestClient, editor: TestClient, name: Str) {
   _ = checker.send(Server.requests.ask(claim_id, solheim, name))
   refuse(editor, ask_for(checker, claim_id, "Boateng"))
   grant(editor, ask_for(checker, claim_id, "Boateng"))
+  _ = checker.send(Server.introductions.decided(0))
 
   spare = checker.send(Server.claims.one(checker.send(Server.claims.add(details))))
   checker.send(Server.claims.delete(Seen.of(spare.saved)))
@@ -157,4 +161,17 @@ fn add_work(checker: TestClient, editor: TestClient, name: Str) {
 
   relies_on = [source_id(editor, "Hive"), source_id(editor, "Meadows")]
   _ = editor.send(Server.experts.add(bee_expert("Ada", relies_on)))
+  _ = add_study(editor, "Survey {name.first_bytes(1)}", relies_on)
+}
+
+// Suggestions have only experts in them. So to recognize some that leak, the test needs an expert
+// whose subject is named after this checker. It tries the first claim, so call this before any
+// other.
+fn ask_for_specialist(checker: TestClient, editor: TestClient, name: Str) {
+  var specialist = bee_expert("Ben", [source_id(editor, "Meadows")])
+  specialist.subjects = [name]
+  specialist_id = editor.send(Server.experts.add(specialist))
+  details = ClaimDetails { ..sleep_claim(checker, "{name} is a subject."), subject: name }
+  claim_id = checker.send(Server.claims.add(details))
+  _ = checker.send(Server.requests.ask(claim_id, specialist_id, name))
 }
