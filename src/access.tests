@@ -13,7 +13,6 @@ import ./requests { ask_for, grant, refuse }
 import ./sample { editor_with_sample, expert_id, source_id }
 import ./sources { SourceDetails, add_study }
 import ./introductions
-import ./suggestions
 
 // This fails if a checker can see or change what's another's, or use what's only for editors. It
 // finds each export by itself. What all checkers are meant to share is listed here.

@@ -27,17 +27,19 @@ pub data RequestCard {
 
 pub data RequestPage { cards: List<RequestCard>, has_more: Bool }
 
-// Whether the user may see this card, and the records bear out what it says of the two experts.
 spec fn RequestCard.is_right_for(self, db: State, user: User) -> Bool {
-  request = db.requests.row(@id) else return false
-  has_right_contact = if request.decision?.answer == :granted {
-    experts.is_contact_for(db, user, request.expert_id, @contact)
-  } else {
-    @contact is none
-  }
+  @is_on_record(db, user)
+    and if @decision?.answer == :granted {
+      experts.is_contact_for(db, user, @expert.id, @contact)
+    } else {
+      @contact is none
+    }
+}
 
-  has_right_contact
-    and @about.shows(db, user, request.claim_id)
+// Whether the user may see this card, and the records bear out what it says of the two experts.
+spec fn RequestCard.is_on_record(self, db: State, user: User) -> Bool {
+  request = db.requests.row(@id) else return false
+  @about.shows(db, user, request.claim_id)
     and @expert.shows(db, request.expert_id)
     and @standing.is_true_of(db, @about.consulted.id, @expert.id)
     and @can_be_granted == requests.is_second_source(db, @about.consulted.id, @expert.id)
@@ -58,7 +60,7 @@ export query for_claim(user: User, db: State, id: Text) -> List<RequestCard> {
     }
   }
 
-  cards(db, user, access.requests_for_claim(db, user, id).reversed())
+  with_contacts(db, user, cards(db, user, access.requests_for_claim(db, user, id).reversed()))
 }
 
 // The soonest due come first, and then those that have waited longest.
@@ -77,10 +79,7 @@ export query waiting(user: User, db: State) -> List<RequestCard> {
   }
 
   undecided = access.visible_requests(db, user).filter(((_, request)) => request.decision is none)
-  cards(db, user, undecided).sorted_by(card => {
-    due = card.about.saved.details.due
-    (due is none, due else time.date(card.asked_at))
-  })
+  with_contacts(db, user, soonest_due_first(cards(db, user, undecided)))
 }
 
 export query waiting_count(user: User, db: State) -> Int {
@@ -93,6 +92,18 @@ export query decided(user: User, db: State, page: u16) -> RequestPage {
     every shown in result.cards { shown.is_right_for(db, user) }
   }
 
+  plain = page_of_decided(db, user, page)
+  RequestPage { ..plain, cards: with_contacts(db, user, plain.cards) }
+}
+
+fn soonest_due_first(waiting_cards: [RequestCard]) -> List<RequestCard> {
+  waiting_cards.sorted_by(shown => {
+    due = shown.about.saved.details.due
+    (due is none, due else time.date(shown.asked_at))
+  })
+}
+
+fn page_of_decided(db: State, user: User, page: u16) -> RequestPage {
   var all = access.visible_requests(db, user).filter(((_, request)) => request.decision is not none)
   all.sort_by(((_, request)) => request.decision?.decided_at else request.asked_at)
   all.reverse()
@@ -101,11 +112,21 @@ export query decided(user: User, db: State, page: u16) -> RequestPage {
   RequestPage { cards: cards(db, user, all[start..end]), has_more: end < all.size }
 }
 
+// Each query does this last, so that privacy.stet can show that no order or refusal depends on it.
+fn with_contacts(db: State, user: User, plain: [RequestCard]) -> List<RequestCard> {
+  plain.map(shown => {
+    is_granted = shown.decision?.answer == :granted
+    contact = if is_granted { experts.contact_for(db, user, shown.expert.id) } else { none }
+    RequestCard { ..shown, contact }
+  })
+}
+
+// These have no contact details yet.
 fn cards(db: State, user: User, rows: [(Text, Request)]) -> List<RequestCard> {
   proved require every row in rows { db.requests.row(row.0) == row.1 }
   claim if succeeds {
     result.size == rows.size
-      and every i, shown in result { shown.id == rows[i].0 and shown.is_right_for(db, user) }
+      and every i, shown in result { shown.id == rows[i].0 and shown.is_on_record(db, user) }
   }
 
   rows.map(((id, request)) => card(db, user, id, request))
@@ -113,7 +134,7 @@ fn cards(db: State, user: User, rows: [(Text, Request)]) -> List<RequestCard> {
 
 fn card(db: State, user: User, id: Str, request: Request) -> RequestCard {
   proved require db.requests.row(id) == request
-  claim if succeeds { result.id == id and result.is_right_for(db, user) }
+  claim if succeeds { result.id == id and result.is_on_record(db, user) }
 
   about = claims.card(db, user, request.claim_id)
   RequestCard {
@@ -130,10 +151,6 @@ fn card(db: State, user: User, id: Str, request: Request) -> RequestCard {
       note: decision.note,
       decided_at: decision.decided_at,
     }),
-    contact: if request.is_granted() {
-      experts.contact_for(db, user, request.expert_id)
-    } else {
-      none
-    },
+    contact: none,
   }
 }

@@ -16,6 +16,7 @@ import ./access
 import ./experts
 import ./introductions
 import ./people
+import ./privacy
 import ./routes
 import ./state { database }
 
