@@ -138,6 +138,8 @@ test "an expert who stops being willing is no longer introduced, and their detai
   })
 }
 
+// ## Races and crashes
+
 test "of a grant, a refusal and a withdrawal at once, exactly one takes effect" {
   play(() => {
     (editor, ann, (eve, _)) = (editor_with_sample(), joined("ann"), invited("eve", :editor))
@@ -153,6 +155,47 @@ test "of a grant, a refusal and a withdrawal at once, exactly one takes effect" 
       expect statuses.count(status => status == 200) == 1 and statuses.all(status => status < 500)
       expect (email_of(ann, "Solheim") is not none) == (statuses[0] == 200)
     })
+  })
+}
+
+type Act = granting | refusing | closing | linking
+
+// The store makes one change at a time, so these are all the ways that such a race can go.
+test "a grant, a refusal, a finding and a new link are each answered rightly in any order" {
+  var left = List.filled_by(4, i => Act.all[i]), order = List<Act>()
+  for position in [each(0..4), each(0..3), each(0..2), 0] { order.push(left.remove(position)) }
+
+  play(() => {
+    (editor, ann) = (editor_with_sample(), joined("ann"))
+    claim_id = add_claim(ann)
+    id = ask_for(ann, claim_id, "Solheim")
+    seen = Seen.of(ann.send(Server.claims.one(claim_id)).saved)
+    var answer: Answer? = none, is_closed = false
+    for act in order {
+      match act {
+        :granting => if order[0] == act {
+          grant(editor, id)
+          answer = :granted
+        } else {
+          expect grant(editor, id) fails e and e.kind is :invalid | :not_found
+        }
+        :refusing => if answer is none and not is_closed {
+          refuse(editor, id)
+          answer = :refused
+        } else {
+          expect refuse(editor, id) fails e and e.kind is :invalid | :not_found
+        }
+        :closing => {
+          ann.send(Server.claims.close(seen, :confirmed, ""))
+          is_closed = true
+        }
+        :linking => set_links(editor, source_id(editor, "Polar"), [source_id(editor, "Council")])
+      }
+    }
+
+    shown = ann.send(Server.introductions.for_claim(claim_id)).first()
+    expect (shown is none) == (answer is none) and shown?.decision?.answer == answer
+    expect (email_of(ann, "Solheim") is not none) == (answer == :granted)
   })
 }
 
