@@ -71,6 +71,8 @@ pub data Claim {
 
 // The story and the date don't bear on who would make a second source.
 pub fn Claim.asks_the_same_as(self, other: Claim) -> Bool {
+  claim result == (self == Claim { ..other, story: @story, due: @due, finding: @finding })
+
   @statement == other.statement
     and @consulted_id == other.consulted_id
     and @subject == other.subject

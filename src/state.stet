@@ -4,6 +4,7 @@ import server/members
 import server/private_rows { Private }
 import server/saved_state
 import server/store
+import ./access
 import ./records { Claim, Contact, Expert, Request, Source, UserName }
 import ./request_rules
 import ./roles { Role }
@@ -12,6 +13,10 @@ pub data SourceIndexes { name: store.Index<Text>, relies_on: store.Index<Text> }
 
 pub SourceIndexes is store.Indexes<Text, Source> {
   fn add_keys(edit self, _id: Text, source: Source) {
+    claim every id: Text {
+      @relies_on.has(id) == ((old @relies_on).has(id) or source.relies_on.has(id))
+    }
+
     // A source that was entered twice would hide the connections that pass through it.
     @name.add_unique(records.source_key(source.name))
     for id in source.relies_on { @relies_on.add(id) }
@@ -24,6 +29,10 @@ pub data ExpertIndexes { relies_on: store.Index<Text> }
 
 pub ExpertIndexes is store.Indexes<Text, Expert> {
   fn add_keys(edit self, _id: Text, expert: Expert) {
+    claim every id: Text {
+      @relies_on.has(id) == ((old @relies_on).has(id) or expert.relies_on.has(id))
+    }
+
     for id in expert.relies_on { @relies_on.add(id) }
   }
 }
@@ -73,16 +82,30 @@ pub type State {
 
 pub State is store.Tables
 
+// The rules and the mutations both call the next three, so only their claims would notice a
+// mistake.
 pub fn State.count_relying_on(self, source_id: Str) -> Int {
+  claim (result > 0) == any id: Text {
+    (@sources.row(id) is some(source) and source.relies_on.has(source_id))
+      or (@experts.row(id) is some(expert) and expert.relies_on.has(source_id))
+  }
+
   @sources.count_by(it => it.relies_on, source_id)
     + @experts.count_by(it => it.relies_on, source_id)
 }
 
 pub fn State.count_mentions_of(self, expert_id: Str) -> Int {
+  claim (result > 0) == any id: Text {
+    access.saved_claim(self, id)?.consulted_id == expert_id
+      or @requests.row(id)?.expert_id == expert_id
+  }
+
   @claims.count_by(it => it.consulted, expert_id) + @requests.count_by(it => it.expert, expert_id)
 }
 
 pub fn State.has_requests(self, claim_id: Str) -> Bool {
+  claim result == any id: Text { @requests.row(id)?.claim_id == claim_id }
+
   @requests.count_by(it => it.claim_id, claim_id) > 0
 }
 
