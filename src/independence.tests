@@ -66,3 +66,33 @@ test "the verdict agrees with Warshall's algorithm" (
   db = linked(links.map(((from, to)) => (Text("{from}"), Text("{to}"))))
   expect (judge(db.sources, ["{first}"], ["{second}"]) is :independent) != is_shared.has(true)
 }
+
+// How many links it takes to reach each node from the nearest start. It's none if there's no way.
+fn distances(links: [(Node, Node)], starts: [Node]) -> List<Int?> {
+  var found = List<Int?>.filled(8, none)
+  for node in starts { found[node] = 0 }
+  for distance in 0..8 {
+    for (from, to) in links {
+      if found[from] == distance and found[to] is none { found[to] = distance + 1 }
+    }
+  }
+
+  found
+}
+
+test "no connection has fewer links than the one that's shown" (
+  links: List<(Node, Node)>,
+  first: List<Node>,
+  second: Node,
+) {
+  (one, other) = (distances(links, first), distances(links, [second]))
+  fewest = List
+    .filled_by(8, node => node)
+    .filter_map(node => some((try one[node]) + (try other[node])))
+    .min()
+  db = linked(links.map(((from, to)) => (Text("{from}"), Text("{to}"))))
+  match judge(db.sources, first.map(node => Text("{node}")), ["{second}"]) {
+    :connected(chain, other_chain) => expect fewest == chain.size + other_chain.size - 2
+    else => expect fewest is none
+  }
+}

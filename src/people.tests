@@ -42,6 +42,23 @@ test "an admin invites someone as an editor, demotes them, and disables them"
   })
 }
 
+test "an editor invites and disables a checker, but can't rename one by inviting them again"
+    with scenarios {
+  play(() => {
+    ((eve, _), since) = (invited("eve", :editor), checkpoint())
+    eve.send(Server.people.invite("ann", "ann@example.com", :checker))
+    anonymous().send(Server.reset.set_password(mailed_code("ann", since), "a-password"))
+    ann = signed_in("ann")
+    expect eve.send(Server.people.invite("bo", "ann@example.com", :checker)) fails e
+      and e.kind is :invalid
+    me = ann.send(Server.account.me())
+    expect me.name == "ann" and not me.is_editor
+
+    eve.send(Server.people.set_disabled(id_of(eve, "ann"), true))
+    expect ann.send(Server.account.me()) fails e and e.kind is :signed_out
+  })
+}
+
 test "an editor can't give a role, or change their equals or an admin" with scenarios {
   play(() => {
     ((ann, _), _) = (invited("ann", :editor), invited("bo", :editor))

@@ -4,7 +4,7 @@ import ./claims { add_claim }
 import ./main { play }
 import ./people { invited }
 import ./requests { ask_for, grant }
-import ./sample { editor_with_sample }
+import ./sample { editor_with_sample, expert_id }
 
 fn mail_to(name: Str, since: Checkpoint) -> List<Text> {
   since.outgoing_calls("MAIL {name}@example.com").map(sent => Text(sent.body.trim()))
@@ -38,5 +38,26 @@ test "an editor isn't mailed about what they did themselves" with scenarios {
     grant(admin, ask_for(admin, add_claim(admin), "Solheim"))
     wait(20s)
     expect mail_to("admin", since).is_empty()
+  })
+}
+
+test "mail has no note in it, and none goes to an editor who has left or hasn't joined"
+    with scenarios {
+  play(() => {
+    (admin, ann, (_, eve_id)) = (editor_with_sample(), joined("ann"), invited("eve", :editor))
+    admin.send(Server.people.set_disabled(eve_id, true))
+    admin.send(Server.people.invite("fay", "fay@example.com", :editor))
+    wait(20s)
+
+    since = checkpoint()
+    id = ann.send(Server.requests.ask(add_claim(ann), expert_id(ann, "Solheim"), "For the cover."))
+    wait(20s)
+    admin.send(Server.requests.decide(id, :refused, "She's suing us."))
+    wait(20s)
+
+    expect mail_to("admin", since).size == 1
+    expect mail_to("ann", since) is [answer] and answer.contains("was refused.")
+    expect mail_to("eve", since).is_empty() and mail_to("fay", since).is_empty()
+    for note in ["For the cover", "suing us"] { expect since.places_reached(note).is_empty() }
   })
 }

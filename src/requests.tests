@@ -138,6 +138,20 @@ test "an expert who stops being willing is no longer introduced, and their detai
   })
 }
 
+test "an editor who is demoted loses the contact details and the claims that they could read" {
+  play(() => {
+    (admin, ann, (eve, eve_id)) = (editor_with_sample(), joined("ann"), invited("eve", :editor))
+    claim_id = add_claim(ann)
+    grant(eve, ask_for(ann, claim_id, "Solheim"))
+    expect email_of(eve, "Solheim") == "solheim@experts.example"
+
+    admin.send(Server.people.set_role(eve_id, :checker))
+    expect email_of(eve, "Solheim") is none
+    expect eve.send(Server.claims.one(claim_id)) fails e and e.kind is :not_found
+    expect email_of(ann, "Solheim") == "solheim@experts.example"
+  })
+}
+
 // ## Races and crashes
 
 test "of a grant, a refusal and a withdrawal at once, exactly one takes effect" {

@@ -78,6 +78,18 @@ async function checkSuggestions() {
   const inOtherLoops = experts.filter((_, i) => i % loopCount !== 0);
   assert.deepEqual(found.set_aside.map(entry => entry.expert.id), inFirstLoop);
   assert.deepEqual(found.independent.map(expert => expert.id), inOtherLoops);
+  await checkMap(experts[0], inFirstLoop[0], loops[0]);
+}
+
+// Two experts in the same loop share all of it, and each has one link into it.
+async function checkMap(first_id, second_id, loop) {
+  console.time("comparison");
+  const { map } = await call("comparing/compare", { first_id, second_id });
+  console.timeEnd("comparison");
+
+  const shared = map.nodes.filter(node => node.is_shared).map(node => node.id);
+  assert.deepEqual(shared.toSorted(), loop.toSorted());
+  assert.deepEqual([map.nodes.length, map.links.length], [loopSize + 2, loopSize + 2]);
 }
 
 const folder = mkdtempSync(join(tmpdir(), "second-source-"));
