@@ -87,6 +87,7 @@ pub proof fn sources_that_meet_are_found(
 
   claim if are_independent(db, first_id, second_id) returns answer { not answer }
 
+  // Each chain ends in its own trail, so the two trails have a source in common.
   chain_stays_in_trail(db.sources, first.relies_on, trace(db.sources, first.relies_on), one)
   chain_stays_in_trail(db.sources, second.relies_on, trace(db.sources, second.relies_on), other)
 }

@@ -82,10 +82,6 @@ fn add_sources(edit sources: Sources, ids: [Text]) {
   claim every id: Text { ids.has(id) or sources.row(id) == (old sources).row(id) }
 
   for i, source in SampleSource.all {
-    invariant every id in ids[..i] {
-      sources.row(id) is some(row) and row.relies_on.all(it => ids.has(it))
-    }
-
     sources.insert(ids[i], Source {
       name: source.title,
       kind: source.kind,

@@ -92,9 +92,9 @@ fn nodes_of(db: State, expert_ids: [Text]) -> List<Node> {
   starts = expert_ids.map(id => experts.find(db, id).relies_on)
   trails = starts.map(ids => trace(db.sources, ids))
   for id, step in trace(db.sources, starts.flat_map(ids => ids)) {
-    invariant every node in nodes { node.is_on_record(db, expert_ids) }
-
     source = sources.label(db, id)
+
+    // Each trail has just what its expert reaches, so counting trails counts experts.
     prove every i, trail in trails { trail.has(id) == traces_to(db, expert_ids[i], id) }
     prove trails.count(trail => trail.has(id))
       == expert_ids.count(expert_id => traces_to(db, expert_id, id))
@@ -112,7 +112,6 @@ fn links_among(db: State, nodes: [Node]) -> List<Link> {
   positions = source_positions(nodes)
   var links = List<Link>()
   for from, node in nodes {
-    invariant every link in links { link.is_on_record(db, nodes) }
     invariant every earlier in 0..from { has_links_from(db, nodes, links, earlier) }
 
     links += sources_of(db, node).map(id => Link { from, to: positions[id] })

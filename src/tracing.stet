@@ -140,7 +140,10 @@ proof fn trail_has_what_is_reached(sources: Sources, starts: [Text], trail: Trai
   require is_complete(sources, starts, trail) and is_sound(sources, starts, trail)
   claim trail.has(id) == reaches(sources, starts, id)
 
+  // The trail's steps lead back to a start, which makes a chain.
   if trail.has(id) { step_is_reached(sources, starts, trail, id) }
+
+  // No link leads out of the trail, so no chain does.
   prove every chain: Chain {
     if is_chain(sources, starts, chain.ids) and chain.ids.last() == id { trail.has(id) }
   } by {
