@@ -15,28 +15,50 @@ Sign in at http://127.0.0.1:8081 with those. To try it, choose **Load sample dat
     stet accept                                                # after a saved type changes
 
 ## What's proved
-- **Two experts are never judged independent if their recorded sources meet,** at any depth and through any loop. That carries through to the functions that make the suggestions and compare a pair. That each query hands them the right experts is only tested. The search always ends.
-- **A connection that's found is real.** Its two chains follow recorded links to the same source. So two experts who both have sources, which don't meet, are judged independent. Naming and drawing the chains is only tested.
-- **A checker gets an expert's contact details only if their own request for that expert was granted.** This is proved of the one function that hands them out. The compiler checks that only it, the function that reads a claim and the rules can open a private row. That a grant does show the details is only tested.
-- **The function that reads a claim gives it only to its checker or an editor.**
-- **No change that the server can make breaks these rules:**
-  - Only an editor changes the experts, their contact details or the sources.
-  - Only its checker changes a claim, or makes or withdraws a request for it.
-  - Only an editor decides a request, in their own name, and a decision is never changed or erased.
-  - When an introduction is asked for or granted, the expert is willing, and independent of the first.
-  - A claim's wording, subject and first source don't change while it has requests.
+These are proved of the replies that the page is sent.
 
-The proofs trust Stet's store and its sign-in. They're about what's on record, so a link that nobody has entered can't be found.
+**Independence**
+- Two experts are called independent exactly when both have recorded sources, and those don't meet at any depth or through any loop. That holds in the suggestions, in Compare and on a request's card. The search always ends.
+- A claim's suggestions have every willing expert on its subject, apart from the one consulted, and nobody else. Matching the subjects is only tested, as are the order and that nobody comes twice.
+- A claim is "Introduced" exactly when one of its granted requests is for an expert who is still independent. The other stages are only tested.
+- A connection follows recorded links from each expert to the same source, and names each source rightly. That it's the shortest is only tested.
+- A map has its experts, the sources that they reach and the recorded links from those, and nothing else. It marks just the sources that both reach. Where the boxes go is only tested.
+
+**Contact details and claims**
+- A checker is sent an expert's contact details only if their own request for that expert was granted, and the expert is still willing. Then the profile and the granted request's card do have them, and they're that expert's own.
+- Details that someone may not see make no difference to any query's reply to them, even to its order or a refusal. For mutations and mail, that's only tested.
+- Those proofs cover the exports that can read contact details, which src/main.stet lists. The compiler checks that list, and the list of functions that may open a private row. An index can look inside a row too, and one holds each claim's first source.
+- A claim, its suggestions and its requests' cards go only to its checker or an editor. That nothing else hints at them, such as a count, is only tested.
+
+**Requests**
+- A request is accepted exactly when the claim is the caller's own and open, the expert is willing, independent and on its subject, and no request for them on that claim is waiting or granted.
+- A decision is accepted exactly when an editor makes it on a waiting request, and either refuses with a reason, or grants while the expert is willing and independent.
+
+**No change that the server can make breaks these rules,** which the store checks as well:
+- Only an editor changes the experts, their contact details, the sources or someone else's name.
+- Only its checker changes a claim, or makes or withdraws a request for it.
+- Only an editor decides a request, in their own name, and a decision is never changed or erased.
+- When an introduction is asked for or granted, the expert is willing, and independent of the first.
+- A claim's wording, subject and first source don't change while it has requests.
+- No link is made to a missing source, and a source that's relied on isn't deleted. Nor is an expert whom a claim or a request names.
+- Each expert has contact details of their own, which go when they do.
+
+The proofs trust Stet's store and its sign-in. They're about what's on record, so a link that nobody has entered can't be found. They say nothing of a call that panics, or of how long one takes.
+
+## What's checked at run time
+The store refuses any change that gives two sources the same name. Which names count as the same is only tested.
 
 ## What's only tested
-- Everything that the page shows, the maps, the matching of subjects, and the mail.
-- That no reply leaks contact details, or another checker's claims or requests. Those tests play a scene twice with a different secret, and compare all that an outsider is sent.
+- Everything that the page does with a reply, including both drawings.
+- Invitations, roles, the mail, the lists of experts and sources, and a source's own page.
+- That a claim and the lists of claims and requests are sent at all, and their order and paging.
+- Generated runs of requests, decisions, findings, links and restarts, against a plain model.
+- That no reply leaks another checker's claims or requests. Those tests play a scene twice with a different secret, and compare all that an outsider is sent.
 - Screens that are out of date, people acting at once, lost replies, crashes and restarts.
-- That nothing relies on a missing source, and that no two sources share a name. The store also checks both on every change.
 - A list of 2,000 sources and 500 experts, on the built server.
 
 ## Finding your way
-src/ is the server. Start with records.stet and state.stet for the data and its rules, access.stet for who may see what, and independence.stet for the verdict. site/src/ is the page, which starts in app.stet.
+src/ is the server. Start with records.stet and state.stet for the data and its rules, access.stet for who may see what, and independence.stet for the verdict. Each `spec fn` says what a reply has to mean, and is only for the proofs. site/src/ is the page, which starts in app.stet.
 
 The page uses Stet's look, data tables, comboboxes, dialogs, menus, tabs, toasts and zoomable frame. It leaves out extra/tree_view, since sources join and loop, and a tree would hide just that. So the two drawings are written by hand. It leaves out widgets/tooltips too, since its only hints repeat what a click shows. Compare picks experts with plain selects, which tie straight to the address, where the combobox's selects need a form.
 
