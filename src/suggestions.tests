@@ -4,6 +4,7 @@ import ./account { joined }
 import ./claims { add_claim, change_claim }
 import ./experts { change_expert }
 import ./main { play }
+import ./requests { ask_for }
 import ./sample { editor_with_sample, expert_id, source_id }
 import ./sources { set_links }
 
@@ -65,5 +66,18 @@ test "a suggestion leads to its comparison, and no other checker can ask for it"
     tab.click(css(".tile:first-child a", text: "Compare sources"))
     expect tab.texts(css(".node.person")) == ["Miriam Adler", "Ingrid Solheim"]
     expect joined("bo").send(Server.suggestions.for_claim(id)) fails e and e.kind is :not_found
+  })
+}
+
+test "an expert whose subject was pasted with a no-break space is suggested, and can be asked for" {
+  play(() => {
+    (editor, ann) = (editor_with_sample(), joined("ann"))
+    (id, solheim) = (add_claim(ann), expert_id(ann, "Solheim"))
+    change_expert(editor, expert_id(ann, "Adler"), it => { it.subjects = ["Teen sleep"] })
+    change_expert(editor, solheim, it => { it.subjects = ["Teen\u{a0}sleep"] })
+    change_claim(ann, id, it => { it.subject = "Teen sleep" })
+    expect names_under(ann.open_tab("/claims/{id}"), "Independent") == ["Ingrid Solheim"]
+    expect ann.send(Server.experts.subjects()).count(it => it.starts_with("Teen")) == 1
+    _ = ask_for(ann, id, "Solheim")
   })
 }
