@@ -27,3 +27,43 @@ test "an expert covers each of their subjects, in any case, and no other" {
   for subject in ["Sleep", " SLEEP\u{a0}", "école reform"] { expect expert.covers(subject) }
   for subject in ["", "Slee", "Sleep apnea", "reform"] { expect not expert.covers(subject) }
 }
+
+// ## Any two ways of writing the same words
+
+type Word = Int where 0 <= it < 3
+
+table Gap   | text: Str {
+  space     | " "
+  double    | "  "
+  tab       | "\t"
+  line      | "\n"
+  no_break  | "\u{a0}"
+  with_zero | " \u{200b}"
+}
+
+data Style { is_upper: Bool, is_decomposed: Bool, has_soft_hyphen: Bool, gap: Gap }
+
+// Each word, with how one person and then another wrote it.
+type Phrase = List<(Word, Style, Style)> where 1 <= it.size <= 3
+
+fn write(word: Word, style: Style) -> Text {
+  var text = Text(["école", "café", "teen"][word])
+  if style.is_upper { text = unicode.upper(text) }
+  if style.is_decomposed { text = unicode.nfd(text) }
+  if style.has_soft_hyphen { text += "\u{ad}" }
+  text + style.gap.text
+}
+
+fn expert_on(subject: Str) -> Expert {
+  subjects: List<Subject> = [Subject.of(Text(subject)) else panic("a phrase is short")]
+  Expert { name: "Ada", position: "", subjects, relies_on: [], is_willing: true }
+}
+
+test "the same words are one subject and one source, however they were written" (phrase: Phrase) {
+  one = phrase.map(((word, style, _)) => write(word, style)).join("")
+  other = phrase.map(((word, _, style)) => write(word, style)).join("")
+  expect expert_on(one).covers(other) and source_key(one) == source_key(other)
+
+  longer = other + write(phrase[0].0, phrase[0].1)
+  expect not expert_on(one).covers(longer) and source_key(one) != source_key(longer)
+}
