@@ -47,9 +47,9 @@ The list:
 - If two experts meet in several places, the connection with the fewest links is drawn. Compare
   marks them all.
 - Sources may form a loop, but a source can't rely directly on itself.
-- Source names count as the same if they differ only in case, in characters that can't be seen, or
-  in the kind or amount of space around their words. "Cafe Study" and "CafeStudy" are two names.
-- Subjects count as the same if they differ only in case, or in spaces at their ends.
+- Two source names, or two subjects, count as the same if they differ only in case, in characters
+  that can't be seen, or in the kind or amount of space around their words. "Cafe Study" and
+  "CafeStudy" are two names.
 - An expert needs a subject, and a willing one needs an email address or a phone number.
 - An expert who isn't willing is never suggested, and no checker sees their contact details.
 - An expert whom a claim or a request names can't be deleted.

@@ -196,6 +196,9 @@ fn checked_subjects(typed: [Text]) -> List<Subject> {
 
 fn distinct_subjects(all: [Subject]) -> List<Subject> {
   var by_key = Map<Text, Subject>()
-  for subject in all { _ = by_key.get_or_insert(unicode.name_key(subject), subject) }
+  for subject in all {
+    _ = by_key.get_or_insert(records.spelling_key(subject), subject)
+  }
+
   by_key.values()
 }

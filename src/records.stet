@@ -16,9 +16,10 @@ pub type SourceKind = study | organization
 // `relies_on` has the ids of other sources. Following those may lead back to this one.
 pub data Source { name: Name, kind: SourceKind, note: Note, relies_on: List<Text> }
 
-// Names that differ only in case or spacing have the same key. A title that's pasted may also bring
-// characters that can't be seen, such as soft hyphens, so those don't count either.
-pub fn source_key(name: Str) -> Text {
+// Sources' names, and subjects, have the same key if they differ only in case or spacing. Text
+// that's pasted may also bring characters that can't be seen, such as soft hyphens, so those don't
+// count.
+pub fn spelling_key(name: Str) -> Text {
   visible = unicode.split_where(name, unicode.is_default_ignorable).join("")
   unicode.name_key(unicode.words(visible).join(" "))
 }
@@ -39,7 +40,7 @@ pub data Expert {
 }
 
 pub fn Expert.covers(self, subject: Str) -> Bool {
-  @subjects.any(own => unicode.name_key(own) == unicode.name_key(subject))
+  @subjects.any(own => spelling_key(own) == spelling_key(subject))
 }
 
 pub type EmailAddress = Text

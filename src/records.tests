@@ -1,6 +1,6 @@
 test "any kind or amount of space between two words counts as one space" {
   gap = each("  ", "\t", "\n", "\r\n", "\u{85}", "\u{a0}", "\u{2009}", "\u{2028}", "\u{3000}")
-  expect source_key("{gap}Café{gap}Study{gap}") == source_key("Café Study")
+  expect spelling_key("{gap}Café{gap}Study{gap}") == spelling_key("Café Study")
 }
 
 test "a name that looks the same is the same, however it was typed or pasted" {
@@ -12,12 +12,12 @@ test "a name that looks the same is the same, however it was typed or pasted" {
     "Cafe\u{2060}\u{301} Study",
     "\u{200e}Café Study\u{feff}",
   )
-  expect source_key(name) == source_key("Café Study")
+  expect spelling_key(name) == spelling_key("Café Study")
 }
 
 test "names with different words stay different" {
   name = each("Cafe Study", "CaféStudy", "Ca féStudy", "Study Café", "Café Study 2")
-  expect source_key(name) != source_key("Café Study")
+  expect spelling_key(name) != spelling_key("Café Study")
 }
 
 // The claims on the suggestions call `covers` too, so they wouldn't notice a mistake in it.
@@ -62,8 +62,8 @@ fn expert_on(subject: Str) -> Expert {
 test "the same words are one subject and one source, however they were written" (phrase: Phrase) {
   one = phrase.map(((word, style, _)) => write(word, style)).join("")
   other = phrase.map(((word, _, style)) => write(word, style)).join("")
-  expect expert_on(one).covers(other) and source_key(one) == source_key(other)
+  expect expert_on(one).covers(other) and spelling_key(one) == spelling_key(other)
 
   longer = other + write(phrase[0].0, phrase[0].1)
-  expect not expert_on(one).covers(longer) and source_key(one) != source_key(longer)
+  expect not expert_on(one).covers(longer) and spelling_key(one) != spelling_key(longer)
 }

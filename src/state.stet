@@ -18,7 +18,7 @@ pub SourceIndexes is store.Indexes<Text, Source> {
     }
 
     // A source that was entered twice would hide the connections that pass through it.
-    @name.add_unique(records.source_key(source.name))
+    @name.add_unique(records.spelling_key(source.name))
     for id in source.relies_on { @relies_on.add(id) }
   }
 }
