@@ -80,6 +80,13 @@ test "a no-break space, a tab or a line break doesn't make a new name" {
   })
 }
 
+test "a curly apostrophe doesn't make a new name" {
+  play(() => {
+    expect add_study(editor_with_sample(), "Orchard Growers’ Alliance") fails e
+      and e.message.contains("already on the list")
+  })
+}
+
 test "sources may form a loop, but can't rely on themselves or on one that's gone" {
   play(() => {
     editor = signed_in("admin")
