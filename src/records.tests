@@ -41,13 +41,28 @@ table Gap   | text: Str {
   with_zero | " \u{200b}"
 }
 
-data Style { is_upper: Bool, is_decomposed: Bool, has_soft_hyphen: Bool, gap: Gap }
+// What keyboards, word processors and publishers put for the same marks.
+table Marks  | apostrophe: Str | open: Str | close: Str | dash: Str {
+  typewriter | "'"             | "\""      | "\""       | "-"
+  curled     | "’"             | "“"       | "”"        | "–"
+  turned     | "‘"             | "„"       | "“"        | "—"
+  typeset    | "\u{2bc}"       | "«"       | "»"        | "\u{2011}"
+  improvised | "´"             | "\""      | "\""       | "\u{2212}"
+}
+
+data Style { is_upper: Bool, is_decomposed: Bool, has_soft_hyphen: Bool, gap: Gap, marks: Marks }
 
 // Each word, with how one person and then another wrote it.
 type Phrase = List<(Word, Style, Style)> where 1 <= it.size <= 3
 
 fn write(word: Word, style: Style) -> Text {
-  var text = Text(["école", "café", "teen"][word])
+  marks = style.marks
+  words: List<Text> = [
+    "l{marks.apostrophe}école",
+    "{marks.open}café{marks.close}",
+    "2019{marks.dash}20",
+  ]
+  var text = copy words[word]
   if style.is_upper { text = unicode.upper(text) }
   if style.is_decomposed { text = unicode.nfd(text) }
   if style.has_soft_hyphen { text += "\u{ad}" }
