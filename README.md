@@ -72,4 +72,4 @@ For a hosting service, run `stet release --verify --target x86_64-linux-gnu` and
 - ADMIN_EMAIL and ADMIN_PASSWORD add an admin. Use an address that's yours, since its mail can reset the password. Any admin can demote or disable another. If no admin can sign in, a new address adds another.
 - SMTP is the mail relay's HOST:PORT, and SMTP_LOGIN is user:password@HOST if it needs a login. MAIL_FROM is the sender's address, and SITE_URL is where a mail's links lead.
 
-Earlier builds let in two sources whose names differed only by a tab, a no-break space or the like. This one won't start on data that has such a pair. It changes nothing, and logs their ids, so open /sources/ID in the earlier build and rename one.
+Earlier builds let in two sources whose names differed only by a curly apostrophe, a kind of dash, a no-break space or the like. This one won't start on data that has such a pair. It changes nothing, and logs their ids. So open /sources/ID in the earlier build, move one's links to the other, and delete it. Renaming one is enough only if they're really two sources.
