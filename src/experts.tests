@@ -138,3 +138,18 @@ test "a checker searches the list by subject, and is offered no way to change it
     expect not tab.screen().contains("@experts.example") and not tab.is_visible("Edit")
   })
 }
+
+test "a source that was typed but not picked stops the expert's form" with test_tabs {
+  play(() => {
+    editor = signed_in("admin")
+    (census, poll) = (add_study(editor, "Census"), add_study(editor, "Poll"))
+    ada = add_expert(editor, "Ada", [poll])
+    tab = editor.open_tab("/experts/{ada}/edit")
+    tab.type("Relies on", "Census")
+    tab.click("Save")
+    expect tab.is_visible("Pick a source from the list, or clear what you typed.")
+    pick(tab, "Relies on", "Census")
+    tab.click("Save")
+    expect editor.send(Server.experts.details(ada)).relies_on == [poll, census]
+  })
+}
