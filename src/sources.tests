@@ -1,6 +1,7 @@
 import test_tabs { BrowserTab, css }
-import server/scenarios { TestClient, anonymous }
+import server/scenarios { TestClient, anonymous, stored_rows }
 import ./account { joined, signed_in }
+import ./experts { add_expert }
 import ./main { play }
 import ./sample { editor_with_sample, source_id }
 
@@ -148,4 +149,42 @@ test "a source lists the experts who reach it at any depth" with test_tabs {
     tab.visit("/sources/{source_id(editor, "Meadows")}")
     expect tab.texts(css(".byline a")) == ["Salma Haddad"] and not tab.is_visible("Delete")
   })
+}
+
+// A link that's lost makes two experts seem independent, so every form that has the picker is here.
+test "no form saves while a source's name is typed and not picked" with test_tabs {
+  (form, typed) = (each(0..4), each("Census", "cen", "Not listed"))
+  play(() => {
+    editor = signed_in("admin")
+    (_, poll) = (add_study(editor, "Census"), add_study(editor, "Poll"))
+    ada = add_expert(editor, "Ada", [])
+    forms: List<(Text, Text, List<(Text, Text)>, Text)> = [
+      ("/sources", "Add a source", [("Title or name", "Atlas")], "Add source"),
+      ("/sources/{poll}", "Edit", [("Title or name", "Exit poll")], "Save"),
+      (
+        "/experts",
+        "Add an expert",
+        [("Name", "Ben"), ("Subjects", "Bees,"), ("Phone", "1")],
+        "Add expert",
+      ),
+      ("/experts/{ada}", "Edit", [("Name", "Ada Okafor")], "Save"),
+    ]
+
+    (address, opener, entries, button) = forms[form]
+    (before, tab) = (stored_list(), editor.open_tab(address))
+    tab.click(opener)
+    tab.type("Relies on", typed)
+    for (field, text) in entries { tab.type(field, text) }
+    tab.click(button)
+    expect stored_list() == before
+
+    tab.type("Relies on", "")
+    tab.focus(button)
+    tab.press("enter")
+    expect stored_list() != before
+  })
+}
+
+fn stored_list() -> List<Text> {
+  (stored_rows("sources") + stored_rows("experts")).map(row => row.value)
 }
