@@ -149,6 +149,7 @@ test "a source that was typed but not picked stops the expert's form" with test_
     tab.click("Save")
     expect tab.is_visible("Pick a source from the list, or clear what you typed.")
     pick(tab, "Relies on", "Census")
+    expect not tab.is_visible("Pick a source from the list, or clear what you typed.")
     tab.click("Save")
     expect editor.send(Server.experts.details(ada)).relies_on == [poll, census]
   })

@@ -24,7 +24,8 @@ pub view SourceItem(source: SourceLabel) {
   <li><KindIcon kind={source.kind}/><a href="/sources/{source.id}">{source.name}</a></li>
 }
 
-// A field for the ids of the sources that something relies on.
+// A field for the ids of the sources that something relies on. Its `pattern` stops the form while
+// words are left in it, since a link that's dropped would make two experts seem independent.
 pub view SourcePicker(edit ids: Draft<List<Text>>, own_id: Str = "") {
   live all = Server.sources.list()
   live options = (@all else []).map(row => Option { value: row.id, label: row.name })
@@ -44,8 +45,12 @@ pub view SourcePicker(edit ids: Draft<List<Text>>, own_id: Str = "") {
       placeholder="Search the sources"
       chosen={@chosen}
       options={@matches[..min(@matches.size, max_options)]}
+      pattern=" *"
       on.search={@search = value}
       on.change={@ids.set(value.map(option => option.value))}
     />
+    if not @search.is_blank() {
+      <small class="muted">"Pick a source from the list, or clear what you typed."</small>
+    }
   </div>
 }
