@@ -188,3 +188,17 @@ test "no form saves while a source's name is typed and not picked" with test_tab
 fn stored_list() -> List<Text> {
   (stored_rows("sources") + stored_rows("experts")).map(row => row.value)
 }
+
+test "a source with a short name can be picked, though fifty others have those letters"
+    with test_tabs {
+  play(() => {
+    editor = signed_in("admin")
+    for i in 0..50 { _ = add_study(editor, "Council {i}") }
+    (un, ada) = (add_study(editor, "UN"), add_expert(editor, "Ada", []))
+    tab = editor.open_tab("/experts/{ada}/edit")
+    tab.type("Relies on", "UN")
+    tab.press("enter")
+    tab.click("Save")
+    expect editor.send(Server.experts.details(ada)).relies_on == [un]
+  })
+}
