@@ -1,10 +1,12 @@
 import test_tabs { css }
 import server/scenarios { TestClient, wait }
-import ./account { joined }
+import ./account { joined, signed_in }
+import ./experts { ExpertDetails, bee_expert }
 import ./main { play }
 import ./progress
 import ./requests { ask_for, grant }
 import ./sample { editor_with_sample, expert_id }
+import ./sources { add_study }
 
 with scenarios
 
@@ -130,4 +132,26 @@ test "a day can still be chosen until it's over in every time zone" {
   (day, noon) = (time.Date.parse("2027-03-01"), time.parse("2027-03-02T12:00:00Z") else never)
   check_not_past(day, noon - 1s)
   expect check_not_past(day, noon) fails _
+}
+
+test "every picker offers a whole name first, however many others contain it" with test_tabs {
+  (before, after) = each(("A", ""), ("", " "))
+  play(() => {
+    editor = signed_in("admin")
+    for name in List.filled_by(51, i => Text("{before}Ün{after}{i}")) + [Text("Un"), Text("Ün")] {
+      expert = ExpertDetails { ..bee_expert("Ada", [add_study(editor, name)]), name }
+      _ = editor.send(Server.experts.add(expert))
+    }
+
+    for (address, field) in [
+      ("/claims/new", "Expert already consulted"),
+      ("/experts/new", "Relies on"),
+    ] {
+      tab = editor.open_tab(address)
+      for name in ["Un", "Ün", "{before}Ün{after}50"] {
+        tab.type(field, name.lower_ascii())
+        expect tab.texts(css("[role=option]")).first() == name
+      }
+    }
+  })
 }
