@@ -1,13 +1,11 @@
 // The screens on which a checker enters a claim or corrects one.
 import editing { Draft }
 import router
-import text_search
 import widgets/combobox { Option, SelectField }
 import ../../src/claims { ClaimDetails }
 import ../../src/experts { ExpertCard }
 import ./layout { Field, Shell }
-
-const max_options = 50
+import ./picking { best_matches }
 
 view NewClaimScreen() at "/claims/new" in Shell {
   live everyone = await Server.experts.list()
@@ -82,8 +80,7 @@ view QuestionFields(
   saved: Option? = none,
 ) {
   var search = ""
-  live matches =
-    everyone.map(expert => as_option(expert)).filter(it => text_search.contains(it.label, @search))
+  live matches = best_matches(everyone.map(expert => as_option(expert)), @search)
 
   <label>"The claim" <textarea value={edit @draft.statement} required autofocus></textarea></label>
   <label>
@@ -92,7 +89,7 @@ view QuestionFields(
       aria-label="Expert already consulted"
       placeholder="Search by name or position"
       value={edit @draft.consulted_id}
-      options={@matches[..min(@matches.size, max_options)]}
+      options={@matches}
       saved={saved}
       on.search={@search = value}
       required

@@ -1,12 +1,10 @@
 // How sources are shown and picked, on any screen.
 import editing { Draft }
 import icons { Icon }
-import text_search
 import widgets/combobox { MultiSelect, Option }
 import ../../src/records { SourceKind }
 import ../../src/sources { SourceLabel }
-
-const max_options = 50
+import ./picking { best_matches }
 
 pub table kind_name(kind: SourceKind) -> Str {
   :study        => "Study"
@@ -30,8 +28,7 @@ pub view SourcePicker(edit ids: Draft<List<Text>>, own_id: Str = "") {
   live all = Server.sources.list()
   live options = (@all else []).map(row => Option { value: row.id, label: row.name })
   var search = ""
-  live matches =
-    @options.filter(it => it.value != own_id and text_search.contains(it.label, @search))
+  live matches = best_matches(@options.filter(it => it.value != own_id), @search)
   live chosen = (@ids.value() else []).map(id => Option {
     value: id,
     label: @options.first_where(it => it.value == id)?.label
@@ -44,7 +41,7 @@ pub view SourcePicker(edit ids: Draft<List<Text>>, own_id: Str = "") {
       aria-label="Relies on"
       placeholder="Search the sources"
       chosen={@chosen}
-      options={@matches[..min(@matches.size, max_options)]}
+      options={@matches}
       pattern=" *"
       on.search={@search = value}
       on.change={@ids.set(value.map(option => option.value))}

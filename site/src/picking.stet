@@ -1,0 +1,17 @@
+// What a picker offers for the words that have been typed into it.
+import text_search
+import widgets/combobox { Option }
+
+const max_options = 50
+
+// A whole name comes first, so that Enter picks it and no number of others can crowd it out.
+pub fn best_matches(options: [Option], search: Str) -> List<Option> {
+  typed = search.trim()
+  var matches = options.filter(it => text_search.contains(it.label, typed))
+  matches.sort_by(it => (
+    not text_search.equals_no_case(it.label.trim(), typed),
+    not text_search.fold(it.label).starts_with(text_search.fold(typed)),
+  ))
+  matches.truncate(max_options)
+  matches
+}
