@@ -1,8 +1,9 @@
 import test_tabs { BrowserTab, css }
 import server/scenarios { TestClient, becomes_true }
 import ./account { joined }
+import ./experts { change_expert }
 import ./main { play }
-import ./sample { editor_with_sample, source_id }
+import ./sample { editor_with_sample, expert_id, source_id }
 import ./sources { set_links }
 
 with scenarios
@@ -46,5 +47,15 @@ test "there's no verdict on an expert with no sources, or on one expert alone" w
     expect tab.is_visible("There's no telling. Hannah Lowe has no recorded sources.")
     tab.type("Second expert", "Miriam Adler")
     expect tab.is_visible("Choose two different experts.") and tab.count(css(".alert")) == 0
+  })
+}
+
+test "the right one of two namesakes can be chosen" with test_tabs {
+  play(() => {
+    editor = editor_with_sample()
+    change_expert(editor, expert_id(editor, "Nair"), it => { it.name = "Ingrid Solheim" })
+    tab = editor.open_tab("/compare?first={expert_id(editor, "Adler")}")
+    tab.type("Second expert", "Ingrid Solheim (Policy director, Classrooms First)")
+    expect tab.is_visible("Not independent. Both trace back to Later Bells study (2019).")
   })
 }
