@@ -59,3 +59,22 @@ test "the right one of two namesakes can be chosen" with test_tabs {
     expect tab.is_visible("Not independent. Both trace back to Later Bells study (2019).")
   })
 }
+
+test "no list to choose an expert from has two entries that read the same" with test_tabs {
+  (address, selector) = each(
+    ("/compare", "label:first-child option"),
+    ("/compare", "label:last-child option"),
+    ("/claims/new", "[role=option]"),
+  )
+  play(() => {
+    editor = editor_with_sample()
+    for expert in editor.send(Server.experts.list()) {
+      change_expert(editor, expert.id, it => { it.name = "Li Wei" })
+    }
+
+    tab = editor.open_tab(address)
+    if address == "/claims/new" { tab.type("Expert already consulted", "Li") }
+    entries = tab.texts(css(selector)).filter(entry => entry.starts_with("Li Wei"))
+    expect entries.size == 10 and Set.of(entries).size == 10
+  })
+}
