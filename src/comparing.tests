@@ -10,8 +10,8 @@ with scenarios
 
 pub fn open_comparison(client: TestClient, first: Str, second: Str) -> BrowserTab {
   tab = client.open_tab("/compare")
-  tab.type("First expert", first)
-  tab.type("Second expert", second)
+  tab.type("First expert", expert_id(client, first))
+  tab.type("Second expert", expert_id(client, second))
   tab
 }
 
@@ -43,9 +43,10 @@ test "an open screen stops calling two experts independent once a link joins the
 
 test "there's no verdict on an expert with no sources, or on one expert alone" with test_tabs {
   play(() => {
-    tab = open_comparison(editor_with_sample(), "Miriam Adler", "Hannah Lowe")
+    editor = editor_with_sample()
+    tab = open_comparison(editor, "Miriam Adler", "Hannah Lowe")
     expect tab.is_visible("There's no telling. Hannah Lowe has no recorded sources.")
-    tab.type("Second expert", "Miriam Adler")
+    tab.type("Second expert", expert_id(editor, "Adler"))
     expect tab.is_visible("Choose two different experts.") and tab.count(css(".alert")) == 0
   })
 }

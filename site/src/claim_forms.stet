@@ -5,7 +5,7 @@ import widgets/combobox { Option, SelectField }
 import ../../src/claims { ClaimDetails }
 import ../../src/experts { ExpertCard }
 import ./layout { Field, Shell }
-import ./picking { best_matches }
+import ./picking { best_matches, expert_option }
 
 view NewClaimScreen() at "/claims/new" in Shell {
   live everyone = await Server.experts.list()
@@ -62,7 +62,7 @@ view EditClaimScreen(id: Text) at "/claims/{id}/edit" in Shell {
         draft={edit @draft}
         everyone={@everyone}
         subjects={@subjects}
-        saved={as_option(@card.consulted)}
+        saved={expert_option(@card.consulted)}
       />
     }
     <StoryFields draft={edit @draft}/>
@@ -80,7 +80,7 @@ view QuestionFields(
   saved: Option? = none,
 ) {
   var search = ""
-  live matches = best_matches(everyone.map(expert => as_option(expert)), @search)
+  live matches = best_matches(everyone.map(expert => expert_option(expert)), @search)
 
   <label>"The claim" <textarea value={edit @draft.statement} required autofocus></textarea></label>
   <label>
@@ -115,10 +115,4 @@ view StoryFields(edit draft: Draft<ClaimDetails>) {
     <Field label="Story (optional)" value={edit @draft.story}/>
     <Field label="Due (optional)" type="date" value={edit @draft.due}/>
   </div>
-}
-
-// The position tells namesakes apart.
-fn as_option(expert: ExpertCard) -> Option {
-  if expert.position.is_blank() { return Option { value: expert.id, label: expert.name } }
-  Option { value: expert.id, label: "{expert.name} ({expert.position})" }
 }

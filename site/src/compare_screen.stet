@@ -4,6 +4,7 @@ import ../../src/experts { ExpertCard }
 import ./connection { ConnectionDrawing }
 import ./layout { Shell }
 import ./map_drawing { MapDrawing }
+import ./picking { expert_option }
 
 view CompareScreen(edit first: Text = "", edit second: Text = "") at "/compare" in Shell {
   live everyone = await Server.experts.list()
@@ -29,7 +30,7 @@ view ExpertSelect(label: Str, choices: [ExpertCard], edit id: Text) {
     {label}
     <select value={edit @id}>
       <option value="">"Choose…"</option>
-      for expert in choices { <option value={expert.id}>{expert.name}</option> }
+      for expert in choices { <option value={expert.id}>{expert_option(expert).label}</option> }
     </select>
   </label>
 }

@@ -1,6 +1,7 @@
-// What a picker offers for the words that have been typed into it.
+// What the fields for picking a source or an expert offer.
 import text_search
 import widgets/combobox { Option }
+import ../../src/experts { ExpertCard }
 
 const max_options = 50
 
@@ -14,4 +15,10 @@ pub fn best_matches(options: [Option], search: Str) -> List<Option> {
   ))
   matches.truncate(max_options)
   matches
+}
+
+// The position tells namesakes apart.
+pub fn expert_option(expert: ExpertCard) -> Option {
+  if expert.position.is_blank() { return Option { value: expert.id, label: expert.name } }
+  Option { value: expert.id, label: "{expert.name} ({expert.position})" }
 }
