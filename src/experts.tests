@@ -154,3 +154,17 @@ test "a source that was typed but not picked stops the expert's form" with test_
     expect editor.send(Server.experts.details(ada)).relies_on == [poll, census]
   })
 }
+
+test "a new subject is kept as typed, though it's part of one that's known" with test_tabs {
+  (typed, key) = (each("Ant", "Plant", "ts"), each("enter", "tab"))
+  play(() => {
+    editor = signed_in("admin")
+    (ada, ben) = (add_expert(editor, "Ada", []), add_expert(editor, "Ben", []))
+    change_expert(editor, ben, it => { it.subjects = ["Plants"] })
+    tab = editor.open_tab("/experts/{ada}/edit")
+    tab.type("Subjects", typed)
+    tab.press(key)
+    tab.click("Save")
+    expect editor.send(Server.experts.details(ada)).subjects == [Text("Bees"), Text(typed)]
+  })
+}
