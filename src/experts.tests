@@ -162,7 +162,10 @@ test "a new subject is kept as typed, though it's part of one that's known" with
     (ada, ben) = (add_expert(editor, "Ada", []), add_expert(editor, "Ben", []))
     change_expert(editor, ben, it => { it.subjects = ["Plants"] })
     tab = editor.open_tab("/experts/{ada}/edit")
+    tab.type("Subjects", "plants")
+    expect tab.texts(css("[role=option]")) == ["Plants"]
     tab.type("Subjects", typed)
+    expect tab.texts(css("[role=option]")) == [Text(typed), Text("Plants")]
     tab.press(key)
     tab.click("Save")
     expect editor.send(Server.experts.details(ada)).subjects == [Text("Bees"), Text(typed)]

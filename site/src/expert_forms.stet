@@ -6,6 +6,7 @@ import widgets/combobox { MultiSelect, Option }
 import ../../src/account
 import ../../src/experts { ContactDetails, ExpertDetails }
 import ./layout { Field, Shell }
+import ./picking { best_matches }
 import ./source_dialogs { NewSourceDialog }
 import ./source_parts { SourcePicker }
 
@@ -103,7 +104,7 @@ view ContactFields(edit contact: Draft<ContactDetails>) {
 view SubjectPicker(edit subjects: Draft<List<Text>>) {
   live known = Server.experts.subjects()
   var search = ""
-  live matches = (@known else []).filter(subject => text_search.contains(subject, @search))
+  live matches = best_matches(as_options(@known else []), @search)
 
   <div class="picker">
     <span aria-hidden="true">"Subjects"</span>
@@ -112,11 +113,17 @@ view SubjectPicker(edit subjects: Draft<List<Text>>) {
       placeholder="Pick one, or type a new one"
       allows_custom={true}
       chosen={as_options(@subjects.value() else [])}
-      options={as_options(@matches)}
+      options={with_new_subject(@matches, @search.trim())}
       on.search={@search = value}
       on.change={@subjects.set(value.map(option => option.value))}
     />
   </div>
+}
+
+// Enter picks the first option, so a subject that's new has to come before those that contain it.
+fn with_new_subject(matches: [Option], typed: Str) -> List<Option> {
+  is_known = matches.any(it => text_search.equals_no_case(it.label, typed))
+  if typed.is_blank() or is_known { copy matches } else { as_options([Text(typed)]) + matches }
 }
 
 fn as_options(texts: [Text]) -> List<Option> {

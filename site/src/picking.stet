@@ -1,4 +1,4 @@
-// What the fields for picking a source or an expert offer.
+// What the fields for picking a source, a subject or an expert offer.
 import text_search
 import widgets/combobox { Option }
 import ../../src/experts { ExpertCard }
