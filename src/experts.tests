@@ -171,3 +171,16 @@ test "a new subject is kept as typed, though it's part of one that's known" with
     expect editor.send(Server.experts.details(ada)).subjects == [Text("Bees"), Text(typed)]
   })
 }
+
+test "an editor who follows a link by mistake keeps the sources they've picked" with test_tabs {
+  play(() => {
+    editor = signed_in("admin")
+    (census, ada) = (add_study(editor, "Census"), add_expert(editor, "Ada", []))
+    tab = editor.open_tab("/experts/{ada}/edit")
+    pick(tab, "Relies on", "Census")
+    tab.click("Sources")  // A test's tab says no when it's asked whether to leave.
+    if tab.address() == "/sources" { tab.back() }
+    tab.click("Save")
+    expect editor.send(Server.experts.details(ada)).relies_on == [census]
+  })
+}
