@@ -1,14 +1,15 @@
 // Scenes run the real main on a simulated network, disk and clock.
 import calls { Seen }
+import test_tabs { css }
 import server/scenarios { TestClient, kill, start }
 import ./account { joined, signed_in }
-import ./claims { ClaimDetails }
+import ./claims { ClaimDetails, add_claim }
 import ./experts { add_expert, change_expert }
 import ./progress { Stage }
 import ./records { Answer }
 import ./requests
-import ./sample { editor_with_sample, expert_id }  // so that stet eval has it
-import ./sources { add_study, set_links }
+import ./sample { editor_with_sample, expert_id, source_id }  // so that stet eval has it
+import ./sources { add_study, pick, set_links }
 import ./suggestions
 
 // Starts the server and runs a scene.
@@ -22,6 +23,62 @@ pub fn play(scene: fn()) {
   ]
 
   scenarios.run(main, settings: settings, scene)
+}
+
+// ## Every long form and every dialog
+
+test "Back doesn't throw away what has been chosen in a form" with scenarios, test_tabs {
+  (screen, opener) = each(
+    ("/", "Check a claim"),
+    ("claim", "Edit"),
+    ("/experts", "Add an expert"),
+    ("expert", "Edit"),
+    ("/sources", "Add a source"),
+    ("source", "Edit"),
+  )
+  play(() => {
+    editor = editor_with_sample()
+    tab = editor.open_tab("/compare")
+    tab.visit(address_of(editor, screen))
+    tab.click(opener)
+    if tab.is_visible("Subject") {
+      tab.type("Subject", "Farming")
+    } else {
+      pick(tab, "Relies on", "Arctic Wristband Trial")
+    }
+
+    before = tab.screen()
+    tab.back()  // A test's tab says no when it's asked whether to leave.
+    expect tab.screen() == before
+  })
+}
+
+test "a click beside a dialog doesn't throw away its note" with scenarios, test_tabs {
+  (screen, opener) = each(
+    ("claim", "Request an introduction to Ingrid Solheim"),
+    ("claim", "Record a finding"),
+    ("/sources", "Add a source"),
+    ("source", "Edit"),
+  )
+  play(() => {
+    editor = editor_with_sample()
+    tab = editor.open_tab(address_of(editor, screen))
+    tab.click(opener)
+    tab.type(css("dialog textarea"), "Keep this.")
+    tab.point_at(css("dialog"), -10.0, -10.0)
+    tab.pointer_down()
+    tab.pointer_up()
+    expect tab.screen().contains("Keep this.")
+  })
+}
+
+fn address_of(editor: TestClient, screen: Str) -> Text {
+  match screen {
+    "claim" => "/claims/{add_claim(editor)}"
+    "expert" => "/experts/{expert_id(editor, "Adler")}"
+    "source" => "/sources/{source_id(editor, "Meadows")}"
+    else => Text(screen)
+  }
 }
 
 // ## The server against a plain model
