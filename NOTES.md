@@ -51,6 +51,7 @@ The list:
   that can't be seen, in the kind of apostrophe, quotation mark or dash, or in the kind or amount of
   space around their words. "Cafe Study" and "CafeStudy" are two names.
 - A form isn't saved while "Relies on" has words in it that haven't been picked from its list.
+- The page asks before leaving a claim's, an expert's or a source's form with unsaved changes.
 - An expert needs a subject, and a willing one needs an email address or a phone number.
 - An expert who isn't willing is never suggested, and no checker sees their contact details.
 - An expert whom a claim or a request names can't be deleted.

@@ -179,7 +179,6 @@ test "an editor who follows a link by mistake keeps the sources they've picked" 
     tab = editor.open_tab("/experts/{ada}/edit")
     pick(tab, "Relies on", "Census")
     tab.click("Sources")  // A test's tab says no when it's asked whether to leave.
-    if tab.address() == "/sources" { tab.back() }
     tab.click("Save")
     expect editor.send(Server.experts.details(ada)).relies_on == [census]
   })

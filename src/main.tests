@@ -1,6 +1,6 @@
 // Scenes run the real main on a simulated network, disk and clock.
 import calls { Seen }
-import test_tabs { css }
+import test_tabs { BrowserTab, css }
 import server/scenarios { TestClient, kill, start }
 import ./account { joined, signed_in }
 import ./claims { ClaimDetails, add_claim }
@@ -8,7 +8,7 @@ import ./experts { add_expert, change_expert }
 import ./progress { Stage }
 import ./records { Answer }
 import ./requests
-import ./sample { editor_with_sample, expert_id, source_id }  // so that stet eval has it
+import ./sample { editor_with_sample, expert_id }  // so that stet eval has it
 import ./sources { add_study, pick, set_links }
 import ./suggestions
 
@@ -27,20 +27,26 @@ pub fn play(scene: fn()) {
 
 // ## Every long form and every dialog
 
+// Clicks its way from the first screen, so that Back stays within the page.
+fn open_form(clicks: Str) -> BrowserTab {
+  editor = editor_with_sample()
+  _ = add_claim(editor, "Naps help.")
+  tab = editor.open_tab("/")
+  for target in clicks.split_text(" > ") { tab.click(target) }
+  tab
+}
+
 test "Back doesn't throw away what has been chosen in a form" with scenarios, test_tabs {
-  (screen, opener) = each(
-    ("/", "Check a claim"),
-    ("claim", "Edit"),
-    ("/experts", "Add an expert"),
-    ("expert", "Edit"),
-    ("/sources", "Add a source"),
-    ("source", "Edit"),
+  clicks = each(
+    "Check a claim",
+    "Naps help. > Edit",
+    "Experts > Add an expert",
+    "Experts > Miriam Adler > Edit",
+    "Sources > Add a source",
+    "Sources > Forty Meadows field count > Edit",
   )
   play(() => {
-    editor = editor_with_sample()
-    tab = editor.open_tab("/compare")
-    tab.visit(address_of(editor, screen))
-    tab.click(opener)
+    tab = open_form(clicks)
     if tab.is_visible("Subject") {
       tab.type("Subject", "Farming")
     } else {
@@ -54,31 +60,20 @@ test "Back doesn't throw away what has been chosen in a form" with scenarios, te
 }
 
 test "a click beside a dialog doesn't throw away its note" with scenarios, test_tabs {
-  (screen, opener) = each(
-    ("claim", "Request an introduction to Ingrid Solheim"),
-    ("claim", "Record a finding"),
-    ("/sources", "Add a source"),
-    ("source", "Edit"),
+  clicks = each(
+    "Naps help. > Request an introduction to Ingrid Solheim",
+    "Naps help. > Record a finding",
+    "Sources > Add a source",
+    "Sources > Forty Meadows field count > Edit",
   )
   play(() => {
-    editor = editor_with_sample()
-    tab = editor.open_tab(address_of(editor, screen))
-    tab.click(opener)
+    tab = open_form(clicks)
     tab.type(css("dialog textarea"), "Keep this.")
     tab.point_at(css("dialog"), -10.0, -10.0)
     tab.pointer_down()
     tab.pointer_up()
     expect tab.screen().contains("Keep this.")
   })
-}
-
-fn address_of(editor: TestClient, screen: Str) -> Text {
-  match screen {
-    "claim" => "/claims/{add_claim(editor)}"
-    "expert" => "/experts/{expert_id(editor, "Adler")}"
-    "source" => "/sources/{source_id(editor, "Meadows")}"
-    else => Text(screen)
-  }
 }
 
 // ## The server against a plain model

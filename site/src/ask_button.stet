@@ -1,5 +1,5 @@
 // The button and the dialog with which a checker asks for an introduction.
-import widgets/dialog { Dialog }
+import widgets/dialog { AlertDialog }
 import widgets/toasts
 import ../../src/experts { ExpertCard }
 import ../../src/requests
@@ -15,7 +15,11 @@ pub view AskButton(claim_id: Text, expert: ExpertCard) {
     "Request an introduction"
   </button>
   if @is_asking {
-    <Dialog aria-label="Request an introduction" class="form-dialog" on.close={@is_asking = false}>
+    <AlertDialog
+      aria-label="Request an introduction"
+      class="form-dialog"
+      on.close={@is_asking = false}
+    >
       <form
         on.submit={
           _ = await Server.requests.ask(claim_id, expert.id, form)
@@ -33,6 +37,6 @@ pub view AskButton(claim_id: Text, expert: ExpertCard) {
           <button class="primary">"Send request"</button>
         </footer>
       </form>
-    </Dialog>
+    </AlertDialog>
   }
 }

@@ -4,7 +4,7 @@ import router
 import widgets/combobox { Option, SelectField }
 import ../../src/claims { ClaimDetails }
 import ../../src/experts { ExpertCard }
-import ./layout { Field, Shell }
+import ./layout { Field, LeaveWarning, Shell }
 import ./picking { best_matches, expert_option }
 
 view NewClaimScreen() at "/claims/new" in Shell {
@@ -18,7 +18,9 @@ view NewClaimScreen() at "/claims/new" in Shell {
     <p>"First an editor has to put someone on " <a href="/experts">"the list of experts"</a> "."</p>
     return
   }
+  <LeaveWarning form_id="claim-form"/>
   <form
+    id="claim-form"
     class="short-form"
     edits={edit @draft}
     key={1}
@@ -44,7 +46,9 @@ view EditClaimScreen(id: Text) at "/claims/{id}/edit" in Shell {
 
   <title>"Edit a claim"</title>
   <h1>"Edit a claim"</h1>
+  <LeaveWarning form_id="claim-form"/>
   <form
+    id="claim-form"
     class="short-form"
     edits={edit @draft}
     key={id}

@@ -30,7 +30,9 @@ view ExpertSelect(label: Str, choices: [ExpertCard], edit id: Text) {
     {label}
     <select value={edit @id}>
       <option value="">"Choose…"</option>
-      for expert in choices { <option value={expert.id}>{expert_option(expert).label}</option> }
+      for expert in choices {
+        <option value={expert.id}>{expert_option(expert).label}</option>
+      }
     </select>
   </label>
 }

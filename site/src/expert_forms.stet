@@ -5,7 +5,7 @@ import text_search
 import widgets/combobox { MultiSelect, Option }
 import ../../src/account
 import ../../src/experts { ContactDetails, ExpertDetails }
-import ./layout { Field, Shell }
+import ./layout { Field, LeaveWarning, Shell }
 import ./picking { best_matches }
 import ./source_dialogs { NewSourceDialog }
 import ./source_parts { SourcePicker }
@@ -21,7 +21,9 @@ view NewExpertScreen() at "/experts/new" in Shell {
     <p>"Only an editor can do that."</p>
     return
   }
+  <LeaveWarning form_id="expert-form"/>
   <form
+    id="expert-form"
     class="short-form"
     data-never-store=""
     edits={edit @draft}
@@ -49,7 +51,9 @@ view EditExpertScreen(id: Text) at "/experts/{id}/edit" in Shell {
 
   <title>"Edit {@saved.name}"</title>
   <h1>"Edit {@saved.name}"</h1>
+  <LeaveWarning form_id="expert-form"/>
   <form
+    id="expert-form"
     class="short-form"
     data-never-store=""
     edits={edit @draft}

@@ -1,6 +1,6 @@
 // How a checker closes a claim, and how what they found is shown.
 import calls
-import widgets/dialog { Dialog }
+import widgets/dialog { AlertDialog }
 import ../../src/claims { FindingDetails, SavedClaim }
 import ../../src/records { Outcome }
 
@@ -35,7 +35,7 @@ pub view CloseButton(saved: SavedClaim) {
 
   <button on.click={@is_open = true}>"Record a finding"</button>
   if @is_open {
-    <Dialog aria-label="What did you find?" class="form-dialog" on.close={@is_open = false}>
+    <AlertDialog aria-label="What did you find?" class="form-dialog" on.close={@is_open = false}>
       <form on.submit={await Server.claims.close(@decision.seen, form)}>
         <hgroup>
           <h2>"What did you find?"</h2>
@@ -54,7 +54,7 @@ pub view CloseButton(saved: SavedClaim) {
           <button class="primary">"Close the claim"</button>
         </footer>
       </form>
-    </Dialog>
+    </AlertDialog>
   }
 }
 

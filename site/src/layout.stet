@@ -1,5 +1,6 @@
 // What the screens share.
 import avatar { Avatar }
+import form_state
 import icons { Icon }
 import router
 import widgets/dialog
@@ -79,3 +80,13 @@ view AccountMenu(me: account.Me) {
 // An input and its label. If what's typed is refused, Stet puts the reason after the label, inside
 // the div.
 pub view Field(label: Str, ...input) {<div><label>{label} <input .../></label></div>}
+
+// Asks before a link, Back or a reload leaves a form that has changes. The page would only bring
+// back its text, and not what was picked.
+pub view LeaveWarning(form_id: Str) {
+  task ask {
+    run while form_state.is_dirty(form_id)
+
+    await router.ask_before_leaving("Leave without saving?")
+  }
+}

@@ -9,10 +9,12 @@ const max_options = 50
 pub fn best_matches(options: [Option], search: Str) -> List<Option> {
   typed = search.trim()
   var matches = options.filter(it => text_search.contains(it.label, typed))
-  matches.sort_by(it => (
-    not text_search.equals_no_case(it.label.trim(), typed),
-    not text_search.fold(it.label).starts_with(text_search.fold(typed)),
-  ))
+  matches.sort_by(
+    it => (
+      not text_search.equals_no_case(it.label.trim(), typed),
+      not text_search.fold(it.label).starts_with(text_search.fold(typed)),
+    )
+  )
   matches.truncate(max_options)
   matches
 }

@@ -3,14 +3,16 @@ import editing { Draft }
 import widgets/dialog { AlertDialog }
 import ../../src/records { SourceKind }
 import ../../src/sources { SavedSource, SourceDetails }
-import ./layout { Field }
+import ./layout { Field, LeaveWarning }
 import ./source_parts { kind_name, SourcePicker }
 
 pub view NewSourceDialog(on.add: Text, on.close) {
   var draft = Draft<SourceDetails>.blank().preset((edit new) => new.kind.set(:study))
 
   <AlertDialog aria-label="New source" class="form-dialog" on.close={on.close()}>
+    <LeaveWarning form_id="source-form"/>
     <form
+      id="source-form"
       edits={edit @draft}
       key={1}
       on.submit={
@@ -32,7 +34,9 @@ pub view EditSourceDialog(saved: SavedSource, on.close) {
   var draft = Draft.of(saved.source)
 
   <AlertDialog aria-label="Edit source" class="form-dialog" on.close={on.close()}>
+    <LeaveWarning form_id="source-form"/>
     <form
+      id="source-form"
       edits={edit @draft}
       key={saved.id}
       on.submit={
