@@ -1,4 +1,4 @@
-import server/scenarios { Checkpoint, checkpoint, wait }
+import server/scenarios { Checkpoint, checkpoint, set_peer, wait }
 import ./account { joined }
 import ./claims { add_claim }
 import ./main { play }
@@ -59,5 +59,20 @@ test "mail has no note in it, and none goes to an editor who has left or hasn't 
     expect mail_to("ann", since) is [answer] and answer.contains("was refused.")
     expect mail_to("eve", since).is_empty() and mail_to("fay", since).is_empty()
     for note in ["For the cover", "suing us"] { expect since.places_reached(note).is_empty() }
+  })
+}
+
+test "an editor who is demoted while the relay is down isn't then told of a request"
+    with scenarios {
+  play(() => {
+    (admin, ann, (_, eve_id)) = (editor_with_sample(), joined("ann"), invited("eve", :editor))
+    set_peer("smtp", :down)
+    _ = ask_for(ann, add_claim(ann), "Solheim")
+    admin.send(Server.people.set_role(eve_id, :checker))
+
+    since = checkpoint()
+    set_peer("smtp", :ok)
+    wait(15m)
+    expect mail_to("admin", since).size == 1 and mail_to("eve", since).is_empty()
   })
 }
