@@ -6,6 +6,7 @@ import smtp
 import server/backend { Tx }
 import server/jobs
 import server/mail
+import server/members { Member }
 import ./account
 import ./account_mail
 import ./mail_settings { Mailer }
@@ -54,8 +55,7 @@ pub fn send_notices() {
 
 fn send(mailer: Mailer, site_url: Href, notice: Notice) {
   recipient = database.members().get(notice.recipient_id) else return
-  if recipient.disabled { return }
-  letter = compose(database.state(), site_url, notice) else return
+  letter = compose(database.state(), site_url, notice, recipient) else return
   address = smtp.Address.parse_international(recipient.name)
     else fail jobs.give_up(error.other("bad address"))
   message = smtp.Mail {
@@ -69,7 +69,15 @@ fn send(mailer: Mailer, site_url: Href, notice: Notice) {
 }
 
 // Returns none if there's no longer anything to say, as when the request has been withdrawn.
-fn compose(db: State, site_url: Href, notice: Notice) -> Letter? {
+fn compose(db: State, site_url: Href, notice: Notice, recipient: Member) -> Letter? {
+  // A notice may have waited for days, so this is about who they are now.
+  claim if result is not none {
+    db.requests.row(notice.request_id) is some(request)
+      and not recipient.disabled
+      and (recipient.id == request.checker_id or recipient.role >= Role.editor.rank())
+  }
+
+  if recipient.disabled { return none }
   request = try db.requests.get(notice.request_id)
   expert = (try db.experts.get(request.expert_id)).name
   match (notice.occasion, request.decision) {
