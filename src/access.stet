@@ -2,6 +2,7 @@
 // signed in may read the experts and the sources, and any other row comes from these functions.
 import calls
 import server/backend { User }
+import server/members { Member }
 import server/private_rows
 import ./records { Claim, Contact, Request }
 import ./roles { Role }
@@ -101,6 +102,11 @@ pub fn own_open_claim(db: State, user: User, id: Str) -> Claim {
 
 pub spec fn may_read_request(user: User, request: Request) -> Bool {
   request.checker_id == user.id or user.role >= Role.editor.rank()
+}
+
+// Mail has no signed-in user, so this goes by the recipient's account.
+pub fn may_be_told(member: Member, request: Request) -> Bool {
+  not member.disabled and (request.checker_id == member.id or member.role >= Role.editor.rank())
 }
 
 // An editor gets everyone's, and a checker their own. They're oldest first, each after its id.

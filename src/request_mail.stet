@@ -7,6 +7,7 @@ import server/backend { Tx }
 import server/jobs
 import server/mail
 import server/members { Member }
+import ./access
 import ./account
 import ./account_mail
 import ./mail_settings { Mailer }
@@ -77,8 +78,8 @@ fn compose(db: State, site_url: Href, notice: Notice, recipient: Member) -> Lett
       and (recipient.id == request.checker_id or recipient.role >= Role.editor.rank())
   }
 
-  if recipient.disabled { return none }
   request = try db.requests.get(notice.request_id)
+  if not access.may_be_told(recipient, request) { return none }
   expert = (try db.experts.get(request.expert_id)).name
   match (notice.occasion, request.decision) {
     (:asked, none) => Letter {
