@@ -84,6 +84,25 @@ test "a request fixes its claim's question, and keeps the claim and the expert f
   })
 }
 
+test "a checker can have a hundred requests waiting, but can't fill the editors' queue" {
+  set_time_limit(2m)
+  play(() => {
+    (editor, ann, bo) = (editor_with_sample(), joined("ann"), joined("bo"))
+    ids = List.filled_by(100, _ => ask_for(ann, add_claim(ann), "Solheim"))
+    claim_id = add_claim(ann)
+    expect ask_for(ann, claim_id, "Solheim") fails e and e.message.contains("100 requests waiting")
+    _ = ask_for(bo, add_claim(bo), "Solheim")
+
+    // An answer or a withdrawal makes room for one more.
+    grant(editor, ids[0])
+    _ = ask_for(ann, claim_id, "Solheim")
+    expect ask_for(ann, claim_id, "Boateng") fails e and e.message.contains("100 requests waiting")
+    ann.send(Server.requests.withdraw(ids[1]))
+    _ = ask_for(ann, claim_id, "Boateng")
+    expect editor.send(Server.introductions.waiting()).size == 101
+  })
+}
+
 // ## Decisions
 
 test "a grant shows one expert's details to one checker, even after a restart" {
