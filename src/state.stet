@@ -51,6 +51,7 @@ pub data RequestIndexes {
   checker: store.Index<Text>,
   expert: store.Index<Text>,
   unrefused: store.Index<(Text, Text)>,
+  waiting: store.Index<Text>,  // by checker
 }
 
 pub RequestIndexes is store.Indexes<Text, Request> {
@@ -58,6 +59,7 @@ pub RequestIndexes is store.Indexes<Text, Request> {
     @claim_id.add(request.claim_id)
     @checker.add(request.checker_id)
     @expert.add(request.expert_id)
+    if request.decision is none { @waiting.add(request.checker_id) }
 
     // A checker can only ask for the same introduction again after a refusal.
     if request.decision?.answer != :refused {
@@ -107,6 +109,10 @@ pub fn State.has_requests(self, claim_id: Str) -> Bool {
   claim result == any id: Text { @requests.row(id)?.claim_id == claim_id }
 
   @requests.count_by(it => it.claim_id, claim_id) > 0
+}
+
+pub fn State.count_waiting(self, checker_id: Str) -> Int {
+  @requests.count_by(it => it.waiting, checker_id)
 }
 
 fn State.has_sources(self, ids: [Text]) -> Bool { ids.all(id => @sources.has(id)) }
@@ -186,6 +192,12 @@ pub State is saved_state.Stored {
       request_rules.questions_are_fixed(before, after),
     )
     proved require kept_questions
+
+    kept_queue = tx.keeps_rule(
+      "no request takes its checker past the limit on waiting ones",
+      request_rules.queue_is_shared(before, after),
+    )
+    proved require kept_queue
   }
 
   // These are also tested on the rows that a new release starts with.

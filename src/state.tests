@@ -154,3 +154,15 @@ test "a claim's question doesn't change while it has requests" {
   expect not is_allowed("ann", db => db.claims.put("asked", claim_of("ann", consulted_id: "spare")))
   expect not is_allowed("ann", db => db.claims.remove("asked"))
 }
+
+test "no request takes its checker past the limit on waiting ones" {
+  count = each(99, 100)  // Ann has one waiting already, and one that was refused.
+  may_ask = is_allowed("ann", db => {
+    for i in 0..count {
+      db.claims.insert("{i}", claim_of("ann"))
+      db.requests.insert("{i}", Request { ..request_for("apart"), claim_id: "{i}" })
+    }
+  })
+
+  expect may_ask == (count == 99)
+}
