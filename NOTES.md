@@ -32,6 +32,7 @@ Contact details and requests:
   erased.
 - Only its checker changes a claim, or makes or withdraws a request for it.
 - A claim's wording, subject and first source can't change while it has requests.
+- A checker who has 100 requests waiting can't make another, so nobody can fill the editors' queue.
 
 The list:
 - Only an editor changes the experts, their contact details or the sources.

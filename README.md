@@ -31,7 +31,7 @@ These are proved of the replies that the page is sent.
 - A claim, its suggestions and its requests' cards go only to its checker or an editor. That nothing else hints at them, such as a count, is only tested.
 
 **Requests**
-- A request is accepted exactly when the claim is the caller's own and open, the expert is willing, independent and on its subject, and no request for them on that claim is waiting or granted.
+- A request is accepted exactly when the claim is the caller's own and open, the expert is willing, independent and on its subject, no request for them on that claim is waiting or granted, and the caller has fewer than 100 waiting. Counting those is only tested.
 - A decision is accepted exactly when an editor makes it on a waiting request, and either refuses with a reason, or grants while the expert is willing and independent.
 
 **No change that the server can make breaks these rules,** which the store checks as well:
@@ -40,6 +40,7 @@ These are proved of the replies that the page is sent.
 - Only an editor decides a request, in their own name, and a decision is never changed or erased.
 - When an introduction is asked for or granted, the expert is willing, and independent of the first.
 - A claim's wording, subject and first source don't change while it has requests.
+- No request takes its checker past 100 waiting ones.
 - No link is made to a missing source, and a source that's relied on isn't deleted. Nor is an expert whom a claim or a request names.
 - Each expert has contact details of their own, which go when they do.
 

@@ -100,6 +100,11 @@ export mutation close(
   saved = access.own_open_claim(db, user, id)
   seen.check_unchanged(SavedClaim(id, saved))
   for request_id in db.requests.all_with_key(it => it.claim_id, id).keys() {
+    // No request is added, so the rule about how many are waiting has nothing to count.
+    invariant every other: Text {
+      if db.requests.row(other) is not none { (old db.requests).row(other) is not none }
+    }
+
     if access.own_request(db, user, request_id).decision is none { db.requests.remove(request_id) }
   }
 

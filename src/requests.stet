@@ -7,6 +7,7 @@ import ./experts
 import ./independence { are_apart }
 import ./records { Answer, Decision, Note, Request }
 import ./request_mail
+import ./request_rules { max_waiting }
 import ./roles { Role }
 import ./state { State }
 
@@ -22,6 +23,7 @@ spec fn may_ask(db: State, user: User, claim_id: Str, expert_id: Str) -> Bool {
   db.claims.row(claim_id)?.owner == user.id
     and asked.finding is none
     and not is_repeat
+    and db.count_waiting(user.id) < max_waiting
     and is_second_source(db, asked.consulted_id, expert_id)
     and db.experts.row(expert_id) is some(expert)
     and expert.covers(asked.subject)
@@ -53,6 +55,11 @@ export mutation ask(
   }
 
   if obstacle(db, saved.consulted_id, expert_id) is some(reason) { fail calls.invalid(reason) }
+  if db.count_waiting(user.id) >= max_waiting {
+    fail calls.invalid(
+      "You have {max_waiting} requests waiting. Withdraw one, or wait for an answer."
+    )
+  }
 
   id = tx.new_id()
   db.requests.insert(id, Request {
