@@ -76,3 +76,25 @@ test "an editor who is demoted while the relay is down isn't then told of a requ
     expect mail_to("admin", since).size == 1 and mail_to("eve", since).is_empty()
   })
 }
+
+test "asking and withdrawing over and over doesn't flood an editor with mail" with scenarios {
+  set_time_limit(2m)
+  play(() => {
+    (_, ann, bo) = (editor_with_sample(), joined("ann"), joined("bo"))
+    (claim_id, since) = (add_claim(ann), checkpoint())
+    for _ in 0..105 {
+      id = ask_for(ann, claim_id, "Solheim")
+      wait(2s)
+      ann.send(Server.requests.withdraw(id))
+    }
+
+    expect mail_to("admin", since).size == 100
+
+    // Nobody else's mail is held up, and a request that stays is announced in the end.
+    _ = (ask_for(ann, claim_id, "Boateng"), ask_for(bo, add_claim(bo), "Boateng"))
+    wait(20s)
+    expect mail_to("admin", since)[100..] is [bos] and bos.starts_with("bo would like")
+    wait(30m)
+    expect mail_to("admin", since)[101..] is [anns] and anns.starts_with("ann would like")
+  })
+}
