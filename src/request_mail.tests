@@ -1,3 +1,4 @@
+import calls { Seen }
 import server/scenarios { Checkpoint, checkpoint, set_peer, wait }
 import ./account { joined }
 import ./claims { add_claim }
@@ -96,5 +97,37 @@ test "asking and withdrawing over and over doesn't flood an editor with mail" wi
     expect mail_to("admin", since)[100..] is [bos] and bos.starts_with("bo would like")
     wait(30m)
     expect mail_to("admin", since)[101..] is [anns] and anns.starts_with("ann would like")
+  })
+}
+
+type Round = withdrawing | closing | starting_afresh
+
+test "however a checker repeats a request, each editor gets a hundred mails at most"
+    with scenarios {
+  set_time_limit(2m)
+  play(() => {
+    (_, ann, _) = (editor_with_sample(), joined("ann"), invited("eve", :editor))
+    (experts, since) = ([expert_id(ann, "Solheim"), expert_id(ann, "Boateng")], checkpoint())
+    var claim_id = add_claim(ann)
+    for i in 0..105 {
+      id = ann.send(Server.requests.ask(claim_id, experts[i % 2], ""))
+      wait(2s)
+      match Round.all[i % 3] {
+        :withdrawing => ann.send(Server.requests.withdraw(id))
+        :closing => {
+          ann.send(
+            Server.claims.close(
+              Seen.of(ann.send(Server.claims.one(claim_id)).saved),
+              :unsettled,
+              "",
+            )
+          )
+          ann.send(Server.claims.reopen(Seen.of(ann.send(Server.claims.one(claim_id)).saved)))
+        }
+        :starting_afresh => { claim_id = add_claim(ann) }
+      }
+    }
+
+    expect mail_to("admin", since).size == 100 and mail_to("eve", since).size == 100
   })
 }
