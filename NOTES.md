@@ -63,6 +63,8 @@ The list:
 - Recording a finding closes a claim and withdraws its waiting requests. A closed claim takes no
   edits or requests, and reopening it erases the finding.
 - Editors are mailed about each request, and its checker about the answer. Mail never has a claim,
-  a note or contact details in it.
+  a note or contact details in it. It only goes to someone who may still read the request.
+- Mail to one person about one checker's requests is limited to 100 at once, and then 100 a day. The
+  rest waits its turn, and is dropped if it's no longer news. A restart resets the count.
 - A checker keeps the name that they were invited under. An editor can change their own.
 - The sample can only be loaded while there are no experts and no sources.

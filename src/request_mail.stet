@@ -7,10 +7,12 @@ import server/backend { Tx }
 import server/jobs
 import server/mail
 import server/members { Member }
+import server/rate
 import ./access
 import ./account
 import ./account_mail
 import ./mail_settings { Mailer }
+import ./request_rules { max_waiting }
 import ./roles { Role }
 import ./state { database, State }
 
@@ -27,7 +29,11 @@ Notices is jobs.Queue {
   Value = Notice
 }
 
-data Letter { subject: Text, news: Text, link: Href }
+data Letter { checker_id: Text, subject: Text, news: Text, link: Href }
+
+// How often one person is mailed about one checker's requests. A withdrawn request doesn't count as
+// waiting, so without this a checker could send mail without end.
+const letters = rate.Rate { name: "request_letters", n: max_waiting, per: 24h, burst: max_waiting }
 
 pub fn tell_editors(edit tx: Tx, request_id: Str) {
   for member in tx.members.list().items {
@@ -66,6 +72,17 @@ fn send(mailer: Mailer, site_url: Href, notice: Notice) {
     text: "{letter.news}\n\n{letter.link}\n",
   }
 
+  receipt =
+    rate.try_charge(letters, "{letter.checker_id} {recipient.id}", 1) else fail jobs.again_in(10m)
+  deliver(mailer, message) catch failure {
+    rate.refund(letters, take receipt)
+    fail failure
+  }
+
+  rate.commit(take receipt)
+}
+
+fn deliver(mailer: Mailer, take message: smtp.Mail) {
   with mail.Transport = mailer.relay { jobs.require_sent(mail.try_send("", message)) }
 }
 
@@ -83,11 +100,13 @@ fn compose(db: State, site_url: Href, notice: Notice, recipient: Member) -> Lett
   expert = (try db.experts.get(request.expert_id)).name
   match (notice.occasion, request.decision) {
     (:asked, none) => Letter {
+      checker_id: request.checker_id,
       subject: "A request for an introduction is waiting",
       news: "{account.name_of(db, request.checker_id)} would like to be introduced to {expert}.",
       link: "{site_url}/requests",
     }
     (:decided, some(decision)) => Letter {
+      checker_id: request.checker_id,
       subject: "Your request was {decision.answer.name}",
       news: "Your request for an introduction to {expert} was {decision.answer.name}.",
       link: "{site_url}/claims/{request.claim_id}",

@@ -131,3 +131,18 @@ test "however a checker repeats a request, each editor gets a hundred mails at m
     expect mail_to("admin", since).size == 100 and mail_to("eve", since).size == 100
   })
 }
+
+test "tries that the relay refuses don't use up a checker's share of the mail" with scenarios {
+  set_time_limit(2m)
+  play(() => {
+    (_, ann) = (editor_with_sample(), joined("ann"))
+    set_peer("smtp", :down)
+    for _ in 0..60 { _ = ask_for(ann, add_claim(ann), "Solheim") }
+    wait(3h)
+
+    since = checkpoint()
+    set_peer("smtp", :ok)
+    wait(20m)
+    expect mail_to("admin", since).size == 60
+  })
+}
