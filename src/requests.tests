@@ -1,5 +1,6 @@
 import calls { Seen }
 import tasks
+import test_tabs
 import server/scenarios { TestClient, kill, start, stored_rows }
 import ./account { joined }
 import ./claims { add_claim, change_claim }
@@ -168,6 +169,25 @@ test "an editor who is demoted loses the contact details and the claims that the
     expect email_of(eve, "Solheim") is none
     expect eve.send(Server.claims.one(claim_id)) fails e and e.kind is :not_found
     expect email_of(ann, "Solheim") == "solheim@experts.example"
+  })
+}
+
+test "a grant that an editor gave themselves shows nothing once they're demoted" with test_tabs {
+  play(() => {
+    (admin, (eve, eve_id)) = (editor_with_sample(), invited("eve", :editor))
+    claim_id = add_claim(eve)
+    grant(eve, ask_for(eve, claim_id, "Solheim"))
+    grant(admin, ask_for(eve, claim_id, "Boateng"))
+    expect email_of(eve, "Solheim") == "solheim@experts.example"
+
+    admin.send(Server.people.set_role(eve_id, :checker))
+    expect email_of(eve, "Solheim") is none
+      and email_of(eve, "Boateng") == "boateng@experts.example"
+    screen = eve.open_tab("/claims/{claim_id}").screen()
+    expect screen.contains("You granted this yourself") and not screen.contains("solheim@")
+
+    grant(admin, ask_for(eve, add_claim(eve), "Solheim"))
+    expect email_of(eve, "Solheim") == "solheim@experts.example"
   })
 }
 
