@@ -18,12 +18,14 @@ pub fn check_is_editor(user: User) {
 // ## Contact details
 
 // A checker sees these only after their own request is granted, and while the expert stays willing.
+// A grant that they gave themselves, while they were an editor, doesn't count.
 pub spec fn may_contact(db: State, user: User, expert_id: Str) -> Bool {
   was_granted = any id: Text {
     db.requests.row(id) is some(request)
       and request.checker_id == user.id
       and request.expert_id == expert_id
       and request.decision?.answer == :granted
+      and request.decision?.editor_id != user.id
   }
 
   user.role >= Role.editor.rank() or (was_granted and db.experts.row(expert_id)?.is_willing == true)
