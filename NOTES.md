@@ -6,7 +6,8 @@
 - **What if the expert already consulted isn't on the list?** An editor has to add them first, since
   their sources have to be on record. They can be listed as not taking requests.
 - **May an editor decide their own request?** We allow it. They can read the contact details anyway,
-  and a magazine may have only one editor. The decision shows who made it.
+  and a magazine may have only one editor. The decision shows who made it. If they're later demoted,
+  their own grant shows them nothing. The stricter choice is to need a second editor.
 - **Should a grant expire?** It doesn't. The checker keeps seeing the details, even once the claim
   is closed, for as long as the expert stays willing.
 
@@ -27,7 +28,8 @@ Independence:
   independent of the one already consulted.
 
 Contact details and requests:
-- A checker sees an expert's contact details only after an editor grants that checker's request.
+- A checker sees an expert's contact details only after an editor grants that checker's request. A
+  grant that they gave themselves, as an editor, doesn't count.
 - Only an editor grants or refuses a request, in their own name. A decision is never changed or
   erased.
 - Only its checker changes a claim, or makes or withdraws a request for it.

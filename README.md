@@ -25,7 +25,7 @@ These are proved of the replies that the page is sent.
 - A map has its experts, the sources that they reach and the recorded links from those, and nothing else. It marks just the sources that both reach. Where the boxes go is only tested.
 
 **Contact details and claims**
-- A checker is sent an expert's contact details only if their own request for that expert was granted, and the expert is still willing. Then the profile and the granted request's card do have them, and they're that expert's own.
+- A checker is sent an expert's contact details only if their own request for that expert was granted by someone else, and the expert is still willing. Then the profile and the granted request's card do have them, and they're that expert's own.
 - Details that someone may not see make no difference to any query's reply to them, even to its order or a refusal. For mutations and mail, that's only tested.
 - Those proofs cover the exports that can read contact details, which src/main.stet lists. The compiler checks that list, and the list of functions that may open a private row. An index can look inside a row too, and one holds each claim's first source.
 - A claim, its suggestions and its requests' cards go only to its checker or an editor. That nothing else hints at them, such as a count, is only tested.

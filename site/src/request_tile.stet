@@ -27,6 +27,10 @@ pub view RequestTile(request: RequestCard, is_editor: Bool, children: view()) {
     if request.contact is some(contact) { <ContactLines contact={contact}/> }
     if not request.expert.is_willing {
       <p class="alert warning">"{request.expert.name} is no longer willing to be contacted."</p>
+    } else if request.decision?.answer == :granted and request.contact is none {
+      <p class="alert warning">
+        "You granted this yourself, and are no longer an editor. To see the details, ask on a new claim."
+      </p>
     }
     if request.decision is none {
       if is_editor { <DecisionForm request={request}/> }
