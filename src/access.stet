@@ -51,10 +51,11 @@ pub fn contact(db: State, user: User, expert_id: Str) -> Contact? {
 
 fn is_introduced(db: State, user: User, expert_id: Str) -> Bool {
   asked = db.requests.all_with_key(it => it.expert, expert_id).values()
-  db.experts.get(expert_id)?.is_willing == true
-    and asked.any(request => {
-      request.checker_id == user.id and request.is_granted() and request.decision?.editor_id != user.id
-    })
+  db.experts.get(expert_id)?.is_willing == true and asked.any(request => {
+    request.checker_id == user.id
+      and request.is_granted()
+      and request.decision?.editor_id != user.id
+  })
 }
 
 // ## Claims

@@ -63,6 +63,8 @@ export query details(user: User, db: State, id: Text) -> ExpertDetails {
 }
 
 export mutation add(_editor: Staff, edit db: State, edit tx: Tx, expert: ExpertDetails) -> Text {
+  claim if succeeds { is_saved_as(db, result, expert) }
+
   id = tx.new_id()
   save(edit db, id, expert)
   id
@@ -75,6 +77,9 @@ export mutation update(
   change: Edit<ExpertDetails>,
 ) -> ExpertDetails {
   claim if succeeds { is_contact_for(db, user, id, result.contact) }
+  claim if succeeds and change.over(saved_details(old db, user, id)) returns entered {
+    is_saved_as(db, id, entered)
+  }
 
   expert = change.over(saved_details(db, user, id))
   save(edit db, id, expert)
@@ -160,14 +165,17 @@ fn saved_details(db: State, user: User, id: Str) -> ExpertDetails {
   }
 }
 
+// Whether the sources and the willingness that an editor entered are what's on record.
+spec fn is_saved_as(db: State, id: Str, entered: ExpertDetails) -> Bool {
+  db.experts.row(id) is some(saved)
+    and saved.is_willing == entered.is_willing
+    and every source_id: Text {
+      saved.relies_on.has(source_id) == entered.relies_on.has(source_id)
+    }
+}
+
 pub fn save(edit db: State, id: Str, expert: ExpertDetails) {
-  claim if succeeds {
-    db.experts.row(id) is some(saved)
-      and saved.is_willing == expert.is_willing
-      and every source_id: Text {
-        saved.relies_on.has(source_id) == expert.relies_on.has(source_id)
-      }
-  }
+  claim if succeeds { is_saved_as(db, id, expert) }
 
   ContactDetails { email, phone, advice } = expert.contact
   if expert.is_willing and email.is_blank() and phone.is_blank() {

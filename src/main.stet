@@ -27,6 +27,9 @@ claim never uses private_rows.read_as except [
   state.State.rules,
 ]
 
+// An index can look inside a private row too, and any query can search an index.
+claim never uses private_rows.Private.read_for_index except [state.ClaimIndexes.add_keys]
+
 // Contact details leave only by these exports, and each has a claim about whose it sends, and when.
 claim never uses access.contact except [
   experts.profile,

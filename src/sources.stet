@@ -54,7 +54,15 @@ export query profile(_user: User, db: State, id: Text) -> SourceProfile {
   }
 }
 
+// A link that's dropped on its way to the store would make two experts seem independent.
+spec fn has_links(db: State, id: Str, entered: [Text]) -> Bool {
+  db.sources.row(id) is some(saved)
+    and every other_id: Text { saved.relies_on.has(other_id) == entered.has(other_id) }
+}
+
 export mutation add(_editor: Staff, edit db: State, edit tx: Tx, source: SourceDetails) -> Text {
+  claim if succeeds { has_links(db, result, source.relies_on) }
+
   id = tx.new_id()
   db.sources.insert(id, checked(db, id, source))
   id
@@ -66,6 +74,10 @@ export mutation update(
   id: Text,
   change: Edit<SourceDetails>,
 ) -> SourceDetails {
+  claim if succeeds and change.over(find(old db, id)) returns entered {
+    has_links(db, id, entered.relies_on)
+  }
+
   source = checked(db, id, change.over(find(db, id)))
   db.sources.put(id, source)
   find(db, id)
