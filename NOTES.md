@@ -9,7 +9,17 @@
   and a magazine may have only one editor. The decision shows who made it. If they're later demoted,
   their own grant shows them nothing. The stricter choice is to need a second editor.
 - **Should a grant expire?** It doesn't. The checker keeps seeing the details, even once the claim
-  is closed, for as long as the expert stays willing.
+  is closed, for as long as the expert stays willing. If they stop and later start again, the old
+  grant works again, and shows their new details.
+- **What about one source or one person who is entered twice?** "WHO" and "World Health
+  Organization" are two sources, and two entries for one expert can be called independent of each
+  other. We leave that to the editors, since namesakes are real. The app could warn of a likely twin.
+- **Should a checker's waiting requests go when they're disabled?** They stay until an editor answers
+  them, and nothing on the card says that the checker has left.
+- **May two checkers have the same name?** They may, and an editor can't then tell their requests
+  apart. The card could show the address too.
+- **Are 100 waiting requests for each checker enough, and should claims be limited too?** The brief
+  sets no limits. Claims have none, so a checker's script could fill the server until they're disabled.
 
 ## Rules that must always hold
 Who may see and do what:

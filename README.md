@@ -23,12 +23,14 @@ These are proved of the replies that the page is sent.
 - A claim is "Introduced" exactly when one of its granted requests is for an expert who is still independent. The other stages are only tested.
 - A connection follows recorded links from each expert to the same source, and names each source rightly. That it's the shortest is only tested.
 - A map has its experts, the sources that they reach and the recorded links from those, and nothing else. It marks just the sources that both reach. Where the boxes go is only tested.
+- When an expert or a source is saved, the record has just the links that the server was sent. That a claim is saved as it was entered is only tested.
 
 **Contact details and claims**
 - A checker is sent an expert's contact details only if their own request for that expert was granted by someone else, and the expert is still willing. Then the profile and the granted request's card do have them, and they're that expert's own.
-- Details that someone may not see make no difference to any query's reply to them, even to its order or a refusal. For mutations and mail, that's only tested.
-- Those proofs cover the exports that can read contact details, which src/main.stet lists. The compiler checks that list, and the list of functions that may open a private row. An index can look inside a row too, and one holds each claim's first source.
+- Details that someone may not see make no difference to what a query that reads contact details replies to them, even to its order or a refusal. For other queries, mutations and mail, that's only tested.
+- Those proofs cover the exports that can read contact details, which src/main.stet lists. The compiler checks that list, and the lists of functions and indexes that may open a private row. The one such index holds each claim's first source. Nothing stops new code from comparing a closed row with a guess.
 - A claim, its suggestions and its requests' cards go only to its checker or an editor. That nothing else hints at them, such as a count, is only tested.
+- A mail about a request is only written for its checker or an editor, by the account as it is when the mail is sent. Looking up that account and addressing the mail are only tested.
 
 **Requests**
 - A request is accepted exactly when the claim is the caller's own and open, the expert is willing, independent and on its subject, no request for them on that claim is waiting or granted, and the caller has fewer than 100 waiting. Counting those is only tested.
@@ -40,18 +42,18 @@ These are proved of the replies that the page is sent.
 - Only an editor decides a request, in their own name, and a decision is never changed or erased.
 - When an introduction is asked for or granted, the expert is willing, and independent of the first.
 - A claim's wording, subject and first source don't change while it has requests.
-- No request takes its checker past 100 waiting ones.
+- No request takes its checker past 100 waiting ones, by that same count.
 - No link is made to a missing source, and a source that's relied on isn't deleted. Nor is an expert whom a claim or a request names.
 - Each expert has contact details of their own, which go when they do.
 
-The proofs trust Stet's store and its sign-in. They're about what's on record, so a link that nobody has entered can't be found. They say nothing of a call that panics, or of how long one takes.
+The proofs trust Stet's store and its sign-in, and take the ranks in src/roles.stet as given. They're about what's on record, so a link that nobody has entered can't be found. They say nothing of a call that panics, or of how long one takes.
 
 ## What's checked at run time
 The store refuses any change that gives two sources the same name. Which names count as the same is only tested.
 
 ## What's only tested
 - Everything that the page does with a reply, including both drawings.
-- Invitations, roles, the mail, the lists of experts and sources, and a source's own page.
+- Invitations, roles, what mail says and how often it's sent, the lists of experts and sources, and a source's own page.
 - That a claim and the lists of claims and requests are sent at all, and their order and paging.
 - Generated runs of requests, decisions, findings, links and restarts, against a plain model.
 - That no reply leaks another checker's claims or requests. Those tests play a scene twice with a different secret, and compare all that an outsider is sent.
