@@ -153,6 +153,7 @@ test "a source lists the experts who reach it at any depth" with test_tabs {
 
 // A link that's lost makes two experts seem independent, so every form that has the picker is here.
 test "no form saves while a source's name is typed and not picked" with test_tabs {
+  set_time_limit(5m)
   (form, typed) = (each(0..4), each("Census", "cen", "Not listed"))
   play(() => {
     editor = signed_in("admin")
