@@ -2,6 +2,7 @@ import test_tabs { css }
 import server/scenarios { TestClient, stored_rows }
 import ./account { joined, signed_in }
 import ./main { play }
+import ./sample { editor_with_sample, expert_id, source_id }
 import ./sources { add_study, pick }
 
 with scenarios
@@ -79,6 +80,19 @@ test "an expert keeps their source from being deleted, and takes their contact d
     editor.send(Server.experts.delete(Seen.of(editor.send(Server.experts.profile(ada)).card)))
     expect stored_rows("contacts").is_empty()
     editor.send(deleting)
+  })
+}
+
+test "an expert can't be entered again, and so be offered as her own second source" {
+  play(() => {
+    editor = editor_with_sample()
+    var again = editor.send(Server.experts.details(expert_id(editor, "Adler")))
+    again.name = each("Miriam Adler", "miriam  adler")
+    again.relies_on = [source_id(editor, "Meadows")]
+    expect editor.send(Server.experts.add(again)) fails e
+      and e.message
+        == "Miriam Adler (Professor of psychology, Ashgrove University) is already on the list."
+    expect editor.send(Server.experts.list()).size == 10
   })
 }
 
