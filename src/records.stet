@@ -16,7 +16,7 @@ pub type SourceKind = study | organization
 // `relies_on` has the ids of other sources. Following those may lead back to this one.
 pub data Source { name: Name, kind: SourceKind, note: Note, relies_on: List<Text> }
 
-// Sources' names, and subjects, have the same key if they differ only in case, in spacing or in the
+// Names, positions and subjects have the same key if they differ only in case, in spacing or in the
 // style of their marks. Text that's pasted may also bring characters that can't be seen, such as
 // soft hyphens, so those don't count either.
 pub fn spelling_key(name: Str) -> Text {
@@ -55,6 +55,13 @@ pub data Expert {
 
 pub fn Expert.covers(self, subject: Str) -> Bool {
   @subjects.any(own => spelling_key(own) == spelling_key(subject))
+}
+
+pub fn Expert.is_named(self, name: Str) -> Bool { spelling_key(@name) == spelling_key(name) }
+
+// Namesakes are real, but two entries with the same position too are taken for one person.
+pub fn Expert.is_listed_as(self, name: Str, position: Str) -> Bool {
+  @is_named(name) and spelling_key(@position) == spelling_key(position)
 }
 
 pub type EmailAddress = Text

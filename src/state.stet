@@ -25,7 +25,7 @@ pub SourceIndexes is store.Indexes<Text, Source> {
 
 pub type Sources = store.Table<Text, Source, store.InMemory, SourceIndexes>
 
-pub data ExpertIndexes { relies_on: store.Index<Text> }
+pub data ExpertIndexes { name: store.Index<Text>, relies_on: store.Index<Text> }
 
 pub ExpertIndexes is store.Indexes<Text, Expert> {
   fn add_keys(edit self, _id: Text, expert: Expert) {
@@ -33,6 +33,11 @@ pub ExpertIndexes is store.Indexes<Text, Expert> {
       @relies_on.has(id) == ((old @relies_on).has(id) or expert.relies_on.has(id))
     }
 
+    claim every key: Text {
+      @name.has(key) == ((old @name).has(key) or key == records.spelling_key(expert.name))
+    }
+
+    @name.add(records.spelling_key(expert.name))
     for id in expert.relies_on { @relies_on.add(id) }
   }
 }
@@ -84,7 +89,7 @@ pub type State {
 
 pub State is store.Tables
 
-// The rules and the mutations both call the next three, so only their claims would notice a
+// The rules and the mutations both call the next four, so only their claims would notice a
 // mistake.
 pub fn State.count_relying_on(self, source_id: Str) -> Int {
   claim (result > 0) == any id: Text {
@@ -109,6 +114,16 @@ pub fn State.has_requests(self, claim_id: Str) -> Bool {
   claim result == any id: Text { @requests.row(id)?.claim_id == claim_id }
 
   @requests.count_by(it => it.claim_id, claim_id) > 0
+}
+
+// The experts who have this name, each after their id.
+pub fn State.experts_named(self, name: Str) -> List<(Text, Expert)> {
+  claim every row in result { @experts.row(row.0) == row.1 and row.1.is_named(name) }
+  claim every id: Text {
+    if @experts.row(id) is some(expert) and expert.is_named(name) { result.has((id, expert)) }
+  }
+
+  @experts.all_with_key(it => it.name, records.spelling_key(name)).to_list()
 }
 
 pub fn State.count_waiting(self, checker_id: Str) -> Int {
@@ -157,6 +172,17 @@ pub State is saved_state.Stored {
       and contacts.all_changes(before.contacts, (_, _, _) => false)
     kept_list = tx.keeps_rule("only an editor changes the list", is_editor or is_list_unchanged)
     proved require kept_list
+
+    // Older data may have such pairs, so this is neither an invariant nor a unique index.
+    no_new_twins = experts.all_changes(before.experts, (id, was, now) => {
+      Expert { name, position, .. } = now else return true
+      (was is some(earlier) and earlier.is_listed_as(name, position))
+        or after.experts_named(name)
+          .all(((other_id, other)) => other_id == id or not other.is_listed_as(name, position))
+    })
+
+    kept_people = tx.keeps_rule("no expert is given the name and position of another", no_new_twins)
+    proved require kept_people
 
     only_own_claims = claims.all_old_rows(before.claims, stored => stored.owner == tx.user_id)
       and claims.all_new_values(before.claims, stored => stored.owner, id => id == tx.user_id)

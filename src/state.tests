@@ -10,6 +10,8 @@ fn expert(relies_on: List<Text>, is_willing: Bool = true) -> Expert {
   Expert { name: "Someone", position: "", subjects: ["Bees"], relies_on, is_willing }
 }
 
+fn listed_as(name: Str, position: Str = "") -> Expert { Expert { ..expert([]), name, position } }
+
 fn contact_of(expert_id: Str, phone: Str = "555 0100") -> Private<Contact> {
   Private(expert_id, Contact { email: "", phone, advice: "" })
 }
@@ -88,11 +90,31 @@ test "only an editor changes the experts or their contact details" {
 }
 
 test "each expert has contact details of their own, and nobody else has any" {
-  expect not is_allowed("eve", db => db.experts.put("new", expert([])))
+  expect not is_allowed("eve", db => db.experts.put("new", listed_as("Newcomer")))
   expect not is_allowed("eve", db => db.contacts.put("new", contact_of("new")))
   expect not is_allowed("eve", db => db.contacts.put("first", contact_of("apart")))
   expect not is_allowed("eve", db => db.contacts.remove("linked"))
   expect not is_allowed("eve", db => db.experts.remove("linked"))
+}
+
+test "no expert is given the name and position of another" {
+  (id, name, position) = (each("new", "spare"), each("ADA  lee", "Ada Li"), each("vet ", "Nurse"))
+  may_save = is_allowed("eve", db => {
+    db.experts.put("first", listed_as("Ada Lee", "Vet"))
+    db.experts.put(id, listed_as(name, position))
+    db.contacts.put(id, contact_of(id))
+  })
+
+  expect may_save == (name == "Ada Li" or position == "Nurse")
+}
+
+// All the experts here are "Someone", with no position, as an earlier build would have allowed.
+test "experts who already share a name and a position can be edited, but not joined by another" {
+  expect is_allowed("eve", db => db.experts.put("first", listed_as(each("Someone", "SOMEONE"))))
+  expect not is_allowed("eve", db => {
+    db.experts.put("new", listed_as("Someone", " "))
+    db.contacts.put("new", contact_of("new"))
+  })
 }
 
 test "only its checker changes a claim" {
