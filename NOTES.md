@@ -51,6 +51,7 @@ The list:
 - Each expert has contact details of their own, even if blank, and they're deleted with the expert.
 - Nothing relies on a source that isn't on the list, so deleting one can't hide a connection.
 - No two sources have the same name.
+- No save gives an expert both the name and the position of another. Two blank positions match.
 
 ## Other rules
 - Links are followed one way, from what relies to what's relied on. Two studies aren't connected
@@ -60,9 +61,10 @@ The list:
 - If two experts meet in several places, the connection with the fewest links is drawn. Compare
   marks them all.
 - Sources may form a loop, but a source can't rely directly on itself.
-- Two source names, or two subjects, count as the same if they differ only in case, in characters
-  that can't be seen, in the kind of apostrophe, quotation mark or dash, or in the kind or amount of
-  space around their words. "Cafe Study" and "CafeStudy" are two names.
+- Two names of sources or of experts, two positions or two subjects count as the same if they differ
+  only in case, in characters that can't be seen, in the kind of apostrophe, quotation mark or dash,
+  or in the kind or amount of space around their words. "Cafe Study" and "CafeStudy" are two names.
+- Experts who already share a name and a position stay, and can be edited as long as they keep both.
 - A form isn't saved while "Relies on" has words in it that haven't been picked from its list.
 - The page asks before leaving a claim's, an expert's or a source's form with unsaved changes.
 - An expert needs a subject, and a willing one needs an email address or a phone number.

@@ -6,7 +6,7 @@ import server/two_worlds
 import ./account { joined, signed_in }
 import ./claims { ClaimDetails, add_claim, sleep_claim }
 import ./comparing
-import ./experts { ContactDetails, ExpertDetails, bee_expert }
+import ./experts { ContactDetails, ExpertDetails, bee_expert, change_expert }
 import ./main { play }
 import ./people { invited }
 import ./requests { ask_for, grant, refuse }
@@ -159,7 +159,8 @@ fn add_work(checker: TestClient, editor: TestClient, name: Str) {
   _ = checker.send(Server.claims.add(details))
 
   relies_on = [source_id(editor, "Hive"), source_id(editor, "Meadows")]
-  _ = editor.send(Server.experts.add(bee_expert("Ada", relies_on)))
+  ada = editor.send(Server.experts.add(bee_expert("Ada.{name.first_bytes(1)}", relies_on)))
+  change_expert(editor, ada, it => { it.is_willing = false })
   _ = add_study(editor, "Survey {name.first_bytes(1)}", relies_on)
 }
 
@@ -167,7 +168,7 @@ fn add_work(checker: TestClient, editor: TestClient, name: Str) {
 // whose subject is named after this checker. It tries the first claim, so call this before any
 // other.
 fn ask_for_specialist(checker: TestClient, editor: TestClient, name: Str) {
-  var specialist = bee_expert("Ben", [source_id(editor, "Meadows")])
+  var specialist = bee_expert("Ben.{name.first_bytes(1)}", [source_id(editor, "Meadows")])
   specialist.subjects = [name]
   specialist_id = editor.send(Server.experts.add(specialist))
   details = ClaimDetails { ..sleep_claim(checker, "{name} is a subject."), subject: name }

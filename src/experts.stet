@@ -177,6 +177,7 @@ spec fn is_saved_as(db: State, id: Str, entered: ExpertDetails) -> Bool {
 pub fn save(edit db: State, id: Str, expert: ExpertDetails) {
   claim if succeeds { is_saved_as(db, id, expert) }
 
+  check_name(db, id, expert)
   ContactDetails { email, phone, advice } = expert.contact
   if expert.is_willing and email.is_blank() and phone.is_blank() {
     fail calls.invalid("A willing expert needs an email address or a phone number.")
@@ -192,6 +193,18 @@ pub fn save(edit db: State, id: Str, expert: ExpertDetails) {
 
   db.experts.put(id, row)
   db.contacts.put(id, Private(id, Contact { email, phone, advice }))
+}
+
+// Someone who was entered twice could be offered as their own second source.
+fn check_name(db: State, id: Str, entered: ExpertDetails) {
+  ExpertDetails { name, position, .. } = entered
+  if db.experts.get(id) is some(saved) and saved.is_listed_as(name, position) { return }
+
+  namesakes = db.experts_named(name)
+  if namesakes.first_where(((_, other)) => other.is_listed_as(name, position)) is some((_, twin)) {
+    in_brackets = if twin.position.is_blank() { "" } else { " ({twin.position})" }
+    fail calls.invalid("{twin.name}{in_brackets} is already on the list.", field: "name")
+  }
 }
 
 fn checked_subjects(typed: [Text]) -> List<Subject> {

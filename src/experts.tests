@@ -1,7 +1,9 @@
+import tasks
 import test_tabs { css }
 import server/scenarios { TestClient, stored_rows }
 import ./account { joined, signed_in }
 import ./main { play }
+import ./people { invited }
 import ./sample { editor_with_sample, expert_id, source_id }
 import ./sources { add_study, pick }
 
@@ -94,6 +96,33 @@ test "an expert can't be entered again, and so be offered as her own second sour
         == "Miriam Adler (Professor of psychology, Ashgrove University) is already on the list."
     expect editor.send(Server.experts.list()).size == 10
   })
+}
+
+test "of two editors who add the same expert at once, one is told that she's listed" {
+  play(() => {
+    editors = [signed_in("admin"), invited("eve", :editor).0]
+    nadia = ExpertDetails { ..bee_expert("Nadia", []), name: "Nadia Okafor" }
+    racing = editors.map(editor => editor.new_call(Server.experts.add(nadia)))
+    simulate(only: [], () => {
+      replies = tasks.map_index(racing.size, i => racing[i].send())
+      expect replies.count(reply => reply.status() == 200) == 1
+      expect replies.count(reply => reply.contains("Nadia Okafor is already on the list.")) == 1
+      expect stored_rows("experts").size == 1
+    })
+  })
+}
+
+test "either of two entries that an earlier build saved for one expert can still be edited" {
+  var db = State {}
+  nadia = ExpertDetails { ..bee_expert("Nadia", []), name: "Nadia Okafor" }
+  save(edit db, "one", nadia)
+  db.experts.put("two", find(db, "one"))
+
+  id = each("one", "two")
+  save(edit db, id, ExpertDetails { ..nadia, subjects: ["Ants"] })
+  expect find(db, id).covers("Ants")
+  save(edit db, id, ExpertDetails { ..nadia, position: "Vet" })
+  expect save(edit db, id, nadia) fails e and e.message == "Nadia Okafor is already on the list."
 }
 
 // ## Through the page
