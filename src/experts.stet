@@ -4,6 +4,7 @@ import unicode
 import extra/text_order
 import server/backend { Staff, Tx, User }
 import server/private_rows { Private }
+import ../share/spelling { spelling_key }
 import ./access
 import ./records { Contact, EmailAddress, Expert, Name, Note, Phone, Position, Subject }
 import ./source_map { SourceMap }
@@ -217,9 +218,7 @@ fn checked_subjects(typed: [Text]) -> List<Subject> {
 
 fn distinct_subjects(all: [Subject]) -> List<Subject> {
   var by_key = Map<Text, Subject>()
-  for subject in all {
-    _ = by_key.get_or_insert(records.spelling_key(subject), subject)
-  }
+  for subject in all { _ = by_key.get_or_insert(spelling_key(subject), subject) }
 
   by_key.values()
 }

@@ -1,7 +1,7 @@
 // The rows that the server saves. A form shows the message that follows each `where`.
 import email { Email }
 import time
-import unicode
+import ../share/spelling { spelling_key }
 
 pub type UserName = Text
   where not it.is_blank() and it.char_count() <= 100, "Enter a name of up to 100 characters."
@@ -15,28 +15,6 @@ pub type SourceKind = study | organization
 
 // `relies_on` has the ids of other sources. Following those may lead back to this one.
 pub data Source { name: Name, kind: SourceKind, note: Note, relies_on: List<Text> }
-
-// Names, positions and subjects have the same key if they differ only in case, in spacing or in the
-// style of their marks. Text that's pasted may also bring characters that can't be seen, such as
-// soft hyphens, so those don't count either.
-pub fn spelling_key(name: Str) -> Text {
-  var plain = ""
-  for char in name.chars {
-    if not unicode.is_default_ignorable(char) { plain.push_char(as_typed(char)) }
-  }
-
-  unicode.name_key(unicode.words(plain).join(" "))
-}
-
-// Phones and word processors swap these marks unasked.
-fn as_typed(char: Char) -> Char {
-  match char {
-    '‘' | '’' | '‚' | '‛' | '\u{2bc}' | '´' | '`' => '\''
-    '“' | '”' | '„' | '\u{201f}' | '«' | '»' => '"'
-    '\u{2010}'..='\u{2015}' | '\u{2212}' => '-'  // the hyphens, the dashes and the minus sign
-    else => char
-  }
-}
 
 pub type Position = Text where it.char_count() <= 160, "Keep this to 160 characters."
 

@@ -1,3 +1,5 @@
+import unicode
+
 test "any kind or amount of space between two words counts as one space" {
   gap = each("  ", "\t", "\n", "\r\n", "\u{85}", "\u{a0}", "\u{2009}", "\u{2028}", "\u{3000}")
   expect spelling_key("{gap}Café{gap}Study{gap}") == spelling_key("Café Study")

@@ -3,6 +3,7 @@ import calls { Edit, Seen }
 import fields
 import extra/text_order
 import server/backend { Staff, Tx, User }
+import ../share/spelling { spelling_key }
 import ./experts { ExpertCard }
 import ./records { Name, Note, Source, SourceKind }
 import ./state { State }
@@ -136,7 +137,7 @@ fn find(db: State, id: Str) -> SourceDetails {
 
 // Returns the source as it should be saved.
 fn checked(db: State, id: Str, source: SourceDetails) -> Source {
-  namesake = db.sources.find(it => it.name, records.spelling_key(source.name))
+  namesake = db.sources.find(it => it.name, spelling_key(source.name))
   if namesake is some((other_id, _)) and other_id != id {
     fail calls.invalid("A source with that name is already on the list.", field: "name")
   }

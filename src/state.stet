@@ -4,6 +4,7 @@ import server/members
 import server/private_rows { Private }
 import server/saved_state
 import server/store
+import ../share/spelling { spelling_key }
 import ./access
 import ./records { Claim, Contact, Expert, Request, Source, UserName }
 import ./request_rules
@@ -18,7 +19,7 @@ pub SourceIndexes is store.Indexes<Text, Source> {
     }
 
     // A source that was entered twice would hide the connections that pass through it.
-    @name.add_unique(records.spelling_key(source.name))
+    @name.add_unique(spelling_key(source.name))
     for id in source.relies_on { @relies_on.add(id) }
   }
 }
@@ -34,10 +35,10 @@ pub ExpertIndexes is store.Indexes<Text, Expert> {
     }
 
     claim every key: Text {
-      @name.has(key) == ((old @name).has(key) or key == records.spelling_key(expert.name))
+      @name.has(key) == ((old @name).has(key) or key == spelling_key(expert.name))
     }
 
-    @name.add(records.spelling_key(expert.name))
+    @name.add(spelling_key(expert.name))
     for id in expert.relies_on { @relies_on.add(id) }
   }
 }
@@ -123,7 +124,7 @@ pub fn State.experts_named(self, name: Str) -> List<(Text, Expert)> {
     if @experts.row(id) is some(expert) and expert.is_named(name) { result.has((id, expert)) }
   }
 
-  @experts.all_with_key(it => it.name, records.spelling_key(name)).to_list()
+  @experts.all_with_key(it => it.name, spelling_key(name)).to_list()
 }
 
 pub fn State.count_waiting(self, checker_id: Str) -> Int {
