@@ -11,9 +11,6 @@
 - **Should a grant expire?** It doesn't. The checker keeps seeing the details, even once the claim
   is closed, for as long as the expert stays willing. If they stop and later start again, the old
   grant works again, and shows their new details.
-- **What about one source or one person who is entered twice?** "WHO" and "World Health
-  Organization" are two sources, and two entries for one expert can be called independent of each
-  other. We leave that to the editors, since namesakes are real. The app could warn of a likely twin.
 - **Should a checker's waiting requests go when they're disabled?** They stay until an editor answers
   them, and nothing on the card says that the checker has left.
 - **May two checkers have the same name?** They may, and an editor can't then tell their requests
@@ -64,6 +61,8 @@ The list:
 - Two names of sources or of experts, two positions or two subjects count as the same if they differ
   only in case, in characters that can't be seen, in the kind of apostrophe, quotation mark or dash,
   or in the kind or amount of space around their words. "Cafe Study" and "CafeStudy" are two names.
+- Adding an expert, or renaming one, to a name that others have is stopped, even if they aren't
+  willing. The form shows them, and the editor has to confirm that each is a different person.
 - Experts who already share a name and a position stay, and can be edited as long as they keep both.
 - A form isn't saved while "Relies on" has words in it that haven't been picked from its list.
 - The page asks before leaving a claim's, an expert's or a source's form with unsaved changes.

@@ -4,6 +4,8 @@ A magazine's expert finder. It introduces a fact-checker to a second source whos
 
 Editors keep a list of experts, and of the studies and organizations that they rely on. A checker enters a claim and the expert they've already consulted. The app suggests independent experts on that subject, and draws how each of the others is connected. The checker asks for an introduction, and sees the contact details once an editor grants it. NOTES.md has the rules and the open questions.
 
+The app knows experts and sources only by their names. It stops a name that's already listed, but a person under another spelling, or a source under two names ("WHO" and "World Health Organization"), isn't noticed, and can give a false "independent". So can one person whom an editor confirms to be two.
+
 ## Starting it
 It's written in Stet, and its tests and `stet run --watch` need Node 22.15 or later. A few tests need Chromium too.
 
@@ -25,6 +27,10 @@ These are proved of the replies that the page is sent.
 - A map has its experts, the sources that they reach and the recorded links from those, and nothing else. It marks just the sources that both reach. Where the boxes go is only tested.
 - When an expert or a source is saved, the record has just the links that the server was sent. That a claim is saved as it was entered is only tested.
 
+**Namesakes**
+- An expert is only added under a name that others have, or renamed to it, if the save confirms each of them to be a different person.
+- That check lets a save through exactly when that holds, and the save doesn't give the expert another's position as well. So it never stops an edit that keeps the name and the position. Which names and positions match is only tested.
+
 **Contact details and claims**
 - A checker is sent an expert's contact details only if their own request for that expert was granted by someone else, and the expert is still willing. Then the profile and the granted request's card do have them, and they're that expert's own.
 - Details that someone may not see make no difference to what a query that reads contact details replies to them, even to its order or a refusal. For other queries, mutations and mail, that's only tested.
@@ -38,6 +44,7 @@ These are proved of the replies that the page is sent.
 
 **No change that the server can make breaks these rules,** which the store checks as well:
 - Only an editor changes the experts, their contact details, the sources or someone else's name.
+- No expert is given both the name and the position of another. Pairs that an earlier build saved stay.
 - Only its checker changes a claim, or makes or withdraws a request for it.
 - Only an editor decides a request, in their own name, and a decision is never changed or erased.
 - When an introduction is asked for or granted, the expert is willing, and independent of the first.

@@ -57,6 +57,9 @@ main > .connection { margin-block: 2rem }
 .picker > span:first-child { font-weight: 500 }
 .picker > .link { justify-self: start }
 
+.namesakes { border-color: var(--warning) }
+.namesakes > div { display: flex; flex-wrap: wrap; justify-content: space-between; align-items: center; gap: 0.5rem 1rem }
+
 .badges { display: inline-flex; flex-wrap: wrap; gap: 0.35rem }
 .locked { display: flex; align-items: center; gap: 0.5rem; color: var(--muted-foreground) }
 .locked svg { flex: none }

@@ -6,7 +6,7 @@ import server/two_worlds
 import ./account { joined, signed_in }
 import ./claims { ClaimDetails, add_claim, sleep_claim }
 import ./comparing
-import ./experts { ContactDetails, ExpertDetails, bee_expert, change_expert }
+import ./experts { ContactDetails, ExpertDetails, bee_expert }
 import ./main { play }
 import ./people { invited }
 import ./requests { ask_for, grant, refuse }
@@ -160,7 +160,9 @@ fn add_work(checker: TestClient, editor: TestClient, name: Str) {
 
   relies_on = [source_id(editor, "Hive"), source_id(editor, "Meadows")]
   ada = editor.send(Server.experts.add(bee_expert("Ada.{name.first_bytes(1)}", relies_on)))
-  change_expert(editor, ada, it => { it.is_willing = false })
+  saved = editor.send(Server.experts.details(ada))
+  changed = ExpertDetails { ..saved, subjects: ["Bees", "Ants"], is_willing: false }
+  _ = editor.send(Server.experts.update(ada, Edit.of(saved, changed), [adler, solheim]))
   _ = add_study(editor, "Survey {name.first_bytes(1)}", relies_on)
 }
 

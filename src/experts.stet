@@ -63,11 +63,21 @@ export query details(user: User, db: State, id: Text) -> ExpertDetails {
   saved_details(db, user, id)
 }
 
-export mutation add(_editor: Staff, edit db: State, edit tx: Tx, expert: ExpertDetails) -> Text {
-  claim if succeeds { is_saved_as(db, result, expert) }
+// `different_from` has the ids of the namesakes whom the editor has confirmed to be other people. A
+// plain yes would also cover one who was added after they looked.
+export mutation add(
+  _editor: Staff,
+  edit db: State,
+  edit tx: Tx,
+  expert: ExpertDetails,
+  different_from: List<Text> = [],
+) -> Text {
+  claim if succeeds {
+    is_saved_as(db, result, expert) and may_be_listed(old db, result, expert, different_from)
+  }
 
   id = tx.new_id()
-  save(edit db, id, expert)
+  save(edit db, id, expert, different_from)
   id
 }
 
@@ -76,14 +86,15 @@ export mutation update(
   edit db: State,
   id: Text,
   change: Edit<ExpertDetails>,
+  different_from: List<Text> = [],
 ) -> ExpertDetails {
   claim if succeeds { is_contact_for(db, user, id, result.contact) }
   claim if succeeds and change.over(saved_details(old db, user, id)) returns entered {
-    is_saved_as(db, id, entered)
+    is_saved_as(db, id, entered) and may_be_listed(old db, id, entered, different_from)
   }
 
   expert = change.over(saved_details(db, user, id))
-  save(edit db, id, expert)
+  save(edit db, id, expert, different_from)
   saved_details(db, user, id)
 }
 
@@ -166,19 +177,21 @@ fn saved_details(db: State, user: User, id: Str) -> ExpertDetails {
   }
 }
 
-// Whether the sources and the willingness that an editor entered are what's on record.
+// Whether the name, position, sources and willingness that an editor entered are what's on record.
 spec fn is_saved_as(db: State, id: Str, entered: ExpertDetails) -> Bool {
   db.experts.row(id) is some(saved)
+    and saved.name == entered.name
+    and saved.position == entered.position
     and saved.is_willing == entered.is_willing
     and every source_id: Text {
       saved.relies_on.has(source_id) == entered.relies_on.has(source_id)
     }
 }
 
-pub fn save(edit db: State, id: Str, expert: ExpertDetails) {
+pub fn save(edit db: State, id: Str, expert: ExpertDetails, different_from: [Text] = []) {
   claim if succeeds { is_saved_as(db, id, expert) }
 
-  check_name(db, id, expert)
+  check_name(db, id, expert, different_from)
   ContactDetails { email, phone, advice } = expert.contact
   if expert.is_willing and email.is_blank() and phone.is_blank() {
     fail calls.invalid("A willing expert needs an email address or a phone number.")
@@ -196,15 +209,37 @@ pub fn save(edit db: State, id: Str, expert: ExpertDetails) {
   db.contacts.put(id, Private(id, Contact { email, phone, advice }))
 }
 
-// Someone who was entered twice could be offered as their own second source.
-fn check_name(db: State, id: Str, entered: ExpertDetails) {
+// Whether each likeness to another expert was either there before, or is a confirmed namesake's.
+spec fn may_be_listed(db: State, id: Str, entered: ExpertDetails, different_from: [Text]) -> Bool {
   ExpertDetails { name, position, .. } = entered
-  if db.experts.get(id) is some(saved) and saved.is_listed_as(name, position) { return }
+  keeps_name = db.experts.row(id) is some(saved) and saved.is_named(name)
+  keeps_both = db.experts.row(id) is some(saved) and saved.is_listed_as(name, position)
+  every other_id: Text {
+    if other_id != id and db.experts.row(other_id) is some(other) and other.is_named(name) {
+      (keeps_name or different_from.has(other_id))
+        and (keeps_both or not other.is_listed_as(name, position))
+    }
+  }
+}
+
+// Someone who was entered twice could be offered as their own second source.
+fn check_name(db: State, id: Str, entered: ExpertDetails, different_from: [Text]) {
+  claim succeeds == may_be_listed(db, id, entered, different_from)
+
+  ExpertDetails { name, position, .. } = entered
+  earlier = db.experts.get(id)
+  if earlier is some(saved) and saved.is_listed_as(name, position) { return }
 
   namesakes = db.experts_named(name)
   if namesakes.first_where(((_, other)) => other.is_listed_as(name, position)) is some((_, twin)) {
     in_brackets = if twin.position.is_blank() { "" } else { " ({twin.position})" }
     fail calls.invalid("{twin.name}{in_brackets} is already on the list.", field: "name")
+  }
+
+  if earlier is some(saved) and saved.is_named(name) { return }
+  if namesakes.any(((other_id, _)) => not different_from.has(other_id)) {
+    fail calls.invalid("Another expert has this name. Confirm that this is a different person.")
+      .with_code("namesake")
   }
 }
 

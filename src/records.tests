@@ -84,3 +84,14 @@ test "the same words are one subject and one source, however they were written" 
   longer = other + write(phrase[0].0, phrase[0].1)
   expect not expert_on(one).covers(longer) and spelling_key(one) != spelling_key(longer)
 }
+
+// The rule and the claims about namesakes call these methods too.
+test "the same words are one name and one position, however they were written" (phrase: Phrase) {
+  one = phrase.map(((word, style, _)) => write(word, style)).join("")
+  other = phrase.map(((word, _, style)) => write(word, style)).join("")
+  expert = Expert { ..expert_on("Bees"), name: "Ada {one}", position: "Vet {one}" }
+  expect expert.is_named("Ada {other}") and not expert.is_named("Adam {other}")
+  expect expert.is_listed_as("Ada {other}", "Vet {other}")
+  expect not expert.is_listed_as("Ada {other}", other)
+    and not expert.is_listed_as(other, "Vet {other}")
+}

@@ -69,6 +69,15 @@ export mutation load(_editor: Staff, edit db: State, edit tx: Tx) {
   source_ids = SampleSource.all.map(_ => tx.new_id())
   add_sources(edit db.sources, source_ids)
   for expert in SampleExpert.all {
+    // A later expert can't break the rule about names and positions for an earlier one.
+    invariant every id: Text {
+      every other_id: Text {
+        if db.experts.row(id) is some(one) and db.experts.row(other_id) is some(other) {
+          id == other_id or not other.is_named(one.name)
+        }
+      }
+    }
+
     experts.save(edit db, tx.new_id(), details_of(expert, source_ids))
   }
 }

@@ -3,10 +3,12 @@ import editing { Draft }
 import router
 import text_search
 import widgets/combobox { MultiSelect, Option }
+import ../../share/spelling { spelling_key }
 import ../../src/account
-import ../../src/experts { ContactDetails, ExpertDetails }
+import ../../src/experts { ContactDetails, ExpertCard, ExpertDetails }
+import ./expert_parts { Byline }
 import ./layout { Field, LeaveWarning, Shell }
-import ./picking { best_matches }
+import ./picking { best_matches, expert_option }
 import ./source_dialogs { NewSourceDialog }
 import ./source_parts { SourcePicker }
 
@@ -14,6 +16,7 @@ view NewExpertScreen() at "/experts/new" in Shell {
   live me = await Server.account.me()
   var draft = Draft<ExpertDetails>.blank().preset((edit new) => new.is_willing.set(true))
   var is_adding_source = false
+  var namesakes: List<ExpertCard> = []
 
   <title>"Add an expert"</title>
   <h1>"Add an expert"</h1>
@@ -29,11 +32,18 @@ view NewExpertScreen() at "/experts/new" in Shell {
     edits={edit @draft}
     key={1}
     on.submit={
-      id = await Server.experts.add(form)
+      id = await Server.experts.add(form) catch refusal {
+        if refusal.code == "namesake" {
+          @namesakes = named(await Server.experts.list(), @draft.name.text())
+        }
+
+        fail refusal
+      }
       router.replace("/experts/{id}")
     }
   >
     <ExpertFields expert={edit @draft} on.new_source={@is_adding_source = true}/>
+    <NamesakeQuestion namesakes={named(@namesakes, @draft.name.text())}/>
     <footer>
       <button type="button" on.click={router.push("/experts")}>"Cancel"</button>
       <button class="primary">"Add expert"</button>
@@ -48,6 +58,7 @@ view EditExpertScreen(id: Text) at "/experts/{id}/edit" in Shell {
   live saved = await Server.experts.details(id)
   var draft = Draft.of(@saved)
   var is_adding_source = false
+  var namesakes: List<ExpertCard> = []
 
   <title>"Edit {@saved.name}"</title>
   <h1>"Edit {@saved.name}"</h1>
@@ -59,11 +70,18 @@ view EditExpertScreen(id: Text) at "/experts/{id}/edit" in Shell {
     edits={edit @draft}
     key={id}
     on.submit={
-      await Server.experts.update(id, form)
+      await Server.experts.update(id, form) catch refusal {
+        if refusal.code == "namesake" {
+          @namesakes = named(await Server.experts.list(), @draft.name.text())
+        }
+
+        fail refusal
+      }
       router.push("/experts/{id}")
     }
   >
     <ExpertFields expert={edit @draft} on.new_source={@is_adding_source = true}/>
+    <NamesakeQuestion namesakes={named(@namesakes, @draft.name.text())}/>
     <footer>
       <button type="button" on.click={router.push("/experts/{id}")}>"Cancel"</button>
       <button class="primary">"Save"</button>
@@ -89,6 +107,30 @@ view ExpertFields(edit expert: Draft<ExpertDetails>, on.new_source) {
     "Willing to be introduced"
   </label>
   <ContactFields contact={edit @expert.contact}/>
+}
+
+// The ticked boxes are the save's `different_from`.
+view NamesakeQuestion(namesakes: [ExpertCard]) {
+  if namesakes.is_empty() { return }
+  <div class="card stack namesakes">
+    <hgroup>
+      <h2>"Already listed under this name"</h2>
+      <p>"Someone who is listed twice could be offered as their own second source."</p>
+    </hgroup>
+    for other in namesakes {
+      <div role="group" aria-label={expert_option(other).label}>
+        <Byline expert={other}/>
+        <label>
+          <input type="checkbox" name="different_from" value={other.id}/>
+          "This is a different person"
+        </label>
+      </div>
+    }
+  </div>
+}
+
+fn named(experts: [ExpertCard], name: Str) -> List<ExpertCard> {
+  experts.filter(expert => spelling_key(expert.name) == spelling_key(name))
 }
 
 view ContactFields(edit contact: Draft<ContactDetails>) {
