@@ -1,9 +1,10 @@
 import test_tabs { css }
-import server/scenarios { becomes_true, wait }
-import ./account { joined }
+import server/scenarios { TestClient, becomes_true, wait }
+import ./account { joined, signed_in }
 import ./claims { add_claim, change_claim }
 import ./experts { change_expert }
 import ./main { play }
+import ./people { invited }
 import ./requests { ask_for, grant, refuse }
 import ./sample { editor_with_sample, expert_id, source_id }
 import ./sources { set_links }
@@ -168,5 +169,66 @@ test "a click beside the dialog doesn't throw away a note for the editor" {
     tab.pointer_down()
     tab.pointer_up()
     expect tab.screen().contains("Ten minutes would do.")
+  })
+}
+
+// ## Whose request it is
+
+data Asker { client: TestClient, id: Text, claim_id: Text, request_id: Text }
+
+// Each of two checkers who are named Ann asks for Ingrid Solheim.
+fn two_anns() -> List<Asker> {
+  ["ann", "ann2"].map(address => {
+    (client, id) = invited(address, shown_as: "Ann")
+    claim_id = add_claim(client)
+    Asker { client, id, claim_id, request_id: ask_for(client, claim_id, "Solheim") }
+  })
+}
+
+test "an editor sees each checker's address on their request, and no other checker is sent it" {
+  play(() => {
+    (editor, anns) = (editor_with_sample(), two_anns())
+    tabs = anns.map(ann => ann.client.open_tab("/requests"))
+    desk = editor.open_tab("/requests")
+    expect desk.texts(css(".request .asker")) == ["ann@example.com", "ann2@example.com"]
+
+    grant(editor, anns[1].request_id)
+    wait(1s)
+    refuse(editor, anns[0].request_id)
+    desk.visit("/requests?pile=decided")
+    expect desk.texts(css(".request .badge")) == ["Refused", "Granted"]
+    expect desk.texts(css(".request .asker")) == ["ann@example.com", "ann2@example.com"]
+    desk.visit("/claims/{anns[1].claim_id}")
+    expect desk.texts(css(".request .asker")) == ["ann2@example.com"]
+
+    for i, other in ["ann2@example.com", "ann@example.com"] {
+      tabs[i].visit("/claims/{anns[i].claim_id}")
+      expect desk.received_text().contains(other) and not tabs[i].received_text().contains(other)
+    }
+  })
+}
+
+test "a disabled checker's request stays, says so, and can't be granted until she's enabled" {
+  play(() => {
+    (editor, anns) = (editor_with_sample(), two_anns())
+    earlier = editor.open_tab("/claims/{anns[1].claim_id}")
+    earlier.set_network(:late_request(1s))
+    earlier.click("Grant Ann's request for Ingrid Solheim")
+    editor.send(Server.people.set_disabled(anns[1].id, true))
+    refusal = "Ann's account is disabled, so this request can't be granted."
+    expect becomes_true(10s, () => earlier.is_visible(refusal))
+
+    desk = editor.open_tab("/requests", browser: "laptop")
+    notice = "This checker's account is disabled, so the request can't be granted."
+    expect desk.texts(css(".request button")) == ["Refuse", "Grant", "Refuse"]
+    expect desk.texts(css(".request:last-child .alert")) == [notice]
+    expect desk.count(css(".request .alert")) == 1
+
+    editor.send(Server.people.set_disabled(anns[1].id, false))
+    expect becomes_true(15s, () => not desk.is_visible(notice))
+    desk.click(css(".request:last-child button", text: "Grant"))
+    expect signed_in("ann2")
+      .open_tab("/claims/{anns[1].claim_id}")
+      .is_visible("solheim@experts.example")
   })
 }
