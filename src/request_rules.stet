@@ -1,4 +1,5 @@
 // The rules about requests for an introduction. `State.rules` applies each one to every change.
+import server/members { Members }
 import server/private_rows { Private }
 import ./independence { are_independent }
 import ./records { Claim, Request }
@@ -35,6 +36,14 @@ pub fn only_second_sources(before: State, after: State) -> Bool {
     asked_about = opened(after.claims.get(request.claim_id)) else return false
     after.experts.get(request.expert_id)?.is_willing == true
       and are_independent(after, asked_about.consulted_id, request.expert_id)
+  })
+}
+
+// This is about the moment of granting. A grant stands if its checker is disabled afterward.
+pub fn no_grants_to_disabled(before: State, after: State, accounts: Members) -> Bool {
+  after.requests.all_changes(before.requests, (_, _, now) => {
+    request = now else return true
+    not request.is_granted() or accounts.get(request.checker_id)?.disabled != true
   })
 }
 

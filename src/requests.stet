@@ -1,6 +1,7 @@
 // Asking for an introduction to an expert, and what can then be done with the request.
 import calls
 import server/backend { Tx, User }
+import server/members { Members }
 import ./access
 import ./account
 import ./experts
@@ -79,11 +80,12 @@ export mutation withdraw(user: User, edit db: State, id: Text) {
   db.requests.remove(id)
 }
 
-spec fn may_decide(db: State, user: User, id: Str, answer: Answer, note: Str) -> Bool {
+spec fn may_decide(db: State, accounts: Members, user: User, id: Str, answer: Answer, note: Str) -> Bool {
   request = db.requests.row(id) else return false
   user.role >= Role.editor.rank() and request.decision is none and match answer {
     :granted => access.saved_claim(db, request.claim_id) is some(asked)
       and is_second_source(db, asked.consulted_id, request.expert_id)
+      and accounts.get(request.checker_id)?.disabled != true
     :refused => not note.is_blank()
   }
 }
@@ -98,7 +100,7 @@ export mutation decide(
   answer: Answer,
   note: Note,
 ) {
-  claim succeeds == may_decide(old db, user, id, answer, note)
+  claim succeeds == may_decide(old db, old tx.members, user, id, answer, note)
   claim if succeeds {
     db.requests.differs_only_at(old db.requests, id)
       and db.requests.row(id)?.decision?.answer == answer

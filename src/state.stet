@@ -214,6 +214,12 @@ pub State is saved_state.Stored {
     )
     proved require kept_independence
 
+    kept_accounts = tx.keeps_rule(
+      "no request is granted while its checker's account is disabled",
+      request_rules.no_grants_to_disabled(before, after, tx.members),
+    )
+    proved require kept_accounts
+
     kept_questions = tx.keeps_rule(
       "a claim's question doesn't change while it has requests",
       request_rules.questions_are_fixed(before, after),

@@ -171,6 +171,22 @@ test "only a willing, independent expert is asked for or introduced" {
   expect may_decide == (answer is :refused)
 }
 
+test "no request is granted while its checker's account is disabled" {
+  (is_disabled, answer) = (each(false, true), each(Answer.granted, Answer.refused))
+  var tx = saved_state.fake_tx("eve", Moment.epoch(), Role.editor.rank())
+  checker_id = members.add_account(edit tx, "ann@example.com", members.no_password(), database).id
+  if is_disabled {
+    members.disable(edit tx, checker_id, members.allowed_by_app(), database)
+  }
+
+  var before = starting_state()
+  before.requests.put("waiting", Request { ..request_for("apart"), checker_id })
+  var after = copy before
+  after.requests.put("waiting", Request { ..decided("apart", answer), checker_id })
+  saved_state.run_rules(before, after, edit tx)
+  expect (tx.broken_rule is none) == (not is_disabled or answer is :refused)
+}
+
 test "a claim's question doesn't change while it has requests" {
   expect not is_allowed("ann", db => db.claims.put("asked", claim_of("ann", "Bees hum.")))
   expect not is_allowed("ann", db => db.claims.put("asked", claim_of("ann", consulted_id: "spare")))
