@@ -11,10 +11,6 @@
 - **Should a grant expire?** It doesn't. The checker keeps seeing the details, even once the claim
   is closed, for as long as the expert stays willing. If they stop and later start again, the old
   grant works again, and shows their new details.
-- **Should a checker's waiting requests go when they're disabled?** They stay until an editor answers
-  them, and nothing on the card says that the checker has left.
-- **May two checkers have the same name?** They may, and an editor can't then tell their requests
-  apart. The card could show the address too.
 - **Are 100 waiting requests for each checker enough, and should claims be limited too?** The brief
   sets no limits. Claims have none, so a checker's script could fill the server until they're disabled.
 
@@ -22,7 +18,7 @@
 Who may see and do what:
 - A visitor sees only the sign-in form. Nobody gets an account without an invitation.
 - A fact-checker reads the list of experts and sources, enters claims, and asks for introductions.
-  They never see another checker's claims or requests.
+  They never see another checker's claims or requests, and are sent no other account's address.
 - A research editor can do all that. They also keep the list, read every claim, request and contact
   detail, grant or refuse requests, and invite or disable checkers.
 - An admin is an editor who also gives out roles.
@@ -39,6 +35,7 @@ Contact details and requests:
   grant that they gave themselves, as an editor, doesn't count.
 - Only an editor grants or refuses a request, in their own name. A decision is never changed or
   erased.
+- No request is granted while its checker's account is disabled.
 - Only its checker changes a claim, or makes or withdraws a request for it.
 - A claim's wording, subject and first source can't change while it has requests.
 - A checker who has 100 requests waiting can't make another, so nobody can fill the editors' queue.
@@ -71,6 +68,9 @@ The list:
 - An expert whom a claim or a request names can't be deleted.
 - A checker can only ask for an expert who has the claim's subject.
 - A refusal needs a reason. The checker may then ask again, but not while waiting or after a grant.
+- Checkers may share a name, so an editor sees the checker's email address on every request's card.
+- A disabled checker's waiting requests stay in the queue, and say so. They can be refused, but not
+  granted until the account is enabled. Decisions that were already made stand.
 - A request that's withdrawn is erased. A claim that has requests can't be deleted.
 - A claim's due date can't be set in the past. Waiting requests are listed soonest due first.
 - Recording a finding closes a claim and withdraws its waiting requests. A closed claim takes no

@@ -36,11 +36,12 @@ These are proved of the replies that the page is sent.
 - Details that someone may not see make no difference to what a query that reads contact details replies to them, even to its order or a refusal. For other queries, mutations and mail, that's only tested.
 - Those proofs cover the exports that can read contact details, which src/main.stet lists. The compiler checks that list, and the lists of functions and indexes that may open a private row. The one such index holds each claim's first source. Nothing stops new code from comparing a closed row with a guess.
 - A claim, its suggestions and its requests' cards go only to its checker or an editor. That nothing else hints at them, such as a count, is only tested.
+- The checkers' addresses for the cards go only to an editor, and each card has its own checker's id. That the page shows the right address, and that no other reply gives one to a checker, are only tested.
 - A mail about a request is only written for its checker or an editor, by the account as it is when the mail is sent. Looking up that account and addressing the mail are only tested.
 
 **Requests**
 - A request is accepted exactly when the claim is the caller's own and open, the expert is willing, independent and on its subject, no request for them on that claim is waiting or granted, and the caller has fewer than 100 waiting. Counting those is only tested.
-- A decision is accepted exactly when an editor makes it on a waiting request, and either refuses with a reason, or grants while the expert is willing and independent.
+- A decision is accepted exactly when an editor makes it on a waiting request, and either refuses with a reason, or grants while the expert is willing and independent and the checker's account isn't disabled.
 
 **No change that the server can make breaks these rules,** which the store checks as well:
 - Only an editor changes the experts, their contact details, the sources or someone else's name.
@@ -48,6 +49,7 @@ These are proved of the replies that the page is sent.
 - Only its checker changes a claim, or makes or withdraws a request for it.
 - Only an editor decides a request, in their own name, and a decision is never changed or erased.
 - When an introduction is asked for or granted, the expert is willing, and independent of the first.
+- No request is granted while its checker's account is disabled.
 - A claim's wording, subject and first source don't change while it has requests.
 - No request takes its checker past 100 waiting ones, by that same count.
 - No link is made to a missing source, and a source that's relied on isn't deleted. Nor is an expert whom a claim or a request names.

@@ -49,6 +49,7 @@ main > .connection { margin-block: 2rem }
 .request .contact { padding: 0.9rem; border-radius: var(--radius); background: var(--success-soft) }
 .contact li { white-space: pre-line; overflow-wrap: anywhere }
 .remark { padding-inline-start: 0.75rem; border-inline-start: 2px solid var(--border) }
+.asker { display: block; overflow-wrap: anywhere }
 .standing { display: flex; align-items: center; gap: 0.5rem; color: var(--success); font-weight: 500 }
 .standing svg { flex: none }
 .standing.broken { color: var(--destructive) }

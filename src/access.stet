@@ -2,7 +2,7 @@
 // signed in may read the experts and the sources, and any other row comes from these functions.
 import calls
 import server/backend { User }
-import server/members { Member }
+import server/members { Member, Members }
 import server/private_rows
 import ./records { Claim, Contact, Request }
 import ./roles { Role }
@@ -13,6 +13,11 @@ pub fn is_admin(user: User) -> Bool { user.role >= Role.admin.rank() }
 
 pub fn check_is_editor(user: User) {
   if not is_editor(user) { fail calls.forbidden("Only an editor can do that.") }
+}
+
+// A member's `name` is their email address, so a checker gets none.
+pub fn visible_members(all: Members, user: User) -> List<Member> {
+  if is_editor(user) { all.list().items } else { [] }
 }
 
 // ## Contact details

@@ -97,10 +97,12 @@ test "no call tells a checker what another is working on, or whom they asked for
 // Sends the calls for which `two_worlds` can't make up arguments, as a checker and as a visitor.
 fn try_adding(checker: TestClient) {
   source = SourceDetails { name: "Poll", kind: :study, note: "", relies_on: [] }
+  listed = checker.send(Server.sources.profile(source_id(checker, "Meadows"))).saved
   for outsider in [copy checker, anonymous()] {
     _ = outsider.post_call(Server.claims.add(sleep_claim(checker, "One")))
     _ = outsider.post_call(Server.experts.add(bee_expert("One", [])))
     _ = outsider.post_call(Server.sources.add(source))
+    _ = outsider.post_call(Server.sources.delete(Seen.of(listed)))
     _ = outsider.post_call(
       Server.requests.ask(add_claim(checker), expert_id(checker, "Solheim"), "")
     )

@@ -8,24 +8,29 @@ import ./comparing { Standing }
 import ./experts { ContactDetails, ExpertCard }
 import ./records { Answer, Request }
 import ./requests
-import ./state { State }
+import ./roles { Role }
+import ./state { database, State }
 
 pub data ShownDecision { answer: Answer, editor: Text, note: Text, decided_at: Moment }
 
 // `standing` is how the two experts stand now, which may not be how they stood at the decision.
 pub data RequestCard {
   key id: Text,
+  checker_id: Text,
   about: ClaimCard,
   expert: ExpertCard,
   note: Text,
   asked_at: Moment,
   standing: Standing,
-  can_be_granted: Bool,
+  is_second_source: Bool,
   decision: ShownDecision?,
   contact: ContactDetails?,
 }
 
 pub data RequestPage { cards: List<RequestCard>, has_more: Bool }
+
+// Two checkers may share a name, so an editor goes by the address.
+pub data Account { key id: Text, email: Text, is_disabled: Bool }
 
 spec fn RequestCard.is_right_for(self, db: State, user: User) -> Bool {
   @is_on_record(db, user)
@@ -40,9 +45,10 @@ spec fn RequestCard.is_right_for(self, db: State, user: User) -> Bool {
 spec fn RequestCard.is_on_record(self, db: State, user: User) -> Bool {
   request = db.requests.row(@id) else return false
   @about.shows(db, user, request.claim_id)
+    and @checker_id == request.checker_id
     and @expert.shows(db, request.expert_id)
     and @standing.is_true_of(db, @about.consulted.id, @expert.id)
-    and @can_be_granted == requests.is_second_source(db, @about.consulted.id, @expert.id)
+    and @is_second_source == requests.is_second_source(db, @about.consulted.id, @expert.id)
     and @decision?.answer == request.decision?.answer
 }
 
@@ -96,6 +102,14 @@ export query decided(user: User, db: State, page: u16) -> RequestPage {
   RequestPage { ..plain, cards: with_contacts(db, user, plain.cards) }
 }
 
+// The accounts that the cards' `checker_id` refers to. A query that takes `db` can't read those.
+export query accounts(user: User) -> List<Account> {
+  claim if succeeds { result.is_empty() or user.role >= Role.editor.rank() }
+
+  access.visible_members(database.members(), user)
+    .map(member => Account { id: member.id, email: member.name, is_disabled: member.disabled })
+}
+
 fn soonest_due_first(waiting_cards: [RequestCard]) -> List<RequestCard> {
   waiting_cards.sorted_by(shown => {
     due = shown.about.saved.details.due
@@ -139,12 +153,13 @@ fn card(db: State, user: User, id: Str, request: Request) -> RequestCard {
   about = claims.card(db, user, request.claim_id)
   RequestCard {
     id,
+    checker_id: request.checker_id,
     about,
     expert: experts.card(db, request.expert_id),
     note: request.note,
     asked_at: request.asked_at,
     standing: comparing.standing(db, about.consulted.id, request.expert_id),
-    can_be_granted: requests.obstacle(db, about.consulted.id, request.expert_id) is none,
+    is_second_source: requests.obstacle(db, about.consulted.id, request.expert_id) is none,
     decision: request.decision.map(decision => ShownDecision {
       answer: decision.answer,
       editor: account.name_of(db, decision.editor_id),

@@ -5,6 +5,7 @@ import server/scenarios { TestClient, kill, start }
 import ./account { joined, signed_in }
 import ./claims { ClaimDetails, add_claim }
 import ./experts { add_expert, change_expert }
+import ./people { invited }
 import ./progress { Stage }
 import ./records { Answer }
 import ./requests
@@ -90,6 +91,7 @@ type Step =
   | close_or_reopen(Checker)
   | toggle_link(Number, Number)
   | toggle_willing(Number)
+  | toggle_disabled(Checker)
   | crash
 
 type Steps = List<Step> where it.size <= 16
@@ -100,6 +102,7 @@ data Model {
   links: List<(Int, Int)> = [],
   is_willing: List<Bool> = [true, true, true],
   is_closed: List<Bool> = [false, false],
+  is_disabled: List<Bool> = [false, false],
   requests: List<Asked> = [],
 }
 
@@ -114,9 +117,12 @@ fn Model.is_independent(self, expert: Int) -> Bool {
 
 fn Model.is_suggested(self, expert: Int) -> Bool { @is_willing[expert] and @is_independent(expert) }
 
+const checker_names: List<Text> = ["ann", "bo"]
+
 data Desk {
   editor: TestClient,
   checkers: List<TestClient>,
+  checker_ids: List<Text>,
   sources: List<Text>,
   experts: List<Text>,
   claims: List<Text>,
@@ -124,7 +130,8 @@ data Desk {
 
 fn Desk.new() -> Desk {
   editor = signed_in("admin")
-  checkers: List<TestClient> = [joined("ann"), joined("bo")]
+  accounts = checker_names.map(name => invited(name))
+  (checkers, checker_ids) = (accounts.map(it => it.0), accounts.map(it => it.1))
   source_ids = List.filled_by(3, n => add_study(editor, "{n}"))
   expert_ids = List.filled_by(3, n => add_expert(editor, "{n}", [source_ids[n]]))
   details = ClaimDetails {
@@ -136,15 +143,24 @@ fn Desk.new() -> Desk {
   }
 
   claim_ids = checkers.map(checker => checker.send(Server.claims.add(details)))
-  Desk { editor, checkers, sources: source_ids, experts: expert_ids, claims: claim_ids }
+  Desk {
+    editor,
+    checkers,
+    checker_ids,
+    sources: source_ids,
+    experts: expert_ids,
+    claims: claim_ids,
+  }
 }
 
-fn Desk.take_step(self, edit model: Model, step: Step) {
+fn Desk.take_step(edit self, edit model: Model, step: Step) {
   oldest = model.requests.find_where(it => it.answer is none)
   match step {
+    // A disabled checker is signed out.
+    :ask(checker, _, _) | :close_or_reopen(checker) if model.is_disabled[checker] => {}
     :ask(checker, expert, answer) => @ask(edit model, checker, expert, answer)
     :decide_oldest(answer) => if oldest is some(i) { @decide(edit model, i, answer) }
-    :withdraw_oldest => if oldest is some(i) {
+    :withdraw_oldest => if oldest is some(i) and not model.is_disabled[model.requests[i].checker] {
       request = model.requests.remove(i)
       @checkers[request.checker].send(Server.requests.withdraw(request.id))
     }
@@ -153,6 +169,12 @@ fn Desk.take_step(self, edit model: Model, step: Step) {
     :toggle_willing(expert) => {
       model.is_willing[expert] = not model.is_willing[expert]
       change_expert(@editor, @experts[expert], it => { it.is_willing = not it.is_willing })
+    }
+    :toggle_disabled(checker) => {
+      is_disabled = not model.is_disabled[checker]
+      model.is_disabled[checker] = is_disabled
+      @editor.send(Server.people.set_disabled(@checker_ids[checker], is_disabled))
+      if not is_disabled { @checkers[checker] = signed_in(checker_names[checker]) }
     }
     :crash => {
       kill()
@@ -177,7 +199,8 @@ fn Desk.ask(self, edit model: Model, checker: Int, expert: Int, answer: Answer?)
 
 fn Desk.decide(self, edit model: Model, position: Int, answer: Answer) {
   deciding = Server.requests.decide(model.requests[position].id, answer, "Noted.")
-  if answer is :granted and not model.is_suggested(model.requests[position].expert) {
+  Asked { checker, expert, .. } = model.requests[position]
+  if answer is :granted and (model.is_disabled[checker] or not model.is_suggested(expert)) {
     expect @editor.send(deciding) fails e and e.kind is :invalid
     return
   }
@@ -238,11 +261,17 @@ fn Desk.compare(self, model: Model, checker: Int) {
 test "the server agrees with a plain model of requests and grants" (steps: Steps) with scenarios {
   set_time_limit(5m)
   play(() => {
-    desk = Desk()
-    var model = Model {}
+    var desk = Desk(), model = Model {}
     for step in steps {
       desk.take_step(edit model, step)
-      for checker in 0..2 { desk.compare(model, checker) }
+      for checker in 0..2 {
+        if not model.is_disabled[checker] { desk.compare(model, checker) }
+      }
+
+      expect desk.editor.send(Server.introductions.waiting()).map(it => (it.id, it.checker_id))
+        == model.requests
+          .filter(it => it.answer is none)
+          .map(it => (it.id, desk.checker_ids[it.checker]))
     }
   })
 }

@@ -80,7 +80,14 @@ export mutation withdraw(user: User, edit db: State, id: Text) {
   db.requests.remove(id)
 }
 
-spec fn may_decide(db: State, accounts: Members, user: User, id: Str, answer: Answer, note: Str) -> Bool {
+spec fn may_decide(
+  db: State,
+  accounts: Members,
+  user: User,
+  id: Str,
+  answer: Answer,
+  note: Str,
+) -> Bool {
   request = db.requests.row(id) else return false
   user.role >= Role.editor.rank() and request.decision is none and match answer {
     :granted => access.saved_claim(db, request.claim_id) is some(asked)
@@ -111,6 +118,11 @@ export mutation decide(
   check_is_waiting(db, request)
   match answer {
     :granted => {
+      if tx.members.get(request.checker_id)?.disabled == true {
+        checker = account.name_of(db, request.checker_id)
+        fail calls.invalid("{checker}'s account is disabled, so this request can't be granted.")
+      }
+
       (_, saved) = access.visible_claim(db, user, request.claim_id)
       if obstacle(db, saved.consulted_id, request.expert_id) is some(reason) {
         fail calls.invalid(reason)

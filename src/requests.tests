@@ -2,7 +2,7 @@ import calls { Seen }
 import tasks
 import test_tabs
 import server/scenarios { TestClient, kill, start, stored_rows }
-import ./account { joined }
+import ./account { joined, signed_in }
 import ./claims { add_claim, change_claim }
 import ./experts { change_expert }
 import ./main { play }
@@ -169,6 +169,23 @@ test "an editor who is demoted loses the contact details and the claims that the
     expect email_of(eve, "Solheim") is none
     expect eve.send(Server.claims.one(claim_id)) fails e and e.kind is :not_found
     expect email_of(ann, "Solheim") == "solheim@experts.example"
+  })
+}
+
+test "disabling a checker leaves her grants standing, and her requests can still be refused" {
+  play(() => {
+    (editor, (ann, ann_id)) = (editor_with_sample(), invited("ann"))
+    claim_id = add_claim(ann)
+    grant(editor, ask_for(ann, claim_id, "Solheim"))
+    waiting = ask_for(ann, claim_id, "Boateng")
+    editor.send(Server.people.set_disabled(ann_id, true))
+    expect grant(editor, waiting) fails e and e.message.contains("account is disabled")
+    refuse(editor, waiting)
+
+    editor.send(Server.people.set_disabled(ann_id, false))
+    back = signed_in("ann")
+    expect email_of(back, "Solheim") == "solheim@experts.example"
+    expect email_of(back, "Boateng") is none
   })
 }
 

@@ -18,6 +18,7 @@ view ClaimScreen(id: Text) at "/claims/{id}" in Shell {
   live card = await Server.claims.one(id)
   live found = await Server.suggestions.for_claim(id)
   live requests = await Server.introductions.for_claim(id)
+  live accounts = await Server.introductions.accounts()
   live is_open = @card.saved.finding is none
   live asked_ids = @requests.filter(it => it.decision?.answer != :refused).map(it => it.expert.id)
 
@@ -45,7 +46,7 @@ view ClaimScreen(id: Text) at "/claims/{id}" in Shell {
       <h2>"Introductions"</h2>
       <div class="tiles">
         for request in @requests {
-          <RequestTile request={request} is_editor={@me.is_editor}/>
+          <RequestTile request={request} accounts={@accounts} is_editor={@me.is_editor}/>
         }
       </div>
     </section>

@@ -2,20 +2,23 @@
 import icons { Icon }
 import widgets/relative_time { RelativeTime }
 import widgets/toasts
-import ../../src/introductions { RequestCard }
+import ../../src/introductions { Account, RequestCard }
 import ../../src/records { Answer }
 import ../../src/requests
 import ./expert_parts { Byline, ContactLines }
 
-// `children` go at the top, to say which claim it's for.
-pub view RequestTile(request: RequestCard, is_editor: Bool, children: view()) {
+// `children` go at the top, to say which claim it's for. Only an editor is sent any `accounts`.
+pub view RequestTile(request: RequestCard, accounts: [Account], is_editor: Bool, children: view()) {
+  live asker = accounts.first_where(it => it.id == request.checker_id)
+  live is_disabled = @asker?.is_disabled == true
+
   <article class="card tile request">
     children()
     <div class="row">
       <Byline expert={request.expert}/><AnswerBadge answer={request.decision?.answer}/>
     </div>
     <StandingLine request={request}/>
-    <Remark who={request.about.checker} did="asked" at={request.asked_at} note={request.note}/>
+    <Remark who={request.about.checker} email={@asker?.email} did="asked" at={request.asked_at} note={request.note}/>
     if request.decision is some(decision) {
       <Remark
         who={decision.editor}
@@ -33,7 +36,14 @@ pub view RequestTile(request: RequestCard, is_editor: Bool, children: view()) {
       </p>
     }
     if request.decision is none {
-      if is_editor { <DecisionForm request={request}/> }
+      if @is_disabled {
+        <p class="alert warning">
+          "This checker's account is disabled, so the request can't be granted."
+        </p>
+      }
+      if is_editor {
+        <DecisionForm request={request} can_grant={request.is_second_source and not @is_disabled}/>
+      }
       if request.about.is_mine { <WithdrawButton request={request}/> }
     }
   </article>
@@ -66,14 +76,15 @@ view StandingLine(request: RequestCard) {
   </a>
 }
 
-view Remark(who: Str, did: Str, at: Moment, note: Str) {
+view Remark(who: Str, did: Str, at: Moment, note: Str, email: Text? = none) {
   <div class="remark">
     <small class="muted">"{who} {did} · " <RelativeTime at={at} is_past={true}/></small>
+    if email is some(address) { <small class="asker">{address}</small> }
     if not note.is_blank() { <p class="note">{note}</p> }
   </div>
 }
 
-view DecisionForm(request: RequestCard) {
+view DecisionForm(request: RequestCard, can_grant: Bool) {
   live whose = "{request.about.checker}'s request for {request.expert.name}"
 
   <form
@@ -95,7 +106,7 @@ view DecisionForm(request: RequestCard) {
       <button class="end" name="answer" value="refused" aria-label="Refuse {@whose}">
         "Refuse"
       </button>
-      if request.can_be_granted {
+      if can_grant {
         <button class="primary" name="answer" value="granted" aria-label="Grant {@whose}">
           "Grant"
         </button>

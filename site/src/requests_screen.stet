@@ -1,7 +1,7 @@
 // The editors' queue of requests. A checker sees just their own.
 import widgets/tabs { Panel, Tabs }
 import ../../src/account
-import ../../src/introductions { RequestCard }
+import ../../src/introductions { Account, RequestCard }
 import ./claim_parts { ClaimKicker, DueBadge }
 import ./layout { Shell }
 import ./request_tile { RequestTile }
@@ -12,6 +12,7 @@ view RequestsScreen(edit pile: Pile = :waiting, page: u16 = 0) at "/requests" in
   live me = await Server.account.me()
   live waiting = await Server.introductions.waiting()
   live decided = await Server.introductions.decided(page)
+  live accounts = await Server.introductions.accounts()
 
   <title>"Requests"</title>
   <header>
@@ -39,11 +40,11 @@ view RequestsScreen(edit pile: Pile = :waiting, page: u16 = 0) at "/requests" in
   </Tabs>
   <Panel id="piles" class="stack">
     if @pile is :waiting {
-      <RequestTiles cards={@waiting} is_editor={@me.is_editor} empty="No requests are waiting."/>
+      <RequestTiles cards={@waiting} accounts={@accounts} is_editor={@me.is_editor} empty="No requests are waiting."/>
     } else {
       <RequestTiles
         cards={@decided.cards}
-        is_editor={@me.is_editor}
+        accounts={@accounts} is_editor={@me.is_editor}
         empty="No requests have been decided."
       />
       <nav class="row" aria-label="Pages">
@@ -56,12 +57,12 @@ view RequestsScreen(edit pile: Pile = :waiting, page: u16 = 0) at "/requests" in
   </Panel>
 }
 
-view RequestTiles(cards: [RequestCard], is_editor: Bool, empty: Str) {
+view RequestTiles(cards: [RequestCard], accounts: [Account], is_editor: Bool, empty: Str) {
   if cards.is_empty() { <p class="empty">{empty}</p> }
   <div class="tiles">
     for request in cards {
       saved = request.about.saved
-      <RequestTile request={request} is_editor={is_editor}>
+      <RequestTile request={request} accounts={accounts} is_editor={is_editor}>
         <div class="about">
           <div class="row">
             <ClaimKicker details={saved.details}/>
