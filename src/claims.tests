@@ -1,5 +1,5 @@
 import test_tabs { css }
-import server/scenarios { TestClient, wait }
+import server/scenarios { TestClient, becomes_true, wait }
 import ./account { joined, signed_in }
 import ./experts { ExpertDetails, bee_expert }
 import ./main { play }
@@ -153,5 +153,26 @@ test "every picker offers a whole name first, however many others contain it" wi
         expect tab.texts(css("[role=option]")).first() == name
       }
     }
+  })
+}
+
+// ## A request that's made while the claim is being edited
+
+test "a claim's story is saved though a request has fixed its wording meanwhile" with test_tabs {
+  play(() => {
+    (_, ann) = (editor_with_sample(), joined("ann"))
+    id = add_claim(ann, "Naps help.")
+    (tab, other) = (ann.open_tab("/claims/{id}/edit"), ann.open_tab("/claims/{id}"))
+    tab.type("The claim", "Naps help a lot.")
+    tab.type("Story (optional)", "May issue")
+    other.click("Request an introduction to Ingrid Solheim")
+    other.click("Send request")
+    expect becomes_true(15s, () => not tab.is_visible("The claim"))
+
+    tab.click("Save")
+    expect tab.texts(css("header hgroup > *")) == ["Sleep · May issue", "“Naps help.”"]
+    expect tab.is_visible(
+      "Your change to the wording wasn't kept, since an editor has been asked about this claim."
+    )
   })
 }
