@@ -176,3 +176,59 @@ test "a claim's story is saved though a request has fixed its wording meanwhile"
     )
   })
 }
+
+// Each part of the question may be left alone, changed, or left unfit to save. The request comes
+// before Save, or else while that's on its way.
+test "whatever was entered for a question that's now fixed, one Save keeps the story and date"
+    with test_tabs {
+  statement = each("Naps help.", "Naps help a lot.", "")
+  subject = each("Sleep", "Farming", "")
+  consulted = each("Miriam Adler", "Kwame Boateng", "Nobody")
+  is_fit = statement != "" and subject != "" and consulted != "Nobody"
+  is_overtaken = is_fit and each(false, true)
+  play(() => {
+    (_, ann) = (editor_with_sample(), joined("ann"))
+    (id, before) = (add_claim(ann, "Naps help."), sleep_claim(ann, "Naps help."))
+    tab = ann.open_tab("/claims/{id}/edit")
+    tab.type("The claim", statement)
+    tab.type("Subject", subject)
+    tab.type("Expert already consulted", consulted)
+    if consulted != "Nobody" { tab.click(css("[role=option]")) }
+    tab.type("Story (optional)", "May issue")
+    tab.type("Due (optional)", "2027-05-01")
+
+    if is_overtaken {
+      tab.set_network(:late_request(1s))
+      tab.click("Save")
+      _ = ask_for(ann, id, "Solheim")
+    } else {
+      _ = ask_for(ann, id, "Solheim")
+      expect becomes_true(15s, () => not tab.is_visible("The claim"))
+      tab.click("Save")
+    }
+
+    expect becomes_true(10s, () => tab.address() == "/claims/{id}")
+    expect ann.send(Server.claims.one(id)).saved.details
+      == ClaimDetails { ..before, story: "May issue", due: time.Date.parse("2027-05-01") }
+    said = tab.texts(css("[data-kind=warning]")).join("")
+    expect said.contains("wording") == (statement != "Naps help.")
+    expect said.contains("subject") == (subject != "Sleep")
+    expect said.contains("first expert") == (consulted != "Miriam Adler")
+    expect not tab.screen().contains("only its story and date can change")
+  })
+}
+
+test "a new wording is still saved if the request is withdrawn first" with test_tabs {
+  play(() => {
+    (_, ann) = (editor_with_sample(), joined("ann"))
+    id = add_claim(ann, "Naps help.")
+    tab = ann.open_tab("/claims/{id}/edit")
+    tab.type("The claim", "Naps help a lot.")
+    request_id = ask_for(ann, id, "Solheim")
+    expect becomes_true(15s, () => not tab.is_visible("The claim"))
+    ann.send(Server.requests.withdraw(request_id))
+    expect becomes_true(15s, () => tab.is_visible("The claim"))
+    tab.click("Save")
+    expect tab.texts(css("h1")) == ["“Naps help a lot.”"] and not tab.screen().contains("kept")
+  })
+}
