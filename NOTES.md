@@ -72,6 +72,8 @@ The list:
 - A disabled checker's waiting requests stay in the queue, and say so. They can be refused, but not
   granted until the account is enabled. Decisions that were already made stand.
 - A request that's withdrawn is erased. A claim that has requests can't be deleted.
+- If a claim gets a request while its form is open, Save keeps the story and the date. It drops any
+  change to the wording, subject or first expert, and the page says which until that's dismissed.
 - A claim's due date can't be set in the past. Waiting requests are listed soonest due first.
 - Recording a finding closes a claim and withdraws its waiting requests. A closed claim takes no
   edits or requests, and reopening it erases the finding.

@@ -70,7 +70,7 @@ export mutation update(
   if db.has_requests(id) and not edited.asks_the_same_as(saved) {
     fail calls.invalid(
       "An editor has been asked about this claim, so only its story and date can change."
-    )
+    ).with_code("question-fixed")
   }
 
   if edited.due != saved.due { check_not_past(edited.due, now) }

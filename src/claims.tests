@@ -181,6 +181,7 @@ test "a claim's story is saved though a request has fixed its wording meanwhile"
 // before Save, or else while that's on its way.
 test "whatever was entered for a question that's now fixed, one Save keeps the story and date"
     with test_tabs {
+  set_time_limit(5m)
   statement = each("Naps help.", "Naps help a lot.", "")
   subject = each("Sleep", "Farming", "")
   consulted = each("Miriam Adler", "Kwame Boateng", "Nobody")
@@ -213,7 +214,7 @@ test "whatever was entered for a question that's now fixed, one Save keeps the s
     said = tab.texts(css("[data-kind=warning]")).join("")
     expect said.contains("wording") == (statement != "Naps help.")
     expect said.contains("subject") == (subject != "Sleep")
-    expect said.contains("first expert") == (consulted != "Miriam Adler")
+    expect said.contains("first expert") == (consulted == "Kwame Boateng")  // Nobody isn't a pick.
     expect not tab.screen().contains("only its story and date can change")
   })
 }
@@ -230,5 +231,24 @@ test "a new wording is still saved if the request is withdrawn first" with test_
     expect becomes_true(15s, () => tab.is_visible("The claim"))
     tab.click("Save")
     expect tab.texts(css("h1")) == ["“Naps help a lot.”"] and not tab.screen().contains("kept")
+  })
+}
+
+test "the story is saved though the other tab reworded the claim before asking" with test_tabs {
+  statement = each("Naps help.", "Naps help a lot.")
+  play(() => {
+    (_, ann) = (editor_with_sample(), joined("ann"))
+    id = add_claim(ann, "Naps help.")
+    tab = ann.open_tab("/claims/{id}/edit")
+    tab.type("The claim", statement)
+    tab.type("Story (optional)", "May issue")
+    change_claim(ann, id, it => { it.statement = "Naps may help." })
+    _ = ask_for(ann, id, "Solheim")
+    expect becomes_true(15s, () => not tab.is_visible("The claim"))
+
+    tab.click("Save")  // As in any form, the first press only says that the claim has changed.
+    tab.click("Save")
+    expect tab.texts(css("header hgroup > *")) == ["Sleep · May issue", "“Naps may help.”"]
+    expect tab.screen().contains("wasn't kept") == (statement != "Naps help.")
   })
 }

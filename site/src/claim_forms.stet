@@ -1,7 +1,9 @@
 // The screens on which a checker enters a claim or corrects one.
 import editing { Draft }
+import locale
 import router
 import widgets/combobox { Option, SelectField }
+import widgets/toasts
 import ../../src/claims { ClaimDetails }
 import ../../src/experts { ExpertCard }
 import ./layout { Field, LeaveWarning, Shell }
@@ -44,6 +46,27 @@ view EditClaimScreen(id: Text) at "/claims/{id}/edit" in Shell {
   live card = await Server.claims.one(id)
   var draft = Draft.of(@card.saved.details)
 
+  // This waits for Save, since a request that's withdrawn before then frees the question again.
+  fn drop_fixed_changes() {
+    if not @card.has_requests { return }
+    saved = @card.saved.details
+    var dropped: List<Text> = []
+    if @draft.statement.value() != saved.statement { dropped.push("the wording") }
+    if @draft.subject.value() != saved.subject { dropped.push("the subject") }
+    if @draft.consulted_id.value() != saved.consulted_id { dropped.push("the first expert") }
+    if dropped.is_empty() { return }
+
+    @draft.statement.set(saved.statement)
+    @draft.subject.set(saved.subject)
+    @draft.consulted_id.set(saved.consulted_id)
+    parts = locale.list(dropped)
+    toasts.show(
+      "Your change to {parts} wasn't kept, since an editor has been asked about this claim.",
+      kind: :warning,
+      duration: 0s,
+    )
+  }
+
   <title>"Edit a claim"</title>
   <h1>"Edit a claim"</h1>
   <LeaveWarning form_id="claim-form"/>
@@ -53,7 +76,14 @@ view EditClaimScreen(id: Text) at "/claims/{id}/edit" in Shell {
     edits={edit @draft}
     key={id}
     on.submit={
-      await Server.claims.update(id, form)
+      drop_fixed_changes()
+      await Server.claims.update(id, form) catch refusal {
+        if refusal.code != "question-fixed" { fail refusal }
+
+        // This tab has only just heard of the request.
+        drop_fixed_changes()
+        await Server.claims.update(id, form)
+      }
       router.push("/claims/{id}")
     }
   >
