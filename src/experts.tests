@@ -235,6 +235,19 @@ test "a new subject is kept as typed, though it's part of one that's known" with
   })
 }
 
+test "a half-typed subject is marked as new, and is saved without the mark" with test_tabs {
+  play(() => {
+    editor = editor_with_sample()
+    id = expert_id(editor, "Tanaka")
+    tab = editor.open_tab("/experts/{id}/edit")
+    tab.type("Subjects", "sle")
+    expect tab.texts(css("[role=option]")) == ["sle New subject", "Sleep"]
+    tab.click(css("[role=option]", text: "sle New subject"))
+    tab.click("Save")
+    expect editor.send(Server.experts.details(id)).subjects == ["Pollinators", "sle"]
+  })
+}
+
 test "an editor who follows a link by mistake keeps the sources they've picked" with test_tabs {
   play(() => {
     editor = signed_in("admin")
