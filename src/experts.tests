@@ -248,6 +248,38 @@ test "a half-typed subject is marked as new, and is saved without the mark" with
   })
 }
 
+test "typed words are offered as new just if no listed expert would be found by them"
+    with test_tabs {
+  play(() => {
+    editor = signed_in("admin")
+    subjects: List<Subject> = ["Public health", "Public health law", "Café culture", "Women’s work"]
+    listed = Expert { name: "Ben", position: "", subjects, relies_on: [], is_willing: true }
+    ben = add_expert(editor, "Ben", [])
+    change_expert(editor, ben, it => { it.subjects = subjects.map(subject => Text(subject)) })
+
+    tab = editor.open_tab("/experts/new")
+    for subject in subjects {
+      for typed in [
+        subject.replace(" ", "  "),
+        subject.replace(" ", "\u{a0}"),
+        subject.replace(" ", ""),
+        subject.replace("’", "'"),
+        subject.replace("é", "e"),
+        subject.replace("o", "o\u{ad}"),
+        unicode.upper(subject),
+        unicode.nfd(subject),
+        Text(subject.first_bytes(subject.size - 1)),
+      ] {
+        tab.type("Subjects", typed)
+        offered = tab.texts(css("[role=option]"))
+        is_new = not listed.covers(typed)
+        expect offered.first() == if is_new { "{typed} New subject" } else { Text(subject) }
+        expect offered[1..].all(it => it != offered[0] and subjects.any(known => known == it))
+      }
+    }
+  })
+}
+
 test "an editor who follows a link by mistake keeps the sources they've picked" with test_tabs {
   play(() => {
     editor = signed_in("admin")
