@@ -61,6 +61,8 @@ The list:
 - Adding an expert, or renaming one, to a name that others have is stopped, even if they aren't
   willing. The form shows them, and the editor has to confirm that each is a different person.
 - Experts who already share a name and a position stay, and can be edited as long as they keep both.
+- Under Subjects, what's typed is the first option. It's the listed subject if it matches one, and is
+  otherwise marked as a new subject.
 - A form isn't saved while "Relies on" has words in it that haven't been picked from its list.
 - The page asks before leaving a claim's, an expert's or a source's form with unsaved changes.
 - An expert needs a subject, and a willing one needs an email address or a phone number.

@@ -228,7 +228,7 @@ test "a new subject is kept as typed, though it's part of one that's known" with
     tab.type("Subjects", "plants")
     expect tab.texts(css("[role=option]")) == ["Plants"]
     tab.type("Subjects", typed)
-    expect tab.texts(css("[role=option]")) == [Text(typed), Text("Plants")]
+    expect tab.texts(css("[role=option]")) == ["{typed} New subject", "Plants"]
     tab.press(key)
     tab.click("Save")
     expect editor.send(Server.experts.details(ada)).subjects == [Text("Bees"), Text(typed)]
@@ -261,6 +261,7 @@ test "typed words are offered as new just if no listed expert would be found by 
     for subject in subjects {
       for typed in [
         subject.replace(" ", "  "),
+        subject.lower_ascii().replace(" ", "  "),
         subject.replace(" ", "\u{a0}"),
         subject.replace(" ", ""),
         subject.replace("’", "'"),

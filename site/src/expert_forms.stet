@@ -1,7 +1,6 @@
 // The screens on which an editor adds an expert or changes one.
 import editing { Draft }
 import router
-import text_search
 import widgets/combobox { MultiSelect, Option }
 import ../../share/spelling { spelling_key }
 import ../../src/account
@@ -150,7 +149,7 @@ view ContactFields(edit contact: Draft<ContactDetails>) {
 view SubjectPicker(edit subjects: Draft<List<Text>>) {
   live known = Server.experts.subjects()
   var search = ""
-  live matches = best_matches(as_options(@known else []), @search)
+  live options = @known.map(listed => subject_options(listed, @search.trim()))
 
   <div class="picker">
     <span aria-hidden="true">"Subjects"</span>
@@ -159,17 +158,25 @@ view SubjectPicker(edit subjects: Draft<List<Text>>) {
       placeholder="Pick one, or type a new one"
       allows_custom={true}
       chosen={as_options(@subjects.value() else [])}
-      options={with_new_subject(@matches, @search.trim())}
+      options={@options}
       on.search={@search = value}
       on.change={@subjects.set(value.map(option => option.value))}
-    />
+    >
+      view row(option) {
+        {option.label}
+        if not (@known else []).has(option.value) { " " <span class="badge warning">"New subject"</span> }
+      }
+    </MultiSelect>
   </div>
 }
 
-// Enter picks the first option, so a subject that's new has to come before those that contain it.
-fn with_new_subject(matches: [Option], typed: Str) -> List<Option> {
-  is_known = matches.any(it => text_search.equals_no_case(it.label, typed))
-  if typed.is_blank() or is_known { copy matches } else { as_options([Text(typed)]) + matches }
+// Enter picks the first option, so that's the subject that was typed, whether it's listed or new.
+fn subject_options(listed: [Text], typed: Str) -> List<Option> {
+  matches = best_matches(as_options(listed), typed)
+  typed_key = spelling_key(typed)
+  if typed_key.is_empty() { return matches }
+  first = listed.first_where(subject => spelling_key(subject) == typed_key) else Text(typed)
+  as_options([first]) + matches.filter(option => option.value != first)
 }
 
 fn as_options(texts: [Text]) -> List<Option> {
