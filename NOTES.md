@@ -1,18 +1,7 @@
 # Notes
 
 ## Open questions for the owner
-- **Is an expert with no recorded sources independent?** The brief would allow it, since nothing
-  meets. We say "not yet traced" instead, and introduce nobody on that basis.
-- **What if the expert already consulted isn't on the list?** An editor has to add them first, since
-  their sources have to be on record. They can be listed as not taking requests.
-- **May an editor decide their own request?** We allow it. They can read the contact details anyway,
-  and a magazine may have only one editor. The decision shows who made it. If they're later demoted,
-  their own grant shows them nothing. The stricter choice is to need a second editor.
-- **Should a grant expire?** It doesn't. The checker keeps seeing the details, even once the claim
-  is closed, for as long as the expert stays willing. If they stop and later start again, the old
-  grant works again, and shows their new details.
-- **Are 100 waiting requests for each checker enough, and should claims be limited too?** The brief
-  sets no limits. Claims have none, so a checker's script could fill the server until they're disabled.
+None.
 
 ## Rules that must always hold
 Who may see and do what:
@@ -37,7 +26,7 @@ Contact details and requests:
   erased.
 - No request is granted while its checker's account is disabled.
 - Only its checker changes a claim, or makes or withdraws a request for it.
-- A claim's wording, subject and first source can't change while it has requests.
+- A claim's wording, subject and first expert never change while it has requests.
 - A checker who has 100 requests waiting can't make another, so nobody can fill the editors' queue.
 
 The list:
@@ -50,6 +39,10 @@ The list:
 ## Other rules
 - Links are followed one way, from what relies to what's relied on. Two studies aren't connected
   just because one review cites both.
+- An expert with no recorded sources is "not yet traced". They aren't called independent of anyone,
+  and nobody is introduced on that basis.
+- The expert already consulted has to be on the list, so an editor adds them first. They can be
+  listed as not taking requests.
 - Verdicts follow the list as it is now. If a later link joins two experts, their request is flagged.
   A waiting one can then only be refused or withdrawn, and a granted one stays granted.
 - If two experts meet in several places, the connection with the fewest links is drawn. Compare
@@ -69,6 +62,10 @@ The list:
 - An expert who isn't willing is never suggested, and no checker sees their contact details.
 - An expert whom a claim or a request names can't be deleted.
 - A checker can only ask for an expert who has the claim's subject.
+- An editor may decide their own request, and the decision shows who made it.
+- A grant doesn't expire, even once the claim is closed. If the expert stops being willing and later
+  starts again, it works again, and shows their new details.
+- A checker may have 100 requests waiting, and any number of claims.
 - A refusal needs a reason. The checker may then ask again, but not while waiting or after a grant.
 - Checkers may share a name, so an editor sees the checker's email address on every request's card.
 - A disabled checker's waiting requests stay in the queue, and say so. They can be refused, but not

@@ -2,7 +2,7 @@
 
 A magazine's expert finder. It introduces a fact-checker to a second source whose knowledge doesn't trace back to the first.
 
-Editors keep a list of experts, and of the studies and organizations that they rely on. A checker enters a claim and the expert they've already consulted. The app suggests independent experts on that subject, and draws how each of the others is connected. The checker asks for an introduction, and sees the contact details once an editor grants it. NOTES.md has the rules and the open questions.
+Editors keep a list of experts, and of the studies and organizations that they rely on. A checker enters a claim and the expert they've already consulted. The app suggests independent experts on that subject, and draws how each of the others is connected. The checker asks for an introduction, and sees the contact details once an editor grants it. NOTES.md has the rules.
 
 The app knows experts and sources only by their names. It stops a name that's already listed, but a person under another spelling, or a source under two names ("WHO" and "World Health Organization"), isn't noticed, and can give a false "independent". So can one person whom an editor confirms to be two.
 
