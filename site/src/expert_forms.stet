@@ -164,7 +164,9 @@ view SubjectPicker(edit subjects: Draft<List<Text>>) {
     >
       view row(option) {
         {option.label}
-        if not (@known else []).has(option.value) { " " <span class="badge warning">"New subject"</span> }
+        if not (@known else []).has(option.value) {
+          " " <span class="badge warning">"New subject"</span>
+        }
       }
     </MultiSelect>
   </div>

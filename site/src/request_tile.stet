@@ -18,7 +18,13 @@ pub view RequestTile(request: RequestCard, accounts: [Account], is_editor: Bool,
       <Byline expert={request.expert}/><AnswerBadge answer={request.decision?.answer}/>
     </div>
     <StandingLine request={request}/>
-    <Remark who={request.about.checker} email={@asker?.email} did="asked" at={request.asked_at} note={request.note}/>
+    <Remark
+      who={request.about.checker}
+      email={@asker?.email}
+      did="asked"
+      at={request.asked_at}
+      note={request.note}
+    />
     if request.decision is some(decision) {
       <Remark
         who={decision.editor}

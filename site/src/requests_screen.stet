@@ -40,11 +40,17 @@ view RequestsScreen(edit pile: Pile = :waiting, page: u16 = 0) at "/requests" in
   </Tabs>
   <Panel id="piles" class="stack">
     if @pile is :waiting {
-      <RequestTiles cards={@waiting} accounts={@accounts} is_editor={@me.is_editor} empty="No requests are waiting."/>
+      <RequestTiles
+        cards={@waiting}
+        accounts={@accounts}
+        is_editor={@me.is_editor}
+        empty="No requests are waiting."
+      />
     } else {
       <RequestTiles
         cards={@decided.cards}
-        accounts={@accounts} is_editor={@me.is_editor}
+        accounts={@accounts}
+        is_editor={@me.is_editor}
         empty="No requests have been decided."
       />
       <nav class="row" aria-label="Pages">
