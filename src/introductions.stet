@@ -85,7 +85,9 @@ export query waiting(user: User, db: State) -> List<RequestCard> {
   }
 
   undecided = access.visible_requests(db, user).filter(((_, request)) => request.decision is none)
-  with_contacts(db, user, soonest_due_first(cards(db, user, undecided)))
+  plain = cards(db, user, undecided)
+  prove every row in undecided { plain.any(shown => shown.id == row.0) }
+  with_contacts(db, user, soonest_due_first(plain))
 }
 
 export query waiting_count(user: User, db: State) -> Int {
