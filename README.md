@@ -29,14 +29,14 @@ These are proved of the replies that the page is sent.
 
 **Namesakes**
 - An expert is only added under a name that others have, or renamed to it, if the save confirms each of them to be a different person.
-- That check lets a save through exactly when that holds, and the save doesn't give the expert another's position as well. So it never stops an edit that keeps the name and the position. Which names and positions match is only tested.
+- A name is only refused for want of that confirmation, or because the save would give the expert another's position too. So it's never refused in an edit that keeps the name and the position. Which names and positions match is only tested.
 
 **Contact details and claims**
 - A checker is sent an expert's contact details only if their own request for that expert was granted by someone else, and the expert is still willing. Then the profile and the granted request's card do have them, and they're that expert's own.
 - Details that someone may not see make no difference to what a query that reads contact details replies to them, even to its order or a refusal. For other queries, mutations and mail, that's only tested.
 - Those proofs cover the exports that can read contact details, which src/main.stet lists. The compiler checks that list, and the lists of functions and indexes that may open a private row. The one such index holds each claim's first source. Nothing stops new code from comparing a closed row with a guess.
 - A claim, its suggestions and its requests' cards go only to its checker or an editor. That nothing else hints at them, such as a count, is only tested.
-- The checkers' addresses for the cards go only to an editor, and each card has its own checker's id. That the page shows the right address, and that no other reply gives one to a checker, are only tested.
+- The list of accounts from which the cards take their addresses goes only to an editor, and each card has its own checker's id. That an editor is shown the right address, and that no other reply gives one to a checker, are only tested.
 - A mail about a request is only written for its checker or an editor, by the account as it is when the mail is sent. Looking up that account and addressing the mail are only tested.
 
 **Requests**
@@ -45,7 +45,7 @@ These are proved of the replies that the page is sent.
 
 **No change that the server can make breaks these rules,** which the store checks as well:
 - Only an editor changes the experts, their contact details, the sources or someone else's name.
-- No expert is given both the name and the position of another. Pairs that an earlier build saved stay.
+- No expert is given both the name and the position of another, though two whom an earlier build saved so may keep theirs.
 - Only its checker changes a claim, or makes or withdraws a request for it.
 - Only an editor decides a request, in their own name, and a decision is never changed or erased.
 - When an introduction is asked for or granted, the expert is willing, and independent of the first.
