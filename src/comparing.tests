@@ -1,7 +1,7 @@
 import test_tabs { BrowserTab, css }
 import server/scenarios { TestClient, becomes_true }
 import ./account { joined }
-import ./experts { change_expert }
+import ./experts { make_namesake }
 import ./main { play }
 import ./sample { editor_with_sample, expert_id, source_id }
 import ./sources { set_links }
@@ -54,7 +54,7 @@ test "there's no verdict on an expert with no sources, or on one expert alone" w
 test "the right one of two namesakes can be chosen" with test_tabs {
   play(() => {
     editor = editor_with_sample()
-    change_expert(editor, expert_id(editor, "Nair"), it => { it.name = "Ingrid Solheim" })
+    make_namesake(editor, expert_id(editor, "Nair"), "Ingrid Solheim")
     tab = editor.open_tab("/compare?first={expert_id(editor, "Adler")}")
     tab.type("Second expert", "Ingrid Solheim (Policy director, Classrooms First)")
     expect tab.is_visible("Not independent. Both trace back to Later Bells study (2019).")
@@ -69,9 +69,7 @@ test "no list to choose an expert from has two entries that read the same" with 
   )
   play(() => {
     editor = editor_with_sample()
-    for expert in editor.send(Server.experts.list()) {
-      change_expert(editor, expert.id, it => { it.name = "Li Wei" })
-    }
+    for expert in editor.send(Server.experts.list()) { make_namesake(editor, expert.id, "Li Wei") }
 
     tab = editor.open_tab(address)
     if address == "/claims/new" { tab.type("Expert already consulted", "Li") }

@@ -26,6 +26,15 @@ pub fn change_expert(editor: TestClient, id: Str, change: fn(edit ExpertDetails)
   _ = editor.send(Server.experts.update(id, Edit.of(saved, changed)))
 }
 
+// Renames an expert, and confirms that they aren't any of the others.
+pub fn make_namesake(editor: TestClient, id: Str, name: Str) {
+  saved = editor.send(Server.experts.details(id))
+  everyone = editor.send(Server.experts.list()).map(expert => expert.id)
+  _ = editor.send(
+    Server.experts.update(id, Edit.of(saved, ExpertDetails { ..saved, name }), everyone)
+  )
+}
+
 test "a checker sees an expert's profile, and only an editor sees how to reach them" {
   play(() => {
     (editor, ann) = (signed_in("admin"), joined("ann"))
