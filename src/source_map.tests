@@ -1,10 +1,13 @@
-import test_tabs { css }
+import test_tabs { BrowserTab, css }
 import server/scenarios
+import ./account { signed_in }
 import ./comparing { open_comparison }
+import ./experts { add_expert }
 import ./independence
 import ./main { play }
 import ./records { Expert, Source }
 import ./sample { editor_with_sample, expert_id }
+import ./sources { add_study, set_links }
 
 test "an expert's map has every source and every link, with the loop" with scenarios, test_tabs {
   play(() => {
@@ -58,4 +61,76 @@ test "no two boxes overlap, and the map agrees with the verdict" (
   expect map.links.all(link => map.nodes[link.to].column <= map.nodes[link.from].column + 1)
   verdict = independence.judge(db.sources, as_ids(first), as_ids(second))
   expect map.nodes.any(node => node.is_shared) == (verdict is :connected(..))
+}
+
+// ## Dashed and solid arrows
+
+// The box around one stretch of an arrow. A curve that changes its height counts as upright.
+data Stretch { left: Int, right: Int, top: Int, bottom: Int, is_dashed: Bool }
+
+fn stretches_of(path: Str, is_dashed: Bool) -> List<Stretch> {
+  var words = path.split(' ').list().reversed(), found = List<Stretch>(), x = 0, y = 0
+  while words.pop() is some(command) {
+    count = match command {
+      "C" => 6
+      "M" => 2
+      else => 1
+    }
+
+    numbers = List.filled_by(count, _ => words.pop()?.to_int() else panic("not a number"))
+    (next_x, next_y) = match command {
+      "H" => (numbers[0], y)
+      "V" => (x, numbers[0])
+      "v" => (x, y + numbers[0])
+      "M" | "C" => (numbers[count - 2], numbers[count - 1])
+      else => panic("an unknown command")
+    }
+
+    (left, right, top, bottom) = (min(x, next_x), max(x, next_x), min(y, next_y), max(y, next_y))
+    if command != "M" { found.push(Stretch { left, right, top, bottom, is_dashed }) }
+    (x, y) = (next_x, next_y)
+  }
+
+  found
+}
+
+// Lines that run the same way read as one if they're within a few pixels. Others only cross.
+fn Stretch.runs_into(self, other: Stretch) -> Bool {
+  (@top == @bottom) == (other.top == other.bottom)
+    and max(@left, other.left) - min(@right, other.right) < 8
+    and max(@top, other.top) - min(@bottom, other.bottom) < 8
+}
+
+fn expect_dashed_apart_from_solid(tab: BrowserTab) {
+  var all = List<Stretch>()
+  for number in 1..=tab.count(css(".arrow")) {
+    line = ".arrow:nth-of-type({number}) path:first-child"
+    path = tab.attribute(css(line), "d") else panic("no line")
+    all += stretches_of(path, tab.count(css("{line}.back")) == 1)
+  }
+
+  (dashed, solid) = (all.filter(it => it.is_dashed), all.filter(it => not it.is_dashed))
+  expect not dashed.is_empty() and not solid.is_empty()
+  for one in dashed { expect solid.filter(other => one.runs_into(other)) == [] }
+}
+
+test "the dashed arrow on the map of Reyes and Nair runs into no solid one"
+    with scenarios, test_tabs {
+  play(() => expect_dashed_apart_from_solid(open_comparison(editor_with_sample(), "Reyes", "Nair")))
+}
+
+test "no dashed arrow shares a line with a solid one, wherever their boxes are"
+    with scenarios, test_tabs {
+  play(() => {
+    // Three columns of three, with every link that leaves each source in its column.
+    editor = signed_in("admin")
+    ids = List.filled_by(9, i => add_study(editor, "{i}"))
+    for i, id in ids {
+      set_links(editor, id, ids[..min(9, i / 3 * 3 + 6)].filter(other => other != id))
+    }
+
+    tab = editor.open_tab("/experts/{add_expert(editor, "Ada", ids[..3])}")
+    expect tab.count(css(".arrow")) == 66 and tab.count(css(".back")) == 27
+    expect_dashed_apart_from_solid(tab)
+  })
 }

@@ -5,9 +5,12 @@ import ./source_parts { KindIcon }
 
 const box_width = 168
 const box_height = 56
-const column_width = 216
+const column_width = 240
 const row_height = 92
 const margin = 4
+
+// How far a curve keeps from the column that it leaves, so as to clear the detours' lanes.
+const lanes_width = 36
 
 pub view MapDrawing(map: SourceMap) {
   live width = (map.nodes.map(node => left(node)).max() else 0) + column_width
@@ -53,8 +56,10 @@ view Arrow(from: Node, to: Node) {
     aria-label="{from.name} relies on {to.name}"
   >
     if to.column > from.column {
-      end_x = left(to) - 8
-      <path d="M {start_x} {start_y} C {end_x} {start_y} {start_x} {end_y} {end_x} {end_y}"/>
+      (bend_x, end_x) = (start_x + lanes_width, left(to) - 8)
+      <path
+        d="M {start_x} {start_y} H {bend_x} C {end_x} {start_y} {bend_x} {end_y} {end_x} {end_y}"
+      />
       <path class="head" d="M {end_x} {end_y - 4} l 8 4 l -8 4 z"/>
     } else {
       <Detour from={from} to={to}/>
@@ -62,14 +67,24 @@ view Arrow(from: Node, to: Node) {
   </g>
 }
 
+// Dashed and solid detours each have a lane of their own, from end to end. It leaves a box's foot
+// `start` from the middle, runs `below` that row and `beside` the other box's column, and arrives
+// `end` from the middle of that box's side.
+table Lane | start: Int | below: Int | beside: Int | end: Int {
+  solid    | 16         | 12         | 28          | -16
+  dashed   | -16        | 24         | 16          | 16
+}
+
 // An arrow that doesn't lead to the next column keeps to the gaps, so that it crosses no box.
 view Detour(from: Node, to: Node) {
-  (start_x, start_y) = (left(from) + box_width / 2, top(from) + box_height)
-  (end_x, end_y) = (left(to) + box_width + 8, middle(to) + 16)
+  lane: Lane = if to.column < from.column { :dashed } else { :solid }
+  (start_x, start_y) = (left(from) + box_width / 2 + lane.start, top(from) + box_height)
+  side_x = left(to) + box_width
+  (end_x, end_y) = (side_x + 8, middle(to) + lane.end)
 
   <path
-    class.back={to.column < from.column}
-    d="M {start_x} {start_y} v 16 H {end_x + 10} V {end_y} H {end_x}"
+    class.back={lane is :dashed}
+    d="M {start_x} {start_y} v {lane.below} H {side_x + lane.beside} V {end_y} H {end_x}"
   />
   <path class="head" d="M {end_x} {end_y - 4} l -8 4 l 8 4 z"/>
 }
