@@ -2,7 +2,8 @@
 import calls
 import server/backend { User }
 import ./experts { ExpertCard }
-import ./independence { are_apart, is_traced }
+import ./independence { are_apart, is_traced, may_be_the_same, own_sources, share_a_source }
+import ./records { Person }
 import ./source_map { SourceMap }
 import ./sources { SourceLabel }
 import ./state { State }
@@ -11,25 +12,26 @@ import ./tracing { is_chain }
 // `first` and `second` are the sources that lie between each expert and the one that they share.
 pub data Connection { first: List<SourceLabel>, second: List<SourceLabel>, shared: SourceLabel }
 
-pub type Standing = independent | untraced | connected(Connection)
+pub type Standing = independent | untraced | namesake | connected(Connection)
 
 pub data Comparison { first: ExpertCard, second: ExpertCard, standing: Standing, map: SourceMap }
 
-// Whether the records bear out what's said of two experts.
-pub spec fn Standing.is_true_of(self, db: State, first_id: Str, second_id: Str) -> Bool {
-  if are_apart(db, first_id, second_id) { return self is :independent }
+// Whether the records bear out what's said of a first source and an expert.
+pub spec fn Standing.is_true_of(self, db: State, first: Person, second_id: Str) -> Bool {
+  if are_apart(db, first, second_id) { return self is :independent }
+  if may_be_the_same(db, first, second_id) { return self is :namesake }
   match self {
-    :independent => false
-    :untraced => not is_traced(db, first_id) or not is_traced(db, second_id)
-    :connected(drawn) => leads_to(db, first_id, drawn.first, drawn.shared)
-      and leads_to(db, second_id, drawn.second, drawn.shared)
+    :independent | :namesake => false
+    :untraced => (not is_traced(db, first) or not is_traced(db, :listed(second_id)))
+      and not share_a_source(db, first, second_id)
+    :connected(drawn) => leads_to(db, first, drawn.first, drawn.shared)
+      and leads_to(db, :listed(second_id), drawn.second, drawn.shared)
   }
 }
 
 // One side of a drawing. Each box has its source's own name, and the one above it relies on it.
-spec fn leads_to(db: State, expert_id: Str, between: [SourceLabel], shared: SourceLabel) -> Bool {
-  expert = db.experts.row(expert_id) else return false
-  is_chain(db.sources, expert.relies_on, between.map(source => source.id) + [shared.id])
+spec fn leads_to(db: State, person: Person, between: [SourceLabel], shared: SourceLabel) -> Bool {
+  is_chain(db.sources, own_sources(db, person), between.map(source => source.id) + [shared.id])
     and shared.is_on_record(db)
     and every source in between { source.is_on_record(db) }
 }
@@ -43,27 +45,28 @@ export query compare(_user: User, db: State, first_id: Text, second_id: Text) ->
     result.first.shows(db, first_id) and result.second.shows(db, second_id)
   }
 
-  claim if succeeds { result.standing.is_true_of(db, first_id, second_id) }
+  claim if succeeds { result.standing.is_true_of(db, :listed(first_id), second_id) }
   claim if succeeds { result.map.shows(db, [first_id, second_id]) }
 
   if first_id == second_id { fail calls.invalid("Choose two different experts.") }
   Comparison {
     first: experts.card(db, first_id),
     second: experts.card(db, second_id),
-    standing: standing(db, first_id, second_id),
+    standing: standing(db, :listed(first_id), second_id),
     map: source_map.of_experts(db, [first_id, second_id]),
   }
 }
 
 // This is worked out afresh each time, so it follows every change to the list.
-pub fn standing(db: State, first_id: Str, second_id: Str) -> Standing {
-  claim succeeds == (db.experts.row(first_id) is not none and db.experts.row(second_id) is not none)
-  claim if succeeds { result.is_true_of(db, first_id, second_id) }
+pub fn standing(db: State, first: Person, second_id: Str) -> Standing {
+  claim succeeds == (independence.is_on_record(db, first) and db.experts.row(second_id) is not none)
+  claim if succeeds { result.is_true_of(db, first, second_id) }
 
-  (first, second) = (experts.find(db, first_id), experts.find(db, second_id))
-  match independence.judge(db.sources, first.relies_on, second.relies_on) {
+  verdict = independence.verdict_on(db, first, second_id) else fail experts.not_listed()
+  match verdict {
     :independent => :independent
     :untraced => :untraced
+    :namesake => :namesake
     :connected(first_chain, second_chain) => :connected(connection(db, first_chain, second_chain))
   }
 }

@@ -6,7 +6,7 @@ import server/backend { Staff, Tx, User }
 import server/private_rows { Private }
 import ../share/spelling { spelling_key }
 import ./access
-import ./records { Contact, EmailAddress, Expert, Name, Note, Phone, Position, Subject }
+import ./records { Contact, EmailAddress, Expert, Name, Note, Person, Phone, Position, Subject }
 import ./source_map { SourceMap }
 import ./sources { SourceLabel }
 import ./state { State }
@@ -111,8 +111,15 @@ export mutation delete(_editor: Staff, edit db: State, seen: Seen<ExpertCard>) {
   db.contacts.remove(id)
 }
 
-pub fn find(db: State, id: Str) -> Expert {
-  db.experts.get(id) else fail calls.not_found("That expert isn't on the list.")
+pub fn not_listed() -> calls.CallError { calls.not_found("That expert isn't on the list.") }
+
+pub fn find(db: State, id: Str) -> Expert { db.experts.get(id) else fail not_listed() }
+
+pub fn name_of(db: State, person: Person) -> Text {
+  match person {
+    :listed(id) => find(db, id).name
+    :unlisted(unlisted) => unlisted.name
+  }
 }
 
 // Whether the card names this expert, and is right about their being willing.

@@ -1,4 +1,4 @@
-import ./records { Source }
+import ./records { Review, Ruling, Source }
 import ./state { State }
 
 // Each link is a source's id, and the id of one that it relies on.
@@ -43,6 +43,39 @@ test "a connection is found at the far side of a loop of 2,000 sources" {
   expect judge(db.sources, ["0"], ["1999"]) == :connected(["0"], ["1999", "0"])
   expect judge(db.sources, ["0"], ["1000"]) is :connected(one, other)
     and one.size + other.size == 1_002
+}
+
+// How Ada Lee, who relies on one source or none, stands to an unlisted person who relies on "a".
+fn verdict_on_ada(relies_on: List<Text>, first_name: Str, ruling: Ruling?) -> Verdict? {
+  var db = linked([("a", "b")])
+  ada = Expert { name: "Ada Lee", position: "", subjects: [], relies_on, is_willing: true }
+  db.experts.insert("ada", ada)
+  at = Moment.epoch()
+  first = Unlisted {
+    name: first_name,
+    position: "",
+    relies_on: ["a"],
+    note: "",
+    revision: "1",
+    waiting_since: at,
+    review: ruling.map(it => Review { ruling: it, editor_id: "eve", reason: "", answered_at: at }),
+  }
+
+  verdict_on(db, :unlisted(first), "ada")
+}
+
+test "an unlisted person's sources set an expert aside at once, but only clear one once traced" {
+  ruling: Ruling? = each(none, :sent_back, :traced)
+  expect verdict_on_ada(["b"], "Dana", ruling) == :connected(["a", "b"], ["b"])
+  expect verdict_on_ada([], "Dana", ruling) == :untraced
+  expect verdict_on_ada(["x"], "Dana", ruling)
+    == if ruling == :traced { Verdict.independent } else { Verdict.untraced }
+}
+
+test "an expert who has an unlisted person's name may be that person, whatever their sources" {
+  (name, ruling) = (each("Ada Lee", " ada\u{a0} LEE"), each(none, some(Ruling.traced)))
+  sources: [List<Text>] = [[], ["b"], ["x"]]
+  for relies_on in sources { expect verdict_on_ada(relies_on, name, ruling) == :namesake }
 }
 
 type Node = Int where 0 <= it < 8

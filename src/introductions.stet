@@ -47,8 +47,8 @@ spec fn RequestCard.is_on_record(self, db: State, user: User) -> Bool {
   @about.shows(db, user, request.claim_id)
     and @checker_id == request.checker_id
     and @expert.shows(db, request.expert_id)
-    and @standing.is_true_of(db, @about.consulted.id, @expert.id)
-    and @is_second_source == requests.is_second_source(db, @about.consulted.id, @expert.id)
+    and @standing.is_true_of(db, :listed(@about.consulted.id), @expert.id)
+    and @is_second_source == requests.is_second_source(db, :listed(@about.consulted.id), @expert.id)
     and @decision?.answer == request.decision?.answer
 }
 
@@ -160,8 +160,8 @@ fn card(db: State, user: User, id: Str, request: Request) -> RequestCard {
     expert: experts.card(db, request.expert_id),
     note: request.note,
     asked_at: request.asked_at,
-    standing: comparing.standing(db, about.consulted.id, request.expert_id),
-    is_second_source: requests.obstacle(db, about.consulted.id, request.expert_id) is none,
+    standing: comparing.standing(db, :listed(about.consulted.id), request.expert_id),
+    is_second_source: requests.obstacle(db, :listed(about.consulted.id), request.expert_id) is none,
     decision: request.decision.map(decision => ShownDecision {
       answer: decision.answer,
       editor: account.name_of(db, decision.editor_id),

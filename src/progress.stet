@@ -16,7 +16,7 @@ spec fn has_second_source(db: State, card: ClaimCard) -> Bool {
     db.requests.row(id) is some(request)
       and request.claim_id == card.saved.id
       and request.decision?.answer == :granted
-      and are_apart(db, card.consulted.id, request.expert_id)
+      and are_apart(db, :listed(card.consulted.id), request.expert_id)
   }
 }
 
@@ -40,7 +40,7 @@ fn stage_of(db: State, user: User, card: ClaimCard) -> Stage {
 
   requests = access.requests_for_claim(db, user, card.saved.id).map(((_, request)) => request)
   granted = requests.filter(request => request.is_granted())
-  if granted.any(it => are_independent(db, card.consulted.id, it.expert_id)) { return :introduced }
+  if granted.any(it => are_independent(db, :listed(card.consulted.id), it.expert_id)) { return :introduced }
   if requests.any(request => request.decision is none) { return :waiting }
   if not granted.is_empty() { return :undermined }
   if requests.is_empty() { :searching } else { :refused }

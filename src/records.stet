@@ -50,6 +50,27 @@ pub type Phone = Text where it.char_count() <= 40, "Keep the number to 40 charac
 // `advice` says how the expert likes to be approached.
 pub data Contact { email: EmailAddress, phone: Phone, advice: Note }
 
+pub type Ruling = traced | sent_back
+
+// An editor's answer about an unlisted person. Only a claim that's sent back has a reason.
+pub data Review { ruling: Ruling, editor_id: Text, reason: Note, answered_at: Moment }
+
+// A first source who isn't on the list, and who belongs to one claim alone. `note` has whatever
+// they cited apart from listed sources.
+pub data Unlisted {
+  name: Name,
+  position: Position,
+  relies_on: List<Text>,
+  note: Note,
+  revision: Text,  // Each change and each answer makes a new one.
+  waiting_since: Moment,  // when the claim last joined the editors' queue
+  review: Review? = none,
+}
+
+pub fn Unlisted.is_traced(self) -> Bool { @review?.ruling == :traced }
+
+pub type Person = listed(id: Text) | unlisted(Unlisted)
+
 pub type Statement = Text
   where not it.is_blank() and it.char_count() <= 500, "Enter a claim of up to 500 characters."
 

@@ -6,7 +6,7 @@ import ./access
 import ./account
 import ./experts
 import ./independence { are_apart }
-import ./records { Answer, Decision, Note, Request }
+import ./records { Answer, Decision, Note, Person, Request }
 import ./request_mail
 import ./request_rules { max_waiting }
 import ./roles { Role }
@@ -25,7 +25,7 @@ spec fn may_ask(db: State, user: User, claim_id: Str, expert_id: Str) -> Bool {
     and asked.finding is none
     and not is_repeat
     and db.count_waiting(user.id) < max_waiting
-    and is_second_source(db, asked.consulted_id, expert_id)
+    and is_second_source(db, :listed(asked.consulted_id), expert_id)
     and db.experts.row(expert_id) is some(expert)
     and expert.covers(asked.subject)
 }
@@ -55,7 +55,10 @@ export mutation ask(
     fail calls.invalid("{expert.name} isn't listed under {saved.subject}.")
   }
 
-  if obstacle(db, saved.consulted_id, expert_id) is some(reason) { fail calls.invalid(reason) }
+  if obstacle(db, :listed(saved.consulted_id), expert_id) is some(reason) {
+    fail calls.invalid(reason)
+  }
+
   if db.count_waiting(user.id) >= max_waiting {
     fail calls.invalid(
       "You have {max_waiting} requests waiting. Withdraw one, or wait for an answer."
@@ -91,7 +94,7 @@ spec fn may_decide(
   request = db.requests.row(id) else return false
   user.role >= Role.editor.rank() and request.decision is none and match answer {
     :granted => access.saved_claim(db, request.claim_id) is some(asked)
-      and is_second_source(db, asked.consulted_id, request.expert_id)
+      and is_second_source(db, :listed(asked.consulted_id), request.expert_id)
       and accounts.get(request.checker_id)?.disabled != true
     :refused => not note.is_blank()
   }
@@ -124,7 +127,7 @@ export mutation decide(
       }
 
       (_, saved) = access.visible_claim(db, user, request.claim_id)
-      if obstacle(db, saved.consulted_id, request.expert_id) is some(reason) {
+      if obstacle(db, :listed(saved.consulted_id), request.expert_id) is some(reason) {
         fail calls.invalid(reason)
       }
     }
@@ -136,20 +139,24 @@ export mutation decide(
   request_mail.tell_checker(edit tx, id, request.checker_id)
 }
 
-pub spec fn is_second_source(db: State, consulted_id: Str, expert_id: Str) -> Bool {
-  db.experts.row(expert_id)?.is_willing == true and are_apart(db, consulted_id, expert_id)
+pub spec fn is_second_source(db: State, consulted: Person, expert_id: Str) -> Bool {
+  db.experts.row(expert_id)?.is_willing == true and are_apart(db, consulted, expert_id)
 }
 
 // Returns why this expert can't be introduced as a second source, or none if they can.
-pub fn obstacle(db: State, consulted_id: Str, expert_id: Str) -> Text? {
-  claim (succeeds and result is none) == is_second_source(db, consulted_id, expert_id)
+pub fn obstacle(db: State, consulted: Person, expert_id: Str) -> Text? {
+  claim (succeeds and result is none) == is_second_source(db, consulted, expert_id)
 
-  (first, second) = (experts.find(db, consulted_id), experts.find(db, expert_id))
+  (first_name, second) = (experts.name_of(db, consulted), experts.find(db, expert_id))
   if not second.is_willing { return "{second.name} isn't taking requests now." }
-  match independence.judge(db.sources, first.relies_on, second.relies_on) {
+  verdict = independence.verdict_on(db, consulted, expert_id) else fail experts.not_listed()
+  match verdict {
     :independent => none
-    :connected(..) => "{second.name} shares a source with {first.name}, so isn't independent."
-    :untraced => "There's no telling whether {second.name} is independent of {first.name} until both have recorded sources."
+    :connected(..) => "{second.name} shares a source with {first_name}, so isn't independent."
+    :namesake => "{second.name} has the first source's name, so may be the same person."
+    :untraced if consulted is :unlisted(person) and not person.is_traced() =>
+      "This claim takes no requests until an editor has traced {first_name}."
+    :untraced => "There's no telling whether {second.name} is independent of {first_name} until both have recorded sources."
   }
 }
 

@@ -33,7 +33,7 @@ pub spec fn SourceMap.shows(self, db: State, expert_ids: [Text]) -> Bool {
 
 spec fn has_all_nodes(db: State, expert_ids: [Text], nodes: [Node]) -> Bool {
   every id: Text {
-    is_reached = expert_ids.any(expert_id => traces_to(db, expert_id, id))
+    is_reached = expert_ids.any(expert_id => traces_to(db, :listed(expert_id), id))
     nodes.any(node => node.id == id and node.kind is none) == expert_ids.has(id)
       and nodes.any(node => node.id == id and node.kind is not none) == is_reached
   }
@@ -42,7 +42,7 @@ spec fn has_all_nodes(db: State, expert_ids: [Text], nodes: [Node]) -> Bool {
 spec fn Node.is_on_record(self, db: State, expert_ids: [Text]) -> Bool {
   if @kind is none { return db.experts.row(@id)?.name == @name and not @is_shared }
   source = db.sources.row(@id) else return false
-  reached_by = expert_ids.count(expert_id => traces_to(db, expert_id, @id))
+  reached_by = expert_ids.count(expert_id => traces_to(db, :listed(expert_id), @id))
   @name == source.name and @kind == source.kind and @is_shared == (reached_by > 1)
 }
 
@@ -95,9 +95,9 @@ fn nodes_of(db: State, expert_ids: [Text]) -> List<Node> {
     source = sources.label(db, id)
 
     // Each trail has just what its expert reaches, so counting trails counts experts.
-    prove every i, trail in trails { trail.has(id) == traces_to(db, expert_ids[i], id) }
+    prove every i, trail in trails { trail.has(id) == traces_to(db, :listed(expert_ids[i]), id) }
     prove trails.count(trail => trail.has(id))
-      == expert_ids.count(expert_id => traces_to(db, expert_id, id))
+      == expert_ids.count(expert_id => traces_to(db, :listed(expert_id), id))
     is_shared = trails.count(trail => trail.has(id)) > 1
     nodes.push(Node { id, name: source.name, kind: source.kind, is_shared, column: step.depth + 1 })
   }

@@ -55,6 +55,7 @@ view Verdict(comparison: Comparison) {
       name = if first.relies_on.is_empty() { first.name } else { second.name }
       <p class="alert warning">"There's no telling. {name} has no recorded sources."</p>
     }
+    :namesake => <p class="alert danger">"May be the same person, since their names match."</p>
     :connected(connection) => {
       <p class="alert danger">"Not independent. Both trace back to {connection.shared.name}."</p>
       <ConnectionDrawing first_name={first.name} second_name={second.name} connection={connection}/>

@@ -75,6 +75,7 @@ view StandingLine(request: RequestCard) {
     match request.standing {
       :independent => "Independent of {first.name}"
       :untraced => "No longer known to be independent of {first.name}"
+      :namesake => "No longer independent of {first.name}. May be the same person."
       :connected(
         connection
       ) => "No longer independent of {first.name}. Both trace back to {connection.shared.name}."
