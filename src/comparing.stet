@@ -46,14 +46,16 @@ export query compare(_user: User, db: State, first_id: Text, second_id: Text) ->
   }
 
   claim if succeeds { result.standing.is_true_of(db, :listed(first_id), second_id) }
-  claim if succeeds { result.map.shows(db, [first_id, second_id]) }
+  claim if succeeds {
+    result.map.shows(db, [:listed(first_id), :listed(second_id)])
+  }
 
   if first_id == second_id { fail calls.invalid("Choose two different experts.") }
   Comparison {
     first: experts.card(db, first_id),
     second: experts.card(db, second_id),
     standing: standing(db, :listed(first_id), second_id),
-    map: source_map.of_experts(db, [first_id, second_id]),
+    map: source_map.of_people(db, [:listed(first_id), :listed(second_id)]),
   }
 }
 

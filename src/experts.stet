@@ -40,12 +40,12 @@ export query list(_user: User, db: State) -> List<ExpertCard> { all_cards(db) }
 
 export query profile(user: User, db: State, id: Text) -> ExpertProfile {
   claim succeeds == (db.experts.row(id) is not none)
-  claim if succeeds { result.card.shows(db, id) and result.map.shows(db, [id]) }
+  claim if succeeds { result.card.shows(db, id) and result.map.shows(db, [:listed(id)]) }
   claim if succeeds { is_contact_for(db, user, id, result.contact) }
 
   ExpertProfile {
     card: card(db, id),
-    map: source_map.of_experts(db, [id]),
+    map: source_map.of_people(db, [:listed(id)]),
     contact: contact_for(db, user, id),
   }
 }

@@ -1,15 +1,15 @@
-// Lays out everything that some experts rely on, in a grid for the page to draw.
+// Lays out everything that some people rely on, in a grid for the page to draw.
 import ./experts
-import ./independence { traces_to }
-import ./records { SourceKind }
+import ./independence { is_on_record, own_sources, traces_to }
+import ./records { Person, SourceKind }
 import ./sources
 import ./state { State }
 import ./tracing { trace }
 
-// An expert or a source. `kind` is none for an expert, and `column` counts the links from the
-// nearest one. A source is shared if more than one of the experts reaches it.
+// A person or a source. `kind` is none for a person, and `column` counts the links from the nearest
+// one. A source is shared if more than one of the people reaches it.
 pub data Node {
-  key id: Text,
+  key id: Text,  // An unlisted person has none, so theirs is empty.
   name: Text,
   kind: SourceKind? = none,
   is_shared: Bool = false,
@@ -22,82 +22,94 @@ pub data Link { from: Int, to: Int }
 
 pub data SourceMap { nodes: List<Node>, links: List<Link> }
 
-// Whether the map has a box for these experts and each source that they reach, an arrow for each
+// Whether the map has a box for these people and each source that they reach, an arrow for each
 // link from one of those, and nothing else. It says nothing of where the boxes go.
-pub spec fn SourceMap.shows(self, db: State, expert_ids: [Text]) -> Bool {
-  has_all_nodes(db, expert_ids, @nodes)
-    and (every node in @nodes { node.is_on_record(db, expert_ids) })
-    and (every from in 0..@nodes.size { has_links_from(db, @nodes, @links, from) })
-    and (every link in @links { link.is_on_record(db, @nodes) })
+pub spec fn SourceMap.shows(self, db: State, people: [Person]) -> Bool {
+  has_all_nodes(db, people, @nodes)
+    and (every position, node in @nodes { node.is_on_record(db, people, position) })
+    and (every from in 0..@nodes.size { has_links_from(db, people, @nodes, @links, from) })
+    and (every link in @links { link.is_on_record(db, people, @nodes) })
 }
 
-spec fn has_all_nodes(db: State, expert_ids: [Text], nodes: [Node]) -> Bool {
-  every id: Text {
-    is_reached = expert_ids.any(expert_id => traces_to(db, :listed(expert_id), id))
-    nodes.any(node => node.id == id and node.kind is none) == expert_ids.has(id)
-      and nodes.any(node => node.id == id and node.kind is not none) == is_reached
+spec fn has_all_nodes(db: State, people: [Person], nodes: [Node]) -> Bool {
+  nodes.size >= people.size and every id: Text {
+    is_reached = people.any(person => traces_to(db, person, id))
+    nodes.any(node => node.id == id and node.kind is not none) == is_reached
   }
 }
 
-spec fn Node.is_on_record(self, db: State, expert_ids: [Text]) -> Bool {
-  if @kind is none { return db.experts.row(@id)?.name == @name and not @is_shared }
+// The people come first, in their own order.
+spec fn Node.is_on_record(self, db: State, people: [Person], position: Int) -> Bool {
+  if people.get(position) is some(person) {
+    return @kind is none and not @is_shared and match person {
+      :listed(id) => @id == id and db.experts.row(id)?.name == @name
+      :unlisted(unlisted) => @id == "" and unlisted.name == @name
+    }
+  }
+
   source = db.sources.row(@id) else return false
-  reached_by = expert_ids.count(expert_id => traces_to(db, :listed(expert_id), @id))
+  reached_by = people.count(person => traces_to(db, person, @id))
   @name == source.name and @kind == source.kind and @is_shared == (reached_by > 1)
 }
 
-spec fn Node.relies_on(self, db: State, source_id: Text) -> Bool {
-  if @kind is none {
-    db.experts.row(@id) is some(expert) and expert.relies_on.has(source_id)
-  } else {
-    db.sources.row(@id) is some(source) and source.relies_on.has(source_id)
-  }
+spec fn relies_on(db: State, people: [Person], nodes: [Node], from: Int, source_id: Text) -> Bool {
+  if people.get(from) is some(person) { return own_sources(db, person).has(source_id) }
+  node = nodes.get(from) else return false
+  db.sources.row(node.id) is some(source) and source.relies_on.has(source_id)
 }
 
 spec fn has_link(nodes: [Node], links: [Link], from: Int, source_id: Text) -> Bool {
   any link in links { link.from == from and nodes.get(link.to)?.id == source_id }
 }
 
-spec fn has_links_from(db: State, nodes: [Node], links: [Link], from: Int) -> Bool {
-  node = nodes.get(from) else return false
+spec fn has_links_from(
+  db: State,
+  people: [Person],
+  nodes: [Node],
+  links: [Link],
+  from: Int,
+) -> Bool {
   every id: Text {
-    if node.relies_on(db, id) { has_link(nodes, links, from, id) }
+    if relies_on(db, people, nodes, from, id) { has_link(nodes, links, from, id) }
   }
 }
 
-spec fn Link.is_on_record(self, db: State, nodes: [Node]) -> Bool {
-  (some(from), some(to)) = (nodes.get(@from), nodes.get(@to)) else return false
-  to.kind is not none and from.relies_on(db, to.id)
+spec fn Link.is_on_record(self, db: State, people: [Person], nodes: [Node]) -> Bool {
+  to = nodes.get(@to) else return false
+  to.kind is not none and relies_on(db, people, nodes, @from, to.id)
 }
 
-pub fn of_experts(db: State, expert_ids: [Text]) -> SourceMap {
-  claim succeeds == every id in expert_ids { db.experts.row(id) is not none }
-  claim if succeeds { result.shows(db, expert_ids) }
+pub fn of_people(db: State, people: [Person]) -> SourceMap {
+  claim succeeds == every person in people { is_on_record(db, person) }
+  claim if succeeds { result.shows(db, people) }
 
-  var nodes = nodes_of(db, expert_ids)
-  links = links_among(db, nodes)
+  var nodes = nodes_of(db, people)
+  links = links_among(db, people, nodes)
   assign_rows(edit nodes, links)
   SourceMap { nodes, links }
 }
 
 // The nodes are in order of their columns.
-fn nodes_of(db: State, expert_ids: [Text]) -> List<Node> {
-  claim succeeds == every id in expert_ids { db.experts.row(id) is not none }
-  claim if succeeds { has_all_nodes(db, expert_ids, result) }
+fn nodes_of(db: State, people: [Person]) -> List<Node> {
+  claim succeeds == every person in people { is_on_record(db, person) }
+  claim if succeeds { has_all_nodes(db, people, result) }
   claim if succeeds {
-    every node in result { node.is_on_record(db, expert_ids) }
+    every position, node in result { node.is_on_record(db, people, position) }
   }
 
-  var nodes = expert_ids.map(id => Node { id, name: experts.find(db, id).name })
-  starts = expert_ids.map(id => experts.find(db, id).relies_on)
+  var nodes = people.map(person => Node {
+    id: if person is :listed(id) { id } else { "" },
+    name: experts.name_of(db, person),
+  })
+
+  starts = people.map(person => sources_of(db, person))
   trails = starts.map(ids => trace(db.sources, ids))
   for id, step in trace(db.sources, starts.flat_map(ids => ids)) {
     source = sources.label(db, id)
 
-    // Each trail has just what its expert reaches, so counting trails counts experts.
-    prove every i, trail in trails { trail.has(id) == traces_to(db, :listed(expert_ids[i]), id) }
-    prove trails.count(trail => trail.has(id))
-      == expert_ids.count(expert_id => traces_to(db, :listed(expert_id), id))
+    // Each trail has just what its person reaches, so counting trails counts people.
+    prove every i, trail in trails { trail.has(id) == traces_to(db, people[i], id) }
+    prove trails.count(trail => trail.has(id)) == people.count(person => traces_to(db, person, id))
     is_shared = trails.count(trail => trail.has(id)) > 1
     nodes.push(Node { id, name: source.name, kind: source.kind, is_shared, column: step.depth + 1 })
   }
@@ -105,16 +117,22 @@ fn nodes_of(db: State, expert_ids: [Text]) -> List<Node> {
   nodes
 }
 
-fn links_among(db: State, nodes: [Node]) -> List<Link> {
-  claim every link in result { link.is_on_record(db, nodes) }
-  claim every from in 0..nodes.size { has_links_from(db, nodes, result, from) }
+fn links_among(db: State, people: [Person], nodes: [Node]) -> List<Link> {
+  claim every link in result { link.is_on_record(db, people, nodes) }
+  claim every from in 0..nodes.size { has_links_from(db, people, nodes, result, from) }
 
   positions = source_positions(nodes)
   var links = List<Link>()
   for from, node in nodes {
-    invariant every earlier in 0..from { has_links_from(db, nodes, links, earlier) }
+    invariant every earlier in 0..from { has_links_from(db, people, nodes, links, earlier) }
 
-    links += sources_of(db, node).map(id => Link { from, to: positions[id] })
+    ids = if people.get(from) is some(person) {
+      sources_of(db, person)
+    } else {
+      db.sources.get(node.id)?.relies_on else panic("each node was made from a row")
+    }
+
+    links += ids.map(id => Link { from, to: positions[id] })
   }
 
   links
@@ -133,14 +151,13 @@ fn source_positions(nodes: [Node]) -> Map<Text, Int> {
   positions
 }
 
-fn sources_of(db: State, node: Node) -> List<Text> {
-  ids = if node.kind is none {
-    db.experts.get(node.id)?.relies_on
-  } else {
-    db.sources.get(node.id)?.relies_on
-  }
+fn sources_of(db: State, person: Person) -> List<Text> {
+  claim result == own_sources(db, person)
 
-  ids else panic("each node was made from a row")
+  match person {
+    :listed(id) => db.experts.get(id)?.relies_on else panic("each node was made from a row")
+    :unlisted(unlisted) => unlisted.relies_on
+  }
 }
 
 // Each source hangs from one node in the column before it, which makes a tree for each expert.

@@ -5,7 +5,7 @@ import ./comparing { open_comparison }
 import ./experts { add_expert }
 import ./independence
 import ./main { play }
-import ./records { Expert, Source }
+import ./records { Expert, Source, Unlisted }
 import ./sample { editor_with_sample, expert_id }
 import ./sources { add_study, set_links }
 
@@ -56,11 +56,25 @@ test "no two boxes overlap, and the map agrees with the verdict" (
     })
   }
 
-  map = of_experts(db, ["first", "second"])
+  map = of_people(db, [:listed("first"), :listed("second")])
   expect Set.of(map.nodes.map(node => (node.column, node.row))).size == map.nodes.size
   expect map.links.all(link => map.nodes[link.to].column <= map.nodes[link.from].column + 1)
   verdict = independence.judge(db.sources, as_ids(first), as_ids(second))
   expect map.nodes.any(node => node.is_shared) == (verdict is :connected(..))
+
+  // An unlisted person is drawn as an expert with the same sources would be.
+  unlisted = Unlisted {
+    name: "first",
+    position: "",
+    relies_on: as_ids(first),
+    note: "",
+    revision: "1",
+    waiting_since: Moment.epoch(),
+  }
+
+  var expected = copy map
+  expected.nodes[0].id = ""
+  expect of_people(db, [:unlisted(unlisted), :listed("second")]) == expected
 }
 
 // ## Dashed and solid arrows

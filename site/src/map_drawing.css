@@ -25,7 +25,7 @@ figcaption { color: var(--muted-foreground); font-size: 0.85rem }
   text-decoration: none;
 }
 
-.node:hover { text-decoration: underline }
+a.node:hover { text-decoration: underline }
 .node.shared { border: 2px solid var(--destructive); background: var(--destructive-soft) }
 
 .node span {

@@ -40,6 +40,8 @@ view NodeBox(node: Node) {
       <a class="node" class.shared={node.is_shared} href="/sources/{node.id}" title={node.name}>
         <KindIcon kind={kind}/><span>{node.name}</span>
       </a>
+    } else if node.id.is_empty() {
+      <div class="node person" title={node.name}><span>{node.name}</span></div>
     } else {
       <a class="node person" href="/experts/{node.id}"><span>{node.name}</span></a>
     }
