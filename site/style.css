@@ -67,6 +67,7 @@ main > .connection { margin-block: 2rem }
 
 .byline { display: flex; align-items: center; gap: 0.75rem; min-width: 0 }
 .byline a { color: inherit; font-weight: 600; text-decoration: none }
+.byline strong { font-weight: 600; overflow-wrap: anywhere }
 .byline a:hover { text-decoration: underline }
 .byline small { display: block; color: var(--muted-foreground); font-weight: 400 }
 

@@ -12,6 +12,7 @@ import ./people { invited }
 import ./requests { ask_for, grant, refuse }
 import ./sample { editor_with_sample, expert_id, source_id }
 import ./sources { SourceDetails, add_study }
+import ./unlisted { add_whitlock }
 import ./introductions
 
 // This fails if a checker can see or change what's another's, or use what's only for editors. It
@@ -21,6 +22,7 @@ test "each route keeps users apart" with scenarios {
   access_test.run(play_with_sample, set_up_users, [
     :shared("/_calls/account/join /_calls/reset/*"),
     :shared(reading_the_list),
+    :shared_input("/_calls/claims/add /_calls/claims/update", "relies_on"),  // listed sources
   ])
 }
 
@@ -159,6 +161,7 @@ fn add_work(checker: TestClient, editor: TestClient, name: Str) {
   spare = checker.send(Server.claims.one(checker.send(Server.claims.add(details))))
   checker.send(Server.claims.delete(Seen.of(spare.saved)))
   _ = checker.send(Server.claims.add(details))
+  _ = add_whitlock(checker, "{name} Whitlock")
 
   relies_on = [source_id(editor, "Hive"), source_id(editor, "Meadows")]
   ada = editor.send(Server.experts.add(bee_expert("Ada.{name.first_bytes(1)}", relies_on)))

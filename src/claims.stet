@@ -6,13 +6,15 @@ import server/private_rows { Private }
 import ./access
 import ./account
 import ./experts { ExpertCard }
-import ./records { Claim, Finding, Note, Outcome, Statement, Story, Subject }
+import ./records { Claim, Finding, Note, Outcome, Person, Statement, Story, Subject, Unlisted }
 import ./state { State }
+import ./unlisted { UnlistedCard, UnlistedDetails }
 
-// What a checker enters. `consulted_id` is none until they've picked someone.
+// What a checker enters. The first source is either the expert `consulted_id`, or else `unlisted`.
 pub data ClaimDetails {
   statement: Statement,
   consulted_id: Text?,
+  unlisted: UnlistedDetails? = none,
   subject: Subject,
   story: Story,
   due: time.Date?,
@@ -22,9 +24,11 @@ pub data FindingDetails { outcome: Outcome, note: Note }
 
 pub data SavedClaim { id: Text, details: ClaimDetails, finding: FindingDetails? }
 
+pub type FirstSource = listed(ExpertCard) | unlisted(UnlistedCard)
+
 pub data ClaimCard {
   saved: SavedClaim,
-  consulted: ExpertCard,
+  consulted: FirstSource,
   checker: Text,
   is_mine: Bool,
   has_requests: Bool,
@@ -36,7 +40,11 @@ pub spec fn ClaimCard.shows(self, db: State, user: User, id: Str) -> Bool {
   access.may_read_claim(db, user, id)
     and @saved.id == id
     and @saved.details.statement == asked.statement
-    and @consulted.shows(db, asked.consulted_id)
+    and match (@consulted, asked.consulted) {
+      (:listed(shown), :listed(expert_id)) => shown.shows(db, expert_id)
+      (:unlisted(shown), :unlisted(person)) => shown.shows(person)
+      else => false
+    }
 }
 
 export query one(user: User, db: State, id: Text) -> ClaimCard {
@@ -54,7 +62,7 @@ export mutation add(
 ) -> Text {
   check_not_past(details.due, now)
   id = tx.new_id()
-  db.claims.insert(id, Private(user.id, checked(db, details)))
+  db.claims.insert(id, Private(user.id, checked(db, edit tx, details)))
   id
 }
 
@@ -62,11 +70,12 @@ export mutation update(
   user: User,
   now: Now,
   edit db: State,
+  edit tx: Tx,
   id: Text,
   change: Edit<ClaimDetails>,
 ) -> ClaimDetails {
   saved = access.own_open_claim(db, user, id)
-  edited = checked(db, change.over(ClaimDetails(saved)))
+  edited = checked(db, edit tx, change.over(ClaimDetails(saved)), earlier: saved.unlisted())
   if db.has_requests(id) and not edited.asks_the_same_as(saved) {
     fail calls.invalid(
       "An editor has been asked about this claim, so only its story and date can change."
@@ -124,7 +133,10 @@ pub fn card(db: State, user: User, id: Str) -> ClaimCard {
   (checker_id, saved) = access.visible_claim(db, user, id)
   ClaimCard {
     saved: SavedClaim(id, saved),
-    consulted: experts.card(db, saved.consulted_id),
+    consulted: match saved.consulted {
+      :listed(expert_id) => :listed(experts.card(db, expert_id))
+      :unlisted(person) => :unlisted(unlisted.card(db, person))
+    },
     checker: account.name_of(db, checker_id),
     is_mine: checker_id == user.id,
     has_requests: db.has_requests(id),
@@ -137,18 +149,28 @@ fn SavedClaim.new(id: Str, saved: Claim) -> SavedClaim {
 }
 
 fn ClaimDetails.new(saved: Claim) -> ClaimDetails {
-  Claim { statement, consulted_id, subject, story, due, .. } = saved
-  ClaimDetails { statement, consulted_id, subject, story, due }
+  Claim { statement, subject, story, due, .. } = saved
+  ClaimDetails {
+    statement,
+    consulted_id: if saved.consulted is :listed(id) { id } else { none },
+    unlisted: saved.unlisted().map(person => UnlistedDetails(person)),
+    subject,
+    story,
+    due,
+  }
 }
 
 // Returns the claim as it should be saved.
-fn checked(db: State, details: ClaimDetails) -> Claim {
+fn checked(db: State, edit tx: Tx, details: ClaimDetails, earlier: Unlisted? = none) -> Claim {
   ClaimDetails { statement, subject, story, due, .. } = details
-  if details.consulted_id is some(consulted_id) and db.experts.has(consulted_id) {
-    return Claim { statement, consulted_id, subject, story, due }
+  consulted: Person = match (details.consulted_id, details.unlisted) {
+    (some(id), none) if db.experts.has(id) => :listed(id)
+    (none, some(entered)) => :unlisted(unlisted.checked(db, edit tx, entered, earlier))
+    (some(_), some(_)) => fail calls.invalid("A claim has just one first source.")
+    else => fail calls.invalid("Choose an expert who is on the list.", field: "consulted_id")
   }
 
-  fail calls.invalid("Choose an expert who is on the list.", field: "consulted_id")
+  Claim { statement, consulted, subject, story, due }
 }
 
 // A day has only passed once it's over in every time zone, since the checker's isn't known.

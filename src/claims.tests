@@ -94,7 +94,7 @@ test "the expert whom a claim names has to be on the list, and to stay there" {
     id = add_claim(ann)
     expect change_claim(ann, id, it => { it.consulted_id = "gone" }) fails e
       and e.message == "Choose an expert who is on the list."
-    adler = ann.send(Server.claims.one(id)).consulted
+    adler = ann.send(Server.experts.profile(expert_id(ann, "Adler"))).card
     expect editor.send(Server.experts.delete(Seen.of(adler))) fails e
       and e.message.contains("can't be deleted")
   })

@@ -40,7 +40,10 @@ export query list(_user: User, db: State) -> List<ExpertCard> { all_cards(db) }
 
 export query profile(user: User, db: State, id: Text) -> ExpertProfile {
   claim succeeds == (db.experts.row(id) is not none)
-  claim if succeeds { result.card.shows(db, id) and result.map.shows(db, [:listed(id)]) }
+  claim if succeeds {
+    result.card.shows(db, id) and result.map.shows(db, [:listed(id)])
+  }
+
   claim if succeeds { is_contact_for(db, user, id, result.contact) }
 
   ExpertProfile {

@@ -44,11 +44,12 @@ spec fn RequestCard.is_right_for(self, db: State, user: User) -> Bool {
 // Whether the user may see this card, and the records bear out what it says of the two experts.
 spec fn RequestCard.is_on_record(self, db: State, user: User) -> Bool {
   request = db.requests.row(@id) else return false
+  asked = access.saved_claim(db, request.claim_id) else return false
   @about.shows(db, user, request.claim_id)
     and @checker_id == request.checker_id
     and @expert.shows(db, request.expert_id)
-    and @standing.is_true_of(db, :listed(@about.consulted.id), @expert.id)
-    and @is_second_source == requests.is_second_source(db, :listed(@about.consulted.id), @expert.id)
+    and @standing.is_true_of(db, asked.consulted, @expert.id)
+    and @is_second_source == requests.is_second_source(db, asked.consulted, @expert.id)
     and @decision?.answer == request.decision?.answer
 }
 
@@ -152,16 +153,16 @@ fn card(db: State, user: User, id: Str, request: Request) -> RequestCard {
   proved require db.requests.row(id) == request
   claim if succeeds { result.id == id and result.is_on_record(db, user) }
 
-  about = claims.card(db, user, request.claim_id)
+  (_, asked) = access.visible_claim(db, user, request.claim_id)
   RequestCard {
     id,
     checker_id: request.checker_id,
-    about,
+    about: claims.card(db, user, request.claim_id),
     expert: experts.card(db, request.expert_id),
     note: request.note,
     asked_at: request.asked_at,
-    standing: comparing.standing(db, :listed(about.consulted.id), request.expert_id),
-    is_second_source: requests.obstacle(db, :listed(about.consulted.id), request.expert_id) is none,
+    standing: comparing.standing(db, asked.consulted, request.expert_id),
+    is_second_source: requests.obstacle(db, asked.consulted, request.expert_id) is none,
     decision: request.decision.map(decision => ShownDecision {
       answer: decision.answer,
       editor: account.name_of(db, decision.editor_id),

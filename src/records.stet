@@ -1,6 +1,7 @@
 // The rows that the server saves. A form shows the message that follows each `where`.
 import email { Email }
 import time
+import server/store
 import ../share/spelling { spelling_key }
 
 pub type UserName = Text
@@ -62,7 +63,7 @@ pub data Unlisted {
   position: Position,
   relies_on: List<Text>,
   note: Note,
-  revision: Text,  // Each change and each answer makes a new one.
+  revision: Text,         // Each change and each answer makes a new one.
   waiting_since: Moment,  // when the claim last joined the editors' queue
   review: Review? = none,
 }
@@ -80,8 +81,33 @@ pub type Outcome = confirmed | corrected | unsettled
 
 pub data Finding { outcome: Outcome, note: Note }
 
-// `consulted_id` is the expert whom the checker has already asked. A finding closes the claim.
+// `consulted` is whom the checker has already asked. A finding closes the claim.
 pub data Claim {
+  statement: Statement,
+  consulted: Person,
+  subject: Subject,
+  story: Story,
+  due: time.Date?,
+  finding: Finding? = none,
+}
+
+pub Claim is store.Row {
+  version = 2
+
+  fn upgrade(take old: ClaimV1) -> Claim {
+    Claim {
+      statement: old.statement,
+      consulted: :listed(old.consulted_id),
+      subject: old.subject,
+      story: old.story,
+      due: old.due,
+      finding: old.finding,
+    }
+  }
+}
+
+// A claim as it was saved while every first source had to be on the list.
+data ClaimV1 {
   statement: Statement,
   consulted_id: Text,
   subject: Subject,
@@ -90,13 +116,17 @@ pub data Claim {
   finding: Finding? = none,
 }
 
+pub ClaimV1 is store.Row
+
+pub fn Claim.unlisted(self) -> read Unlisted? {
+  if @consulted is :unlisted(person) { person } else { none }
+}
+
 // The story and the date don't bear on who would make a second source.
 pub fn Claim.asks_the_same_as(self, other: Claim) -> Bool {
   claim result == (self == Claim { ..other, story: @story, due: @due, finding: @finding })
 
-  @statement == other.statement
-    and @consulted_id == other.consulted_id
-    and @subject == other.subject
+  @statement == other.statement and @consulted == other.consulted and @subject == other.subject
 }
 
 pub type Answer = granted | refused

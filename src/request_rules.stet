@@ -35,7 +35,7 @@ pub fn only_second_sources(before: State, after: State) -> Bool {
     if request.decision?.answer == :refused { return true }
     asked_about = opened(after.claims.get(request.claim_id)) else return false
     after.experts.get(request.expert_id)?.is_willing == true
-      and are_independent(after, :listed(asked_about.consulted_id), request.expert_id)
+      and are_independent(after, asked_about.consulted, request.expert_id)
   })
 }
 

@@ -25,7 +25,7 @@ spec fn may_ask(db: State, user: User, claim_id: Str, expert_id: Str) -> Bool {
     and asked.finding is none
     and not is_repeat
     and db.count_waiting(user.id) < max_waiting
-    and is_second_source(db, :listed(asked.consulted_id), expert_id)
+    and is_second_source(db, asked.consulted, expert_id)
     and db.experts.row(expert_id) is some(expert)
     and expert.covers(asked.subject)
 }
@@ -55,9 +55,7 @@ export mutation ask(
     fail calls.invalid("{expert.name} isn't listed under {saved.subject}.")
   }
 
-  if obstacle(db, :listed(saved.consulted_id), expert_id) is some(reason) {
-    fail calls.invalid(reason)
-  }
+  if obstacle(db, saved.consulted, expert_id) is some(reason) { fail calls.invalid(reason) }
 
   if db.count_waiting(user.id) >= max_waiting {
     fail calls.invalid(
@@ -94,7 +92,7 @@ spec fn may_decide(
   request = db.requests.row(id) else return false
   user.role >= Role.editor.rank() and request.decision is none and match answer {
     :granted => access.saved_claim(db, request.claim_id) is some(asked)
-      and is_second_source(db, :listed(asked.consulted_id), request.expert_id)
+      and is_second_source(db, asked.consulted, request.expert_id)
       and accounts.get(request.checker_id)?.disabled != true
     :refused => not note.is_blank()
   }
@@ -127,7 +125,7 @@ export mutation decide(
       }
 
       (_, saved) = access.visible_claim(db, user, request.claim_id)
-      if obstacle(db, :listed(saved.consulted_id), request.expert_id) is some(reason) {
+      if obstacle(db, saved.consulted, request.expert_id) is some(reason) {
         fail calls.invalid(reason)
       }
     }

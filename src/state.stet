@@ -48,7 +48,7 @@ pub data ClaimIndexes { checker: store.Index<Text>, consulted: store.Index<Text>
 pub ClaimIndexes is store.Indexes<Text, Private<Claim>> {
   fn add_keys(edit self, _id: Text, stored: Private<Claim>) {
     @checker.add(stored.owner)
-    @consulted.add(stored.read_for_index(@consulted).consulted_id)
+    if stored.read_for_index(@consulted).consulted is :listed(id) { @consulted.add(id) }
   }
 }
 
@@ -104,7 +104,7 @@ pub fn State.count_relying_on(self, source_id: Str) -> Int {
 
 pub fn State.count_mentions_of(self, expert_id: Str) -> Int {
   claim (result > 0) == any id: Text {
-    access.saved_claim(self, id)?.consulted_id == expert_id
+    access.saved_claim(self, id)?.consulted == :listed(expert_id)
       or @requests.row(id)?.expert_id == expert_id
   }
 

@@ -1,6 +1,6 @@
 // These tests break each rule on purpose. The mutations never do, so nothing else would notice if
 // a rule were weakened or removed.
-import ./records { Answer, Decision }
+import ./records { Answer, Decision, Person }
 
 fn study(name: Str, relies_on: List<Text> = []) -> Source {
   Source { name, kind: :study, note: "", relies_on }
@@ -21,7 +21,8 @@ fn claim_of(
   statement: Str = "Bees dance.",
   consulted_id: Str = "first",
 ) -> Private<Claim> {
-  Private(checker_id, Claim { statement, consulted_id, subject: "Bees", story: "", due: none })
+  consulted: Person = :listed(consulted_id)
+  Private(checker_id, Claim { statement, consulted, subject: "Bees", story: "", due: none })
 }
 
 // Ann's request for an introduction.

@@ -53,18 +53,18 @@ export query for_claim(user: User, db: State, id: Text) -> Suggestions {
   claim if succeeds {
     access.may_read_claim(db, user, id)
       and access.saved_claim(db, id) is some(asked)
-      and result.has_just_the_candidates(db, :listed(asked.consulted_id), asked.subject)
-      and result.has_true_standings(db, :listed(asked.consulted_id))
+      and result.has_just_the_candidates(db, asked.consulted, asked.subject)
+      and result.has_true_standings(db, asked.consulted)
   }
 
   claim if access.may_read_claim(db, user, id)
       and access.saved_claim(db, id) is some(asked)
-      and db.experts.row(asked.consulted_id) is not none {
+      and independence.is_on_record(db, asked.consulted) {
     succeeds
   }
 
   (_, saved) = access.visible_claim(db, user, id)
-  suggest(db, :listed(saved.consulted_id), saved.subject)
+  suggest(db, saved.consulted, saved.subject)
 }
 
 fn suggest(db: State, consulted: Person, subject: Str) -> Suggestions {

@@ -10,7 +10,7 @@ import ./sources { set_links }
 
 with scenarios, test_tabs
 
-fn names_under(tab: BrowserTab, heading: Str) -> List<Text> {
+pub fn names_under(tab: BrowserTab, heading: Str) -> List<Text> {
   tab.texts(css("[aria-label='{heading}'] .byline a"))
 }
 

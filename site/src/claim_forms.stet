@@ -96,7 +96,7 @@ view EditClaimScreen(id: Text) at "/claims/{id}/edit" in Shell {
         draft={edit @draft}
         everyone={@everyone}
         subjects={@subjects}
-        saved={expert_option(@card.consulted)}
+        saved={if @card.consulted is :listed(expert) { expert_option(expert) } else { none }}
       />
     }
     <StoryFields draft={edit @draft}/>

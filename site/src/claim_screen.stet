@@ -6,12 +6,14 @@ import ../../src/account
 import ../../src/claims { ClaimCard }
 import ../../src/introductions
 import ../../src/suggestions
+import ../../src/unlisted { UnlistedCard }
 import ./claim_parts { ClaimKicker, DueBadge }
 import ./expert_parts { Byline }
 import ./finding_parts { CloseButton, FindingBanner, ReopenButton }
 import ./layout { Shell }
 import ./request_tile { RequestTile }
 import ./suggestion_lists { SuggestionLists }
+import ./unlisted_parts { Citations, ReviewRemark, TracingBadge, UnlistedByline }
 
 view ClaimScreen(id: Text) at "/claims/{id}" in Shell {
   live me = await Server.account.me()
@@ -34,13 +36,17 @@ view ClaimScreen(id: Text) at "/claims/{id}" in Shell {
   </header>
   <div class="row first-source">
     <span class="kicker">"First source"</span>
-    <Byline expert={@card.consulted}/>
+    match @card.consulted {
+      :listed(expert) => <Byline expert={expert}/>
+      :unlisted(person) => <UnlistedByline person={person}/>
+    }
     <span class="badges end">
       if not @card.is_mine { <span class="badge">"Checker: {@card.checker}"</span> }
       if @is_open { <DueBadge card={@card}/> }
     </span>
   </div>
   if @card.saved.finding is some(finding) { <FindingBanner finding={finding}/> }
+  if @card.consulted is :unlisted(person) { <UnlistedPanel card={@card} person={person}/> }
   if not @requests.is_empty() {
     <section>
       <h2>"Introductions"</h2>
@@ -52,6 +58,19 @@ view ClaimScreen(id: Text) at "/claims/{id}" in Shell {
     </section>
   }
   <SuggestionLists card={@card} found={@found} asked_ids={@asked_ids}/>
+}
+
+view UnlistedPanel(card: ClaimCard, person: UnlistedCard) {
+  <article class="card tile unlisted" aria-label="Unlisted first source">
+    <div class="row">
+      <TracingBadge person={person} is_open={card.saved.finding is none}/>
+      <span class="muted">
+        "Not on the list. Only this claim's checker and the editors see this person."
+      </span>
+    </div>
+    <Citations person={person}/>
+    <ReviewRemark person={person}/>
+  </article>
 }
 
 view ClaimActions(card: ClaimCard) {

@@ -2,7 +2,7 @@
 import icons { Icon }
 import ../../src/claims { ClaimCard }
 import ../../src/progress { Progress, Stage }
-import ./claim_parts { ClaimKicker, DueBadge }
+import ./claim_parts { ClaimKicker, DueBadge, first_name }
 import ./finding_parts { OutcomeBadge }
 import ./layout { Shell }
 
@@ -39,7 +39,7 @@ view ClaimRow(card: ClaimCard, stage: Stage) {
     <div>
       <ClaimKicker details={card.saved.details}/>
       <a class="statement" href="/claims/{card.saved.id}">{card.saved.details.statement}</a>
-      <small>"First source: {card.consulted.name}"</small>
+      <small>"First source: {first_name(card.consulted)}"</small>
     </div>
     <span class="badges">
       if card.saved.finding is some(finding) {
@@ -54,6 +54,8 @@ view ClaimRow(card: ClaimCard, stage: Stage) {
 
 view StageBadge(stage: Stage) {
   match stage {
+    :untraced => <span class="badge warning">"Waiting to be traced"</span>
+    :sent_back => <span class="badge danger">"Sent back"</span>
     :searching => <span class="badge primary">"Needs a second source"</span>
     :waiting => <span class="badge warning">"Waiting for an editor"</span>
     :introduced => <span class="badge success">"Introduced"</span>

@@ -59,9 +59,7 @@ view Arrow(from: Node, to: Node) {
   >
     if to.column > from.column {
       (bend_x, end_x) = (start_x + lanes_width, left(to) - 8)
-      <path
-        d="M {start_x} {start_y} H {bend_x} C {end_x} {start_y} {bend_x} {end_y} {end_x} {end_y}"
-      />
+      <path d="M {start_x} {start_y} H {bend_x} C {end_x} {start_y} {bend_x} {end_y} {end_x} {end_y}"/>
       <path class="head" d="M {end_x} {end_y - 4} l 8 4 l -8 4 z"/>
     } else {
       <Detour from={from} to={to}/>

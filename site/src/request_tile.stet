@@ -1,10 +1,10 @@
 // One request for an introduction, with its answer or the buttons that give one.
 import icons { Icon }
-import widgets/relative_time { RelativeTime }
 import widgets/toasts
 import ../../src/introductions { Account, RequestCard }
 import ../../src/records { Answer }
 import ../../src/requests
+import ./claim_parts { Remark, first_name, map_address }
 import ./expert_parts { Byline, ContactLines }
 
 // `children` go at the top, to say which claim it's for. Only an editor is sent any `accounts`.
@@ -64,31 +64,23 @@ view AnswerBadge(answer: Answer?) {
 }
 
 view StandingLine(request: RequestCard) {
-  first = request.about.consulted
+  first = first_name(request.about.consulted)
 
   <a
     class="standing"
     class.broken={request.standing is not :independent}
-    href="/compare?first={first.id}&second={request.expert.id}"
+    href={map_address(request.about, request.expert.id)}
   >
     <Icon name={if request.standing is :independent { icons.split } else { icons.triangle_alert }}/>
     match request.standing {
-      :independent => "Independent of {first.name}"
-      :untraced => "No longer known to be independent of {first.name}"
-      :namesake => "No longer independent of {first.name}. May be the same person."
+      :independent => "Independent of {first}"
+      :untraced => "No longer known to be independent of {first}"
+      :namesake => "No longer independent of {first}. May be the same person."
       :connected(
         connection
-      ) => "No longer independent of {first.name}. Both trace back to {connection.shared.name}."
+      ) => "No longer independent of {first}. Both trace back to {connection.shared.name}."
     }
   </a>
-}
-
-view Remark(who: Str, did: Str, at: Moment, note: Str, email: Text? = none) {
-  <div class="remark">
-    <small class="muted">"{who} {did} · " <RelativeTime at={at} is_past={true}/></small>
-    if email is some(address) { <small class="asker">{address}</small> }
-    if not note.is_blank() { <p class="note">{note}</p> }
-  </div>
 }
 
 view DecisionForm(request: RequestCard, can_grant: Bool) {

@@ -3,20 +3,26 @@ import ../../src/claims { ClaimCard }
 import ../../src/experts { ExpertCard }
 import ../../src/suggestions { SetAside, Suggestions }
 import ./ask_button { AskButton }
+import ./claim_parts { first_name, map_address }
 import ./connection { ConnectionDrawing }
 import ./expert_parts { Byline }
 import ./source_parts { SourceItem }
 
 // `asked_ids` are the experts for whom a request is waiting or has been granted.
 pub view SuggestionLists(card: ClaimCard, found: Suggestions, asked_ids: [Text]) {
+  name = first_name(card.consulted)
+  is_unconfirmed = card.consulted is :unlisted(person) and person.review?.ruling != :traced
+
   <section aria-label="Independent">
     <Heading title="Independent" count={found.independent.size}>
-      if card.consulted.relies_on.is_empty() {
-        "Nobody can be called independent until an editor records what {card.consulted.name} relies on."
+      if is_unconfirmed {
+        "Nobody can be called independent, or be asked for, until an editor has traced {name}."
+      } else if card.consulted is :listed(first) and first.relies_on.is_empty() {
+        "Nobody can be called independent until an editor records what {name} relies on."
       } else if found.independent.is_empty() {
-        "No willing expert on this subject is known to be independent of {card.consulted.name}."
+        "No willing expert on this subject is known to be independent of {name}."
       } else {
-        "Their recorded sources never meet those of {card.consulted.name}, at any depth."
+        "Their recorded sources never meet those of {name}, at any depth."
       }
     </Heading>
     <div class="tiles">
@@ -26,9 +32,14 @@ pub view SuggestionLists(card: ClaimCard, found: Suggestions, asked_ids: [Text])
     </div>
   </section>
   if not found.set_aside.is_empty() {
-    <SetAsideList first={card.consulted} entries={found.set_aside}/>
+    <SetAsideList first={name} entries={found.set_aside}/>
   }
-  if not found.untraced.is_empty() { <UntracedList untraced={found.untraced}/> }
+  <BylineList title="May be the same person" experts={found.namesakes}>
+    "They have the first source's name, so they can't be asked for on this claim."
+  </BylineList>
+  <BylineList title="Not yet traced" experts={found.untraced}>
+    "Two experts can only be compared once an editor has recorded sources for both."
+  </BylineList>
 }
 
 view Heading(title: Str, count: Int, children: view()) {
@@ -45,9 +56,7 @@ view IndependentTile(card: ClaimCard, expert: ExpertCard, is_asked: Bool) {
       </ul>
     </div>
     <div class="row actions">
-      <a class="button" href="/compare?first={card.consulted.id}&second={expert.id}">
-        "Compare sources"
-      </a>
+      <a class="button" href={map_address(card, expert.id)}>"Compare sources"</a>
       if is_asked {
         <span class="muted end">"Already requested"</span>
       } else if card.is_mine and card.saved.finding is none {
@@ -57,17 +66,17 @@ view IndependentTile(card: ClaimCard, expert: ExpertCard, is_asked: Bool) {
   </article>
 }
 
-view SetAsideList(first: ExpertCard, entries: [SetAside]) {
+view SetAsideList(first: Str, entries: [SetAside]) {
   <section aria-label="Set aside">
     <Heading title="Set aside" count={entries.size}>
-      "They share an underlying source with {first.name}. Each arrow means “relies on”."
+      "They share an underlying source with {first}. Each arrow means “relies on”."
     </Heading>
     <div class="tiles">
       for entry in entries key entry.expert.id {
         <article class="card tile set-aside">
           <Byline expert={entry.expert}/>
           <ConnectionDrawing
-            first_name={first.name}
+            first_name={first}
             second_name={entry.expert.name}
             connection={entry.connection}
           />
@@ -77,13 +86,12 @@ view SetAsideList(first: ExpertCard, entries: [SetAside]) {
   </section>
 }
 
-view UntracedList(untraced: [ExpertCard]) {
-  <section aria-label="Not yet traced">
-    <Heading title="Not yet traced" count={untraced.size}>
-      "Two experts can only be compared once an editor has recorded sources for both."
-    </Heading>
+view BylineList(title: Str, experts: [ExpertCard], children: view()) {
+  if experts.is_empty() { return }
+  <section aria-label={title}>
+    <Heading title={title} count={experts.size}>children()</Heading>
     <div class="tiles">
-      for expert in untraced { <Byline expert={expert}/> }
+      for expert in experts { <Byline expert={expert}/> }
     </div>
   </section>
 }

@@ -1,0 +1,84 @@
+import test_tabs { css }
+import server/scenarios { TestClient }
+import ./account { joined }
+import ./claims { ClaimDetails, change_claim }
+import ./main { play }
+import ./requests { ask_for }
+import ./sample { editor_with_sample, expert_id, source_id }
+import ./suggestions { names_under }
+import ./experts
+
+with scenarios
+
+pub fn whitlock_claim(client: TestClient, name: Str = "Dana Whitlock") -> ClaimDetails {
+  ClaimDetails {
+    statement: "Later starts raise grades.",
+    consulted_id: none,
+    unlisted: UnlistedDetails {
+      name,
+      position: "School superintendent",
+      relies_on: [source_id(client, "Later Bells")],
+      note: "Also quoted a time-use survey.",
+    },
+    subject: "Sleep",
+    story: "",
+    due: none,
+  }
+}
+
+pub fn add_whitlock(checker: TestClient, name: Str = "Dana Whitlock") -> Text {
+  checker.send(Server.claims.add(whitlock_claim(checker, name)))
+}
+
+pub fn change_person(checker: TestClient, id: Str, change: fn(edit UnlistedDetails)) {
+  change_claim(checker, id, it => {
+    if edit it.unlisted is some(person) { change(edit person) }
+  })
+}
+
+pub fn person_on(client: TestClient, id: Str) -> UnlistedCard {
+  :unlisted(person) = client.send(Server.claims.one(id)).consulted else panic("they're listed")
+  person
+}
+
+test "until an unlisted person is traced, nobody is independent or can be asked for"
+    with test_tabs {
+  play(() => {
+    (editor, ann) = (editor_with_sample(), joined("ann"))
+    id = add_whitlock(ann)
+    tab = ann.open_tab("/")
+    expect tab.texts(css(".claims .badge")) == ["Waiting to be traced"]
+    expect tab.is_visible("First source: Dana Whitlock")
+
+    tab.click("Later starts raise grades.")
+    expect tab.texts(css(".unlisted .badge")) == ["Waiting to be traced"]
+    expect tab.texts(css("h2")) == ["Independent (0)", "Set aside (3)", "Not yet traced (3)"]
+    expect names_under(tab, "Set aside") == ["Miriam Adler", "Priya Nair", "Tomás Reyes"]
+    bells = "Later Bells study (2019)"
+    expect tab.texts(css(".meeting a")) == [bells, bells, "Northfield Teen Sleep Cohort"]
+    expect tab.texts(css(".connection ol:first-child li")).count(it => it == "Dana Whitlock") == 3
+    expect names_under(tab, "Not yet traced") == ["Hannah Lowe", "Ingrid Solheim", "Kwame Boateng"]
+    expect ask_for(ann, id, "Solheim") fails e
+      and e.message == "This claim takes no requests until an editor has traced Dana Whitlock."
+    expect editor.send(Server.experts.list()).size == 10
+  })
+}
+
+test "a claim has one first source, who needs only a name, and whose sources are listed ones" {
+  play(() => {
+    (_, ann) = (editor_with_sample(), joined("ann"))
+    (id, adler) = (add_whitlock(ann), expert_id(ann, "Adler"))
+    expect change_claim(ann, id, it => { it.consulted_id = adler }) fails e
+      and e.message == "A claim has just one first source."
+    expect change_claim(ann, id, it => { it.unlisted = none }) fails e and e.kind is :invalid
+    expect change_person(ann, id, it => it.relies_on.push("gone")) fails e
+      and e.message.contains("has been deleted")
+
+    change_person(ann, id, it => {
+      it = UnlistedDetails { name: "Dana", position: "", relies_on: [], note: "" }
+    })
+
+    expect person_on(ann, id).name == "Dana"
+    expect ann.send(Server.suggestions.for_claim(id)).untraced.size == 6
+  })
+}
