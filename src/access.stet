@@ -69,6 +69,12 @@ pub fn own_claim_ids(db: State, user: User) -> List<Text> {
   db.claims.all_with_key(it => it.checker, user.id).keys()
 }
 
+// The claims whose unlisted person relies on this source. Only an editor gets any.
+pub fn claim_ids_holding(db: State, user: User, source_id: Str) -> List<Text> {
+  if not is_editor(user) { return [] }
+  db.claims.all_with_key(it => it.relies_on, source_id).keys()
+}
+
 pub spec fn may_read_claim(db: State, user: User, id: Str) -> Bool {
   db.claims.row(id) is some(row) and (row.owner == user.id or user.role >= Role.editor.rank())
 }

@@ -53,6 +53,13 @@ export query one(user: User, db: State, id: Text) -> ClaimCard {
   card(db, user, id)
 }
 
+// The claims that keep a source from being deleted, oldest first.
+export query holding(user: User, db: State, source_id: Text) -> List<ClaimCard> {
+  claim if not access.is_editor(user) { succeeds and result.is_empty() }
+
+  access.claim_ids_holding(db, user, source_id).map(id => card(db, user, id))
+}
+
 export mutation add(
   user: User,
   now: Now,

@@ -25,9 +25,11 @@ claim never uses private_rows.read_as except [
   access.contact,
   access.visible_claim,
   state.State.rules,
+  state.State.invariants,
 ]
 
-// An index can look inside a private row too, and any query can search an index.
+// An index can look inside a private row too, and any query can search an index. So search
+// these only from access.stet, or for a rule.
 claim never uses private_rows.Private.read_for_index except [state.ClaimIndexes.add_keys]
 
 // Contact details leave only by these exports, and each has a claim about whose it sends, and when.

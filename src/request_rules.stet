@@ -1,8 +1,8 @@
 // The rules about requests for an introduction. `State.rules` applies each one to every change.
 import server/members { Members }
-import server/private_rows { Private }
+import ./claim_rules { opened }
 import ./independence { are_independent }
-import ./records { Claim, Request }
+import ./records { Request }
 import ./state { State }
 
 // All that anyone else may change in a request is its decision.
@@ -66,9 +66,4 @@ pub fn queue_is_shared(before: State, after: State) -> Bool {
     (none, some(added)) => after.count_waiting(added.checker_id) <= max_waiting
     else => true
   })
-}
-
-fn opened(stored: Private<Claim>?) -> Claim? {
-  row = try stored
-  copy try row.read(private_rows.read_as(row.owner))
 }

@@ -12,7 +12,7 @@ import ./tracing { trace }
 // Enough to name a source and link to it.
 pub data SourceLabel { key id: Text, name: Text, kind: SourceKind }
 
-// The counts are of direct links.
+// The counts are of direct links, and leave out unlisted people.
 pub data SourceRow { key id: Text, name: Text, kind: SourceKind, relies_on: Int, relied_on_by: Int }
 pub SourceRow is fields.Fields
 
@@ -87,7 +87,7 @@ export mutation update(
 export mutation delete(_editor: Staff, edit db: State, seen: Seen<SavedSource>) {
   id = seen.value.id
   seen.check_unchanged(SavedSource { id, source: find(db, id) })
-  if db.count_relying_on(id) > 0 {
+  if db.count_relying_on(id) > 0 or db.is_held_by_a_claim(id) {
     fail calls.invalid("This source is still relied on. Deleting it could hide a connection.")
   }
 

@@ -6,6 +6,7 @@ import server/saved_state
 import server/store
 import ../share/spelling { spelling_key }
 import ./access
+import ./claim_rules { unlisted_links }
 import ./records { Claim, Contact, Expert, Request, Source, UserName }
 import ./request_rules
 import ./roles { Role }
@@ -43,12 +44,19 @@ pub ExpertIndexes is store.Indexes<Text, Expert> {
   }
 }
 
-pub data ClaimIndexes { checker: store.Index<Text>, consulted: store.Index<Text> }
+pub data ClaimIndexes {
+  checker: store.Index<Text>,
+  consulted: store.Index<Text>,
+  relies_on: store.Index<Text>,  // an unlisted first source's own sources
+}
 
 pub ClaimIndexes is store.Indexes<Text, Private<Claim>> {
   fn add_keys(edit self, _id: Text, stored: Private<Claim>) {
     @checker.add(stored.owner)
-    if stored.read_for_index(@consulted).consulted is :listed(id) { @consulted.add(id) }
+    match stored.read_for_index(@consulted).consulted {
+      :listed(id) => @consulted.add(id)
+      :unlisted(person) => for id in person.relies_on { @relies_on.add(id) }
+    }
   }
 }
 
@@ -90,7 +98,7 @@ pub type State {
 
 pub State is store.Tables
 
-// The rules and the mutations both call the next four, so only their claims would notice a
+// The rules and the mutations both call the next five, so only their claims would notice a
 // mistake.
 pub fn State.count_relying_on(self, source_id: Str) -> Int {
   claim (result > 0) == any id: Text {
@@ -100,6 +108,16 @@ pub fn State.count_relying_on(self, source_id: Str) -> Int {
 
   @sources.count_by(it => it.relies_on, source_id)
     + @experts.count_by(it => it.relies_on, source_id)
+}
+
+// This is apart from the count above, which every checker is shown.
+pub fn State.is_held_by_a_claim(self, source_id: Str) -> Bool {
+  claim result == any id: Text {
+    access.saved_claim(self, id)?.consulted is some(:unlisted(person))
+      and person.relies_on.has(source_id)
+  }
+
+  @claims.count_by(it => it.relies_on, source_id) > 0
 }
 
 pub fn State.count_mentions_of(self, expert_id: Str) -> Int {
@@ -235,18 +253,20 @@ pub State is saved_state.Stored {
 
   // These are also tested on the rows that a new release starts with.
   fn invariants(before: State, after: State, edit checks: saved_state.Checks) {
-    State { sources, experts, contacts, .. } = after
+    State { sources, experts, contacts, claims, .. } = after
 
     links_exist = sources.all_new_values(
       before.sources,
       it => it.relies_on,
       ids => after.has_sources(ids),
-    ) and experts.all_new_values(before.experts, it => it.relies_on, ids => after.has_sources(ids))
+    )
+      and experts.all_new_values(before.experts, it => it.relies_on, ids => after.has_sources(ids))
+      and claims.all_new_values(before.claims, unlisted_links, ids => after.has_sources(ids))
     kept_links = checks.keeps_rule("nothing relies on a source that isn't listed", links_exist)
     proved require kept_links
 
     only_unused_go = sources.all_changes(before.sources, (id, _, _) => {
-      sources.has(id) or after.count_relying_on(id) == 0
+      sources.has(id) or (after.count_relying_on(id) == 0 and not after.is_held_by_a_claim(id))
     })
 
     kept_sources = checks.keeps_rule("a source that's relied on isn't removed", only_unused_go)

@@ -1,6 +1,6 @@
 // These tests break each rule on purpose. The mutations never do, so nothing else would notice if
 // a rule were weakened or removed.
-import ./records { Answer, Decision, Person }
+import ./records { Answer, Decision, Person, Unlisted }
 
 fn study(name: Str, relies_on: List<Text> = []) -> Source {
   Source { name, kind: :study, note: "", relies_on }
@@ -23,6 +23,17 @@ fn claim_of(
 ) -> Private<Claim> {
   consulted: Person = :listed(consulted_id)
   Private(checker_id, Claim { statement, consulted, subject: "Bees", story: "", due: none })
+}
+
+fn dana(relies_on: List<Text> = ["census"]) -> Unlisted {
+  waiting_since = Moment.epoch()
+  Unlisted { name: "Dana", position: "", relies_on, note: "", revision: "1", waiting_since }
+}
+
+// Ann's claim, on which she has consulted someone unlisted.
+fn resting_on(person: Unlisted, story: Str = "") -> Private<Claim> {
+  consulted: Person = :unlisted(person)
+  Private("ann", Claim { statement: "Bees dance.", consulted, subject: "Bees", story, due: none })
 }
 
 // Ann's request for an introduction.
@@ -50,6 +61,8 @@ fn starting_state() -> State {
   for id in db.experts.all().keys() { db.contacts.insert(id, contact_of(id)) }
   db.claims.insert("anns", claim_of("ann"))
   db.claims.insert("asked", claim_of("ann"))
+  db.sources.insert("audit", study("Audit"))
+  db.claims.insert("unlisted", resting_on(dana(["audit"])))
   db.requests.insert("waiting", request_for("apart"))
   db.requests.insert("refused", decided("spare", :refused))
   db
@@ -79,7 +92,9 @@ test "only an editor changes the sources" {
 test "nothing relies on a source that isn't listed" {
   expect not is_allowed("eve", db => db.sources.put("poll", study("Poll", ["census", "gone"])))
   expect not is_allowed("eve", db => db.experts.put("first", expert(["gone"])))
-  expect not is_allowed("eve", db => db.sources.remove(each("census", "trial")))
+  expect not is_allowed("eve", db => db.sources.remove(each("census", "trial", "audit")))
+  expect not is_allowed("ann", db => db.claims.put("new", resting_on(dana(["census", "gone"]))))
+  expect is_allowed("ann", db => db.claims.put("new", resting_on(dana())))
   expect is_allowed("eve", db => db.sources.remove("unused"))
 }
 

@@ -1,10 +1,12 @@
+import calls { Seen }
 import test_tabs { css }
 import server/scenarios { TestClient }
 import ./account { joined }
-import ./claims { ClaimDetails, change_claim }
+import ./claims { ClaimDetails, SavedClaim, change_claim }
 import ./main { play }
 import ./requests { ask_for }
 import ./sample { editor_with_sample, expert_id, source_id }
+import ./sources { add_study }
 import ./suggestions { names_under }
 import ./experts
 
@@ -80,5 +82,37 @@ test "a claim has one first source, who needs only a name, and whose sources are
 
     expect person_on(ann, id).name == "Dana"
     expect ann.send(Server.suggestions.for_claim(id)).untraced.size == 6
+  })
+}
+
+pub fn close_claim(checker: TestClient, id: Str) {
+  checker.send(Server.claims.close(seen_claim(checker, id), :confirmed, ""))
+}
+
+pub fn seen_claim(checker: TestClient, id: Str) -> Seen<SavedClaim> {
+  Seen.of(checker.send(Server.claims.one(id)).saved)
+}
+
+test "a source that an unlisted person relies on stays, and only an editor sees why"
+    with test_tabs {
+  is_closed = each(false, true)
+  play(() => {
+    (editor, ann, bo) = (editor_with_sample(), joined("ann"), joined("bo"))
+    (id, audit) = (add_whitlock(ann), add_study(editor, "Audit"))
+    listed = bo.send(Server.sources.list())
+    change_person(ann, id, it => it.relies_on.push(audit))
+    if is_closed { close_claim(ann, id) }
+
+    deleting = Server.sources.delete(Seen.of(editor.send(Server.sources.profile(audit)).saved))
+    expect editor.send(deleting) fails e and e.message.contains("still relied on")
+    (desk, tab) = (editor.open_tab("/sources/{audit}"), bo.open_tab("/sources/{audit}"))
+    expect desk.texts(css(".claims small")) == ["First source: Dana Whitlock · Checker: ann"]
+    expect desk.is_visible("Later starts raise grades.") and not desk.is_visible("Delete")
+    expect tab.is_visible("Nobody does.") and not tab.is_visible("Claims that hold it")
+    expect bo.send(Server.sources.list()) == listed
+
+    if is_closed { ann.send(Server.claims.reopen(seen_claim(ann, id))) }
+    change_person(ann, id, it => { it.relies_on = [] })
+    editor.send(deleting)
   })
 }

@@ -3,7 +3,9 @@ import calls
 import router
 import widgets/dialog
 import ../../src/account
+import ../../src/claims { ClaimCard }
 import ../../src/sources { SavedSource }
+import ./claim_parts { ClaimKicker, first_name }
 import ./expert_parts { Byline }
 import ./layout { Shell }
 import ./source_dialogs { EditSourceDialog }
@@ -12,8 +14,9 @@ import ./source_parts { kind_name, SourceItem }
 view SourceScreen(id: Text) at "/sources/{id}" in Shell {
   live me = await Server.account.me()
   live profile = await Server.sources.profile(id)
+  live holders = await Server.claims.holding(id)
   live source = @profile.saved.source
-  live is_unused = @profile.relying_sources.is_empty() and @profile.reached_by.is_empty()
+  live is_unused = @profile.relying_sources.is_empty() and @profile.reached_by.is_empty() and @holders.is_empty()
 
   <title>{@source.name}</title>
   <header>
@@ -53,6 +56,27 @@ view SourceScreen(id: Text) at "/sources/{id}" in Shell {
     <div class="tiles">
       for expert in @profile.reached_by { <Byline expert={expert}/> }
     </div>
+  </section>
+  if not @holders.is_empty() { <HoldingClaims cards={@holders}/> }
+}
+
+view HoldingClaims(cards: [ClaimCard]) {
+  <section>
+    <hgroup>
+      <h2>"Claims that hold it"</h2>
+      <p>"Their unlisted first sources rely on it, so it can't be deleted. Only editors see this."</p>
+    </hgroup>
+    <ul class="list claims">
+      for card in cards key card.saved.id {
+        <li>
+          <div>
+            <ClaimKicker details={card.saved.details}/>
+            <a class="statement" href="/claims/{card.saved.id}">{card.saved.details.statement}</a>
+            <small>"First source: {first_name(card.consulted)} · Checker: {card.checker}"</small>
+          </div>
+        </li>
+      }
+    </ul>
   </section>
 }
 
