@@ -23,6 +23,7 @@ test "each route keeps users apart" with scenarios {
     :shared("/_calls/account/join /_calls/reset/*"),
     :shared(reading_the_list),
     :shared_input("/_calls/claims/add /_calls/claims/update", "relies_on"),  // listed sources
+    :shared_input("/_calls/comparing/for_claim", "second_id"),               // a listed expert
   ])
 }
 
@@ -100,14 +101,15 @@ test "no call tells a checker what another is working on, or whom they asked for
 fn try_adding(checker: TestClient) {
   source = SourceDetails { name: "Poll", kind: :study, note: "", relies_on: [] }
   listed = checker.send(Server.sources.profile(source_id(checker, "Meadows"))).saved
+  solheim = expert_id(checker, "Solheim")
   for outsider in [copy checker, anonymous()] {
     _ = outsider.post_call(Server.claims.add(sleep_claim(checker, "One")))
+    _ = outsider.post_call(Server.comparing.compare(expert_id(checker, "Adler"), solheim))
+    _ = outsider.post_call(Server.comparing.for_claim(add_claim(checker), solheim))
     _ = outsider.post_call(Server.experts.add(bee_expert("One", [])))
     _ = outsider.post_call(Server.sources.add(source))
     _ = outsider.post_call(Server.sources.delete(Seen.of(listed)))
-    _ = outsider.post_call(
-      Server.requests.ask(add_claim(checker), expert_id(checker, "Solheim"), "")
-    )
+    _ = outsider.post_call(Server.requests.ask(add_claim(checker), solheim, ""))
   }
 }
 
@@ -181,4 +183,5 @@ fn ask_for_specialist(checker: TestClient, editor: TestClient, name: Str) {
   details = ClaimDetails { ..sleep_claim(checker, "{name} is a subject."), subject: name }
   claim_id = checker.send(Server.claims.add(details))
   _ = checker.send(Server.requests.ask(claim_id, specialist_id, name))
+  _ = checker.send(Server.comparing.for_claim(claim_id, specialist_id))
 }

@@ -40,11 +40,15 @@ pub spec fn ClaimCard.shows(self, db: State, user: User, id: Str) -> Bool {
   access.may_read_claim(db, user, id)
     and @saved.id == id
     and @saved.details.statement == asked.statement
-    and match (@consulted, asked.consulted) {
-      (:listed(shown), :listed(expert_id)) => shown.shows(db, expert_id)
-      (:unlisted(shown), :unlisted(person)) => shown.shows(person)
-      else => false
-    }
+    and @consulted.shows(db, asked.consulted)
+}
+
+pub spec fn FirstSource.shows(self, db: State, consulted: Person) -> Bool {
+  match (self, consulted) {
+    (:listed(shown), :listed(id)) => shown.shows(db, id)
+    (:unlisted(shown), :unlisted(person)) => shown.shows(person)
+    else => false
+  }
 }
 
 export query one(user: User, db: State, id: Text) -> ClaimCard {
@@ -140,13 +144,17 @@ pub fn card(db: State, user: User, id: Str) -> ClaimCard {
   (checker_id, saved) = access.visible_claim(db, user, id)
   ClaimCard {
     saved: SavedClaim(id, saved),
-    consulted: match saved.consulted {
-      :listed(expert_id) => :listed(experts.card(db, expert_id))
-      :unlisted(person) => :unlisted(unlisted.card(db, person))
-    },
+    consulted: first_source(db, saved.consulted),
     checker: account.name_of(db, checker_id),
     is_mine: checker_id == user.id,
     has_requests: db.has_requests(id),
+  }
+}
+
+pub fn first_source(db: State, consulted: Person) -> FirstSource {
+  match consulted {
+    :listed(id) => :listed(experts.card(db, id))
+    :unlisted(person) => :unlisted(unlisted.card(db, person))
   }
 }
 

@@ -1,6 +1,8 @@
 // How two experts stand to each other, in the form that the page shows.
 import calls
 import server/backend { User }
+import ./access
+import ./claims { FirstSource }
 import ./experts { ExpertCard }
 import ./independence { are_apart, is_traced, may_be_the_same, own_sources, share_a_source }
 import ./records { Person }
@@ -14,7 +16,14 @@ pub data Connection { first: List<SourceLabel>, second: List<SourceLabel>, share
 
 pub type Standing = independent | untraced | namesake | connected(Connection)
 
-pub data Comparison { first: ExpertCard, second: ExpertCard, standing: Standing, map: SourceMap }
+pub data Comparison { first: FirstSource, second: ExpertCard, standing: Standing, map: SourceMap }
+
+spec fn Comparison.shows(self, db: State, first: Person, second_id: Str) -> Bool {
+  @first.shows(db, first)
+    and @second.shows(db, second_id)
+    and @standing.is_true_of(db, first, second_id)
+    and @map.shows(db, [first, :listed(second_id)])
+}
 
 // Whether the records bear out what's said of a first source and an expert.
 pub spec fn Standing.is_true_of(self, db: State, first: Person, second_id: Str) -> Bool {
@@ -41,21 +50,34 @@ export query compare(_user: User, db: State, first_id: Text, second_id: Text) ->
     == (first_id != second_id
       and db.experts.row(first_id) is not none
       and db.experts.row(second_id) is not none)
-  claim if succeeds {
-    result.first.shows(db, first_id) and result.second.shows(db, second_id)
-  }
-
-  claim if succeeds { result.standing.is_true_of(db, :listed(first_id), second_id) }
-  claim if succeeds {
-    result.map.shows(db, [:listed(first_id), :listed(second_id)])
-  }
+  claim if succeeds { result.shows(db, :listed(first_id), second_id) }
 
   if first_id == second_id { fail calls.invalid("Choose two different experts.") }
+  comparison(db, :listed(first_id), second_id)
+}
+
+// Compares a claim's first source with an expert, which is the only way to compare an unlisted one.
+export query for_claim(user: User, db: State, id: Text, second_id: Text) -> Comparison {
+  claim if succeeds {
+    access.may_read_claim(db, user, id)
+      and access.saved_claim(db, id) is some(asked)
+      and result.shows(db, asked.consulted, second_id)
+  }
+
+  (_, saved) = access.visible_claim(db, user, id)
+  if saved.consulted == :listed(second_id) { fail calls.invalid("Choose two different experts.") }
+  comparison(db, saved.consulted, second_id)
+}
+
+fn comparison(db: State, first: Person, second_id: Str) -> Comparison {
+  claim succeeds == (independence.is_on_record(db, first) and db.experts.row(second_id) is not none)
+  claim if succeeds { result.shows(db, first, second_id) }
+
   Comparison {
-    first: experts.card(db, first_id),
+    first: claims.first_source(db, first),
     second: experts.card(db, second_id),
-    standing: standing(db, :listed(first_id), second_id),
-    map: source_map.of_people(db, [:listed(first_id), :listed(second_id)]),
+    standing: standing(db, first, second_id),
+    map: source_map.of_people(db, [first, :listed(second_id)]),
   }
 }
 

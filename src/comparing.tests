@@ -5,6 +5,7 @@ import ./experts { make_namesake }
 import ./main { play }
 import ./sample { editor_with_sample, expert_id, source_id }
 import ./sources { set_links }
+import ./unlisted { add_whitlock }
 
 with scenarios
 
@@ -75,5 +76,25 @@ test "no list to choose an expert from has two entries that read the same" with 
     if address == "/claims/new" { tab.type("Expert already consulted", "Li") }
     entries = tab.texts(css(selector)).filter(entry => entry.starts_with("Li Wei"))
     expect entries.size == 10 and Set.of(entries).size == 10
+  })
+}
+
+test "an unlisted person is compared on their claim, which shows another checker nothing"
+    with test_tabs {
+  play(() => {
+    (editor, ann, bo) = (editor_with_sample(), joined("ann"), joined("bo"))
+    address = "/claims/{add_whitlock(ann)}/compare"
+    tab = ann.open_tab("{address}/{expert_id(ann, "Reyes")}")
+    expect tab.is_visible("Not independent. Both trace back to Northfield Teen Sleep Cohort.")
+    expect tab.texts(css(".node.person")) == ["Dana Whitlock", "Tomás Reyes"]
+    expect tab.texts(css("a.node.person")) == ["Tomás Reyes"]
+    expect tab.texts(css(".node.shared")) == ["Northfield Teen Sleep Cohort"]
+
+    with_solheim = "{address}/{expert_id(ann, "Solheim")}"
+    desk = editor.open_tab(with_solheim)
+    expect desk.is_visible("There's no telling. Dana Whitlock hasn't been traced.")
+    other = bo.open_tab(with_solheim)
+    expect other.is_visible("There's no such claim.")
+    expect not other.received_text().contains("Whitlock")
   })
 }

@@ -1,6 +1,7 @@
-// Compares any two experts, with no claim needed.
+// Compares any two experts, with no claim needed, or a claim's first source and an expert.
 import ../../src/comparing { Comparison }
 import ../../src/experts { ExpertCard }
+import ./claim_parts { first_name }
 import ./connection { ConnectionDrawing }
 import ./layout { Shell }
 import ./map_drawing { MapDrawing }
@@ -19,7 +20,7 @@ view CompareScreen(edit first: Text = "", edit second: Text = "") at "/compare" 
     <ExpertSelect label="Second expert" choices={@everyone} id={edit @second}/>
   </div>
   if @has_pair {
-    <Findings first_id={@first} second_id={@second}/>
+    <PairFindings first_id={@first} second_id={@second}/>
   } else {
     <p class="empty">"Choose two different experts."</p>
   }
@@ -37,11 +38,27 @@ view ExpertSelect(label: Str, choices: [ExpertCard], edit id: Text) {
   </label>
 }
 
-view Findings(first_id: Text, second_id: Text) {
+view ClaimCompareScreen(id: Text, expert_id: Text) at "/claims/{id}/compare/{expert_id}" in Shell {
+  live comparison = await Server.comparing.for_claim(id, expert_id)
+
+  <title>"Compare"</title>
+  <header>
+    <hgroup>
+      <h1>"{first_name(@comparison.first)} and {@comparison.second.name}"</h1>
+      <p>"See whether their sources ever meet."</p>
+    </hgroup>
+    <a class="button" href="/claims/{id}">"Back to the claim"</a>
+  </header>
+  <Findings comparison={@comparison}/>
+}
+
+view PairFindings(first_id: Text, second_id: Text) {
   live loaded = Server.comparing.compare(first_id, second_id)
 
-  comparison = @loaded else return
+  if @loaded is some(comparison) { <Findings comparison={comparison}/> }
+}
 
+view Findings(comparison: Comparison) {
   <Verdict comparison={comparison}/>
   <section><h2>"Everything they rely on"</h2><MapDrawing map={comparison.map}/></section>
 }
@@ -51,14 +68,23 @@ view Verdict(comparison: Comparison) {
 
   match comparison.standing {
     :independent => <p class="alert success">"Independent. Their recorded sources never meet."</p>
-    :untraced => {
-      name = if first.relies_on.is_empty() { first.name } else { second.name }
-      <p class="alert warning">"There's no telling. {name} has no recorded sources."</p>
-    }
+    :untraced => <p class="alert warning">"There's no telling. {why_untraced(comparison)}"</p>
     :namesake => <p class="alert danger">"May be the same person, since their names match."</p>
     :connected(connection) => {
       <p class="alert danger">"Not independent. Both trace back to {connection.shared.name}."</p>
-      <ConnectionDrawing first_name={first.name} second_name={second.name} connection={connection}/>
+      <ConnectionDrawing
+        first_name={first_name(first)}
+        second_name={second.name}
+        connection={connection}
+      />
     }
+  }
+}
+
+fn why_untraced(comparison: Comparison) -> Text {
+  match comparison.first {
+    :unlisted(person) if person.review?.ruling != :traced => "{person.name} hasn't been traced."
+    :listed(expert) if expert.relies_on.is_empty() => "{expert.name} has no recorded sources."
+    else => "{comparison.second.name} has no recorded sources."
   }
 }
