@@ -10,9 +10,10 @@ import ./experts { ContactDetails, ExpertDetails, bee_expert }
 import ./main { play }
 import ./people { invited }
 import ./requests { ask_for, grant, refuse }
+import ./reviews { return_claim, trace_with }
 import ./sample { editor_with_sample, expert_id, source_id }
 import ./sources { SourceDetails, add_study }
-import ./unlisted { add_whitlock }
+import ./unlisted { add_whitlock, person_on }
 import ./introductions
 
 // This fails if a checker can see or change what's another's, or use what's only for editors. It
@@ -102,10 +103,14 @@ fn try_adding(checker: TestClient) {
   source = SourceDetails { name: "Poll", kind: :study, note: "", relies_on: [] }
   listed = checker.send(Server.sources.profile(source_id(checker, "Meadows"))).saved
   solheim = expert_id(checker, "Solheim")
+  own_id = add_whitlock(checker, "Sam Own")
+  revision = person_on(checker, own_id).revision
   for outsider in [copy checker, anonymous()] {
     _ = outsider.post_call(Server.claims.add(sleep_claim(checker, "One")))
     _ = outsider.post_call(Server.comparing.compare(expert_id(checker, "Adler"), solheim))
     _ = outsider.post_call(Server.comparing.for_claim(add_claim(checker), solheim))
+    _ = outsider.post_call(Server.reviews.trace(own_id, revision, [listed.id]))
+    _ = outsider.post_call(Server.reviews.send_back(own_id, revision, "No."))
     _ = outsider.post_call(Server.experts.add(bee_expert("One", [])))
     _ = outsider.post_call(Server.sources.add(source))
     _ = outsider.post_call(Server.sources.delete(Seen.of(listed)))
@@ -140,6 +145,7 @@ fn set_up_users(name: Str) -> Customer {
     staff: [copy admin, copy clerk],  // They may see every user's data.
     staff_only: [
       "/_calls/people/* /_calls/sample/* /_calls/requests/decide /_calls/account/rename",
+      "/_calls/reviews/trace /_calls/reviews/send_back",
       "/_calls/sources/* /_calls/experts/* except {reading_the_list}",
     ],
     refused: [(signed_out, "/_calls/account/me"), (clerk, only_for_admins)],
@@ -164,6 +170,8 @@ fn add_work(checker: TestClient, editor: TestClient, name: Str) {
   checker.send(Server.claims.delete(Seen.of(spare.saved)))
   _ = checker.send(Server.claims.add(details))
   _ = add_whitlock(checker, "{name} Whitlock")
+  trace_with(editor, add_whitlock(checker, "{name} Whitlock"), ["Bells"])
+  return_claim(editor, add_whitlock(checker, "{name} Whitlock"), name)
 
   relies_on = [source_id(editor, "Hive"), source_id(editor, "Meadows")]
   ada = editor.send(Server.experts.add(bee_expert("Ada.{name.first_bytes(1)}", relies_on)))

@@ -27,7 +27,7 @@ test "the first screen says how far each claim has got" with scenarios, test_tab
   })
 }
 
-fn stage_seen_by(checker: TestClient) -> Stage { checker.send(Server.progress.mine())[0].stage }
+pub fn stage_seen_by(checker: TestClient) -> Stage { checker.send(Server.progress.mine())[0].stage }
 
 test "a claim with several requests shows the one that has got furthest" with scenarios {
   play(() => {

@@ -122,6 +122,11 @@ pub fn Claim.unlisted(self) -> read Unlisted? {
   if @consulted is :unlisted(person) { person } else { none }
 }
 
+// Whether it's in the editors' queue, waiting to be traced.
+pub fn Claim.is_waiting(self) -> Bool {
+  @finding is none and @consulted is :unlisted(person) and person.review is none
+}
+
 // The story and the date don't bear on who would make a second source.
 pub fn Claim.asks_the_same_as(self, other: Claim) -> Bool {
   claim result == (self == Claim { ..other, story: @story, due: @due, finding: @finding })

@@ -1,6 +1,6 @@
 // The rules about requests for an introduction. `State.rules` applies each one to every change.
 import server/members { Members }
-import ./claim_rules { opened }
+import ./claim_rules { answer_in, opened }
 import ./independence { are_independent }
 import ./records { Request }
 import ./state { State }
@@ -47,10 +47,12 @@ pub fn no_grants_to_disabled(before: State, after: State, accounts: Members) -> 
   })
 }
 
+// An editor can still correct an unlisted person's sources, as they can a listed expert's.
 pub fn questions_are_fixed(before: State, after: State) -> Bool {
   after.claims.all_changes(before.claims, (id, was, now) => {
     was is none
       or not after.has_requests(id)
+      or answer_in(was, now)?.ruling == :traced
       or (opened(was) is some(earlier)
         and opened(now) is some(later)
         and later.asks_the_same_as(earlier))

@@ -12,6 +12,7 @@ import ./progress
 import ./request_mail
 import ./requests
 import ./reset
+import ./reviews
 import ./sample
 import ./sources
 import ./state { database }
@@ -35,6 +36,7 @@ pub fn add(edit router: backend.Router) {
   progress.add_routes(edit router)
   requests.add_routes(edit router)
   reset.add_routes(edit router)
+  reviews.add_routes(edit router)
   sample.add_routes(edit router)
   sources.add_routes(edit router)
   suggestions.add_routes(edit router)

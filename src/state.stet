@@ -177,7 +177,7 @@ pub State is saved_state.Stored {
   // nothing is saved.
   fn rules(before: State, after: State, edit tx: saved_state.Tx) {
     // A new table won't compile until it's listed here. Give it a rule, or write `name: _`.
-    State { names, sources, experts, contacts, claims, requests: _ } = after
+    State { names, sources, experts, contacts, claims: _, requests: _ } = after
 
     is_editor = tx.role >= Role.editor.rank()
 
@@ -203,10 +203,17 @@ pub State is saved_state.Stored {
     kept_people = tx.keeps_rule("no expert is given the name and position of another", no_new_twins)
     proved require kept_people
 
-    only_own_claims = claims.all_old_rows(before.claims, stored => stored.owner == tx.user_id)
-      and claims.all_new_values(before.claims, stored => stored.owner, id => id == tx.user_id)
-    kept_claims = tx.keeps_rule("only its checker changes a claim", only_own_claims)
+    kept_claims = tx.keeps_rule(
+      "only its checker changes a claim, apart from an editor's answer",
+      claim_rules.only_checker_edits(before, after, tx.user_id, is_editor),
+    )
     proved require kept_claims
+
+    kept_answers = tx.keeps_rule(
+      "only an editor answers for an unlisted person, in their own name and as that person stands",
+      claim_rules.only_editor_answers(before, after, tx.user_id, is_editor),
+    )
+    proved require kept_answers
 
     kept_requests = tx.keeps_rule(
       "only a claim's checker makes or withdraws a request for it",

@@ -1,6 +1,6 @@
 // These tests break each rule on purpose. The mutations never do, so nothing else would notice if
 // a rule were weakened or removed.
-import ./records { Answer, Decision, Person, Unlisted }
+import ./records { Answer, Decision, Person, Review, Ruling, Unlisted }
 
 fn study(name: Str, relies_on: List<Text> = []) -> Source {
   Source { name, kind: :study, note: "", relies_on }
@@ -28,6 +28,11 @@ fn claim_of(
 fn dana(relies_on: List<Text> = ["census"]) -> Unlisted {
   waiting_since = Moment.epoch()
   Unlisted { name: "Dana", position: "", relies_on, note: "", revision: "1", waiting_since }
+}
+
+fn answered(person: Unlisted, ruling: Ruling = :traced, editor_id: Str = "eve") -> Unlisted {
+  review = Review { ruling, editor_id, reason: "", answered_at: Moment.epoch() }
+  Unlisted { ..person, review }
 }
 
 // Ann's claim, on which she has consulted someone unlisted.
@@ -63,6 +68,7 @@ fn starting_state() -> State {
   db.claims.insert("asked", claim_of("ann"))
   db.sources.insert("audit", study("Audit"))
   db.claims.insert("unlisted", resting_on(dana(["audit"])))
+  db.claims.insert("traced", resting_on(answered(dana())))
   db.requests.insert("waiting", request_for("apart"))
   db.requests.insert("refused", decided("spare", :refused))
   db
@@ -139,6 +145,52 @@ test "only its checker changes a claim" {
   expect is_allowed(user, db => db.claims.put("anns", claim_of(user, "Bees hum.")))
     == (user == "ann")
   expect is_allowed(user, db => db.claims.remove("anns")) == (user == "ann")
+}
+
+test "only an editor answers for an unlisted person, in their own name" {
+  (user, signer) = (each("ann", "bo", "eve"), each("ann", "bo", "eve"))
+  person = answered(dana(["trial"]), each(Ruling.traced, Ruling.sent_back), signer)
+  expect is_allowed(user, db => db.claims.put(each("unlisted", "traced"), resting_on(person)))
+    == (user == "eve" and signer == "eve")
+  expect not is_allowed(user, db => db.claims.put(each("new", "anns"), resting_on(person)))
+}
+
+test "an answer doesn't outlast a change to its person, and an editor changes nothing else" {
+  changed = each(
+    Unlisted { ..dana(), name: "Dina" },
+    Unlisted { ..dana(), position: "Vet" },
+    Unlisted { ..dana(), note: "A poll." },
+  )
+  for user in ["ann", "eve"] {
+    expect not is_allowed(user, db => db.claims.put("traced", resting_on(answered(changed))))
+    expect is_allowed(user, db => db.claims.put("traced", resting_on(changed))) == (user == "ann")
+    expect is_allowed(user, db => db.claims.put("traced", resting_on(answered(dana()), "May")))
+      == (user == "ann")
+  }
+
+  expect not is_allowed("eve", db => db.claims.put("traced", resting_on(dana(["trial"]))))
+}
+
+test "only an expert who is independent of a traced person is asked for" {
+  (claim_id, expert_id) = (each("unlisted", "traced"), each("apart", "linked"))
+  request = Request { ..request_for(expert_id), claim_id }
+  expect is_allowed("ann", db => db.requests.put("new", request))
+    == (claim_id == "traced" and expert_id == "apart")
+}
+
+test "once there are requests, an unlisted person can be traced again, and that's all" {
+  var before = starting_state()
+  before.requests.insert("more", Request { ..request_for("apart"), claim_id: "traced" })
+  for (person, may_save) in [
+    (answered(dana(["trial"])), true),
+    (answered(dana(), :sent_back), false),
+    (answered(Unlisted { ..dana(), name: "Dina" }), false),
+    (dana(["trial"]), false),
+  ] {
+    var after = copy before
+    after.claims.put("traced", resting_on(person))
+    expect request_rules.questions_are_fixed(before, after) == may_save
+  }
 }
 
 test "an expert who is part of a fact-check isn't removed" {

@@ -1,0 +1,198 @@
+import calls { Edit }
+import tasks
+import test_tabs { css }
+import server/scenarios { TestClient, kill, start }
+import ./account { joined }
+import ./claims { ClaimDetails, add_claim, change_claim }
+import ./experts { make_namesake }
+import ./introductions
+import ./main { play }
+import ./people { invited }
+import ./progress { Stage, stage_seen_by }
+import ./requests { ask_for, grant }
+import ./sample { editor_with_sample, expert_id, source_id }
+import ./suggestions { names_under }
+import ./unlisted { add_whitlock, change_person, close_claim, person_on }
+
+with scenarios
+
+// Each word picks one of the sample's sources.
+pub fn trace_with(editor: TestClient, id: Str, words: [Str]) {
+  relies_on = words.map(word => source_id(editor, word))
+  editor.send(Server.reviews.trace(id, person_on(editor, id).revision, relies_on))
+}
+
+pub fn return_claim(editor: TestClient, id: Str, reason: Str = "Which survey?") {
+  editor.send(Server.reviews.send_back(id, person_on(editor, id).revision, reason))
+}
+
+fn independent_on(client: TestClient, id: Str) -> List<Text> {
+  client.send(Server.suggestions.for_claim(id)).independent.map(expert => expert.name)
+}
+
+test "a traced person counts as a listed one does, and verdicts follow a correction"
+    with test_tabs {
+  play(() => {
+    (editor, ann) = (editor_with_sample(), joined("ann"))
+    id = add_whitlock(ann)
+    expect trace_with(ann, id, ["Bells"]) fails e and e.kind is :forbidden
+    expect trace_with(editor, id, []) fails e and e.message.contains("at least one source")
+    trace_with(editor, id, ["Bells", "Diary"])
+    expect stage_seen_by(ann) == :searching
+
+    tab = ann.open_tab("/claims/{id}")
+    expect names_under(tab, "Independent") == ["Ingrid Solheim"]
+    expect names_under(tab, "Set aside")
+      == ["Kwame Boateng", "Miriam Adler", "Priya Nair", "Tomás Reyes"]
+    expect names_under(tab, "Not yet traced") == ["Hannah Lowe"]
+    grant(editor, ask_for(ann, id, "Solheim"))
+    tab.reload()
+    expect stage_seen_by(ann) == :introduced and tab.is_visible("solheim@experts.example")
+    tab.click("Independent of Dana Whitlock")
+    expect tab.texts(css(".node.person")) == ["Dana Whitlock", "Ingrid Solheim"]
+    expect tab.count(css(".node")) == 8 and tab.count(css(".node.shared")) == 0
+    tab.close()
+
+    for part in 0..4 {
+      expect change_part(ann, id, part) fails e and e.message.contains("only its story and date")
+    }
+
+    trace_with(editor, id, ["Bells", "Diary", "Polar"])
+    for _ in 0..2 {
+      later = ann.open_tab("/claims/{id}")
+      expect later.texts(css(".standing.broken"))
+        == ["No longer independent of Dana Whitlock. Both trace back to Polar Chronobiology Lab."]
+      expect stage_seen_by(ann) == :undermined and later.is_visible("solheim@experts.example")
+      later.close()
+      kill()
+      start([])
+    }
+  })
+}
+
+fn change_part(checker: TestClient, id: Str, part: Int) {
+  change_person(checker, id, it => match part {
+    0 => { it.name = "Dana whitlock" }
+    1 => { it.position = "" }
+    2 => it.relies_on.truncate(it.relies_on.size - 1)
+    else => { it.note = "The time diaries." }
+  })
+}
+
+test "any change to the person makes the claim wait again, and no other edit does" {
+  (part, is_traced) = (each(0..4), each(true, false))
+  play(() => {
+    (editor, ann) = (editor_with_sample(), joined("ann"))
+    id = add_whitlock(ann)
+    if is_traced { trace_with(editor, id, ["Bells", "Diary"]) } else { return_claim(editor, id) }
+    answered = person_on(ann, id)
+    change_person(ann, id, it => { it.relies_on = it.relies_on.reversed() + it.relies_on })
+    change_claim(ann, id, it => {
+      it = ClaimDetails { ..it, statement: "Naps help.", subject: "SLEEP", story: "May issue" }
+    })
+
+    expect person_on(ann, id) == answered
+    expect stage_seen_by(ann) == if is_traced { Stage.searching } else { Stage.sent_back }
+    expect independent_on(ann, id).size == if is_traced { 1 } else { 0 }
+
+    change_part(ann, id, part)
+    expect stage_seen_by(ann) == :untraced and independent_on(ann, id).is_empty()
+  })
+}
+
+type Meanwhile = changed | changed_back | switched | switched_back | traced | sent_back
+
+test "an answer is refused if the person was changed or answered for since the editor looked" {
+  meanwhile = Meanwhile.all[each(0..6)]
+  play(() => {
+    (editor, ann, (eve, _)) = (editor_with_sample(), joined("ann"), invited("eve", :editor))
+    (id, adler) = (add_whitlock(ann), expert_id(ann, "Adler"))
+    (revision, entered) =
+      (person_on(ann, id).revision, ann.send(Server.claims.one(id)).saved.details)
+    match meanwhile {
+      :changed | :changed_back => change_part(ann, id, 3)
+      :switched | :switched_back => change_claim(ann, id, it => {
+        it = ClaimDetails { ..it, consulted_id: adler, unlisted: none }
+      })
+      :traced => trace_with(eve, id, ["Bells"])
+      :sent_back => return_claim(eve, id)
+    }
+
+    if meanwhile is :changed_back | :switched_back {
+      change_claim(ann, id, it => { it = entered })
+    }
+
+    before = ann.send(Server.claims.one(id))
+    expect editor.send(Server.reviews.trace(id, revision, [source_id(ann, "Hive")])) fails e
+      and e.message.contains("since you opened this screen")
+    expect editor.send(Server.reviews.send_back(id, revision, "No.")) fails e
+      and e.message.contains("since you opened this screen")
+    expect ann.send(Server.claims.one(id)) == before
+  })
+}
+
+test "an editor traces any claim, even their own or a closed one, but only sends back one that waits" {
+  play(() => {
+    (editor, ann) = (editor_with_sample(), joined("ann"))
+    (own, closed, returned) = (add_whitlock(editor), add_whitlock(ann), add_whitlock(ann))
+    close_claim(ann, closed)
+    expect return_claim(ann, returned) fails e and e.kind is :forbidden
+    expect return_claim(editor, returned, " ") fails e and e.message == "Tell the checker why."
+    return_claim(editor, returned)
+    for id in [closed, returned] {
+      expect return_claim(editor, id) fails e and e.message.contains("can't be sent back")
+    }
+
+    for id in [own, closed, returned] {
+      trace_with(editor, id, ["Bells", "Diary"])
+      expect independent_on(editor, id) == ["Ingrid Solheim"]
+      expect return_claim(editor, id) fails e and e.message.contains("can't be sent back")
+    }
+
+    expect change_part(editor, returned, 0) fails e and e.kind is :forbidden
+  })
+}
+
+test "an expert who has or gets an unlisted person's name isn't independent on that claim"
+    with test_tabs {
+  play(() => {
+    (editor, ann, bo) = (editor_with_sample(), joined("ann"), joined("bo"))
+    id = add_whitlock(ann, "ingrid  solheim")
+    trace_with(editor, id, ["Bells"])
+    tab = ann.open_tab("/claims/{id}")
+    expect names_under(tab, "Independent") == ["Kwame Boateng"]
+    expect names_under(tab, "May be the same person") == ["Ingrid Solheim"]
+    expect ask_for(ann, id, "Solheim") fails e and e.message.contains("may be the same person")
+
+    request_id = ask_for(ann, id, "Boateng")
+    make_namesake(editor, expert_id(ann, "Boateng"), "Ingrid Solheim")
+    desk = editor.open_tab("/requests")
+    expect desk.texts(css(".standing.broken"))
+      == ["No longer independent of ingrid solheim. May be the same person."]
+    expect desk.texts(css(".request button")) == ["Refuse"]
+    expect grant(editor, request_id) fails e and e.message.contains("may be the same person")
+    expect independent_on(bo, add_claim(bo)) == ["Ingrid Solheim", "Ingrid Solheim"]
+  })
+}
+
+test "of two answers and a change at once, no answer lands on a person that its editor didn't see" {
+  play(() => {
+    (editor, ann, (eve, _)) = (editor_with_sample(), joined("ann"), invited("eve", :editor))
+    id = add_whitlock(ann)
+    (revision, saved) = (person_on(ann, id).revision, ann.send(Server.claims.one(id)).saved.details)
+    var renamed = copy saved
+    if edit renamed.unlisted is some(person) { person.name = "Dina" }
+    racing = [
+      editor.new_call(Server.reviews.trace(id, revision, [source_id(ann, "Bells")])),
+      eve.new_call(Server.reviews.send_back(id, revision, "No.")),
+      ann.new_call(Server.claims.update(id, Edit.of(saved, renamed))),
+    ]
+
+    simulate(only: [], () => {
+      statuses = tasks.map_index(racing.size, i => racing[i].send().status())
+      expect statuses[..2].count(it => it == 200) <= 1 and statuses.all(it => it < 500)
+      expect statuses[2] == 200 and person_on(ann, id).name == "Dina"
+      expect stage_seen_by(ann) == :untraced
+    })
+  })
+}
