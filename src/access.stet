@@ -69,6 +69,12 @@ pub fn own_claim_ids(db: State, user: User) -> List<Text> {
   db.claims.all_with_key(it => it.checker, user.id).keys()
 }
 
+// The claims that are waiting to be traced. An editor gets everyone's, and a checker their own.
+pub fn waiting_claim_ids(db: State, user: User) -> List<Text> {
+  if is_editor(user) { return db.claims.all_by(it => it.waiting).keys() }
+  db.claims.all_with_key(it => it.waiting, user.id).keys()
+}
+
 // The claims whose unlisted person relies on this source. Only an editor gets any.
 pub fn claim_ids_holding(db: State, user: User, source_id: Str) -> List<Text> {
   if not is_editor(user) { return [] }

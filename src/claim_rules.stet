@@ -29,6 +29,17 @@ pub fn answer_in(was: Private<Claim>?, now: Private<Claim>?) -> Review? {
   if is_answer { review } else { none }
 }
 
+// This is apart from the limit on requests, so a checker can have as many of each.
+pub const max_untraced = 100
+
+pub fn queue_is_shared(before: State, after: State) -> Bool {
+  after.claims.all_changes(before.claims, (_, was, now) => {
+    stored = now else return true
+    starts_waiting = opened(now)?.is_waiting() == true and opened(was)?.is_waiting() != true
+    not starts_waiting or after.count_untraced(stored.owner) <= max_untraced
+  })
+}
+
 pub fn unlisted_links(stored: Private<Claim>) -> List<Text> {
   opened(stored)?.unlisted()?.relies_on else []
 }

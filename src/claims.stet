@@ -5,6 +5,7 @@ import server/backend { Now, Tx, User }
 import server/private_rows { Private }
 import ./access
 import ./account
+import ./claim_rules { max_untraced }
 import ./experts { ExpertCard }
 import ./records { Claim, Finding, Note, Outcome, Person, Statement, Story, Subject, Unlisted }
 import ./state { State }
@@ -29,6 +30,7 @@ pub type FirstSource = listed(ExpertCard) | unlisted(UnlistedCard)
 pub data ClaimCard {
   saved: SavedClaim,
   consulted: FirstSource,
+  checker_id: Text,
   checker: Text,
   is_mine: Bool,
   has_requests: Bool,
@@ -39,6 +41,7 @@ pub spec fn ClaimCard.shows(self, db: State, user: User, id: Str) -> Bool {
   asked = access.saved_claim(db, id) else return false
   access.may_read_claim(db, user, id)
     and @saved.id == id
+    and db.claims.row(id)?.owner == @checker_id
     and @saved.details.statement == asked.statement
     and @consulted.shows(db, asked.consulted)
 }
@@ -73,7 +76,9 @@ export mutation add(
 ) -> Text {
   check_not_past(details.due, now)
   id = tx.new_id()
-  db.claims.insert(id, Private(user.id, checked(db, edit tx, details)))
+  entered = checked(db, edit tx, details)
+  db.claims.insert(id, Private(user.id, entered))
+  if entered.is_waiting() { join_queue(db, user) }
   id
 }
 
@@ -95,6 +100,7 @@ export mutation update(
 
   if edited.due != saved.due { check_not_past(edited.due, now) }
   db.claims.put(id, Private(user.id, edited))
+  if edited.is_waiting() and not saved.is_waiting() { join_queue(db, user) }
   ClaimDetails(edited)
 }
 
@@ -131,11 +137,24 @@ export mutation close(
   db.claims.put(id, Private(user.id, Claim { ..saved, finding: Finding { outcome, note } }))
 }
 
-export mutation reopen(user: User, edit db: State, seen: Seen<SavedClaim>) {
+export mutation reopen(user: User, now: Now, edit db: State, seen: Seen<SavedClaim>) {
   id = seen.value.id
   saved = access.own_claim(db, user, id)
   seen.check_unchanged(SavedClaim(id, saved))
-  db.claims.put(id, Private(user.id, Claim { ..saved, finding: none }))
+  var reopened = Claim { ..saved, finding: none }
+  starts_waiting = reopened.is_waiting() and not saved.is_waiting()
+  if starts_waiting and edit reopened.consulted is :unlisted(person) { person.waiting_since = now }
+  db.claims.put(id, Private(user.id, reopened))
+  if starts_waiting { join_queue(db, user) }
+}
+
+// Call this once a claim that wasn't waiting has been saved as waiting. A refusal undoes that.
+fn join_queue(db: State, user: User) {
+  if db.count_untraced(user.id) > max_untraced {
+    fail calls.invalid(
+      "You have {max_untraced} claims waiting to be traced. Close one, or wait for an answer."
+    )
+  }
 }
 
 pub fn card(db: State, user: User, id: Str) -> ClaimCard {
@@ -145,6 +164,7 @@ pub fn card(db: State, user: User, id: Str) -> ClaimCard {
   ClaimCard {
     saved: SavedClaim(id, saved),
     consulted: first_source(db, saved.consulted),
+    checker_id,
     checker: account.name_of(db, checker_id),
     is_mine: checker_id == user.id,
     has_requests: db.has_requests(id),

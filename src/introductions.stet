@@ -91,8 +91,10 @@ export query waiting(user: User, db: State) -> List<RequestCard> {
   with_contacts(db, user, soonest_due_first(plain))
 }
 
+// This includes the claims that are waiting to be traced, which are listed beside the requests.
 export query waiting_count(user: User, db: State) -> Int {
   access.visible_requests(db, user).count(((_, request)) => request.decision is none)
+    + access.waiting_claim_ids(db, user).size
 }
 
 // The latest decisions come first, on page 0.

@@ -1,9 +1,11 @@
 // An editor's answer about a claim's unlisted first source. Each names the revision that the editor
 // was looking at, so nobody is traced on the strength of what they used to be.
 import calls
+import time
 import server/backend { Tx, User }
 import server/private_rows { Private }
 import ./access
+import ./claims { ClaimCard }
 import ./records { Claim, Note, Review, Unlisted }
 import ./roles { Role }
 import ./sources
@@ -16,6 +18,19 @@ spec fn saved_person(db: State, id: Str) -> Unlisted? {
 
 spec fn may_answer(db: State, user: User, id: Str, revision: Str) -> Bool {
   user.role >= Role.editor.rank() and saved_person(db, id)?.revision == revision
+}
+
+// The soonest due come first, and then those that have waited longest.
+export query waiting(user: User, db: State) -> List<ClaimCard> {
+  claim if succeeds {
+    every card in result { card.shows(db, user, card.saved.id) }
+  }
+
+  access.waiting_claim_ids(db, user).map(id => claims.card(db, user, id)).sorted_by(card => {
+    :unlisted(person) = card.consulted else panic("only an unlisted person waits to be traced")
+    due = card.saved.details.due
+    (due is none, due else time.date(Moment.epoch()), person.waiting_since)
+  })
 }
 
 // This also corrects the sources of someone who is already traced.

@@ -1,7 +1,8 @@
 import calls { Edit }
 import tasks
 import test_tabs { css }
-import server/scenarios { TestClient, kill, start }
+import time
+import server/scenarios { TestClient, kill, start, wait }
 import ./account { joined }
 import ./claims { ClaimDetails, add_claim, change_claim }
 import ./experts { make_namesake }
@@ -12,7 +13,9 @@ import ./progress { Stage, stage_seen_by }
 import ./requests { ask_for, grant }
 import ./sample { editor_with_sample, expert_id, source_id }
 import ./suggestions { names_under }
-import ./unlisted { add_whitlock, change_person, close_claim, person_on }
+import ./unlisted {
+  add_whitlock, change_person, close_claim, person_on, seen_claim, whitlock_claim,
+}
 
 with scenarios
 
@@ -194,5 +197,91 @@ test "of two answers and a change at once, no answer lands on a person that its 
       expect statuses[2] == 200 and person_on(ann, id).name == "Dina"
       expect stage_seen_by(ann) == :untraced
     })
+  })
+}
+
+// ## The queue
+
+fn count_of(client: TestClient) -> Int { client.send(Server.introductions.waiting_count()) }
+
+test "waiting claims are under Requests, soonest due first, and a checker sees only their own"
+    with test_tabs {
+  play(() => {
+    (editor, ann, bo) = (editor_with_sample(), joined("ann"), joined("bo"))
+    _ = ask_for(bo, add_claim(bo), "Solheim")
+    entries: [(TestClient, Text, Text)] = [
+      (copy ann, "Reopened", ""),
+      (copy bo, "Changed", ""),
+      (copy ann, "Undated", ""),
+      (copy ann, "Later", "2027-04-01"),
+      (copy ann, "Sooner", "2027-03-09"),
+    ]
+
+    ids = entries.map(((checker, statement, due)) => {
+      wait(1m)
+      details = ClaimDetails { ..whitlock_claim(checker), statement, due: time.Date.parse(due) }
+      checker.send(Server.claims.add(details))
+    })
+
+    close_claim(ann, ids[0])
+    ann.send(Server.claims.reopen(seen_claim(ann, ids[0])))
+    change_part(bo, ids[1], 1)
+
+    (desk, tab) = (editor.open_tab("/requests"), bo.open_tab("/requests"))
+    expect desk.texts(css(".unlisted .statement"))
+      == ["Sooner", "Later", "Changed", "Undated", "Reopened"]
+    expect desk.texts(css(".unlisted .asker"))[1..3] == ["ann@example.com", "bo@example.com"]
+    expect desk.texts(css(".unlisted .note")).first() == "Also quoted a time-use survey."
+    expect desk.texts(css("nav .badge")) == ["6"] and desk.is_visible("Waiting (6)")
+    expect tab.texts(css(".unlisted .statement")) == ["Changed"]
+    expect tab.texts(css("nav .badge")) == ["2"] and tab.count(css(".asker")) == 0
+  })
+}
+
+test "a claim leaves the queue and comes back as it's sent back, changed, closed and reopened" {
+  play(() => {
+    (editor, ann) = (editor_with_sample(), joined("ann"))
+    (id, adler) = (add_whitlock(ann), expert_id(ann, "Adler"))
+    expect count_of(editor) == 1 and count_of(ann) == 1
+    return_claim(editor, id)
+    expect count_of(editor) == 0 and stage_seen_by(ann) == :sent_back
+    change_part(ann, id, 3)
+    expect count_of(editor) == 1
+    close_claim(ann, id)
+    expect count_of(editor) == 0
+    ann.send(Server.claims.reopen(seen_claim(ann, id)))
+    expect count_of(editor) == 1
+    change_claim(ann, id, it => {
+      it = ClaimDetails { ..it, consulted_id: adler, unlisted: none }
+    })
+
+    expect count_of(editor) == 0 and independent_on(ann, id) == ["Ingrid Solheim", "Kwame Boateng"]
+  })
+}
+
+test "with a hundred claims waiting, whatever would make another is refused, and nothing else" {
+  set_time_limit(2m)
+  play(() => {
+    (editor, ann, bo) = (editor_with_sample(), joined("ann"), joined("bo"))
+    (closed, returned, details) = (add_whitlock(ann), add_whitlock(ann), whitlock_claim(ann))
+    close_claim(ann, closed)
+    return_claim(editor, returned)
+    ids = List.filled_by(100, _ => ann.send(Server.claims.add(details)))
+
+    (full, listed) = ("100 claims waiting to be traced", add_claim(ann))
+    expect add_whitlock(ann) fails e and e.message.contains(full)
+    expect ann.send(Server.claims.reopen(seen_claim(ann, closed))) fails e
+      and e.message.contains(full)
+    expect change_part(ann, returned, 0) fails e and e.message.contains(full)
+    expect change_claim(ann, listed, it => { it = details }) fails e and e.message.contains(full)
+    change_part(ann, ids[1], 0)
+    ann.send(Server.claims.reopen(seen_claim(ann, ids[1])))  // It's already open.
+    _ = (ask_for(ann, listed, "Solheim"), add_whitlock(bo))
+
+    trace_with(editor, ids[0], ["Bells", "Diary"])
+    _ = add_whitlock(ann)
+    expect change_part(ann, ids[0], 0) fails e and e.message.contains(full)
+    expect independent_on(ann, ids[0]) == ["Ingrid Solheim"]
+    expect count_of(ann) == 101 and count_of(editor) == 102
   })
 }

@@ -48,12 +48,15 @@ pub data ClaimIndexes {
   checker: store.Index<Text>,
   consulted: store.Index<Text>,
   relies_on: store.Index<Text>,  // an unlisted first source's own sources
+  waiting: store.Index<Text>,    // to be traced, by checker
 }
 
 pub ClaimIndexes is store.Indexes<Text, Private<Claim>> {
   fn add_keys(edit self, _id: Text, stored: Private<Claim>) {
     @checker.add(stored.owner)
-    match stored.read_for_index(@consulted).consulted {
+    saved = stored.read_for_index(@consulted)
+    if saved.is_waiting() { @waiting.add(stored.owner) }
+    match saved.consulted {
       :listed(id) => @consulted.add(id)
       :unlisted(person) => for id in person.relies_on { @relies_on.add(id) }
     }
@@ -147,6 +150,10 @@ pub fn State.experts_named(self, name: Str) -> List<(Text, Expert)> {
 
 pub fn State.count_waiting(self, checker_id: Str) -> Int {
   @requests.count_by(it => it.waiting, checker_id)
+}
+
+pub fn State.count_untraced(self, checker_id: Str) -> Int {
+  @claims.count_by(it => it.waiting, checker_id)
 }
 
 fn State.has_sources(self, ids: [Text]) -> Bool { ids.all(id => @sources.has(id)) }
@@ -256,6 +263,12 @@ pub State is saved_state.Stored {
       request_rules.queue_is_shared(before, after),
     )
     proved require kept_queue
+
+    kept_tracing_queue = tx.keeps_rule(
+      "no claim takes its checker past the limit on those waiting to be traced",
+      claim_rules.queue_is_shared(before, after),
+    )
+    proved require kept_tracing_queue
   }
 
   // These are also tested on the rows that a new release starts with.

@@ -272,3 +272,12 @@ test "no request takes its checker past the limit on waiting ones" {
 
   expect may_ask == (count == 99)
 }
+
+test "no claim takes its checker past the limit on those waiting to be traced" {
+  count = each(99, 100)  // Ann has one waiting already, and one that's traced.
+  may_add = is_allowed("ann", db => {
+    for i in 0..count { db.claims.insert("{i}", resting_on(dana())) }
+  })
+
+  expect may_add == (count == 99)
+}

@@ -25,6 +25,17 @@ pub view ClaimKicker(details: ClaimDetails) {
   </p>
 }
 
+// Says which claim a card in the queue is about.
+pub view ClaimHeading(card: ClaimCard, shows_due: Bool) {
+  <div class="about">
+    <div class="row">
+      <ClaimKicker details={card.saved.details}/>
+      if shows_due { <span class="end"><DueBadge card={card}/></span> }
+    </div>
+    <a class="statement" href="/claims/{card.saved.id}">{card.saved.details.statement}</a>
+  </div>
+}
+
 pub view DueBadge(card: ClaimCard) {
   var today = locale.local_date(Clock.now())
 

@@ -1,16 +1,19 @@
-// The editors' queue of requests. A checker sees just their own.
+// The editors' queue of requests and of claims to trace. A checker sees just their own.
 import widgets/tabs { Panel, Tabs }
 import ../../src/account
 import ../../src/introductions { Account, RequestCard }
-import ./claim_parts { ClaimKicker, DueBadge }
+import ../../src/reviews
+import ./claim_parts { ClaimHeading }
 import ./layout { Shell }
 import ./request_tile { RequestTile }
+import ./waiting_claim_tile { WaitingClaimTile }
 
 type Pile = waiting | decided
 
 view RequestsScreen(edit pile: Pile = :waiting, page: u16 = 0) at "/requests" in Shell {
   live me = await Server.account.me()
   live waiting = await Server.introductions.waiting()
+  live untraced = await Server.reviews.waiting()
   live decided = await Server.introductions.decided(page)
   live accounts = await Server.introductions.accounts()
 
@@ -22,7 +25,7 @@ view RequestsScreen(edit pile: Pile = :waiting, page: u16 = 0) at "/requests" in
         if @me.is_editor {
           "Granting one shows the expert's contact details to that checker alone."
         } else {
-          "The introductions that you've asked for."
+          "The introductions that you've asked for, and your claims that are waiting to be traced."
         }
       </p>
     </hgroup>
@@ -35,11 +38,20 @@ view RequestsScreen(edit pile: Pile = :waiting, page: u16 = 0) at "/requests" in
     on.select={@pile = value}
   >
     view label(choice) {
-      if choice is :waiting { "Waiting ({@waiting.size})" } else { "Decided" }
+      if choice is :waiting { "Waiting ({@waiting.size + @untraced.size})" } else { "Decided" }
     }
   </Tabs>
   <Panel id="piles" class="stack">
     if @pile is :waiting {
+      if not @untraced.is_empty() {
+        <h2>"Waiting to be traced"</h2>
+        <div class="tiles">
+          for card in @untraced key card.saved.id {
+            <WaitingClaimTile card={card} accounts={@accounts}/>
+          }
+        </div>
+        <h2>"Introductions"</h2>
+      }
       <RequestTiles
         cards={@waiting}
         accounts={@accounts}
@@ -67,17 +79,8 @@ view RequestTiles(cards: [RequestCard], accounts: [Account], is_editor: Bool, em
   if cards.is_empty() { <p class="empty">{empty}</p> }
   <div class="tiles">
     for request in cards {
-      saved = request.about.saved
       <RequestTile request={request} accounts={accounts} is_editor={is_editor}>
-        <div class="about">
-          <div class="row">
-            <ClaimKicker details={saved.details}/>
-            if request.decision is none {
-              <span class="end"><DueBadge card={request.about}/></span>
-            }
-          </div>
-          <a class="statement" href="/claims/{saved.id}">{saved.details.statement}</a>
-        </div>
+        <ClaimHeading card={request.about} shows_due={request.decision is none}/>
       </RequestTile>
     }
   </div>
