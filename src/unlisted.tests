@@ -1,12 +1,13 @@
 import calls { Seen }
-import test_tabs { css }
-import server/scenarios { TestClient }
+import test_tabs { BrowserTab, css }
+import server/scenarios { TestClient, becomes_true }
 import ./account { joined }
-import ./claims { ClaimDetails, SavedClaim, change_claim }
+import ./claims { ClaimDetails, SavedClaim, add_claim, change_claim }
 import ./main { play }
 import ./requests { ask_for }
+import ./reviews { trace_with }
 import ./sample { editor_with_sample, expert_id, source_id }
-import ./sources { add_study }
+import ./sources { add_study, pick }
 import ./suggestions { names_under }
 import ./experts
 
@@ -114,5 +115,126 @@ test "a source that an unlisted person relies on stays, and only an editor sees 
     if is_closed { ann.send(Server.claims.reopen(seen_claim(ann, id))) }
     change_person(ann, id, it => { it.relies_on = [] })
     editor.send(deleting)
+  })
+}
+
+// ## The form
+
+const unlisted_switch = "My first source isn't on the list"
+
+fn fill_in_whitlock(checker: TestClient, name: Str = "Dana Whitlock") -> BrowserTab {
+  tab = checker.open_tab("/claims/new")
+  tab.type("The claim", "Later starts raise grades.")
+  tab.click(unlisted_switch)
+  tab.type("Name", name)
+  tab.type("Position (optional)", "School superintendent")
+  pick(tab, "Relies on", "Later Bells study (2019)")
+  tab.type("What else they cited (optional)", "Also quoted a time-use survey.")
+  tab.type("Subject", "Sleep")
+  tab
+}
+
+fn details_at(checker: TestClient, tab: BrowserTab) -> ClaimDetails {
+  id = tab.address().strip_prefix("/claims/") else panic("that's no claim's address")
+  checker.send(Server.claims.one(id)).saved.details
+}
+
+test "a checker enters an unlisted person, and switches to a listed one and back" with test_tabs {
+  play(() => {
+    (_, ann) = (editor_with_sample(), joined("ann"))
+    tab = fill_in_whitlock(ann)
+    expect tab.count(css(".namesakes")) == 0
+    tab.click("Find a second source")
+    expect details_at(ann, tab) == whitlock_claim(ann) and tab.is_visible("Waiting to be traced")
+
+    tab.click("Edit")
+    tab.click(unlisted_switch)
+    tab.type("Expert already consulted", "adler")
+    tab.click(css("[role=option]"))
+    tab.click("Save")
+    expect names_under(tab, "Independent") == ["Ingrid Solheim", "Kwame Boateng"]
+
+    tab.click("Edit")
+    expect tab.value("Expert already consulted").starts_with("Miriam Adler")
+    tab.click(unlisted_switch)
+    tab.type("Name", "Dana")
+    tab.click("Save")
+    expect details_at(ann, tab).unlisted
+      == UnlistedDetails { name: "Dana", position: "", relies_on: [], note: "" }
+  })
+}
+
+test "the form shows a listed expert of the same name, who may be picked instead" with test_tabs {
+  is_picked = each(false, true)
+  play(() => {
+    (_, ann) = (editor_with_sample(), joined("ann"))
+    tab = fill_in_whitlock(ann, "ingrid  solheim")
+    expect tab.texts(css(".namesakes small")) == ["Chronobiologist, North Cape Institute"]
+    if is_picked {
+      tab.click("Pick Ingrid Solheim (Chronobiologist, North Cape Institute) instead")
+      expect tab.value("Expert already consulted").starts_with("Ingrid Solheim")
+    }
+
+    tab.click("Find a second source")
+    saved = details_at(ann, tab)
+    if is_picked {
+      expect saved.consulted_id == expert_id(ann, "Solheim") and saved.unlisted is none
+    } else {
+      expect saved == whitlock_claim(ann, "ingrid  solheim")
+    }
+  })
+}
+
+test "a form that's refused by the limit keeps what was entered, and saves once there's room"
+    with test_tabs {
+  set_time_limit(2m)
+  play(() => {
+    (editor, ann) = (editor_with_sample(), joined("ann"))
+    details = whitlock_claim(ann, "Another")
+    ids = List.filled_by(100, _ => ann.send(Server.claims.add(details)))
+    tab = fill_in_whitlock(ann)
+    tab.click("Find a second source")
+    expect tab.screen().contains("You have 100 claims waiting to be traced.")
+    trace_with(editor, ids[0], ["Bells"])
+    tab.click("Find a second source")
+    expect details_at(ann, tab) == whitlock_claim(ann)
+  })
+}
+
+test "a story that's saved from an earlier screen doesn't undo an editor's tracing" with test_tabs {
+  play(() => {
+    (editor, ann) = (editor_with_sample(), joined("ann"))
+    id = add_whitlock(ann)
+    tab = ann.open_tab("/claims/{id}/edit")
+    tab.type("Story (optional)", "May issue")
+    trace_with(editor, id, ["Bells", "Diary"])
+    expect becomes_true(15s, () => tab.screen().contains("National Time Diary Survey"))
+    tab.click("Save")  // As in any form, the first press only says that the claim has changed.
+    tab.click("Save")
+    expect details_at(ann, tab).story == "May issue"
+    expect names_under(tab, "Independent") == ["Ingrid Solheim"]
+  })
+}
+
+test "a change to the person is dropped, and the story kept, if a request comes first"
+    with test_tabs {
+  (was_listed, name, is_switched) = (each(false, true), each("Dina", ""), each(false, true))
+  play(() => {
+    (editor, ann) = (editor_with_sample(), joined("ann"))
+    id = if was_listed { add_claim(ann) } else { add_whitlock(ann) }
+    if not was_listed { trace_with(editor, id, ["Bells"]) }
+    before = ann.send(Server.claims.one(id))
+    tab = ann.open_tab("/claims/{id}/edit")
+    if was_listed { tab.click(unlisted_switch) }
+    tab.type("Name", name)
+    if is_switched { tab.click(unlisted_switch) }
+    tab.type("Story (optional)", "May issue")
+    _ = ask_for(ann, id, "Solheim")
+    expect becomes_true(15s, () => not tab.is_visible("The claim"))
+
+    tab.click("Save")
+    expect details_at(ann, tab) == ClaimDetails { ..before.saved.details, story: "May issue" }
+    expect ann.send(Server.claims.one(id)).consulted == before.consulted
+    expect tab.screen().contains("wasn't kept") == not (was_listed and is_switched)
   })
 }

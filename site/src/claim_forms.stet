@@ -2,12 +2,14 @@
 import editing { Draft }
 import locale
 import router
-import widgets/combobox { Option, SelectField }
+import widgets/combobox { SelectField }
 import widgets/toasts
 import ../../src/claims { ClaimDetails }
 import ../../src/experts { ExpertCard }
+import ./expert_parts { Byline }
 import ./layout { Field, LeaveWarning, Shell }
-import ./picking { best_matches, expert_option }
+import ./picking { best_matches, expert_option, named }
+import ./source_parts { SourcePicker }
 
 view NewClaimScreen() at "/claims/new" in Shell {
   live everyone = await Server.experts.list()
@@ -27,6 +29,7 @@ view NewClaimScreen() at "/claims/new" in Shell {
     edits={edit @draft}
     key={1}
     on.submit={
+      drop_hidden_expert(edit @draft)
       id = await Server.claims.add(form)
       router.replace("/claims/{id}")
     }
@@ -53,12 +56,16 @@ view EditClaimScreen(id: Text) at "/claims/{id}/edit" in Shell {
     var dropped: List<Text> = []
     if @draft.statement.value() != saved.statement { dropped.push("the wording") }
     if @draft.subject.value() != saved.subject { dropped.push("the subject") }
-    if @draft.consulted_id.value() != saved.consulted_id { dropped.push("the first expert") }
+    if @draft.consulted_id.value() != saved.consulted_id or @draft.unlisted.value() != saved.unlisted {
+      dropped.push("the first expert")
+    }
+
     if dropped.is_empty() { return }
 
     @draft.statement.set(saved.statement)
     @draft.subject.set(saved.subject)
     @draft.consulted_id.set(saved.consulted_id)
+    @draft.unlisted.set(saved.unlisted)
     parts = locale.list(dropped)
     toasts.show(
       "Your change to {parts} wasn't kept, since an editor has been asked about this claim.",
@@ -76,6 +83,7 @@ view EditClaimScreen(id: Text) at "/claims/{id}/edit" in Shell {
     edits={edit @draft}
     key={id}
     on.submit={
+      drop_hidden_expert(edit @draft)
       drop_fixed_changes()
       await Server.claims.update(id, form) catch refusal {
         if refusal.code != "question-fixed" { fail refusal }
@@ -92,12 +100,7 @@ view EditClaimScreen(id: Text) at "/claims/{id}/edit" in Shell {
         "An editor has been asked about this claim, so only its story and date can change."
       </p>
     } else {
-      <QuestionFields
-        draft={edit @draft}
-        everyone={@everyone}
-        subjects={@subjects}
-        saved={if @card.consulted is :listed(expert) { expert_option(expert) } else { none }}
-      />
+      <QuestionFields draft={edit @draft} everyone={@everyone} subjects={@subjects}/>
     }
     <StoryFields draft={edit @draft}/>
     <footer>
@@ -107,29 +110,23 @@ view EditClaimScreen(id: Text) at "/claims/{id}/edit" in Shell {
   </form>
 }
 
-view QuestionFields(
-  edit draft: Draft<ClaimDetails>,
-  everyone: [ExpertCard],
-  subjects: [Text],
-  saved: Option? = none,
-) {
-  var search = ""
-  live matches = best_matches(everyone.map(expert => expert_option(expert)), @search)
+// Either kind of first source keeps what was entered for it, in case the checker switches back. So
+// call this before a save.
+fn drop_hidden_expert(edit draft: Draft<ClaimDetails>) {
+  if draft.unlisted.is_on() { draft.consulted_id.set(none) }
+}
 
+view QuestionFields(edit draft: Draft<ClaimDetails>, everyone: [ExpertCard], subjects: [Text]) {
   <label>"The claim" <textarea value={edit @draft.statement} required autofocus></textarea></label>
   <label>
-    "Expert already consulted"
-    <SelectField
-      aria-label="Expert already consulted"
-      placeholder="Search by name or position"
-      value={edit @draft.consulted_id}
-      options={@matches}
-      saved={saved}
-      on.search={@search = value}
-      required
-    />
-    <small>"If they aren't listed, ask an editor to record them and their sources."</small>
+    <input type="checkbox" role="switch" checked={edit @draft.unlisted}/>
+    "My first source isn't on the list"
   </label>
+  if @draft.unlisted.is_on() {
+    <UnlistedFields draft={edit @draft} everyone={everyone}/>
+  } else {
+    <ListedField draft={edit @draft} everyone={everyone}/>
+  }
   <label>
     "Subject"
     <select value={edit @draft.subject} required>
@@ -142,6 +139,64 @@ view QuestionFields(
       }
     </select>
   </label>
+}
+
+view ListedField(edit draft: Draft<ClaimDetails>, everyone: [ExpertCard]) {
+  var search = ""
+  live options = everyone.map(expert => expert_option(expert))
+  live matches = best_matches(@options, @search)
+
+  <label>
+    "Expert already consulted"
+    <SelectField
+      aria-label="Expert already consulted"
+      placeholder="Search by name or position"
+      value={edit @draft.consulted_id}
+      options={@matches}
+      saved={@options.first_where(it => it.value == @draft.consulted_id.value())}
+      on.search={@search = value}
+      required
+    />
+  </label>
+}
+
+view UnlistedFields(edit draft: Draft<ClaimDetails>, everyone: [ExpertCard]) {
+  live namesakes = named(everyone, @draft.unlisted.name.text())
+
+  <div class="card stack">
+    <hgroup>
+      <h2>"The person already consulted"</h2>
+      <p>
+        "Only you and the editors will see this. An editor has to trace their sources before you can ask for an introduction, and again after any change."
+      </p>
+    </hgroup>
+    <Field label="Name" value={edit @draft.unlisted.name} required autocomplete="off"/>
+    if not @namesakes.is_empty() {
+      <div class="card stack namesakes">
+        <p>"Is it someone who is already listed under this name?"</p>
+        for expert in @namesakes {
+          <div>
+            <Byline expert={expert}/>
+            <button
+              type="button"
+              aria-label="Pick {expert_option(expert).label} instead"
+              on.click={
+                @draft.unlisted.switch(false)
+                @draft.consulted_id.set(expert.id)
+              }
+            >
+              "Pick instead"
+            </button>
+          </div>
+        }
+      </div>
+    }
+    <Field label="Position (optional)" value={edit @draft.unlisted.position} autocomplete="off"/>
+    <SourcePicker ids={edit @draft.unlisted.relies_on}/>
+    <label>
+      "What else they cited (optional)" <textarea value={edit @draft.unlisted.note}></textarea>
+    </label>
+  </div>
 }
 
 view StoryFields(edit draft: Draft<ClaimDetails>) {

@@ -7,7 +7,7 @@ import ../../src/account
 import ../../src/experts { ContactDetails, ExpertCard, ExpertDetails }
 import ./expert_parts { Byline }
 import ./layout { Field, LeaveWarning, Shell }
-import ./picking { best_matches, expert_option }
+import ./picking { best_matches, expert_option, named }
 import ./source_dialogs { NewSourceDialog }
 import ./source_parts { SourcePicker }
 
@@ -126,10 +126,6 @@ view NamesakeQuestion(namesakes: [ExpertCard]) {
       </div>
     }
   </div>
-}
-
-fn named(experts: [ExpertCard], name: Str) -> List<ExpertCard> {
-  experts.filter(expert => spelling_key(expert.name) == spelling_key(name))
 }
 
 view ContactFields(edit contact: Draft<ContactDetails>) {

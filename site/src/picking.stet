@@ -1,6 +1,7 @@
 // What the fields for picking a source, a subject or an expert offer.
 import text_search
 import widgets/combobox { Option }
+import ../../share/spelling { spelling_key }
 import ../../src/experts { ExpertCard }
 
 const max_options = 50
@@ -23,4 +24,9 @@ pub fn best_matches(options: [Option], search: Str) -> List<Option> {
 pub fn expert_option(expert: ExpertCard) -> Option {
   if expert.position.is_blank() { return Option { value: expert.id, label: expert.name } }
   Option { value: expert.id, label: "{expert.name} ({expert.position})" }
+}
+
+pub fn named(experts: [ExpertCard], name: Str) -> List<ExpertCard> {
+  wanted = spelling_key(name)
+  experts.filter(expert => spelling_key(expert.name) == wanted)
 }
