@@ -41,6 +41,8 @@ a.statement:hover { text-decoration: underline }
 .tile > .actions { max-width: none; margin-top: auto }
 .tile > figure { margin-block: auto }
 .labeled { display: grid; gap: 0.4rem }
+.unlisted .labeled > * { margin-block: 0 }
+.unlisted ~ form { margin-top: 2rem }
 main > .connection { margin-block: 2rem }
 .set-aside { background: var(--muted) }
 

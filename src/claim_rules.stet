@@ -23,9 +23,11 @@ pub fn only_editor_answers(before: State, after: State, user_id: Str, is_editor:
 // The answer that a change gives, if all else that it changes is the person's sources and revision.
 pub fn answer_in(was: Private<Claim>?, now: Private<Claim>?) -> Review? {
   (earlier, later) = (try opened(was), try opened(now))
-  (person, Unlisted { relies_on, revision, review, .. }) = (try earlier.unlisted(), try later.unlisted())
+  (person, Unlisted { relies_on, revision, review, .. }) =
+    (try earlier.unlisted(), try later.unlisted())
   answered = Unlisted { ..person, relies_on, revision, review }
-  is_answer = was?.owner == now?.owner and later == Claim { ..earlier, consulted: :unlisted(answered) }
+  is_answer = was?.owner == now?.owner
+    and later == Claim { ..earlier, consulted: :unlisted(answered) }
   if is_answer { review } else { none }
 }
 

@@ -12,6 +12,7 @@ import ./requests
 import ./sample { editor_with_sample, expert_id }  // so that stet eval has it
 import ./sources { add_study, pick, set_links }
 import ./suggestions
+import ./unlisted { add_whitlock }
 
 // Starts the server and runs a scene.
 pub fn play(scene: fn()) {
@@ -31,7 +32,7 @@ pub fn play(scene: fn()) {
 // Clicks its way from the first screen, so that Back stays within the page.
 fn open_form(clicks: Str) -> BrowserTab {
   editor = editor_with_sample()
-  _ = add_claim(editor, "Naps help.")
+  _ = (add_claim(editor, "Naps help."), add_whitlock(editor))
   tab = editor.open_tab("/")
   for target in clicks.split_text(" > ") { tab.click(target) }
   tab
@@ -41,6 +42,7 @@ test "Back doesn't throw away what has been chosen in a form" with scenarios, te
   clicks = each(
     "Check a claim",
     "Naps help. > Edit",
+    "Later starts raise grades. > Trace them",
     "Experts > Add an expert",
     "Experts > Miriam Adler > Edit",
     "Sources > Add a source",

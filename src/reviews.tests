@@ -1,8 +1,8 @@
-import calls { Edit }
+import calls { Edit, Seen }
 import tasks
 import test_tabs { css }
 import time
-import server/scenarios { TestClient, kill, start, wait }
+import server/scenarios { TestClient, becomes_true, kill, start, wait }
 import ./account { joined }
 import ./claims { ClaimDetails, add_claim, change_claim }
 import ./experts { make_namesake }
@@ -12,6 +12,7 @@ import ./people { invited }
 import ./progress { Stage, stage_seen_by }
 import ./requests { ask_for, grant }
 import ./sample { editor_with_sample, expert_id, source_id }
+import ./sources { pick }
 import ./suggestions { names_under }
 import ./unlisted {
   add_whitlock, change_person, close_claim, person_on, seen_claim, whitlock_claim,
@@ -283,5 +284,132 @@ test "with a hundred claims waiting, whatever would make another is refused, and
     expect change_part(ann, ids[0], 0) fails e and e.message.contains(full)
     expect independent_on(ann, ids[0]) == ["Ingrid Solheim"]
     expect count_of(ann) == 101 and count_of(editor) == 102
+  })
+}
+
+// ## The editor's screen
+
+const open_whitlock = "Trace Dana Whitlock, or send the claim back"
+
+test "an editor traces a person from the queue, and later corrects their sources" with test_tabs {
+  play(() => {
+    (editor, ann) = (editor_with_sample(), joined("ann"))
+    id = add_whitlock(ann)
+    own = ann.open_tab("/requests")
+    expect own.is_visible("Dana Whitlock") and not own.is_visible(open_whitlock)
+    own.visit("/claims/{id}/trace")
+    expect own.is_visible("Only an editor can do that.")
+
+    desk = editor.open_tab("/requests")
+    desk.click(open_whitlock)
+    expect desk.is_visible("Also quoted a time-use survey.")
+    desk.press_in("Relies on", "backspace")
+    desk.click("Confirm sources")
+    expect desk.is_visible("Confirm at least one source that they rely on.")
+    for name in ["Later Bells study (2019)", "National Time Diary Survey"] {
+      pick(desk, "Relies on", name)
+    }
+
+    desk.click("Confirm sources")
+    expect names_under(desk, "Independent") == ["Ingrid Solheim"]
+    expect desk.count(css("nav .badge")) == 0
+
+    wait(2h)
+    tab = ann.open_tab("/claims/{id}")
+    expect tab.texts(css(".unlisted .remark")) == ["Admin traced them · 2 hours ago"]
+    expect not tab.is_visible("Correct their sources")
+    tab.click("Compare sources")
+    expect tab.is_visible("Independent. Their recorded sources never meet.")
+
+    grant(editor, ask_for(ann, id, "Solheim"))
+    close_claim(ann, id)
+    desk.reload()
+    desk.click("Correct their sources")
+    expect not desk.is_visible("Send back")
+    pick(desk, "Relies on", "Polar Chronobiology Lab")
+    desk.click("Confirm sources")
+    expect desk.count(css(".standing.broken")) == 1 and stage_seen_by(ann) == :undermined
+  })
+}
+
+test "an editor sends a claim back with a reason, which the checker reads" with test_tabs {
+  has_picked = each(false, true)
+  play(() => {
+    (editor, ann) = (editor_with_sample(), joined("ann"))
+    id = add_whitlock(ann)
+    desk = editor.open_tab("/claims/{id}")
+    desk.click("Trace them")
+    if has_picked { pick(desk, "Relies on", "National Time Diary Survey") }
+    desk.click("Send back")
+    expect desk.is_visible("Tell the checker why.")
+    desk.type("Reason", "Which survey?")
+    desk.click("Send back")
+    expect desk.address() == "/claims/{id}" and desk.count(css("nav .badge")) == 0
+
+    tab = ann.open_tab("/")
+    expect tab.texts(css(".claims .badge")) == ["Sent back"]
+    tab.click("Later starts raise grades.")
+    expect tab.texts(css(".unlisted .badge")) == ["Sent back"] and tab.is_visible("Which survey?")
+    expect tab.has_text(css(".unlisted .remark"), "Admin sent it back")
+    expect tab.texts(css(".unlisted li")) == ["Later Bells study (2019)"]
+  })
+}
+
+test "a screen that was opened before a change saves nothing, until the editor starts again"
+    with test_tabs {
+  has_heard = each(false, true)
+  play(() => {
+    (editor, ann) = (editor_with_sample(), joined("ann"))
+    id = add_whitlock(ann)
+    trace_with(editor, id, ["Bells", "Diary"])
+    change_claim(ann, id, it => { it.story = "May issue" })
+    expect independent_on(ann, id) == ["Ingrid Solheim"]
+    desk = editor.open_tab("/claims/{id}")
+    desk.click("Correct their sources")
+    pick(desk, "Relies on", "Forty Meadows field count")
+
+    change_part(ann, id, 2)
+    expect ann.send(Server.suggestions.for_claim(id)).untraced.map(it => it.name)
+      == ["Hannah Lowe", "Ingrid Solheim", "Kwame Boateng"]
+    if has_heard {
+      expect becomes_true(15s, () => desk.is_visible("Start again"))
+    }
+
+    for _ in 0..2 {
+      desk.click("Confirm sources")
+      expect desk.screen().contains("Nothing was saved.") and stage_seen_by(ann) == :untraced
+    }
+
+    desk.click("Start again")
+    desk.click("Confirm sources")
+    expect desk.texts(css(".unlisted li")) == ["Later Bells study (2019)"]
+    expect stage_seen_by(ann) == :searching
+  })
+}
+
+test "a source that's recorded while tracing joins the list, and stays until its claim goes"
+    with test_tabs {
+  play(() => {
+    (editor, ann, bo) = (editor_with_sample(), joined("ann"), joined("bo"))
+    id = add_whitlock(ann)
+    desk = editor.open_tab("/claims/{id}/trace")
+    desk.click("Record a source that isn't listed")
+    desk.type("Title or name", "District attendance audit")
+    desk.click("Add source")
+    desk.click("Confirm sources")
+    expect desk.texts(css(".unlisted li"))
+      == ["Later Bells study (2019)", "District attendance audit"]
+
+    audit = bo.send(Server.sources.profile(source_id(bo, "audit")))
+    expect audit.reached_by.is_empty() and audit.relying_sources.is_empty()
+    expect bo.send(Server.sources.list()).first_where(it => it.id == audit.saved.id)?.relied_on_by
+      == 0
+    deleting = Server.sources.delete(Seen.of(audit.saved))
+    expect editor.send(deleting) fails e and e.message.contains("still relied on")
+    desk.click("District attendance audit")
+    expect desk.texts(css(".claims a")) == ["Later starts raise grades."]
+
+    ann.send(Server.claims.delete(seen_claim(ann, id)))
+    editor.send(deleting)
   })
 }

@@ -17,6 +17,7 @@ import ./reset_screens
 import ./sign_in { Welcome }
 import ./source_screen
 import ./sources_screen
+import ./trace_screen
 
 // The page's settings, which an ordinary app leaves as they are.
 const config = site.Config {}

@@ -56,7 +56,8 @@ view EditClaimScreen(id: Text) at "/claims/{id}/edit" in Shell {
     var dropped: List<Text> = []
     if @draft.statement.value() != saved.statement { dropped.push("the wording") }
     if @draft.subject.value() != saved.subject { dropped.push("the subject") }
-    if @draft.consulted_id.value() != saved.consulted_id or @draft.unlisted.value() != saved.unlisted {
+    if @draft.consulted_id.value() != saved.consulted_id
+        or @draft.unlisted.value() != saved.unlisted {
       dropped.push("the first expert")
     }
 

@@ -46,7 +46,9 @@ view ClaimScreen(id: Text) at "/claims/{id}" in Shell {
     </span>
   </div>
   if @card.saved.finding is some(finding) { <FindingBanner finding={finding}/> }
-  if @card.consulted is :unlisted(person) { <UnlistedPanel card={@card} person={person}/> }
+  if @card.consulted is :unlisted(person) {
+    <UnlistedPanel card={@card} person={person} is_editor={@me.is_editor}/>
+  }
   if not @requests.is_empty() {
     <section>
       <h2>"Introductions"</h2>
@@ -60,16 +62,26 @@ view ClaimScreen(id: Text) at "/claims/{id}" in Shell {
   <SuggestionLists card={@card} found={@found} asked_ids={@asked_ids}/>
 }
 
-view UnlistedPanel(card: ClaimCard, person: UnlistedCard) {
+view UnlistedPanel(card: ClaimCard, person: UnlistedCard, is_editor: Bool) {
   <article class="card tile unlisted" aria-label="Unlisted first source">
     <div class="row">
       <TracingBadge person={person} is_open={card.saved.finding is none}/>
       <span class="muted">
         "Not on the list. Only this claim's checker and the editors see this person."
       </span>
+      if is_editor {
+        <a class="button end" href="/claims/{card.saved.id}/trace">
+          if person.review?.ruling == :traced { "Correct their sources" } else { "Trace them" }
+        </a>
+      }
     </div>
     <Citations person={person}/>
     <ReviewRemark person={person}/>
+    if card.is_mine and card.saved.finding is none and person.review?.ruling == :sent_back {
+      <p class="muted">
+        "Edit what you entered about them, and the claim goes to the editors again."
+      </p>
+    }
   </article>
 }
 

@@ -8,7 +8,7 @@ import ../../src/experts { ContactDetails, ExpertCard, ExpertDetails }
 import ./expert_parts { Byline }
 import ./layout { Field, LeaveWarning, Shell }
 import ./picking { best_matches, expert_option, named }
-import ./source_dialogs { NewSourceDialog }
+import ./source_dialogs { SourceAdder }
 import ./source_parts { SourcePicker }
 
 view NewExpertScreen() at "/experts/new" in Shell {
@@ -179,15 +179,4 @@ fn subject_options(listed: [Text], typed: Str) -> List<Option> {
 
 fn as_options(texts: [Text]) -> List<Option> {
   texts.map(text => Option { value: text, label: text })
-}
-
-// Records a new source and adds it to `ids`, so that the editor needn't leave the expert's form.
-view SourceAdder(edit ids: Draft<List<Text>>, on.close) {
-  <NewSourceDialog
-    on.add={
-      @ids.push(Draft.of(value))
-      on.close()
-    }
-    on.close={on.close()}
-  />
 }

@@ -47,7 +47,7 @@ view RequestsScreen(edit pile: Pile = :waiting, page: u16 = 0) at "/requests" in
         <h2>"Waiting to be traced"</h2>
         <div class="tiles">
           for card in @untraced key card.saved.id {
-            <WaitingClaimTile card={card} accounts={@accounts}/>
+            <WaitingClaimTile card={card} accounts={@accounts} is_editor={@me.is_editor}/>
           }
         </div>
         <h2>"Introductions"</h2>

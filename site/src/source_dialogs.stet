@@ -30,6 +30,17 @@ pub view NewSourceDialog(on.add: Text, on.close) {
   </AlertDialog>
 }
 
+// Records a new source and adds it to `ids`, so that the editor needn't leave their form.
+pub view SourceAdder(edit ids: Draft<List<Text>>, on.close) {
+  <NewSourceDialog
+    on.add={
+      @ids.push(Draft.of(value))
+      on.close()
+    }
+    on.close={on.close()}
+  />
+}
+
 pub view EditSourceDialog(saved: SavedSource, on.close) {
   var draft = Draft.of(saved.source)
 

@@ -16,7 +16,8 @@ view SourceScreen(id: Text) at "/sources/{id}" in Shell {
   live profile = await Server.sources.profile(id)
   live holders = await Server.claims.holding(id)
   live source = @profile.saved.source
-  live is_unused = @profile.relying_sources.is_empty() and @profile.reached_by.is_empty() and @holders.is_empty()
+  live is_unused =
+    @profile.relying_sources.is_empty() and @profile.reached_by.is_empty() and @holders.is_empty()
 
   <title>{@source.name}</title>
   <header>
@@ -64,7 +65,9 @@ view HoldingClaims(cards: [ClaimCard]) {
   <section>
     <hgroup>
       <h2>"Claims that hold it"</h2>
-      <p>"Their unlisted first sources rely on it, so it can't be deleted. Only editors see this."</p>
+      <p>
+        "Their unlisted first sources rely on it, so it can't be deleted. Only editors see this."
+      </p>
     </hgroup>
     <ul class="list claims">
       for card in cards key card.saved.id {

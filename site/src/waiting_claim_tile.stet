@@ -5,7 +5,7 @@ import ./claim_parts { ClaimHeading, Remark }
 import ./unlisted_parts { Citations, UnlistedByline }
 
 // Only an editor is sent any `accounts`.
-pub view WaitingClaimTile(card: ClaimCard, accounts: [Account]) {
+pub view WaitingClaimTile(card: ClaimCard, accounts: [Account], is_editor: Bool) {
   :unlisted(person) = card.consulted else return
 
   <article class="card tile unlisted">
@@ -19,5 +19,16 @@ pub view WaitingClaimTile(card: ClaimCard, accounts: [Account]) {
       at={person.waiting_since}
       note=""
     />
+    if is_editor {
+      <div class="row actions">
+        <a
+          class="button primary end"
+          href="/claims/{card.saved.id}/trace"
+          aria-label="Trace {person.name}, or send the claim back"
+        >
+          "Trace or send back"
+        </a>
+      </div>
+    }
   </article>
 }

@@ -1,0 +1,98 @@
+// The screen on which an editor traces a claim's unlisted first source, or sends the claim back.
+import editing { Draft }
+import router
+import ../../src/account
+import ../../src/reviews
+import ../../src/unlisted { UnlistedCard }
+import ./claim_parts { ClaimHeading }
+import ./layout { LeaveWarning, Shell }
+import ./source_dialogs { SourceAdder }
+import ./source_parts { SourcePicker }
+import ./unlisted_parts { Citations, ReviewRemark, UnlistedByline }
+import ../../src/claims
+
+view TraceScreen(id: Text) at "/claims/{id}/trace" in Shell {
+  live me = await Server.account.me()
+  live card = await Server.claims.one(id)
+  live is_open = @card.saved.finding is none
+
+  // This doesn't follow the claim, since an answer has to be about what the editor has read.
+  var opened = @card.consulted
+
+  <title>"Trace a first source"</title>
+  <h1>"Trace a first source"</h1>
+  if not @me.is_editor {
+    <p>"Only an editor can do that."</p>
+    return
+  }
+  if @opened is :listed(_) {
+    <p>"The first source of " <a href="/claims/{id}">"this claim"</a> " is on the list."</p>
+  }
+
+  :unlisted(person) = @opened else return
+
+  if not (@card.consulted is :unlisted(current) and current.revision == person.revision) {
+    <div class="alert warning short-form" role="status">
+      <span>"This person has been changed or answered for since you opened this screen."</span>
+      <button class="end" on.click={@opened = @card.consulted}>"Start again"</button>
+    </div>
+  }
+  <article class="card tile unlisted short-form">
+    <ClaimHeading card={@card} shows_due={@is_open}/>
+    <UnlistedByline person={person}/>
+    <Citations person={person}/>
+    <ReviewRemark person={person}/>
+  </article>
+  <Answers key={person.revision} id={id} person={person} is_open={@is_open}/>
+}
+
+view Answers(id: Text, person: UnlistedCard, is_open: Bool) {
+  var draft = Draft<List<Text>>.blank()
+    .preset((edit ids) => ids.set(person.relies_on.map(source => source.id)))
+  var is_adding_source = false
+
+  <LeaveWarning form_id="trace-form"/>
+  <form
+    id="trace-form"
+    class="short-form"
+    edits={edit @draft}
+    key={person.revision}
+    on.submit={
+      await Server.reviews.trace(id, person.revision, form)
+      router.push("/claims/{id}")
+    }
+  >
+    <hgroup>
+      <h2>"Confirm their sources"</h2>
+      <p>
+        "A source that you record joins the list that every checker sees, so don't name them in it."
+      </p>
+    </hgroup>
+    <div class="picker">
+      <SourcePicker ids={edit @draft}/>
+      <button type="button" class="link" on.click={@is_adding_source = true}>
+        "Record a source that isn't listed"
+      </button>
+    </div>
+    <footer>
+      <button type="button" on.click={router.push("/claims/{id}")}>"Cancel"</button>
+      <button class="primary">"Confirm sources"</button>
+    </footer>
+  </form>
+  if @is_adding_source {
+    <SourceAdder ids={edit @draft} on.close={@is_adding_source = false}/>
+  }
+  if is_open and person.review is none {
+    <form
+      class="short-form"
+      on.submit={
+        await Server.reviews.send_back(id, person.revision, form)
+        router.push("/claims/{id}")
+      }
+    >
+      <h2>"Or send the claim back"</h2>
+      <label>"Reason" <textarea name="reason"></textarea></label>
+      <footer><button>"Send back"</button></footer>
+    </form>
+  }
+}
