@@ -105,6 +105,22 @@ pub fn visible_claim(db: State, user: User, id: Str) -> (Text, Claim) {
   fail calls.not_found("There's no such claim.")
 }
 
+// Mail has no signed-in user, so this goes by the recipient's account.
+pub fn claim_for_mail(db: State, member: Member, id: Str) -> (Text, Claim)? {
+  claim if result is some((checker_id, saved)) {
+    db.claims.row(id)?.owner == checker_id
+      and saved_claim(db, id) == saved
+      and not member.disabled
+      and (checker_id == member.id or member.role >= Role.editor.rank())
+  }
+
+  stored = try db.claims.get(id)
+  if member.disabled { return none }
+  reader =
+    private_rows.read_as(if member.role >= Role.editor.rank() { stored.owner } else { member.id })
+  (stored.owner, try stored.read(reader))
+}
+
 pub fn own_claim(db: State, user: User, id: Str) -> Claim {
   (checker_id, saved) = visible_claim(db, user, id)
   if checker_id != user.id {

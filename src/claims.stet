@@ -8,6 +8,7 @@ import ./account
 import ./claim_rules { max_untraced }
 import ./experts { ExpertCard }
 import ./records { Claim, Finding, Note, Outcome, Person, Statement, Story, Subject, Unlisted }
+import ./request_mail
 import ./state { State }
 import ./unlisted { UnlistedCard, UnlistedDetails }
 
@@ -78,7 +79,7 @@ export mutation add(
   id = tx.new_id()
   entered = checked(db, edit tx, details)
   db.claims.insert(id, Private(user.id, entered))
-  if entered.is_waiting() { join_queue(db, user) }
+  if entered.is_waiting() { join_queue(db, edit tx, user, id) }
   id
 }
 
@@ -100,7 +101,7 @@ export mutation update(
 
   if edited.due != saved.due { check_not_past(edited.due, now) }
   db.claims.put(id, Private(user.id, edited))
-  if edited.is_waiting() and not saved.is_waiting() { join_queue(db, user) }
+  if edited.is_waiting() and not saved.is_waiting() { join_queue(db, edit tx, user, id) }
   ClaimDetails(edited)
 }
 
@@ -137,24 +138,29 @@ export mutation close(
   db.claims.put(id, Private(user.id, Claim { ..saved, finding: Finding { outcome, note } }))
 }
 
-export mutation reopen(user: User, now: Now, edit db: State, seen: Seen<SavedClaim>) {
+export mutation reopen(user: User, edit db: State, edit tx: Tx, seen: Seen<SavedClaim>) {
   id = seen.value.id
   saved = access.own_claim(db, user, id)
   seen.check_unchanged(SavedClaim(id, saved))
   var reopened = Claim { ..saved, finding: none }
   starts_waiting = reopened.is_waiting() and not saved.is_waiting()
-  if starts_waiting and edit reopened.consulted is :unlisted(person) { person.waiting_since = now }
+  if starts_waiting and edit reopened.consulted is :unlisted(person) {
+    person.waiting_since = tx.now
+  }
+
   db.claims.put(id, Private(user.id, reopened))
-  if starts_waiting { join_queue(db, user) }
+  if starts_waiting { join_queue(db, edit tx, user, id) }
 }
 
 // Call this once a claim that wasn't waiting has been saved as waiting. A refusal undoes that.
-fn join_queue(db: State, user: User) {
+fn join_queue(db: State, edit tx: Tx, user: User, id: Str) {
   if db.count_untraced(user.id) > max_untraced {
     fail calls.invalid(
       "You have {max_untraced} claims waiting to be traced. Close one, or wait for an answer."
     )
   }
+
+  request_mail.tell_editors(edit tx, :waiting(tx.now), id)
 }
 
 pub fn card(db: State, user: User, id: Str) -> ClaimCard {

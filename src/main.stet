@@ -17,11 +17,13 @@ import ./experts
 import ./introductions
 import ./people
 import ./privacy
+import ./request_mail
 import ./routes
 import ./state { database }
 
 // No other code can look inside a private row, so no query can get round these functions.
 claim never uses private_rows.read_as except [
+  access.claim_for_mail,
   access.contact,
   access.visible_claim,
   state.State.rules,
@@ -31,6 +33,9 @@ claim never uses private_rows.read_as except [
 // An index can look inside a private row too, and any query can search an index. So search
 // these only from access.stet, or for a rule.
 claim never uses private_rows.Private.read_for_index except [state.ClaimIndexes.add_keys]
+
+// A query could pass this an editor's account in place of its user's.
+claim never uses access.claim_for_mail except [request_mail.send_notices]
 
 // Contact details leave only by these exports, and each has a claim about whose it sends, and when.
 claim never uses access.contact except [

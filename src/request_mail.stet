@@ -1,5 +1,5 @@
-// Tells the editors of each request, and its checker of the answer. Mail gets forwarded, so it has
-// only names and a link, and never a claim, a note or contact details.
+// Tells the editors of each request and each claim to trace, and its checker of the answer. Mail
+// gets forwarded, so it never has a claim, a note, contact details or an unlisted person's name.
 import error
 import json { Json }
 import smtp
@@ -16,11 +16,17 @@ import ./request_rules { max_waiting }
 import ./roles { Role }
 import ./state { database, State }
 
-type Occasion = asked | decided
-Occasion is Json { is_saved = true }
+// The first two are about a request, and the others about a claim. A claim can wait and be answered
+// many times, so those say which time they mean.
+pub type Occasion = asked | decided | waiting(since: Moment) | answered(revision: Text)
+pub Occasion is Json { is_saved = true }
 
-data Notice { occasion: Occasion, request_id: Text, recipient_id: Text }
-Notice is Json { is_saved = true }
+data Notice { occasion: Occasion, about_id: Text, recipient_id: Text }
+
+Notice is Json {
+  is_saved = true
+  about_id as "request_id"
+}
 
 data Notices {}
 
@@ -31,22 +37,22 @@ Notices is jobs.Queue {
 
 data Letter { checker_id: Text, subject: Text, news: Text, link: Href }
 
-// How often one person is mailed about one checker's requests. A withdrawn request doesn't count as
-// waiting, so without this a checker could send mail without end.
+// How often one person is mailed about one checker's requests and claims. What's withdrawn doesn't
+// count as waiting, so without this a checker could send mail without end.
 const letters = rate.Rate { name: "request_letters", n: max_waiting, per: 24h, burst: max_waiting }
 
-pub fn tell_editors(edit tx: Tx, request_id: Str) {
+pub fn tell_editors(edit tx: Tx, occasion: Occasion, about_id: Str) {
   for member in tx.members.list().items {
     is_active_editor =
       member.role >= Role.editor.rank() and not member.disabled and not member.invited
     if is_active_editor {
-      add(edit tx, Notice { occasion: :asked, request_id, recipient_id: member.id })
+      add(edit tx, Notice { occasion, about_id, recipient_id: member.id })
     }
   }
 }
 
-pub fn tell_checker(edit tx: Tx, request_id: Str, checker_id: Str) {
-  add(edit tx, Notice { occasion: :decided, request_id, recipient_id: checker_id })
+pub fn tell_checker(edit tx: Tx, occasion: Occasion, about_id: Str, checker_id: Str) {
+  add(edit tx, Notice { occasion, about_id, recipient_id: checker_id })
 }
 
 // Nobody needs to be told what they've done themselves.
@@ -90,14 +96,32 @@ fn deliver(mailer: Mailer, take message: smtp.Mail) {
 fn compose(db: State, site_url: Href, notice: Notice, recipient: Member) -> Letter? {
   // A notice may have waited for days, so this is about who they are now.
   claim if result is not none {
-    db.requests.row(notice.request_id) is some(request)
+    checker_id = if notice.occasion is :asked | :decided {
+      db.requests.row(notice.about_id)?.checker_id
+    } else {
+      db.claims.row(notice.about_id)?.owner
+    }
+
+    checker_id is not none
       and not recipient.disabled
-      and (recipient.id == request.checker_id or recipient.role >= Role.editor.rank())
+      and (recipient.id == checker_id or recipient.role >= Role.editor.rank())
   }
 
-  request = try db.requests.get(notice.request_id)
+  match notice.occasion {
+    :asked | :decided => request_letter(db, site_url, notice, recipient)
+    :waiting(_) | :answered(_) => tracing_letter(db, site_url, notice, recipient)
+  }
+}
+
+fn request_letter(db: State, site_url: Href, notice: Notice, recipient: Member) -> Letter? {
+  request = try db.requests.get(notice.about_id)
   if not access.may_be_told(recipient, request) { return none }
-  expert = (try db.experts.get(request.expert_id)).name
+  (_, saved) = try access.claim_for_mail(db, recipient, request.claim_id)
+  listed = try db.experts.get(request.expert_id)
+
+  // An expert who has since been given an unlisted person's name may be that person.
+  is_namesake = saved.unlisted() is some(person) and listed.is_named(person.name)
+  expert = if is_namesake { "an expert" } else { listed.name }
   match (notice.occasion, request.decision) {
     (:asked, none) => Letter {
       checker_id: request.checker_id,
@@ -110,6 +134,29 @@ fn compose(db: State, site_url: Href, notice: Notice, recipient: Member) -> Lett
       subject: "Your request was {decision.answer.name}",
       news: "Your request for an introduction to {expert} was {decision.answer.name}.",
       link: "{site_url}/claims/{request.claim_id}",
+    }
+    else => none
+  }
+}
+
+fn tracing_letter(db: State, site_url: Href, notice: Notice, recipient: Member) -> Letter? {
+  (checker_id, saved) = try access.claim_for_mail(db, recipient, notice.about_id)
+  person = try saved.unlisted()
+  match notice.occasion {
+    :waiting(since) if saved.is_waiting() and since == person.waiting_since => Letter {
+      checker_id,
+      subject: "A claim is waiting to be traced",
+      news: "{account.name_of(db, checker_id)} has a claim whose first source needs tracing.",
+      link: "{site_url}/requests",
+    }
+    :answered(revision) if revision == person.revision => {
+      outcome = if person.is_traced() { "first source was traced" } else { "claim was sent back" }
+      Letter {
+        checker_id,
+        subject: "Your {outcome}",
+        news: "An editor has answered, and your {outcome}.",
+        link: "{site_url}/claims/{notice.about_id}",
+      }
     }
     else => none
   }

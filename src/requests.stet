@@ -72,7 +72,7 @@ export mutation ask(
     asked_at: tx.now,
   })
 
-  request_mail.tell_editors(edit tx, id)
+  request_mail.tell_editors(edit tx, :asked, id)
   id
 }
 
@@ -134,7 +134,7 @@ export mutation decide(
 
   decision = Decision { answer, editor_id: user.id, note, decided_at: tx.now }
   db.requests.put(id, Request { ..request, decision })
-  request_mail.tell_checker(edit tx, id, request.checker_id)
+  request_mail.tell_checker(edit tx, :decided, id, request.checker_id)
 }
 
 pub spec fn is_second_source(db: State, consulted: Person, expert_id: Str) -> Bool {
