@@ -13,7 +13,7 @@ import ./requests { ask_for, grant, refuse }
 import ./reviews { return_claim, trace_with }
 import ./sample { editor_with_sample, expert_id, source_id }
 import ./sources { SourceDetails, add_study }
-import ./unlisted { add_whitlock, person_on }
+import ./unlisted { add_whitlock, person_on, whitlock_claim }
 import ./introductions
 
 // This fails if a checker can see or change what's another's, or use what's only for editors. It
@@ -94,6 +94,30 @@ test "no call tells a checker what another is working on, or whom they asked for
         Server.requests.ask(add_claim(ann, "Two"), expert_id(ann, "Boateng"), "two")
       ),
     )
+    try_adding(bo)
+  })
+}
+
+test "nothing tells a checker that another has a claim on someone unlisted" with scenarios {
+  set_time_limit(5m)
+  is_answered = each(false, true)
+  two_worlds.run(play, worlds => {
+    (editor, ann, bo) = (editor_with_sample(), joined("ann"), joined("bo"))
+    added = worlds.secretly(owner: ann, outsiders: [bo, anonymous()], () => {
+      reply = ann.post_call(Server.claims.add(whitlock_claim(ann)))
+      if is_answered {
+        id = reply.text_at("")
+        trace_with(editor, id, ["Bells", "Diary"])
+        grant(editor, ask_for(ann, id, "Solheim"))
+        trace_with(editor, id, ["Bells", "Diary", "Polar"])
+      }
+
+      reply
+    })
+
+    _ = bo.post_call(Server.comparing.for_claim(added.text_at(""), expert_id(bo, "Solheim")))
+    _ = bo.post_call(Server.claims.holding(source_id(bo, "Bells")))
+    _ = add_whitlock(bo)
     try_adding(bo)
   })
 }

@@ -3,16 +3,17 @@ import calls { Seen }
 import test_tabs { BrowserTab, css }
 import server/scenarios { TestClient, kill, start }
 import ./account { joined, signed_in }
-import ./claims { ClaimDetails, add_claim }
+import ./claims { ClaimDetails, add_claim, change_claim }
 import ./experts { add_expert, change_expert }
 import ./people { invited }
 import ./progress { Stage }
-import ./records { Answer }
+import ./records { Answer, Ruling }
 import ./requests
+import ./reviews
 import ./sample { editor_with_sample, expert_id }  // so that stet eval has it
 import ./sources { add_study, pick, set_links }
 import ./suggestions
-import ./unlisted { add_whitlock }
+import ./unlisted { UnlistedDetails, add_whitlock, person_on }
 
 // Starts the server and runs a scene.
 pub fn play(scene: fn()) {
@@ -80,12 +81,16 @@ test "a click beside a dialog doesn't throw away its note" with scenarios, test_
 }
 
 // ## The server against a plain model
-// Expert N relies on source N. Each of two checkers has one claim, and has consulted expert 0.
+// Expert N relies on source N. Each of two checkers has one claim, and has consulted expert 0 to
+// begin with.
 
 type Number = Int where 0 <= it < 3
 type Checker = Int where 0 <= it < 2
 
-// `ask` has the editor's answer if that comes at once, so that a few steps get a long way.
+// An unlisted person, who may have an expert's name, and relies on one source or none.
+data Outsider { namesake: Number?, source: Number? }
+
+// `ask` and `consult` say if the editor answers at once, so that a few steps get a long way.
 type Step =
   | ask(Checker, Number, Answer?)
   | decide_oldest(Answer)
@@ -94,6 +99,8 @@ type Step =
   | toggle_link(Number, Number)
   | toggle_willing(Number)
   | toggle_disabled(Checker)
+  | consult(Checker, Outsider?, is_traced: Bool)
+  | review(Checker, Ruling, Number)
   | crash
 
 type Steps = List<Step> where it.size <= 16
@@ -105,6 +112,8 @@ data Model {
   is_willing: List<Bool> = [true, true, true],
   is_closed: List<Bool> = [false, false],
   is_disabled: List<Bool> = [false, false],
+  outsiders: List<Outsider?> = [none, none],
+  rulings: List<Ruling?> = [none, none],
   requests: List<Asked> = [],
 }
 
@@ -113,11 +122,26 @@ fn Model.reaches(self, from: Int, to: Int) -> Bool {
   from == to or @links.any(((start, via)) => start == from and (via == to or @links.has((via, to))))
 }
 
-fn Model.is_independent(self, expert: Int) -> Bool {
-  not [0, 1, 2].any(source => @reaches(0, source) and @reaches(expert, source))
+type Pile = independent | set_aside | namesake | untraced
+
+fn Model.pile_of(self, checker: Int, expert: Int) -> Pile {
+  first = @outsiders[checker] else Outsider { namesake: none, source: 0 }
+  if first.namesake == expert { return :namesake }
+  own = first.source else return :untraced
+  if [0, 1, 2].any(source => @reaches(own, source) and @reaches(expert, source)) {
+    return :set_aside
+  }
+
+  if @outsiders[checker] is none or @rulings[checker] == :traced { :independent } else { :untraced }
 }
 
-fn Model.is_suggested(self, expert: Int) -> Bool { @is_willing[expert] and @is_independent(expert) }
+fn Model.is_suggested(self, checker: Int, expert: Int) -> Bool {
+  @is_willing[expert] and @pile_of(checker, expert) is :independent
+}
+
+fn Model.is_waiting(self, checker: Int) -> Bool {
+  @outsiders[checker] is not none and @rulings[checker] is none and not @is_closed[checker]
+}
 
 const checker_names: List<Text> = ["ann", "bo"]
 
@@ -159,7 +183,8 @@ fn Desk.take_step(edit self, edit model: Model, step: Step) {
   oldest = model.requests.find_where(it => it.answer is none)
   match step {
     // A disabled checker is signed out.
-    :ask(checker, _, _) | :close_or_reopen(checker) if model.is_disabled[checker] => {}
+    :ask(checker, _, _) | :close_or_reopen(checker) | :consult(checker, _, _)
+      if model.is_disabled[checker] => {}
     :ask(checker, expert, answer) => @ask(edit model, checker, expert, answer)
     :decide_oldest(answer) => if oldest is some(i) { @decide(edit model, i, answer) }
     :withdraw_oldest => if oldest is some(i) and not model.is_disabled[model.requests[i].checker] {
@@ -178,6 +203,13 @@ fn Desk.take_step(edit self, edit model: Model, step: Step) {
       @editor.send(Server.people.set_disabled(@checker_ids[checker], is_disabled))
       if not is_disabled { @checkers[checker] = signed_in(checker_names[checker]) }
     }
+    :consult(checker, outsider, is_traced) => {
+      @consult(edit model, checker, outsider)
+      if is_traced and outsider?.source is some(source) {
+        @review(edit model, checker, :traced, source)
+      }
+    }
+    :review(checker, ruling, source) => @review(edit model, checker, ruling, source)
     :crash => {
       kill()
       start([])
@@ -190,7 +222,7 @@ fn Desk.ask(self, edit model: Model, checker: Int, expert: Int, answer: Answer?)
   is_repeat = model.requests.any(
     it => it.checker == checker and it.expert == expert and it.answer != :refused
   )
-  if is_repeat or model.is_closed[checker] or not model.is_suggested(expert) {
+  if is_repeat or model.is_closed[checker] or not model.is_suggested(checker, expert) {
     expect @checkers[checker].send(asking) fails e and e.kind is :invalid
     return
   }
@@ -202,13 +234,56 @@ fn Desk.ask(self, edit model: Model, checker: Int, expert: Int, answer: Answer?)
 fn Desk.decide(self, edit model: Model, position: Int, answer: Answer) {
   deciding = Server.requests.decide(model.requests[position].id, answer, "Noted.")
   Asked { checker, expert, .. } = model.requests[position]
-  if answer is :granted and (model.is_disabled[checker] or not model.is_suggested(expert)) {
+  if answer is :granted
+      and (model.is_disabled[checker] or not model.is_suggested(checker, expert)) {
     expect @editor.send(deciding) fails e and e.kind is :invalid
     return
   }
 
   @editor.send(deciding)
   model.requests[position].answer = answer
+}
+
+fn Desk.consult(self, edit model: Model, checker: Int, outsider: Outsider?) {
+  person = outsider.map(it => UnlistedDetails {
+    name: if it.namesake is some(number) { " {number}" } else { "Dana" },
+    position: "",
+    relies_on: if it.source is some(number) { [@sources[number]] } else { [] },
+    note: "",
+  })
+
+  is_change = outsider != model.outsiders[checker]
+  is_fixed = model.requests.any(it => it.checker == checker)
+  may_save = not model.is_closed[checker] and not (is_change and is_fixed)
+  change_claim(@checkers[checker], @claims[checker], it => {
+    it.unlisted = person
+    it.consulted_id = if person is none { @experts[0] } else { none }
+  }) catch refusal {
+    expect not may_save and refusal.kind is :invalid
+    return
+  }
+
+  expect may_save
+  if is_change {
+    (model.outsiders[checker], model.rulings[checker]) = (outsider, none)
+  }
+}
+
+fn Desk.review(self, edit model: Model, checker: Int, ruling: Ruling, source: Number) {
+  outsider = model.outsiders[checker] else return
+  (id, revision) = (@claims[checker], person_on(@editor, @claims[checker]).revision)
+  if ruling is :traced {
+    @editor.send(Server.reviews.trace(id, revision, [@sources[source]]))
+    model.outsiders[checker] = Outsider { ..outsider, source }
+  } else if model.is_waiting(checker) {
+    @editor.send(Server.reviews.send_back(id, revision, "Noted."))
+  } else {
+    expect @editor.send(Server.reviews.send_back(id, revision, "Noted.")) fails e
+      and e.kind is :invalid
+    return
+  }
+
+  model.rulings[checker] = ruling
 }
 
 fn Desk.close_or_reopen(self, edit model: Model, checker: Int) {
@@ -244,12 +319,22 @@ fn Desk.compare(self, model: Model, checker: Int) {
     == own.filter(it => it.answer is none).map(it => it.id)
   expect client.send(Server.introductions.decided(0)).cards.map(it => it.id).sorted()
     == own.filter(it => it.answer is not none).map(it => it.id)
-  expect client.send(Server.suggestions.for_claim(claim_id)).independent.map(it => it.id)
-    == [1, 2].filter(expert => model.is_suggested(expert)).map(expert => @experts[expert])
+  expect client.send(Server.introductions.waiting_count())
+    == own.count(it => it.answer is none) + if model.is_waiting(checker) { 1 } else { 0 }
+
+  found = client.send(Server.suggestions.for_claim(claim_id))
+  piles = [found.independent, found.set_aside.map(it => it.expert), found.namesakes, found.untraced]
+  candidates =
+    [0, 1, 2].filter(n => model.is_willing[n] and (n > 0 or model.outsiders[checker] is not none))
+  for i, pile in Pile.all {
+    expect piles[i].map(it => it.id)
+      == candidates.filter(n => model.pile_of(checker, n) == pile).map(n => @experts[n])
+  }
 
   granted = own.filter(it => it.answer == :granted).map(it => it.expert)
   stages = client.send(Server.progress.mine()).map(it => it.stage)
-  expect (stages == [Stage.introduced]) == granted.any(expert => model.is_independent(expert))
+  expect (stages == [Stage.introduced])
+    == granted.any(expert => model.pile_of(checker, expert) is :independent)
   for expert, id in @experts {
     contact = client.send(Server.experts.profile(id)).contact
     if granted.has(expert) and model.is_willing[expert] {
@@ -260,7 +345,8 @@ fn Desk.compare(self, model: Model, checker: Int) {
   }
 }
 
-test "the server agrees with a plain model of requests and grants" (steps: Steps) with scenarios {
+test "the server agrees with a plain model of tracing, requests and grants" (steps: Steps)
+    with scenarios {
   set_time_limit(5m)
   play(() => {
     var desk = Desk(), model = Model {}
@@ -274,6 +360,8 @@ test "the server agrees with a plain model of requests and grants" (steps: Steps
         == model.requests
           .filter(it => it.answer is none)
           .map(it => (it.id, desk.checker_ids[it.checker]))
+      expect desk.editor.send(Server.reviews.waiting()).map(it => it.saved.id).sorted()
+        == [0, 1].filter(n => model.is_waiting(n)).map(n => desk.claims[n])
     }
   })
 }
