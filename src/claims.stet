@@ -9,6 +9,7 @@ import ./claim_rules { max_untraced }
 import ./experts { ExpertCard }
 import ./records { Claim, Finding, Note, Outcome, Person, Statement, Story, Subject, Unlisted }
 import ./request_mail
+import ./roles { Role }
 import ./state { State }
 import ./unlisted { UnlistedCard, UnlistedDetails }
 
@@ -63,7 +64,7 @@ export query one(user: User, db: State, id: Text) -> ClaimCard {
 
 // The claims that keep a source from being deleted, oldest first.
 export query holding(user: User, db: State, source_id: Text) -> List<ClaimCard> {
-  claim if not access.is_editor(user) { succeeds and result.is_empty() }
+  claim if user.role < Role.editor.rank() { succeeds and result.is_empty() }
 
   access.claim_ids_holding(db, user, source_id).map(id => card(db, user, id))
 }
@@ -154,6 +155,7 @@ export mutation reopen(user: User, edit db: State, edit tx: Tx, seen: Seen<Saved
 
 // Call this once a claim that wasn't waiting has been saved as waiting. A refusal undoes that.
 fn join_queue(db: State, edit tx: Tx, user: User, id: Str) {
+  if db.has_requests(id) { panic("a claim that's waiting to be traced has no requests") }
   if db.count_untraced(user.id) > max_untraced {
     fail calls.invalid(
       "You have {max_untraced} claims waiting to be traced. Close one, or wait for an answer."

@@ -5,6 +5,7 @@ import time
 import server/backend { Tx, User }
 import server/private_rows { Private }
 import ./access
+import ./claim_rules
 import ./claims { ClaimCard }
 import ./records { Claim, Note, Review, Unlisted }
 import ./request_mail
@@ -54,6 +55,11 @@ export mutation trace(
       and every source_id: Text { person.relies_on.has(source_id) == relies_on.has(source_id) }
   }
 
+  // It's in the editor's own name, and nothing else in the claim changes.
+  claim if succeeds {
+    claim_rules.answer_in((old db.claims).row(id), db.claims.row(id))?.editor_id == user.id
+  }
+
   (checker_id, saved, person) = as_seen(db, user, id, revision)
   if relies_on.is_empty() {
     fail calls.invalid("Confirm at least one source that they rely on.")
@@ -90,6 +96,7 @@ export mutation send_back(
     fail calls.invalid("This claim isn't waiting to be traced, so it can't be sent back.")
   }
 
+  if db.has_requests(id) { panic("a claim that's waiting to be traced has no requests") }
   if reason.is_blank() { fail calls.invalid("Tell the checker why.", field: "reason") }
   returned = Unlisted {
     ..person,

@@ -53,6 +53,17 @@ pub data ClaimIndexes {
 
 pub ClaimIndexes is store.Indexes<Text, Private<Claim>> {
   fn add_keys(edit self, _id: Text, stored: Private<Claim>) {
+    spec first = stored.read(private_rows.read_as(stored.owner))?.consulted
+    claim every id: Text {
+      @consulted.has(id) == ((old @consulted).has(id) or first == :listed(id))
+    }
+
+    claim every id: Text {
+      @relies_on.has(id)
+        == ((old @relies_on).has(id)
+          or (first is some(:unlisted(person)) and person.relies_on.has(id)))
+    }
+
     @checker.add(stored.owner)
     saved = stored.read_for_index(@consulted)
     if saved.is_waiting() { @waiting.add(stored.owner) }
