@@ -6,7 +6,8 @@ import server/private_rows { Private }
 import ./access
 import ./experts
 import ./introductions
-import ./records { Contact }
+import ./records { Claim, Contact }
+import ./sources
 import ./state { State }
 
 // Any other details that an expert might have had.
@@ -69,4 +70,43 @@ pub fn is_kept_by_decided(
   claim result
 
   is_kept(edit db, user, secret, it => introductions.decided(user, it, page))
+}
+
+// ## Unlisted people
+// A source's row and page count what relies on it, and every checker reads those. So these prove
+// that no claim, and so no unlisted person, makes any difference to them.
+
+fn is_unmoved_by<T: Owned, E: Owned>(
+  edit db: State,
+  id: Text,
+  stored: Private<Claim>,
+  ask: fn(State) -> T fails E,
+) -> ProofOnly<Bool> fails nothing {
+  before = outcome(db, ask)
+  db.claims.put(id, stored)
+  after = outcome(db, ask)
+  proof_only(identical(before, after))
+}
+
+pub fn claims_leave_sources_alone(
+  edit db: State,
+  user: User,
+  id: Text,
+  stored: Private<Claim>,
+) -> ProofOnly<Bool> {
+  claim result
+
+  is_unmoved_by(edit db, id, stored, it => sources.list(user, it))
+}
+
+pub fn claims_leave_a_source_alone(
+  edit db: State,
+  user: User,
+  id: Text,
+  stored: Private<Claim>,
+  source_id: Text,
+) -> ProofOnly<Bool> {
+  claim result
+
+  is_unmoved_by(edit db, id, stored, it => sources.profile(user, it, source_id))
 }
