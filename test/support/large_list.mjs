@@ -79,6 +79,37 @@ async function checkSuggestions() {
   assert.deepEqual(found.set_aside.map(entry => entry.expert.id), inFirstLoop);
   assert.deepEqual(found.independent.map(expert => expert.id), inOtherLoops);
   await checkMap(experts[0], inFirstLoop[0], loops[0]);
+  await checkUnlisted(loops, experts);
+}
+
+async function timed(name, args) {
+  console.time(name);
+  const reply = await call(name, args);
+  console.timeEnd(name);
+  return reply;
+}
+
+// A full queue of people with the longest texts, who each rely on every loop but the first.
+async function checkUnlisted(loops, experts) {
+  const relies_on = loops.slice(1).flat();
+  const unlisted = { name: "n".repeat(160), position: "p".repeat(160), relies_on, note: "x".repeat(2000) };
+  const details = { statement: "Bees hum.", unlisted, subject: "Bees", story: "" };
+  for (let i = 0; i < 100; i++) await call("claims/add", { details });
+  await assert.rejects(call("claims/add", { details }), /100 claims waiting/);
+
+  const queue = await timed("reviews/waiting", {});
+  assert.equal(await timed("introductions/waiting_count", {}), 100);
+  assert.equal((await timed("claims/holding", { source_id: relies_on[0] })).length, 100);
+  assert.equal((await timed("progress/mine", {})).length, 101);
+  const { saved: { id }, consulted } = queue[0];
+  await timed("reviews/trace", { id, revision: consulted.unlisted.revision, relies_on });
+
+  const found = await timed("suggestions/for_claim", { id });
+  const inFirstLoop = experts.filter((_, i) => i % loopCount === 0);
+  assert.deepEqual(found.independent.map(expert => expert.id), inFirstLoop);
+  assert.equal(found.set_aside.length, expertCount - inFirstLoop.length);
+  const { map } = await timed("comparing/for_claim", { id, second_id: experts[0] });
+  assert.equal(map.nodes.length, loopCount * loopSize + 2);
 }
 
 // Two experts in the same loop share all of it, and each has one link into it.
