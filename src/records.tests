@@ -95,3 +95,11 @@ test "the same words are one name and one position, however they were written" (
   expect not expert.is_listed_as("Ada {other}", other)
     and not expert.is_listed_as(other, "Vet {other}")
 }
+
+test "a claim that an earlier build saved is read as it was, with a listed first source" {
+  (due, finding) = (time.Date.parse("2027-05-01"), Finding { outcome: :corrected, note: "Half." })
+  (statement, subject, story) = ("Bees dance.", "Bees", "May issue")
+  saved = ClaimV1 { statement, consulted_id: "ada", subject, story, due, finding }
+  expect Claim.upgrade(saved)
+    == Claim { statement, consulted: :listed("ada"), subject, story, due, finding }
+}

@@ -258,3 +258,8 @@ test "mail about a request doesn't name an expert who may be the unlisted person
     expect since.places_reached("Whitlock").is_empty()
   })
 }
+
+test "a notice that an earlier build left unsent can still be read" {
+  expect json.decode_saved<Notice>(`{"occasion":"asked","request_id":"r","recipient_id":"eve"}`)
+    == Notice { occasion: :asked, about_id: "r", recipient_id: "eve" }
+}

@@ -2,6 +2,7 @@
 import editing { Draft }
 import router
 import ../../src/account
+import ../../src/claims
 import ../../src/reviews
 import ../../src/unlisted { UnlistedCard }
 import ./claim_parts { ClaimHeading }
@@ -9,7 +10,6 @@ import ./layout { LeaveWarning, Shell }
 import ./source_dialogs { SourceAdder }
 import ./source_parts { SourcePicker }
 import ./unlisted_parts { Citations, ReviewRemark, UnlistedByline }
-import ../../src/claims
 
 view TraceScreen(id: Text) at "/claims/{id}/trace" in Shell {
   live me = await Server.account.me()
