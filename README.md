@@ -4,7 +4,11 @@ A magazine's expert finder. It introduces a fact-checker to a second source whos
 
 Editors keep a list of experts, and of the studies and organizations that they rely on. A checker enters a claim and the expert they've already consulted. The app suggests independent experts on that subject, and draws how each of the others is connected. The checker asks for an introduction, and sees the contact details once an editor grants it. NOTES.md has the rules.
 
+The person already consulted needn't be on the list. The checker can enter them on the claim, where only that checker and the editors see them. An editor then traces them, by confirming their sources, and until then nobody is called independent of them.
+
 The app knows experts and sources only by their names. It stops a name that's already listed, but a person under another spelling, or a source under two names ("WHO" and "World Health Organization"), isn't noticed, and can give a false "independent". So can one person whom an editor confirms to be two.
+
+It errs the other way for an unlisted person. A listed expert with the same name is shown as "May be the same person", and can't be asked for on that claim. Nobody can overrule that, so a true namesake is lost as a second source.
 
 ## Starting it
 It's written in Stet, and its tests and `stet run --watch` need Node 22.15 or later. A few tests need Chromium too.
@@ -21,11 +25,12 @@ These are proved of the replies that the page is sent.
 
 **Independence**
 - Two experts are called independent exactly when both have recorded sources, and those don't meet at any depth or through any loop. That holds in the suggestions, in Compare and on a request's card. The search always ends.
+- The same goes for an unlisted first source, except that an editor also has to have traced them, and the expert's name has to differ. An expert whose name matches is "May be the same person", whatever their sources. Any other whose sources meet theirs is set aside, even before the tracing. Which names match is only tested.
 - A claim's suggestions have every willing expert on its subject, apart from the one consulted, and nobody else. Matching the subjects is only tested, as are the order and that nobody comes twice.
 - A claim is "Introduced" exactly when one of its granted requests is for an expert who is still independent. The other stages are only tested.
 - A connection follows recorded links from each expert to the same source, and names each source rightly. That it's the shortest is only tested.
-- A map has its experts, the sources that they reach and the recorded links from those, and nothing else. It marks just the sources that both reach. Where the boxes go is only tested.
-- When an expert or a source is saved, the record has just the links that the server was sent. That a claim is saved as it was entered is only tested.
+- A map has its people, the sources that they reach and the recorded links from those, and nothing else. It marks just the sources that both reach. Where the boxes go is only tested.
+- When an expert or a source is saved, or an unlisted person is traced, the record has just the links that the server was sent. That a claim is saved as it was entered is only tested.
 
 **Namesakes**
 - An expert is only added under a name that others have, or renamed to it, if the save confirms each of them to be a different person.
@@ -34,25 +39,31 @@ These are proved of the replies that the page is sent.
 **Contact details and claims**
 - A checker is sent an expert's contact details only if their own request for that expert was granted by someone else, and the expert is still willing. Then the profile and the granted request's card do have them, and they're that expert's own.
 - Details that someone may not see make no difference to what a query that reads contact details replies to them, even to its order or a refusal. For other queries, mutations and mail, that's only tested.
-- Those proofs cover the exports that can read contact details, which src/main.stet lists. The compiler checks that list, and the lists of functions and indexes that may open a private row. The one such index holds each claim's first source. Nothing stops new code from comparing a closed row with a guess.
-- A claim, its suggestions and its requests' cards go only to its checker or an editor. That nothing else hints at them, such as a count, is only tested.
+- Those proofs cover the exports that can read contact details, which src/main.stet lists. The compiler checks that list, and the lists of functions and indexes that may open a private row. Those indexes hold each claim's listed first source, the sources of an unlisted one, and whether it's waiting to be traced. Nothing stops new code from searching them, or from comparing a closed row with a guess.
+- A claim, its unlisted person, its suggestions, its maps and its requests' cards go only to its checker or an editor. No claim makes any difference to the table of sources or to a source's details, and only an editor is sent the claims that hold a source. That nothing else hints at them, such as the count under Requests, is only tested.
 - The list of accounts from which the cards take their addresses goes only to an editor, and each card has its own checker's id. That an editor is shown the right address, and that no other reply gives one to a checker, are only tested.
-- A mail about a request is only written for its checker or an editor, by the account as it is when the mail is sent. Looking up that account and addressing the mail are only tested.
+- A mail about a request or a claim is only written for its checker or an editor, by the account as it is when the mail is sent. Looking up that account, addressing the mail and keeping an unlisted person's name out of it are only tested.
 
 **Requests**
 - A request is accepted exactly when the claim is the caller's own and open, the expert is willing, independent and on its subject, no request for them on that claim is waiting or granted, and the caller has fewer than 100 waiting. Counting those is only tested.
 - A decision is accepted exactly when an editor makes it on a waiting request, and either refuses with a reason, or grants while the expert is willing and independent and the checker's account isn't disabled.
 
+**Tracing**
+- A tracing is accepted exactly when an editor gives at least one source, all of them listed, and names the person's present revision. It changes nothing else in the claim, or in any other.
+- Sending back is accepted exactly when an editor gives a reason, names the present revision, and the claim is open and has no answer.
+- The person is sent to the page with their own name, position, sources, note and revision. That each change makes a new revision, and that the page answers with the one that it showed, are only tested.
+
 **No change that the server can make breaks these rules,** which the store checks as well:
 - Only an editor changes the experts, their contact details, the sources or someone else's name.
 - No expert is given both the name and the position of another, though two whom an earlier build saved so may keep theirs.
-- Only its checker changes a claim, or makes or withdraws a request for it.
+- Only its checker changes a claim, or makes or withdraws a request for it. The one exception is an editor's answer about an unlisted person, which may set that person's sources.
+- Only an editor traces a person or sends a claim back, in their own name. Any other change to the person erases that answer.
 - Only an editor decides a request, in their own name, and a decision is never changed or erased.
 - When an introduction is asked for or granted, the expert is willing, and independent of the first.
 - No request is granted while its checker's account is disabled.
-- A claim's wording, subject and first source don't change while it has requests.
-- No request takes its checker past 100 waiting ones, by that same count.
-- No link is made to a missing source, and a source that's relied on isn't deleted. Nor is an expert whom a claim or a request names.
+- A claim's wording, subject and first source don't change while it has requests, except that an editor may trace an unlisted one again.
+- No request takes its checker past 100 waiting ones, by that same count. No claim takes them past 100 waiting to be traced, and counting those is only tested too.
+- No link is made to a missing source, and a source that's relied on isn't deleted, even if only by an unlisted person. Nor is an expert whom a claim or a request names.
 - Each expert has contact details of their own, which go when they do.
 
 The proofs trust Stet's store and its sign-in, and take the ranks in src/roles.stet as given. They're about what's on record, so a link that nobody has entered can't be found. They say nothing of a call that panics, or of how long one takes.
@@ -62,15 +73,16 @@ The store refuses any change that gives two sources the same name. Which names c
 
 ## What's only tested
 - Everything that the page does with a reply, including both drawings.
-- Invitations, roles, what mail says and how often it's sent, the lists of experts and sources, and a source's own page.
-- That a claim and the lists of claims and requests are sent at all, and their order and paging.
-- Generated runs of requests, decisions, findings, links and restarts, against a plain model.
-- That no reply leaks another checker's claims or requests. Those tests play a scene twice with a different secret, and compare all that an outsider is sent.
+- Invitations, roles, what mail says and how often it's sent, what the lists of experts and sources and a source's own page have in them.
+- That a claim and the lists of claims, of claims to trace and of requests are sent at all, and their order and paging.
+- Generated runs of unlisted people, tracings, requests, decisions, findings, links and restarts, against a plain model.
+- That no reply leaks another checker's claims, unlisted people or requests. Those tests play a scene twice with a different secret, and compare all that an outsider is sent.
 - Screens that are out of date, people acting at once, lost replies, crashes and restarts.
-- A list of 2,000 sources and 500 experts, on the built server.
+- That an earlier build's claims are read as they were.
+- A list of 2,000 sources and 500 experts, with 100 claims waiting to be traced, on the built server.
 
 ## Finding your way
-src/ is the server. Start with records.stet and state.stet for the data and its rules, access.stet for who may see what, and independence.stet for the verdict. Each `spec fn` says what a reply has to mean, and is only for the proofs. site/src/ is the page, which starts in app.stet.
+src/ is the server. Start with records.stet and state.stet for the data and its rules, access.stet for who may see what, and independence.stet for the verdict. unlisted.stet has a first source who isn't on the list, and reviews.stet an editor's answer about them. Each `spec fn` says what a reply has to mean, and is only for the proofs. site/src/ is the page, which starts in app.stet.
 
 The page uses Stet's look, data tables, comboboxes, dialogs, menus, tabs, toasts and zoomable frame. It leaves out extra/tree_view, since sources join and loop, and a tree would hide just that. So the two drawings are written by hand. It leaves out widgets/tooltips too, since its only hints repeat what a click shows. Compare picks experts with plain selects, which tie straight to the address, where the combobox's selects need a form.
 
@@ -83,5 +95,7 @@ For a hosting service, run `stet release --verify --target x86_64-linux-gnu` and
 - DATA is the folder that it saves in, which has to be on a disk that lasts. After the first start, set DATA_THERE=1, so that it won't start empty if that disk is missing. Back it up with `out/backup --from FOLDER --to NEW_FOLDER`, and never with cp.
 - ADMIN_EMAIL and ADMIN_PASSWORD add an admin. Use an address that's yours, since its mail can reset the password. Any admin can demote or disable another. If no admin can sign in, a new address adds another.
 - SMTP is the mail relay's HOST:PORT, and SMTP_LOGIN is user:password@HOST if it needs a login. MAIL_FROM is the sender's address, and SITE_URL is where a mail's links lead.
+
+This build saves claims in a new form, which builds from before unlisted first sources can't read. So take a backup before you upgrade, since going back needs one.
 
 Earlier builds let in two sources whose names differed only by a curly apostrophe, a kind of dash, a no-break space or the like. This one won't start on data that has such a pair. It changes nothing, and logs their ids. So open /sources/ID in the earlier build, move one's links to the other, and delete it. Renaming one is enough only if they're really two sources.
