@@ -73,7 +73,13 @@ fn suggest(db: State, consulted: Person, subject: Str) -> Suggestions {
   claim if succeeds { result.has_true_standings(db, consulted) }
 
   var found = Suggestions {}
-  for expert in experts.all_cards(db) {
+  everyone = experts.all_cards(db)
+  for done, expert in everyone {
+    invariant every id: Text {
+      found.has(id)
+        == (is_candidate(db, consulted, subject, id) and everyone[..done].any(it => it.id == id))
+    }
+
     if consulted == :listed(expert.id) or not expert.is_willing { continue }
     if not experts.find(db, expert.id).covers(subject) { continue }
 

@@ -57,6 +57,11 @@ pub fn UnlistedDetails.new(person: Unlisted) -> UnlistedDetails {
 // Returns the person as they should be saved on an open claim. Any change erases an editor's
 // answer.
 pub fn checked(db: State, edit tx: Tx, entered: UnlistedDetails, earlier: Unlisted?) -> Unlisted {
+  claim if succeeds {
+    earlier == result
+      or (result.review is none and every id in result.relies_on { db.sources.row(id) is not none })
+  }
+
   if earlier is some(person) and entered.describes(person) { return person }
 
   // A claim that's already waiting keeps its place.
