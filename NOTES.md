@@ -1,7 +1,10 @@
 # Notes
 
 ## Open questions for the owner
-None.
+- Should a checker be able to identify any caller? The search by address or number is meant to find
+  "each expert", but a checker sees contact details only after a grant. Even a bare name would
+  confirm a guess, and let them work out a number digit by digit. So a checker finds only those whose
+  details they may already see, and has to ask an editor about anyone else.
 
 ## Rules that must always hold
 Who may see and do what:
@@ -27,6 +30,7 @@ Independence:
 Contact details and requests:
 - A checker sees an expert's contact details only after an editor grants that checker's request. A
   grant that they gave themselves, as an editor, doesn't count.
+- Details that someone may not see make no difference to what their search finds.
 - Only an editor grants or refuses a request, in their own name. A decision is never changed or
   erased.
 - No request is granted while its checker's account is disabled.
@@ -44,6 +48,8 @@ The list:
   includes an unlisted person, traced or not.
 - No two sources have the same name.
 - No save gives an expert both the name and the position of another. Two blank positions match.
+- A match by address or number only adds to those whom a search finds, and nobody is listed twice.
+- An address or a number in a row is that expert's own, and matches the search.
 
 ## Other rules
 - Links are followed one way, from what relies to what's relied on. Two studies aren't connected
@@ -92,6 +98,16 @@ The list:
   a day. The rest waits its turn, and is dropped if it's no longer news. A restart resets the count.
 - A checker keeps the name that they were invited under. An editor can change their own.
 - The sample can only be loaded while there are no experts and no sources.
+
+The search under Experts, and no other:
+- One with an "@" also finds each expert whose email address contains it, whatever the case or the
+  spaces before and after it.
+- One with at least four digits, and otherwise only spaces and + - . ( ), also finds each expert whose
+  phone number has those digits in a row. Any kind of space counts, but only 0 to 9 are digits, and
+  only the plain hyphen is a "-".
+- Such an expert's row has the matching address or number under their position, as it was recorded,
+  even if the search finds them by their other words too. No other row has one.
+- The advice on how to approach someone isn't searched.
 
 A first source who isn't on the list:
 - The checker gives a name, and optionally a position, listed sources and a note, with the same
