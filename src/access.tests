@@ -170,7 +170,7 @@ fn set_up_users(name: Str) -> Customer {
     staff_only: [
       "/_calls/people/* /_calls/sample/* /_calls/requests/decide /_calls/account/rename",
       "/_calls/reviews/trace /_calls/reviews/send_back",
-      "/_calls/sources/* /_calls/experts/* except {reading_the_list}",
+      "/_calls/sources/* /_calls/experts/* except {reading_the_list} /_calls/experts/directory",
     ],
     refused: [(signed_out, "/_calls/account/me"), (clerk, only_for_admins)],
     leavers: [(leaver, admin.new_call(Server.people.set_disabled(leaver_id, true)))],

@@ -36,7 +36,19 @@ pub data ExpertDetails {
 // `contact` is none for someone who may not see it.
 pub data ExpertProfile { card: ExpertCard, map: SourceMap, contact: ContactDetails? }
 
+// What the list can be searched by, beyond an expert's card. The advice isn't searched.
+pub data DirectoryEntry { key id: Text, email: Text, phone: Text }
+
 export query list(_user: User, db: State) -> List<ExpertCard> { all_cards(db) }
+
+// This has just the experts whose details the user may see. To match a search against anyone else's
+// would confirm a guess at them, even if they weren't shown.
+export query directory(user: User, db: State) -> List<DirectoryEntry> {
+  db.experts.all().keys().filter_map(id => {
+    contact = try access.contact(db, user, id)
+    DirectoryEntry { id, email: contact.email, phone: contact.phone }
+  })
+}
 
 export query profile(user: User, db: State, id: Text) -> ExpertProfile {
   claim succeeds == (db.experts.row(id) is not none)

@@ -2,8 +2,10 @@ import tasks
 import test_tabs { BrowserTab, css }
 import server/scenarios { TestClient, becomes_true, stored_rows }
 import ./account { joined, signed_in }
+import ./claims { add_claim }
 import ./main { play }
 import ./people { invited }
+import ./requests { ask_for, grant, refuse }
 import ./sample { editor_with_sample, expert_id, source_id }
 import ./sources { add_study, pick }
 
@@ -47,6 +49,27 @@ test "a checker sees an expert's profile, and only an editor sees how to reach t
     right_guess = editor.send(Server.experts.details(ada))
     expect ann.send(Server.experts.update(ada, Edit.of(right_guess, right_guess))) fails e
       and e.kind is :forbidden
+  })
+}
+
+test "an editor's directory has every expert, and a checker's just those they were granted" {
+  play(() => {
+    (editor, ann, bo) = (editor_with_sample(), joined("ann"), joined("bo"))
+    expect editor.send(Server.experts.directory()).size == 10
+
+    (claim_id, id) = (add_claim(ann), expert_id(ann, "Solheim"))
+    request_id = ask_for(ann, claim_id, "Solheim")
+    refuse(editor, ask_for(ann, claim_id, "Boateng"))
+    expect ann.send(Server.experts.directory()).is_empty()
+
+    grant(editor, request_id)
+    expect ann.send(Server.experts.directory())
+      == [DirectoryEntry { id, email: "solheim@experts.example", phone: "+1 202 555 0103" }]
+    expect bo.send(Server.experts.directory()).is_empty()
+
+    change_expert(editor, id, it => { it.is_willing = false })
+    expect ann.send(Server.experts.directory()).is_empty()
+    expect editor.send(Server.experts.directory()).size == 10
   })
 }
 

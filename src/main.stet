@@ -39,6 +39,7 @@ claim never uses access.claim_for_mail except [request_mail.send_notices]
 
 // Contact details leave only by these exports, and each has a claim about whose it sends, and when.
 claim never uses access.contact except [
+  experts.directory,
   experts.profile,
   experts.details,
   experts.update,

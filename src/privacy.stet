@@ -32,6 +32,12 @@ fn is_kept<T: Owned, E: Owned>(
   proof_only(access.may_contact(db, user, secret.expert_id) or identical(before, after))
 }
 
+pub fn is_kept_by_directory(edit db: State, user: User, secret: Secret) -> ProofOnly<Bool> {
+  claim result
+
+  is_kept(edit db, user, secret, it => experts.directory(user, it))
+}
+
 pub fn is_kept_by_profile(edit db: State, user: User, secret: Secret, id: Text) -> ProofOnly<Bool> {
   claim result
 
