@@ -72,6 +72,7 @@ main > .connection { margin-block: 2rem }
 .byline strong { font-weight: 600; overflow-wrap: anywhere }
 .byline a:hover { text-decoration: underline }
 .byline small { display: block; color: var(--muted-foreground); font-weight: 400 }
+.byline .matched { color: inherit; overflow-wrap: anywhere }
 
 .links { display: grid; gap: 0.6rem; padding: 0; list-style: none }
 .links li { display: flex; align-items: center; gap: 0.5rem }

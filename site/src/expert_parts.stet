@@ -3,10 +3,14 @@ import avatar { Avatar }
 import icons { Icon }
 import ../../src/experts { ContactDetails, ExpertCard }
 
-pub view Byline(expert: ExpertCard) {
+// `matched` is the address or number by which a search found them.
+pub view Byline(expert: ExpertCard, matched: Str? = none) {
   <div class="byline">
     <Avatar name={expert.name}/>
-    <div><a href="/experts/{expert.id}">{expert.name}</a><small>{expert.position}</small></div>
+    <div>
+      <a href="/experts/{expert.id}">{expert.name}</a><small>{expert.position}</small>
+      if matched is some(text) { <small class="matched">{text}</small> }
+    </div>
   </div>
 }
 
