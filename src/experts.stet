@@ -44,9 +44,25 @@ export query list(_user: User, db: State) -> List<ExpertCard> { all_cards(db) }
 // This has just the experts whose details the user may see. To match a search against anyone else's
 // would confirm a guess at them, even if they weren't shown.
 export query directory(user: User, db: State) -> List<DirectoryEntry> {
-  db.experts.all().keys().filter_map(id => {
-    contact = try access.contact(db, user, id)
-    DirectoryEntry { id, email: contact.email, phone: contact.phone }
+  claim succeeds and every entry in result {
+    access.may_contact(db, user, entry.id)
+      and access.saved_contact(db, entry.id) is some(saved)
+      and entry.email == saved.email
+      and entry.phone == saved.phone
+  }
+
+  claim succeeds and every id: Text {
+    if db.experts.row(id) is not none
+        and access.may_contact(db, user, id)
+        and access.saved_contact(db, id) is not none {
+      result.any(entry => entry.id == id)
+    }
+  }
+
+  everyone = db.experts.all().keys().map(id => (id, contact_for(db, user, id)))
+  everyone.filter_map(((id, visible)) => {
+    ContactDetails { email, phone, .. } = try visible
+    DirectoryEntry { id, email, phone }
   })
 }
 
