@@ -54,8 +54,14 @@ async function addLoop(number) {
   return ids;
 }
 
-function addExpert(name, sourceId) {
-  const contact = { email: "", phone: "555 0100", advice: "" };
+// The longest address and number that can be recorded.
+function longContact(number) {
+  const domain = `${"d".repeat(63)}.${"d".repeat(63)}.${"d".repeat(61)}`;
+  return { email: `${`${number}`.padStart(64, "e")}@${domain}`, phone: `${number}`.padStart(40, "5 ") };
+}
+
+function addExpert(number, sourceId) {
+  const name = `Expert ${number}`, contact = { ...longContact(number), advice: "x".repeat(2000) };
   return call("experts/add", {
     expert: { name, position: "", subjects: ["Bees"], relies_on: [sourceId], is_willing: true, contact },
   });
@@ -65,7 +71,7 @@ async function checkSuggestions() {
   const loops = [], experts = [];
   for (let i = 0; i < loopCount; i++) loops.push(await addLoop(i));
   for (let i = 0; i < expertCount; i++) {
-    experts.push(await addExpert(`Expert ${i}`, loops[i % loopCount][i % loopSize]));
+    experts.push(await addExpert(i, loops[i % loopCount][i % loopSize]));
   }
 
   const details = { statement: "Bees dance.", consulted_id: experts[0], subject: "Bees", story: "" };
@@ -80,6 +86,12 @@ async function checkSuggestions() {
   assert.deepEqual(found.independent.map(expert => expert.id), inOtherLoops);
   await checkMap(experts[0], inFirstLoop[0], loops[0]);
   await checkUnlisted(loops, experts);
+  await checkDirectory(experts);
+}
+
+async function checkDirectory(experts) {
+  const directory = await timed("experts/directory", {});
+  assert.deepEqual(directory, experts.map((id, i) => ({ id, ...longContact(i) })));
 }
 
 async function timed(name, args) {
