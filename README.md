@@ -10,6 +10,8 @@ The app knows experts and sources only by their names. It stops a name that's al
 
 It errs the other way for an unlisted person. A listed expert with the same name is shown as "May be the same person", and can't be asked for on that claim. Nobody can overrule that, so a true namesake is lost as a second source.
 
+To find out who rang or wrote, search under Experts for four or more digits of their number, or for a part of their address that has the "@". An editor can find any expert that way, and a checker only those whose contact details they may already see. Only digits are compared, and the app doesn't guess at a country code or a leading 0, so "020 7946 0958" doesn't find "+44 20 7946 0958". The last few digits are the safest search.
+
 ## Starting it
 It's written in Stet, and its tests and `stet run --watch` need Node 22.15 or later. A few tests need Chromium too.
 
@@ -21,7 +23,7 @@ Sign in at http://127.0.0.1:8081 with those. To try it, choose **Load sample dat
     stet accept                                                # after a saved type changes
 
 ## What's proved
-These are proved of the replies that the page is sent.
+These are proved of the replies that the page is sent, apart from the matching of an address or a number, which is proved of the page's own code.
 
 **Independence**
 - Two experts are called independent exactly when both have recorded sources, and those don't meet at any depth or through any loop. That holds in the suggestions, in Compare and on a request's card. The search always ends.
@@ -43,6 +45,11 @@ These are proved of the replies that the page is sent.
 - A claim, its unlisted person, its suggestions, its maps and its requests' cards go only to its checker or an editor. No claim makes any difference to the table of sources or to a source's details, and only an editor is sent the claims that hold a source. That nothing else hints at them, such as the count under Requests, is only tested.
 - The list of accounts from which the cards take their addresses goes only to an editor, and each card has its own checker's id. That an editor is shown the right address, and that no other reply gives one to a checker, are only tested.
 - A mail about a request or a claim is only written for its checker or an editor, by the account as it is when the mail is sent. Looking up that account, addressing the mail and keeping an unlisted person's name out of it are only tested.
+
+**Searching by address or number**
+- For the search, the page is sent the address and the number of every expert whose details its user may see, and of nobody else. Each is that expert's own.
+- Of those experts, a search matches exactly the ones whose address or number fits it, by the rules in NOTES.md. What it gives for each is their own address or number, as it was recorded, and fits the search.
+- That the table then shows each match in the right row, still has everyone whom the search's words find, and lists nobody twice, is only tested.
 
 **Requests**
 - A request is accepted exactly when the claim is the caller's own and open, the expert is willing, independent and on its subject, no request for them on that claim is waiting or granted, and the caller has fewer than 100 waiting. Counting those is only tested.
@@ -72,7 +79,7 @@ The proofs trust Stet's store and its sign-in, and take the ranks in src/roles.s
 The store refuses any change that gives two sources the same name. Which names count as the same is only tested.
 
 ## What's only tested
-- Everything that the page does with a reply, including both drawings.
+- Everything else that the page does with a reply, including both drawings.
 - Invitations, roles, what mail says and how often it's sent, what the lists of experts and sources and a source's own page have in them.
 - That a claim and the lists of claims, of claims to trace and of requests are sent at all, and their order and paging.
 - Generated runs of unlisted people, tracings, requests, decisions, findings, links and restarts, against a plain model.
@@ -82,7 +89,7 @@ The store refuses any change that gives two sources the same name. Which names c
 - A list of 2,000 sources and 500 experts, with 100 claims waiting to be traced, on the built server.
 
 ## Finding your way
-src/ is the server. Start with records.stet and state.stet for the data and its rules, access.stet for who may see what, and independence.stet for the verdict. unlisted.stet has a first source who isn't on the list, and reviews.stet an editor's answer about them. Each `spec fn` says what a reply has to mean, and is only for the proofs. site/src/ is the page, which starts in app.stet.
+src/ is the server. Start with records.stet and state.stet for the data and its rules, access.stet for who may see what, and independence.stet for the verdict. unlisted.stet has a first source who isn't on the list, and reviews.stet an editor's answer about them. Each `spec fn` says what a reply has to mean, and is only for the proofs. site/src/ is the page, which starts in app.stet. Its contact_search.stet matches addresses and numbers.
 
 The page uses Stet's look, data tables, comboboxes, dialogs, menus, tabs, toasts and zoomable frame. It leaves out extra/tree_view, since sources join and loop, and a tree would hide just that. So the two drawings are written by hand. It leaves out widgets/tooltips too, since its only hints repeat what a click shows. Compare picks experts with plain selects, which tie straight to the address, where the combobox's selects need a form.
 
