@@ -23,42 +23,56 @@ Sign in at http://127.0.0.1:8081 with those. To try it, choose **Load sample dat
     stet accept                                                # after a saved type changes
 
 ## What's proved
-These are proved of the replies that the page is sent, apart from the matching of an address or a number, which is proved of the page's own code.
+The proofs are about what the server saves and replies, and about how the page matches an address or a number. They cover only what's on record, so a link that nobody has entered can't be found. They trust Stet's store and its sign-in, and take the ranks in src/roles.stet as given. They say nothing of a call that panics, or of how long one takes.
+
+Several rules below share these gaps, which are only tested:
+- Which names, positions and subjects count as the same. REVIEWS.md has cases that it gets wrong.
+- The limits of 100: both that number, and the count of what a checker has waiting.
+- That what's entered is saved unchanged. That's proved only of an expert's name, position, willingness and sources, a source's links, a tracing's sources, a request, and whether it's granted or refused. So it isn't proved of a claim, or of an expert's subjects or contact details.
+- The position, subjects and sources that are sent beside a listed expert's name.
 
 **Independence**
-- Two experts are called independent exactly when both have recorded sources, and those don't meet at any depth or through any loop. That holds in the suggestions, in Compare and on a request's card. The search always ends.
-- The same goes for an unlisted first source, except that an editor also has to have traced them, and the expert's name has to differ. An expert whose name matches is "May be the same person", whatever their sources. Any other whose sources meet theirs is set aside, even before the tracing. Which names match is only tested.
-- A claim's suggestions have every willing expert on its subject, apart from the one consulted, and nobody else. Matching the subjects is only tested, as are the order and that nobody comes twice.
+- Two experts are called independent exactly when both have recorded sources, and those don't meet at any depth or through any loop. That holds in the suggestions, in Compare and on a request's card. Following the links always comes to an end.
+- The same goes for an unlisted first source, except that an editor also has to have traced them, and the expert's name has to differ. An expert whose name matches is "May be the same person", whatever their sources. Any other whose sources meet theirs is set aside, even before the tracing.
+- A claim's suggestions have every willing expert on its subject, apart from the one consulted, and nobody else. Their order, and that nobody comes twice, are only tested.
 - A claim is "Introduced" exactly when one of its granted requests is for an expert who is still independent. The other stages are only tested.
 - A connection follows recorded links from each expert to the same source, and names each source rightly. That it's the shortest is only tested.
 - A map has its people, the sources that they reach and the recorded links from those, and nothing else. It marks just the sources that both reach. Where the boxes go is only tested.
-- When an expert or a source is saved, or an unlisted person is traced, the record has just the links that the server was sent. That a claim is saved as it was entered is only tested.
+- When an expert or a source is saved, or an unlisted person is traced, no link that the server was sent is dropped, and none is added.
 
 **Namesakes**
-- An expert is only added under a name that others have, or renamed to it, if the save confirms each of them to be a different person.
-- A name is only refused for want of that confirmation, or because the save would give the expert another's position too. So it's never refused in an edit that keeps the name and the position. Which names and positions match is only tested.
+- An expert is only added under a name that others have, or renamed to it, if the editor confirms that each of those is a different person.
+- The check for namesakes refuses a save only if that confirmation is missing, or if the expert would get another's position too. So it never refuses an edit that keeps the name and the position. That the save then goes through is only tested.
 
-**Contact details and claims**
-- A checker is sent an expert's contact details only if their own request for that expert was granted by someone else, and the expert is still willing. Then the profile and the granted request's card do have them, and they're that expert's own.
-- Details that someone may not see make no difference to what a query that reads contact details replies to them, even to its order or a refusal. For other queries, mutations and mail, that's only tested.
-- Those proofs cover the exports that can read contact details, which src/main.stet lists. The compiler checks that list, and the lists of functions and indexes that may open a private row. Those indexes hold each claim's listed first source, the sources of an unlisted one, and whether it's waiting to be traced. Nothing stops new code from searching them, or from comparing a closed row with a guess.
-- A claim, its unlisted person, its suggestions, its maps and its requests' cards go only to its checker or an editor. No claim makes any difference to the table of sources or to a source's details, and only an editor is sent the claims that hold a source. That nothing else hints at them, such as the count under Requests, is only tested.
-- The list of accounts from which the cards take their addresses goes only to an editor, and each card has its own checker's id. That an editor is shown the right address, and that no other reply gives one to a checker, are only tested.
-- A mail about a request or a claim is only written for its checker or an editor, by the account as it is when the mail is sent. Looking up that account, addressing the mail and keeping an unlisted person's name out of it are only tested.
+**Contact details**
+- A checker is sent an expert's contact details only if their own request for that expert was granted by someone else, and the expert is still willing. Then the expert's page and the granted request's card are sent them, and they're that expert's own.
+- A query that reads contact details gives no hint of those that its user may not see, even by its order or a refusal. That other queries, saves and mail give no hint is only tested.
+
+**Who sees a claim**
+- A claim, its unlisted person, its suggestions, its maps and its requests' cards go only to its checker or an editor.
+- No claim makes any difference to the table of sources or to a source's details. Only an editor is sent the claims whose unlisted person relies on a source. That nothing else hints at a claim, such as the count under Requests, is only tested.
+- Each request's card identifies the right checker, and the list of checkers' email addresses for those cards goes only to an editor. That the editor is shown the right address, and that no other reply gives one to a checker, are only tested.
+- A mail about a request or a claim is only written for someone who is its checker or an editor at the time of sending. Looking up their account, addressing the mail and keeping an unlisted person's name out of it are only tested.
+
+Only the functions listed in src/main.stet can open contact details or a claim, and the compiler checks that. But new code could still leak them in two ways: by comparing an unopened row with a guess, or by searching the indexes of claims. Those hold each claim's checker, its listed first source or an unlisted one's sources, and whether it's waiting to be traced.
 
 **Searching by address or number**
-- For the search, the page is sent the address and the number of every expert whose details its user may see, and of nobody else. Each is that expert's own.
-- Of those experts, a search matches exactly the ones whose address or number fits it, by the rules in NOTES.md. What it gives for each is their own address or number, as it was recorded, and fits the search.
-- That the table then shows each match in the right row, still has everyone whom the search's words find, and lists nobody twice, is only tested.
+- The page is sent the address and the number of every expert whose details its user may see, and of nobody else. Each is that expert's own.
+- Among those, a search with an "@" matches exactly the addresses that contain it, ignoring case and the spaces around it. A search of four or more digits, with nothing else but spaces and + - . ( ), matches exactly the numbers that have those digits in a row. No other search matches an address or a number.
+- Each match is that expert's own address or number, as it's on record.
+- The table is only tested: that it shows each match in the right row, still has everyone whom the search's words find, and lists nobody twice.
 
 **Requests**
-- A request is accepted exactly when the claim is the caller's own and open, the expert is willing, independent and on its subject, no request for them on that claim is waiting or granted, and the caller has fewer than 100 waiting. Counting those is only tested.
+- A request is accepted exactly when all of these hold. The claim is the checker's own, and is open. The expert is willing, independent and on its subject. No request for them on that claim is waiting or granted. The checker has fewer than 100 requests waiting.
 - A decision is accepted exactly when an editor makes it on a waiting request, and either refuses with a reason, or grants while the expert is willing and independent and the checker's account isn't disabled.
 
 **Tracing**
-- A tracing is accepted exactly when an editor gives at least one source, all of them listed, and names the person's present revision. It changes nothing else in the claim, or in any other.
-- Sending back is accepted exactly when an editor gives a reason, names the present revision, and the claim is open and has no answer.
-- The person is sent to the page with their own name, position, sources, note and revision. That each change makes a new revision, and that the page answers with the one that it showed, are only tested.
+
+An unlisted person has a version, and an editor's answer says which version it's about.
+- A tracing is accepted exactly when an editor gives it for the current version, with at least one source, and all its sources are listed. It changes nothing else in the claim, or in any other.
+- Sending back is accepted exactly when an editor gives a reason for the current version, and the claim is open and has no answer yet.
+- The page is sent the person's own name, position, sources, note and version.
+- That each change makes a new version, and that the page answers for the one that it showed, are only tested. So it's only tested that an answer from an out-of-date screen is refused.
 
 **No change that the server can make breaks these rules,** which the store checks as well:
 - Only an editor changes the experts, their contact details, the sources or someone else's name.
@@ -69,19 +83,18 @@ These are proved of the replies that the page is sent, apart from the matching o
 - When an introduction is asked for or granted, the expert is willing, and independent of the first.
 - No request is granted while its checker's account is disabled.
 - A claim's wording, subject and first source don't change while it has requests, except that an editor may trace an unlisted one again.
-- No request takes its checker past 100 waiting ones, by that same count. No claim takes them past 100 waiting to be traced, and counting those is only tested too.
+- No request takes its checker past 100 waiting ones, and no claim takes them past 100 waiting to be traced.
 - No link is made to a missing source, and a source that's relied on isn't deleted, even if only by an unlisted person. Nor is an expert whom a claim or a request names.
-- Each expert has contact details of their own, which go when they do.
-
-The proofs trust Stet's store and its sign-in, and take the ranks in src/roles.stet as given. They're about what's on record, so a link that nobody has entered can't be found. They say nothing of a call that panics, or of how long one takes.
+- Each expert has contact details of their own, which are deleted with them.
 
 ## What's checked at run time
-The store refuses any change that gives two sources the same name. Which names count as the same is only tested.
+- The store refuses any change that gives two sources the same name.
+- A claim that's waiting to be traced has no requests. That's checked on every call that puts one in the queue or sends one back, and the call panics if it has any.
 
 ## What's only tested
 - Everything else that the page does with a reply, including both drawings.
 - Invitations, roles, what mail says and how often it's sent, what the lists of experts and sources and a source's own page have in them.
-- That a claim and the lists of claims, of claims to trace and of requests are sent at all, and their order and paging.
+- That a claim, its maps and the lists of claims, of claims to trace and of requests are sent at all, and their order and paging.
 - Generated runs of unlisted people, tracings, requests, decisions, findings, links and restarts, against a plain model.
 - That no reply leaks another checker's claims, unlisted people or requests. Those tests play a scene twice with a different secret, and compare all that an outsider is sent.
 - Screens that are out of date, people acting at once, lost replies, crashes and restarts.
