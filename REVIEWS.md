@@ -71,3 +71,71 @@ These are deliberate or already written down. I saw each one, and each could hur
   link to Later Bells study (2019), which was all that joined her to Adler.
 - **A closed claim isn't flagged in the list of claims** when a later link joins its two experts. It
   still says just "Confirmed", and the warning is only on its request's card.
+
+## 2027-01-08, a second review, of bec07e0
+
+The code is the same as above, so those bugs stand. I tried what that review didn't, on the built
+server and in Chromium. Apart from the bugs below, these held:
+- Mail through an SMTP relay on this machine. One editor's missing or full mailbox delayed nobody
+  else's mail. After a hung relay and a kill, all 30 waiting mails arrived.
+- A journal that was cut in half, emptied or altered. The server either refused to start or had every
+  claim.
+- A double click on Grant, a card that moved under the pointer, a half-typed note while the queue
+  changed, Back with a dialog open, and a held Backspace in "Relies on". None hit the wrong record.
+- An editor who was demoted with six tabs open lost the claims and contact details, even by Back. A
+  screen that was offline said so, and caught up.
+- One checker's 3,000 claims and 500 waiting requests, over 2,000 sources with up to 15 links each.
+  Requests opened in 3.4 s, and that checker's first screen in 7.8 s.
+
+### Bugs, worst first
+Each starts from the sample, as an editor. The first two are further cases of the rule that bugs 1
+and 2 above break.
+
+**5. A title whose dash is set with spaces counts as another source, and gives a false "Independent".**
+- Input: give Miriam Adler a new source, `Sleep Debt—A Review`. Edit Ingrid Solheim, and record
+  `Sleep Debt – A Review`, as a British paper would print it. Compare the two.
+- Right: the second name is refused. It has the same words, and NOTES.md says that the kind of dash
+  and the amount of space around the words don't count. `CafeStudy` differs by being another word.
+- Seen: "Relies on" offers nothing for the second spelling, and both are saved. Compare says
+  "Independent. Their recorded sources never meet." `J. R. Hale` and `J.R. Hale` are two names too.
+
+**6. A Greek name in capitals counts as another person, who is independent of herself.**
+- Input: add `Ελένη Παππά`, Professor, on Sleep, relying on Forty Meadows field count. Then add
+  `ΕΛΕΝΗ ΠΑΠΠΑ`, Professor, relying on Arctic Wristband Trial.
+- Right: the second is refused, since the names differ only in case. Greek drops its accents in
+  capitals, so that's how her name is written in them.
+- Seen: it's saved with no question, and the two are called independent.
+
+**7. A map runs two solid arrows together, and so shows links that aren't on record.**
+- Input: edit Hannah Lowe, and pick these in order: Later Bells study (2019), National Time Diary
+  Survey, Office of Household Statistics, Northfield Teen Sleep Cohort. Save, and look at her map.
+- Right: it shows that Later Bells relies on the Cohort, and the Survey on the Office. NOTES.md says
+  that every connection that's drawn is made of links that are on record.
+- Seen: the two arrows join into one line, which has a head at each of the Office and the Cohort. So
+  Later Bells seems to rely on the Office, which would join Adler to Boateng, whom the app calls
+  independent. With the two links swapped on record, the map looks the same. NOTES.md promises
+  separate lines only for a dashed arrow and a solid one, but this map can't be read rightly.
+
+**8. A checker who changed only the story is asked about the sources, and can undo a tracing.**
+- Input: Ann has a claim whose unlisted person relies on Later Bells study (2019). She opens Edit,
+  turns off "My first source isn't on the list", and types a story. The editor now traces the person
+  to Later Bells and Arctic Wristband Trial. Ann turns the switch on again, and saves.
+- Right: the story is saved and the tracing stays, as it does on a second Save if she never touches
+  the switch. She changed nothing about the person.
+- Seen: the form still shows only Later Bells, and says "Unlisted relies on: This changed while you
+  were editing", without showing the change. "Keep mine" and Save erase the tracing, and the link to
+  Arctic Wristband Trial that joined the person to Solheim.
+
+### Gaps for the owner to decide
+I saw each one. They look deliberate or are small, and each could hurt a user.
+- **Cancel drops a filled form with no question,** and Back doesn't restore it. I saw that in an
+  expert's form and a claim's. NOTES.md says that the page asks before leaving one.
+- **A claim that was sent back stays out of the queue if only its wording is mended.** An editor's
+  reason may ask for just that. The page says to edit the person, but not that nobody is now waiting
+  to answer.
+- **Yesterday can be set as a due date,** until noon UTC today, which in Auckland is all day. The
+  claim at once says "Was due". NOTES.md says that the date can't be set in the past.
+- **A request can be granted after its expert is taken off the claim's subject.** Its card gives the
+  editor no warning, and the claim becomes "Introduced".
+- **A web address as a story or a source's name isn't wrapped.** It runs out of its card under
+  Requests, and makes the page scroll sideways, even at 1,280 pixels.
