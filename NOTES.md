@@ -46,6 +46,7 @@ The list:
 - Each expert has contact details of their own, even if blank, and they're deleted with the expert.
 - Nothing relies on a source that isn't on the list, so deleting one can't hide a connection. That
   includes an unlisted person, traced or not.
+- Names with the same words are never taken for different ones without an editor's confirmation.
 - No two sources have the same name.
 - No save gives an expert both the name and the position of another. Two blank positions match.
 - A match by address or number only adds to those whom a search finds, and nobody is listed twice.
@@ -63,9 +64,15 @@ The list:
   marks them all.
 - On a map, a dashed arrow may cross a solid one, but never shares a line with it.
 - Sources may form a loop, but a source can't rely directly on itself.
-- Two names of sources or of experts, two positions or two subjects count as the same if they differ
-  only in case, in characters that can't be seen, in the kind of apostrophe, quotation mark or dash,
-  or in the kind or amount of space around their words. "Cafe Study" and "CafeStudy" are two names.
+- Two names of sources, experts or unlisted people, two positions or two subjects are the same if
+  they have the same words in the same order. Each is shown as it was typed.
+  - Spaces and punctuation only separate words. That includes every kind of quotation mark,
+    apostrophe and dash, and | and ~. Any other symbol, such as + or €, is a word by itself.
+  - Case, characters that can't be seen, and accents on Latin or Greek letters don't count. Nor do
+    the strokes of đ, ħ, ł, ø and ŧ, or a full-width, raised or lowered form. I, i, İ and ı are one.
+- A new name or subject needs a letter or a digit. One that was saved without stays, and can be kept
+  through an edit. Such a subject can still be picked, and such sources don't clash with each other.
+- "Relies on" and the other pickers offer what's listed for any such spelling of it.
 - Adding an expert, or renaming one, to a name that others have is stopped, even if they aren't
   willing. The form shows them, and the editor has to confirm that each is a different person.
 - Experts who already share a name and a position stay, and can be edited as long as they keep both.

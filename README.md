@@ -6,9 +6,16 @@ Editors keep a list of experts, and of the studies and organizations that they r
 
 The person already consulted needn't be on the list. The checker can enter them on the claim, where only that checker and the editors see them. An editor then traces them, by confirming their sources, and until then nobody is called independent of them.
 
-The app knows experts and sources only by their names. It stops a name that's already listed, but a person under another spelling, or a source under two names ("WHO" and "World Health Organization"), isn't noticed, and can give a false "independent". So can one person whom an editor confirms to be two.
+The app knows experts and sources only by their names. Two names are the same if they have the same words in the same order, whatever their punctuation, their case or their Latin and Greek accents. It stops a name that's already listed, but it doesn't notice these, and each can give a false "independent":
+- A title, an initial or another order, as in "Dr. Ingrid Solheim", "I. Solheim" or "Solheim, Ingrid".
+- An abbreviation or a symbol for a word, as in "WHO" for "World Health Organization", or "&" for "and".
+- Words that are joined in just one of the two, as in "OBrien" and "O'Brien", or "US" and "U.S.".
+- Other letters, as in "Mueller" and "Müller", another alphabet, or other accents in any alphabet but Latin and Greek.
+- One person whom an editor confirms to be two.
 
-It errs the other way for an unlisted person. A listed expert with the same name is shown as "May be the same person", and can't be asked for on that claim. Nobody can overrule that, so a true namesake is lost as a second source.
+Names that differ only in punctuation or accents are one even when they shouldn't be, as with "C" and "C#". Add a word to tell such sources or subjects apart.
+
+The app errs toward caution for an unlisted person too. A listed expert with the same name is shown as "May be the same person", and can't be asked for on that claim. Nobody can overrule that, so a true namesake is lost as a second source.
 
 To find out who rang or wrote, search under Experts for four or more digits of their number, or for a part of their address that has the "@". An editor can find any expert that way, and a checker only those whose contact details they may already see. Only digits are compared, and the app doesn't guess at a country code or a leading 0, so "020 7946 0958" doesn't find "+44 20 7946 0958". The last few digits are the safest search.
 
@@ -26,7 +33,7 @@ Sign in at http://127.0.0.1:8081 with those. To try it, choose **Load sample dat
 The proofs are about what the server saves and replies, and about how the page matches an address or a number. They cover only what's on record, so a link that nobody has entered can't be found. They trust Stet's store and its sign-in, and take the ranks in src/roles.stet as given. They say nothing of a call that panics, or of how long one takes.
 
 Several rules below share these gaps, which are only tested:
-- Which names, positions and subjects count as the same. REVIEWS.md has cases that it gets wrong.
+- Which names, positions and subjects count as the same. That's tried on every character in Unicode's lists of spaces, punctuation, cases and accents.
 - The limits of 100: both that number, and the count of what a checker has waiting.
 - That what's entered is saved unchanged. That's proved only of an expert's name, position, willingness and sources, a source's links, a tracing's sources, a request, and whether it's granted or refused. So it isn't proved of a claim, or of an expert's subjects or contact details.
 - The position, subjects and sources that are sent beside a listed expert's name.
@@ -88,7 +95,7 @@ An unlisted person has a version, and an editor's answer says which version it's
 - Each expert has contact details of their own, which are deleted with them.
 
 ## What's checked at run time
-- The store refuses any change that gives two sources the same name.
+- The store refuses any change that gives two sources the same name. That leaves out names with no words, which only an earlier build could save.
 - A claim that's waiting to be traced has no requests. That's checked on every call that puts one in the queue or sends one back, and the call panics if it has any.
 
 ## What's only tested
@@ -118,4 +125,7 @@ For a hosting service, run `stet release --verify --target x86_64-linux-gnu` and
 
 This build saves claims in a new form, which builds from before unlisted first sources can't read. So take a backup before you upgrade, since going back needs one.
 
-Earlier builds let in two sources whose names differed only by a curly apostrophe, a kind of dash, a no-break space or the like. This one won't start on data that has such a pair. It changes nothing, and logs their ids. So open /sources/ID in the earlier build, move one's links to the other, and delete it. Renaming one is enough only if they're really two sources.
+Earlier builds let in names that differed only in punctuation, accents, spacing or a Turkish or Greek capital. So before you upgrade, take a backup, start this build on a copy of it, and deal with any such pairs:
+- **Sources.** This build won't start on data that has such a pair. It changes nothing, and logs up to ten of their ids at a time. So open /sources/ID in the earlier build, move the links to and from one over to the other, and delete it. Renaming one is enough only if they're really two sources.
+- **Experts.** Both stay, and can still be called independent of each other, so look through the list for anyone who is on it twice. Give one entry all their sources, and delete the other. If a fact-check names it, give it the same sources too, and mark it as not willing.
+- **Subjects and unlisted people** need nothing. Matching subjects become one, and an expert whose name now matches an unlisted person's becomes "May be the same person", which flags any request for them.

@@ -7,6 +7,7 @@ import ./access
 import ./account
 import ./claim_rules { max_untraced }
 import ./experts { ExpertCard }
+import ./names
 import ./records { Claim, Finding, Note, Outcome, Person, Statement, Story, Subject, Unlisted }
 import ./request_mail
 import ./roles { Role }
@@ -77,6 +78,7 @@ export mutation add(
   details: ClaimDetails,
 ) -> Text {
   check_not_past(details.due, now)
+  names.check_new_subject(db, details.subject)
   id = tx.new_id()
   entered = checked(db, edit tx, details)
   db.claims.insert(id, Private(user.id, entered))
@@ -101,6 +103,7 @@ export mutation update(
   }
 
   if edited.due != saved.due { check_not_past(edited.due, now) }
+  if edited.subject != saved.subject { names.check_new_subject(db, edited.subject) }
   db.claims.put(id, Private(user.id, edited))
   if edited.is_waiting() and not saved.is_waiting() { join_queue(db, edit tx, user, id) }
   ClaimDetails(edited)

@@ -1,4 +1,5 @@
 import test_tabs { css }
+import unicode
 import server/scenarios { TestClient, becomes_true, wait }
 import ./account { joined, signed_in }
 import ./experts { ExpertDetails, bee_expert }
@@ -134,11 +135,12 @@ test "a day can still be chosen until it's over in every time zone" {
   expect check_not_past(day, noon) fails _
 }
 
+// Еж and Ёж are two names, but a search for either finds both.
 test "every picker offers a whole name first, however many others contain it" with test_tabs {
-  (before, after) = each(("A", ""), ("", " "))
+  (before, after) = each(("А", ""), ("", " "))
   play(() => {
     editor = signed_in("admin")
-    for name in List.filled_by(51, i => Text("{before}Ün{after}{i}")) + [Text("Un"), Text("Ün")] {
+    for name in List.filled_by(51, i => Text("{before}Ёж{after}{i}")) + [Text("Еж"), Text("Ёж")] {
       expert = ExpertDetails { ..bee_expert("Ada", [add_study(editor, name)]), name }
       _ = editor.send(Server.experts.add(expert))
     }
@@ -148,8 +150,8 @@ test "every picker offers a whole name first, however many others contain it" wi
       ("/experts/new", "Relies on"),
     ] {
       tab = editor.open_tab(address)
-      for name in ["Un", "Ün", "{before}Ün{after}50"] {
-        tab.type(field, name.lower_ascii())
+      for name in ["Еж", "Ёж", "{before}Ёж{after}50"] {
+        tab.type(field, unicode.lower(name))
         expect tab.texts(css("[role=option]")).first() == name
       }
     }

@@ -6,6 +6,7 @@ import server/backend { Staff, Tx, User }
 import server/private_rows { Private }
 import ../share/spelling { spelling_key }
 import ./access
+import ./names
 import ./records { Contact, EmailAddress, Expert, Name, Note, Person, Phone, Position, Subject }
 import ./source_map { SourceMap }
 import ./sources { SourceLabel }
@@ -229,6 +230,7 @@ spec fn is_saved_as(db: State, id: Str, entered: ExpertDetails) -> Bool {
 pub fn save(edit db: State, id: Str, expert: ExpertDetails, different_from: [Text] = []) {
   claim if succeeds { is_saved_as(db, id, expert) }
 
+  names.check_new_name(expert.name, db.experts.get(id)?.name)
   check_name(db, id, expert, different_from)
   ContactDetails { email, phone, advice } = expert.contact
   if expert.is_willing and email.is_blank() and phone.is_blank() {
@@ -238,7 +240,7 @@ pub fn save(edit db: State, id: Str, expert: ExpertDetails, different_from: [Tex
   row = Expert {
     name: expert.name,
     position: expert.position,
-    subjects: checked_subjects(expert.subjects),
+    subjects: checked_subjects(db, expert.subjects),
     relies_on: sources.checked_links(db, expert.relies_on),
     is_willing: expert.is_willing,
   }
@@ -281,11 +283,13 @@ fn check_name(db: State, id: Str, entered: ExpertDetails, different_from: [Text]
   }
 }
 
-fn checked_subjects(typed: [Text]) -> List<Subject> {
+fn checked_subjects(db: State, typed: [Text]) -> List<Subject> {
   if typed.is_empty() { fail calls.invalid("Give the expert at least one subject.") }
   distinct_subjects(typed.map(text => {
-    Subject.of(Text(unicode.trim(text)))
+    subject = Subject.of(Text(unicode.trim(text)))
       else fail calls.invalid("A subject needs 1 to 60 characters.")
+    names.check_new_subject(db, subject)
+    subject
   }))
 }
 

@@ -177,6 +177,17 @@ test "either of two entries that an earlier build saved for one expert can still
   expect save(edit db, id, nadia) fails e and e.message == "Nadia Okafor is already on the list."
 }
 
+test "an expert whom an earlier build saved with no words in their name or subject can be edited" {
+  var db = State {}
+  saved = Expert { name: "???", position: "", subjects: ["—"], relies_on: [], is_willing: true }
+  db.experts.put("one", saved)
+  entered = ExpertDetails { ..bee_expert("Ada", []), name: "???", subjects: ["—", "Bees"] }
+  save(edit db, "one", entered)
+  expect find(db, "one") == Expert { ..saved, subjects: ["—", "Bees"] }
+  expect save(edit db, "one", ExpertDetails { ..entered, name: "!!!" }) fails _
+  expect save(edit db, "one", ExpertDetails { ..entered, subjects: ["—", "?"] }) fails _
+}
+
 // ## Through the page
 
 test "an editor adds an expert, and records a missing source on the way" with test_tabs {

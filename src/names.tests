@@ -3,7 +3,7 @@ import test_tabs { css }
 import server/scenarios { TestClient }
 import ./account { joined }
 import ./claims { add_claim, change_claim }
-import ./experts { ExpertDetails, add_expert, bee_expert, change_expert }
+import ./experts { ExpertDetails, bee_expert, change_expert }
 import ./main { play }
 import ./requests { ask_for }
 import ./reviews { trace_with }
@@ -96,5 +96,30 @@ test "a new name or subject with no letter or digit is refused" {
       and e.message.contains(reason)
     expect change_claim(ann, add_claim(ann), it => { it.subject = name }) fails e
       and e.message.contains(reason)
+  })
+}
+
+test "the forms say why such a name is refused" with test_tabs {
+  play(() => {
+    tab = editor_with_sample().open_tab("/claims/new")
+    tab.type("The claim", "Naps help.")
+    tab.click("My first source isn't on the list")
+    tab.type("Name", "???")
+    tab.type("Subject", "Sleep")
+    tab.click("Find a second source")
+    expect tab.texts(css(".field-error")) == ["A name needs a letter or a digit."]
+    expect tab.is_focused("Name")
+  })
+}
+
+test "the source with the same words is offered first, though fifty others begin with them"
+    with test_tabs {
+  play(() => {
+    editor = editor_with_sample()
+    for i in 0..50 { _ = add_study(editor, "Wave: 1 and {i}") }
+    _ = add_study(editor, "Wave—1")
+    tab = editor.open_tab("/experts/new")
+    tab.type("Relies on", "wave: 1")
+    expect tab.texts(css("[role=option]")).first() == "Wave—1"
   })
 }

@@ -8,6 +8,7 @@ test "any kind or amount of space between two words counts as one space" {
 test "a name that looks the same is the same, however it was typed or pasted" {
   name = each(
     "CAFÉ STUDY",
+    "Cafe Study",
     "Cafe\u{301} Study",
     "Café \u{200b} Study",
     "Café Stu\u{ad}dy",
@@ -18,7 +19,7 @@ test "a name that looks the same is the same, however it was typed or pasted" {
 }
 
 test "names with different words stay different" {
-  name = each("Cafe Study", "CaféStudy", "Ca féStudy", "Study Café", "Café Study 2")
+  name = each("CaféStudy", "Ca féStudy", "Study Café", "Café Study 2")
   expect spelling_key(name) != spelling_key("Café Study")
 }
 

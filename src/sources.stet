@@ -5,6 +5,7 @@ import extra/text_order
 import server/backend { Staff, Tx, User }
 import ../share/spelling { spelling_key }
 import ./experts { ExpertCard }
+import ./names
 import ./records { Name, Note, Source, SourceKind }
 import ./state { State }
 import ./tracing { trace }
@@ -137,6 +138,7 @@ fn find(db: State, id: Str) -> SourceDetails {
 
 // Returns the source as it should be saved.
 fn checked(db: State, id: Str, source: SourceDetails) -> Source {
+  names.check_new_name(source.name, db.sources.get(id)?.name)
   namesake = db.sources.find(it => it.name, spelling_key(source.name))
   if namesake is some((other_id, _)) and other_id != id {
     fail calls.invalid("A source with that name is already on the list.", field: "name")

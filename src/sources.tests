@@ -88,6 +88,18 @@ test "a curly apostrophe doesn't make a new name" {
   })
 }
 
+test "sources that an earlier build saved with no words in their names stay, and can be edited" {
+  var db = State {}
+  for name in ["???", "!!!", "\u{ad}"] {
+    db.sources.insert(name, Source { name, kind: :study, note: "", relies_on: [] })
+  }
+
+  expect db.sources.find(it => it.name, "") is none
+  edited = SourceDetails { ..find(db, "???"), note: "Untitled." }
+  expect checked(db, "???", edited).note == "Untitled."
+  expect checked(db, "???", SourceDetails { ..edited, name: "!!!" }) fails _
+}
+
 test "sources may form a loop, but can't rely on themselves or on one that's gone" {
   play(() => {
     editor = signed_in("admin")

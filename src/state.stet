@@ -19,8 +19,10 @@ pub SourceIndexes is store.Indexes<Text, Source> {
       @relies_on.has(id) == ((old @relies_on).has(id) or source.relies_on.has(id))
     }
 
-    // A source that was entered twice would hide the connections that pass through it.
-    @name.add_unique(spelling_key(source.name))
+    // A source that was entered twice would hide the connections that pass through it. Older data
+    // may have several whose names have no words to compare.
+    key = spelling_key(source.name)
+    if not key.is_empty() { @name.add_unique(key) }
     for id in source.relies_on { @relies_on.add(id) }
   }
 }

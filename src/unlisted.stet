@@ -1,6 +1,7 @@
 // A claim's first source who isn't on the list, as they're entered and shown.
 import server/backend { Tx }
 import ./account
+import ./names
 import ./records { Name, Note, Position, Ruling, Unlisted }
 import ./sources { SourceLabel }
 import ./state { State }
@@ -63,6 +64,7 @@ pub fn checked(db: State, edit tx: Tx, entered: UnlistedDetails, earlier: Unlist
   }
 
   if earlier is some(person) and entered.describes(person) { return person }
+  names.check_new_name(entered.name, earlier?.name, field: "unlisted.name")
 
   // A claim that's already waiting keeps its place.
   waiting_since = if earlier is some(person) and person.review is none {

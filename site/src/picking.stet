@@ -9,10 +9,15 @@ const max_options = 50
 // A whole name comes first, so that Enter picks it and no number of others can crowd it out.
 pub fn best_matches(options: [Option], search: Str) -> List<Option> {
   typed = search.trim()
-  var matches = options.filter(it => text_search.contains(it.label, typed))
+  typed_key = spelling_key(typed)
+  var matches = options.filter(it => {
+    text_search.contains(it.label, typed)
+      or (not typed_key.is_empty() and spelling_key(it.label).contains(typed_key))
+  })
   matches.sort_by(
     it => (
       not text_search.equals_no_case(it.label.trim(), typed),
+      spelling_key(it.label) != typed_key,
       not text_search.fold(it.label).starts_with(text_search.fold(typed)),
     )
   )
