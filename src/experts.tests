@@ -28,6 +28,10 @@ pub fn change_expert(editor: TestClient, id: Str, change: fn(edit ExpertDetails)
   _ = editor.send(Server.experts.update(id, Edit.of(saved, changed)))
 }
 
+pub fn set_sources(editor: TestClient, id: Str, relies_on: List<Text>) {
+  change_expert(editor, id, it => { it.relies_on = relies_on })
+}
+
 // Renames an expert, and confirms that they aren't any of the others.
 pub fn make_namesake(editor: TestClient, id: Str, name: Str) {
   saved = editor.send(Server.experts.details(id))
