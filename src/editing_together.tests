@@ -29,13 +29,13 @@ fn ids_of(client: TestClient, names: [Str]) -> List<Text> {
 }
 
 // Saves, and gives the answer that keeps one's own change to whatever the form asks.
-fn insist(tab: BrowserTab) {
+fn insist(tab: BrowserTab, save: Str = "Save") {
   for _ in 0..2 {
     if tab.is_visible("Keep mine") { tab.click("Keep mine") }
-    if tab.is_visible("Save") { tab.click("Save") }
+    if tab.is_visible(save) { tab.click(save) }
   }
 
-  expect not tab.is_visible("Save")
+  expect not tab.is_visible(save)
 }
 
 test "two editors each add a source to an expert, and she has both" {
@@ -106,4 +106,126 @@ test "a checker who picks a listed expert instead is shown the links that go wit
     insist(tab)
     expect ann.send(Server.claims.one(id)).consulted is :listed(_)
   })
+}
+
+// ## Any edits by two people, in each form that has links
+
+type Form = expert | source | claim | tracing
+type Choice = Int where 0 <= it < 3
+
+// Each of `mine` and `theirs` adds a source, or takes it off if it's there. `switch` is the
+// claim's.
+type Step = mine(Choice) | theirs(Choice) | switch | go_offline | catch_up
+type Steps = List<Step> where 2 <= it.size <= 7
+
+// The sources that the steps choose from. Each record starts with the first, and always has Bells.
+const choices: List<Text> = [polar, meadows, cohort]
+
+data Record { form: Form, editor: TestClient, id: Text }
+
+fn Record.new(form: Form, editor: TestClient, author: TestClient) -> Record {
+  id = match form {
+    :expert => expert_id(editor, "Solheim")
+    :source => source_id(editor, arctic)
+    :claim | :tracing => add_whitlock(author)
+  }
+
+  Record { form, editor, id }
+}
+
+fn Record.links(self) -> List<Text> {
+  names_of(match @form {
+    :expert => @editor.send(Server.experts.profile(@id)).card.relies_on
+    :source => @editor.send(Server.sources.profile(@id)).relies_on
+    :claim | :tracing => person_on(@editor, @id).relies_on
+  })
+}
+
+fn Record.link_to(self, names: [Text]) {
+  words = names.map(name => name[..])
+  match @form {
+    :expert => set_sources(@editor, @id, ids_of(@editor, words))
+    :source => set_links(@editor, @id, ids_of(@editor, words))
+    :claim | :tracing => trace_with(@editor, @id, words)
+  }
+}
+
+fn Record.open_form(self, author: TestClient) -> BrowserTab {
+  tab = author.open_tab(match @form {
+    :expert => "/experts/{@id}/edit"
+    :source => "/sources/{@id}"
+    :claim => "/claims/{@id}/edit"
+    :tracing => "/claims/{@id}/trace"
+  })
+
+  if @form is :source { tab.click("Edit") }
+  tab
+}
+
+fn edit_together(form: Form, steps: [Step]) {
+  play(() => {
+    (editor, (eve, _)) = (editor_with_sample(), invited("eve", :editor))
+    record = Record(form, editor, eve)
+    record.link_to([bells, polar])
+    tab = record.open_form(eve)
+
+    // Whether each person last added a source or took it off, and all that either ever took off.
+    var mine = Map<Text, Bool>(), theirs = Map<Text, Bool>()
+    var i_took_off = Set<Text>(), they_took_off = Set<Text>()
+    for step in steps {
+      match step {
+        :mine(choice) if tab.is_visible("Relies on") => {
+          name = choices[choice]
+          mine[name] = not tab.is_visible("Remove: {name}")
+          if mine[name] { pick(tab, "Relies on", name) } else { tab.click("Remove: {name}") }
+          if not mine[name] { i_took_off.add(name) }
+        }
+        :theirs(choice) => {
+          (name, links) = (choices[choice], record.links())
+          theirs[name] = not links.has(name)
+          record.link_to(if theirs[name] { links + [name] } else { links.filter(it => it != name) })
+          if not theirs[name] { they_took_off.add(name) }
+          wait(5s)
+        }
+        :switch if form is :claim => tab.click(unlisted_switch)
+        :go_offline => tab.set_network(:offline)
+        :catch_up => {
+          tab.set_network(:ok)
+          wait(30s)
+        }
+        else => continue
+      }
+    }
+
+    if not tab.is_visible("Relies on") { tab.click(unlisted_switch) }
+    tab.set_network(:ok)
+    before = record.links()
+    insist(tab, if form is :tracing { "Confirm sources" } else { "Save" })
+
+    after = record.links()
+    for name in choices + [Text(bells)] {
+      if before.has(name) and not i_took_off.has(name) { expect after.has(name) }
+      if not before.has(name) and not mine.has(name) { expect not after.has(name) }
+      if mine.get(name) == true and not they_took_off.has(name) { expect after.has(name) }
+      if mine.get(name) == false and not theirs.has(name) { expect not after.has(name) }
+    }
+  })
+}
+
+test "a save keeps both people's additions, and removes only what its author took off" (
+  form: Form,
+  steps: Steps,
+) {
+  set_time_limit(5m)
+  edit_together(form, steps)
+}
+
+test "so it does in each form when both people add a source and one takes another off" {
+  set_time_limit(2m)
+  form = each(Form.expert, Form.source, Form.claim, Form.tracing)
+  steps: List<Step> = each(
+    [:mine(0), :mine(1), :switch, :theirs(2), :switch],
+    [:mine(1), :go_offline, :theirs(0), :theirs(2)],
+  )
+  edit_together(form, steps)
 }
