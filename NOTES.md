@@ -23,6 +23,7 @@ Independence:
 - Nobody is called independent of an unlisted person unless an editor has traced that person as they
   now stand, their sources never meet, and their names differ.
 - Only an editor traces a person or sends a claim back, in their own name.
+- No save removes a link that its author wasn't shown, or didn't take off.
 - Every connection that's drawn is made of links that are on record.
 - An introduction is only asked for, and only granted, while the expert is willing and is
   independent of the one already consulted.
@@ -79,6 +80,8 @@ The list:
 - Under Subjects, what's typed is the first option. It's the listed subject if it matches one, and is
   otherwise marked as a new subject.
 - A form isn't saved while "Relies on" has words in it that haven't been picked from its list.
+- If someone else saves while a form is open, their changes to "Relies on" appear in it beside its
+  author's, and nobody is asked to choose. The first Save only says that the record has changed.
 - The page asks before leaving a claim's, an expert's, a source's or a tracing form with unsaved
   changes.
 - An expert needs a subject, and a willing one needs an email address or a phone number.
@@ -130,7 +133,10 @@ A first source who isn't on the list:
 - An editor can trace the person or correct their sources at any time, even if the claim was sent
   back, has requests or is closed. Only a claim that's in the queue can be sent back.
 - An answer is refused if the person has been changed or answered for since its screen was opened,
-  even if they were changed back, or the answer was the same editor's in another tab.
+  even if they were changed back, or the answer was the same editor's in another tab. The editor can
+  then start again, or keep what they've added and taken off, over the sources as they now stand.
+- Turning "My first source isn't on the list" off and on changes nothing, and keeps any tracing made
+  meanwhile. While it's off, the form shows the person and the sources that a save would remove.
 - Any change by the checker to the name, position, sources or note erases the answer, and the claim
   waits again. The order of the sources doesn't count.
 - A listed expert whose name matches the person's is "May be the same person" on that claim, whatever

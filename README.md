@@ -35,7 +35,7 @@ The proofs are about what the server saves and replies, and about how the page m
 Several rules below share these gaps, which are only tested:
 - Which names, positions and subjects count as the same. That's tried on every character in Unicode's lists of spaces, punctuation, cases and accents.
 - The limits of 100: both that number, and the count of what a checker has waiting.
-- That what's entered is saved unchanged. That's proved only of an expert's name, position, willingness and sources, a source's links, a tracing's sources, a request, and whether it's granted or refused. So it isn't proved of a claim, or of an expert's subjects or contact details.
+- That what's entered is saved unchanged. That's proved only of an expert's name, position, willingness and sources, a source's links, an unlisted person's sources after an edit or a tracing, a request, and whether it's granted or refused. So it isn't proved of the rest of a claim, or of an expert's subjects or contact details.
 - The position, subjects and sources that are sent beside a listed expert's name.
 
 **Independence**
@@ -45,7 +45,8 @@ Several rules below share these gaps, which are only tested:
 - A claim is "Introduced" exactly when one of its granted requests is for an expert who is still independent. The other stages are only tested.
 - A connection follows recorded links from each expert to the same source, and names each source rightly. That it's the shortest is only tested.
 - A map has its people, the sources that they reach and the recorded links from those, and nothing else. It marks just the sources that both reach. Where the boxes go is only tested.
-- When an expert or a source is saved, or an unlisted person is traced, no link that the server was sent is dropped, and none is added.
+- When an expert or a source is saved, or a checker edits an unlisted person, a link is removed only if the save names it as taken off. Every link that the form says it showed is saved, and no other is added. That a form names just the links that its author took off is only tested.
+- When an unlisted person is traced, they get just the links that the server was sent.
 
 **Namesakes**
 - An expert is only added under a name that others have, or renamed to it, if the editor confirms that each of those is a different person.
@@ -104,12 +105,13 @@ An unlisted person has a version, and an editor's answer says which version it's
 - That a claim, its maps and the lists of claims, of claims to trace and of requests are sent at all, and their order and paging.
 - Generated runs of unlisted people, tracings, requests, decisions, findings, links and restarts, against a plain model.
 - That no reply leaks another checker's claims, unlisted people or requests. Those tests play a scene twice with a different secret, and compare all that an outsider is sent.
+- Generated edits by two people at once, in each form that has links.
 - Screens that are out of date, people acting at once, lost replies, crashes and restarts.
 - That an earlier build's claims are read as they were.
 - A list of 2,000 sources and 500 experts, with 100 claims waiting to be traced, on the built server.
 
 ## Finding your way
-src/ is the server. Start with records.stet and state.stet for the data and its rules, access.stet for who may see what, and independence.stet for the verdict. unlisted.stet has a first source who isn't on the list, and reviews.stet an editor's answer about them. Each `spec fn` says what a reply has to mean, and is only for the proofs. site/src/ is the page, which starts in app.stet. Its contact_search.stet matches addresses and numbers.
+src/ is the server. Start with records.stet and state.stet for the data and its rules, access.stet for who may see what, and independence.stet for the verdict. unlisted.stet has a first source who isn't on the list, and reviews.stet an editor's answer about them. Each `spec fn` says what a reply has to mean, and is only for the proofs. share/ has what the page uses too: spelling.stet says which names are the same, and picks.stet how two people's edits of a list combine. site/src/ is the page, which starts in app.stet. Its contact_search.stet matches addresses and numbers.
 
 The page uses Stet's look, data tables, comboboxes, dialogs, menus, tabs, toasts and zoomable frame. It leaves out extra/tree_view, since sources join and loop, and a tree would hide just that. So the two drawings are written by hand. It leaves out widgets/tooltips too, since its only hints repeat what a click shows. Compare picks experts with plain selects, which tie straight to the address, where the combobox's selects need a form.
 

@@ -3,6 +3,7 @@ import time
 import server/access_test { Customer }
 import server/scenarios { TestClient, anonymous }
 import server/two_worlds
+import ../share/picks { Picks }
 import ./account { joined, signed_in }
 import ./claims { ClaimDetails, add_claim, sleep_claim }
 import ./comparing
@@ -23,8 +24,8 @@ test "each route keeps users apart" with scenarios {
   access_test.run(play_with_sample, set_up_users, [
     :shared("/_calls/account/join /_calls/reset/*"),
     :shared(reading_the_list),
-    :shared_input("/_calls/claims/add /_calls/claims/update", "relies_on"),  // listed sources
-    :shared_input("/_calls/comparing/for_claim", "second_id"),               // a listed expert
+    :shared_input("/_calls/claims/add /_calls/claims/update", "saved"),  // listed sources
+    :shared_input("/_calls/comparing/for_claim", "second_id"),           // a listed expert
   ])
 }
 
@@ -124,7 +125,7 @@ test "nothing tells a checker that another has a claim on someone unlisted" with
 
 // Sends the calls for which `two_worlds` can't make up arguments, as a checker and as a visitor.
 fn try_adding(checker: TestClient) {
-  source = SourceDetails { name: "Poll", kind: :study, note: "", relies_on: [] }
+  source = SourceDetails { name: "Poll", kind: :study, note: "", relies_on: Picks {} }
   listed = checker.send(Server.sources.profile(source_id(checker, "Meadows"))).saved
   solheim = expert_id(checker, "Solheim")
   own_id = add_whitlock(checker, "Sam Own")

@@ -94,6 +94,15 @@ export mutation update(
   id: Text,
   change: Edit<ClaimDetails>,
 ) -> ClaimDetails {
+  // An unlisted person loses only the links that the checker took off.
+  claim if succeeds
+      and access.saved_claim(old db, id) is some(before)
+      and change.over(ClaimDetails(before)) returns entered
+      and entered.unlisted is some(person) {
+    access.saved_claim(db, id)?.consulted is some(:unlisted(after))
+      and person.relies_on.makes(before.unlisted()?.relies_on else [], after.relies_on)
+  }
+
   saved = access.own_open_claim(db, user, id)
   edited = checked(db, edit tx, change.over(ClaimDetails(saved)), earlier: saved.unlisted())
   if db.has_requests(id) and not edited.asks_the_same_as(saved) {

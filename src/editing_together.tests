@@ -10,7 +10,7 @@ import ./reviews { trace_with }
 import ./sample { editor_with_sample, expert_id, source_id }
 import ./sources { SourceLabel, pick, set_links }
 import ./suggestions { names_under }
-import ./unlisted { add_whitlock, person_on }
+import ./unlisted { add_whitlock, change_person, person_on }
 import ./claims
 
 with scenarios, test_tabs
@@ -21,6 +21,7 @@ const cohort = "Northfield Teen Sleep Cohort"
 const meadows = "Forty Meadows field count"
 const polar = "Polar Chronobiology Lab"
 const unlisted_switch = "My first source isn't on the list"
+const picker = css("input[aria-label='Relies on']")
 
 fn names_of(sources: [SourceLabel]) -> List<Text> { sources.map(it => it.name).sorted() }
 
@@ -31,7 +32,10 @@ fn ids_of(client: TestClient, names: [Str]) -> List<Text> {
 // Saves, and gives the answer that keeps one's own change to whatever the form asks.
 fn insist(tab: BrowserTab, save: Str = "Save") {
   for _ in 0..2 {
-    if tab.is_visible("Keep mine") { tab.click("Keep mine") }
+    for answer in ["Keep mine", "Keep my changes"] {
+      if tab.is_visible(answer) { tab.click(answer) }
+    }
+
     if tab.is_visible(save) { tab.click(save) }
   }
 
@@ -108,6 +112,31 @@ test "a checker who picks a listed expert instead is shown the links that go wit
   })
 }
 
+test "a hidden person comes back as they now stand, with the checker's own pick" {
+  has_picked = each(false, true)
+  play(() => {
+    (editor, ann) = (editor_with_sample(), joined("ann"))
+    id = add_whitlock(ann)
+    tab = ann.open_tab("/claims/{id}/edit")
+    if has_picked { pick(tab, "Relies on", meadows) }
+    tab.click(unlisted_switch)
+    if not has_picked {
+      change_person(ann, id, it => { it.name = "Dina Whitlock" })
+    }
+
+    trace_with(editor, id, [arctic])
+    wait(15s)
+    tab.click(unlisted_switch)
+    tab.click("Save")
+    expect not tab.is_visible("Keep mine")
+
+    insist(tab)
+    person = person_on(ann, id)
+    expected: List<Text> = if has_picked { [arctic, meadows] } else { [arctic] }
+    expect names_of(person.relies_on) == expected and (person.review is none) == has_picked
+  })
+}
+
 // ## Any edits by two people, in each form that has links
 
 type Form = expert | source | claim | tracing
@@ -174,7 +203,7 @@ fn edit_together(form: Form, steps: [Step]) {
     var i_took_off = Set<Text>(), they_took_off = Set<Text>()
     for step in steps {
       match step {
-        :mine(choice) if tab.is_visible("Relies on") => {
+        :mine(choice) if tab.is_visible(picker) => {
           name = choices[choice]
           mine[name] = not tab.is_visible("Remove: {name}")
           if mine[name] { pick(tab, "Relies on", name) } else { tab.click("Remove: {name}") }
@@ -197,7 +226,7 @@ fn edit_together(form: Form, steps: [Step]) {
       }
     }
 
-    if not tab.is_visible("Relies on") { tab.click(unlisted_switch) }
+    if not tab.is_visible(picker) { tab.click(unlisted_switch) }
     tab.set_network(:ok)
     before = record.links()
     insist(tab, if form is :tracing { "Confirm sources" } else { "Save" })

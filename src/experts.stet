@@ -4,6 +4,7 @@ import unicode
 import extra/text_order
 import server/backend { Staff, Tx, User }
 import server/private_rows { Private }
+import ../share/picks { Picks }
 import ../share/spelling { spelling_key }
 import ./access
 import ./names
@@ -29,7 +30,7 @@ pub data ExpertDetails {
   name: Name,
   position: Position,
   subjects: List<Text>,
-  relies_on: List<Text>,
+  relies_on: Picks,
   is_willing: Bool,
   contact: ContactDetails,
 }
@@ -105,7 +106,8 @@ export mutation add(
   different_from: List<Text> = [],
 ) -> Text {
   claim if succeeds {
-    is_saved_as(db, result, expert) and may_be_listed(old db, result, expert, different_from)
+    is_saved_as(old db, db, result, expert)
+      and may_be_listed(old db, result, expert, different_from)
   }
 
   id = tx.new_id()
@@ -122,7 +124,7 @@ export mutation update(
 ) -> ExpertDetails {
   claim if succeeds { is_contact_for(db, user, id, result.contact) }
   claim if succeeds and change.over(saved_details(old db, user, id)) returns entered {
-    is_saved_as(db, id, entered) and may_be_listed(old db, id, entered, different_from)
+    is_saved_as(old db, db, id, entered) and may_be_listed(old db, id, entered, different_from)
   }
 
   expert = change.over(saved_details(db, user, id))
@@ -210,27 +212,26 @@ fn saved_details(db: State, user: User, id: Str) -> ExpertDetails {
     name: expert.name,
     position: expert.position,
     subjects: expert.subjects.map(subject => Text(subject)),
-    relies_on: expert.relies_on,
+    relies_on: Picks { saved: expert.relies_on },
     is_willing: expert.is_willing,
     contact: contact_for(db, user, id) else panic("every expert is saved with contact details"),
   }
 }
 
 // Whether the name, position, sources and willingness that an editor entered are what's on record.
-spec fn is_saved_as(db: State, id: Str, entered: ExpertDetails) -> Bool {
+spec fn is_saved_as(before: State, db: State, id: Str, entered: ExpertDetails) -> Bool {
   db.experts.row(id) is some(saved)
     and saved.name == entered.name
     and saved.position == entered.position
     and saved.is_willing == entered.is_willing
-    and every source_id: Text {
-      saved.relies_on.has(source_id) == entered.relies_on.has(source_id)
-    }
+    and entered.relies_on.makes(before.experts.row(id)?.relies_on else [], saved.relies_on)
 }
 
 pub fn save(edit db: State, id: Str, expert: ExpertDetails, different_from: [Text] = []) {
-  claim if succeeds { is_saved_as(db, id, expert) }
+  claim if succeeds { is_saved_as(old db, db, id, expert) }
 
-  names.check_new_name(expert.name, db.experts.get(id)?.name)
+  earlier = db.experts.get(id)
+  names.check_new_name(expert.name, earlier?.name)
   check_name(db, id, expert, different_from)
   ContactDetails { email, phone, advice } = expert.contact
   if expert.is_willing and email.is_blank() and phone.is_blank() {
@@ -241,7 +242,7 @@ pub fn save(edit db: State, id: Str, expert: ExpertDetails, different_from: [Tex
     name: expert.name,
     position: expert.position,
     subjects: checked_subjects(db, expert.subjects),
-    relies_on: sources.checked_links(db, expert.relies_on),
+    relies_on: sources.checked_links(db, expert.relies_on.over(earlier?.relies_on else [])),
     is_willing: expert.is_willing,
   }
 

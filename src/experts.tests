@@ -14,7 +14,14 @@ with scenarios
 // A willing expert on bees, whose address is NAME@experts.example.
 pub fn bee_expert(name: Str, relies_on: List<Text>) -> ExpertDetails {
   contact = ContactDetails { email: "{name.lower_ascii()}@experts.example", phone: "", advice: "" }
-  ExpertDetails { name, position: "", subjects: ["Bees"], relies_on, is_willing: true, contact }
+  ExpertDetails {
+    name,
+    position: "",
+    subjects: ["Bees"],
+    relies_on: Picks { added: relies_on },
+    is_willing: true,
+    contact,
+  }
 }
 
 pub fn add_expert(editor: TestClient, name: Str, relies_on: List<Text>) -> Text {
@@ -29,7 +36,7 @@ pub fn change_expert(editor: TestClient, id: Str, change: fn(edit ExpertDetails)
 }
 
 pub fn set_sources(editor: TestClient, id: Str, relies_on: List<Text>) {
-  change_expert(editor, id, it => { it.relies_on = relies_on })
+  change_expert(editor, id, it => it.relies_on.choose(relies_on))
 }
 
 // Renames an expert, and confirms that they aren't any of the others.
@@ -95,8 +102,7 @@ test "an expert needs a subject, sources that exist, and if willing a way to be 
       and e.message.contains("at least one subject")
     expect change_expert(editor, ada, it => { it.subjects = [" "] }) fails e
       and e.message.contains("1 to 60 characters")
-    expect change_expert(editor, ada, it => { it.relies_on = ["gone"] }) fails e
-      and e.message.contains("has been deleted")
+    expect set_sources(editor, ada, ["gone"]) fails e and e.message.contains("has been deleted")
     expect change_expert(editor, ada, it => { it.contact.email = "" }) fails e
       and e.message.contains("needs an email address or a phone number")
     change_expert(editor, ada, it => {
@@ -126,7 +132,7 @@ test "an expert can't be entered again, and so be offered as her own second sour
     editor = editor_with_sample()
     var again = editor.send(Server.experts.details(expert_id(editor, "Adler")))
     again.name = each("Miriam Adler", "miriam  adler")
-    again.relies_on = [source_id(editor, "Meadows")]
+    again.relies_on.choose([source_id(editor, "Meadows")])
     confirmed = [expert_id(editor, "Adler")]
     expect editor.send(Server.experts.add(again, confirmed[..each(0, 1)])) fails e
       and e.message
@@ -261,7 +267,7 @@ test "a source that was typed but not picked stops the expert's form" with test_
     pick(tab, "Relies on", "Census")
     expect not tab.is_visible("Pick a source from the list, or clear what you typed.")
     tab.click("Save")
-    expect editor.send(Server.experts.details(ada)).relies_on == [poll, census]
+    expect editor.send(Server.experts.details(ada)).relies_on.saved == [poll, census]
   })
 }
 
@@ -336,7 +342,7 @@ test "an editor who follows a link by mistake keeps the sources they've picked" 
     pick(tab, "Relies on", "Census")
     tab.click("Sources")  // A test's tab says no when it's asked whether to leave.
     tab.click("Save")
-    expect editor.send(Server.experts.details(ada)).relies_on == [census]
+    expect editor.send(Server.experts.details(ada)).relies_on.saved == [census]
   })
 }
 

@@ -2,6 +2,7 @@
 import calls { Seen }
 import test_tabs { BrowserTab, css }
 import server/scenarios { TestClient, kill, start }
+import ../share/picks { Picks }
 import ./account { joined, signed_in }
 import ./claims { ClaimDetails, add_claim, change_claim }
 import ./experts { add_expert, change_expert }
@@ -248,7 +249,7 @@ fn Desk.consult(self, edit model: Model, checker: Int, outsider: Outsider?) {
   person = outsider.map(it => UnlistedDetails {
     name: if it.namesake is some(number) { " {number}" } else { "Dana" },
     position: "",
-    relies_on: if it.source is some(number) { [@sources[number]] } else { [] },
+    relies_on: Picks { added: if it.source is some(number) { [@sources[number]] } else { [] } },
     note: "",
   })
 
@@ -256,7 +257,9 @@ fn Desk.consult(self, edit model: Model, checker: Int, outsider: Outsider?) {
   is_fixed = model.requests.any(it => it.checker == checker)
   may_save = not model.is_closed[checker] and not (is_change and is_fixed)
   change_claim(@checkers[checker], @claims[checker], it => {
-    it.unlisted = person
+    var picks = it.unlisted?.relies_on else Picks {}
+    picks.choose(person?.relies_on.added else [])
+    it.unlisted = person.map(entered => UnlistedDetails { ..entered, relies_on: picks })
     it.consulted_id = if person is none { @experts[0] } else { none }
   }) catch refusal {
     expect not may_save and refusal.kind is :invalid

@@ -3,6 +3,7 @@ import tasks
 import test_tabs { css }
 import time
 import server/scenarios { TestClient, becomes_true, kill, start, wait }
+import ../share/picks { Picks }
 import ./account { joined }
 import ./claims { ClaimDetails, add_claim, change_claim }
 import ./experts { make_namesake }
@@ -78,7 +79,7 @@ fn change_part(checker: TestClient, id: Str, part: Int) {
   change_person(checker, id, it => match part {
     0 => { it.name = "Dana whitlock" }
     1 => { it.position = "" }
-    2 => it.relies_on.truncate(it.relies_on.size - 1)
+    2 => it.relies_on.taken_off.push(it.relies_on.saved.last() else panic("no sources"))
     else => { it.note = "The time diaries." }
   })
 }
@@ -90,7 +91,11 @@ test "any change to the person makes the claim wait again, and no other edit doe
     id = add_whitlock(ann)
     if is_traced { trace_with(editor, id, ["Bells", "Diary"]) } else { return_claim(editor, id) }
     answered = person_on(ann, id)
-    change_person(ann, id, it => { it.relies_on = it.relies_on.reversed() + it.relies_on })
+    change_person(ann, id, it => {
+      saved = copy it.relies_on.saved
+      it.relies_on = Picks { saved, added: saved.reversed() + saved, taken_off: saved }
+    })
+
     change_claim(ann, id, it => {
       it = ClaimDetails { ..it, statement: "Naps help.", subject: "SLEEP", story: "May issue" }
     })

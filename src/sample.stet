@@ -1,6 +1,7 @@
 // A made-up list of experts and sources, for trying the app.
 import calls
 import server/backend { Staff, Tx }
+import ../share/picks { Picks }
 import ./experts { ContactDetails, ExpertDetails }
 import ./records { Source, SourceKind }
 import ./state { Sources, State }
@@ -106,7 +107,7 @@ fn details_of(expert: SampleExpert, source_ids: [Text]) -> ExpertDetails {
     name: expert.full_name,
     position: expert.position,
     subjects,
-    relies_on: sources.map(source => source_ids[Int(source)]),
+    relies_on: Picks { added: sources.map(source => source_ids[Int(source)]) },
     is_willing: expert is not :shaw,
     contact: ContactDetails {
       email: "{expert.name}@experts.example",

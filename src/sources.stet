@@ -3,6 +3,7 @@ import calls { Edit, Seen }
 import fields
 import extra/text_order
 import server/backend { Staff, Tx, User }
+import ../share/picks { Picks }
 import ../share/spelling { spelling_key }
 import ./experts { ExpertCard }
 import ./names
@@ -18,7 +19,7 @@ pub data SourceRow { key id: Text, name: Text, kind: SourceKind, relies_on: Int,
 pub SourceRow is fields.Fields
 
 // What an editor enters.
-pub data SourceDetails { name: Name, kind: SourceKind, note: Note, relies_on: List<Text> }
+pub data SourceDetails { name: Name, kind: SourceKind, note: Note, relies_on: Picks }
 
 pub data SavedSource { id: Text, source: SourceDetails }
 
@@ -49,7 +50,7 @@ export query profile(_user: User, db: State, id: Text) -> SourceProfile {
   source = find(db, id)
   SourceProfile {
     saved: SavedSource { id, source },
-    relies_on: labels(db, source.relies_on),
+    relies_on: labels(db, source.relies_on.saved),
     relying_sources: labels(db, db.sources.all_with_key(it => it.relies_on, id).keys()),
     reached_by: experts.all_cards(db)
       .filter(expert => { trace(db.sources, expert.relies_on.map(it => it.id)).has(id) }),
@@ -57,13 +58,13 @@ export query profile(_user: User, db: State, id: Text) -> SourceProfile {
 }
 
 // A link that's dropped on its way to the store would make two experts seem independent.
-spec fn has_links(db: State, id: Str, entered: [Text]) -> Bool {
+spec fn has_links(before: State, db: State, id: Str, entered: Picks) -> Bool {
   db.sources.row(id) is some(saved)
-    and every other_id: Text { saved.relies_on.has(other_id) == entered.has(other_id) }
+    and entered.makes(before.sources.row(id)?.relies_on else [], saved.relies_on)
 }
 
 export mutation add(_editor: Staff, edit db: State, edit tx: Tx, source: SourceDetails) -> Text {
-  claim if succeeds { has_links(db, result, source.relies_on) }
+  claim if succeeds { has_links(old db, db, result, source.relies_on) }
 
   id = tx.new_id()
   db.sources.insert(id, checked(db, id, source))
@@ -77,7 +78,7 @@ export mutation update(
   change: Edit<SourceDetails>,
 ) -> SourceDetails {
   claim if succeeds and change.over(find(old db, id)) returns entered {
-    has_links(db, id, entered.relies_on)
+    has_links(old db, db, id, entered.relies_on)
   }
 
   source = checked(db, id, change.over(find(db, id)))
@@ -133,22 +134,24 @@ pub fn checked_links(db: State, ids: [Text]) -> List<Text> {
 fn find(db: State, id: Str) -> SourceDetails {
   Source { name, kind, note, relies_on } =
     db.sources.get(id) else fail calls.not_found("That source isn't on the list.")
-  SourceDetails { name, kind, note, relies_on }
+  SourceDetails { name, kind, note, relies_on: Picks { saved: relies_on } }
 }
 
 // Returns the source as it should be saved.
 fn checked(db: State, id: Str, source: SourceDetails) -> Source {
-  names.check_new_name(source.name, db.sources.get(id)?.name)
+  earlier = db.sources.get(id)
+  names.check_new_name(source.name, earlier?.name)
   namesake = db.sources.find(it => it.name, spelling_key(source.name))
   if namesake is some((other_id, _)) and other_id != id {
     fail calls.invalid("A source with that name is already on the list.", field: "name")
   }
 
-  if source.relies_on.has(id) { fail calls.invalid("A source can't rely on itself.") }
+  links = source.relies_on.over(earlier?.relies_on else [])
+  if links.has(id) { fail calls.invalid("A source can't rely on itself.") }
   Source {
     name: source.name,
     kind: source.kind,
     note: source.note,
-    relies_on: checked_links(db, source.relies_on),
+    relies_on: checked_links(db, links),
   }
 }

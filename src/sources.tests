@@ -8,7 +8,12 @@ import ./sample { editor_with_sample, source_id }
 with scenarios
 
 pub fn add_study(editor: TestClient, name: Str, relies_on: List<Text> = []) -> Text {
-  editor.send(Server.sources.add(SourceDetails { name, kind: :study, note: "", relies_on }))
+  editor.send(Server.sources.add(SourceDetails {
+    name,
+    kind: :study,
+    note: "",
+    relies_on: Picks { added: relies_on },
+  }))
 }
 
 fn change_source(editor: TestClient, id: Str, change: fn(edit SourceDetails)) {
@@ -19,7 +24,7 @@ fn change_source(editor: TestClient, id: Str, change: fn(edit SourceDetails)) {
 }
 
 pub fn set_links(editor: TestClient, id: Str, relies_on: List<Text>) {
-  change_source(editor, id, it => { it.relies_on = relies_on })
+  change_source(editor, id, it => it.relies_on.choose(relies_on))
 }
 
 // Chooses an option of a combobox.
@@ -139,7 +144,7 @@ test "an editor's open form doesn't undo a link that another has just added" wit
     expect editor.send(Server.sources.profile(poll)).saved.source.name == "Poll"
     tab.click("Save")
     saved = editor.send(Server.sources.profile(poll)).saved.source
-    expect saved.name == "Exit poll" and saved.relies_on == [census]
+    expect saved.name == "Exit poll" and saved.relies_on.saved == [census]
   })
 }
 
@@ -212,6 +217,6 @@ test "a source with a short name can be picked, though fifty others have those l
     tab.type("Relies on", "UN")
     tab.press("enter")
     tab.click("Save")
-    expect editor.send(Server.experts.details(ada)).relies_on == [un]
+    expect editor.send(Server.experts.details(ada)).relies_on.saved == [un]
   })
 }

@@ -50,7 +50,7 @@ test "nobody is independent of a first source whose own sources aren't recorded"
     (editor, ann) = (editor_with_sample(), joined("ann"))
     id = add_claim(ann)
     change_claim(ann, id, it => { it.subject = "FARMING" })
-    change_expert(editor, expert_id(editor, "Adler"), it => { it.relies_on = [] })
+    change_expert(editor, expert_id(editor, "Adler"), it => it.relies_on.choose([]))
     tab = ann.open_tab("/claims/{id}")
     expect tab.texts(css("h2")) == ["Independent (0)", "Not yet traced (2)"]
     expect names_under(tab, "Not yet traced") == ["Kwame Boateng", "Luc Dubois"]

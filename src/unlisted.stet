@@ -1,5 +1,6 @@
 // A claim's first source who isn't on the list, as they're entered and shown.
 import server/backend { Tx }
+import ../share/picks { Picks }
 import ./account
 import ./names
 import ./records { Name, Note, Position, Ruling, Unlisted }
@@ -7,7 +8,7 @@ import ./sources { SourceLabel }
 import ./state { State }
 
 // What a checker enters.
-pub data UnlistedDetails { name: Name, position: Position, relies_on: List<Text>, note: Note }
+pub data UnlistedDetails { name: Name, position: Position, relies_on: Picks, note: Note }
 
 pub data ShownReview { ruling: Ruling, editor: Text, reason: Text, answered_at: Moment }
 
@@ -52,7 +53,7 @@ pub fn card(db: State, person: Unlisted) -> UnlistedCard {
 
 pub fn UnlistedDetails.new(person: Unlisted) -> UnlistedDetails {
   Unlisted { name, position, relies_on, note, .. } = person
-  UnlistedDetails { name, position, relies_on, note }
+  UnlistedDetails { name, position, relies_on: Picks { saved: relies_on }, note }
 }
 
 // Returns the person as they should be saved on an open claim. Any change erases an editor's
@@ -61,6 +62,10 @@ pub fn checked(db: State, edit tx: Tx, entered: UnlistedDetails, earlier: Unlist
   claim if succeeds {
     earlier == result
       or (result.review is none and every id in result.relies_on { db.sources.row(id) is not none })
+  }
+
+  claim if succeeds {
+    entered.relies_on.makes(earlier?.relies_on else [], result.relies_on)
   }
 
   if earlier is some(person) and entered.describes(person) { return person }
@@ -76,7 +81,7 @@ pub fn checked(db: State, edit tx: Tx, entered: UnlistedDetails, earlier: Unlist
   Unlisted {
     name: entered.name,
     position: entered.position,
-    relies_on: sources.checked_links(db, entered.relies_on),
+    relies_on: sources.checked_links(db, entered.relies_on.over(earlier?.relies_on else [])),
     note: entered.note,
     revision: tx.new_id(),
     waiting_since,
@@ -87,5 +92,5 @@ fn UnlistedDetails.describes(self, person: Unlisted) -> Bool {
   @name == person.name
     and @position == person.position
     and @note == person.note
-    and Set.of(@relies_on) == Set.of(person.relies_on)
+    and Set.of(@relies_on.over(person.relies_on)) == Set.of(person.relies_on)
 }

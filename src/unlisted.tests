@@ -20,7 +20,7 @@ pub fn whitlock_claim(client: TestClient, name: Str = "Dana Whitlock") -> ClaimD
     unlisted: UnlistedDetails {
       name,
       position: "School superintendent",
-      relies_on: [source_id(client, "Later Bells")],
+      relies_on: Picks { saved: [source_id(client, "Later Bells")] },
       note: "Also quoted a time-use survey.",
     },
     subject: "Sleep",
@@ -74,11 +74,12 @@ test "a claim has one first source, who needs only a name, and whose sources are
     expect change_claim(ann, id, it => { it.consulted_id = adler }) fails e
       and e.message == "A claim has just one first source."
     expect change_claim(ann, id, it => { it.unlisted = none }) fails e and e.kind is :invalid
-    expect change_person(ann, id, it => it.relies_on.push("gone")) fails e
+    expect change_person(ann, id, it => it.relies_on.added.push("gone")) fails e
       and e.message.contains("has been deleted")
 
     change_person(ann, id, it => {
-      it = UnlistedDetails { name: "Dana", position: "", relies_on: [], note: "" }
+      it = UnlistedDetails { ..it, name: "Dana", position: "", note: "" }
+      it.relies_on.choose([])
     })
 
     expect person_on(ann, id).name == "Dana"
@@ -101,7 +102,7 @@ test "a source that an unlisted person relies on stays, and only an editor sees 
     (editor, ann, bo) = (editor_with_sample(), joined("ann"), joined("bo"))
     (id, audit) = (add_whitlock(ann), add_study(editor, "Audit"))
     listed = bo.send(Server.sources.list())
-    change_person(ann, id, it => it.relies_on.push(audit))
+    change_person(ann, id, it => it.relies_on.added.push(audit))
     if is_closed { close_claim(ann, id) }
 
     deleting = Server.sources.delete(Seen.of(editor.send(Server.sources.profile(audit)).saved))
@@ -113,7 +114,7 @@ test "a source that an unlisted person relies on stays, and only an editor sees 
     expect bo.send(Server.sources.list()) == listed
 
     if is_closed { ann.send(Server.claims.reopen(seen_claim(ann, id))) }
-    change_person(ann, id, it => { it.relies_on = [] })
+    change_person(ann, id, it => it.relies_on.choose([]))
     editor.send(deleting)
   })
 }
@@ -160,7 +161,7 @@ test "a checker enters an unlisted person, and switches to a listed one and back
     tab.type("Name", "Dana")
     tab.click("Save")
     expect details_at(ann, tab).unlisted
-      == UnlistedDetails { name: "Dana", position: "", relies_on: [], note: "" }
+      == UnlistedDetails { name: "Dana", position: "", relies_on: Picks {}, note: "" }
   })
 }
 

@@ -4,12 +4,14 @@ import locale
 import router
 import widgets/combobox { SelectField }
 import widgets/toasts
-import ../../src/claims { ClaimDetails }
+import ../../src/claims { ClaimCard, ClaimDetails }
 import ../../src/experts { ExpertCard }
+import ../../src/unlisted { UnlistedCard }
 import ./expert_parts { Byline }
 import ./layout { Field, LeaveWarning, Shell }
 import ./picking { best_matches, expert_option, named }
 import ./source_parts { SourcePicker }
+import ./unlisted_parts { Citations }
 
 view NewClaimScreen() at "/claims/new" in Shell {
   live everyone = await Server.experts.list()
@@ -101,7 +103,7 @@ view EditClaimScreen(id: Text) at "/claims/{id}/edit" in Shell {
         "An editor has been asked about this claim, so only its story and date can change."
       </p>
     } else {
-      <QuestionFields draft={edit @draft} everyone={@everyone} subjects={@subjects}/>
+      <QuestionFields draft={edit @draft} everyone={@everyone} subjects={@subjects} card={@card}/>
     }
     <StoryFields draft={edit @draft}/>
     <footer>
@@ -117,16 +119,41 @@ fn drop_hidden_expert(edit draft: Draft<ClaimDetails>) {
   if draft.unlisted.is_on() { draft.consulted_id.set(none) }
 }
 
-view QuestionFields(edit draft: Draft<ClaimDetails>, everyone: [ExpertCard], subjects: [Text]) {
+// `card` is the claim as it's saved, unless it's new.
+view QuestionFields(
+  edit draft: Draft<ClaimDetails>,
+  everyone: [ExpertCard],
+  subjects: [Text],
+  card: ClaimCard? = none,
+) {
+  live saved = card?.saved.details.unlisted
+  var when_hidden = @saved
+
+  // A part that's switched off doesn't follow other people's saves, such as an editor's tracing.
+  fn catch_up() {
+    person = @saved else return
+    if @draft.unlisted.value() == @when_hidden {
+      @draft.unlisted.set(person)
+    } else {
+      @draft.unlisted.relies_on.saved.set(person.relies_on.saved)
+    }
+  }
+
   <label>"The claim" <textarea value={edit @draft.statement} required autofocus></textarea></label>
   <label>
-    <input type="checkbox" role="switch" checked={edit @draft.unlisted}/>
+    <input
+      type="checkbox"
+      role="switch"
+      checked={edit @draft.unlisted}
+      on.change={if checked { catch_up() } else { @when_hidden = @saved }}
+    />
     "My first source isn't on the list"
   </label>
   if @draft.unlisted.is_on() {
     <UnlistedFields draft={edit @draft} everyone={everyone}/>
   } else {
     <ListedField draft={edit @draft} everyone={everyone}/>
+    if card?.consulted is some(:unlisted(person)) { <RemovalWarning person={person}/> }
   }
   <label>
     "Subject"
@@ -159,6 +186,13 @@ view ListedField(edit draft: Draft<ClaimDetails>, everyone: [ExpertCard]) {
       required
     />
   </label>
+}
+
+view RemovalWarning(person: UnlistedCard) {
+  <div class="card stack unlisted">
+    <p>"Saving will take {person.name} off this claim, with all that's on record for them."</p>
+    <Citations person={person}/>
+  </div>
 }
 
 view UnlistedFields(edit draft: Draft<ClaimDetails>, everyone: [ExpertCard]) {

@@ -1,6 +1,8 @@
 // What the fields for picking a source, a subject or an expert offer.
+import editing { Draft }
 import text_search
 import widgets/combobox { Option }
+import ../../share/picks { Picks }
 import ../../share/spelling { spelling_key }
 import ../../src/experts { ExpertCard }
 
@@ -14,6 +16,7 @@ pub fn best_matches(options: [Option], search: Str) -> List<Option> {
     text_search.contains(it.label, typed)
       or (not typed_key.is_empty() and spelling_key(it.label).contains(typed_key))
   })
+
   matches.sort_by(
     it => (
       not text_search.equals_no_case(it.label.trim(), typed),
@@ -24,6 +27,16 @@ pub fn best_matches(options: [Option], search: Str) -> List<Option> {
   matches.truncate(max_options)
   matches
 }
+
+pub fn shown_in(draft: Draft<Picks>) -> List<Text> { picks_in(draft).shown() }
+
+pub fn choose(edit draft: Draft<Picks>, chosen: [Text]) {
+  var picks = picks_in(draft)
+  picks.choose(chosen)
+  draft.set(picks)
+}
+
+fn picks_in(draft: Draft<Picks>) -> Picks { draft.value() else panic("any list of texts fits") }
 
 // The position tells namesakes apart.
 pub fn expert_option(expert: ExpertCard) -> Option {

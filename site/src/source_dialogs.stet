@@ -1,6 +1,7 @@
 // The dialogs in which an editor adds a source or changes one.
 import editing { Draft }
 import widgets/dialog { AlertDialog }
+import ../../share/picks { Picks }
 import ../../src/records { SourceKind }
 import ../../src/sources { SavedSource, SourceDetails }
 import ./layout { Field, LeaveWarning }
@@ -31,10 +32,10 @@ pub view NewSourceDialog(on.add: Text, on.close) {
 }
 
 // Records a new source and adds it to `ids`, so that the editor needn't leave their form.
-pub view SourceAdder(edit ids: Draft<List<Text>>, on.close) {
+pub view SourceAdder(edit ids: Draft<Picks>, on.close) {
   <NewSourceDialog
     on.add={
-      @ids.push(Draft.of(value))
+      @ids.added.push(Draft.of(value))
       on.close()
     }
     on.close={on.close()}

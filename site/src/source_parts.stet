@@ -2,9 +2,10 @@
 import editing { Draft }
 import icons { Icon }
 import widgets/combobox { MultiSelect, Option }
+import ../../share/picks { Picks }
 import ../../src/records { SourceKind }
 import ../../src/sources { SourceLabel }
-import ./picking { best_matches }
+import ./picking { best_matches, choose, shown_in }
 
 pub table kind_name(kind: SourceKind) -> Str {
   :study        => "Study"
@@ -24,12 +25,12 @@ pub view SourceItem(source: SourceLabel) {
 
 // A field for the ids of the sources that something relies on. Its `pattern` stops the form while
 // words are left in it, since a link that's dropped would make two experts seem independent.
-pub view SourcePicker(edit ids: Draft<List<Text>>, own_id: Str = "") {
+pub view SourcePicker(edit ids: Draft<Picks>, own_id: Str = "") {
   live all = Server.sources.list()
   live options = (@all else []).map(row => Option { value: row.id, label: row.name })
   var search = ""
   live matches = best_matches(@options.filter(it => it.value != own_id), @search)
-  live chosen = (@ids.value() else []).map(id => Option {
+  live chosen = shown_in(@ids).map(id => Option {
     value: id,
     label: @options.first_where(it => it.value == id)?.label
       else if @all is none { "…" } else { "(deleted)" },
@@ -44,7 +45,7 @@ pub view SourcePicker(edit ids: Draft<List<Text>>, own_id: Str = "") {
       options={@matches}
       pattern=" *"
       on.search={@search = value}
-      on.change={@ids.set(value.map(option => option.value))}
+      on.change={choose(edit @ids, value.map(option => option.value))}
     />
     if not @search.is_blank() {
       <small class="muted">"Pick a source from the list, or clear what you typed."</small>

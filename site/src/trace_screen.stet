@@ -1,6 +1,7 @@
 // The screen on which an editor traces a claim's unlisted first source, or sends the claim back.
 import editing { Draft }
 import router
+import ../../share/picks { Picks }
 import ../../src/account
 import ../../src/claims
 import ../../src/reviews
@@ -18,6 +19,7 @@ view TraceScreen(id: Text) at "/claims/{id}/trace" in Shell {
 
   // This doesn't follow the claim, since an answer has to be about what the editor has read.
   var opened = @card.consulted
+  var attempt = 0
 
   <title>"Trace a first source"</title>
   <h1>"Trace a first source"</h1>
@@ -34,7 +36,17 @@ view TraceScreen(id: Text) at "/claims/{id}/trace" in Shell {
   if not (@card.consulted is :unlisted(current) and current.revision == person.revision) {
     <div class="alert warning short-form" role="status">
       <span>"This person has been changed or answered for since you opened this screen."</span>
-      <button class="end" on.click={@opened = @card.consulted}>"Start again"</button>
+      <div class="row end">
+        <button on.click={@opened = @card.consulted}>"Keep my changes"</button>
+        <button
+          on.click={
+            @opened = @card.consulted
+            @attempt += 1
+          }
+        >
+          "Start again"
+        </button>
+      </div>
     </div>
   }
   <article class="card tile unlisted short-form">
@@ -43,22 +55,33 @@ view TraceScreen(id: Text) at "/claims/{id}/trace" in Shell {
     <Citations person={person}/>
     <ReviewRemark person={person}/>
   </article>
-  <Answers key={person.revision} id={id} person={person} is_open={@is_open}/>
+  <Answers key={@attempt} id={id} person={person} is_open={@is_open}/>
 }
 
 view Answers(id: Text, person: UnlistedCard, is_open: Bool) {
-  var draft = Draft<List<Text>>.blank()
-    .preset((edit ids) => ids.set(person.relies_on.map(source => source.id)))
+  live saved = person.relies_on.map(source => source.id)
+  var draft = Draft<Picks>.blank().preset((edit picks) => picks.saved.set(@saved))
   var is_adding_source = false
+
+  // An editor who keeps their changes goes on from the person's sources as they are now.
+  task catch_up {
+    restart on @saved
+
+    @draft.saved.set(@saved)
+  }
+
+  fn confirm(picks: Picks) {
+    await Server.reviews.trace(id, person.revision, picks.shown())
+  }
 
   <LeaveWarning form_id="trace-form"/>
   <form
     id="trace-form"
     class="short-form"
     edits={edit @draft}
-    key={person.revision}
+    key={id}
     on.submit={
-      await Server.reviews.trace(id, person.revision, form)
+      await confirm(form)
       router.push("/claims/{id}")
     }
   >

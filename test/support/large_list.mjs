@@ -47,9 +47,9 @@ async function addLoop(number) {
   const source = (i, relies_on) => ({ name: `${number}.${i}`, kind: "study", note: "", relies_on });
   const ids = [];
   for (let i = 0; i < loopSize; i++) {
-    ids.push(await call("sources/add", { source: source(i, ids.slice(-1)) }));
+    ids.push(await call("sources/add", { source: source(i, { added: ids.slice(-1) }) }));
   }
-  const change = { was: source(0, []), now: source(0, ids.slice(-1)) };
+  const change = { was: source(0, {}), now: source(0, { added: ids.slice(-1) }) };
   await call("sources/update", { id: ids[0], change });
   return ids;
 }
@@ -62,8 +62,9 @@ function longContact(number) {
 
 function addExpert(number, sourceId) {
   const name = `Expert ${number}`, contact = { ...longContact(number), advice: "x".repeat(2000) };
+  const relies_on = { added: [sourceId] };
   return call("experts/add", {
-    expert: { name, position: "", subjects: ["Bees"], relies_on: [sourceId], is_willing: true, contact },
+    expert: { name, position: "", subjects: ["Bees"], relies_on, is_willing: true, contact },
   });
 }
 
@@ -104,7 +105,8 @@ async function timed(name, args) {
 // A full queue of people with the longest texts, who each rely on every loop but the first.
 async function checkUnlisted(loops, experts) {
   const relies_on = loops.slice(1).flat();
-  const unlisted = { name: "n".repeat(160), position: "p".repeat(160), relies_on, note: "x".repeat(2000) };
+  const texts = { name: "n".repeat(160), position: "p".repeat(160), note: "x".repeat(2000) };
+  const unlisted = { ...texts, relies_on: { added: relies_on } };
   const details = { statement: "Bees hum.", unlisted, subject: "Bees", story: "" };
   for (let i = 0; i < 100; i++) await call("claims/add", { details });
   await assert.rejects(call("claims/add", { details }), /100 claims waiting/);
