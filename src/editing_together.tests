@@ -55,6 +55,19 @@ test "two editors each add a source to an expert, and she has both" {
   })
 }
 
+test "two editors each give an expert a subject, and she has both" {
+  play(() => {
+    editors = [editor_with_sample(), invited("eve", :editor).0]
+    id = expert_id(editors[0], "Adler")
+    tabs = editors.map(editor => editor.open_tab("/experts/{id}/edit"))
+    tabs[0].type("Subjects", "Farming,")
+    tabs[1].type("Subjects", "Dreams,")
+    tabs[1].click("Remove: Education")
+    for tab in tabs { insist(tab) }
+    expect tabs[1].texts(css(".badges .badge")) == ["Sleep", "Farming", "Dreams"]
+  })
+}
+
 test "a link that another editor adds to a source stays, whatever is added or taken off beside it" {
   is_adding = each(true, false)
   play(() => {
