@@ -80,8 +80,8 @@ The list:
 - Under Subjects, what's typed is the first option. It's the listed subject if it matches one, and is
   otherwise marked as a new subject.
 - A form isn't saved while "Relies on" has words in it that haven't been picked from its list.
-- If someone else saves while a form is open, their changes to "Relies on" appear in it beside its
-  author's, and nobody is asked to choose. The first Save only says that the record has changed.
+- If someone else saves while a form is open, their changes to "Relies on" or Subjects appear in it
+  beside its author's, with nothing to choose. The first Save only says that the record has changed.
 - The page asks before leaving a claim's, an expert's, a source's or a tracing form with unsaved
   changes.
 - An expert needs a subject, and a willing one needs an email address or a phone number.

@@ -201,7 +201,12 @@ fn add_work(checker: TestClient, editor: TestClient, name: Str) {
   relies_on = [source_id(editor, "Hive"), source_id(editor, "Meadows")]
   ada = editor.send(Server.experts.add(bee_expert("Ada.{name.first_bytes(1)}", relies_on)))
   saved = editor.send(Server.experts.details(ada))
-  changed = ExpertDetails { ..saved, subjects: ["Bees", "Ants"], is_willing: false }
+  changed = ExpertDetails {
+    ..saved,
+    subjects: Picks { ..saved.subjects, added: ["Ants"] },
+    is_willing: false,
+  }
+
   _ = editor.send(Server.experts.update(ada, Edit.of(saved, changed), [adler, solheim]))
   _ = add_study(editor, "Survey {name.first_bytes(1)}", relies_on)
 }
@@ -211,7 +216,7 @@ fn add_work(checker: TestClient, editor: TestClient, name: Str) {
 // other.
 fn ask_for_specialist(checker: TestClient, editor: TestClient, name: Str) {
   var specialist = bee_expert("Ben.{name.first_bytes(1)}", [source_id(editor, "Meadows")])
-  specialist.subjects = [name]
+  specialist.subjects.choose([name])
   specialist_id = editor.send(Server.experts.add(specialist))
   details = ClaimDetails { ..sleep_claim(checker, "{name} is a subject."), subject: name }
   claim_id = checker.send(Server.claims.add(details))

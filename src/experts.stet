@@ -29,7 +29,7 @@ pub data ContactDetails { email: EmailAddress, phone: Phone, advice: Note }
 pub data ExpertDetails {
   name: Name,
   position: Position,
-  subjects: List<Text>,
+  subjects: Picks,
   relies_on: Picks,
   is_willing: Bool,
   contact: ContactDetails,
@@ -211,7 +211,7 @@ fn saved_details(db: State, user: User, id: Str) -> ExpertDetails {
   ExpertDetails {
     name: expert.name,
     position: expert.position,
-    subjects: expert.subjects.map(subject => Text(subject)),
+    subjects: Picks { saved: expert.subjects.map(subject => Text(subject)) },
     relies_on: Picks { saved: expert.relies_on },
     is_willing: expert.is_willing,
     contact: contact_for(db, user, id) else panic("every expert is saved with contact details"),
@@ -238,10 +238,11 @@ pub fn save(edit db: State, id: Str, expert: ExpertDetails, different_from: [Tex
     fail calls.invalid("A willing expert needs an email address or a phone number.")
   }
 
+  earlier_subjects = (earlier?.subjects else []).map(subject => Text(subject))
   row = Expert {
     name: expert.name,
     position: expert.position,
-    subjects: checked_subjects(db, expert.subjects),
+    subjects: checked_subjects(db, expert.subjects.over(earlier_subjects)),
     relies_on: sources.checked_links(db, expert.relies_on.over(earlier?.relies_on else [])),
     is_willing: expert.is_willing,
   }

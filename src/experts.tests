@@ -17,7 +17,7 @@ pub fn bee_expert(name: Str, relies_on: List<Text>) -> ExpertDetails {
   ExpertDetails {
     name,
     position: "",
-    subjects: ["Bees"],
+    subjects: Picks { added: ["Bees"] },
     relies_on: Picks { added: relies_on },
     is_willing: true,
     contact,
@@ -88,8 +88,8 @@ test "subjects that differ only in case or spacing are one subject" {
   play(() => {
     editor = signed_in("admin")
     (_, ben) = (add_expert(editor, "Ada", []), add_expert(editor, "Ben", []))
-    change_expert(editor, ben, it => { it.subjects = ["bees", " Ants ", "ANTS"] })
-    expect editor.send(Server.experts.details(ben)).subjects == ["bees", "Ants"]
+    change_expert(editor, ben, it => it.subjects.choose(["bees", " Ants ", "ANTS"]))
+    expect editor.send(Server.experts.details(ben)).subjects.saved == ["bees", "Ants"]
     expect editor.send(Server.experts.subjects()) == ["Ants", "Bees"]
   })
 }
@@ -98,9 +98,9 @@ test "an expert needs a subject, sources that exist, and if willing a way to be 
   play(() => {
     editor = signed_in("admin")
     ada = add_expert(editor, "Ada", [])
-    expect change_expert(editor, ada, it => { it.subjects = [] }) fails e
+    expect change_expert(editor, ada, it => it.subjects.choose([])) fails e
       and e.message.contains("at least one subject")
-    expect change_expert(editor, ada, it => { it.subjects = [" "] }) fails e
+    expect change_expert(editor, ada, it => it.subjects.choose([" "])) fails e
       and e.message.contains("1 to 60 characters")
     expect set_sources(editor, ada, ["gone"]) fails e and e.message.contains("has been deleted")
     expect change_expert(editor, ada, it => { it.contact.email = "" }) fails e
@@ -181,7 +181,7 @@ test "either of two entries that an earlier build saved for one expert can still
   db.experts.put("two", find(db, "one"))
 
   id = each("one", "two")
-  save(edit db, id, ExpertDetails { ..nadia, subjects: ["Ants"] })
+  save(edit db, id, ExpertDetails { ..nadia, subjects: Picks { added: ["Ants"] } })
   expect find(db, id).covers("Ants")
   save(edit db, id, ExpertDetails { ..nadia, position: "Vet" })
   expect save(edit db, id, nadia) fails e and e.message == "Nadia Okafor is already on the list."
@@ -191,11 +191,19 @@ test "an expert whom an earlier build saved with no words in their name or subje
   var db = State {}
   saved = Expert { name: "???", position: "", subjects: ["—"], relies_on: [], is_willing: true }
   db.experts.put("one", saved)
-  entered = ExpertDetails { ..bee_expert("Ada", []), name: "???", subjects: ["—", "Bees"] }
+  entered = ExpertDetails {
+    ..bee_expert("Ada", []),
+    name: "???",
+    subjects: Picks { added: ["—", "Bees"] },
+  }
+
   save(edit db, "one", entered)
   expect find(db, "one") == Expert { ..saved, subjects: ["—", "Bees"] }
   expect save(edit db, "one", ExpertDetails { ..entered, name: "!!!" }) fails _
-  expect save(edit db, "one", ExpertDetails { ..entered, subjects: ["—", "?"] }) fails _
+  expect save(edit db, "one", ExpertDetails {
+    ..entered,
+    subjects: Picks { added: ["—", "?"] },
+  }) fails _
 }
 
 // ## Through the page
@@ -242,7 +250,7 @@ test "a checker searches the list by subject, and is offered no way to change it
   play(() => {
     editor = signed_in("admin")
     ben = add_expert(editor, "Ben", [add_study(editor, "Census"), add_study(editor, "Poll")])
-    change_expert(editor, ben, it => { it.subjects = ["Ants"] })
+    change_expert(editor, ben, it => it.subjects.choose(["Ants"]))
     _ = add_expert(editor, "Ada", [])
     tab = joined("ann").open_tab("/experts")
     expect tab.texts(css("td a")) == ["Ada", "Ben"] and not tab.is_visible("Add an expert")
@@ -276,7 +284,7 @@ test "a new subject is kept as typed, though it's part of one that's known" with
   play(() => {
     editor = signed_in("admin")
     (ada, ben) = (add_expert(editor, "Ada", []), add_expert(editor, "Ben", []))
-    change_expert(editor, ben, it => { it.subjects = ["Plants"] })
+    change_expert(editor, ben, it => it.subjects.choose(["Plants"]))
     tab = editor.open_tab("/experts/{ada}/edit")
     tab.type("Subjects", "plants")
     expect tab.texts(css("[role=option]")) == ["Plants"]
@@ -284,7 +292,7 @@ test "a new subject is kept as typed, though it's part of one that's known" with
     expect tab.texts(css("[role=option]")) == ["{typed} New subject", "Plants"]
     tab.press(key)
     tab.click("Save")
-    expect editor.send(Server.experts.details(ada)).subjects == [Text("Bees"), Text(typed)]
+    expect editor.send(Server.experts.details(ada)).subjects.saved == [Text("Bees"), Text(typed)]
   })
 }
 
@@ -297,7 +305,7 @@ test "a half-typed subject is marked as new, and is saved without the mark" with
     expect tab.texts(css("[role=option]")) == ["sle New subject", "Sleep"]
     tab.click(css("[role=option]", text: "sle New subject"))
     tab.click("Save")
-    expect editor.send(Server.experts.details(id)).subjects == ["Pollinators", "sle"]
+    expect editor.send(Server.experts.details(id)).subjects.saved == ["Pollinators", "sle"]
   })
 }
 
@@ -308,7 +316,7 @@ test "typed words are offered as new just if no listed expert would be found by 
     subjects: List<Subject> = ["Public health", "Public health law", "Café culture", "Women’s work"]
     listed = Expert { name: "Ben", position: "", subjects, relies_on: [], is_willing: true }
     ben = add_expert(editor, "Ben", [])
-    change_expert(editor, ben, it => { it.subjects = subjects.map(subject => Text(subject)) })
+    change_expert(editor, ben, it => it.subjects.choose(subjects.map(subject => Text(subject))))
 
     tab = editor.open_tab("/experts/new")
     for subject in subjects {
@@ -573,7 +581,7 @@ test "those found by an address are counted, paged and sorted like any others" w
     for i in 1..=30 {
       var member = bee_expert("Member", [])
       member.name = "Member {i.zero_pad(2)}"
-      member.subjects = ["Sleep"]
+      member.subjects.choose(["Sleep"])
       member.contact.email = "m{i.zero_pad(2)}@panel.example"
       _ = editor.send(Server.experts.add(member))
       expected.extend([member.name, member.contact.email])

@@ -1,6 +1,7 @@
 // One name that's printed in two ways, in each place where a name is entered.
 import test_tabs { css }
 import server/scenarios { TestClient }
+import ../share/picks { Picks }
 import ./account { joined }
 import ./claims { add_claim, change_claim }
 import ./experts { ExpertDetails, bee_expert, change_expert }
@@ -43,7 +44,7 @@ fn professor(editor: TestClient, name: Str) -> ExpertDetails {
     ..bee_expert("Professor", [source_id(editor, "Meadows")]),
     name,
     position: "Professor",
-    subjects: ["Sleep"],
+    subjects: Picks { added: ["Sleep"] },
   }
 }
 
@@ -89,7 +90,7 @@ test "a new name or subject with no letter or digit is refused" {
       and e.message.contains(reason)
     expect change_expert(editor, lowe, it => { it.name = name }) fails e
       and e.message.contains(reason)
-    expect change_expert(editor, lowe, it => it.subjects.push(name)) fails e
+    expect change_expert(editor, lowe, it => it.subjects.added.push(name)) fails e
       and e.message.contains(reason)
     expect add_whitlock(ann, name) fails e and e.message.contains(reason)
     expect change_person(ann, add_whitlock(ann), it => { it.name = name }) fails e

@@ -106,7 +106,7 @@ fn details_of(expert: SampleExpert, source_ids: [Text]) -> ExpertDetails {
   ExpertDetails {
     name: expert.full_name,
     position: expert.position,
-    subjects,
+    subjects: Picks { added: subjects },
     relies_on: Picks { added: sources.map(source => source_ids[Int(source)]) },
     is_willing: expert is not :shaw,
     contact: ContactDetails {

@@ -73,8 +73,8 @@ test "an expert whose subject was pasted with a no-break space is suggested, and
   play(() => {
     (editor, ann) = (editor_with_sample(), joined("ann"))
     (id, solheim) = (add_claim(ann), expert_id(ann, "Solheim"))
-    change_expert(editor, expert_id(ann, "Adler"), it => { it.subjects = ["Teen sleep"] })
-    change_expert(editor, solheim, it => { it.subjects = ["Teen\u{a0}sleep"] })
+    change_expert(editor, expert_id(ann, "Adler"), it => it.subjects.choose(["Teen sleep"]))
+    change_expert(editor, solheim, it => it.subjects.choose(["Teen\u{a0}sleep"]))
     change_claim(ann, id, it => { it.subject = "Teen sleep" })
     expect names_under(ann.open_tab("/claims/{id}"), "Independent") == ["Ingrid Solheim"]
     expect ann.send(Server.experts.subjects()).count(it => it.starts_with("Teen")) == 1

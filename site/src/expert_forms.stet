@@ -2,12 +2,13 @@
 import editing { Draft }
 import router
 import widgets/combobox { MultiSelect, Option }
+import ../../share/picks { Picks }
 import ../../share/spelling { spelling_key }
 import ../../src/account
 import ../../src/experts { ContactDetails, ExpertCard, ExpertDetails }
 import ./expert_parts { Byline }
 import ./layout { Field, LeaveWarning, Shell }
-import ./picking { best_matches, expert_option, named }
+import ./picking { best_matches, choose, expert_option, named, shown_in }
 import ./source_dialogs { SourceAdder }
 import ./source_parts { SourcePicker }
 
@@ -142,7 +143,7 @@ view ContactFields(edit contact: Draft<ContactDetails>) {
   </div>
 }
 
-view SubjectPicker(edit subjects: Draft<List<Text>>) {
+view SubjectPicker(edit subjects: Draft<Picks>) {
   live known = Server.experts.subjects()
   var search = ""
   live options = @known.map(listed => subject_options(listed, @search.trim()))
@@ -153,10 +154,10 @@ view SubjectPicker(edit subjects: Draft<List<Text>>) {
       aria-label="Subjects"
       placeholder="Pick one, or type a new one"
       allows_custom={true}
-      chosen={as_options(@subjects.value() else [])}
+      chosen={as_options(shown_in(@subjects))}
       options={@options}
       on.search={@search = value}
-      on.change={@subjects.set(value.map(option => option.value))}
+      on.change={choose(edit @subjects, value.map(option => option.value))}
     >
       view row(option) {
         {option.label}

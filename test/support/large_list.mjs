@@ -62,9 +62,9 @@ function longContact(number) {
 
 function addExpert(number, sourceId) {
   const name = `Expert ${number}`, contact = { ...longContact(number), advice: "x".repeat(2000) };
-  const relies_on = { added: [sourceId] };
+  const subjects = { added: ["Bees"] }, relies_on = { added: [sourceId] };
   return call("experts/add", {
-    expert: { name, position: "", subjects: ["Bees"], relies_on, is_willing: true, contact },
+    expert: { name, position: "", subjects, relies_on, is_willing: true, contact },
   });
 }
 
