@@ -2,11 +2,11 @@ import test_tabs { BrowserTab, css }
 import server/scenarios
 import ./account { signed_in }
 import ./comparing { open_comparison }
-import ./experts { add_expert }
+import ./experts { add_expert, set_sources }
 import ./independence
 import ./main { play }
 import ./records { Expert, Source, Unlisted }
-import ./sample { editor_with_sample, expert_id }
+import ./sample { editor_with_sample, expert_id, source_id }
 import ./sources { add_study, set_links }
 
 test "an expert's map has every source and every link, with the loop" with scenarios, test_tabs {
@@ -146,5 +146,31 @@ test "no dashed arrow shares a line with a solid one, wherever their boxes are"
     tab = editor.open_tab("/experts/{add_expert(editor, "Ada", ids[..3])}")
     expect tab.count(css(".arrow")) == 66 and tab.count(css(".back")) == 27
     expect_dashed_apart_from_solid(tab)
+  })
+}
+
+// ## Where a line leads
+
+fn line_between(tab: BrowserTab, from: Str, to: Str) -> List<Stretch> {
+  line = "[aria-label='{from} relies on {to}'] path:first-child"
+  stretches_of(tab.attribute(css(line), "d") else panic("no line"), false)
+}
+
+test "two arrows between sources that an expert relies on directly share no stretch"
+    with scenarios, test_tabs {
+  play(() => {
+    editor = editor_with_sample()
+    lowe = expert_id(editor, "Lowe")
+    set_sources(
+      editor,
+      lowe,
+      ["Bells", "Diary", "Office", "Cohort"].map(it => source_id(editor, it)),
+    )
+    for tab in [editor.open_tab("/experts/{lowe}"), open_comparison(editor, "Lowe", "Boateng")] {
+      survey = line_between(tab, "National Time Diary Survey", "Office of Household Statistics")
+      for one in line_between(tab, "Later Bells study (2019)", "Northfield Teen Sleep Cohort") {
+        expect survey.filter(other => one.runs_into(other)) == []
+      }
+    }
   })
 }
