@@ -1,3 +1,4 @@
+import random
 import test_tabs { BrowserTab, css }
 import server/scenarios
 import ./account { signed_in }
@@ -173,4 +174,103 @@ test "two arrows between sources that an expert relies on directly share no stre
       }
     }
   })
+}
+
+// A box is a stretch too, as wide and as high as it's drawn.
+fn boxes_on(tab: BrowserTab) -> Map<Text, Stretch> {
+  var boxes = Map<Text, Stretch>()
+  for i, name in tab.texts(css(".node")) {
+    box = css(".sheet > :not(g):nth-of-type({i + 1})")
+    [left, top, width, height] = ["x", "y", "width", "height"].map(it => {
+      tab.attribute(box, it)?.to_int() else panic("not a number")
+    }) else panic("there are four")
+
+    boxes[name] = Stretch { left, right: left + width, top, bottom: top + height, is_dashed: false }
+  }
+
+  boxes
+}
+
+// This is 0 if they touch, and less if one goes inside the other.
+fn Stretch.distance_to(self, other: Stretch) -> Int {
+  max(max(@left - other.right, other.left - @right), max(@top - other.bottom, other.top - @bottom))
+}
+
+// Lines join unless they keep apart, or cross and both go straight on.
+fn Stretch.joins(self, other: Stretch) -> Bool { @runs_into(other) or -4 < @distance_to(other) < 4 }
+
+data Drawn { from: Text, to: Text, line: List<Stretch> }
+
+fn arrows_on(tab: BrowserTab) -> List<Drawn> {
+  List.filled_by(tab.count(css(".arrow")), i => {
+    label = tab.attribute(css(".arrow:nth-of-type({i + 1})"), "aria-label") else panic("no label")
+    (from, some(to)) = label.cut_text(" relies on ") else panic("that's no link")
+    Drawn { from, to, line: line_between(tab, from, to) }
+  })
+}
+
+// The claims say that the map's links are those on record. This says that no others can be read
+// from it, by following lines in either direction.
+fn expect_only_its_links(tab: BrowserTab) {
+  (boxes, arrows) = (boxes_on(tab), arrows_on(tab))
+  var network = List.filled_by(arrows.size, i => i)
+  for i, Drawn { from, to, line } in arrows {
+    expect line[0].distance_to(boxes[from]) == 0
+    expect line[line.size - 1].distance_to(boxes[to]) == 8  // which leaves room for its head
+    for name, box in boxes {
+      expect line.all(it => it.distance_to(box) >= if name == from { 0 } else { 8 })
+    }
+
+    for j, earlier in arrows[..i] {
+      if network[i] != network[j] and line.any(one => earlier.line.any(other => one.joins(other))) {
+        (mine, theirs) = (network[i], network[j])
+        network = network.map(it => if it == theirs { mine } else { it })
+      }
+    }
+  }
+
+  links = Set.of(arrows.map(it => (it.from, it.to)))
+  for i, one in arrows {
+    for j, other in arrows {
+      if network[i] == network[j] { expect links.has((one.from, other.to)) }
+    }
+  }
+}
+
+fn compare_on(count: Int, links: [(Int, Int)], first: [Int], second: [Int]) -> BrowserTab {
+  editor = signed_in("admin")
+  ids = List.filled_by(count, i => add_study(editor, "{i}"))
+  for from, id in ids {
+    set_links(editor, id, links.filter(it => it.0 == from and it.1 != from).map(it => ids[it.1]))
+  }
+
+  for (name, own) in [("Ada", first), ("Ben", second)] {
+    _ = add_expert(editor, name, own.map(number => ids[number]))
+  }
+
+  open_comparison(editor, "Ada", "Ben")
+}
+
+test "a line leads only to boxes that its own relies on, whatever the links" (
+  links: List<(Id, Id)>,
+  first: List<Id>,
+  second: List<Id>,
+) with scenarios, test_tabs {
+  set_time_limit(5m)
+  play(() => {
+    pairs = links.map(link => (Int(link.0), Int(link.1)))
+    (ada, ben) = ([0] + first.map(id => Int(id)), [1] + second.map(id => Int(id)))
+    expect_only_its_links(compare_on(8, pairs, ada, ben))
+  })
+}
+
+test "a line leads only to boxes that its own relies on, however crowded the map"
+    with scenarios, test_tabs {
+  set_time_limit(5m)
+  var rng = random.new(each(0..3))
+  (link_count, own_count) = each((30, 2), (40, 8), (90, 3))
+  links = List.filled_by(link_count, _ => (rng.below(16), rng.below(16)))
+  (first, second) =
+    (List.filled_by(own_count, _ => rng.below(16)), List.filled_by(own_count, _ => rng.below(16)))
+  play(() => expect_only_its_links(compare_on(16, links, first, second)))
 }
