@@ -24,7 +24,8 @@ Independence:
   now stand, their sources never meet, and their names differ.
 - Only an editor traces a person or sends a claim back, in their own name.
 - No save removes a link that its author wasn't shown, or didn't take off.
-- Every connection that's drawn is made of links that are on record.
+- Every connection that's drawn is made of links that are on record. A map never suggests another:
+  a line from a box leads, through any joins, only to boxes that it relies on.
 - An introduction is only asked for, and only granted, while the expert is willing and is
   independent of the one already consulted.
 
@@ -63,7 +64,8 @@ The list:
   A waiting one can then only be refused or withdrawn, and a granted one stays granted.
 - If two experts meet in several places, the connection with the fewest links is drawn. Compare
   marks them all.
-- On a map, a dashed arrow may cross a solid one, but never shares a line with it.
+- On a map, lines from different boxes may cross but never join, and nor do a dashed and a solid one.
+  A box's own lines branch at a curve or a dot. Gaps and boxes grow to make room for them.
 - Sources may form a loop, but a source can't rely directly on itself.
 - Two names of sources, experts or unlisted people, two positions or two subjects are the same if
   they have the same words in the same order. Each is shown as it was typed.

@@ -44,7 +44,7 @@ Several rules below share these gaps, which are only tested:
 - A claim's suggestions have every willing expert on its subject, apart from the one consulted, and nobody else. Their order, and that nobody comes twice, are only tested.
 - A claim is "Introduced" exactly when one of its granted requests is for an expert who is still independent. The other stages are only tested.
 - A connection follows recorded links from each expert to the same source, and names each source rightly. That it's the shortest is only tested.
-- A map has its people, the sources that they reach and the recorded links from those, and nothing else. It marks just the sources that both reach. Where the boxes go is only tested.
+- A map has its people, the sources that they reach and the recorded links from those, and nothing else. It marks just the sources that both reach. Where the boxes and the lines go is only tested, including that a line leads only to what its box relies on.
 - When an expert or a source is saved, or a checker edits an unlisted person, a link is removed only if the save names it as taken off. Every link that the form says it showed is saved, and no other is added. That a form names just the links that its author took off is only tested.
 - When an unlisted person is traced, they get just the links that the server was sent.
 
@@ -111,7 +111,7 @@ An unlisted person has a version, and an editor's answer says which version it's
 - A list of 2,000 sources and 500 experts, with 100 claims waiting to be traced, on the built server.
 
 ## Finding your way
-src/ is the server. Start with records.stet and state.stet for the data and its rules, access.stet for who may see what, and independence.stet for the verdict. unlisted.stet has a first source who isn't on the list, and reviews.stet an editor's answer about them. Each `spec fn` says what a reply has to mean, and is only for the proofs. share/ has what the page uses too: spelling.stet says which names are the same, and picks.stet how two people's edits of a list combine. site/src/ is the page, which starts in app.stet. Its contact_search.stet matches addresses and numbers.
+src/ is the server. Start with records.stet and state.stet for the data and its rules, access.stet for who may see what, and independence.stet for the verdict. unlisted.stet has a first source who isn't on the list, and reviews.stet an editor's answer about them. Each `spec fn` says what a reply has to mean, and is only for the proofs. share/ has what the page uses too: spelling.stet says which names are the same, and picks.stet how two people's edits of a list combine. site/src/ is the page, which starts in app.stet. Its contact_search.stet matches addresses and numbers, and map_layout.stet keeps the lines of a map apart.
 
 The page uses Stet's look, data tables, comboboxes, dialogs, menus, tabs, toasts and zoomable frame. It leaves out extra/tree_view, since sources join and loop, and a tree would hide just that. So the two drawings are written by hand. It leaves out widgets/tooltips too, since its only hints repeat what a click shows. Compare picks experts with plain selects, which tie straight to the address, where the combobox's selects need a form.
 

@@ -80,33 +80,20 @@ test "no two boxes overlap, and the map agrees with the verdict" (
 
 // ## Dashed and solid arrows
 
-// The box around one stretch of an arrow. A curve that changes its height counts as upright.
+// One straight stretch of an arrow. A round corner counts as the two that it cuts short.
 data Stretch { left: Int, right: Int, top: Int, bottom: Int, is_dashed: Bool }
 
 fn stretches_of(path: Str, is_dashed: Bool) -> List<Stretch> {
-  var words = path.split(' ').list().reversed(), found = List<Stretch>(), x = 0, y = 0
-  while words.pop() is some(command) {
-    count = match command {
-      "C" => 6
-      "M" => 2
-      else => 1
-    }
-
-    numbers = List.filled_by(count, _ => words.pop()?.to_int() else panic("not a number"))
-    (next_x, next_y) = match command {
-      "H" => (numbers[0], y)
-      "V" => (x, numbers[0])
-      "v" => (x, y + numbers[0])
-      "M" | "C" => (numbers[count - 2], numbers[count - 1])
-      else => panic("an unknown command")
-    }
-
+  numbers = path.split(' ')
+    .list()
+    .filter(it => it is not "M" | "L" | "Q")
+    .map(word => word.to_int() else panic("an unknown command"))
+  List.filled_by(numbers.size / 2 - 1, i => {
+    [x, y, next_x, next_y, ..] = numbers[2 * i..] else panic("a point has two numbers")
+    expect x == next_x or y == next_y
     (left, right, top, bottom) = (min(x, next_x), max(x, next_x), min(y, next_y), max(y, next_y))
-    if command != "M" { found.push(Stretch { left, right, top, bottom, is_dashed }) }
-    (x, y) = (next_x, next_y)
-  }
-
-  found
+    Stretch { left, right, top, bottom, is_dashed }
+  })
 }
 
 // Lines that run the same way read as one if they're within a few pixels. Others only cross.
@@ -176,11 +163,22 @@ test "two arrows between sources that an expert relies on directly share no stre
   })
 }
 
+test "a dot marks where one box's lines part up and down, and not where two boxes' lines cross"
+    with scenarios, test_tabs {
+  play(() => {
+    tab = compare_on(4, [(1, 0), (1, 2), (1, 3), (0, 2)], [0, 1, 2], [])
+    turn = line_between(tab, "1", "0")[1]
+    expect tab.count(css(".fork")) == 1
+    expect tab.attribute(css(".fork"), "cx") == "{turn.right}"
+      and tab.attribute(css(".fork"), "cy") == "{turn.top}"
+  })
+}
+
 // A box is a stretch too, as wide and as high as it's drawn.
 fn boxes_on(tab: BrowserTab) -> Map<Text, Stretch> {
   var boxes = Map<Text, Stretch>()
   for i, name in tab.texts(css(".node")) {
-    box = css(".sheet > :not(g):nth-of-type({i + 1})")
+    box = css(".sheet > :not(g, circle):nth-of-type({i + 1})")
     [left, top, width, height] = ["x", "y", "width", "height"].map(it => {
       tab.attribute(box, it)?.to_int() else panic("not a number")
     }) else panic("there are four")

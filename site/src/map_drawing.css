@@ -9,6 +9,7 @@ figcaption { color: var(--muted-foreground); font-size: 0.85rem }
 .arrow path { fill: none; stroke: currentColor; stroke-width: 1.5; stroke-linejoin: round }
 .arrow .head { fill: currentColor; stroke: none }
 .arrow .back { stroke-dasharray: 4 3 }
+.fork { fill: var(--muted-foreground) }
 
 .node {
   display: flex;
