@@ -35,17 +35,14 @@ view TraceScreen(id: Text) at "/claims/{id}/trace" in Shell {
 
   if not (@card.consulted is :unlisted(current) and current.revision == person.revision) {
     <div class="alert warning short-form" role="status">
-      <span>"This person has been changed or answered for since you opened this screen."</span>
-      <div class="row end">
-        <button on.click={@opened = @card.consulted}>"Keep my changes"</button>
-        <button
-          on.click={
-            @opened = @card.consulted
-            @attempt += 1
-          }
-        >
-          "Start again"
-        </button>
+      <div class="stack">
+        <span>"This person has been changed or answered for since you opened this screen."</span>
+        <div class="row">
+          <button on.click={@opened = @card.consulted}>"Keep my changes"</button>
+          <button on.click={(@opened, @attempt) = (@card.consulted, @attempt + 1)}>
+            "Start again"
+          </button>
+        </div>
       </div>
     </div>
   }
