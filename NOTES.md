@@ -85,7 +85,8 @@ The list:
 - If someone else saves while a form is open, their changes to "Relies on" or Subjects appear in it
   beside its author's, with nothing to choose. The first Save only says that the record has changed.
 - The page asks before leaving a claim's, an expert's, a source's or a tracing form with unsaved
-  changes.
+  changes. So does Escape, before it closes a source's, a request's or a finding's dialog.
+- Cancel, in any form, means discard, and asks nothing.
 - An expert needs a subject, and a willing one needs an email address or a phone number.
 - An expert who isn't willing is never suggested, and no checker sees their contact details.
 - An expert whom a claim or a request names can't be deleted.

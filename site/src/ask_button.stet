@@ -1,8 +1,8 @@
 // The button and the dialog with which a checker asks for an introduction.
-import widgets/dialog { AlertDialog }
 import widgets/toasts
 import ../../src/experts { ExpertCard }
 import ../../src/requests
+import ./layout { FormDialog }
 
 pub view AskButton(claim_id: Text, expert: ExpertCard) {
   var is_asking = false
@@ -15,12 +15,13 @@ pub view AskButton(claim_id: Text, expert: ExpertCard) {
     "Request an introduction"
   </button>
   if @is_asking {
-    <AlertDialog
+    <FormDialog
       aria-label="Request an introduction"
-      class="form-dialog"
+      form_id="request-form"
       on.close={@is_asking = false}
     >
       <form
+        id="request-form"
         on.submit={
           _ = await Server.requests.ask(claim_id, expert.id, form)
           toasts.show("Your request is with the editors.", kind: :success)
@@ -37,6 +38,6 @@ pub view AskButton(claim_id: Text, expert: ExpertCard) {
           <button class="primary">"Send request"</button>
         </footer>
       </form>
-    </AlertDialog>
+    </FormDialog>
   }
 }

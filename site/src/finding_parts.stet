@@ -1,8 +1,9 @@
 // How a checker closes a claim, and how what they found is shown.
 import calls
-import widgets/dialog { AlertDialog }
+import widgets/dialog
 import ../../src/claims { FindingDetails, SavedClaim }
 import ../../src/records { Outcome }
+import ./layout { FormDialog }
 
 table wording(outcome: Outcome) -> Str {
   :confirmed => "Confirmed"
@@ -35,8 +36,8 @@ pub view CloseButton(saved: SavedClaim) {
 
   <button on.click={@is_open = true}>"Record a finding"</button>
   if @is_open {
-    <AlertDialog aria-label="What did you find?" class="form-dialog" on.close={@is_open = false}>
-      <form on.submit={await Server.claims.close(@decision.seen, form)}>
+    <FormDialog aria-label="What did you find?" form_id="finding-form" on.close={@is_open = false}>
+      <form id="finding-form" on.submit={await Server.claims.close(@decision.seen, form)}>
         <hgroup>
           <h2>"What did you find?"</h2>
           <p>"This closes the claim, and withdraws any requests that are still waiting."</p>
@@ -54,7 +55,7 @@ pub view CloseButton(saved: SavedClaim) {
           <button class="primary">"Close the claim"</button>
         </footer>
       </form>
-    </AlertDialog>
+    </FormDialog>
   }
 }
 

@@ -3,7 +3,7 @@ import avatar { Avatar }
 import form_state
 import icons { Icon }
 import router
-import widgets/dialog
+import widgets/dialog { AlertDialog }
 import widgets/menus
 import widgets/toasts
 import ../../src/account
@@ -89,4 +89,24 @@ pub view LeaveWarning(form_id: Str) {
 
     await router.ask_before_leaving("Leave without saving?")
   }
+}
+
+// A dialog that holds a form. Escape also closes a picker's list, and so is easily pressed once too
+// often. It asks first if the form has changes.
+pub view FormDialog(form_id: Str, on.close, children: view(), ...AlertDialog) {
+  action escape() {
+    skip if running
+
+    if not form_state.is_dirty(form_id)
+        or await dialog.confirm(
+          "Discard your changes?",
+          accept: "Discard",
+          decline: "Keep editing",
+          is_destructive: true,
+        ) {
+      await on.close()
+    }
+  }
+
+  <AlertDialog class="form-dialog" on.close={escape()} ...>children()</AlertDialog>
 }

@@ -1,16 +1,15 @@
 // The dialogs in which an editor adds a source or changes one.
 import editing { Draft }
-import widgets/dialog { AlertDialog }
 import ../../share/picks { Picks }
 import ../../src/records { SourceKind }
 import ../../src/sources { SavedSource, SourceDetails }
-import ./layout { Field, LeaveWarning }
+import ./layout { Field, FormDialog, LeaveWarning }
 import ./source_parts { kind_name, SourcePicker }
 
 pub view NewSourceDialog(on.add: Text, on.close) {
   var draft = Draft<SourceDetails>.blank().preset((edit new) => new.kind.set(:study))
 
-  <AlertDialog aria-label="New source" class="form-dialog" on.close={on.close()}>
+  <FormDialog aria-label="New source" form_id="source-form" on.close={on.close()}>
     <LeaveWarning form_id="source-form"/>
     <form
       id="source-form"
@@ -28,7 +27,7 @@ pub view NewSourceDialog(on.add: Text, on.close) {
         <button class="primary">"Add source"</button>
       </footer>
     </form>
-  </AlertDialog>
+  </FormDialog>
 }
 
 // Records a new source and adds it to `ids`, so that the editor needn't leave their form.
@@ -45,7 +44,7 @@ pub view SourceAdder(edit ids: Draft<Picks>, on.close) {
 pub view EditSourceDialog(saved: SavedSource, on.close) {
   var draft = Draft.of(saved.source)
 
-  <AlertDialog aria-label="Edit source" class="form-dialog" on.close={on.close()}>
+  <FormDialog aria-label="Edit source" form_id="source-form" on.close={on.close()}>
     <LeaveWarning form_id="source-form"/>
     <form
       id="source-form"
@@ -63,7 +62,7 @@ pub view EditSourceDialog(saved: SavedSource, on.close) {
         <button class="primary">"Save"</button>
       </footer>
     </form>
-  </AlertDialog>
+  </FormDialog>
 }
 
 view SourceFields(edit source: Draft<SourceDetails>, own_id: Str = "") {
