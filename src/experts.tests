@@ -482,6 +482,36 @@ test "four or more digits of a number find its expert, however they're set out" 
   })
 }
 
+test "a pasted number finds its expert, whatever its dashes and unseen marks" with test_tabs {
+  play(() => {
+    tab = editor_with_sample().open_tab("/experts")
+    anns_tab = joined("ann").open_tab("/experts")
+    for typed in ["202–555–0103", "202\u{2011}555\u{2011}0103", "\u{202a}+1 202 555 0103\u{202c}"] {
+      expect search(tab, typed) == ["Ingrid Solheim", "+1 202 555 0103"]
+      expect search(anns_tab, typed).is_empty()
+    }
+  })
+}
+
+// The simulated browser gives a field's text as it was typed, and Chromium may not. Asking for a
+// size moves the test there.
+pub fn use_chromium(tab: BrowserTab) { _ = tab.bounding_box(css("main")) }
+
+test "an address with an accent is refused, and isn't saved as another" with test_tabs {
+  (surname, typed) = each(("Nair", "nair@straße.example"), ("Lowe", "lowe@uni-köln.example"))
+  play(() => {
+    editor = editor_with_sample()
+    id = expert_id(editor, surname)
+    tab = editor.open_tab("/experts/{id}/edit")
+    use_chromium(tab)
+    tab.type("Email", typed)
+    tab.click("Save")
+    expect editor.send(Server.experts.details(id)).contact.email
+      == "{surname.lower_ascii()}@experts.example"
+    expect tab.texts(css(".field-error")).join("").contains("no accents")
+  })
+}
+
 test "a checker finds an expert by address or number only once they're introduced" with test_tabs {
   play(() => {
     (editor, ann) = (editor_with_sample(), joined("ann"))
