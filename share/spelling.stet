@@ -26,7 +26,7 @@ pub fn spelling_key(name: Str) -> Text {
 pub fn has_letter_or_digit(name: Str) -> Bool { spelling_key(name).chars.any(unicode.is_word_char) }
 
 // Pasted text may bring these, such as soft hyphens and direction marks.
-fn is_unseen(char: Char) -> Bool {
+pub fn is_unseen(char: Char) -> Bool {
   unicode.is_default_ignorable(char) or (unicode.category(char) is :control and not char.is_space())
 }
 
@@ -50,7 +50,7 @@ fn separates_words(char: Char) -> Bool {
 }
 
 // This has the minus signs and the rules that are printed for a dash too.
-fn is_dash(char: Char) -> Bool {
+pub fn is_dash(char: Char) -> Bool {
   unicode.category(char) is :dash_punctuation
     or char is '\u{2d7}' | '\u{2043}' | '\u{2053}' | '\u{207b}' | '\u{208b}' | '\u{2212}'
     or char is '\u{2500}' | '\u{2501}' | '\u{2796}'

@@ -1,6 +1,6 @@
 // These go through Unicode's own lists, so they don't depend on which marks anyone has thought of.
 
-fn chars_with(property: Str) -> List<Char> {
+pub fn chars_with(property: Str) -> List<Char> {
   ranges = unicode.property_ranges(property) else panic("there's no such property")
   var found = List<Char>()
   for at in 0..ranges.size by 2 {

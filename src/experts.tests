@@ -512,6 +512,45 @@ test "an address with an accent is refused, and isn't saved as another" with tes
   })
 }
 
+// Each has whether it can be taken. The others are ones that a browser would rewrite.
+pub const odd_addresses: List<(Text, Bool)> = [
+  ("o'neil+desk@mail.uni-koeln.example", true),
+  (" lowe@xn--uni-kln-e1a.example ", true),
+  ("lowe@faß.example", false),
+  ("lowe@ς.example", false),
+  ("lowe@ｅxperts.example", false),
+  ("lowe@experts。example", false),
+  ("lowe@exp\u{ad}erts.example", false),
+  ("lowe@\u{212a}iel.example", false),
+  ("löwe@experts.example", false),
+  ("lo we@experts.example", false),
+]
+
+test "an expert's address is saved as typed and found by that, or is refused with a reason"
+    with test_tabs {
+  set_time_limit(3m)
+  play(() => {
+    editor = editor_with_sample()
+    (id, tab) = (expert_id(editor, "Lowe"), editor.open_tab("/experts"))
+    use_chromium(tab)
+    for (typed, is_taken) in odd_addresses {
+      before = editor.send(Server.experts.details(id)).contact.email
+      tab.visit("/experts/{id}/edit")
+      tab.type("Email", typed)
+      tab.press("enter")
+      saved = editor.send(Server.experts.details(id)).contact.email
+      if is_taken {
+        expect saved == typed.trim() and tab.is_visible(saved)
+        tab.click("Experts")
+        expect search(tab, typed) == ["Hannah Lowe", saved]
+      } else {
+        expect saved == before and tab.count(css(".field-error")) == 1
+        tab.click("Cancel")
+      }
+    }
+  })
+}
+
 test "a checker finds an expert by address or number only once they're introduced" with test_tabs {
   play(() => {
     (editor, ann) = (editor_with_sample(), joined("ann"))

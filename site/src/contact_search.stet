@@ -1,5 +1,6 @@
 // Which experts a search finds by their email address or their phone number.
 import unicode
+import ../../share/spelling { is_dash, is_unseen }
 import ../../src/experts { DirectoryEntry }
 
 const min_digits = 4
@@ -12,7 +13,12 @@ spec fn finds_address(search: Str, email: Str) -> Bool {
 
 spec fn finds_number(search: Str, phone: Str) -> Bool {
   digits_in(search).size >= 4
-    and search.chars.all(char => char.is_space() or char is '0'..='9' | '+' | '-' | '.' | '(' | ')')
+    and search.chars.all(char => {
+      is_unseen(char)
+        or is_dash(char)
+        or char.is_space()
+        or char is '0'..='9' | '+' | '.' | '(' | ')'
+    })
     and digits_in(phone).contains(digits_in(search))
 }
 

@@ -1,3 +1,5 @@
+import ../../share/spelling { chars_with }
+
 const directory: List<DirectoryEntry> = [
   DirectoryEntry { id: "ada", email: "Ada.2024@Bees.example", phone: "+44 (20) 7946-0958" },
   DirectoryEntry { id: "ben", email: "ben@bees.example", phone: "" },
@@ -23,3 +25,9 @@ expect ids_for(each("+44 20 7946 0958", "4420")) == ["ada"]
 expect ids_for(each("020 7946 0958", "5812")) == ["cy"]
 expect ids_for(each("958", "(9.5-8)", "+-.()", "0958x", "7946/0958", "0958@", "7958")).is_empty()
 expect ids_for(each("0044 20 7946", "+44 020 7946")).is_empty()
+
+// The claim calls `is_dash` and `is_unseen` too, so it wouldn't notice a mistake in them.
+test "any dash, and any character that can't be seen, may be anywhere in a number" {
+  marks = chars_with(each("Dash", "Default_Ignorable_Code_Point"))
+  expect marks.filter(mark => ids_for("{mark}44{mark}20{mark}") != ["ada"]) == []
+}
