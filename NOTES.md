@@ -1,10 +1,7 @@
 # Notes
 
 ## Open questions for the owner
-- Should a checker be able to identify any caller? The search by address or number is meant to find
-  "each expert", but a checker sees contact details only after a grant. Even a bare name would
-  confirm a guess, and let them work out a number digit by digit. So a checker finds only those whose
-  details they may already see, and has to ask an editor about anyone else.
+None.
 
 ## Rules that must always hold
 Who may see and do what:
@@ -32,7 +29,8 @@ Independence:
 Contact details and requests:
 - A checker sees an expert's contact details only after an editor grants that checker's request. A
   grant that they gave themselves, as an editor, doesn't count.
-- Details that someone may not see make no difference to what their search finds.
+- Details that someone may not see make no difference to what their search finds. So a checker finds
+  by address or number only those whose details they may already see.
 - Only an editor grants or refuses a request, in their own name. A decision is never changed or
   erased.
 - No request is granted while its checker's account is disabled.
@@ -87,6 +85,8 @@ The list:
 - The page asks before leaving a claim's, an expert's, a source's or a tracing form with unsaved
   changes. So does Escape, before it closes a source's, a request's or a finding's dialog.
 - Cancel, in any form, means discard, and asks nothing.
+- An expert's or an invitation's email address is never rewritten, apart from losing the spaces
+  around it. One that isn't all ASCII is refused, with the reason.
 - An expert needs a subject, and a willing one needs an email address or a phone number.
 - An expert who isn't willing is never suggested, and no checker sees their contact details.
 - An expert whom a claim or a request names can't be deleted.
@@ -116,8 +116,8 @@ The search under Experts, and no other:
 - One with an "@" also finds each expert whose email address contains it, whatever the case or the
   spaces before and after it.
 - One with at least four digits, and otherwise only spaces and + - . ( ), also finds each expert whose
-  phone number has those digits in a row. Any kind of space counts, but only 0 to 9 are digits, and
-  only the plain hyphen is a "-".
+  phone number has those digits in a row. Any kind of space counts, any kind of dash is a "-", and
+  characters that can't be seen are ignored. Only 0 to 9 are digits.
 - Such an expert's row has the matching address or number under their position, as it was recorded,
   even if the search finds them by their other words too. No other row has one.
 - The advice on how to approach someone isn't searched.

@@ -17,7 +17,9 @@ Names that differ only in punctuation or accents are one even when they shouldn'
 
 The app errs toward caution for an unlisted person too. A listed expert with the same name is shown as "May be the same person", and can't be asked for on that claim. Nobody can overrule that, so a true namesake is lost as a second source.
 
-To find out who rang or wrote, search under Experts for four or more digits of their number, or for a part of their address that has the "@". An editor can find any expert that way, and a checker only those whose contact details they may already see. Only digits are compared, and the app doesn't guess at a country code or a leading 0, so "020 7946 0958" doesn't find "+44 20 7946 0958". The last few digits are the safest search.
+To find out who rang or wrote, search under Experts for four or more digits of their number, or for a part of their address that has the "@". An editor can find any expert that way, and a checker only those whose contact details they may already see. Only digits are compared, and the app doesn't guess at a country code or a leading 0, so "020 7946 0958" doesn't find "+44 20 7946 0958". The last few digits are the safest search. A pasted number may have any kind of dash in it, and characters that can't be seen.
+
+An expert's email address is saved as it was typed. One with an accent, ß or any other letter beyond a to z, such as nair@straße.example, is refused with that reason, and so is an invitation to one. Ask for another address, or enter the domain's xn-- form, which is then what the search finds.
 
 ## Starting it
 It's written in Stet, and its tests and `stet run --watch` need Node 22.15 or later. A few tests need Chromium too.
@@ -66,7 +68,7 @@ Only the functions listed in src/main.stet can open contact details or a claim, 
 
 **Searching by address or number**
 - The page is sent the address and the number of every expert whose details its user may see, and of nobody else. Each is that expert's own.
-- Among those, a search with an "@" matches exactly the addresses that contain it, ignoring case and the spaces around it. A search of four or more digits, with nothing else but spaces and + - . ( ), matches exactly the numbers that have those digits in a row. No other search matches an address or a number.
+- Among those, a search with an "@" matches exactly the addresses that contain it, ignoring case and the spaces around it. A search of four or more digits, with nothing else but spaces, dashes, unseen characters and + . ( ), matches exactly the numbers that have those digits in a row. No other search matches an address or a number. Which characters are dashes or unseen is only tested.
 - Each match is that expert's own address or number, as it's on record.
 - The table is only tested: that it shows each match in the right row, still has everyone whom the search's words find, and lists nobody twice.
 
@@ -131,3 +133,5 @@ Earlier builds let in names that differed only in punctuation, accents, spacing 
 - **Sources.** This build won't start on data that has such a pair. It changes nothing, and logs up to ten of their ids at a time. So open /sources/ID in the earlier build, move the links to and from one over to the other, and delete it. Renaming one is enough only if they're really two sources.
 - **Experts.** Both stay, and can still be called independent of each other, so look through the list for anyone who is on it twice. Give one entry all their sources, and delete the other. If a fact-check names it, give it the same sources too, and mark it as not willing.
 - **Subjects and unlisted people** need nothing. Matching subjects become one, and an expert whose name now matches an unlisted person's becomes "May be the same person", which flags any request for them.
+
+In Chromium, earlier builds also rewrote an address whose domain had an accent or ß. Search under Experts for "@xn--" to find most of those with an accent. One whose ß became "ss" can't be told from any other, so check such addresses against your mail.

@@ -4,6 +4,8 @@
 //
 // Nothing here sets a password or an address, since whoever can do that can sign in as anyone, and
 // read what's private to them. People choose their own passwords, by a link that's mailed to them.
+import calls
+import email { Email }
 import fields
 import server/backend { After, Staff, Tx }
 import server/members
@@ -57,7 +59,15 @@ export query list(staff: Staff) -> List<Person> {
 // and Invitation's `save` is the transaction.
 export mutation invite(_: Staff, name: UserName, email: Text, role: Role) -> After<Invitation, ()> {
   account_mail.check_can_send()
-  After(Invitation { name, email, role })
+  address = email.trim()
+  if Email.read(address) is none {
+    fail calls.invalid(
+      "Enter an address such as name@example.org, in the letters a to z with no accents.",
+      field: "email",
+    )
+  }
+
+  After(Invitation { name, email: address, role })
 }
 
 data Invitation { name: UserName, email: Text, role: Role }

@@ -44,7 +44,8 @@ pub fn Expert.is_listed_as(self, name: Str, position: Str) -> Bool {
 }
 
 pub type EmailAddress = Text
-  where it.is_empty() or Email.read(it) is not none, "Enter an address such as name@example.org."
+  where it.is_empty() or Email.read(it) is not none,
+    "Enter an address such as name@example.org, in the letters a to z with no accents."
 
 pub type Phone = Text where it.char_count() <= 40, "Keep the number to 40 characters."
 

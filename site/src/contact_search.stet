@@ -71,7 +71,11 @@ pub fn matches(directory: [DirectoryEntry], search: Str) -> Map<Text, Text> {
 
 fn is_number(search: Str) -> Bool {
   digits_of(search).size >= min_digits and search.chars.all(char => {
-    char.is_digit() or char.is_space() or char is '+' | '-' | '.' | '(' | ')'
+    char.is_digit()
+      or char.is_space()
+      or char is '+' | '.' | '(' | ')'
+      or is_dash(char)
+      or is_unseen(char)
   })
 }
 

@@ -7,7 +7,7 @@ import ../../share/spelling { spelling_key }
 import ../../src/account
 import ../../src/experts { ContactDetails, ExpertCard, ExpertDetails }
 import ./expert_parts { Byline }
-import ./layout { Field, LeaveWarning, Shell }
+import ./layout { AddressField, Field, LeaveWarning, Shell }
 import ./picking { best_matches, choose, expert_option, named, shown_in }
 import ./source_dialogs { SourceAdder }
 import ./source_parts { SourcePicker }
@@ -135,7 +135,11 @@ view ContactFields(edit contact: Draft<ContactDetails>) {
       <h2>"How to reach them"</h2>
       <p>"A checker sees this only after an editor grants their request."</p>
     </hgroup>
-    <Field label="Email" type="email" value={edit @contact.email} autocomplete="off"/>
+    <AddressField
+      label="Email"
+      value={edit @contact.email}
+      on.change={editing.enter(edit @contact.email, Text(@contact.email.text().trim()))}
+    />
     <Field label="Phone" type="tel" value={edit @contact.phone} autocomplete="off"/>
     <label>
       "How to approach them (optional)" <textarea value={edit @contact.advice}></textarea>

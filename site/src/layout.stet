@@ -81,6 +81,20 @@ view AccountMenu(me: account.Me) {
 // the div.
 pub view Field(label: Str, ...input) {<div><label>{label} <input .../></label></div>}
 
+// For an address that will be saved. Chromium rewrites what's typed in a field of the type "email",
+// so that straße.example becomes strasse.example, which is another domain.
+pub view AddressField(label: Str, ...Field) {
+  <Field
+    label={label}
+    inputmode="email"
+    autocomplete="off"
+    autocapitalize="none"
+    spellcheck="false"
+    data-never-store=""
+    ...
+  />
+}
+
 // Asks before a link, Back or a reload leaves a form that has changes. The page would only bring
 // back its text, and not what was picked.
 pub view LeaveWarning(form_id: Str) {

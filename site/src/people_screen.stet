@@ -6,7 +6,7 @@ import widgets/toasts
 import ../../src/account
 import ../../src/people { Person }
 import ../../src/roles { Role }
-import ./layout { Field, Shell }
+import ./layout { AddressField, Field, Shell }
 
 view PeopleScreen() at "/people" in Shell {
   live me = await Server.account.me()
@@ -74,7 +74,7 @@ view InviteForm(is_admin: Bool) {
     }
   >
     <Field label="Their name" name="name" required autocomplete="off"/>
-    <Field label="Their email" name="email" type="email" required autocomplete="off"/>
+    <AddressField label="Their email" name="email" required/>
     <label>
       "Their role"
       <select name="role">
