@@ -9,7 +9,7 @@ import ../../src/experts { ExpertCard }
 import ../../src/unlisted { UnlistedCard }
 import ./expert_parts { Byline }
 import ./layout { Field, LeaveWarning, Shell }
-import ./picking { best_matches, expert_option, named }
+import ./picking { best_matches, expert_option, named, searchable }
 import ./source_parts { SourcePicker }
 import ./unlisted_parts { Citations }
 
@@ -172,7 +172,8 @@ view QuestionFields(
 view ListedField(edit draft: Draft<ClaimDetails>, everyone: [ExpertCard]) {
   var search = ""
   live options = everyone.map(expert => expert_option(expert))
-  live matches = best_matches(@options, @search)
+  live all = searchable(@options)
+  live matches = best_matches(@all, @search)
 
   <label>
     "Expert already consulted"

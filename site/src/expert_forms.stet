@@ -8,7 +8,7 @@ import ../../src/account
 import ../../src/experts { ContactDetails, ExpertCard, ExpertDetails }
 import ./expert_parts { Byline }
 import ./layout { AddressField, Field, LeaveWarning, Shell }
-import ./picking { best_matches, choose, expert_option, named, shown_in }
+import ./picking { best_matches, choose, expert_option, named, searchable, shown_in }
 import ./source_dialogs { SourceAdder }
 import ./source_parts { SourcePicker }
 
@@ -175,7 +175,7 @@ view SubjectPicker(edit subjects: Draft<Picks>) {
 
 // Enter picks the first option, so that's the subject that was typed, whether it's listed or new.
 fn subject_options(listed: [Text], typed: Str) -> List<Option> {
-  matches = best_matches(as_options(listed), typed)
+  matches = best_matches(searchable(as_options(listed)), typed)
   typed_key = spelling_key(typed)
   if typed_key.is_empty() { return matches }
   first = listed.first_where(subject => spelling_key(subject) == typed_key) else Text(typed)

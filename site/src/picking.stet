@@ -8,24 +8,31 @@ import ../../src/experts { ExpertCard }
 
 const max_options = 50
 
+// An option with its label's spelling key, which is too slow to work out again at each keystroke.
+pub data Searchable { option: Option, spelling: Text }
+
+pub fn searchable(options: [Option]) -> List<Searchable> {
+  options.map(option => Searchable { option, spelling: spelling_key(option.label) })
+}
+
 // A whole name comes first, so that Enter picks it and no number of others can crowd it out.
-pub fn best_matches(options: [Option], search: Str) -> List<Option> {
+pub fn best_matches(all: [Searchable], search: Str) -> List<Option> {
   typed = search.trim()
   typed_key = spelling_key(typed)
-  var matches = options.filter(it => {
-    text_search.contains(it.label, typed)
-      or (not typed_key.is_empty() and spelling_key(it.label).contains(typed_key))
+  var matches = all.filter(it => {
+    text_search.contains(it.option.label, typed)
+      or (not typed_key.is_empty() and it.spelling.contains(typed_key))
   })
 
   matches.sort_by(
     it => (
-      not text_search.equals_no_case(it.label.trim(), typed),
-      spelling_key(it.label) != typed_key,
-      not text_search.fold(it.label).starts_with(text_search.fold(typed)),
+      not text_search.equals_no_case(it.option.label.trim(), typed),
+      it.spelling != typed_key,
+      not text_search.fold(it.option.label).starts_with(text_search.fold(typed)),
     )
   )
   matches.truncate(max_options)
-  matches
+  matches.map(it => it.option)
 }
 
 pub fn shown_in(draft: Draft<Picks>) -> List<Text> { picks_in(draft).shown() }

@@ -5,7 +5,7 @@ import widgets/combobox { MultiSelect, Option }
 import ../../share/picks { Picks }
 import ../../src/records { SourceKind }
 import ../../src/sources { SourceLabel }
-import ./picking { best_matches, choose, shown_in }
+import ./picking { best_matches, choose, searchable, shown_in }
 
 pub table kind_name(kind: SourceKind) -> Str {
   :study        => "Study"
@@ -29,7 +29,8 @@ pub view SourcePicker(edit ids: Draft<Picks>, own_id: Str = "") {
   live all = Server.sources.list()
   live options = (@all else []).map(row => Option { value: row.id, label: row.name })
   var search = ""
-  live matches = best_matches(@options.filter(it => it.value != own_id), @search)
+  live others = searchable(@options.filter(it => it.value != own_id))
+  live matches = best_matches(@others, @search)
   live chosen = shown_in(@ids).map(id => Option {
     value: id,
     label: @options.first_where(it => it.value == id)?.label
