@@ -125,6 +125,30 @@ test "a checker who picks a listed expert instead is shown the links that go wit
   })
 }
 
+test "a checker who is stopped from dropping the person can go back to them, and the tracing stays" {
+  clicks: List<Text> = each(
+    ["Keep mine", unlisted_switch],
+    [unlisted_switch, "Keep mine"],
+    [unlisted_switch, "Use theirs"],
+    ["Use theirs"],
+  )
+  play(() => {
+    (editor, ann) = (editor_with_sample(), joined("ann"))
+    id = add_whitlock(ann)
+    tab = ann.open_tab("/claims/{id}/edit")
+    tab.click(unlisted_switch)
+    tab.type("Expert already consulted", "adler")
+    tab.click(css("[role=option]"))
+    trace_with(editor, id, [bells, arctic])
+    traced = person_on(ann, id)
+    tab.click("Save")
+    for target in clicks { tab.click(target) }
+    expect not tab.is_visible("Keep mine")
+    insist(tab)
+    expect person_on(ann, id) == traced
+  })
+}
+
 test "a hidden person comes back as they now stand, with the checker's own pick" {
   has_picked = each(false, true)
   play(() => {
