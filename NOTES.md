@@ -85,8 +85,8 @@ The list:
 - The page asks before leaving a claim's, an expert's, a source's or a tracing form with unsaved
   changes. So does Escape, before it closes a source's, a request's or a finding's dialog.
 - Cancel, in any form, means discard, and asks nothing.
-- An expert's or an invitation's email address is never rewritten, apart from losing the spaces
-  around it. One that isn't all ASCII is refused, with the reason.
+- An expert's email address is saved as it was typed, without any spaces around it. One that isn't
+  all ASCII is refused with the reason, and so is an invitation to one.
 - An expert needs a subject, and a willing one needs an email address or a phone number.
 - An expert who isn't willing is never suggested, and no checker sees their contact details.
 - An expert whom a claim or a request names can't be deleted.

@@ -47,7 +47,7 @@ Several rules below share these gaps, which are only tested:
 - A claim is "Introduced" exactly when one of its granted requests is for an expert who is still independent. The other stages are only tested.
 - A connection follows recorded links from each expert to the same source, and names each source rightly. That it's the shortest is only tested.
 - A map has its people, the sources that they reach and the recorded links from those, and nothing else. It marks just the sources that both reach. Where the boxes and the lines go is only tested, including that a line leads only to what its box relies on.
-- When an expert or a source is saved, or a checker edits an unlisted person, a link is removed only if the save names it as taken off. Every link that the form says it showed is saved, and no other is added. That a form names just the links that its author took off is only tested.
+- When an expert or a source is saved, or a checker edits an unlisted person, a link is removed only if the save names it as taken off. Every link that the form says it showed is saved, and no other is added. That a form names just the links that its author took off is only tested. A checker who picks a listed expert instead drops the person with all their links, and it's only tested that the form shows those first.
 - When an unlisted person is traced, they get just the links that the server was sent.
 
 **Namesakes**

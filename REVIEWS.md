@@ -1,5 +1,9 @@
 # Reviews
 
+Bugs 1 to 8 below have since been fixed. So have the gaps about a pasted number's dashes and marks,
+about Kaʻai, and about two editors who each add a source. NOTES.md now settles what Cancel does, and
+whom a checker can find by address or number.
+
 ## 2027-01-08, of a31082d
 
 I read the server and the page, and tried them in scenes and on the built server in Chromium. Apart
