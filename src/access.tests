@@ -208,6 +208,8 @@ fn add_work(checker: TestClient, editor: TestClient, name: Str) {
   }
 
   _ = editor.send(Server.experts.update(ada, Edit.of(saved, changed), [adler, solheim]))
+  unwilling = ExpertDetails { ..changed, name: "Cy.{name.first_bytes(1)}" }
+  _ = editor.send(Server.experts.add(unwilling, [adler, solheim]))
   _ = add_study(editor, "Survey {name.first_bytes(1)}", relies_on)
 }
 
