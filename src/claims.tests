@@ -2,7 +2,7 @@ import test_tabs { css }
 import unicode
 import server/scenarios { TestClient, becomes_true, wait }
 import ./account { joined, signed_in }
-import ./experts { ExpertDetails, bee_expert }
+import ./experts { ExpertDetails, bee_expert, change_expert }
 import ./main { play }
 import ./progress
 import ./requests { ask_for, grant }
@@ -126,6 +126,52 @@ test "a finding closes a claim and withdraws only its waiting requests" with tes
     tab.click("Reopen")
     tab.click("Reopen claim")
     expect tab.is_visible("Request an introduction to Kwame Boateng")
+  })
+}
+
+test "a claim keeps a subject that no expert has any more, and only its own form offers that"
+    with test_tabs {
+  play(() => {
+    (editor, ann) = (editor_with_sample(), joined("ann"))
+    id = ann.send(Server.claims.add(ClaimDetails { ..sleep_claim(ann), subject: "Education" }))
+    for surname in ["Adler", "Nair"] {
+      change_expert(editor, expert_id(editor, surname), it => it.subjects.choose(["Sleep"]))
+    }
+
+    tab = ann.open_tab("/claims/new")
+    expect tab.texts(css("option")) == ["Choose…", "Farming", "Pollinators", "Sleep"]
+    tab.visit("/claims/{id}/edit")
+    expect tab.texts(css("option")) == ["Choose…", "Farming", "Pollinators", "Sleep", "Education"]
+    tab.type("Story (optional)", "May issue")
+    tab.click("Save")
+    expect tab.texts(css("header .kicker")) == ["Education · May issue"]
+    expect tab.is_visible(
+      "No willing expert on this subject is known to be independent of Miriam Adler."
+    )
+  })
+}
+
+test "a claim may have 500 characters and its story 100, however many bytes they take"
+    with test_tabs {
+  play(() => {
+    (_, ann) = (editor_with_sample(), joined("ann"))
+    tab = ann.open_tab("/claims/new")
+    tab.type("Expert already consulted", "adler")
+    tab.click(css("[role=option]"))
+    tab.type("Subject", "Sleep")
+    for (statement, story, refusal) in [
+      (501, 100, some("Enter a claim of up to 500 characters.")),
+      (500, 101, some("Keep this to 100 characters.")),
+      (500, 100, none),
+    ] {
+      tab.type("The claim", "é".repeat(statement))
+      tab.type("Story (optional)", "é".repeat(story))
+      tab.click("Find a second source")
+      expect tab.texts(css(".field-error")).first() == refusal
+    }
+
+    saved = ann.send(Server.progress.mine()).map(it => it.card.saved.details)
+    expect saved.map(it => (it.statement, it.story)) == [("é".repeat(500), "é".repeat(100))]
   })
 }
 

@@ -354,6 +354,55 @@ test "an editor who follows a link by mistake keeps the sources they've picked" 
   })
 }
 
+test "a pick that another editor deletes stops the save, and is marked until it's removed"
+    with test_tabs {
+  play(() => {
+    (editor, (eve, _)) = (editor_with_sample(), invited("eve", :editor))
+    (lowe, audit) = (expert_id(editor, "Lowe"), add_study(editor, "Audit"))
+    tab = editor.open_tab("/experts/{lowe}/edit")
+    for name in ["Audit", "Forty Meadows field count"] { pick(tab, "Relies on", name) }
+    eve.send(Server.sources.delete(Seen.of(eve.send(Server.sources.profile(audit)).saved)))
+    tab.click("Save")
+    expect tab.is_visible("One of those sources has been deleted. Remove it, and save again.")
+    expect editor.send(Server.experts.details(lowe)).relies_on.saved.is_empty()
+
+    expect becomes_true(15s, () => tab.is_visible("Remove: (deleted)"))
+    tab.click("Remove: (deleted)")
+    tab.click("Save")
+    expect tab.texts(css("[aria-label='What they rely on'] li")) == ["Forty Meadows field count"]
+  })
+}
+
+test "a source that's recorded from an expert's form stays listed if that form is canceled"
+    with test_tabs {
+  play(() => {
+    editor = editor_with_sample()
+    tab = editor.open_tab("/experts/{expert_id(editor, "Lowe")}/edit")
+    tab.click("Record a source that isn't listed")
+    tab.type("Title or name", "Audit")
+    tab.click("Add source")
+    expect tab.is_visible("Remove: Audit")
+
+    tab.click("Cancel")
+    expect tab.texts(css("h1")) == ["Hannah Lowe"]
+    expect tab.count(css("[aria-label='What they rely on'] li")) == 0
+    listed = editor.send(Server.sources.list())
+    expect listed.first_where(it => it.name == "Audit")?.relied_on_by == 0
+  })
+}
+
+test "a checker who opens the address of an expert's form is told that it's for editors"
+    with test_tabs {
+  play(() => {
+    (_, ann) = (editor_with_sample(), joined("ann"))
+    tab = ann.open_tab("/")
+    for address in [Text("/experts/new"), "/experts/{expert_id(ann, "Lowe")}/edit"] {
+      tab.visit(address)
+      expect tab.is_visible("Only an editor can do that.") and tab.count(css("form")) == 0
+    }
+  })
+}
+
 // ## Namesakes, through the page
 
 fn enter_expert(editor: TestClient, name: Str, position: Str) -> BrowserTab {

@@ -2,12 +2,13 @@ import test_tabs { css }
 import server/scenarios { TestClient, becomes_true, wait }
 import ./account { joined, signed_in }
 import ./claims { add_claim, change_claim }
-import ./experts { change_expert }
+import ./experts { change_expert, set_sources }
 import ./main { play }
 import ./people { invited }
 import ./requests { ask_for, grant, refuse }
 import ./sample { editor_with_sample, expert_id, source_id }
 import ./sources { set_links }
+import ./suggestions { names_under }
 
 with scenarios, test_tabs
 
@@ -85,6 +86,40 @@ test "a link that's recorded later is flagged on requests, whether granted or wa
     desk = editor.open_tab("/requests")
     expect desk.texts(css(".standing")) == [warning]
     expect desk.texts(css(".request button")) == ["Refuse"]
+  })
+}
+
+test "a waiting request can only be refused once its expert has no sources" {
+  play(() => {
+    (editor, ann) = (editor_with_sample(), joined("ann"))
+    claim_id = add_claim(ann)
+    _ = ask_for(ann, claim_id, "Solheim")
+    tab = ann.open_tab("/claims/{claim_id}")
+    expect tab.has_text(css("[aria-label=Independent] .tile:first-child"), "Ingrid Solheim")
+    expect tab.has_text(css("[aria-label=Independent] .tile:first-child"), "Already requested")
+
+    set_sources(editor, expert_id(editor, "Solheim"), [])
+    desk = editor.open_tab("/requests")
+    expect desk.texts(css(".standing")) == ["No longer known to be independent of Miriam Adler"]
+    expect desk.texts(css(".request button")) == ["Refuse"]
+    tab.reload()
+    expect names_under(tab, "Not yet traced") == ["Hannah Lowe", "Ingrid Solheim"]
+  })
+}
+
+test "a request can be granted after its expert is taken off the claim's subject" {
+  play(() => {
+    (editor, ann) = (editor_with_sample(), joined("ann"))
+    claim_id = add_claim(ann, "Frost kills.")
+    change_claim(ann, claim_id, it => { it.subject = "Farming" })
+    _ = ask_for(ann, claim_id, "Boateng")
+    change_expert(editor, expert_id(editor, "Boateng"), it => it.subjects.choose(["Sleep"]))
+    editor.open_tab("/requests").click("Grant ann's request for Kwame Boateng")
+
+    tab = ann.open_tab("/")
+    expect tab.texts(css(".claims .badge")) == ["Introduced"]
+    tab.click("Frost kills.")
+    expect tab.is_visible("boateng@experts.example")
   })
 }
 

@@ -418,3 +418,37 @@ test "a source that's recorded while tracing joins the list, and stays until its
     editor.send(deleting)
   })
 }
+
+test "there's nobody to trace on a claim whose first source is listed" with test_tabs {
+  play(() => {
+    (editor, ann) = (editor_with_sample(), joined("ann"))
+    desk = editor.open_tab("/claims/{add_claim(ann)}/trace")
+    expect desk.is_visible("The first source of this claim is on the list.")
+    expect desk.count(css("form")) == 0
+  })
+}
+
+test "a person who is traced while their claim is closed doesn't wait when it's reopened"
+    with test_tabs {
+  play(() => {
+    (editor, ann) = (editor_with_sample(), joined("ann"))
+    id = add_whitlock(ann)
+    close_claim(ann, id)
+    desk = editor.open_tab("/claims/{id}")
+    expect desk.texts(css(".unlisted .badge")) == ["Not traced"]
+    desk.click("Trace them")
+    expect not desk.is_visible("Send back")
+    desk.click("Confirm sources")
+    expect desk.texts(css(".unlisted .badge")) == ["Traced"]
+
+    tab = ann.open_tab("/claims/{id}")
+    expect names_under(tab, "Independent") == ["Ingrid Solheim", "Kwame Boateng"]
+    expect not tab.screen().contains("Request an introduction")
+    tab.click("Reopen")
+    tab.click("Reopen claim")
+    expect tab.is_visible("Request an introduction to Ingrid Solheim") and count_of(editor) == 0
+    tab.click("Request an introduction to Ingrid Solheim")
+    tab.click("Send request")
+    expect tab.texts(css(".request .badge")) == ["Waiting"]
+  })
+}

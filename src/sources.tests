@@ -93,6 +93,19 @@ test "a curly apostrophe doesn't make a new name" {
   })
 }
 
+test "a source's name may have 160 characters, however many bytes they take" with test_tabs {
+  play(() => {
+    tab = editor_with_sample().open_tab("/sources")
+    tab.click("Add a source")
+    tab.type("Title or name", "é".repeat(161))
+    tab.click("Add source")
+    expect tab.texts(css(".field-error")) == ["Enter a name of up to 160 characters."]
+    tab.type("Title or name", "é".repeat(160))
+    tab.click("Add source")
+    expect tab.texts(css("h1")) == ["é".repeat(160)]
+  })
+}
+
 test "sources that an earlier build saved with no words in their names stay, and can be edited" {
   var db = State {}
   for name in ["???", "!!!", "\u{ad}"] {
