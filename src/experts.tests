@@ -232,6 +232,21 @@ test "an editor adds an expert, and records a missing source on the way" with te
   })
 }
 
+test "an expert's form says what a name has to be, if that's left blank" with test_tabs {
+  play(() => {
+    editor = editor_with_sample()
+    for (address, save) in [
+      (Text("/experts/new"), "Add expert"),
+      ("/experts/{expert_id(editor, "Lowe")}/edit", "Save"),
+    ] {
+      tab = editor.open_tab(address)
+      tab.type("Name", "")
+      tab.click(save)
+      expect tab.texts(css(".field-error")) == ["Enter a name of up to 160 characters."]
+    }
+  })
+}
+
 test "an editor marks an expert as unwilling, and then deletes them" with test_tabs {
   play(() => {
     editor = signed_in("admin")

@@ -228,7 +228,7 @@ view UnlistedFields(edit draft: Draft<ClaimDetails>, everyone: [ExpertCard]) {
       </div>
     }
     <Field label="Position (optional)" value={edit @draft.unlisted.position} autocomplete="off"/>
-    <SourcePicker ids={edit @draft.unlisted.relies_on}/>
+    <SourcePicker picks={edit @draft.unlisted.relies_on}/>
     <label>
       "What else they cited (optional)" <textarea value={edit @draft.unlisted.note}></textarea>
     </label>

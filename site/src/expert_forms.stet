@@ -9,104 +9,77 @@ import ../../src/experts { ContactDetails, ExpertCard, ExpertDetails }
 import ./expert_parts { Byline }
 import ./layout { AddressField, Field, LeaveWarning, Shell }
 import ./picking { best_matches, choose, expert_option, named, searchable, shown_in }
-import ./source_dialogs { SourceAdder }
-import ./source_parts { SourcePicker }
+import ./source_adder { EditorsSourcePicker, SourceAdder }
 
 view NewExpertScreen() at "/experts/new" in Shell {
   live me = await Server.account.me()
-  var draft = Draft<ExpertDetails>.blank().preset((edit new) => new.is_willing.set(true))
-  var is_adding_source = false
-  var namesakes: List<ExpertCard> = []
 
   <title>"Add an expert"</title>
   <h1>"Add an expert"</h1>
-  if not @me.is_editor {
-    <p>"Only an editor can do that."</p>
-    return
-  }
-  <LeaveWarning form_id="expert-form"/>
-  <form
-    id="expert-form"
-    class="short-form"
-    data-never-store=""
-    edits={edit @draft}
-    key={1}
-    on.submit={
-      id = await Server.experts.add(form) catch refusal {
-        if refusal.code == "namesake" {
-          @namesakes = named(await Server.experts.list(), @draft.name.text())
-        }
-
-        fail refusal
-      }
-      router.replace("/experts/{id}")
-    }
-  >
-    <ExpertFields expert={edit @draft} on.new_source={@is_adding_source = true}/>
-    <NamesakeQuestion namesakes={named(@namesakes, @draft.name.text())}/>
-    <footer>
-      <button type="button" on.click={router.push("/experts")}>"Cancel"</button>
-      <button class="primary">"Add expert"</button>
-    </footer>
-  </form>
-  if @is_adding_source {
-    <SourceAdder ids={edit @draft.relies_on} on.close={@is_adding_source = false}/>
-  }
+  if @me.is_editor { <ExpertForm/> } else { <p>"Only an editor can do that."</p> }
 }
 
 view EditExpertScreen(id: Text) at "/experts/{id}/edit" in Shell {
   live saved = await Server.experts.details(id)
-  var draft = Draft.of(@saved)
-  var is_adding_source = false
-  var namesakes: List<ExpertCard> = []
 
   <title>"Edit {@saved.name}"</title>
   <h1>"Edit {@saved.name}"</h1>
-  <LeaveWarning form_id="expert-form"/>
+  <ExpertForm id={id} saved={@saved}/>
+}
+
+const form_id = "expert-form"
+
+// A new expert has no `id`, and nothing `saved`.
+view ExpertForm(id: Text? = none, saved: ExpertDetails? = none) {
+  var draft = Draft.of(saved).preset((edit new) => if saved is none { new.is_willing.set(true) })
+  var is_adding_source = false
+  var namesakes: List<ExpertCard> = []
+  live way_back: Href = if id is some(saved_id) { "/experts/{saved_id}" } else { "/experts" }
+
+  <LeaveWarning form_id={form_id}/>
   <form
-    id="expert-form"
+    id={form_id}
     class="short-form"
     data-never-store=""
     edits={edit @draft}
-    key={id}
+    key={id else "new"}
     on.submit={
-      await Server.experts.update(id, form) catch refusal {
+      {
+        if id is some(saved_id) {
+          await Server.experts.update(saved_id, form)
+          router.push(@way_back)
+        } else {
+          new_id = await Server.experts.add(form)
+          router.replace("/experts/{new_id}")
+        }
+      } catch refusal {
         if refusal.code == "namesake" {
           @namesakes = named(await Server.experts.list(), @draft.name.text())
         }
 
         fail refusal
       }
-      router.push("/experts/{id}")
     }
   >
-    <ExpertFields expert={edit @draft} on.new_source={@is_adding_source = true}/>
+    // In a draft of an optional, `required` would replace the name's own message with a plain one.
+    <Field label="Name" value={edit @draft.name} aria-required="true" autocomplete="off"/>
+    <Field label="Position (optional)" value={edit @draft.position} autocomplete="off"/>
+    <SubjectPicker subjects={edit @draft.subjects}/>
+    <EditorsSourcePicker picks={edit @draft.relies_on} is_adding={edit @is_adding_source}/>
+    <label>
+      <input type="checkbox" role="switch" checked={edit @draft.is_willing}/>
+      "Willing to be introduced"
+    </label>
+    <ContactFields contact={edit @draft.contact}/>
     <NamesakeQuestion namesakes={named(@namesakes, @draft.name.text())}/>
     <footer>
-      <button type="button" on.click={router.push("/experts/{id}")}>"Cancel"</button>
-      <button class="primary">"Save"</button>
+      <button type="button" on.click={router.push(@way_back)}>"Cancel"</button>
+      <button class="primary">
+        if id is none { "Add expert" } else { "Save" }
+      </button>
     </footer>
   </form>
-  if @is_adding_source {
-    <SourceAdder ids={edit @draft.relies_on} on.close={@is_adding_source = false}/>
-  }
-}
-
-view ExpertFields(edit expert: Draft<ExpertDetails>, on.new_source) {
-  <Field label="Name" value={edit @expert.name} required autocomplete="off"/>
-  <Field label="Position (optional)" value={edit @expert.position} autocomplete="off"/>
-  <SubjectPicker subjects={edit @expert.subjects}/>
-  <div class="picker">
-    <SourcePicker ids={edit @expert.relies_on}/>
-    <button type="button" class="link" on.click={on.new_source()}>
-      "Record a source that isn't listed"
-    </button>
-  </div>
-  <label>
-    <input type="checkbox" role="switch" checked={edit @expert.is_willing}/>
-    "Willing to be introduced"
-  </label>
-  <ContactFields contact={edit @expert.contact}/>
+  <SourceAdder picks={edit @draft.relies_on} is_adding={edit @is_adding_source}/>
 }
 
 // The ticked boxes are the save's `different_from`.

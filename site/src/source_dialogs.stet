@@ -1,6 +1,5 @@
 // The dialogs in which an editor adds a source or changes one.
 import editing { Draft }
-import ../../share/picks { Picks }
 import ../../src/records { SourceKind }
 import ../../src/sources { SavedSource, SourceDetails }
 import ./layout { Field, FormDialog, LeaveWarning }
@@ -28,17 +27,6 @@ pub view NewSourceDialog(on.add: Text, on.close) {
       </footer>
     </form>
   </FormDialog>
-}
-
-// Records a new source and adds it to `ids`, so that the editor needn't leave their form.
-pub view SourceAdder(edit ids: Draft<Picks>, on.close) {
-  <NewSourceDialog
-    on.add={
-      @ids.added.push(Draft.of(value))
-      on.close()
-    }
-    on.close={on.close()}
-  />
 }
 
 pub view EditSourceDialog(saved: SavedSource, on.close) {
@@ -73,6 +61,6 @@ view SourceFields(edit source: Draft<SourceDetails>, own_id: Str = "") {
       for kind in SourceKind.all { <option value={kind.name}>{kind_name(kind)}</option> }
     </select>
   </label>
-  <SourcePicker ids={edit @source.relies_on} own_id={own_id}/>
+  <SourcePicker picks={edit @source.relies_on} own_id={own_id}/>
   <label>"Note (optional)" <textarea value={edit @source.note}></textarea></label>
 }

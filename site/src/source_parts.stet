@@ -23,15 +23,15 @@ pub view SourceItem(source: SourceLabel) {
   <li><KindIcon kind={source.kind}/><a href="/sources/{source.id}">{source.name}</a></li>
 }
 
-// A field for the ids of the sources that something relies on. Its `pattern` stops the form while
+// A field for the sources that something relies on. Its `pattern` stops the form while
 // words are left in it, since a link that's dropped would make two experts seem independent.
-pub view SourcePicker(edit ids: Draft<Picks>, own_id: Str = "") {
+pub view SourcePicker(edit picks: Draft<Picks>, own_id: Str = "") {
   live all = Server.sources.list()
   live options = (@all else []).map(row => Option { value: row.id, label: row.name })
   var search = ""
   live others = searchable(@options.filter(it => it.value != own_id))
   live matches = best_matches(@others, @search)
-  live chosen = shown_in(@ids).map(id => Option {
+  live chosen = shown_in(@picks).map(id => Option {
     value: id,
     label: @options.first_where(it => it.value == id)?.label
       else if @all is none { "…" } else { "(deleted)" },
@@ -46,7 +46,7 @@ pub view SourcePicker(edit ids: Draft<Picks>, own_id: Str = "") {
       options={@matches}
       pattern=" *"
       on.search={@search = value}
-      on.change={choose(edit @ids, value.map(option => option.value))}
+      on.change={choose(edit @picks, value.map(option => option.value))}
     />
     if not @search.is_blank() {
       <small class="muted">"Pick a source from the list, or clear what you typed."</small>

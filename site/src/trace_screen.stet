@@ -8,8 +8,7 @@ import ../../src/reviews
 import ../../src/unlisted { UnlistedCard }
 import ./claim_parts { ClaimHeading }
 import ./layout { LeaveWarning, Shell }
-import ./source_dialogs { SourceAdder }
-import ./source_parts { SourcePicker }
+import ./source_adder { EditorsSourcePicker, SourceAdder }
 import ./unlisted_parts { Citations, ReviewRemark, UnlistedByline }
 
 view TraceScreen(id: Text) at "/claims/{id}/trace" in Shell {
@@ -88,20 +87,13 @@ view Answers(id: Text, person: UnlistedCard, is_open: Bool) {
         "A source that you record joins the list that every checker sees, so don't name them in it."
       </p>
     </hgroup>
-    <div class="picker">
-      <SourcePicker ids={edit @draft}/>
-      <button type="button" class="link" on.click={@is_adding_source = true}>
-        "Record a source that isn't listed"
-      </button>
-    </div>
+    <EditorsSourcePicker picks={edit @draft} is_adding={edit @is_adding_source}/>
     <footer>
       <button type="button" on.click={router.push("/claims/{id}")}>"Cancel"</button>
       <button class="primary">"Confirm sources"</button>
     </footer>
   </form>
-  if @is_adding_source {
-    <SourceAdder ids={edit @draft} on.close={@is_adding_source = false}/>
-  }
+  <SourceAdder picks={edit @draft} is_adding={edit @is_adding_source}/>
   if is_open and person.review is none {
     <form
       class="short-form"
