@@ -93,13 +93,16 @@ test "a curly apostrophe doesn't make a new name" {
   })
 }
 
-test "a source's name may have 160 characters, however many bytes they take" with test_tabs {
+test "a source's name has 1 to 160 characters, however many bytes they take" with test_tabs {
   play(() => {
     tab = editor_with_sample().open_tab("/sources")
     tab.click("Add a source")
-    tab.type("Title or name", "é".repeat(161))
-    tab.click("Add source")
-    expect tab.texts(css(".field-error")) == ["Enter a name of up to 160 characters."]
+    for length in [0, 161] {
+      tab.type("Title or name", "é".repeat(length))
+      tab.click("Add source")
+      expect tab.texts(css(".field-error")) == ["Enter a name of up to 160 characters."]
+    }
+
     tab.type("Title or name", "é".repeat(160))
     tab.click("Add source")
     expect tab.texts(css("h1")) == ["é".repeat(160)]

@@ -4,6 +4,8 @@ import ../../src/experts { ExpertCard }
 import ../../src/requests
 import ./layout { FormDialog }
 
+const form_id = "request-form"
+
 pub view AskButton(claim_id: Text, expert: ExpertCard) {
   var is_asking = false
 
@@ -17,11 +19,11 @@ pub view AskButton(claim_id: Text, expert: ExpertCard) {
   if @is_asking {
     <FormDialog
       aria-label="Request an introduction"
-      form_id="request-form"
+      form_id={form_id}
       on.close={@is_asking = false}
     >
       <form
-        id="request-form"
+        id={form_id}
         on.submit={
           _ = await Server.requests.ask(claim_id, expert.id, form)
           toasts.show("Your request is with the editors.", kind: :success)

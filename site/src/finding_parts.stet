@@ -30,14 +30,16 @@ pub view FindingBanner(finding: FindingDetails) {
   </div>
 }
 
+const form_id = "finding-form"
+
 pub view CloseButton(saved: SavedClaim) {
   live decision = calls.deciding_on(saved)
   var is_open = false
 
   <button on.click={@is_open = true}>"Record a finding"</button>
   if @is_open {
-    <FormDialog aria-label="What did you find?" form_id="finding-form" on.close={@is_open = false}>
-      <form id="finding-form" on.submit={await Server.claims.close(@decision.seen, form)}>
+    <FormDialog aria-label="What did you find?" form_id={form_id} on.close={@is_open = false}>
+      <form id={form_id} on.submit={await Server.claims.close(@decision.seen, form)}>
         <hgroup>
           <h2>"What did you find?"</h2>
           <p>"This closes the claim, and withdraws any requests that are still waiting."</p>

@@ -2,7 +2,7 @@
 // inside another, so the picker goes in theirs and the adder after it, with the same arguments.
 import editing { Draft }
 import ../../share/picks { Picks }
-import ./source_dialogs { NewSourceDialog }
+import ./source_dialog { SourceDialog }
 import ./source_parts { SourcePicker }
 
 pub view EditorsSourcePicker(edit picks: Draft<Picks>, edit is_adding: Bool) {
@@ -16,11 +16,11 @@ pub view EditorsSourcePicker(edit picks: Draft<Picks>, edit is_adding: Bool) {
 
 pub view SourceAdder(edit picks: Draft<Picks>, edit is_adding: Bool) {
   if not @is_adding { return }
-  <NewSourceDialog
-    on.add={
+  <SourceDialog
+    on.save={
       @picks.added.push(Draft.of(value))
       @is_adding = false
     }
-    on.close={@is_adding = false}
+    on.cancel={@is_adding = false}
   />
 }

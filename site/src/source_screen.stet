@@ -8,7 +8,7 @@ import ../../src/sources { SavedSource }
 import ./claim_parts { ClaimKicker, first_name }
 import ./expert_parts { Byline }
 import ./layout { Shell }
-import ./source_dialogs { EditSourceDialog }
+import ./source_dialog { SourceDialog }
 import ./source_parts { kind_name, SourceItem }
 
 view SourceScreen(id: Text) at "/sources/{id}" in Shell {
@@ -107,7 +107,7 @@ view SourceActions(saved: SavedSource, may_delete: Bool) {
     }
     <button on.click={@is_editing = true}>"Edit"</button>
     if @is_editing {
-      <EditSourceDialog saved={saved} on.close={@is_editing = false}/>
+      <SourceDialog saved={saved} on.save={@is_editing = false} on.cancel={@is_editing = false}/>
     }
   </div>
 }

@@ -4,7 +4,7 @@ import extra/data_table { DataTable }
 import ../../src/account
 import ../../src/sources
 import ./layout { Shell }
-import ./source_dialogs { NewSourceDialog }
+import ./source_dialog { SourceDialog }
 
 view SourcesScreen() at "/sources" in Shell {
   live me = await Server.account.me()
@@ -37,6 +37,6 @@ view SourcesScreen() at "/sources" in Shell {
     }
   </DataTable>
   if @is_adding {
-    <NewSourceDialog on.add={router.push("/sources/{value}")} on.close={@is_adding = false}/>
+    <SourceDialog on.save={router.push("/sources/{value}")} on.cancel={@is_adding = false}/>
   }
 }

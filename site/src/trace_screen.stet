@@ -54,6 +54,8 @@ view TraceScreen(id: Text) at "/claims/{id}/trace" in Shell {
   <Answers key={@attempt} id={id} person={person} is_open={@is_open}/>
 }
 
+const form_id = "trace-form"
+
 view Answers(id: Text, person: UnlistedCard, is_open: Bool) {
   live saved = person.relies_on.map(source => source.id)
   var draft = Draft<Picks>.blank().preset((edit picks) => picks.saved.set(@saved))
@@ -70,9 +72,9 @@ view Answers(id: Text, person: UnlistedCard, is_open: Bool) {
     await Server.reviews.trace(id, person.revision, picks.shown())
   }
 
-  <LeaveWarning form_id="trace-form"/>
+  <LeaveWarning form_id={form_id}/>
   <form
-    id="trace-form"
+    id={form_id}
     class="short-form"
     edits={edit @draft}
     key={id}
