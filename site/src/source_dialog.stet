@@ -8,9 +8,10 @@ import ./source_parts { kind_name, SourcePicker }
 const form_id = "source-form"
 
 // A new source has nothing `saved`. `on.save` is given the source's id.
-pub view SourceDialog(saved: SavedSource? = none, on.save: Text, on.cancel) {
+pub view SourceDialog(saved: read SavedSource? = none, on.save: Text, on.cancel) {
   live title = if saved is none { "New source" } else { "Edit source" }
-  var draft = Draft.of(saved?.source).preset((edit new) => if saved is none { new.kind.set(:study) })
+  var draft =
+    Draft.of(copy saved?.source).preset((edit new) => if saved is none { new.kind.set(:study) })
 
   <FormDialog aria-label={@title} form_id={form_id} on.close={on.cancel()}>
     <LeaveWarning form_id={form_id}/>
@@ -42,7 +43,9 @@ pub view SourceDialog(saved: SavedSource? = none, on.save: Text, on.cancel) {
       <label>"Note (optional)" <textarea value={edit @draft.note}></textarea></label>
       <footer>
         <button type="button" on.click={on.cancel()}>"Cancel"</button>
-        <button class="primary">if saved is none { "Add source" } else { "Save" }</button>
+        <button class="primary">
+          if saved is none { "Add source" } else { "Save" }
+        </button>
       </footer>
     </form>
   </FormDialog>
