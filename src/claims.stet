@@ -15,6 +15,7 @@ import ./state { State }
 import ./unlisted { UnlistedCard, UnlistedDetails }
 
 // What a checker enters. The first source is either the expert `consulted_id`, or else `unlisted`.
+// Only the form needs them apart (see site/src/claim_draft.stet), and `checked` makes them one.
 pub data ClaimDetails {
   statement: Statement,
   consulted_id: Text?,

@@ -1,17 +1,19 @@
-// The screens on which a checker enters a claim or corrects one.
+// The screens on which a checker enters a claim or corrects one. This is their markup, and
+// claim_draft.stet has what the switch and Save do to the draft.
 import editing { Draft }
-import locale
 import router
 import widgets/combobox { SelectField }
-import widgets/toasts
 import ../../src/claims { ClaimCard, ClaimDetails }
 import ../../src/experts { ExpertCard }
-import ../../src/unlisted { UnlistedCard }
+import ../../src/unlisted { UnlistedCard, UnlistedDetails }
+import ./claim_draft { UnlistedSwitch, pick_listed_instead, prepare_to_retry, prepare_to_save }
 import ./expert_parts { Byline }
 import ./layout { Field, LeaveWarning, Shell }
 import ./picking { best_matches, expert_option, named, searchable }
 import ./source_parts { SourcePicker }
 import ./unlisted_parts { Citations }
+
+const form_id = "claim-form"
 
 view NewClaimScreen() at "/claims/new" in Shell {
   live everyone = await Server.experts.list()
@@ -24,14 +26,16 @@ view NewClaimScreen() at "/claims/new" in Shell {
     <p>"First an editor has to put someone on " <a href="/experts">"the list of experts"</a> "."</p>
     return
   }
-  <LeaveWarning form_id="claim-form"/>
+  <LeaveWarning form_id={form_id}/>
+
+  // A draft starts afresh when its form's key changes. A new claim has no id, so this never does.
   <form
-    id="claim-form"
+    id={form_id}
     class="short-form"
     edits={edit @draft}
-    key={1}
+    key="new"
     on.submit={
-      drop_hidden_expert(edit @draft)
+      prepare_to_save(edit @draft)
       id = await Server.claims.add(form)
       router.replace("/claims/{id}")
     }
@@ -51,48 +55,18 @@ view EditClaimScreen(id: Text) at "/claims/{id}/edit" in Shell {
   live card = await Server.claims.one(id)
   var draft = Draft.of(@card.saved.details)
 
-  // This waits for Save, since a request that's withdrawn before then frees the question again.
-  fn drop_fixed_changes() {
-    if not @card.has_requests { return }
-    saved = @card.saved.details
-    var dropped: List<Text> = []
-    if @draft.statement.value() != saved.statement { dropped.push("the wording") }
-    if @draft.subject.value() != saved.subject { dropped.push("the subject") }
-    if @draft.consulted_id.value() != saved.consulted_id
-        or @draft.unlisted.value() != saved.unlisted {
-      dropped.push("the first expert")
-    }
-
-    if dropped.is_empty() { return }
-
-    @draft.statement.set(saved.statement)
-    @draft.subject.set(saved.subject)
-    @draft.consulted_id.set(saved.consulted_id)
-    @draft.unlisted.set(saved.unlisted)
-    parts = locale.list(dropped)
-    toasts.show(
-      "Your change to {parts} wasn't kept, since an editor has been asked about this claim.",
-      kind: :warning,
-      duration: 0s,
-    )
-  }
-
   <title>"Edit a claim"</title>
   <h1>"Edit a claim"</h1>
-  <LeaveWarning form_id="claim-form"/>
+  <LeaveWarning form_id={form_id}/>
   <form
-    id="claim-form"
+    id={form_id}
     class="short-form"
     edits={edit @draft}
     key={id}
     on.submit={
-      drop_hidden_expert(edit @draft)
-      drop_fixed_changes()
+      prepare_to_save(edit @draft, @card)
       await Server.claims.update(id, form) catch refusal {
-        if refusal.code != "question-fixed" { fail refusal }
-
-        // This tab has only just heard of the request.
-        drop_fixed_changes()
+        prepare_to_retry(edit @draft, @card, refusal)
         await Server.claims.update(id, form)
       }
       router.push("/claims/{id}")
@@ -113,12 +87,6 @@ view EditClaimScreen(id: Text) at "/claims/{id}/edit" in Shell {
   </form>
 }
 
-// Either kind of first source keeps what was entered for it, in case the checker switches back. So
-// call this before a save.
-fn drop_hidden_expert(edit draft: Draft<ClaimDetails>) {
-  if draft.unlisted.is_on() { draft.consulted_id.set(none) }
-}
-
 // `card` is the claim as it's saved, unless it's new.
 view QuestionFields(
   edit draft: Draft<ClaimDetails>,
@@ -126,33 +94,16 @@ view QuestionFields(
   subjects: [Text],
   card: ClaimCard? = none,
 ) {
-  live saved = card?.saved.details.unlisted
-  var when_hidden = @saved
-
-  // A part that's switched off doesn't follow other people's saves, such as an editor's tracing.
-  fn catch_up() {
-    person = @saved else return
-    if @draft.unlisted.value() == @when_hidden {
-      @draft.unlisted.set(person)
-    } else {
-      @draft.unlisted.relies_on.saved.set(person.relies_on.saved)
-    }
-  }
-
   <label>"The claim" <textarea value={edit @draft.statement} required autofocus></textarea></label>
-  <label>
-    <input
-      type="checkbox"
-      role="switch"
-      checked={edit @draft.unlisted}
-      on.change={if checked { catch_up() } else { @when_hidden = @saved }}
-    />
-    "My first source isn't on the list"
-  </label>
+  <UnlistedSwitch person={edit @draft.unlisted} saved={card?.saved.details.unlisted}/>
   if @draft.unlisted.is_on() {
-    <UnlistedFields draft={edit @draft} everyone={everyone}/>
+    <UnlistedFields
+      person={edit @draft.unlisted}
+      everyone={everyone}
+      on.pick={pick_listed_instead(edit @draft, value)}
+    />
   } else {
-    <ListedField draft={edit @draft} everyone={everyone}/>
+    <ListedField expert_id={edit @draft.consulted_id} everyone={everyone}/>
     if card?.consulted is some(:unlisted(person)) { <RemovalWarning person={person}/> }
   }
   <label>
@@ -169,7 +120,7 @@ view QuestionFields(
   </label>
 }
 
-view ListedField(edit draft: Draft<ClaimDetails>, everyone: [ExpertCard]) {
+view ListedField(edit expert_id: Draft<Text?>, everyone: [ExpertCard]) {
   var search = ""
   live options = everyone.map(expert => expert_option(expert))
   live all = searchable(@options)
@@ -180,9 +131,9 @@ view ListedField(edit draft: Draft<ClaimDetails>, everyone: [ExpertCard]) {
     <SelectField
       aria-label="Expert already consulted"
       placeholder="Search by name or position"
-      value={edit @draft.consulted_id}
+      value={edit @expert_id}
       options={@matches}
-      saved={@options.first_where(it => it.value == @draft.consulted_id.value())}
+      saved={@options.first_where(it => it.value == @expert_id.value())}
       on.search={@search = value}
       required
     />
@@ -196,8 +147,9 @@ view RemovalWarning(person: UnlistedCard) {
   </div>
 }
 
-view UnlistedFields(edit draft: Draft<ClaimDetails>, everyone: [ExpertCard]) {
-  live namesakes = named(everyone, @draft.unlisted.name.text())
+// `on.pick` is given the id of a listed expert whom the checker picks instead.
+view UnlistedFields(edit person: Draft<UnlistedDetails?>, everyone: [ExpertCard], on.pick: Text) {
+  live namesakes = named(everyone, @person.name.text())
 
   <div class="card stack">
     <hgroup>
@@ -206,7 +158,7 @@ view UnlistedFields(edit draft: Draft<ClaimDetails>, everyone: [ExpertCard]) {
         "Only you and the editors will see this. An editor has to trace their sources before you can ask for an introduction, and again after any change."
       </p>
     </hgroup>
-    <Field label="Name" value={edit @draft.unlisted.name} required autocomplete="off"/>
+    <Field label="Name" value={edit @person.name} required autocomplete="off"/>
     if not @namesakes.is_empty() {
       <div class="card stack namesakes">
         <p>"Is it someone who is already listed under this name?"</p>
@@ -216,10 +168,7 @@ view UnlistedFields(edit draft: Draft<ClaimDetails>, everyone: [ExpertCard]) {
             <button
               type="button"
               aria-label="Pick {expert_option(expert).label} instead"
-              on.click={
-                @draft.unlisted.switch(false)
-                @draft.consulted_id.set(expert.id)
-              }
+              on.click={on.pick(expert.id)}
             >
               "Pick instead"
             </button>
@@ -227,10 +176,10 @@ view UnlistedFields(edit draft: Draft<ClaimDetails>, everyone: [ExpertCard]) {
         }
       </div>
     }
-    <Field label="Position (optional)" value={edit @draft.unlisted.position} autocomplete="off"/>
-    <SourcePicker picks={edit @draft.unlisted.relies_on}/>
+    <Field label="Position (optional)" value={edit @person.position} autocomplete="off"/>
+    <SourcePicker picks={edit @person.relies_on}/>
     <label>
-      "What else they cited (optional)" <textarea value={edit @draft.unlisted.note}></textarea>
+      "What else they cited (optional)" <textarea value={edit @person.note}></textarea>
     </label>
   </div>
 }
