@@ -70,9 +70,9 @@ pub fn own_claim_ids(db: State, user: User) -> List<Text> {
 }
 
 // The claims that are waiting to be traced. An editor gets everyone's, and a checker their own.
-pub fn waiting_claim_ids(db: State, user: User) -> List<Text> {
-  if is_editor(user) { return db.claims.all_by(it => it.waiting).keys() }
-  db.claims.all_with_key(it => it.waiting, user.id).keys()
+pub fn claim_ids_awaiting_tracing(db: State, user: User) -> List<Text> {
+  if is_editor(user) { return db.claims.all_by(it => it.awaiting_tracing).keys() }
+  db.claims.all_with_key(it => it.awaiting_tracing, user.id).keys()
 }
 
 // The claims whose unlisted person relies on this source. Only an editor gets any.

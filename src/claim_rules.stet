@@ -32,13 +32,13 @@ pub fn answer_in(was: Private<Claim>?, now: Private<Claim>?) -> Review? {
 }
 
 // This is apart from the limit on requests, so a checker can have as many of each.
-pub const max_untraced = 100
+pub const max_awaiting_tracing = 100
 
-pub fn queue_is_shared(before: State, after: State) -> Bool {
+pub fn tracing_queue_is_limited(before: State, after: State) -> Bool {
   after.claims.all_changes(before.claims, (_, was, now) => {
     stored = now else return true
-    starts_waiting = opened(now)?.is_waiting() == true and opened(was)?.is_waiting() != true
-    not starts_waiting or after.count_untraced(stored.owner) <= max_untraced
+    joins_queue = opened(now)?.awaits_tracing() == true and opened(was)?.awaits_tracing() != true
+    not joins_queue or after.count_awaiting_tracing(stored.owner) <= max_awaiting_tracing
   })
 }
 

@@ -5,7 +5,7 @@ import server/backend { Now, Tx, User }
 import server/private_rows { Private }
 import ./access
 import ./account
-import ./claim_rules { max_untraced }
+import ./claim_rules { max_awaiting_tracing }
 import ./experts { ExpertCard }
 import ./names
 import ./records { Claim, Finding, Note, Outcome, Person, Statement, Story, Subject, Unlisted }
@@ -83,7 +83,7 @@ export mutation add(
   id = tx.new_id()
   entered = checked(db, edit tx, details)
   db.claims.insert(id, Private(user.id, entered))
-  if entered.is_waiting() { join_queue(db, edit tx, user, id) }
+  if entered.awaits_tracing() { join_queue(db, edit tx, user, id) }
   id
 }
 
@@ -115,7 +115,7 @@ export mutation update(
   if edited.due != saved.due { check_not_past(edited.due, now) }
   if edited.subject != saved.subject { names.check_new_subject(db, edited.subject) }
   db.claims.put(id, Private(user.id, edited))
-  if edited.is_waiting() and not saved.is_waiting() { join_queue(db, edit tx, user, id) }
+  if edited.awaits_tracing() and not saved.awaits_tracing() { join_queue(db, edit tx, user, id) }
   ClaimDetails(edited)
 }
 
@@ -157,21 +157,19 @@ export mutation reopen(user: User, edit db: State, edit tx: Tx, seen: Seen<Saved
   saved = access.own_claim(db, user, id)
   seen.check_unchanged(SavedClaim(id, saved))
   var reopened = Claim { ..saved, finding: none }
-  starts_waiting = reopened.is_waiting() and not saved.is_waiting()
-  if starts_waiting and edit reopened.consulted is :unlisted(person) {
-    person.waiting_since = tx.now
-  }
+  joins_queue = reopened.awaits_tracing() and not saved.awaits_tracing()
+  if joins_queue and edit reopened.consulted is :unlisted(person) { person.waiting_since = tx.now }
 
   db.claims.put(id, Private(user.id, reopened))
-  if starts_waiting { join_queue(db, edit tx, user, id) }
+  if joins_queue { join_queue(db, edit tx, user, id) }
 }
 
 // Call this once a claim that wasn't waiting has been saved as waiting. A refusal undoes that.
 fn join_queue(db: State, edit tx: Tx, user: User, id: Str) {
   if db.has_requests(id) { panic("a claim that's waiting to be traced has no requests") }
-  if db.count_untraced(user.id) > max_untraced {
+  if db.count_awaiting_tracing(user.id) > max_awaiting_tracing {
     fail calls.invalid(
-      "You have {max_untraced} claims waiting to be traced. Close one, or wait for an answer."
+      "You have {max_awaiting_tracing} claims waiting to be traced. Close one, or wait for an answer."
     )
   }
 

@@ -94,7 +94,7 @@ export query waiting(user: User, db: State) -> List<RequestCard> {
 // This includes the claims that are waiting to be traced, which are listed beside the requests.
 export query waiting_count(user: User, db: State) -> Int {
   access.visible_requests(db, user).count(((_, request)) => request.decision is none)
-    + access.waiting_claim_ids(db, user).size
+    + access.claim_ids_awaiting_tracing(db, user).size
 }
 
 // The latest decisions come first, on page 0.

@@ -237,7 +237,7 @@ fn Model.is_suggested(self, checker: Int, expert: Int) -> Bool {
   @is_willing[expert] and @pile_of(checker, expert) is :independent
 }
 
-fn Model.is_waiting(self, checker: Int) -> Bool {
+fn Model.awaits_tracing(self, checker: Int) -> Bool {
   @outsiders[checker] is not none and @rulings[checker] is none and not @is_closed[checker]
 }
 
@@ -375,7 +375,7 @@ fn Desk.review(self, edit model: Model, checker: Int, ruling: Ruling, source: Nu
   if ruling is :traced {
     @editor.send(Server.reviews.trace(id, revision, [@sources[source]]))
     model.outsiders[checker] = Outsider { ..outsider, source }
-  } else if model.is_waiting(checker) {
+  } else if model.awaits_tracing(checker) {
     @editor.send(Server.reviews.send_back(id, revision, "Noted."))
   } else {
     expect @editor.send(Server.reviews.send_back(id, revision, "Noted.")) fails e
@@ -420,7 +420,7 @@ fn Desk.compare(self, model: Model, checker: Int) {
   expect client.send(Server.introductions.decided(0)).cards.map(it => it.id).sorted()
     == own.filter(it => it.answer is not none).map(it => it.id)
   expect client.send(Server.introductions.waiting_count())
-    == own.count(it => it.answer is none) + if model.is_waiting(checker) { 1 } else { 0 }
+    == own.count(it => it.answer is none) + if model.awaits_tracing(checker) { 1 } else { 0 }
 
   found = client.send(Server.suggestions.for_claim(claim_id))
   piles = [found.independent, found.set_aside.map(it => it.expert), found.namesakes, found.untraced]
@@ -461,7 +461,7 @@ test "the server agrees with a plain model of tracing, requests and grants" (ste
           .filter(it => it.answer is none)
           .map(it => (it.id, desk.checker_ids[it.checker]))
       expect desk.editor.send(Server.reviews.waiting()).map(it => it.saved.id).sorted()
-        == [0, 1].filter(n => model.is_waiting(n)).map(n => desk.claims[n])
+        == [0, 1].filter(n => model.awaits_tracing(n)).map(n => desk.claims[n])
     }
   })
 }

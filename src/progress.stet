@@ -1,4 +1,5 @@
 // How far each of a checker's claims has got.
+import json { Json }
 import server/backend { User }
 import ./access
 import ./claims { ClaimCard }
@@ -6,8 +7,18 @@ import ./independence { are_apart, are_independent }
 import ./state { State }
 
 // `undermined` means that introductions were granted, but none of those experts is independent now.
-// `untraced` means that the first source is unlisted, and no editor has answered for them.
-pub type Stage = untraced | sent_back | searching | waiting | introduced | undermined | refused
+// `awaiting_tracing` means that the first source is unlisted, and no editor has answered for them.
+pub type Stage =
+  | awaiting_tracing
+  | sent_back
+  | searching
+  | waiting
+  | introduced
+  | undermined
+  | refused
+
+// This keeps the name that it was sent under, so that a page from an earlier build can read it.
+pub Stage is Json { awaiting_tracing as "untraced" }
 
 pub data Progress { card: ClaimCard, stage: Stage }
 
@@ -41,7 +52,7 @@ fn stage_of(db: State, user: User, id: Str) -> Stage {
 
   (_, asked) = access.visible_claim(db, user, id)
   if asked.unlisted() is some(person) and not person.is_traced() {
-    return if person.review is none { :untraced } else { :sent_back }
+    return if person.review is none { :awaiting_tracing } else { :sent_back }
   }
 
   requests = access.requests_for_claim(db, user, id).map(((_, request)) => request)

@@ -124,7 +124,7 @@ pub fn Claim.unlisted(self) -> read Unlisted? {
 }
 
 // Whether it's in the editors' queue, waiting to be traced.
-pub fn Claim.is_waiting(self) -> Bool {
+pub fn Claim.awaits_tracing(self) -> Bool {
   @finding is none and @consulted is :unlisted(person) and person.review is none
 }
 

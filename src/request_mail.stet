@@ -12,7 +12,7 @@ import ./access
 import ./account
 import ./account_mail
 import ./mail_settings { Mailer }
-import ./request_rules { max_waiting }
+import ./request_rules { max_waiting_requests }
 import ./roles { Role }
 import ./state { database, State }
 
@@ -39,7 +39,12 @@ data Letter { checker_id: Text, subject: Text, news: Text, link: Href }
 
 // How often one person is mailed about one checker's requests and claims. What's withdrawn doesn't
 // count as waiting, so without this a checker could send mail without end.
-const letters = rate.Rate { name: "request_letters", n: max_waiting, per: 24h, burst: max_waiting }
+const letters = rate.Rate {
+  name: "request_letters",
+  n: max_waiting_requests,
+  per: 24h,
+  burst: max_waiting_requests,
+}
 
 pub fn tell_editors(edit tx: Tx, occasion: Occasion, about_id: Str) {
   for member in tx.members.list().items {
@@ -143,7 +148,7 @@ fn tracing_letter(db: State, site_url: Href, notice: Notice, recipient: Member) 
   (checker_id, saved) = try access.claim_for_mail(db, recipient, notice.about_id)
   person = try saved.unlisted()
   match notice.occasion {
-    :waiting(since) if saved.is_waiting() and since == person.waiting_since => Letter {
+    :waiting(since) if saved.awaits_tracing() and since == person.waiting_since => Letter {
       checker_id,
       subject: "A claim is waiting to be traced",
       news: "{account.name_of(db, checker_id)} has a claim whose first source needs tracing.",

@@ -60,12 +60,12 @@ pub fn questions_are_fixed(before: State, after: State) -> Bool {
 }
 
 // This is far more than a checker needs, and few enough for an editor to clear by hand.
-pub const max_waiting = 100
+pub const max_waiting_requests = 100
 
 // A checker who was over the limit before there was one can still be answered, and can withdraw.
-pub fn queue_is_shared(before: State, after: State) -> Bool {
+pub fn request_queue_is_limited(before: State, after: State) -> Bool {
   after.requests.all_changes(before.requests, (_, was, now) => match (was, now) {
-    (none, some(added)) => after.count_waiting(added.checker_id) <= max_waiting
+    (none, some(added)) => after.count_waiting_requests(added.checker_id) <= max_waiting_requests
     else => true
   })
 }

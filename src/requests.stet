@@ -8,7 +8,7 @@ import ./experts
 import ./independence { are_apart }
 import ./records { Answer, Decision, Note, Person, Request }
 import ./request_mail
-import ./request_rules { max_waiting }
+import ./request_rules { max_waiting_requests }
 import ./roles { Role }
 import ./state { State }
 
@@ -24,7 +24,7 @@ spec fn may_ask(db: State, user: User, claim_id: Str, expert_id: Str) -> Bool {
   db.claims.row(claim_id)?.owner == user.id
     and asked.finding is none
     and not is_repeat
-    and db.count_waiting(user.id) < max_waiting
+    and db.count_waiting_requests(user.id) < max_waiting_requests
     and is_second_source(db, asked.consulted, expert_id)
     and db.experts.row(expert_id) is some(expert)
     and expert.covers(asked.subject)
@@ -57,9 +57,9 @@ export mutation ask(
 
   if obstacle(db, saved.consulted, expert_id) is some(reason) { fail calls.invalid(reason) }
 
-  if db.count_waiting(user.id) >= max_waiting {
+  if db.count_waiting_requests(user.id) >= max_waiting_requests {
     fail calls.invalid(
-      "You have {max_waiting} requests waiting. Withdraw one, or wait for an answer."
+      "You have {max_waiting_requests} requests waiting. Withdraw one, or wait for an answer."
     )
   }
 

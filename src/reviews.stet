@@ -28,11 +28,13 @@ export query waiting(user: User, db: State) -> List<ClaimCard> {
     every card in result { card.shows(db, user, card.saved.id) }
   }
 
-  access.waiting_claim_ids(db, user).map(id => claims.card(db, user, id)).sorted_by(card => {
-    :unlisted(person) = card.consulted else panic("only an unlisted person waits to be traced")
-    due = card.saved.details.due
-    (due is none, due else time.date(Moment.epoch()), person.waiting_since)
-  })
+  access.claim_ids_awaiting_tracing(db, user)
+    .map(id => claims.card(db, user, id))
+    .sorted_by(card => {
+      :unlisted(person) = card.consulted else panic("only an unlisted person waits to be traced")
+      due = card.saved.details.due
+      (due is none, due else time.date(Moment.epoch()), person.waiting_since)
+    })
 }
 
 // This also corrects the sources of someone who is already traced.
@@ -92,7 +94,7 @@ export mutation send_back(
   claim if succeeds { saved_person(db, id)?.review?.ruling == :sent_back }
 
   (checker_id, saved, person) = as_seen(db, user, id, revision)
-  if not saved.is_waiting() {
+  if not saved.awaits_tracing() {
     fail calls.invalid("This claim isn't waiting to be traced, so it can't be sent back.")
   }
 

@@ -105,7 +105,7 @@ test "any change to the person makes the claim wait again, and no other edit doe
     expect independent_on(ann, id).size == if is_traced { 1 } else { 0 }
 
     change_part(ann, id, part)
-    expect stage_seen_by(ann) == :untraced and independent_on(ann, id).is_empty()
+    expect stage_seen_by(ann) == :awaiting_tracing and independent_on(ann, id).is_empty()
   })
 }
 
@@ -201,7 +201,7 @@ test "of two answers and a change at once, no answer lands on a person that its 
       statuses = tasks.map_index(racing.size, i => racing[i].send().status())
       expect statuses[..2].count(it => it == 200) <= 1 and statuses.all(it => it < 500)
       expect statuses[2] == 200 and person_on(ann, id).name == "Dina"
-      expect stage_seen_by(ann) == :untraced
+      expect stage_seen_by(ann) == :awaiting_tracing
     })
   })
 }
@@ -382,7 +382,8 @@ test "a screen that was opened before a change saves nothing, until the editor s
 
     for _ in 0..2 {
       desk.click("Confirm sources")
-      expect desk.screen().contains("Nothing was saved.") and stage_seen_by(ann) == :untraced
+      expect desk.screen().contains("Nothing was saved.")
+        and stage_seen_by(ann) == :awaiting_tracing
     }
 
     desk.click("Start again")

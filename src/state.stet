@@ -49,8 +49,8 @@ pub ExpertIndexes is store.Indexes<Text, Expert> {
 pub data ClaimIndexes {
   checker: store.Index<Text>,
   consulted: store.Index<Text>,
-  relies_on: store.Index<Text>,  // an unlisted first source's own sources
-  waiting: store.Index<Text>,    // to be traced, by checker
+  relies_on: store.Index<Text>,         // an unlisted first source's own sources
+  awaiting_tracing: store.Index<Text>,  // by checker
 }
 
 pub ClaimIndexes is store.Indexes<Text, Private<Claim>> {
@@ -68,7 +68,7 @@ pub ClaimIndexes is store.Indexes<Text, Private<Claim>> {
 
     @checker.add(stored.owner)
     saved = stored.read_for_index(@consulted)
-    if saved.is_waiting() { @waiting.add(stored.owner) }
+    if saved.awaits_tracing() { @awaiting_tracing.add(stored.owner) }
     match saved.consulted {
       :listed(id) => @consulted.add(id)
       :unlisted(person) => for id in person.relies_on { @relies_on.add(id) }
@@ -161,12 +161,12 @@ pub fn State.experts_named(self, name: Str) -> List<(Text, Expert)> {
   @experts.all_with_key(it => it.name, spelling_key(name)).to_list()
 }
 
-pub fn State.count_waiting(self, checker_id: Str) -> Int {
+pub fn State.count_waiting_requests(self, checker_id: Str) -> Int {
   @requests.count_by(it => it.waiting, checker_id)
 }
 
-pub fn State.count_untraced(self, checker_id: Str) -> Int {
-  @claims.count_by(it => it.waiting, checker_id)
+pub fn State.count_awaiting_tracing(self, checker_id: Str) -> Int {
+  @claims.count_by(it => it.awaiting_tracing, checker_id)
 }
 
 fn State.has_sources(self, ids: [Text]) -> Bool { ids.all(id => @sources.has(id)) }
@@ -271,15 +271,15 @@ pub State is saved_state.Stored {
     )
     proved require kept_questions
 
-    kept_queue = tx.keeps_rule(
+    kept_request_queue = tx.keeps_rule(
       "no request takes its checker past the limit on waiting ones",
-      request_rules.queue_is_shared(before, after),
+      request_rules.request_queue_is_limited(before, after),
     )
-    proved require kept_queue
+    proved require kept_request_queue
 
     kept_tracing_queue = tx.keeps_rule(
       "no claim takes its checker past the limit on those waiting to be traced",
-      claim_rules.queue_is_shared(before, after),
+      claim_rules.tracing_queue_is_limited(before, after),
     )
     proved require kept_tracing_queue
   }

@@ -54,7 +54,7 @@ view ClaimRow(card: ClaimCard, stage: Stage) {
 
 view StageBadge(stage: Stage) {
   match stage {
-    :untraced => <span class="badge warning">"Waiting to be traced"</span>
+    :awaiting_tracing => <span class="badge warning">"Waiting to be traced"</span>
     :sent_back => <span class="badge danger">"Sent back"</span>
     :searching => <span class="badge primary">"Needs a second source"</span>
     :waiting => <span class="badge warning">"Waiting for an editor"</span>

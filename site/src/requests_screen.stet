@@ -13,7 +13,7 @@ type Pile = waiting | decided
 view RequestsScreen(edit pile: Pile = :waiting, page: u16 = 0) at "/requests" in Shell {
   live me = await Server.account.me()
   live waiting = await Server.introductions.waiting()
-  live untraced = await Server.reviews.waiting()
+  live awaiting_tracing = await Server.reviews.waiting()
   live decided = await Server.introductions.decided(page)
   live accounts = await Server.introductions.accounts()
 
@@ -38,15 +38,19 @@ view RequestsScreen(edit pile: Pile = :waiting, page: u16 = 0) at "/requests" in
     on.select={@pile = value}
   >
     view label(choice) {
-      if choice is :waiting { "Waiting ({@waiting.size + @untraced.size})" } else { "Decided" }
+      if choice is :waiting {
+        "Waiting ({@waiting.size + @awaiting_tracing.size})"
+      } else {
+        "Decided"
+      }
     }
   </Tabs>
   <Panel id="piles" class="stack">
     if @pile is :waiting {
-      if not @untraced.is_empty() {
+      if not @awaiting_tracing.is_empty() {
         <h2>"Waiting to be traced"</h2>
         <div class="tiles">
-          for card in @untraced key card.saved.id {
+          for card in @awaiting_tracing key card.saved.id {
             <WaitingClaimTile card={card} accounts={@accounts} is_editor={@me.is_editor}/>
           }
         </div>
