@@ -7,9 +7,9 @@ import ./access
 import ./account
 import ./claim_rules { max_awaiting_tracing }
 import ./experts { ExpertCard }
+import ./fact_check_mail
 import ./names
 import ./records { Claim, Finding, Note, Outcome, Person, Statement, Story, Subject, Unlisted }
-import ./request_mail
 import ./roles { Role }
 import ./state { State }
 import ./unlisted { UnlistedCard, UnlistedDetails }
@@ -173,7 +173,7 @@ fn join_queue(db: State, edit tx: Tx, user: User, id: Str) {
     )
   }
 
-  request_mail.tell_editors(edit tx, :waiting(tx.now), id)
+  fact_check_mail.tell_editors(edit tx, :waiting(tx.now), id)
 }
 
 pub fn card(db: State, user: User, id: Str) -> ClaimCard {

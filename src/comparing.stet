@@ -9,7 +9,7 @@ import ./records { Person }
 import ./source_map { SourceMap }
 import ./sources { SourceLabel }
 import ./state { State }
-import ./tracing { is_chain }
+import ./trails { is_chain }
 
 // `first` and `second` are the sources that lie between each expert and the one that they share.
 pub data Connection { first: List<SourceLabel>, second: List<SourceLabel>, shared: SourceLabel }

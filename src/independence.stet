@@ -1,7 +1,7 @@
 // Decides whether an expert is independent of a first source. No other code does.
 import ./records { Expert, Person, Unlisted }
 import ./state { Sources, State }
-import ./tracing { Trail, chain_stays_in_trail, chain_to, is_chain, reaches, trace }
+import ./trails { Trail, chain_stays_in_trail, chain_to, is_chain, reaches, trail_from }
 
 // `untraced` means that there's no telling, since one of the two has no recorded sources, or no
 // editor has confirmed them. A `namesake` has an unlisted person's name, so may be that person. If
@@ -21,7 +21,7 @@ pub spec fn own_sources(db: State, person: Person) -> [Text] {
 }
 
 // Whether someone relies on a source, at any depth.
-pub spec fn traces_to(db: State, person: Person, source_id: Text) -> Bool {
+pub spec fn draws_on(db: State, person: Person, source_id: Text) -> Bool {
   reaches(db.sources, own_sources(db, person), source_id)
 }
 
@@ -32,7 +32,7 @@ pub spec fn is_traced(db: State, person: Person) -> Bool {
 
 pub spec fn share_a_source(db: State, first: Person, second_id: Str) -> Bool {
   any id: Text {
-    traces_to(db, first, id) and traces_to(db, :listed(second_id), id)
+    draws_on(db, first, id) and draws_on(db, :listed(second_id), id)
   }
 }
 
@@ -71,7 +71,7 @@ pub fn judge(sources: Sources, first: [Text], second: [Text]) -> Verdict {
   claim if result is :connected(one, other) { meet(sources, first, second, one, other) }
 
   if first.is_empty() or second.is_empty() { return :untraced }
-  (first_trail, second_trail) = (trace(sources, first), trace(sources, second))
+  (first_trail, second_trail) = (trail_from(sources, first), trail_from(sources, second))
   shared = nearest_shared(first_trail, second_trail) else return :independent
   :connected(
     chain_to(sources, first, first_trail, shared),
@@ -145,8 +145,13 @@ pub proof fn sources_that_meet_are_found(
   claim if are_independent(db, :listed(first_id), second_id) returns answer { not answer }
 
   // Each chain ends in its own trail, so the two trails have a source in common.
-  chain_stays_in_trail(db.sources, first.relies_on, trace(db.sources, first.relies_on), one)
-  chain_stays_in_trail(db.sources, second.relies_on, trace(db.sources, second.relies_on), other)
+  chain_stays_in_trail(db.sources, first.relies_on, trail_from(db.sources, first.relies_on), one)
+  chain_stays_in_trail(
+    db.sources,
+    second.relies_on,
+    trail_from(db.sources, second.relies_on),
+    other,
+  )
 }
 
 // Nobody is called independent of an unlisted person whom no editor has traced, whose name they
@@ -166,7 +171,12 @@ pub proof fn unlisted_are_not_cleared_lightly(
   claim if are_independent(db, :unlisted(first), second_id) returns answer { not answer }
 
   if meet(db.sources, first.relies_on, second.relies_on, one, other) {
-    chain_stays_in_trail(db.sources, first.relies_on, trace(db.sources, first.relies_on), one)
-    chain_stays_in_trail(db.sources, second.relies_on, trace(db.sources, second.relies_on), other)
+    chain_stays_in_trail(db.sources, first.relies_on, trail_from(db.sources, first.relies_on), one)
+    chain_stays_in_trail(
+      db.sources,
+      second.relies_on,
+      trail_from(db.sources, second.relies_on),
+      other,
+    )
   }
 }

@@ -14,10 +14,10 @@ import server/private_rows
 import server/saved_state
 import ./access
 import ./experts
+import ./fact_check_mail
 import ./introductions
 import ./people
 import ./privacy
-import ./request_mail
 import ./routes
 import ./state { database }
 
@@ -35,7 +35,7 @@ claim never uses private_rows.read_as except [
 claim never uses private_rows.Private.read_for_index except [state.ClaimIndexes.add_keys]
 
 // A query could pass this an editor's account in place of its user's.
-claim never uses access.claim_for_mail except [request_mail.send_notices]
+claim never uses access.claim_for_mail except [fact_check_mail.send_notices]
 
 // Contact details leave only by these exports, and each has a claim about whose it sends, and when.
 claim never uses access.contact except [

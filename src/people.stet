@@ -29,7 +29,7 @@ pub fn add_first_admin() {
   )
 }
 
-pub data Person {
+pub data AccountRow {
   key id: Text,
   name: Text,
   email: Text,
@@ -39,10 +39,10 @@ pub data Person {
   may_change: Bool,
 }
 
-pub Person is fields.Fields
+pub AccountRow is fields.Fields
 
-export query list(staff: Staff) -> List<Person> {
-  database.members().list().items.map(member => Person {
+export query list(staff: Staff) -> List<AccountRow> {
+  database.members().list().items.map(member => AccountRow {
     id: member.id,
     name: account.name_of(database.state(), member.id),
     email: member.name,

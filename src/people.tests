@@ -65,8 +65,8 @@ test "an editor can't give a role, or change their equals or an admin" with scen
     ((ann, _), _) = (invited("ann", :editor), invited("bo", :editor))
     inviting = Server.people.invite("cy", "cy@example.com", :editor)
     expect ann.send(inviting) fails e and e.kind is :forbidden
-    for person in ann.send(Server.people.list()) {
-      expect ann.send(Server.people.set_disabled(person.id, true)) fails e and e.kind is :forbidden
+    for row in ann.send(Server.people.list()) {
+      expect ann.send(Server.people.set_disabled(row.id, true)) fails e and e.kind is :forbidden
     }
   })
 }

@@ -71,6 +71,7 @@ pub data Unlisted {
 
 pub fn Unlisted.is_traced(self) -> Bool { @review?.ruling == :traced }
 
+// Someone whose sources are on record: a listed expert, or a claim's own first source.
 pub type Person = listed(id: Text) | unlisted(Unlisted)
 
 pub type Statement = Text

@@ -5,9 +5,9 @@ import server/members { Members }
 import ./access
 import ./account
 import ./experts
+import ./fact_check_mail
 import ./independence { are_apart }
 import ./records { Answer, Decision, Note, Person, Request }
-import ./request_mail
 import ./request_rules { max_waiting_requests }
 import ./roles { Role }
 import ./state { State }
@@ -72,7 +72,7 @@ export mutation ask(
     asked_at: tx.now,
   })
 
-  request_mail.tell_editors(edit tx, :asked, id)
+  fact_check_mail.tell_editors(edit tx, :asked, id)
   id
 }
 
@@ -134,7 +134,7 @@ export mutation decide(
 
   decision = Decision { answer, editor_id: user.id, note, decided_at: tx.now }
   db.requests.put(id, Request { ..request, decision })
-  request_mail.tell_checker(edit tx, :decided, id, request.checker_id)
+  fact_check_mail.tell_checker(edit tx, :decided, id, request.checker_id)
 }
 
 pub spec fn is_second_source(db: State, consulted: Person, expert_id: Str) -> Bool {

@@ -7,8 +7,8 @@ import server/private_rows { Private }
 import ./access
 import ./claim_rules
 import ./claims { ClaimCard }
+import ./fact_check_mail
 import ./records { Claim, Note, Review, Unlisted }
-import ./request_mail
 import ./roles { Role }
 import ./sources
 import ./state { State }
@@ -75,7 +75,7 @@ export mutation trace(
   }
 
   db.claims.put(id, Private(checker_id, Claim { ..saved, consulted: :unlisted(traced) }))
-  request_mail.tell_checker(edit tx, :answered(traced.revision), id, checker_id)
+  fact_check_mail.tell_checker(edit tx, :answered(traced.revision), id, checker_id)
 }
 
 export mutation send_back(
@@ -107,7 +107,7 @@ export mutation send_back(
   }
 
   db.claims.put(id, Private(checker_id, Claim { ..saved, consulted: :unlisted(returned) }))
-  request_mail.tell_checker(edit tx, :answered(returned.revision), id, checker_id)
+  fact_check_mail.tell_checker(edit tx, :answered(returned.revision), id, checker_id)
 }
 
 // Returns the checker's id, the claim and its person, if that's still who the editor saw.

@@ -6,10 +6,10 @@ import ./account_mail
 import ./claims
 import ./comparing
 import ./experts
+import ./fact_check_mail
 import ./introductions
 import ./people
 import ./progress
-import ./request_mail
 import ./requests
 import ./reset
 import ./reviews
@@ -43,7 +43,7 @@ pub fn add(edit router: backend.Router) {
   backend.add_sign_out(edit router, database)
   router.background(() => account_mail.send_codes(database))
   router.background(() => account_mail.send_links(database))
-  router.background(() => request_mail.send_notices())
+  router.background(() => fact_check_mail.send_notices())
 }
 
 // Says who sent each request.

@@ -1,10 +1,10 @@
 // Lays out everything that some people rely on, in a grid for the page to draw.
 import ./experts
-import ./independence { is_on_record, own_sources, traces_to }
+import ./independence { is_on_record, own_sources, draws_on }
 import ./records { Person, SourceKind }
 import ./sources
 import ./state { State }
-import ./tracing { trace }
+import ./trails as tracing { trail_from }
 
 // A person or a source. `kind` is none for a person, and `column` counts the links from the nearest
 // one. A source is shared if more than one of the people reaches it.
@@ -33,7 +33,7 @@ pub spec fn SourceMap.shows(self, db: State, people: [Person]) -> Bool {
 
 spec fn has_all_nodes(db: State, people: [Person], nodes: [Node]) -> Bool {
   nodes.size >= people.size and every id: Text {
-    is_reached = people.any(person => traces_to(db, person, id))
+    is_reached = people.any(person => draws_on(db, person, id))
     nodes.any(node => node.id == id and node.kind is not none) == is_reached
   }
 }
@@ -48,7 +48,7 @@ spec fn Node.is_on_record(self, db: State, people: [Person], position: Int) -> B
   }
 
   source = db.sources.row(@id) else return false
-  reached_by = people.count(person => traces_to(db, person, @id))
+  reached_by = people.count(person => draws_on(db, person, @id))
   @name == source.name and @kind == source.kind and @is_shared == (reached_by > 1)
 }
 
@@ -103,13 +103,13 @@ fn nodes_of(db: State, people: [Person]) -> List<Node> {
   })
 
   starts = people.map(person => sources_of(db, person))
-  trails = starts.map(ids => trace(db.sources, ids))
-  for id, step in trace(db.sources, starts.flat_map(ids => ids)) {
+  trails = starts.map(ids => trail_from(db.sources, ids))
+  for id, step in trail_from(db.sources, starts.flat_map(ids => ids)) {
     source = sources.label(db, id)
 
     // Each trail has just what its person reaches, so counting trails counts people.
-    prove every i, trail in trails { trail.has(id) == traces_to(db, people[i], id) }
-    prove trails.count(trail => trail.has(id)) == people.count(person => traces_to(db, person, id))
+    prove every i, trail in trails { trail.has(id) == draws_on(db, people[i], id) }
+    prove trails.count(trail => trail.has(id)) == people.count(person => draws_on(db, person, id))
     is_shared = trails.count(trail => trail.has(id)) > 1
     nodes.push(Node { id, name: source.name, kind: source.kind, is_shared, column: step.depth + 1 })
   }

@@ -9,7 +9,7 @@ import ./experts { ExpertCard }
 import ./names
 import ./records { Name, Note, Source, SourceKind }
 import ./state { State }
-import ./tracing { trace }
+import ./trails { trail_from }
 
 // Enough to name a source and link to it.
 pub data SourceLabel { key id: Text, name: Text, kind: SourceKind }
@@ -52,8 +52,9 @@ export query profile(_user: User, db: State, id: Text) -> SourceProfile {
     saved: SavedSource { id, source },
     relies_on: labels(db, source.relies_on.saved),
     relying_sources: labels(db, db.sources.all_with_key(it => it.relies_on, id).keys()),
-    reached_by: experts.all_cards(db)
-      .filter(expert => { trace(db.sources, expert.relies_on.map(it => it.id)).has(id) }),
+    reached_by: experts.all_cards(db).filter(expert => {
+      trail_from(db.sources, expert.relies_on.map(it => it.id)).has(id)
+    }),
   }
 }
 

@@ -4,7 +4,7 @@ import extra/data_table { DataTable }
 import widgets/menus
 import widgets/toasts
 import ../../src/account
-import ../../src/people { Person }
+import ../../src/people { AccountRow }
 import ../../src/roles { Role }
 import ./layout { AddressField, Field, Shell }
 
@@ -17,7 +17,7 @@ view PeopleScreen() at "/people" in Shell {
     data_table.column("role", "Role", filter: true),
     data_table.actions_column("Actions"),
   ]
-  live table = data_table.table(@everyone, person => person.id, @columns, default_sort: "name")
+  live table = data_table.table(@everyone, row => row.id, @columns, default_sort: "name")
 
   <title>"People"</title>
   <header>
@@ -29,36 +29,36 @@ view PeopleScreen() at "/people" in Shell {
     </hgroup>
   </header>
   <DataTable table={@table} label="People">
-    view cell(person, field) {
+    view cell(row, field) {
       match field {
-        "name" => <NameCell person={person}/>
-        "actions" => if person.may_change { <PersonMenu person={person} is_admin={@me.is_admin}/> }
-        else => "{@table.cell_text(person, field)}"
+        "name" => <NameCell row={row}/>
+        "actions" => if row.may_change { <RowMenu row={row} is_admin={@me.is_admin}/> }
+        else => "{@table.cell_text(row, field)}"
       }
     }
   </DataTable>
   <section><h2>"Invite someone"</h2><InviteForm is_admin={@me.is_admin}/></section>
 }
 
-view NameCell(person: Person) {
-  "{person.name} "
-  if person.is_invited { <span class="badge">"Invited"</span> }
-  if person.is_disabled { <span class="badge danger">"Disabled"</span> }
+view NameCell(row: AccountRow) {
+  "{row.name} "
+  if row.is_invited { <span class="badge">"Invited"</span> }
+  if row.is_disabled { <span class="badge danger">"Disabled"</span> }
 }
 
-view PersonMenu(person: Person, is_admin: Bool) {
-  <menus.Menu class="ghost icon" aria-label="Change {person.email}">
+view RowMenu(row: AccountRow, is_admin: Bool) {
+  <menus.Menu class="ghost icon" aria-label="Change {row.email}">
     view label() { <Icon name={icons.ellipsis}/> }
-    for role in Role.all.filter(it => is_admin and it != person.role) key role {
-      <menus.MenuItem on.click={await Server.people.set_role(person.id, role)}>
+    for role in Role.all.filter(it => is_admin and it != row.role) key role {
+      <menus.MenuItem on.click={await Server.people.set_role(row.id, role)}>
         "Make {role.name}"
       </menus.MenuItem>
     }
-    <menus.MenuItem on.click={await Server.people.set_disabled(person.id, not person.is_disabled)}>
-      if person.is_disabled { "Enable" } else { "Disable" }
+    <menus.MenuItem on.click={await Server.people.set_disabled(row.id, not row.is_disabled)}>
+      if row.is_disabled { "Enable" } else { "Disable" }
     </menus.MenuItem>
-    if person.is_invited {
-      <menus.MenuItem on.click={await Server.people.withdraw(person.id)}>
+    if row.is_invited {
+      <menus.MenuItem on.click={await Server.people.withdraw(row.id)}>
         "Withdraw the invitation"
       </menus.MenuItem>
     }

@@ -21,8 +21,11 @@ import ./state { database, State }
 pub type Occasion = asked | decided | waiting(since: Moment) | answered(revision: Text)
 pub Occasion is Json { is_saved = true }
 
+// `about_id` is a request's or a claim's, as the occasion says.
 data Notice { occasion: Occasion, about_id: Text, recipient_id: Text }
 
+// Notices were once only about requests. One that an earlier build left unsent has to stay
+// readable, so the id and the queue are both saved under the names that they had then.
 Notice is Json {
   is_saved = true
   about_id as "request_id"

@@ -53,7 +53,7 @@ pub spec fn is_sound(sources: Sources, starts: [Text], trail: Trail) -> Bool {
 }
 
 // A breadth-first search. It visits each source once, which is how it gets out of a loop.
-pub fn trace(sources: Sources, starts: [Text]) -> Trail {
+pub fn trail_from(sources: Sources, starts: [Text]) -> Trail {
   claim is_complete(sources, starts, result)
   claim is_sound(sources, starts, result)
   claim every id: Text { result.has(id) == reaches(sources, starts, id) } by {
