@@ -7,7 +7,9 @@ import ../share/picks { Picks }
 import ./account { joined, signed_in }
 import ./claims { ClaimDetails, add_claim, sleep_claim }
 import ./comparing
-import ./experts { ContactDetails, ExpertDetails, bee_expert }
+import ./contacts { ContactDetails }
+import ./experts { ExpertDetails, bee_expert }
+import ./introductions
 import ./main { play }
 import ./people { invited }
 import ./requests { ask_for, grant, refuse }
@@ -15,7 +17,6 @@ import ./reviews { return_claim, trace_with }
 import ./sample { editor_with_sample, expert_id, source_id }
 import ./sources { SourceDetails, add_study }
 import ./unlisted { add_whitlock, person_on, whitlock_claim }
-import ./introductions
 
 // This fails if a checker can see or change what's another's, or use what's only for editors. It
 // finds each export by itself. What all checkers are meant to share is listed here.

@@ -3,12 +3,12 @@ import calls { Edit, Seen }
 import unicode
 import extra/text_order
 import server/backend { Staff, Tx, User }
-import server/private_rows { Private }
 import ../share/picks { Picks }
 import ../share/spelling { spelling_key }
 import ./access
+import ./contacts { ContactDetails, DirectoryEntry, contact_for, is_contact_for }
 import ./names
-import ./records { Contact, EmailAddress, Expert, Name, Note, Person, Phone, Position, Subject }
+import ./records { Expert, Name, Person, Position, Subject }
 import ./source_map { SourceMap }
 import ./sources { SourceLabel }
 import ./state { State }
@@ -23,8 +23,6 @@ pub data ExpertCard {
   is_willing: Bool,
 }
 
-pub data ContactDetails { email: EmailAddress, phone: Phone, advice: Note }
-
 // What an editor enters.
 pub data ExpertDetails {
   name: Name,
@@ -38,34 +36,13 @@ pub data ExpertDetails {
 // `contact` is none for someone who may not see it.
 pub data ExpertProfile { card: ExpertCard, map: SourceMap, contact: ContactDetails? }
 
-// What the list can be searched by, beyond an expert's card. The advice isn't searched.
-pub data DirectoryEntry { key id: Text, email: Text, phone: Text }
-
 export query list(_user: User, db: State) -> List<ExpertCard> { all_cards(db) }
 
-// This has just the experts whose details the user may see. To match a search against anyone else's
-// would confirm a guess at them, even if they weren't shown.
 export query directory(user: User, db: State) -> List<DirectoryEntry> {
-  claim succeeds and every entry in result {
-    access.may_contact(db, user, entry.id)
-      and access.saved_contact(db, entry.id) is some(saved)
-      and entry.email == saved.email
-      and entry.phone == saved.phone
-  }
+  claim succeeds and contacts.has_only_visible(db, user, result)
+  claim succeeds and contacts.has_all_visible(db, user, result)
 
-  claim succeeds and every id: Text {
-    if db.experts.row(id) is not none
-        and access.may_contact(db, user, id)
-        and access.saved_contact(db, id) is not none {
-      result.any(entry => entry.id == id)
-    }
-  }
-
-  everyone = db.experts.all().keys().map(id => (id, contact_for(db, user, id)))
-  everyone.filter_map(((id, visible)) => {
-    ContactDetails { email, phone, .. } = try visible
-    DirectoryEntry { id, email, phone }
-  })
+  contacts.directory_for(db, user)
 }
 
 export query profile(user: User, db: State, id: Text) -> ExpertProfile {
@@ -189,22 +166,6 @@ pub fn all_cards(db: State) -> List<ExpertCard> {
   cards
 }
 
-// Whether `shown` is this expert's own details if the user may see them, and otherwise nothing.
-pub spec fn is_contact_for(db: State, user: User, id: Str, shown: ContactDetails?) -> Bool {
-  if access.may_contact(db, user, id) and access.saved_contact(db, id) is some(saved) {
-    shown == ContactDetails { email: saved.email, phone: saved.phone, advice: saved.advice }
-  } else {
-    shown is none
-  }
-}
-
-pub fn contact_for(db: State, user: User, id: Str) -> ContactDetails? {
-  claim is_contact_for(db, user, id, result)
-
-  Contact { email, phone, advice } = try access.contact(db, user, id)
-  ContactDetails { email, phone, advice }
-}
-
 fn saved_details(db: State, user: User, id: Str) -> ExpertDetails {
   access.check_is_editor(user)
   expert = find(db, id)
@@ -233,10 +194,7 @@ pub fn save(edit db: State, id: Str, expert: ExpertDetails, different_from: [Tex
   earlier = db.experts.get(id)
   names.check_new_name(expert.name, earlier?.name)
   check_name(db, id, expert, different_from)
-  ContactDetails { email, phone, advice } = expert.contact
-  if expert.is_willing and email.is_blank() and phone.is_blank() {
-    fail calls.invalid("A willing expert needs an email address or a phone number.")
-  }
+  if expert.is_willing { contacts.check_is_reachable(expert.contact) }
 
   earlier_subjects = (earlier?.subjects else []).map(subject => Text(subject))
   row = Expert {
@@ -248,7 +206,7 @@ pub fn save(edit db: State, id: Str, expert: ExpertDetails, different_from: [Tex
   }
 
   db.experts.put(id, row)
-  db.contacts.put(id, Private(id, Contact { email, phone, advice }))
+  contacts.save(edit db, id, expert.contact)
 }
 
 // Whether each likeness to another expert was either there before, or is a confirmed namesake's.

@@ -5,7 +5,8 @@ import ./access
 import ./account
 import ./claims { ClaimCard }
 import ./comparing { Standing }
-import ./experts { ContactDetails, ExpertCard }
+import ./contacts { ContactDetails }
+import ./experts { ExpertCard }
 import ./records { Answer, Request }
 import ./requests
 import ./roles { Role }
@@ -35,7 +36,7 @@ pub data Account { key id: Text, email: Text, is_disabled: Bool }
 spec fn RequestCard.is_right_for(self, db: State, user: User) -> Bool {
   @is_on_record(db, user)
     and if @decision?.answer == :granted {
-      experts.is_contact_for(db, user, @expert.id, @contact)
+      contacts.is_contact_for(db, user, @expert.id, @contact)
     } else {
       @contact is none
     }
@@ -135,7 +136,7 @@ fn page_of_decided(db: State, user: User, page: u16) -> RequestPage {
 fn with_contacts(db: State, user: User, plain: [RequestCard]) -> List<RequestCard> {
   plain.map(shown => {
     is_granted = shown.decision?.answer == :granted
-    contact = if is_granted { experts.contact_for(db, user, shown.expert.id) } else { none }
+    contact = if is_granted { contacts.contact_for(db, user, shown.expert.id) } else { none }
     RequestCard { ..shown, contact }
   })
 }

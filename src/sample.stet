@@ -2,7 +2,8 @@
 import calls
 import server/backend { Staff, Tx }
 import ../share/picks { Picks }
-import ./experts { ContactDetails, ExpertDetails }
+import ./contacts { ContactDetails }
+import ./experts { ExpertDetails }
 import ./records { Source, SourceKind }
 import ./state { Sources, State }
 

@@ -1,7 +1,7 @@
 // Which experts a search finds by their email address or their phone number.
 import unicode
 import ../../share/spelling { is_dash, is_unseen }
-import ../../src/experts { DirectoryEntry }
+import ../../src/contacts { DirectoryEntry }
 
 const min_digits = 4
 

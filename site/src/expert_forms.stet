@@ -5,7 +5,8 @@ import widgets/combobox { MultiSelect, Option }
 import ../../share/picks { Picks }
 import ../../share/spelling { spelling_key }
 import ../../src/account
-import ../../src/experts { ContactDetails, ExpertCard, ExpertDetails }
+import ../../src/contacts { ContactDetails }
+import ../../src/experts { ExpertCard, ExpertDetails }
 import ./expert_parts { Byline }
 import ./layout { AddressField, Field, LeaveWarning, Shell }
 import ./picking { best_matches, choose, expert_option, named, searchable, shown_in }

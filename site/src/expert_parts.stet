@@ -1,7 +1,8 @@
 // How an expert is shown, on any screen.
 import avatar { Avatar }
 import icons { Icon }
-import ../../src/experts { ContactDetails, ExpertCard }
+import ../../src/contacts { ContactDetails }
+import ../../src/experts { ExpertCard }
 
 // `matched` is the address or number by which a search found them.
 pub view Byline(expert: ExpertCard, matched: Str? = none) {

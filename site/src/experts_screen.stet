@@ -2,7 +2,8 @@
 import fields
 import extra/data_table { DataTable, Query }
 import ../../src/account
-import ../../src/experts { DirectoryEntry, ExpertCard }
+import ../../src/contacts { DirectoryEntry }
+import ../../src/experts { ExpertCard }
 import ../../src/sample
 import ./contact_search
 import ./expert_parts { Availability, Byline, SubjectBadges }
