@@ -84,7 +84,7 @@ export mutation add(
 ) -> Text {
   claim if succeeds {
     is_saved_as(old db, db, result, expert)
-      and may_be_listed(old db, result, expert, different_from)
+      and names.may_be_listed(old db, result, expert.name, expert.position, different_from)
   }
 
   id = tx.new_id()
@@ -101,7 +101,8 @@ export mutation update(
 ) -> ExpertDetails {
   claim if succeeds { is_contact_for(db, user, id, result.contact) }
   claim if succeeds and change.over(saved_details(old db, user, id)) returns entered {
-    is_saved_as(old db, db, id, entered) and may_be_listed(old db, id, entered, different_from)
+    is_saved_as(old db, db, id, entered)
+      and names.may_be_listed(old db, id, entered.name, entered.position, different_from)
   }
 
   expert = change.over(saved_details(db, user, id))
@@ -193,7 +194,7 @@ pub fn save(edit db: State, id: Str, expert: ExpertDetails, different_from: [Tex
 
   earlier = db.experts.get(id)
   names.check_new_name(expert.name, earlier?.name)
-  check_name(db, id, expert, different_from)
+  names.check_namesakes(db, id, expert.name, expert.position, different_from)
   if expert.is_willing { contacts.check_is_reachable(expert.contact) }
 
   earlier_subjects = (earlier?.subjects else []).map(subject => Text(subject))
@@ -207,40 +208,6 @@ pub fn save(edit db: State, id: Str, expert: ExpertDetails, different_from: [Tex
 
   db.experts.put(id, row)
   contacts.save(edit db, id, expert.contact)
-}
-
-// Whether each likeness to another expert was either there before, or is a confirmed namesake's.
-spec fn may_be_listed(db: State, id: Str, entered: ExpertDetails, different_from: [Text]) -> Bool {
-  ExpertDetails { name, position, .. } = entered
-  keeps_name = db.experts.row(id) is some(saved) and saved.is_named(name)
-  keeps_both = db.experts.row(id) is some(saved) and saved.is_listed_as(name, position)
-  every other_id: Text {
-    if other_id != id and db.experts.row(other_id) is some(other) and other.is_named(name) {
-      (keeps_name or different_from.has(other_id))
-        and (keeps_both or not other.is_listed_as(name, position))
-    }
-  }
-}
-
-// Someone who was entered twice could be offered as their own second source.
-fn check_name(db: State, id: Str, entered: ExpertDetails, different_from: [Text]) {
-  claim succeeds == may_be_listed(db, id, entered, different_from)
-
-  ExpertDetails { name, position, .. } = entered
-  earlier = db.experts.get(id)
-  if earlier is some(saved) and saved.is_listed_as(name, position) { return }
-
-  namesakes = db.experts_named(name)
-  if namesakes.first_where(((_, other)) => other.is_listed_as(name, position)) is some((_, twin)) {
-    in_brackets = if twin.position.is_blank() { "" } else { " ({twin.position})" }
-    fail calls.invalid("{twin.name}{in_brackets} is already on the list.", field: "name")
-  }
-
-  if earlier is some(saved) and saved.is_named(name) { return }
-  if namesakes.any(((other_id, _)) => not different_from.has(other_id)) {
-    fail calls.invalid("Another expert has this name. Confirm that this is a different person.")
-      .with_code("namesake")
-  }
 }
 
 fn checked_subjects(db: State, typed: [Text]) -> List<Subject> {

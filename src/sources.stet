@@ -4,7 +4,6 @@ import fields
 import extra/text_order
 import server/backend { Staff, Tx, User }
 import ../share/picks { Picks }
-import ../share/spelling { spelling_key }
 import ./experts { ExpertCard }
 import ./names
 import ./records { Name, Note, Source, SourceKind }
@@ -142,10 +141,7 @@ fn find(db: State, id: Str) -> SourceDetails {
 fn checked(db: State, id: Str, source: SourceDetails) -> Source {
   earlier = db.sources.get(id)
   names.check_new_name(source.name, earlier?.name)
-  namesake = db.sources.find(it => it.name, spelling_key(source.name))
-  if namesake is some((other_id, _)) and other_id != id {
-    fail calls.invalid("A source with that name is already on the list.", field: "name")
-  }
+  names.check_source_is_unique(db, id, source.name)
 
   links = source.relies_on.over(earlier?.relies_on else [])
   if links.has(id) { fail calls.invalid("A source can't rely on itself.") }
