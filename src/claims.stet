@@ -6,7 +6,7 @@ import server/private_rows { Private }
 import ./access
 import ./account
 import ./claim_rules { max_awaiting_tracing }
-import ./experts { ExpertCard }
+import ./expert_cards { ExpertCard }
 import ./fact_check_mail
 import ./names
 import ./records { Claim, Finding, Note, Outcome, Person, Statement, Story, Subject, Unlisted }
@@ -192,7 +192,7 @@ pub fn card(db: State, user: User, id: Str) -> ClaimCard {
 
 pub fn first_source(db: State, consulted: Person) -> FirstSource {
   match consulted {
-    :listed(id) => :listed(experts.card(db, id))
+    :listed(id) => :listed(expert_cards.card(db, id))
     :unlisted(person) => :unlisted(unlisted.card(db, person))
   }
 }

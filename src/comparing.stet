@@ -3,7 +3,8 @@ import calls
 import server/backend { User }
 import ./access
 import ./claims { FirstSource }
-import ./experts { ExpertCard }
+import ./expert_cards { ExpertCard }
+import ./experts
 import ./independence { are_apart, is_traced, may_be_the_same, own_sources, share_a_source }
 import ./records { Person }
 import ./source_map { SourceMap }
@@ -75,7 +76,7 @@ fn comparison(db: State, first: Person, second_id: Str) -> Comparison {
 
   Comparison {
     first: claims.first_source(db, first),
-    second: experts.card(db, second_id),
+    second: expert_cards.card(db, second_id),
     standing: standing(db, first, second_id),
     map: source_map.of_people(db, [first, :listed(second_id)]),
   }

@@ -1,27 +1,17 @@
-// The list of experts, with their subjects and the sources that they rely on.
+// The list of experts: the calls that read and change it, and how an expert is saved. Their parts
+// are in expert_cards.stet, expert_subjects.stet, contacts.stet and names.stet.
 import calls { Edit, Seen }
-import unicode
-import extra/text_order
 import server/backend { Staff, Tx, User }
 import ../share/picks { Picks }
-import ../share/spelling { spelling_key }
 import ./access
 import ./contacts { ContactDetails, DirectoryEntry, contact_for, is_contact_for }
+import ./expert_cards { ExpertCard }
+import ./expert_subjects
 import ./names
-import ./records { Expert, Name, Person, Position, Subject }
+import ./records { Expert, Name, Person, Position }
 import ./source_map { SourceMap }
-import ./sources { SourceLabel }
+import ./sources
 import ./state { State }
-
-// What anyone who is signed in may know about an expert.
-pub data ExpertCard {
-  key id: Text,
-  name: Text,
-  position: Text,
-  subjects: List<Text>,
-  relies_on: List<SourceLabel>,
-  is_willing: Bool,
-}
 
 // What an editor enters.
 pub data ExpertDetails {
@@ -36,7 +26,9 @@ pub data ExpertDetails {
 // `contact` is none for someone who may not see it.
 pub data ExpertProfile { card: ExpertCard, map: SourceMap, contact: ContactDetails? }
 
-export query list(_user: User, db: State) -> List<ExpertCard> { all_cards(db) }
+// ## Reading
+
+export query list(_user: User, db: State) -> List<ExpertCard> { expert_cards.all(db) }
 
 export query directory(user: User, db: State) -> List<DirectoryEntry> {
   claim succeeds and contacts.has_only_visible(db, user, result)
@@ -54,24 +46,45 @@ export query profile(user: User, db: State, id: Text) -> ExpertProfile {
   claim if succeeds { is_contact_for(db, user, id, result.contact) }
 
   ExpertProfile {
-    card: card(db, id),
+    card: expert_cards.card(db, id),
     map: source_map.of_people(db, [:listed(id)]),
     contact: contact_for(db, user, id),
   }
 }
 
-// Every subject that an expert has, in the first spelling that it was given.
-export query subjects(_user: User, db: State) -> List<Text> {
-  var all = distinct_subjects(db.experts.all().values().flat_map(expert => expert.subjects))
-  text_order.sort_by(edit all, subject => subject)
-  all.map(subject => Text(subject))
-}
+export query subjects(_user: User, db: State) -> List<Text> { expert_subjects.all(db) }
 
 export query details(user: User, db: State, id: Text) -> ExpertDetails {
   claim if succeeds { is_contact_for(db, user, id, result.contact) }
 
   saved_details(db, user, id)
 }
+
+fn saved_details(db: State, user: User, id: Str) -> ExpertDetails {
+  access.check_is_editor(user)
+  expert = find(db, id)
+  ExpertDetails {
+    name: expert.name,
+    position: expert.position,
+    subjects: Picks { saved: expert.subjects.map(subject => Text(subject)) },
+    relies_on: Picks { saved: expert.relies_on },
+    is_willing: expert.is_willing,
+    contact: contact_for(db, user, id) else panic("every expert is saved with contact details"),
+  }
+}
+
+pub fn not_listed() -> calls.CallError { calls.not_found("That expert isn't on the list.") }
+
+pub fn find(db: State, id: Str) -> Expert { db.experts.get(id) else fail not_listed() }
+
+pub fn name_of(db: State, person: Person) -> Text {
+  match person {
+    :listed(id) => find(db, id).name
+    :unlisted(unlisted) => unlisted.name
+  }
+}
+
+// ## Saving
 
 // `different_from` has the ids of the namesakes whom the editor has confirmed to be other people. A
 // plain yes would also cover one who was added after they looked.
@@ -112,7 +125,7 @@ export mutation update(
 
 export mutation delete(_editor: Staff, edit db: State, seen: Seen<ExpertCard>) {
   id = seen.value.id
-  seen.check_unchanged(card(db, id))
+  seen.check_unchanged(expert_cards.card(db, id))
   if db.count_mentions_of(id) > 0 {
     fail calls.invalid(
       "They're part of a fact-check, so they can't be deleted. Mark them as not willing instead."
@@ -121,63 +134,6 @@ export mutation delete(_editor: Staff, edit db: State, seen: Seen<ExpertCard>) {
 
   db.experts.remove(id)
   db.contacts.remove(id)
-}
-
-pub fn not_listed() -> calls.CallError { calls.not_found("That expert isn't on the list.") }
-
-pub fn find(db: State, id: Str) -> Expert { db.experts.get(id) else fail not_listed() }
-
-pub fn name_of(db: State, person: Person) -> Text {
-  match person {
-    :listed(id) => find(db, id).name
-    :unlisted(unlisted) => unlisted.name
-  }
-}
-
-// Whether the card names this expert, and is right about their being willing.
-pub spec fn ExpertCard.shows(self, db: State, id: Str) -> Bool {
-  expert = db.experts.row(id) else return false
-  @id == id and @name == expert.name and @is_willing == expert.is_willing
-}
-
-pub fn card(db: State, id: Str) -> ExpertCard {
-  claim succeeds == (db.experts.row(id) is not none)
-  claim if succeeds { result.shows(db, id) }
-
-  expert = find(db, id)
-  ExpertCard {
-    id,
-    name: expert.name,
-    position: expert.position,
-    subjects: expert.subjects.map(subject => Text(subject)),
-    relies_on: sources.labels(db, expert.relies_on),
-    is_willing: expert.is_willing,
-  }
-}
-
-// These are in order of name.
-pub fn all_cards(db: State) -> List<ExpertCard> {
-  claim succeeds and every shown in result { shown.shows(db, shown.id) }
-  claim succeeds and every id: Text {
-    if db.experts.row(id) is not none { result.any(shown => shown.id == id) }
-  }
-
-  var cards = db.experts.all().keys().map(id => card(db, id))
-  text_order.sort_by(edit cards, expert => expert.name)
-  cards
-}
-
-fn saved_details(db: State, user: User, id: Str) -> ExpertDetails {
-  access.check_is_editor(user)
-  expert = find(db, id)
-  ExpertDetails {
-    name: expert.name,
-    position: expert.position,
-    subjects: Picks { saved: expert.subjects.map(subject => Text(subject)) },
-    relies_on: Picks { saved: expert.relies_on },
-    is_willing: expert.is_willing,
-    contact: contact_for(db, user, id) else panic("every expert is saved with contact details"),
-  }
 }
 
 // Whether the name, position, sources and willingness that an editor entered are what's on record.
@@ -201,28 +157,11 @@ pub fn save(edit db: State, id: Str, expert: ExpertDetails, different_from: [Tex
   row = Expert {
     name: expert.name,
     position: expert.position,
-    subjects: checked_subjects(db, expert.subjects.over(earlier_subjects)),
+    subjects: expert_subjects.checked(db, expert.subjects.over(earlier_subjects)),
     relies_on: sources.checked_links(db, expert.relies_on.over(earlier?.relies_on else [])),
     is_willing: expert.is_willing,
   }
 
   db.experts.put(id, row)
   contacts.save(edit db, id, expert.contact)
-}
-
-fn checked_subjects(db: State, typed: [Text]) -> List<Subject> {
-  if typed.is_empty() { fail calls.invalid("Give the expert at least one subject.") }
-  distinct_subjects(typed.map(text => {
-    subject = Subject.of(Text(unicode.trim(text)))
-      else fail calls.invalid("A subject needs 1 to 60 characters.")
-    names.check_new_subject(db, subject)
-    subject
-  }))
-}
-
-fn distinct_subjects(all: [Subject]) -> List<Subject> {
-  var by_key = Map<Text, Subject>()
-  for subject in all { _ = by_key.get_or_insert(spelling_key(subject), subject) }
-
-  by_key.values()
 }

@@ -1,10 +1,12 @@
 import tasks
 import test_tabs { BrowserTab, css }
+import unicode
 import server/scenarios { TestClient, becomes_true, kill, start, stored_rows }
 import ./account { joined, signed_in }
 import ./claims { add_claim }
 import ./main { play }
 import ./people { invited }
+import ./records { Subject }
 import ./requests { ask_for, grant, refuse }
 import ./sample { editor_with_sample, expert_id, source_id }
 import ./sources { add_study, pick }

@@ -6,7 +6,7 @@ import ./account
 import ./claims { ClaimCard }
 import ./comparing { Standing }
 import ./contacts { ContactDetails }
-import ./experts { ExpertCard }
+import ./expert_cards { ExpertCard }
 import ./records { Answer, Request }
 import ./requests
 import ./roles { Role }
@@ -161,7 +161,7 @@ fn card(db: State, user: User, id: Str, request: Request) -> RequestCard {
     id,
     checker_id: request.checker_id,
     about: claims.card(db, user, request.claim_id),
-    expert: experts.card(db, request.expert_id),
+    expert: expert_cards.card(db, request.expert_id),
     note: request.note,
     asked_at: request.asked_at,
     standing: comparing.standing(db, asked.consulted, request.expert_id),

@@ -4,7 +4,7 @@ import fields
 import extra/text_order
 import server/backend { Staff, Tx, User }
 import ../share/picks { Picks }
-import ./experts { ExpertCard }
+import ./expert_cards { ExpertCard }
 import ./names
 import ./records { Name, Note, Source, SourceKind }
 import ./state { State }
@@ -51,7 +51,7 @@ export query profile(_user: User, db: State, id: Text) -> SourceProfile {
     saved: SavedSource { id, source },
     relies_on: labels(db, source.relies_on.saved),
     relying_sources: labels(db, db.sources.all_with_key(it => it.relies_on, id).keys()),
-    reached_by: experts.all_cards(db).filter(expert => {
+    reached_by: expert_cards.all(db).filter(expert => {
       trail_from(db.sources, expert.relies_on.map(it => it.id)).has(id)
     }),
   }

@@ -2,7 +2,8 @@
 import server/backend { User }
 import ./access
 import ./comparing { Connection, Standing }
-import ./experts { ExpertCard }
+import ./expert_cards { ExpertCard }
+import ./experts
 import ./independence
 import ./records { Person }
 import ./state { State }
@@ -73,7 +74,7 @@ fn suggest(db: State, consulted: Person, subject: Str) -> Suggestions {
   claim if succeeds { result.has_true_standings(db, consulted) }
 
   var found = Suggestions {}
-  everyone = experts.all_cards(db)
+  everyone = expert_cards.all(db)
   for done, expert in everyone {
     invariant every id: Text {
       found.has(id)

@@ -1,6 +1,6 @@
 // The button and the dialog with which a checker asks for an introduction.
 import widgets/toasts
-import ../../src/experts { ExpertCard }
+import ../../src/expert_cards { ExpertCard }
 import ../../src/requests
 import ./layout { FormDialog }
 

@@ -4,7 +4,8 @@ import editing { Draft }
 import router
 import widgets/combobox { SelectField }
 import ../../src/claims { ClaimCard, ClaimDetails }
-import ../../src/experts { ExpertCard }
+import ../../src/expert_cards { ExpertCard }
+import ../../src/experts
 import ../../src/unlisted { UnlistedCard, UnlistedDetails }
 import ./claim_draft { UnlistedSwitch, pick_listed_instead, prepare_to_retry, prepare_to_save }
 import ./expert_parts { Byline }

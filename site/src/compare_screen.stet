@@ -1,6 +1,7 @@
 // Compares any two experts, with no claim needed, or a claim's first source and an expert.
 import ../../src/comparing { Comparison }
-import ../../src/experts { ExpertCard }
+import ../../src/expert_cards { ExpertCard }
+import ../../src/experts
 import ./claim_parts { first_name }
 import ./connection { ConnectionDrawing }
 import ./layout { Shell }

@@ -6,7 +6,8 @@ import ../../share/picks { Picks }
 import ../../share/spelling { spelling_key }
 import ../../src/account
 import ../../src/contacts { ContactDetails }
-import ../../src/experts { ExpertCard, ExpertDetails }
+import ../../src/expert_cards { ExpertCard }
+import ../../src/experts { ExpertDetails }
 import ./expert_parts { Byline }
 import ./layout { AddressField, Field, LeaveWarning, Shell }
 import ./picking { best_matches, choose, expert_option, named, searchable, shown_in }

@@ -2,7 +2,7 @@
 import avatar { Avatar }
 import icons { Icon }
 import ../../src/contacts { ContactDetails }
-import ../../src/experts { ExpertCard }
+import ../../src/expert_cards { ExpertCard }
 
 // `matched` is the address or number by which a search found them.
 pub view Byline(expert: ExpertCard, matched: Str? = none) {

@@ -4,7 +4,8 @@ import icons { Icon }
 import router
 import widgets/dialog
 import ../../src/account
-import ../../src/experts { ExpertCard }
+import ../../src/expert_cards { ExpertCard }
+import ../../src/experts
 import ./expert_parts { Availability, ContactLines, SubjectBadges }
 import ./layout { Shell }
 import ./map_drawing { MapDrawing }

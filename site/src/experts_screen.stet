@@ -3,7 +3,8 @@ import fields
 import extra/data_table { DataTable, Query }
 import ../../src/account
 import ../../src/contacts { DirectoryEntry }
-import ../../src/experts { ExpertCard }
+import ../../src/expert_cards { ExpertCard }
+import ../../src/experts
 import ../../src/sample
 import ./contact_search
 import ./expert_parts { Availability, Byline, SubjectBadges }

@@ -4,7 +4,8 @@ import text_search
 import widgets/combobox { Option }
 import ../../share/picks { Picks }
 import ../../share/spelling { spelling_key }
-import ../../src/experts { ExpertCard }
+import ../../src/expert_cards { ExpertCard }
+import ../../src/experts
 
 const max_options = 50
 

@@ -1,6 +1,7 @@
 // The experts on a claim's subject: those who are independent, and those who aren't.
 import ../../src/claims { ClaimCard }
-import ../../src/experts { ExpertCard }
+import ../../src/expert_cards { ExpertCard }
+import ../../src/experts
 import ../../src/suggestions { SetAside, Suggestions }
 import ./ask_button { AskButton }
 import ./claim_parts { first_name, map_address }
