@@ -28,6 +28,18 @@ pub fn change_claim(checker: TestClient, id: Str, change: fn(edit ClaimDetails))
   _ = checker.send(Server.claims.update(id, Edit.of(saved, changed)))
 }
 
+pub fn seen_claim(checker: TestClient, id: Str) -> Seen<SavedClaim> {
+  Seen.of(checker.send(Server.claims.one(id)).saved)
+}
+
+pub fn close_claim(checker: TestClient, id: Str) {
+  checker.send(Server.claims.close(seen_claim(checker, id), :confirmed, ""))
+}
+
+pub fn reopen_claim(checker: TestClient, id: Str) {
+  checker.send(Server.claims.reopen(seen_claim(checker, id)))
+}
+
 test "a checker enters a claim, corrects it and deletes it" with test_tabs {
   play(() => {
     (_, tab) = (editor_with_sample(), joined("ann").open_tab("/"))
@@ -77,7 +89,7 @@ test "another checker can't open a claim, and an editor can read it but not chan
   play(() => {
     (editor, ann, bo) = (editor_with_sample(), joined("ann"), joined("bo"))
     id = add_claim(ann)
-    deleting = Server.claims.delete(Seen.of(ann.send(Server.claims.one(id)).saved))
+    deleting = Server.claims.delete(seen_claim(ann, id))
     expect bo.send(Server.progress.mine()).is_empty()
     expect bo.send(Server.claims.one(id)) fails e and e.kind is :not_found
     expect bo.send(deleting) fails e and e.kind is :not_found

@@ -2,16 +2,17 @@
 import test_tabs { BrowserTab, css }
 import server/scenarios { TestClient, wait }
 import ./account { joined }
+import ./claims
 import ./comparing { open_comparison }
+import ./controls { pick }
 import ./experts { set_sources }
 import ./main { play }
 import ./people { invited }
 import ./reviews { trace_with }
 import ./sample { editor_with_sample, expert_id, source_id }
-import ./sources { SourceLabel, pick, set_links }
+import ./sources { SourceLabel, set_links }
 import ./suggestions { names_under }
-import ./unlisted { add_whitlock, change_person, person_on }
-import ./claims
+import ./unlisted { add_whitlock, change_person, person_on, unlisted_switch }
 
 with scenarios, test_tabs
 
@@ -20,7 +21,6 @@ const bells = "Later Bells study (2019)"
 const cohort = "Northfield Teen Sleep Cohort"
 const meadows = "Forty Meadows field count"
 const polar = "Polar Chronobiology Lab"
-const unlisted_switch = "My first source isn't on the list"
 const picker = css("input[aria-label='Relies on']")
 
 fn names_of(sources: [SourceLabel]) -> List<Text> { sources.map(it => it.name).sorted() }

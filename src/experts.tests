@@ -4,12 +4,13 @@ import unicode
 import server/scenarios { TestClient, becomes_true, kill, start, stored_rows }
 import ./account { joined, signed_in }
 import ./claims { add_claim }
+import ./controls { pick, use_chromium }
 import ./main { play }
 import ./people { invited }
 import ./records { Subject }
 import ./requests { ask_for, grant, refuse }
 import ./sample { editor_with_sample, expert_id, source_id }
-import ./sources { add_study, pick }
+import ./sources { add_study }
 
 with scenarios
 
@@ -558,10 +559,6 @@ test "a pasted number finds its expert, whatever its dashes and unseen marks" wi
     }
   })
 }
-
-// The simulated browser gives a field's text as it was typed, and Chromium may not. Asking for a
-// size moves the test there.
-pub fn use_chromium(tab: BrowserTab) { _ = tab.bounding_box(css("main")) }
 
 test "an address with an accent is refused, and isn't saved as another" with test_tabs {
   (surname, typed) = each(("Nair", "nair@straße.example"), ("Lowe", "lowe@uni-köln.example"))

@@ -1,14 +1,13 @@
-import calls { Seen }
 import server/scenarios { Checkpoint, checkpoint, set_peer, wait }
 import ./account { joined }
-import ./claims { add_claim, change_claim }
+import ./claims { add_claim, change_claim, close_claim, reopen_claim, seen_claim }
 import ./experts { make_namesake }
 import ./main { play }
 import ./people { invited }
 import ./requests { ask_for, grant, refuse }
 import ./reviews { return_claim, trace_with }
 import ./sample { editor_with_sample, expert_id }
-import ./unlisted { add_whitlock, change_person, close_claim, seen_claim }
+import ./unlisted { add_whitlock, change_person }
 
 fn mail_to(name: Str, since: Checkpoint) -> List<Text> {
   since.outgoing_calls("MAIL {name}@example.com").map(sent => Text(sent.body.trim()))
@@ -118,14 +117,8 @@ test "however a checker repeats a request, each editor gets a hundred mails at m
       match Round.all[i % 3] {
         :withdrawing => ann.send(Server.requests.withdraw(id))
         :closing => {
-          ann.send(
-            Server.claims.close(
-              Seen.of(ann.send(Server.claims.one(claim_id)).saved),
-              :unsettled,
-              "",
-            )
-          )
-          ann.send(Server.claims.reopen(Seen.of(ann.send(Server.claims.one(claim_id)).saved)))
+          close_claim(ann, claim_id)
+          reopen_claim(ann, claim_id)
         }
         :starting_afresh => { claim_id = add_claim(ann) }
       }
@@ -166,7 +159,7 @@ test "the editors hear each time that a claim starts waiting, and its checker of
     change_person(ann, id, it => { it.note = "The time diaries." })
     expect_mail(since, to_editors: 2, to_ann: 1)
     close_claim(ann, id)
-    ann.send(Server.claims.reopen(seen_claim(ann, id)))
+    reopen_claim(ann, id)
     expect_mail(since, to_editors: 3, to_ann: 1)
     trace_with(admin, id, ["Bells"])
     change_claim(ann, id, it => { it.story = "May issue" })
@@ -209,7 +202,7 @@ test "mail about a claim is dropped if it's no longer news, or its reader was de
     return_claim(admin, returned)
     trace_with(admin, returned, ["Bells"])
     close_claim(ann, reopened)
-    ann.send(Server.claims.reopen(seen_claim(ann, reopened)))
+    reopen_claim(ann, reopened)
     change_person(ann, changed, it => { it.note = "" })
     trace_with(admin, add_whitlock(admin), ["Bells"])
     admin.send(Server.people.set_role(eve_id, :checker))
@@ -233,7 +226,7 @@ test "claims to trace and requests share a checker's hundred mails" with scenari
     for _ in 0..100 {
       wait(2s)
       close_claim(ann, id)
-      ann.send(Server.claims.reopen(seen_claim(ann, id)))
+      reopen_claim(ann, id)
     }
 
     expect mail_to("admin", since).size == 100

@@ -2,9 +2,9 @@
 import test_tabs { BrowserTab, css }
 import server/scenarios
 import ./claims { add_claim }
+import ./controls { pick }
 import ./main { play }
 import ./sample { editor_with_sample }
-import ./sources { pick }
 import ./unlisted { add_whitlock }
 
 // Clicks its way from the first screen, so that Back stays within the page.

@@ -1,10 +1,9 @@
 // The server against a plain model. Expert N relies on source N. Each of two checkers has one
 // claim, and has consulted expert 0 to begin with.
-import calls { Seen }
 import server/scenarios { TestClient, kill, start }
 import ../share/picks { Picks }
 import ./account { signed_in }
-import ./claims { ClaimDetails, change_claim }
+import ./claims { ClaimDetails, change_claim, close_claim, reopen_claim }
 import ./experts { add_expert, change_expert }
 import ./introductions
 import ./main { play }
@@ -222,14 +221,13 @@ fn Desk.review(self, edit model: Model, checker: Int, ruling: Ruling, source: Nu
 }
 
 fn Desk.close_or_reopen(self, edit model: Model, checker: Int) {
-  client = @checkers[checker]
-  seen = Seen.of(client.send(Server.claims.one(@claims[checker])).saved)
+  (client, id) = (@checkers[checker], @claims[checker])
   model.is_closed[checker] = not model.is_closed[checker]
   if model.is_closed[checker] {
-    client.send(Server.claims.close(seen, :confirmed, ""))
+    close_claim(client, id)
     model.requests.retain(it => it.checker != checker or it.answer is not none)
   } else {
-    client.send(Server.claims.reopen(seen))
+    reopen_claim(client, id)
   }
 }
 

@@ -11,7 +11,7 @@ import ./reviews { trace_with }
 import ./sample { editor_with_sample, expert_id, source_id }
 import ./sources { add_study }
 import ./suggestions { names_under }
-import ./unlisted { add_whitlock, change_person }
+import ./unlisted { add_whitlock, change_person, unlisted_switch }
 
 with scenarios
 
@@ -104,7 +104,7 @@ test "the forms say why such a name is refused" with test_tabs {
   play(() => {
     tab = editor_with_sample().open_tab("/claims/new")
     tab.type("The claim", "Naps help.")
-    tab.click("My first source isn't on the list")
+    tab.click(unlisted_switch)
     tab.type("Name", "???")
     tab.type("Subject", "Sleep")
     tab.click("Find a second source")

@@ -1,7 +1,8 @@
 import test_tabs { css, open_tab }
 import server/scenarios { TestClient, anonymous, checkpoint }
 import ./account { mailed_code, signed_in }
-import ./experts { odd_addresses, use_chromium }
+import ./controls { use_chromium }
+import ./experts { odd_addresses }
 import ./main { play }
 import ./people
 import ./reset

@@ -3,13 +3,13 @@ import tasks
 import test_tabs
 import server/scenarios { TestClient, kill, start, stored_rows }
 import ./account { joined, signed_in }
-import ./claims { add_claim, change_claim }
+import ./claims { add_claim, change_claim, seen_claim }
 import ./experts { change_expert }
+import ./introductions
 import ./main { play }
 import ./people { invited }
 import ./sample { editor_with_sample, expert_id, source_id }
 import ./sources { set_links }
-import ./introductions
 
 with scenarios
 
@@ -239,7 +239,7 @@ test "a grant, a refusal, a finding and a new link are each answered rightly in 
     (editor, ann) = (editor_with_sample(), joined("ann"))
     claim_id = add_claim(ann)
     id = ask_for(ann, claim_id, "Solheim")
-    seen = Seen.of(ann.send(Server.claims.one(claim_id)).saved)
+    seen = seen_claim(ann, claim_id)
     var answer: Answer? = none, is_closed = false
     for act in order {
       match act {

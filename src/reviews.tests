@@ -5,7 +5,8 @@ import time
 import server/scenarios { TestClient, becomes_true, kill, start, wait }
 import ../share/picks { Picks }
 import ./account { joined }
-import ./claims { ClaimDetails, add_claim, change_claim }
+import ./claims { ClaimDetails, add_claim, change_claim, close_claim, reopen_claim, seen_claim }
+import ./controls { pick }
 import ./experts { make_namesake }
 import ./introductions
 import ./main { play }
@@ -13,11 +14,9 @@ import ./people { invited }
 import ./progress { Stage, stage_seen_by }
 import ./requests { ask_for, grant }
 import ./sample { editor_with_sample, expert_id, source_id }
-import ./sources { pick }
+import ./sources
 import ./suggestions { names_under }
-import ./unlisted {
-  add_whitlock, change_person, close_claim, person_on, seen_claim, whitlock_claim,
-}
+import ./unlisted { add_whitlock, change_person, person_on, whitlock_claim }
 
 with scenarios
 
@@ -58,7 +57,7 @@ test "a traced person counts as a listed one does, and verdicts follow a correct
     expect tab.count(css(".node")) == 8 and tab.count(css(".node.shared")) == 0
     tab.close()
 
-    for part in 0..4 {
+    for part in Part.all {
       expect change_part(ann, id, part) fails e and e.message.contains("only its story and date")
     }
 
@@ -75,17 +74,19 @@ test "a traced person counts as a listed one does, and verdicts follow a correct
   })
 }
 
-fn change_part(checker: TestClient, id: Str, part: Int) {
+type Part = name | position | sources | note
+
+fn change_part(checker: TestClient, id: Str, part: Part) {
   change_person(checker, id, it => match part {
-    0 => { it.name = "Dana whitlock" }
-    1 => { it.position = "" }
-    2 => it.relies_on.taken_off.push(it.relies_on.saved.last() else panic("no sources"))
-    else => { it.note = "The time diaries." }
+    :name => { it.name = "Dana whitlock" }
+    :position => { it.position = "" }
+    :sources => it.relies_on.taken_off.push(it.relies_on.saved.last() else panic("no sources"))
+    :note => { it.note = "The time diaries." }
   })
 }
 
 test "any change to the person makes the claim wait again, and no other edit does" {
-  (part, is_traced) = (each(0..4), each(true, false))
+  (part, is_traced) = (Part.all[each(0..Part.all.size)], each(true, false))
   play(() => {
     (editor, ann) = (editor_with_sample(), joined("ann"))
     id = add_whitlock(ann)
@@ -119,7 +120,7 @@ test "an answer is refused if the person was changed or answered for since the e
     (revision, entered) =
       (person_on(ann, id).revision, ann.send(Server.claims.one(id)).saved.details)
     match meanwhile {
-      :changed | :changed_back => change_part(ann, id, 3)
+      :changed | :changed_back => change_part(ann, id, :note)
       :switched | :switched_back => change_claim(ann, id, it => {
         it = ClaimDetails { ..it, consulted_id: adler, unlisted: none }
       })
@@ -158,7 +159,7 @@ test "an editor traces any claim, even their own or a closed one, but only sends
       expect return_claim(editor, id) fails e and e.message.contains("can't be sent back")
     }
 
-    expect change_part(editor, returned, 0) fails e and e.kind is :forbidden
+    expect change_part(editor, returned, :name) fails e and e.kind is :forbidden
   })
 }
 
@@ -230,8 +231,8 @@ test "waiting claims are under Requests, soonest due first, and a checker sees o
     })
 
     close_claim(ann, ids[0])
-    ann.send(Server.claims.reopen(seen_claim(ann, ids[0])))
-    change_part(bo, ids[1], 1)
+    reopen_claim(ann, ids[0])
+    change_part(bo, ids[1], :position)
 
     (desk, tab) = (editor.open_tab("/requests"), bo.open_tab("/requests"))
     expect desk.texts(css(".unlisted .statement"))
@@ -251,11 +252,11 @@ test "a claim leaves the queue and comes back as it's sent back, changed, closed
     expect count_of(editor) == 1 and count_of(ann) == 1
     return_claim(editor, id)
     expect count_of(editor) == 0 and stage_seen_by(ann) == :sent_back
-    change_part(ann, id, 3)
+    change_part(ann, id, :note)
     expect count_of(editor) == 1
     close_claim(ann, id)
     expect count_of(editor) == 0
-    ann.send(Server.claims.reopen(seen_claim(ann, id)))
+    reopen_claim(ann, id)
     expect count_of(editor) == 1
     change_claim(ann, id, it => {
       it = ClaimDetails { ..it, consulted_id: adler, unlisted: none }
@@ -276,17 +277,16 @@ test "with a hundred claims waiting, whatever would make another is refused, and
 
     (full, listed) = ("100 claims waiting to be traced", add_claim(ann))
     expect add_whitlock(ann) fails e and e.message.contains(full)
-    expect ann.send(Server.claims.reopen(seen_claim(ann, closed))) fails e
-      and e.message.contains(full)
-    expect change_part(ann, returned, 0) fails e and e.message.contains(full)
+    expect reopen_claim(ann, closed) fails e and e.message.contains(full)
+    expect change_part(ann, returned, :name) fails e and e.message.contains(full)
     expect change_claim(ann, listed, it => { it = details }) fails e and e.message.contains(full)
-    change_part(ann, ids[1], 0)
-    ann.send(Server.claims.reopen(seen_claim(ann, ids[1])))  // It's already open.
+    change_part(ann, ids[1], :name)
+    reopen_claim(ann, ids[1])  // It's already open.
     _ = (ask_for(ann, listed, "Solheim"), add_whitlock(bo))
 
     trace_with(editor, ids[0], ["Bells", "Diary"])
     _ = add_whitlock(ann)
-    expect change_part(ann, ids[0], 0) fails e and e.message.contains(full)
+    expect change_part(ann, ids[0], :name) fails e and e.message.contains(full)
     expect independent_on(ann, ids[0]) == ["Ingrid Solheim"]
     expect count_of(ann) == 101 and count_of(editor) == 102
   })
@@ -373,7 +373,7 @@ test "a screen that was opened before a change saves nothing, until the editor s
     desk.click("Correct their sources")
     pick(desk, "Relies on", "Forty Meadows field count")
 
-    change_part(ann, id, 2)
+    change_part(ann, id, :sources)
     expect ann.send(Server.suggestions.for_claim(id)).untraced.map(it => it.name)
       == ["Hannah Lowe", "Ingrid Solheim", "Kwame Boateng"]
     if has_heard {

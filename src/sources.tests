@@ -1,6 +1,7 @@
-import test_tabs { BrowserTab, css }
+import test_tabs { css }
 import server/scenarios { TestClient, anonymous, stored_rows }
 import ./account { joined, signed_in }
+import ./controls { pick }
 import ./experts { add_expert }
 import ./main { play }
 import ./sample { editor_with_sample, source_id }
@@ -25,12 +26,6 @@ fn change_source(editor: TestClient, id: Str, change: fn(edit SourceDetails)) {
 
 pub fn set_links(editor: TestClient, id: Str, relies_on: List<Text>) {
   change_source(editor, id, it => it.relies_on.choose(relies_on))
-}
-
-// Chooses an option of a combobox.
-pub fn pick(tab: BrowserTab, field: Str, option: Str) {
-  tab.type(field, option)
-  tab.click(css("[role=option]", text: option))
 }
 
 test "the list of sources starts empty, and a visitor can't read it" with test_tabs {

@@ -2,14 +2,15 @@ import calls { Seen }
 import test_tabs { BrowserTab, css }
 import server/scenarios { TestClient, becomes_true }
 import ./account { joined }
-import ./claims { ClaimDetails, SavedClaim, add_claim, change_claim }
+import ./claims { ClaimDetails, add_claim, change_claim, close_claim, reopen_claim }
+import ./controls { pick }
+import ./experts
 import ./main { play }
 import ./requests { ask_for }
 import ./reviews { trace_with }
 import ./sample { editor_with_sample, expert_id, source_id }
-import ./sources { add_study, pick }
+import ./sources { add_study }
 import ./suggestions { names_under }
-import ./experts
 
 with scenarios
 
@@ -87,14 +88,6 @@ test "a claim has one first source, who needs only a name, and whose sources are
   })
 }
 
-pub fn close_claim(checker: TestClient, id: Str) {
-  checker.send(Server.claims.close(seen_claim(checker, id), :confirmed, ""))
-}
-
-pub fn seen_claim(checker: TestClient, id: Str) -> Seen<SavedClaim> {
-  Seen.of(checker.send(Server.claims.one(id)).saved)
-}
-
 test "a source that an unlisted person relies on stays, and only an editor sees why"
     with test_tabs {
   is_closed = each(false, true)
@@ -113,7 +106,7 @@ test "a source that an unlisted person relies on stays, and only an editor sees 
     expect tab.is_visible("Nobody does.") and not tab.is_visible("Claims that hold it")
     expect bo.send(Server.sources.list()) == listed
 
-    if is_closed { ann.send(Server.claims.reopen(seen_claim(ann, id))) }
+    if is_closed { reopen_claim(ann, id) }
     change_person(ann, id, it => it.relies_on.choose([]))
     editor.send(deleting)
   })
@@ -121,7 +114,7 @@ test "a source that an unlisted person relies on stays, and only an editor sees 
 
 // ## The form
 
-const unlisted_switch = "My first source isn't on the list"
+pub const unlisted_switch = "My first source isn't on the list"
 
 fn fill_in_whitlock(checker: TestClient, name: Str = "Dana Whitlock") -> BrowserTab {
   tab = checker.open_tab("/claims/new")

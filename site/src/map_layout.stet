@@ -1,6 +1,6 @@
 // Where a map's boxes and lines go. Lines from different boxes never join, and meet only where they
 // cross at right angles. So the gaps and the boxes grow until every line has room of its own.
-import ../../src/source_map { Link, Node, SourceMap }
+import ../../src/source_map { Link, SourceMap }
 
 pub const box_width = 168
 pub const head_length = 8
