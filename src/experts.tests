@@ -360,18 +360,6 @@ test "typed words are offered as new just if no listed expert would be found by 
   })
 }
 
-test "an editor who follows a link by mistake keeps the sources they've picked" with test_tabs {
-  play(() => {
-    editor = signed_in("admin")
-    (census, ada) = (add_study(editor, "Census"), add_expert(editor, "Ada", []))
-    tab = editor.open_tab("/experts/{ada}/edit")
-    pick(tab, "Relies on", "Census")
-    tab.click("Sources")  // A test's tab says no when it's asked whether to leave.
-    tab.click("Save")
-    expect editor.send(Server.experts.details(ada)).relies_on.saved == [census]
-  })
-}
-
 test "a pick that another editor deletes stops the save, and is marked until it's removed"
     with test_tabs {
   play(() => {

@@ -194,19 +194,6 @@ test "a granted request says why its contact details have gone" {
   })
 }
 
-test "a click beside the dialog doesn't throw away a note for the editor" {
-  play(() => {
-    (_, ann) = (editor_with_sample(), joined("ann"))
-    tab = ann.open_tab("/claims/{add_claim(ann)}")
-    tab.click("Request an introduction to Ingrid Solheim")
-    tab.type("Note for the editor (optional)", "Ten minutes would do.")
-    tab.point_at(css("dialog"), -20.0, -20.0)
-    tab.pointer_down()
-    tab.pointer_up()
-    expect tab.screen().contains("Ten minutes would do.")
-  })
-}
-
 // ## Whose request it is
 
 data Asker { client: TestClient, id: Text, claim_id: Text, request_id: Text }

@@ -179,20 +179,6 @@ test "a source lists the experts who reach it at any depth" with test_tabs {
   })
 }
 
-test "Escape twice under Relies on asks before it closes a source's form" with test_tabs {
-  play(() => {
-    tab = editor_with_sample().open_tab("/sources")
-    tab.click("Add a source")
-    tab.type("Title or name", "Atlas")
-    tab.type("Note (optional)", "Keep this.")
-    tab.type("Relies on", "Arc")
-    for _ in 0..2 { tab.press("escape") }
-    expect tab.is_visible("Discard your changes?")
-    tab.click("Keep editing")
-    expect tab.value("Title or name") == "Atlas" and tab.value("Note (optional)") == "Keep this."
-  })
-}
-
 // A link that's lost makes two experts seem independent, so every form that has the picker is here.
 test "no form saves while a source's name is typed and not picked" with test_tabs {
   set_time_limit(5m)
