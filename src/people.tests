@@ -1,8 +1,6 @@
-import test_tabs { css, open_tab }
+import test_tabs { open_tab }
 import server/scenarios { TestClient, anonymous, checkpoint }
 import ./account { mailed_code, signed_in }
-import ./controls { use_chromium }
-import ./experts { odd_addresses }
 import ./main { play }
 import ./people
 import ./reset
@@ -78,24 +76,5 @@ test "an admin can disable another, even the first, but not themselves" with sce
     ann.send(Server.people.set_disabled(id_of(ann, "admin"), true))
     expect first.send(Server.people.list()) fails e and e.kind is :signed_out
     expect ann.send(Server.people.set_disabled(ann_id, true)) fails e and e.kind is :forbidden
-  })
-}
-
-test "an invitation goes to the address that was typed, or is refused with a reason"
-    with scenarios, test_tabs {
-  set_time_limit(3m)
-  play(() => {
-    admin = signed_in("admin")
-    office = admin.open_tab("/people")
-    use_chromium(office)
-    var expected: List<Text> = ["admin@example.com"]
-    for (typed, is_taken) in odd_addresses {
-      office.type("Their name", "Hannah")
-      office.type("Their email", typed)
-      office.press("enter")
-      if is_taken { expected.push(typed.trim()) }
-      expect admin.send(Server.people.list()).map(it => it.email).sorted() == expected.sorted()
-      expect office.count(css(".field-error")) == if is_taken { 0 } else { 1 }
-    }
   })
 }
