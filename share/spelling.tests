@@ -62,10 +62,25 @@ expect are_same("Łukasz Søren Đặng Ħal Ŧ", "Lukasz Soren Dang Hal T")
 expect are_same("Ｓｌｅｅｐ ﬁeld CO₂", "Sleep field CO2")
 expect are_same("A+B", "A + B")
 
+test "a name that looks the same is the same, however it was typed or pasted" {
+  name = each(
+    "CAFÉ STUDY",
+    "Cafe Study",
+    "Cafe\u{301} Study",
+    "Café \u{200b} Study",
+    "Café Stu\u{ad}dy",
+    "Cafe\u{2060}\u{301} Study",
+    "\u{200e}Café Study\u{feff}",
+  )
+  expect are_same(name, "Café Study")
+}
+
 test "other words, other breaks between them and another order make another name" {
   (one, other) = each(
-    ("Cafe Study", "CafeStudy"),
-    ("Cafe Study", "Study Cafe"),
+    ("Café Study", "CaféStudy"),
+    ("Café Study", "Ca féStudy"),
+    ("Café Study", "Study Café"),
+    ("Café Study", "Café Study 2"),
     ("Wave 1.2", "Wave 12"),
     ("C", "C++"),
     ("$5 a day", "€5 a day"),
@@ -76,6 +91,64 @@ test "other words, other breaks between them and another order make another name
     ("ビル", "ビール"),
   )
   expect not are_same(one, other)
+}
+
+// ## Any two ways of writing the same words
+
+pub type Word = Int where 0 <= it < 3
+
+pub table Gap | text: Str {
+  space       | " "
+  double      | "  "
+  tab         | "\t"
+  line        | "\n"
+  no_break    | "\u{a0}"
+  with_zero   | " \u{200b}"
+}
+
+// What keyboards, word processors and publishers put for the same marks.
+pub table Marks | apostrophe: Str | open: Str | close: Str | dash: Str {
+  typewriter    | "'"             | "\""      | "\""       | "-"
+  curled        | "’"             | "“"       | "”"        | "–"
+  turned        | "‘"             | "„"       | "“"        | "—"
+  typeset       | "\u{2bc}"       | "«"       | "»"        | "\u{2011}"
+  improvised    | "´"             | "\""      | "\""       | "\u{2212}"
+}
+
+pub data Style {
+  is_upper: Bool,
+  is_decomposed: Bool,
+  has_soft_hyphen: Bool,
+  gap: Gap,
+  marks: Marks,
+}
+
+// Each word, with how one person and then another wrote it.
+pub type Phrase = List<(Word, Style, Style)> where 1 <= it.size <= 3
+
+fn write(word: Word, style: Style) -> Text {
+  marks = style.marks
+  words: List<Text> = [
+    "l{marks.apostrophe}école",
+    "{marks.open}café{marks.close}",
+    "2019{marks.dash}20",
+  ]
+  var text = copy words[word]
+  if style.is_upper { text = unicode.upper(text) }
+  if style.is_decomposed { text = unicode.nfd(text) }
+  if style.has_soft_hyphen { text += "\u{ad}" }
+  text + style.gap.text
+}
+
+pub fn written_twice(phrase: [(Word, Style, Style)]) -> (Text, Text) {
+  one = phrase.map(((word, style, _)) => write(word, style)).join("")
+  other = phrase.map(((word, _, style)) => write(word, style)).join("")
+  (one, other)
+}
+
+test "the same words are one name, however they were written" (phrase: Phrase) {
+  (one, other) = written_twice(phrase)
+  expect are_same(one, other) and not are_same(one, other + written_twice(phrase[..1]).0)
 }
 
 // ## Whatever an earlier build took for one name still is

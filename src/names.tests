@@ -9,33 +9,59 @@ import ./main { play }
 import ./requests { ask_for }
 import ./reviews { trace_with }
 import ./sample { editor_with_sample, expert_id, source_id }
-import ./sources { add_study }
+import ./sources { add_study, change_source }
 import ./suggestions { names_under }
 import ./unlisted { add_whitlock, change_person, unlisted_switch }
 
 with scenarios
 
-test "a source is refused under another spelling, and Relies on offers the listed one"
-    with test_tabs {
+// Each source's name, with other ways to spell it.
+const respellings: List<(Text, List<Text>)> = [
+  ("The “Sleep Debt” report", ["The ‘Sleep Debt’ report", "The 「Sleep Debt」 report"]),
+  ("Sleep Debt—A Review", ["Sleep Debt – A Review", "Sleep Debt: a review"]),
+  ("İzmir Institute", ["İZMİR INSTITUTE"]),
+  ("Étude One", [" étude  ONE"]),
+  ("Café Survey", ["Café\u{a0}Survey", "Café\tSurvey", "Café\nSurvey"]),
+  ("Fruit Growers' Alliance", ["Fruit Growers’ Alliance"]),
+]
+
+test "no source is added or renamed to another's name in any spelling, but may respell its own" {
   play(() => {
     editor = editor_with_sample()
-    spellings: List<(Text, List<Text>)> = [
-      ("The “Sleep Debt” report", ["The ‘Sleep Debt’ report", "The 「Sleep Debt」 report"]),
-      ("Sleep Debt—A Review", ["Sleep Debt – A Review", "Sleep Debt: a review"]),
-      ("İzmir Institute", ["İZMİR INSTITUTE"]),
-    ]
-
-    for (listed, _) in spellings { _ = add_study(editor, listed) }
-    tab = editor.open_tab("/experts/new")
-    for (listed, others) in spellings {
+    poll = add_study(editor, "Poll")
+    for (listed, others) in respellings {
+      id = add_study(editor, listed)
       for other in others {
         expect add_study(editor, other) fails e and e.message.contains("already on the list")
-        tab.type("Relies on", other)
-        expect tab.texts(css("[role=option]")) == [listed]
+        expect change_source(editor, poll, it => { it.name = other }) fails e
+          and e.message.contains("already on the list")
+        for name in [other, listed] {
+          change_source(editor, id, it => { it.name = name })
+        }
       }
     }
 
     for name in ["Cafe Study", "CafeStudy", "Wave 1.2", "Wave 12"] { _ = add_study(editor, name) }
+  })
+}
+
+test "a source's dialog refuses another spelling, and Relies on offers the listed one for it"
+    with test_tabs {
+  play(() => {
+    editor = editor_with_sample()
+    for (listed, _) in respellings { _ = add_study(editor, listed) }
+    (form, dialog) = (editor.open_tab("/experts/new"), editor.open_tab("/sources"))
+    dialog.click("Add a source")
+    for (listed, others) in respellings {
+      // A one-line field can't hold a line break, so only a call can send one.
+      for other in others.filter(it => not it.has('\n')) {
+        form.type("Relies on", other)
+        expect form.texts(css("[role=option]")) == [listed]
+        dialog.type("Title or name", other)
+        dialog.click("Add source")
+        expect dialog.is_visible("A source with that name is already on the list.")
+      }
+    }
   })
 }
 

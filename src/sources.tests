@@ -17,7 +17,7 @@ pub fn add_study(editor: TestClient, name: Str, relies_on: List<Text> = []) -> T
   }))
 }
 
-fn change_source(editor: TestClient, id: Str, change: fn(edit SourceDetails)) {
+pub fn change_source(editor: TestClient, id: Str, change: fn(edit SourceDetails)) {
   saved = editor.send(Server.sources.profile(id)).saved.source
   var changed = copy saved
   change(edit changed)
@@ -53,38 +53,6 @@ test "an editor adds sources that rely on others" with test_tabs {
     tab.visit("/sources")
     expect tab.texts(css("td")).join("|")
       == "Atlas Trust|Organization|2|0|Census|Study|0|2|Poll|Study|1|1"
-  })
-}
-
-test "a source can't be entered twice, however it's capitalized or spaced" with test_tabs {
-  play(() => {
-    editor = signed_in("admin")
-    _ = add_study(editor, "Étude One")
-    tab = editor.open_tab("/sources")
-    tab.click("Add a source")
-    tab.type("Title or name", " étude  ONE")
-    tab.click("Add source")
-    expect tab.is_visible("A source with that name is already on the list.")
-  })
-}
-
-test "a no-break space, a tab or a line break doesn't make a new name" {
-  play(() => {
-    editor = signed_in("admin")
-    (cafe, poll) = (add_study(editor, "Café Study"), add_study(editor, "Poll"))
-    for name in ["Café\u{a0}Study", "Café\tStudy", "Café\nStudy"] {
-      expect add_study(editor, name) fails e and e.message.contains("already on the list")
-      expect change_source(editor, poll, it => { it.name = name }) fails e
-        and e.message.contains("already on the list")
-      change_source(editor, cafe, it => { it.name = name })
-    }
-  })
-}
-
-test "a curly apostrophe doesn't make a new name" {
-  play(() => {
-    expect add_study(editor_with_sample(), "Orchard Growers’ Alliance") fails e
-      and e.message.contains("already on the list")
   })
 }
 
