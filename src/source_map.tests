@@ -78,12 +78,42 @@ test "no two boxes overlap, and the map agrees with the verdict" (
   expect of_people(db, [:unlisted(unlisted), :listed("second")]) == expected
 }
 
-// ## Dashed and solid arrows
+// ## Reading a drawn map
+
+data Area { left: Int, right: Int, top: Int, bottom: Int }
+
+// This is 0 if they touch, and less if one goes inside the other.
+fn Area.distance_to(self, other: Area) -> Int {
+  max(max(@left - other.right, other.left - @right), max(@top - other.bottom, other.top - @bottom))
+}
 
 // One straight stretch of an arrow. A round corner counts as the two that it cuts short.
-data Stretch { left: Int, right: Int, top: Int, bottom: Int, is_dashed: Bool }
+data Stretch { area: Area, is_level: Bool }
 
-fn stretches_of(path: Str, is_dashed: Bool) -> List<Stretch> {
+// Lines that run the same way read as one if they're within a few pixels. Others only cross.
+fn Stretch.runs_into(self, other: Stretch) -> Bool {
+  @is_level == other.is_level and @area.distance_to(other.area) < 8
+}
+
+// Lines join unless they keep apart, or cross and both go straight on.
+fn Stretch.joins(self, other: Stretch) -> Bool {
+  @runs_into(other) or -4 < @area.distance_to(other.area) < 4
+}
+
+data Arrow { from: Text, to: Text, line: List<Stretch>, is_dashed: Bool }
+
+fn arrows_on(tab: BrowserTab) -> List<Arrow> {
+  List.filled_by(tab.count(css(".arrow")), i => {
+    arrow = ".arrow:nth-of-type({i + 1})"
+    label = tab.attribute(css(arrow), "aria-label") else panic("no label")
+    (from, some(to)) = label.cut_text(" relies on ") else panic("that's no link")
+    path = tab.attribute(css("{arrow} path:first-child"), "d") else panic("no line")
+    is_dashed = tab.count(css("{arrow} path:first-child.back")) == 1
+    Arrow { from, to, line: stretches_of(path), is_dashed }
+  })
+}
+
+fn stretches_of(path: Str) -> List<Stretch> {
   numbers = path.split(' ')
     .list()
     .filter(it => it is not "M" | "L" | "Q")
@@ -92,33 +122,44 @@ fn stretches_of(path: Str, is_dashed: Bool) -> List<Stretch> {
     [x, y, next_x, next_y, ..] = numbers[2 * i..] else panic("a point has two numbers")
     expect x == next_x or y == next_y
     (left, right, top, bottom) = (min(x, next_x), max(x, next_x), min(y, next_y), max(y, next_y))
-    Stretch { left, right, top, bottom, is_dashed }
+    Stretch { area: Area { left, right, top, bottom }, is_level: y == next_y }
   })
 }
 
-// Lines that run the same way read as one if they're within a few pixels. Others only cross.
-fn Stretch.runs_into(self, other: Stretch) -> Bool {
-  (@top == @bottom) == (other.top == other.bottom)
-    and max(@left, other.left) - min(@right, other.right) < 8
-    and max(@top, other.top) - min(@bottom, other.bottom) < 8
+fn line_between(arrows: [Arrow], from: Str, to: Str) -> List<Stretch> {
+  arrows.first_where(it => it.from == from and it.to == to)?.line else panic("no such arrow")
 }
 
-fn expect_dashed_apart_from_solid(tab: BrowserTab) {
-  var all = List<Stretch>()
-  for number in 1..=tab.count(css(".arrow")) {
-    line = ".arrow:nth-of-type({number}) path:first-child"
-    path = tab.attribute(css(line), "d") else panic("no line")
-    all += stretches_of(path, tab.count(css("{line}.back")) == 1)
+// These are by name.
+fn boxes_on(tab: BrowserTab) -> Map<Text, Area> {
+  var boxes = Map<Text, Area>()
+  for i, name in tab.texts(css(".node")) {
+    box = css(".sheet > :not(g, circle):nth-of-type({i + 1})")
+    [left, top, width, height] = ["x", "y", "width", "height"].map(it => {
+      tab.attribute(box, it)?.to_int() else panic("not a number")
+    }) else panic("there are four")
+
+    boxes[name] = Area { left, right: left + width, top, bottom: top + height }
   }
 
-  (dashed, solid) = (all.filter(it => it.is_dashed), all.filter(it => not it.is_dashed))
+  boxes
+}
+
+// ## Dashed and solid arrows
+
+fn expect_dashed_apart_from_solid(arrows: [Arrow]) {
+  dashed = arrows.filter(it => it.is_dashed).flat_map(it => it.line)
+  solid = arrows.filter(it => not it.is_dashed).flat_map(it => it.line)
   expect not dashed.is_empty() and not solid.is_empty()
   for one in dashed { expect solid.filter(other => one.runs_into(other)) == [] }
 }
 
 test "the dashed arrow on the map of Reyes and Nair runs into no solid one"
     with scenarios, test_tabs {
-  play(() => expect_dashed_apart_from_solid(open_comparison(editor_with_sample(), "Reyes", "Nair")))
+  play(() => {
+    tab = open_comparison(editor_with_sample(), "Reyes", "Nair")
+    expect_dashed_apart_from_solid(arrows_on(tab))
+  })
 }
 
 test "no dashed arrow shares a line with a solid one, wherever their boxes are"
@@ -132,17 +173,13 @@ test "no dashed arrow shares a line with a solid one, wherever their boxes are"
     }
 
     tab = editor.open_tab("/experts/{add_expert(editor, "Ada", ids[..3])}")
-    expect tab.count(css(".arrow")) == 66 and tab.count(css(".back")) == 27
-    expect_dashed_apart_from_solid(tab)
+    arrows = arrows_on(tab)
+    expect arrows.size == 66 and arrows.count(it => it.is_dashed) == 27
+    expect_dashed_apart_from_solid(arrows)
   })
 }
 
 // ## Where a line leads
-
-fn line_between(tab: BrowserTab, from: Str, to: Str) -> List<Stretch> {
-  line = "[aria-label='{from} relies on {to}'] path:first-child"
-  stretches_of(tab.attribute(css(line), "d") else panic("no line"), false)
-}
 
 test "two arrows between sources that an expert relies on directly share no stretch"
     with scenarios, test_tabs {
@@ -155,8 +192,9 @@ test "two arrows between sources that an expert relies on directly share no stre
       ["Bells", "Diary", "Office", "Cohort"].map(it => source_id(editor, it)),
     )
     for tab in [editor.open_tab("/experts/{lowe}"), open_comparison(editor, "Lowe", "Boateng")] {
-      survey = line_between(tab, "National Time Diary Survey", "Office of Household Statistics")
-      for one in line_between(tab, "Later Bells study (2019)", "Northfield Teen Sleep Cohort") {
+      arrows = arrows_on(tab)
+      survey = line_between(arrows, "National Time Diary Survey", "Office of Household Statistics")
+      for one in line_between(arrows, "Later Bells study (2019)", "Northfield Teen Sleep Cohort") {
         expect survey.filter(other => one.runs_into(other)) == []
       }
     }
@@ -167,43 +205,10 @@ test "a dot marks where one box's lines part up and down, and not where two boxe
     with scenarios, test_tabs {
   play(() => {
     tab = compare_on(4, [(1, 0), (1, 2), (1, 3), (0, 2)], [0, 1, 2], [])
-    turn = line_between(tab, "1", "0")[1]
+    turn = line_between(arrows_on(tab), "1", "0")[1].area
     expect tab.count(css(".fork")) == 1
     expect tab.attribute(css(".fork"), "cx") == "{turn.right}"
       and tab.attribute(css(".fork"), "cy") == "{turn.top}"
-  })
-}
-
-// A box is a stretch too, as wide and as high as it's drawn.
-fn boxes_on(tab: BrowserTab) -> Map<Text, Stretch> {
-  var boxes = Map<Text, Stretch>()
-  for i, name in tab.texts(css(".node")) {
-    box = css(".sheet > :not(g, circle):nth-of-type({i + 1})")
-    [left, top, width, height] = ["x", "y", "width", "height"].map(it => {
-      tab.attribute(box, it)?.to_int() else panic("not a number")
-    }) else panic("there are four")
-
-    boxes[name] = Stretch { left, right: left + width, top, bottom: top + height, is_dashed: false }
-  }
-
-  boxes
-}
-
-// This is 0 if they touch, and less if one goes inside the other.
-fn Stretch.distance_to(self, other: Stretch) -> Int {
-  max(max(@left - other.right, other.left - @right), max(@top - other.bottom, other.top - @bottom))
-}
-
-// Lines join unless they keep apart, or cross and both go straight on.
-fn Stretch.joins(self, other: Stretch) -> Bool { @runs_into(other) or -4 < @distance_to(other) < 4 }
-
-data Drawn { from: Text, to: Text, line: List<Stretch> }
-
-fn arrows_on(tab: BrowserTab) -> List<Drawn> {
-  List.filled_by(tab.count(css(".arrow")), i => {
-    label = tab.attribute(css(".arrow:nth-of-type({i + 1})"), "aria-label") else panic("no label")
-    (from, some(to)) = label.cut_text(" relies on ") else panic("that's no link")
-    Drawn { from, to, line: line_between(tab, from, to) }
   })
 }
 
@@ -212,11 +217,11 @@ fn arrows_on(tab: BrowserTab) -> List<Drawn> {
 fn expect_only_its_links(tab: BrowserTab) {
   (boxes, arrows) = (boxes_on(tab), arrows_on(tab))
   var network = List.filled_by(arrows.size, i => i)
-  for i, Drawn { from, to, line } in arrows {
-    expect line[0].distance_to(boxes[from]) == 0
-    expect line[line.size - 1].distance_to(boxes[to]) == 8  // which leaves room for its head
+  for i, Arrow { from, to, line, .. } in arrows {
+    expect line[0].area.distance_to(boxes[from]) == 0
+    expect line[line.size - 1].area.distance_to(boxes[to]) == 8  // which leaves room for its head
     for name, box in boxes {
-      expect line.all(it => it.distance_to(box) >= if name == from { 0 } else { 8 })
+      expect line.all(it => it.area.distance_to(box) >= if name == from { 0 } else { 8 })
     }
 
     for j, earlier in arrows[..i] {
