@@ -49,8 +49,7 @@ Contact details and requests:
 Verdicts:
 - Links are followed one way, from what relies to what's relied on. Two studies aren't connected
   just because one review cites both. A source can't rely directly on itself.
-- An expert with no recorded sources is "not yet traced". They aren't called independent of anyone.
-- An expert who isn't willing is never suggested, but may be the one already consulted.
+- The expert already consulted may be one who isn't willing to be introduced.
 - Verdicts follow the list as it is now. If a later link or a matching name joins two people, their
   request is flagged, and a waiting one can then only be refused or withdrawn.
 - If two experts meet in several places, the connection with the fewest links is drawn. Compare
@@ -71,8 +70,7 @@ Names:
 
 Forms:
 - An expert needs a subject, and a willing one needs an email address or a phone number.
-- An email address is saved as it was typed, without any spaces around it. One that isn't all ASCII
-  is refused with the reason, and so is an invitation to one.
+- An email address is saved as it was typed, without any spaces around it, or else is refused.
 - Under Subjects, what's typed is the first option. It's the listed subject if it matches one, and is
   otherwise marked as a new subject.
 - A form isn't saved while "Relies on" has words in it that haven't been picked from its list.
@@ -87,8 +85,7 @@ Claims and requests:
 - A due date can't be set once it has passed, which is at noon UTC the next day, when it's over in
   every time zone. The badge "Was due" goes by the reader's own calendar.
 - Waiting requests and claims are listed soonest due first, and then by how long they've waited.
-- A checker can only ask for an expert who has the claim's subject.
-- A refusal needs a reason. The checker may then ask again, but not while waiting or after a grant.
+- A refusal needs a reason, and the checker may then ask again.
 - An editor may answer their own request or claim. Each answer shows who gave it and when.
 - A grant doesn't expire, even once the claim is closed. If the expert stops being willing and later
   starts again, it works again, and shows their new details.
@@ -125,7 +122,7 @@ Mail:
 - Editors are mailed about each request, and each time that a claim starts waiting to be traced. Its
   checker is mailed about each answer, including a correction.
 - Mail never has a claim, a note or contact details in it, nor an expert's name that matches the
-  unlisted person's. It only goes to someone who may still read what it's about.
+  unlisted person's. Whether someone may be sent it is decided when it's sent.
 - Mail to one person about one checker's requests and claims is limited to 100 at once, and then 100
   a day. The rest waits its turn, and is dropped if it's no longer news. A restart resets the count.
 
@@ -134,6 +131,6 @@ The search under Experts:
   spaces before and after it.
 - One with at least four digits, and otherwise only spaces and + - . ( ), also finds each expert whose
   phone number has those digits in a row. Any kind of space counts, any kind of dash is a "-", and
-  characters that can't be seen are ignored. Only 0 to 9 are digits.
+  characters that can't be seen are ignored.
 - Such an expert is listed once, beside those whom the search's words find. Only their rows have an
   address or a number, which is the matching one, under their position and as it was recorded.
